@@ -1,0 +1,103 @@
+// Rectangles, and whether two of them meet as they slide.
+//
+// Coordinates are whole numbers, so that boxes that only touch are never taken to overlap because
+// of rounding.
+
+// With this limit, the product of two distances fits in an Int.
+const max_coordinate = 1_000_000_000
+
+pub type Coordinate = Int where -max_coordinate <= it <= max_coordinate
+
+// y grows downward, so the top is the smaller number.
+pub data Rect { left: Coordinate, top: Coordinate, right: Coordinate, bottom: Coordinate }
+  where left <= right and top <= bottom
+
+pub data BadRect { x: Int, y: Int, width: Int, height: Int }
+
+BadRect is Shown {
+  fn text(self) -> Text {
+    reason = if @width < 0 or @height < 0 {
+      "has a negative size"
+    } else {
+      "has an edge more than {max_coordinate} from the origin"
+    }
+
+    "the {@width} by {@height} rectangle at ({@x}, {@y}) {reason}"
+  }
+}
+
+pub fn Rect.new(x: Int, y: Int, width: Int, height: Int) -> Rect fails BadRect {
+  rect_at(x, y, width, height) else fail BadRect { x, y, width, height }
+}
+
+fn rect_at(x: Int, y: Int, width: Int, height: Int) -> Rect? {
+  if width < 0 or height < 0 { return none }
+  Rect {
+    left: try Coordinate.of(x),
+    top: try Coordinate.of(y),
+    right: try Coordinate.of(try x.checked_add(width)),
+    bottom: try Coordinate.of(try y.checked_add(height)),
+  }
+}
+
+pub fn Rect.width(self) -> Int { @right - @left }
+
+pub fn Rect.height(self) -> Int { @bottom - @top }
+
+// Rectangles that only touch don't overlap.
+pub fn Rect.overlaps(self, other: Rect) -> Bool {
+  @left < other.right and other.left < @right and @top < other.bottom and other.top < @bottom
+}
+
+// How far along something is, from 0 to `whole`.
+pub type Progress = Int where 0 <= it <= whole
+
+pub const whole = 1 << 20
+
+// A move in a straight line, during which the size may change too.
+pub data Slide { from: Rect, to: Rect }
+
+// Each edge is rounded by itself. Rounding a position and a size could push a box into its
+// neighbor.
+pub fn Slide.at(self, progress: Progress) -> Rect {
+  Rect {
+    left: between(@from.left, @to.left, progress),
+    top: between(@from.top, @to.top, progress),
+    right: between(@from.right, @to.right, progress),
+    bottom: between(@from.bottom, @to.bottom, progress),
+  }
+}
+
+fn between(from: Coordinate, to: Coordinate, progress: Progress) -> Coordinate {
+  (from * (whole - progress) + to * progress + whole / 2).floor_div(whole)
+}
+
+// The room between an edge of one box and the facing edge of another, as a slide starts and as it
+// ends. The boxes are apart whenever one of their four gaps isn't negative.
+data Gap { start: Int, end: Int }
+
+fn gaps(a: Slide, b: Slide) -> [Gap; 4] {
+  [
+    Gap { start: b.from.left - a.from.right, end: b.to.left - a.to.right },
+    Gap { start: a.from.left - b.from.right, end: a.to.left - b.to.right },
+    Gap { start: b.from.top - a.from.bottom, end: b.to.top - a.to.bottom },
+    Gap { start: a.from.top - b.from.bottom, end: a.to.top - b.to.bottom },
+  ]
+}
+
+// Whether `first` is open from the start, and `second` to the end, with no moment between them when
+// both are closed. They may be the same gap.
+fn hands_over(first: Gap, second: Gap) -> Bool {
+  first.start >= 0
+    and second.end >= 0
+    and (first.end >= 0
+      or second.start >= 0
+      or first.end * second.start <= first.start * second.end)
+}
+
+// Whether two boxes stay apart if they slide at the same time. It's worked out and not sampled, so
+// a fast box can't slip through a thin one.
+pub fn stay_apart(a: Slide, b: Slide) -> Bool {
+  sides = gaps(a, b)
+  sides.any(first => sides.any(second => hands_over(first, second)))
+}
