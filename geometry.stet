@@ -60,6 +60,11 @@ pub data Slide { from: Rect, to: Rect }
 // Each edge is rounded by itself. Rounding a position and a size could push a box into its
 // neighbor.
 pub fn Slide.at(self, progress: Progress) -> Rect {
+  claim if progress == 0 { result == @from }
+  claim if progress == whole or @from == @to { result == @to }
+
+  proof keeps_order(@from.left, @to.left, @from.right, @to.right, progress)
+  proof keeps_order(@from.top, @to.top, @from.bottom, @to.bottom, progress)
   Rect {
     left: between(@from.left, @to.left, progress),
     top: between(@from.top, @to.top, progress),
@@ -100,4 +105,45 @@ fn hands_over(first: Gap, second: Gap) -> Bool {
 pub fn stay_apart(a: Slide, b: Slide) -> Bool {
   sides = gaps(a, b)
   sides.any(first => sides.any(second => hands_over(first, second)))
+}
+
+// A gap's size partway through a slide, times `whole`, before any rounding.
+spec fn Gap.at(self, progress: Progress) -> Int { @start * (whole - progress) + @end * progress }
+
+// Rounding can bring two edges together, but can't swap them.
+proof fn keeps_order(
+  low_from: Coordinate,
+  low_to: Coordinate,
+  high_from: Coordinate,
+  high_to: Coordinate,
+  progress: Progress,
+) {
+  claim if (high_from - low_from) * (whole - progress) + (high_to - low_to) * progress >= 0 {
+    between(low_from, low_to, progress) <= between(high_from, high_to, progress)
+  }
+}
+
+proof fn one_is_open(first: Gap, second: Gap, progress: Progress) {
+  claim if hands_over(first, second) { first.at(progress) >= 0 or second.at(progress) >= 0 }
+}
+
+// If `stay_apart` says so, then the boxes don't overlap at any moment, even after rounding.
+pub proof fn never_meet(a: Slide, b: Slide, progress: Progress) {
+  require stay_apart(a, b)
+
+  claim not a.at(progress).overlaps(b.at(progress))
+
+  spec sides = gaps(a, b)
+  prove every i in 0..4 {
+    every j in 0..4 {
+      if hands_over(sides[i], sides[j]) { sides[i].at(progress) >= 0 or sides[j].at(progress) >= 0 }
+    }
+  } by {
+    one_is_open(sides[i], sides[j], progress)
+  }
+
+  keeps_order(a.from.right, a.to.right, b.from.left, b.to.left, progress)
+  keeps_order(b.from.right, b.to.right, a.from.left, a.to.left, progress)
+  keeps_order(a.from.bottom, a.to.bottom, b.from.top, b.to.top, progress)
+  keeps_order(b.from.bottom, b.to.bottom, a.from.top, a.to.top, progress)
 }
