@@ -1,0 +1,143 @@
+// Reads the two layouts, and pairs up their boxes by key.
+
+import ./geometry { Rect }
+
+// A box in a layout. Its rectangle is in the layout's coordinates, and not its parent's. It's drawn
+// above its parent, and above the siblings that are listed before it.
+pub data Item { key: Text, rect: Rect, parent: Text? = none }
+
+pub type Side = before | after
+pub type Fault = duplicate_key | unknown_parent | nested_in_itself
+pub data BadLayout { side: Side, key: Text, fault: Fault }
+
+BadLayout is Shown {
+  fn text(self) -> Text {
+    layout = match @side {
+      :before => "old"
+      :after => "new"
+    }
+
+    fault = match @fault {
+      :duplicate_key => "is listed twice"
+      :unknown_parent => "has a parent that isn't listed"
+      :nested_in_itself => "is nested in itself"
+    }
+
+    "in the {layout} layout, \"{@key}\" {fault}"
+  }
+}
+
+// Where a box is in one layout. Levels count up from 0 in drawing order, so the boxes that are
+// nested in this one have the levels from just above its own to `last_nested_level`.
+pub data Spot { rect: Rect, parent: Text?, level: Size, last_nested_level: Size }
+
+// A box's spots in the two layouts. It has at least one.
+pub data Change { before: Spot?, after: Spot? }
+
+// Returns the old layout's boxes in the order given, and then those that enter.
+pub fn changes(before: [Item], after: [Item]) -> Map<Text, Change> fails BadLayout {
+  old_spots = spots(before, :before)
+  new_spots = spots(after, :after)
+  var paired = Map<Text, Change>()
+  for key, spot in old_spots {
+    paired[key] = Change { before: spot, after: new_spots.get(key) }
+  }
+
+  for key, spot in new_spots {
+    if not old_spots.has(key) { paired[key] = Change { before: none, after: spot } }
+  }
+
+  paired
+}
+
+fn spots(items: [Item], side: Side) -> Map<Text, Spot> fails BadLayout {
+  spans = level_spans(items, side)
+  var found = Map<Text, Spot>()
+  for i, item in items {
+    if found.has(item.key) {
+      fail BadLayout { side, key: item.key, fault: :duplicate_key }
+    }
+
+    (level, last_nested_level) = spans[i]
+    found[item.key] = Spot { rect: item.rect, parent: item.parent, level, last_nested_level }
+  }
+
+  found
+}
+
+// Returns each item's level, and the last level that's nested in it.
+fn level_spans(items: [Item], side: Side) -> List<(Size, Size)> fails BadLayout {
+  parents = parent_positions(items, side)
+  order = drawing_order(parents)
+  if order.size < items.size {
+    fail BadLayout { side, key: items[on_a_cycle(parents, order)].key, fault: :nested_in_itself }
+  }
+
+  var spans = List.filled(items.size, (Size(0), Size(0)))
+  for level, i in order { spans[i] = (level, level) }
+  for i in reverse order {
+    if parents[i] is some(parent) { spans[parent].1 = max(spans[parent].1, spans[i].1) }
+  }
+
+  spans
+}
+
+fn parent_positions(items: [Item], side: Side) -> List<Size?> fails BadLayout {
+  var positions = Map<Text, Size>()
+  for i, item in items {
+    if not positions.has(item.key) { positions[item.key] = i }
+  }
+
+  items.map(item => {
+    parent = item.parent else return none
+    some(positions.get(parent) else fail BadLayout { side, key: item.key, fault: :unknown_parent })
+  })
+}
+
+// Lists each box and then what's nested in it. A box that no root leads to is left out.
+fn drawing_order(parents: [Size?]) -> List<Size> {
+  var children = List.filled(parents.size, List<Size>()), pending = List<Size>()
+  for i, parent in reverse parents {
+    if parent is some(position) { children[position].push(i) } else { pending.push(i) }
+  }
+
+  var order = List<Size>()
+  while pending.pop() is some(i) {
+    order.push(i)
+    pending.extend(children[i])
+  }
+
+  order
+}
+
+// A box that was left out may only hang from a cycle, so this climbs until it must be on it.
+fn on_a_cycle(parents: [Size?], order: [Size]) -> Size {
+  drawn = Set.of(order)
+  var at = Size(0)
+  while drawn.has(at) { at += 1 }
+  for _ in parents {
+    at = parents[at] else panic("a box with no parent is always drawn")
+  }
+
+  at
+}
+
+// Whether one box is nested in the other, at any depth, in either layout.
+pub fn Change.is_related_to(self, other: Change) -> Bool {
+  are_nested(@before, other.before) or are_nested(@after, other.after)
+}
+
+fn are_nested(first: Spot?, second: Spot?) -> Bool {
+  first is some(a) and second is some(b) and (a.holds(b) or b.holds(a))
+}
+
+pub fn Spot.holds(self, other: Spot) -> Bool { @level < other.level <= @last_nested_level }
+
+// Whether the boxes are unrelated, and overlap in neither layout.
+pub fn Change.must_avoid(self, other: Change) -> Bool {
+  not (@is_related_to(other) or overlap(@before, other.before) or overlap(@after, other.after))
+}
+
+fn overlap(first: Spot?, second: Spot?) -> Bool {
+  first is some(a) and second is some(b) and a.rect.overlaps(b.rect)
+}
