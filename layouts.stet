@@ -122,6 +122,10 @@ fn on_a_cycle(parents: [Size?], order: [Size]) -> Size {
   at
 }
 
+pub fn Change.is_move(self) -> Bool {
+  @before is some(before) and @after is some(after) and before.rect != after.rect
+}
+
 // Whether one box is nested in the other, at any depth, in either layout.
 pub fn Change.is_related_to(self, other: Change) -> Bool {
   are_nested(@before, other.before) or are_nested(@after, other.after)

@@ -1,10 +1,64 @@
 // Plans how boxes travel from one layout to another, so that few pass through each other.
+//
+// First the boxes that leave fade out. Then the boxes that stay move. Last, the new ones fade in.
 
 pub module
 
 import ./geometry
-
-pub type Coordinate = geometry.Coordinate
+import ./layouts
+import ./timing { Phases, Timeline }
+import ./tracks { Track }
 
 pub type Rect = geometry.Rect
+pub type Coordinate = geometry.Coordinate
+pub type Item = layouts.Item
+pub type Pose = tracks.Pose
+
 pub type BadRect = geometry.BadRect
+pub type BadLayout = layouts.BadLayout
+pub type Side = layouts.Side
+pub type Fault = layouts.Fault
+
+// A plan needs some time, since one moment can't show both layouts.
+pub data BadDuration { duration: Duration }
+
+BadDuration is Shown {
+  fn text(self) -> Text {
+    "the duration has to be more than zero, but it's {@duration}"
+  }
+}
+
+pub type Plan { tracks: Map<Text, Track>, timeline: Timeline }
+
+// Plans the change from one layout to another. A box is known in both by its key.
+pub fn plan(before: [Item], after: [Item], duration: Duration) -> Plan
+    fails BadLayout | BadDuration {
+  if duration <= 0s { fail BadDuration { duration } }
+  changes = layouts.changes(before, after)
+  phases = Phases {
+    has_exits: changes.any((_, change) => change.after is none),
+    has_moves: changes.any((_, change) => change.is_move()),
+    has_entrances: changes.any((_, change) => change.before is none),
+  }
+
+  var planned = Map<Text, Track>()
+  for key, change in changes { planned[key] = Track(change) }
+  Plan { tracks: planned, timeline: Timeline(duration, phases) }
+}
+
+pub fn Plan.duration(self) -> Duration { @timeline.duration }
+
+// Returns how to draw a box, even if it can't be seen then, or none if neither layout has its key.
+// Times before the start show the old layout, and times after the end show the new one.
+pub fn Plan.pose(self, key: Str, time: Duration) -> Pose? {
+  (try @tracks.get(key)).pose(key, @timeline.at(time))
+}
+
+// Returns the boxes that can be seen, in the order to draw them.
+pub fn Plan.frame(self, time: Duration) -> List<Pose> {
+  instant = @timeline.at(time)
+  var poses = @tracks.map((key, track) => track.pose(key, instant))
+  poses.retain(pose => pose.opacity > 0.0)
+  poses.sort_by_int(pose => pose.level)
+  poses
+}

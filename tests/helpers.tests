@@ -1,0 +1,21 @@
+import relayout { Item, Plan, Pose, Rect }
+
+pub fn box(key: Str, x: Int, y: Int, width: Int, height: Int, parent: Text? = none) -> Item {
+  Item { key, rect: Rect(x, y, width, height), parent }
+}
+
+// A box of 10 by 10.
+pub fn tile(key: Str, x: Int, y: Int, parent: Text? = none) -> Item {
+  box(key, x, y, 10, 10, parent)
+}
+
+pub fn pose(plan: Plan, key: Str, time: Duration) -> Pose {
+  plan.pose(key, time) else panic("the plan has no box with that key")
+}
+
+pub fn corner(plan: Plan, key: Str, time: Duration) -> (Int, Int) {
+  rect = pose(plan, key, time).rect
+  (rect.left, rect.top)
+}
+
+pub fn drawn(plan: Plan, time: Duration) -> List<Text> { plan.frame(time).map(each => each.key) }

@@ -1,0 +1,49 @@
+// What one box does over the whole of a plan.
+
+import ./geometry { Progress, Rect, Slide, whole }
+import ./layouts { Change, Spot }
+import ./timing { Instant }
+
+// How to draw a box at one moment.
+pub data Pose {
+  key: Text,
+  rect: Rect,
+  opacity: F64,  // From 0.0, which can't be seen, to 1.0.
+  level: Size,   // A higher level is drawn above a lower one.
+}
+
+pub type Track { pub readonly change: Change }
+
+pub fn Track.new(take change: Change) -> Track { Track { change } }
+
+pub fn Track.pose(self, key: Str, instant: Instant) -> Pose {
+  match (@change.before, @change.after) {
+    (some(before), some(after)) => match instant.stage {
+      :exits => standing(key, before, 1.0)
+      :moves => Pose {
+        key,
+        rect: Slide { from: before.rect, to: after.rect }.at(instant.progress),
+        opacity: 1.0,
+        level: after.level,
+      }
+      :entrances => standing(key, after, 1.0)
+    }
+    (some(before), none) => standing(
+      key,
+      before,
+      if instant.stage is :exits { opacity(whole - instant.progress) } else { 0.0 },
+    )
+    (none, some(after)) => standing(
+      key,
+      after,
+      if instant.stage is :entrances { opacity(instant.progress) } else { 0.0 },
+    )
+    (none, none) => panic("every box is in one of the layouts")
+  }
+}
+
+fn standing(key: Str, spot: Spot, opacity: F64) -> Pose {
+  Pose { key, rect: spot.rect, opacity, level: spot.level }
+}
+
+fn opacity(progress: Progress) -> F64 { F64(progress) / F64(whole) }
