@@ -122,6 +122,11 @@ fn on_a_cycle(parents: [Size?], order: [Size]) -> Size {
   at
 }
 
+// Returns the box's parent in each layout where it has one.
+pub fn Change.parents(self) -> List<Text> {
+  [@before, @after].filter_map(spot => (try spot).parent)
+}
+
 pub fn Change.is_move(self) -> Bool {
   @before is some(before) and @after is some(after) and before.rect != after.rect
 }

@@ -6,6 +6,7 @@ pub module
 
 import ./geometry
 import ./layouts
+import ./stacking
 import ./timing { Phases, Timeline }
 import ./tracks { Track }
 
@@ -42,7 +43,7 @@ pub fn plan(before: [Item], after: [Item], duration: Duration) -> Plan
   }
 
   var planned = Map<Text, Track>()
-  for key, change in changes { planned[key] = Track(change) }
+  for level, key in stacking.moving_order(changes) { planned[key] = Track(changes[key], level) }
   Plan { tracks: planned, timeline: Timeline(duration, phases) }
 }
 

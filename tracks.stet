@@ -12,9 +12,11 @@ pub data Pose {
   level: Size,   // A higher level is drawn above a lower one.
 }
 
-pub type Track { pub readonly change: Change }
+pub type Track { pub readonly change: Change, moving_level: Size }
 
-pub fn Track.new(take change: Change) -> Track { Track { change } }
+pub fn Track.new(take change: Change, moving_level: Size) -> Track {
+  Track { change, moving_level }
+}
 
 pub fn Track.pose(self, key: Str, instant: Instant) -> Pose {
   match (@change.before, @change.after) {
@@ -24,7 +26,7 @@ pub fn Track.pose(self, key: Str, instant: Instant) -> Pose {
         key,
         rect: Slide { from: before.rect, to: after.rect }.at(instant.progress),
         opacity: 1.0,
-        level: after.level,
+        level: @moving_level,
       }
       :entrances => standing(key, after, 1.0)
     }
