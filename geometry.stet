@@ -44,9 +44,30 @@ pub fn Rect.width(self) -> Int { @right - @left }
 
 pub fn Rect.height(self) -> Int { @bottom - @top }
 
-// Rectangles that only touch don't overlap.
+pub fn Rect.area(self) -> Int { @width() * @height() }
+
+// Returns the smallest rectangle that covers both.
+pub fn Rect.hull(self, other: Rect) -> Rect {
+  Rect {
+    left: min(@left, other.left),
+    top: min(@top, other.top),
+    right: max(@right, other.right),
+    bottom: max(@bottom, other.bottom),
+  }
+}
+
+// Whether the rectangles share some area. Those that only touch don't, and nor do those with none.
 pub fn Rect.overlaps(self, other: Rect) -> Bool {
-  @left < other.right and other.left < @right and @top < other.bottom and other.top < @bottom
+  not @is_beside(other)
+    and @left < @right
+    and @top < @bottom
+    and other.left < other.right
+    and other.top < other.bottom
+}
+
+// Whether one is wholly to the left of the other, or wholly above it.
+pub fn Rect.is_beside(self, other: Rect) -> Bool {
+  @right <= other.left or other.right <= @left or @bottom <= other.top or other.bottom <= @top
 }
 
 // How far along something is, from 0 to `whole`.
@@ -104,7 +125,12 @@ fn hands_over(first: Gap, second: Gap) -> Bool {
 // a fast box can't slip through a thin one.
 pub fn stay_apart(a: Slide, b: Slide) -> Bool {
   sides = gaps(a, b)
-  sides.any(first => sides.any(second => hands_over(first, second)))
+  sides.any(first => sides.any(second => hands_over(first, second))) or a.is_flat() or b.is_flat()
+}
+
+// Whether the box has no area all the way.
+fn Slide.is_flat(self) -> Bool {
+  (@from.width() == 0 and @to.width() == 0) or (@from.height() == 0 and @to.height() == 0)
 }
 
 // A gap's size partway through a slide, times `whole`, before any rounding.

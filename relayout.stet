@@ -6,9 +6,11 @@ pub module
 
 import ./geometry
 import ./layouts
+import ./planner
 import ./stacking
 import ./timing { Phases, Timeline }
 import ./tracks { Track }
+import ./travelers
 
 pub type Rect = geometry.Rect
 pub type Coordinate = geometry.Coordinate
@@ -42,8 +44,10 @@ pub fn plan(before: [Item], after: [Item], duration: Duration) -> Plan
     has_entrances: changes.any((_, change) => change.before is none),
   }
 
+  choices = planner.choose(changes)
+  heights = stacking.heights(changes, key => choices.get(key)?.layer else 0)
   var planned = Map<Text, Track>()
-  for level, key in stacking.moving_order(changes) { planned[key] = Track(changes[key], level) }
+  for key, change in changes { planned[key] = Track(change, heights[key]) }
   Plan { tracks: planned, timeline: Timeline(duration, phases) }
 }
 
@@ -62,4 +66,18 @@ pub fn Plan.frame(self, time: Duration) -> List<Pose> {
   poses.retain(pose => pose.opacity > 0.0)
   poses.sort_by_int(pose => pose.level)
   poses
+}
+
+// Returns the keys of the boxes that are lifted while the boxes move.
+pub fn Plan.lifted(self) -> List<Text> {
+  @tracks.filter_map((key, track) => if track.is_lifted() { some(key) } else { none })
+}
+
+// Returns the pairs of unrelated boxes, apart in both layouts, that would pass through each other
+// if every box slid straight to its place at once.
+pub fn collisions(before: [Item], after: [Item]) -> List<(Text, Text)> fails BadLayout {
+  all = travelers.list(layouts.changes(before, after))
+  var pairs = List<(Text, Text)>()
+  travelers.each_collision(all, (i, j) => pairs.push((all[i].key, all[j].key)))
+  pairs
 }

@@ -5,9 +5,28 @@
 
 import ./layouts { Change }
 
+pub data Height { level: Size, is_lifted: Bool }
+
+// Stacks the boxes by the layers that they're on. A box is raised to its parents' layers, or a
+// lifted parent would hide it.
+pub fn heights(changes: Map<Text, Change>, layer_of: fn(Str) -> Size) -> Map<Text, Height> {
+  var layers = Map<Text, Size>()
+  for key in moving_order(changes) {
+    inherited = changes[key].parents().filter_map(parent => layers.get(parent)).max() else 0
+    layers[key] = max(layer_of(key), inherited)
+  }
+
+  var found = Map<Text, Height>()
+  for level, entry in layers.entry_list().sorted_by(each => each.value) {
+    found[entry.key] = Height { level, is_lifted: entry.value > 0 }
+  }
+
+  found
+}
+
 // Returns the keys from the bottom up. They're in the new layout's order, except that a box is held
 // back until its old parent has been drawn too.
-pub fn moving_order(changes: Map<Text, Change>) -> List<Text> {
+fn moving_order(changes: Map<Text, Change>) -> List<Text> {
   wanted = changes.keys().sorted_by(key => changes[key].after?.level else -1)
   var order = Set<Text>(), waiting_for = Map<Text, List<Text>>()
   for next in wanted {

@@ -2,20 +2,24 @@
 
 import ./geometry { Progress, Rect, Slide, whole }
 import ./layouts { Change, Spot }
+import ./stacking { Height }
 import ./timing { Instant }
 
 // How to draw a box at one moment.
 pub data Pose {
   key: Text,
   rect: Rect,
-  opacity: F64,  // From 0.0, which can't be seen, to 1.0.
-  level: Size,   // A higher level is drawn above a lower one.
+  opacity: F64,     // From 0.0, which can't be seen, to 1.0.
+  level: Size,      // A higher level is drawn above a lower one.
+  is_lifted: Bool,  // It's above the rest, and may pass over them.
 }
 
-pub type Track { pub readonly change: Change, moving_level: Size }
+pub type Track { pub readonly change: Change, height: Height }
 
-pub fn Track.new(take change: Change, moving_level: Size) -> Track {
-  Track { change, moving_level }
+pub fn Track.new(take change: Change, height: Height) -> Track { Track { change, height } }
+
+pub fn Track.is_lifted(self) -> Bool {
+  @height.is_lifted and @change.before is not none and @change.after is not none
 }
 
 pub fn Track.pose(self, key: Str, instant: Instant) -> Pose {
@@ -26,7 +30,8 @@ pub fn Track.pose(self, key: Str, instant: Instant) -> Pose {
         key,
         rect: Slide { from: before.rect, to: after.rect }.at(instant.progress),
         opacity: 1.0,
-        level: @moving_level,
+        level: @height.level,
+        is_lifted: @height.is_lifted,
       }
       :entrances => standing(key, after, 1.0)
     }
@@ -45,7 +50,7 @@ pub fn Track.pose(self, key: Str, instant: Instant) -> Pose {
 }
 
 fn standing(key: Str, spot: Spot, opacity: F64) -> Pose {
-  Pose { key, rect: spot.rect, opacity, level: spot.level }
+  Pose { key, rect: spot.rect, opacity, level: spot.level, is_lifted: false }
 }
 
 fn opacity(progress: Progress) -> F64 { F64(progress) / F64(whole) }

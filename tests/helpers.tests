@@ -19,3 +19,10 @@ pub fn corner(plan: Plan, key: Str, time: Duration) -> (Int, Int) {
 }
 
 pub fn drawn(plan: Plan, time: Duration) -> List<Text> { plan.frame(time).map(each => each.key) }
+
+// Wide rows that touch, from the top down, with a key for each word.
+pub fn rows(keys: Str) -> List<Item> {
+  var layout = List<Item>()
+  for key in keys.words() { layout.push(box(key, 0, layout.size * 10, 300, 10)) }
+  layout
+}

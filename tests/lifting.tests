@@ -1,0 +1,64 @@
+import relayout { Item }
+import ./helpers { box, corner, drawn, pose, rows, tile }
+
+test "only the row that jumps the queue is lifted, whichever way it goes" {
+  (before, after) = each(("a b c d e", "e a b c d"), ("e a b c d", "a b c d e"))
+  plan = relayout.plan(rows(before), rows(after), 1s)
+  expect plan.lifted() == ["e"]
+  expect drawn(plan, 500ms) == ["a", "b", "c", "d", "e"]
+  expect pose(plan, "e", 500ms).is_lifted
+  expect not pose(plan, "e", each(0s, 1s)).is_lifted
+}
+
+test "rows that touch shift together, and none is lifted" {
+  expect relayout.plan(rows("a b c d"), rows("new a b c d"), 1s).lifted().is_empty()
+}
+
+test "of two rows that swap, the smaller is lifted" {
+  before = [box("small", 0, 0, 300, 10), box("large", 0, 10, 300, 30)]
+  after = [box("large", 0, 0, 300, 30), box("small", 0, 30, 300, 10)]
+  expect relayout.plan(before, after, 1s).lifted() == ["small"]
+}
+
+test "a box that stands in the way is neither moved nor lifted" {
+  plan = relayout.plan(rows("a b c"), rows("c b a"), 1s)
+  expect plan.lifted().sorted() == ["a", "c"]
+  expect corner(plan, "b", each(0s, 300ms, 500ms, 1s)) == (0, 10)
+}
+
+test "what's nested in a lifted box is lifted with it, even if it stands still" {
+  dot = tile("dot", 100, 50, "panel")
+  wall = box("wall", 130, 0, 1, 5)
+  plan = relayout.plan(
+    [box("panel", 0, 0, 120, 60), dot, wall],
+    [box("panel", 100, 10, 900, 60), dot, wall],
+    1s,
+  )
+
+  expect drawn(plan, 500ms) == ["wall", "panel", "dot"]
+  expect plan.lifted() == ["panel", "dot"]
+}
+
+test "boxes that overlap in a layout may overlap on the way" {
+  plan =
+    relayout.plan([tile("a", 0, 0), tile("b", 2, 0)], [tile("a", 30, 0), tile("b", -30, 0)], 1s)
+  expect plan.lifted().is_empty()
+}
+
+test "a box with no area is apart from everything, and is in nobody's way" {
+  shrinking = relayout.plan(
+    [box("a", 0, 0, 20, 20), box("line", 0, 10, 20, 0)],
+    [box("a", 0, 0, 0, 0), box("line", 0, 0, 0, 10)],
+    1s,
+  )
+
+  expect shrinking.lifted().size == 1
+  line = box("line", 50, -500, 0, 1000)
+  expect relayout.plan([tile("a", 0, 0), line], [tile("a", 99, 0), line], 1s).lifted().is_empty()
+}
+
+test "the straight moves that would collide can be listed" {
+  expect relayout.collisions(rows("a b c d"), rows("c a b d")) == [("a", "c"), ("b", "c")]
+  expect relayout.collisions(rows("a b c"), rows("c b a")) == [("a", "b"), ("a", "c"), ("c", "b")]
+  expect relayout.collisions(rows("gone a b"), rows("a b")).is_empty()
+}
