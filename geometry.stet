@@ -94,6 +94,13 @@ pub fn Slide.at(self, progress: Progress) -> Rect {
   }
 }
 
+// How far the edge that moves the most has to go.
+pub fn Slide.length(self) -> Int {
+  across = max((@to.left - @from.left).abs(), (@to.right - @from.right).abs())
+  down = max((@to.top - @from.top).abs(), (@to.bottom - @from.bottom).abs())
+  max(across, down)
+}
+
 fn between(from: Coordinate, to: Coordinate, progress: Progress) -> Coordinate {
   (from * (whole - progress) + to * progress + whole / 2).floor_div(whole)
 }

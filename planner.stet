@@ -1,19 +1,22 @@
 // Chooses how each box travels.
 //
-// Boxes are placed one at a time, each so that it's clear of those already on its layer. Layer 0 is
-// the ground, and a box that doesn't fit there is lifted to the lowest layer where it does. The
-// boxes that are in the way of the most others come last, so they're the ones that give way.
+// Boxes are placed one at a time, each in a wave that keeps it clear of the others on its layer.
+// Layer 0 is the ground, and a box that doesn't fit there is lifted to the lowest layer where it
+// does. The boxes that are in the way of the most others come last, so they're the ones that give
+// way.
 
 import ./layouts { Change }
+import ./routes { any_order, no_order }
+import ./schedule { Link, Schedule }
 import ./travelers { Traveler }
 
-pub data Choice { layer: Size = 0 }
+pub data Choice { wave: Size = 0, layer: Size = 0 }
 
 // Returns a choice for each box that's in both layouts.
-pub fn choose(changes: Map<Text, Change>) -> Map<Text, Choice> {
-  var planner = Planner(travelers.list(changes))
+pub fn choose(changes: Map<Text, Change>, wave_limit: Size) -> Map<Text, Choice> {
+  var planner = Planner(travelers.list(changes), wave_limit)
   for id in placing_order(planner.all) { planner.place_anywhere(id) }
-  Map.of_pairs(List.filled_by(planner.all.size, id => (planner.all[id].key, planner.choices[id])))
+  Map.of_pairs(List.filled_by(planner.all.size, id => (planner.all[id].key, planner.choice(id))))
 }
 
 // Lists the travelers that move. Of two that are equally in the way, the larger comes first, since
@@ -21,8 +24,10 @@ pub fn choose(changes: Map<Text, Change>) -> Map<Text, Choice> {
 fn placing_order(all: [Traveler]) -> List<Size> {
   var obstructed = List.filled(all.size, 0)
   travelers.each_collision(all, (i, j) => {
-    obstructed[i] += 1
-    obstructed[j] += 1
+    // A collision that no delay can prevent counts for more than any number of others.
+    weight = if all[i].straight.safe_orders(all[j].straight) == no_order { all.size } else { 1 }
+    obstructed[i] += weight
+    obstructed[j] += weight
   })
 
   var order = List.filled_by(all.size, id => Size(id))
@@ -31,16 +36,30 @@ fn placing_order(all: [Traveler]) -> List<Size> {
   order
 }
 
-type Planner { all: List<Traveler>, choices: List<Choice>, layers: List<List<Size>> }
+type Planner {
+  all: List<Traveler>,
+  layer_of: List<Size>,
+  layers: List<List<Size>>,
+  schedule: Schedule,
+}
+
+fn Planner.choice(self, id: Size) -> Choice {
+  Choice { wave: @schedule.waves[id], layer: @layer_of[id] }
+}
 
 // The boxes that don't move start out on the ground.
-fn Planner.new(take all: List<Traveler>) -> Planner {
+fn Planner.new(take all: List<Traveler>, wave_limit: Size) -> Planner {
   var ground = List<Size>()
   for id, traveler in all {
     if not traveler.moves() { ground.push(id) }
   }
 
-  Planner { choices: List.filled(all.size, Choice {}), layers: [ground], all }
+  Planner {
+    layer_of: List.filled(all.size, Size(0)),
+    layers: [ground],
+    schedule: Schedule(all.size, wave_limit),
+    all,
+  }
 }
 
 // This always ends, as there's nothing to avoid on a new layer.
@@ -54,15 +73,24 @@ fn Planner.place_anywhere(edit self, id: Size) {
 
 // Returns false, and changes nothing, if the box doesn't fit.
 fn Planner.place(edit self, id: Size, layer: Size) -> Bool {
+  links = @links(id, layer) else return false
+  if not @schedule.add(id, links) { return false }
+  @layers[layer].push(id)
+  @layer_of[id] = layer
+  true
+}
+
+// Returns what the boxes on a layer allow this one, or none if one of them blocks it in any order.
+fn Planner.links(self, id: Size, layer: Size) -> List<Link>? {
   own = @all[id]
+  var links = List<Link>()
   for other_id in @layers[layer] {
     other = @all[other_id]
-    if not own.straight.can_go_with(other.straight) and own.change.must_avoid(other.change) {
-      return false
-    }
+    orders = own.straight.safe_orders(other.straight)
+    if orders == any_order or not own.change.must_avoid(other.change) { continue }
+    if orders == no_order { return none }
+    links.push(Link { other: other_id, orders })
   }
 
-  @layers[layer].push(id)
-  @choices[id] = Choice { layer }
-  true
+  links
 }

@@ -31,11 +31,28 @@ BadDuration is Shown {
   }
 }
 
+pub data Options {
+  // Boxes that wait for each other go in waves. There's at most one wave for each this much of the
+  // time for moving, and boxes are lifted if that's too few. Zero allows any number.
+  time_per_wave: Duration = 100ms,
+} where time_per_wave >= 0s
+
+fn Options.wave_limit(self, moving_time: Duration, box_count: Size) -> Size {
+  max(
+    1,
+    if @time_per_wave == 0s { box_count } else { min(box_count, moving_time / @time_per_wave) },
+  )
+}
+
 pub type Plan { tracks: Map<Text, Track>, timeline: Timeline }
 
 // Plans the change from one layout to another. A box is known in both by its key.
-pub fn plan(before: [Item], after: [Item], duration: Duration) -> Plan
-    fails BadLayout | BadDuration {
+pub fn plan(
+  before: [Item],
+  after: [Item],
+  duration: Duration,
+  options: Options = Options {},
+) -> Plan fails BadLayout | BadDuration {
   if duration <= 0s { fail BadDuration { duration } }
   changes = layouts.changes(before, after)
   phases = Phases {
@@ -44,11 +61,16 @@ pub fn plan(before: [Item], after: [Item], duration: Duration) -> Plan
     has_entrances: changes.any((_, change) => change.before is none),
   }
 
-  choices = planner.choose(changes)
+  moving = phases.moving_span(duration)
+  choices = planner.choose(changes, options.wave_limit(moving.length(), changes.size))
   heights = stacking.heights(changes, key => choices.get(key)?.layer else 0)
   var planned = Map<Text, Track>()
-  for key, change in changes { planned[key] = Track(change, heights[key]) }
-  Plan { tracks: planned, timeline: Timeline(duration, phases) }
+  for key, change in changes {
+    planned[key] = Track(change, choices.get(key)?.wave else 0, heights[key])
+  }
+
+  timeline = Timeline(duration, moving, tracks.stage_lengths(planned))
+  Plan { tracks: planned, timeline }
 }
 
 pub fn Plan.duration(self) -> Duration { @timeline.duration }

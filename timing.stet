@@ -3,14 +3,16 @@
 
 import ./geometry { Progress, whole }
 
-pub type Stage = exits | moves | entrances
+pub type Stage = exits | wave(Size) | entrances
 
 // A moment in a plan. Its progress has already been eased.
 pub data Instant { stage: Stage, progress: Progress }
 
 pub data Span { start: Duration, end: Duration }
 
-// The stages that take any time, in order and with no gaps between them.
+pub fn Span.length(self) -> Duration { @end - @start }
+
+// The stages are in order, and fill the duration.
 pub type Timeline { pub readonly duration: Duration, stages: List<(Stage, Span)> }
 
 // Fading is quicker to take in than moving.
@@ -20,14 +22,25 @@ const move_weight = 3
 // What there is to show. A phase with nothing in it takes no time.
 pub data Phases { has_exits: Bool, has_moves: Bool, has_entrances: Bool }
 
-pub fn Timeline.new(duration: Duration, phases: Phases) -> Timeline {
-  weights = [
-    (Stage.exits, Int(phases.has_exits) * fade_weight),
-    (Stage.moves, Int(phases.has_moves) * move_weight),
-    (Stage.entrances, Int(phases.has_entrances) * fade_weight),
-  ]
+// Returns the part of the duration in which the boxes move.
+pub fn Phases.moving_span(self, duration: Duration) -> Span {
+  exits = Int(@has_exits) * fade_weight
+  moves = Int(@has_moves) * move_weight
+  total = max(exits + moves + Int(@has_entrances) * fade_weight, 1)
+  Span {
+    start: share(duration.micros(), exits, total) * 1us,
+    end: share(duration.micros(), exits + moves, total) * 1us,
+  }
+}
 
-  Timeline { duration, stages: divide(Span { start: 0s, end: duration }, weights) }
+// Each stage of moving comes with the length of its longest slide. Its time goes by the square root
+// of that, so boxes accelerate about as hard in one stage as in another.
+pub fn Timeline.new(duration: Duration, moving: Span, lengths: [(Stage, Int)]) -> Timeline {
+  var stages = List<(Stage, Span)>()
+  stages.push((:exits, Span { start: 0s, end: moving.start }))
+  stages.append(divide(moving, lengths.map(((stage, length)) => (stage, (length << 16).isqrt()))))
+  stages.push((:entrances, Span { start: moving.end, end: duration }))
+  Timeline { duration, stages }
 }
 
 // Divides a span in proportion to the weights, and leaves out the stages that have none.
@@ -37,7 +50,7 @@ fn divide(span: Span, weights: [(Stage, Int)]) -> List<(Stage, Span)> {
   for (stage, weight) in weights {
     if weight == 0 { continue }
     done += weight
-    end = span.start + share((span.end - span.start).micros(), done, total) * 1us
+    end = span.start + share(span.length().micros(), done, total) * 1us
     stages.push((stage, Span { start, end }))
     start = end
   }
@@ -52,13 +65,9 @@ fn share(amount: Int, part: Int, total: Int) -> Int {
 // Any time before the start counts as the start, and any time after the end as the end.
 pub fn Timeline.at(self, time: Duration) -> Instant {
   if time <= 0s { return Instant { stage: :exits, progress: 0 } }
-  current = @stages.partition_point(((_, span)) => span.end <= time)
-  if time >= @duration or current == @stages.size {
-    return Instant { stage: :entrances, progress: whole }
-  }
-
-  (stage, span) = @stages[current]
-  elapsed = share(whole, (time - span.start).micros(), (span.end - span.start).micros())
+  if time >= @duration { return Instant { stage: :entrances, progress: whole } }
+  (stage, span) = @stages[@stages.partition_point(((_, each)) => each.end <= time)]
+  elapsed = share(whole, (time - span.start).micros(), span.length().micros())
   Instant { stage, progress: eased(elapsed) }
 }
 

@@ -3,7 +3,7 @@
 import ./geometry { Progress, Rect, Slide, whole }
 import ./layouts { Change, Spot }
 import ./stacking { Height }
-import ./timing { Instant }
+import ./timing { Instant, Stage }
 
 // How to draw a box at one moment.
 pub data Pose {
@@ -14,9 +14,11 @@ pub data Pose {
   is_lifted: Bool,  // It's above the rest, and may pass over them.
 }
 
-pub type Track { pub readonly change: Change, height: Height }
+pub type Track { pub readonly change: Change, wave: Size, height: Height }
 
-pub fn Track.new(take change: Change, height: Height) -> Track { Track { change, height } }
+pub fn Track.new(take change: Change, wave: Size, height: Height) -> Track {
+  Track { change, wave, height }
+}
 
 pub fn Track.is_lifted(self) -> Bool {
   @height.is_lifted and @change.before is not none and @change.after is not none
@@ -26,9 +28,15 @@ pub fn Track.pose(self, key: Str, instant: Instant) -> Pose {
   match (@change.before, @change.after) {
     (some(before), some(after)) => match instant.stage {
       :exits => standing(key, before, 1.0)
-      :moves => Pose {
+      :wave(wave) => Pose {
         key,
-        rect: Slide { from: before.rect, to: after.rect }.at(instant.progress),
+        rect: if wave < @wave {
+          before.rect
+        } else if wave > @wave {
+          after.rect
+        } else {
+          Slide { from: before.rect, to: after.rect }.at(instant.progress)
+        },
         opacity: 1.0,
         level: @height.level,
         is_lifted: @height.is_lifted,
@@ -47,6 +55,20 @@ pub fn Track.pose(self, key: Str, instant: Instant) -> Pose {
     )
     (none, none) => panic("every box is in one of the layouts")
   }
+}
+
+// Returns the stages of moving in order, each with the length of its longest slide.
+pub fn stage_lengths(tracks: Map<Text, Track>) -> List<(Stage, Int)> {
+  var longest = List<Int>()
+  for _, track in tracks {
+    before = track.change.before else continue
+    after = track.change.after else continue
+    longest.grow_to(max(longest.size, track.wave + 1), 0)
+    edit length = longest[track.wave]
+    length = max(length, Slide { from: before.rect, to: after.rect }.length())
+  }
+
+  List.filled_by(longest.size, wave => (Stage.wave(wave), longest[wave]))
 }
 
 fn standing(key: Str, spot: Spot, opacity: F64) -> Pose {

@@ -49,7 +49,7 @@ test "a box with no area is apart from everything, and is in nobody's way" {
   shrinking = relayout.plan(
     [box("a", 0, 0, 20, 20), box("line", 0, 10, 20, 0)],
     [box("a", 0, 0, 0, 0), box("line", 0, 0, 0, 10)],
-    1s,
+    100ms,  // There's no time for one to wait.
   )
 
   expect shrinking.lifted().size == 1
