@@ -46,6 +46,10 @@ pub fn Rect.height(self) -> Int { @bottom - @top }
 
 pub fn Rect.area(self) -> Int { @width() * @height() }
 
+pub fn Rect.contains(self, inner: Rect) -> Bool {
+  @left <= inner.left and inner.right <= @right and @top <= inner.top and inner.bottom <= @bottom
+}
+
 // Returns the smallest rectangle that covers both.
 pub fn Rect.hull(self, other: Rect) -> Rect {
   Rect {

@@ -6,7 +6,7 @@
 // way.
 
 import ./layouts { Change }
-import ./routes { any_order, no_order }
+import ./routes { any_order, no_order, only_together }
 import ./schedule { Link, Schedule }
 import ./travelers { Traveler }
 
@@ -29,6 +29,11 @@ fn placing_order(all: [Traveler]) -> List<Size> {
     obstructed[i] += weight
     obstructed[j] += weight
   })
+
+  // Carriers come before what they carry, so that it can follow their lead.
+  for id, traveler in all {
+    if traveler.carrier is some(carrier) { obstructed[id] += obstructed[carrier.id] + 1 }
+  }
 
   var order = List.filled_by(all.size, id => Size(id))
   order.retain(id => all[id].moves())
@@ -62,9 +67,9 @@ fn Planner.new(take all: List<Traveler>, wave_limit: Size) -> Planner {
   }
 }
 
-// This always ends, as there's nothing to avoid on a new layer.
+// This always ends, as a new layer has nothing to avoid, and a box can always go with its carrier.
 fn Planner.place_anywhere(edit self, id: Size) {
-  var layer = Size(0)
+  var layer = if @all[id].carrier is some(carrier) { @layer_of[carrier.id] } else { 0 }
   while not @place(id, layer) {
     layer += 1
     if layer == @layers.size { @layers.push([]) }
@@ -80,10 +85,21 @@ fn Planner.place(edit self, id: Size, layer: Size) -> Bool {
   true
 }
 
-// Returns what the boxes on a layer allow this one, or none if one of them blocks it in any order.
+// Returns what a box's carrier and the others on a layer allow it, or none if it's blocked in any
+// order.
 fn Planner.links(self, id: Size, layer: Size) -> List<Link>? {
   own = @all[id]
   var links = List<Link>()
+  if own.carrier is some(carrier) and @all[carrier.id].moves() {
+    orders = match carrier.tie {
+      :riding => only_together
+      :inside => own.straight.enclosed_orders(@all[carrier.id].straight)
+      :loose => any_order
+    }
+
+    links.push(Link { other: carrier.id, orders })
+  }
+
   for other_id in @layers[layer] {
     other = @all[other_id]
     orders = own.straight.safe_orders(other.straight)

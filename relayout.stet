@@ -96,10 +96,15 @@ pub fn Plan.lifted(self) -> List<Text> {
 }
 
 // Returns the pairs of unrelated boxes, apart in both layouts, that would pass through each other
-// if every box slid straight to its place at once.
+// if every box slid straight to its place at once. The pairs, and the keys in each, are sorted.
 pub fn collisions(before: [Item], after: [Item]) -> List<(Text, Text)> fails BadLayout {
   all = travelers.list(layouts.changes(before, after))
   var pairs = List<(Text, Text)>()
-  travelers.each_collision(all, (i, j) => pairs.push((all[i].key, all[j].key)))
+  travelers.each_collision(all, (i, j) => {
+    (a, b) = (all[i].key, all[j].key)
+    pairs.push(if a < b { (a, b) } else { (b, a) })
+  })
+
+  pairs.sort()
   pairs
 }

@@ -18,6 +18,7 @@ pub fn Route.can_go_with(self, other: Route) -> Bool {
 pub data Orders { first: Bool, together: Bool, second: Bool }
 
 pub const any_order = Orders { first: true, together: true, second: true }
+pub const only_together = Orders { first: false, together: true, second: false }
 pub const no_order = Orders { first: false, together: false, second: false }
 
 pub fn Orders.allow(self, own_wave: Size, other_wave: Size) -> Bool {
@@ -42,4 +43,17 @@ pub fn Route.safe_orders(self, other: Route) -> Orders {
 // Whether the route is clear of a box that stands still.
 fn Route.passes(self, obstacle: Rect) -> Bool {
   @hull.is_beside(obstacle) or stay_apart(@slide(), Slide { from: obstacle, to: obstacle })
+}
+
+// Returns the orders in which a box stays within another, given that it starts and ends there.
+pub fn Route.enclosed_orders(self, outer: Route) -> Orders {
+  Orders {
+    first: outer.from.contains(@hull) and outer.always_contains(@to),
+    together: true,
+    second: outer.always_contains(@from) and outer.to.contains(@hull),
+  }
+}
+
+fn Route.always_contains(self, inner: Rect) -> Bool {
+  @from.contains(inner) and @to.contains(inner)
 }

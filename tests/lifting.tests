@@ -59,6 +59,6 @@ test "a box with no area is apart from everything, and is in nobody's way" {
 
 test "the straight moves that would collide can be listed" {
   expect relayout.collisions(rows("a b c d"), rows("c a b d")) == [("a", "c"), ("b", "c")]
-  expect relayout.collisions(rows("a b c"), rows("c b a")) == [("a", "b"), ("a", "c"), ("c", "b")]
+  expect relayout.collisions(rows("a b c"), rows("c b a")) == [("a", "b"), ("a", "c"), ("b", "c")]
   expect relayout.collisions(rows("gone a b"), rows("a b")).is_empty()
 }

@@ -44,8 +44,30 @@ fn expect_rules(before: [Item], after: [Item], duration: Duration) {
     for i, upper in frame {
       old_rect = find(before, upper.key)?.rect
       if old_rect == find(after, upper.key)?.rect { expect upper.rect == old_rect }
+      expect_stays_inside(before, after, frame, upper)
       for lower in frame[..i] { expect_pair(before, after, lower, upper) }
     }
+  }
+}
+
+fn is_within(inner: Rect, outer: Rect) -> Bool {
+  outer.left <= inner.left
+    and inner.right <= outer.right
+    and outer.top <= inner.top
+    and inner.bottom <= outer.bottom
+}
+
+// Returns a box's parent, if the box lies within it.
+fn enclosing_parent(layout: [Item], key: Str) -> Text? {
+  item = try find(layout, key)
+  parent = try find(layout, try item.parent)
+  if is_within(item.rect, parent.rect) { parent.key } else { none }
+}
+
+fn expect_stays_inside(before: [Item], after: [Item], frame: [Pose], pose: Pose) {
+  parent = enclosing_parent(before, pose.key) else return
+  if enclosing_parent(after, pose.key) == parent {
+    expect frame.any(outer => outer.key == parent and is_within(pose.rect, outer.rect))
   }
 }
 
