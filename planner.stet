@@ -1,21 +1,32 @@
 // Chooses how each box travels.
 //
 // Boxes are placed one at a time, each in a wave that keeps it clear of the others on its layer.
-// Layer 0 is the ground, and a box that doesn't fit there is lifted to the lowest layer where it
-// does. The boxes that are in the way of the most others come last, so they're the ones that give
-// way.
+// Layer 0 is the ground. A box that doesn't fit there tries to bend, and failing that is lifted to
+// the lowest layer where it does fit. The boxes that are in the way of the most others come last,
+// so they're the ones that give way.
 
 import ./layouts { Change }
-import ./routes { any_order, no_order, only_together }
+import ./routes { Bend, Orders, Route, any_order, no_order, only_together }
 import ./schedule { Link, Schedule }
-import ./travelers { Traveler }
+import ./travelers { Carrier, Traveler }
 
-pub data Choice { wave: Size = 0, layer: Size = 0 }
+pub data Limits { waves: Size, may_bend: Bool }
+pub data Choice { route: Route, wave: Size, layer: Size }
 
 // Returns a choice for each box that's in both layouts.
-pub fn choose(changes: Map<Text, Change>, wave_limit: Size) -> Map<Text, Choice> {
-  var planner = Planner(travelers.list(changes), wave_limit)
-  for id in placing_order(planner.all) { planner.place_anywhere(id) }
+pub fn choose(changes: Map<Text, Change>, limits: Limits) -> Map<Text, Choice> {
+  var planner = Planner(travelers.list(changes), limits)
+
+  // Every box that can go without a detour of its own is placed first, so no detour takes its room.
+  var stuck = List<Size>()
+  for id in placing_order(planner.all) {
+    if not planner.follow_carrier(id) { stuck.push(id) }
+  }
+
+  for id in stuck {
+    if not planner.follow_carrier(id) and not planner.bend(id) { planner.lift(id) }
+  }
+
   Map.of_pairs(List.filled_by(planner.all.size, id => (planner.all[id].key, planner.choice(id))))
 }
 
@@ -41,72 +52,119 @@ fn placing_order(all: [Traveler]) -> List<Size> {
   order
 }
 
+data Course { bend: Bend = :straight, layer: Size = 0 }
+
+// A box that's on a layer.
+data Occupant { id: Size, route: Route }
+
 type Planner {
   all: List<Traveler>,
-  layer_of: List<Size>,
-  layers: List<List<Size>>,
+  limits: Limits,
+  placed: List<(Course, Route)?>,
+  layers: List<List<Occupant>>,
   schedule: Schedule,
 }
 
-fn Planner.choice(self, id: Size) -> Choice {
-  Choice { wave: @schedule.waves[id], layer: @layer_of[id] }
+// The boxes that don't move start out on the ground.
+fn Planner.new(take all: List<Traveler>, limits: Limits) -> Planner {
+  var placed = List<(Course, Route)?>(), ground = List<Occupant>()
+  for id, traveler in all {
+    placed.push(if traveler.moves() { none } else { (Course {}, traveler.straight) })
+    if not traveler.moves() { ground.push(Occupant { id, route: traveler.straight }) }
+  }
+
+  Planner { limits, placed, layers: [ground], schedule: Schedule(all.size, limits.waves), all }
 }
 
-// The boxes that don't move start out on the ground.
-fn Planner.new(take all: List<Traveler>, wave_limit: Size) -> Planner {
-  var ground = List<Size>()
-  for id, traveler in all {
-    if not traveler.moves() { ground.push(id) }
+fn Planner.placement(self, id: Size) -> (Course, Route) {
+  @placed[id] else panic("a box is placed before what it carries, and before the plan is read")
+}
+
+fn Planner.choice(self, id: Size) -> Choice {
+  (course, route) = @placement(id)
+  Choice { route, wave: @schedule.waves[id], layer: course.layer }
+}
+
+// Returns the course of a box's carrier, which is the one that the box would rather take.
+fn Planner.carried_course(self, id: Size) -> Course {
+  if @all[id].carrier is some(carrier) { @placement(carrier.id).0 } else { Course {} }
+}
+
+fn Planner.follow_carrier(edit self, id: Size) -> Bool {
+  if @all[id].carrier is some(carrier) and @placed[carrier.id] is none { return false }
+  @place(id, @carried_course(id))
+}
+
+fn Planner.bend(edit self, id: Size) -> Bool {
+  if not @limits.may_bend or @all[id].is_anchored or @all[id].carrier?.tie == :riding {
+    return false
   }
 
-  Planner {
-    layer_of: List.filled(all.size, Size(0)),
-    layers: [ground],
-    schedule: Schedule(all.size, wave_limit),
-    all,
+  layer = @carried_course(id).layer
+  (across, down) = @all[id].straight.travel()
+  if across == 0 or down == 0 { return false }
+  for bend in [Bend.across_first, Bend.down_first] {
+    if @place(id, Course { bend, layer }) { return true }
   }
+
+  false
 }
 
 // This always ends, as a new layer has nothing to avoid, and a box can always go with its carrier.
-fn Planner.place_anywhere(edit self, id: Size) {
-  var layer = if @all[id].carrier is some(carrier) { @layer_of[carrier.id] } else { 0 }
-  while not @place(id, layer) {
-    layer += 1
-    if layer == @layers.size { @layers.push([]) }
+fn Planner.lift(edit self, id: Size) {
+  var course = @carried_course(id)
+  loop {
+    course.layer += 1
+    if course.layer == @layers.size { @layers.push([]) }
+    if @place(id, course) { return }
   }
 }
 
 // Returns false, and changes nothing, if the box doesn't fit.
-fn Planner.place(edit self, id: Size, layer: Size) -> Bool {
-  links = @links(id, layer) else return false
+fn Planner.place(edit self, id: Size, course: Course) -> Bool {
+  route = @all[id].straight.bent(course.bend)
+  links = @links(id, route, course.layer) else return false
   if not @schedule.add(id, links) { return false }
-  @layers[layer].push(id)
-  @layer_of[id] = layer
+  @layers[course.layer].push(Occupant { id, route })
+  @placed[id] = (course, route)
   true
 }
 
 // Returns what a box's carrier and the others on a layer allow it, or none if it's blocked in any
 // order.
-fn Planner.links(self, id: Size, layer: Size) -> List<Link>? {
+fn Planner.links(self, id: Size, route: Route, layer: Size) -> List<Link>? {
   own = @all[id]
   var links = List<Link>()
-  if own.carrier is some(carrier) and @all[carrier.id].moves() {
-    orders = match carrier.tie {
-      :riding => only_together
-      :inside => own.straight.enclosed_orders(@all[carrier.id].straight)
-      :loose => any_order
-    }
-
-    links.push(Link { other: carrier.id, orders })
+  if own.carrier is some(carrier) {
+    orders = @carried_orders(route, carrier)
+    if orders == no_order { return none }
+    if orders != any_order { links.push(Link { other: carrier.id, orders }) }
   }
 
-  for other_id in @layers[layer] {
-    other = @all[other_id]
-    orders = own.straight.safe_orders(other.straight)
-    if orders == any_order or not own.change.must_avoid(other.change) { continue }
+  for other in @layers[layer] {
+    if route.hull.is_beside(other.route.hull) { continue }
+    if not own.change.must_avoid(@all[other.id].change) { continue }
+    orders = route.safe_orders(other.route)
     if orders == no_order { return none }
-    links.push(Link { other: other_id, orders })
+    if orders != any_order { links.push(Link { other: other.id, orders }) }
   }
 
   links
+}
+
+fn Planner.carried_orders(self, route: Route, carrier: Carrier) -> Orders {
+  (course, outer) = @placement(carrier.id)
+  match carrier.tie {
+    :riding => only_together
+    :loose => any_order
+    :inside => {
+      // A box that copies its carrier's bend would look lost if it did so in another wave.
+      orders = route.enclosed_orders(outer)
+      if course.bend == :straight {
+        orders
+      } else {
+        Orders { ..no_order, together: orders.together }
+      }
+    }
+  }
 }

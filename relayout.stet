@@ -9,7 +9,7 @@ import ./layouts
 import ./planner
 import ./stacking
 import ./timing { Phases, Timeline }
-import ./tracks { Track }
+import ./tracks { Track, Trip }
 import ./travelers
 
 pub type Rect = geometry.Rect
@@ -35,13 +35,14 @@ pub data Options {
   // Boxes that wait for each other go in waves. There's at most one wave for each this much of the
   // time for moving, and boxes are lifted if that's too few. Zero allows any number.
   time_per_wave: Duration = 100ms,
+
+  // Without bends, every box goes in a straight line, and more are lifted.
+  may_bend: Bool = true,
 } where time_per_wave >= 0s
 
-fn Options.wave_limit(self, moving_time: Duration, box_count: Size) -> Size {
-  max(
-    1,
-    if @time_per_wave == 0s { box_count } else { min(box_count, moving_time / @time_per_wave) },
-  )
+fn Options.limits(self, moving_time: Duration, box_count: Size) -> planner.Limits {
+  waves = if @time_per_wave == 0s { box_count } else { moving_time / @time_per_wave }
+  planner.Limits { waves: max(1, min(waves, box_count)), may_bend: @may_bend }
 }
 
 pub type Plan { tracks: Map<Text, Track>, timeline: Timeline }
@@ -62,11 +63,13 @@ pub fn plan(
   }
 
   moving = phases.moving_span(duration)
-  choices = planner.choose(changes, options.wave_limit(moving.length(), changes.size))
+  choices = planner.choose(changes, options.limits(moving.length(), changes.size))
   heights = stacking.heights(changes, key => choices.get(key)?.layer else 0)
   var planned = Map<Text, Track>()
   for key, change in changes {
-    planned[key] = Track(change, choices.get(key)?.wave else 0, heights[key])
+    trip = choices.get(key)
+      .map(choice => Trip { route: choice.route, wave: choice.wave, height: heights[key] })
+    planned[key] = Track { change, trip }
   }
 
   timeline = Timeline(duration, moving, tracks.stage_lengths(planned))

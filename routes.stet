@@ -2,16 +2,71 @@
 
 import ./geometry { Rect, Slide, stay_apart }
 
-// The hull covers the whole route, and is a quick way to rule out most collisions.
-pub type Route { pub readonly from: Rect, pub readonly to: Rect, pub readonly hull: Rect }
+pub type Bend =
+  | straight
+  | across_first  // The box goes sideways, and then up or down.
+  | down_first
 
-pub fn Route.straight(from: Rect, to: Rect) -> Route { Route { from, to, hull: from.hull(to) } }
+// Each wave has three legs. Straight moves are made in the middle one, so a box that bends can get
+// out of their way first, and reach its place after they've passed.
+pub type Leg = outward | middle | inward
 
-pub fn Route.slide(self) -> Slide { Slide { from: @from, to: @to } }
+// The turns are where the box is between legs. The hull covers the whole route, and is a quick way
+// to rule out most collisions.
+pub type Route {
+  pub readonly from: Rect,
+  first_turn: Rect,
+  second_turn: Rect,
+  pub readonly to: Rect,
+  pub readonly hull: Rect,
+}
 
-// Whether two boxes stay apart if they set off together.
+pub fn Route.straight(from: Rect, to: Rect) -> Route { through(from, from, to, to) }
+
+pub fn Route.bent(self, bend: Bend) -> Route {
+  match bend {
+    :straight => Route.straight(@from, @to)
+    :across_first => @via(Rect { ..@from, left: @to.left, right: @to.right })
+    :down_first => @via(Rect { ..@from, top: @to.top, bottom: @to.bottom })
+  }
+}
+
+fn Route.via(self, corner: Rect) -> Route { through(@from, corner, corner, @to) }
+
+fn through(from: Rect, first_turn: Rect, second_turn: Rect, to: Rect) -> Route {
+  Route {
+    from,
+    first_turn,
+    second_turn,
+    to,
+    hull: from.hull(first_turn).hull(second_turn).hull(to),
+  }
+}
+
+pub fn Route.slide(self, leg: Leg) -> Slide {
+  match leg {
+    :outward => Slide { from: @from, to: @first_turn }
+    :middle => Slide { from: @first_turn, to: @second_turn }
+    :inward => Slide { from: @second_turn, to: @to }
+  }
+}
+
+// Returns how far the box as a whole goes across and down. Growing from one edge doesn't count.
+pub fn Route.travel(self) -> (Int, Int) {
+  (
+    min((@to.left - @from.left).abs(), (@to.right - @from.right).abs()),
+    min((@to.top - @from.top).abs(), (@to.bottom - @from.bottom).abs()),
+  )
+}
+
+// Whether two boxes stay apart if they go in the same wave.
 pub fn Route.can_go_with(self, other: Route) -> Bool {
-  @hull.is_beside(other.hull) or stay_apart(@slide(), other.slide())
+  @hull.is_beside(other.hull) or every_leg(leg => stay_apart(@slide(leg), other.slide(leg)))
+}
+
+// The middle leg comes first, as it's the likeliest to fail.
+fn every_leg(holds: fn(Leg) -> Bool) -> Bool {
+  holds(:middle) and holds(:outward) and holds(:inward)
 }
 
 // The orders in which a box may make its move: before another's, along with it, or after it.
@@ -42,18 +97,19 @@ pub fn Route.safe_orders(self, other: Route) -> Orders {
 
 // Whether the route is clear of a box that stands still.
 fn Route.passes(self, obstacle: Rect) -> Bool {
-  @hull.is_beside(obstacle) or stay_apart(@slide(), Slide { from: obstacle, to: obstacle })
+  still = Slide { from: obstacle, to: obstacle }
+  @hull.is_beside(obstacle) or every_leg(leg => stay_apart(@slide(leg), still))
 }
 
 // Returns the orders in which a box stays within another, given that it starts and ends there.
 pub fn Route.enclosed_orders(self, outer: Route) -> Orders {
   Orders {
     first: outer.from.contains(@hull) and outer.always_contains(@to),
-    together: true,
+    together: outer.first_turn.contains(@first_turn) and outer.second_turn.contains(@second_turn),
     second: outer.always_contains(@from) and outer.to.contains(@hull),
   }
 }
 
 fn Route.always_contains(self, inner: Rect) -> Bool {
-  @from.contains(inner) and @to.contains(inner)
+  [@from, @first_turn, @second_turn, @to].all(rect => rect.contains(inner))
 }

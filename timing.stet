@@ -2,8 +2,9 @@
 // easing that clock can't change which boxes meet.
 
 import ./geometry { Progress, whole }
+import ./routes { Leg }
 
-pub type Stage = exits | wave(Size) | entrances
+pub type Stage = exits | wave(Size, Leg) | entrances
 
 // A moment in a plan. Its progress has already been eased.
 pub data Instant { stage: Stage, progress: Progress }

@@ -1,7 +1,8 @@
 // What one box does over the whole of a plan.
 
-import ./geometry { Progress, Rect, Slide, whole }
+import ./geometry { Progress, Rect, whole }
 import ./layouts { Change, Spot }
+import ./routes { Leg, Route }
 import ./stacking { Height }
 import ./timing { Instant, Stage }
 
@@ -14,61 +15,38 @@ pub data Pose {
   is_lifted: Bool,  // It's above the rest, and may pass over them.
 }
 
-pub type Track { pub readonly change: Change, wave: Size, height: Height }
+// The move of a box that's in both layouts.
+pub data Trip { route: Route, wave: Size, height: Height }
 
-pub fn Track.new(take change: Change, wave: Size, height: Height) -> Track {
-  Track { change, wave, height }
+fn Trip.rect(self, wave: Size, leg: Leg, progress: Progress) -> Rect {
+  if wave < @wave { return @route.from }
+  if wave > @wave { return @route.to }
+  @route.slide(leg).at(progress)
 }
 
-pub fn Track.is_lifted(self) -> Bool {
-  @height.is_lifted and @change.before is not none and @change.after is not none
-}
+// A box has a trip if it's in both layouts.
+pub data Track { change: Change, trip: Trip? }
+
+pub fn Track.is_lifted(self) -> Bool { @trip is some(trip) and trip.height.is_lifted }
 
 pub fn Track.pose(self, key: Str, instant: Instant) -> Pose {
-  match (@change.before, @change.after) {
-    (some(before), some(after)) => match instant.stage {
-      :exits => standing(key, before, 1.0)
-      :wave(wave) => Pose {
-        key,
-        rect: if wave < @wave {
-          before.rect
-        } else if wave > @wave {
-          after.rect
-        } else {
-          Slide { from: before.rect, to: after.rect }.at(instant.progress)
-        },
-        opacity: 1.0,
-        level: @height.level,
-        is_lifted: @height.is_lifted,
-      }
-      :entrances => standing(key, after, 1.0)
+  match instant.stage {
+    :exits if @change.before is some(spot) => {
+      standing(key, spot, if @trip is none { opacity(whole - instant.progress) } else { 1.0 })
     }
-    (some(before), none) => standing(
+    :wave(wave, leg) if @trip is some(trip) => Pose {
       key,
-      before,
-      if instant.stage is :exits { opacity(whole - instant.progress) } else { 0.0 },
-    )
-    (none, some(after)) => standing(
-      key,
-      after,
-      if instant.stage is :entrances { opacity(instant.progress) } else { 0.0 },
-    )
-    (none, none) => panic("every box is in one of the layouts")
+      rect: trip.rect(wave, leg, instant.progress),
+      opacity: 1.0,
+      level: trip.height.level,
+      is_lifted: trip.height.is_lifted,
+    }
+    :entrances if @change.after is some(spot) => {
+      standing(key, spot, if @trip is none { opacity(instant.progress) } else { 1.0 })
+    }
+    else =>
+      standing(key, @change.before else @change.after else panic("every box is in a layout"), 0.0)
   }
-}
-
-// Returns the stages of moving in order, each with the length of its longest slide.
-pub fn stage_lengths(tracks: Map<Text, Track>) -> List<(Stage, Int)> {
-  var longest = List<Int>()
-  for _, track in tracks {
-    before = track.change.before else continue
-    after = track.change.after else continue
-    longest.grow_to(max(longest.size, track.wave + 1), 0)
-    edit length = longest[track.wave]
-    length = max(length, Slide { from: before.rect, to: after.rect }.length())
-  }
-
-  List.filled_by(longest.size, wave => (Stage.wave(wave), longest[wave]))
 }
 
 fn standing(key: Str, spot: Spot, opacity: F64) -> Pose {
@@ -76,3 +54,19 @@ fn standing(key: Str, spot: Spot, opacity: F64) -> Pose {
 }
 
 fn opacity(progress: Progress) -> F64 { F64(progress) / F64(whole) }
+
+// Returns the stages of moving in order, each with the length of its longest slide.
+pub fn stage_lengths(tracks: Map<Text, Track>) -> List<(Stage, Int)> {
+  var longest = Map<(Size, Leg), Int>()
+  for _, track in tracks {
+    trip = track.trip else continue
+    for leg in Leg.all {
+      edit length = longest.get_or_insert((trip.wave, leg), 0)
+      length = max(length, trip.route.slide(leg).length())
+    }
+  }
+
+  longest.entry_list()
+    .sorted_by(entry => (entry.key.0, Int(entry.key.1)))
+    .map(entry => (Stage.wave(entry.key.0, entry.key.1), entry.value))
+}

@@ -4,7 +4,14 @@
 import ./layouts { Change, Spot }
 import ./routes { Route }
 
-pub data Traveler { key: Text, change: Change, straight: Route, carrier: Carrier? }
+pub data Traveler {
+  key: Text,
+  change: Change,
+  straight: Route,
+  carrier: Carrier?,
+  // It stands still, or carries a box that does, which a bend would leave behind.
+  is_anchored: Bool,
+}
 
 // The innermost box that a traveler is nested in from start to end.
 pub data Carrier { id: Size, tie: Tie }
@@ -27,7 +34,13 @@ pub fn list(changes: Map<Text, Change>) -> List<Traveler> {
     })
 
     ids[key] = all.size
-    all.push(Traveler { key, change, straight, carrier })
+    all.push(Traveler { key, change, straight, carrier, is_anchored: not change.is_move() })
+  }
+
+  for id in reverse 0..all.size {
+    if all[id].is_anchored and all[id].carrier is some(carrier) {
+      all[carrier.id].is_anchored = true
+    }
   }
 
   all
