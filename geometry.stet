@@ -50,6 +50,11 @@ pub fn Rect.contains(self, inner: Rect) -> Bool {
   @left <= inner.left and inner.right <= @right and @top <= inner.top and inner.bottom <= @bottom
 }
 
+// Returns none if an edge would be out of range.
+pub fn Rect.shifted(self, x: Int, y: Int) -> Rect? {
+  rect_at(@left + x, @top + y, @width(), @height())
+}
+
 // Returns the smallest rectangle that covers both.
 pub fn Rect.hull(self, other: Rect) -> Rect {
   Rect {

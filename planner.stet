@@ -5,12 +5,14 @@
 // the lowest layer where it does fit. The boxes that are in the way of the most others come last,
 // so they're the ones that give way.
 
+import ./geometry { Rect }
 import ./layouts { Change }
 import ./routes { Bend, Orders, Route, any_order, no_order, only_together }
 import ./schedule { Link, Schedule }
+import ./sidesteps
 import ./travelers { Carrier, Traveler }
 
-pub data Limits { waves: Size, may_bend: Bool }
+pub data Limits { waves: Size, may_bend: Bool, max_sidestep_percent: u16 }
 pub data Choice { route: Route, wave: Size, layer: Size }
 
 // Returns a choice for each box that's in both layouts.
@@ -87,7 +89,11 @@ fn Planner.choice(self, id: Size) -> Choice {
 
 // Returns the course of a box's carrier, which is the one that the box would rather take.
 fn Planner.carried_course(self, id: Size) -> Course {
-  if @all[id].carrier is some(carrier) { @placement(carrier.id).0 } else { Course {} }
+  carrier = @all[id].carrier else return Course {}
+  (course, _) = @placement(carrier.id)
+
+  // A box that sticks out of its carrier may have no room for the same bend.
+  if @all[id].straight.bent(course.bend) is none { Course { layer: course.layer } } else { course }
 }
 
 fn Planner.follow_carrier(edit self, id: Size) -> Bool {
@@ -101,13 +107,34 @@ fn Planner.bend(edit self, id: Size) -> Bool {
   }
 
   layer = @carried_course(id).layer
-  (across, down) = @all[id].straight.travel()
-  if across == 0 or down == 0 { return false }
-  for bend in [Bend.across_first, Bend.down_first] {
+  straight = @all[id].straight
+  (across, down) = straight.travel()
+  var bends: List<Bend> = if across > 0 and down > 0 { [:across_first, :down_first] } else { [] }
+  bends.append(
+    sidesteps.propose(straight, @limits.max_sidestep_percent, route => @obstacles(id, route, layer))
+  )
+  for bend in bends {
     if @place(id, Course { bend, layer }) { return true }
   }
 
   false
+}
+
+// Returns a rectangle that covers the routes of all the boxes that this one would run into.
+fn Planner.obstacles(self, id: Size, route: Route, layer: Size) -> Rect? {
+  var cover: Rect? = none
+  for other in @layers[layer] {
+    if @must_watch(id, route, other) and not route.can_go_with(other.route) {
+      cover = other.route.hull.hull(cover else other.route.hull)
+    }
+  }
+
+  cover
+}
+
+// Whether a box on this route comes near one that it must avoid.
+fn Planner.must_watch(self, id: Size, route: Route, other: Occupant) -> Bool {
+  not route.hull.is_beside(other.route.hull) and @all[id].change.must_avoid(@all[other.id].change)
 }
 
 // This always ends, as a new layer has nothing to avoid, and a box can always go with its carrier.
@@ -122,7 +149,7 @@ fn Planner.lift(edit self, id: Size) {
 
 // Returns false, and changes nothing, if the box doesn't fit.
 fn Planner.place(edit self, id: Size, course: Course) -> Bool {
-  route = @all[id].straight.bent(course.bend)
+  route = @all[id].straight.bent(course.bend) else return false
   links = @links(id, route, course.layer) else return false
   if not @schedule.add(id, links) { return false }
   @layers[course.layer].push(Occupant { id, route })
@@ -133,17 +160,15 @@ fn Planner.place(edit self, id: Size, course: Course) -> Bool {
 // Returns what a box's carrier and the others on a layer allow it, or none if it's blocked in any
 // order.
 fn Planner.links(self, id: Size, route: Route, layer: Size) -> List<Link>? {
-  own = @all[id]
   var links = List<Link>()
-  if own.carrier is some(carrier) {
+  if @all[id].carrier is some(carrier) {
     orders = @carried_orders(route, carrier)
     if orders == no_order { return none }
     if orders != any_order { links.push(Link { other: carrier.id, orders }) }
   }
 
   for other in @layers[layer] {
-    if route.hull.is_beside(other.route.hull) { continue }
-    if not own.change.must_avoid(@all[other.id].change) { continue }
+    if not @must_watch(id, route, other) { continue }
     orders = route.safe_orders(other.route)
     if orders == no_order { return none }
     if orders != any_order { links.push(Link { other: other.id, orders }) }

@@ -38,11 +38,20 @@ pub data Options {
 
   // Without bends, every box goes in a straight line, and more are lifted.
   may_bend: Bool = true,
+
+  // How far a box may step out of its line, as a percentage of how far it goes along it. The
+  // default lets two square tiles swap, but lifts a wide row rather than swing it out by its whole
+  // width.
+  max_sidestep_percent: u16 = 100,
 } where time_per_wave >= 0s
 
 fn Options.limits(self, moving_time: Duration, box_count: Size) -> planner.Limits {
   waves = if @time_per_wave == 0s { box_count } else { moving_time / @time_per_wave }
-  planner.Limits { waves: max(1, min(waves, box_count)), may_bend: @may_bend }
+  planner.Limits {
+    waves: max(1, min(waves, box_count)),
+    may_bend: @may_bend,
+    max_sidestep_percent: @max_sidestep_percent,
+  }
 }
 
 pub type Plan { tracks: Map<Text, Track>, timeline: Timeline }

@@ -6,6 +6,7 @@ pub type Bend =
   | straight
   | across_first  // The box goes sideways, and then up or down.
   | down_first
+  | sidestep(Int, Int)  // It steps by this x and y, makes its move, and steps back.
 
 // Each wave has three legs. Straight moves are made in the middle one, so a box that bends can get
 // out of their way first, and reach its place after they've passed.
@@ -23,11 +24,13 @@ pub type Route {
 
 pub fn Route.straight(from: Rect, to: Rect) -> Route { through(from, from, to, to) }
 
-pub fn Route.bent(self, bend: Bend) -> Route {
+// Returns none if the bend would leave the range of coordinates.
+pub fn Route.bent(self, bend: Bend) -> Route? {
   match bend {
     :straight => Route.straight(@from, @to)
     :across_first => @via(Rect { ..@from, left: @to.left, right: @to.right })
     :down_first => @via(Rect { ..@from, top: @to.top, bottom: @to.bottom })
+    :sidestep(x, y) => through(@from, try @from.shifted(x, y), try @to.shifted(x, y), @to)
   }
 }
 

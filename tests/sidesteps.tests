@@ -1,0 +1,54 @@
+import relayout { Item, Options, Plan }
+import ./helpers { box, corner, pose, tile }
+
+// Of two boxes that are alike, the one that's listed later gives way, which here is "a".
+fn swap_among(others: [Item], parent: Text? = none, options: Options = Options {}) -> Plan {
+  relayout.plan(
+    others + [tile("b", 10, 0, parent), tile("a", 0, 0, parent)],
+    others + [tile("b", 0, 0, parent), tile("a", 10, 0, parent)],
+    900ms,
+    options,
+  )
+}
+
+test "of two tiles that swap, one steps aside, passes the other and steps back" {
+  plan = swap_among([])
+  expect plan.lifted().is_empty()
+  expect corner(plan, "a", 300ms) == (0, -10) and corner(plan, "b", 300ms) == (10, 0)
+  expect corner(plan, "a", 600ms) == (10, -10) and corner(plan, "b", 600ms) == (0, 0)
+}
+
+test "it steps the other way if a neighbor is there, and is lifted if it's hemmed in" {
+  expect corner(swap_among([tile("above", 0, -10)]), "a", 300ms) == (0, 10)
+  expect swap_among([tile("above", 0, -10), tile("below", 10, 10)]).lifted() == ["a"]
+}
+
+test "a detour stays within the parent" {
+  expect corner(swap_among([box("tray", 0, 0, 20, 20)], "tray"), "a", 300ms) == (0, 10)
+  expect swap_among([box("tray", 0, -9, 20, 28)], "tray").lifted() == ["a"]
+}
+
+test "a box is lifted rather than sent too far out of its way" {
+  expect swap_among([], options: Options { max_sidestep_percent: 99 }).lifted() == ["a"]
+}
+
+test "a box goes further out to pass a second obstacle, and leaves it a little room" {
+  still = [box("near", 100, 0, 16, 500), box("far", 200, -30, 16, 25)]
+  plan =
+    relayout.plan(still[..] + [box("a", 0, 0, 16, 16)], still[..] + [box("a", 300, 0, 16, 16)], 1s)
+  expect plan.lifted().is_empty() and pose(plan, "a", 500ms).rect.bottom == -32
+}
+
+test "no detour leaves the range of coordinates, even for a part that sticks out" {
+  top = -1_000_000_000
+  post = tile("post", 50, top + each(0, 11))
+  y = post.rect.top
+  plan = relayout.plan(
+    [tile("a", 0, y), tile("tag", -10, top, "a"), post],
+    [tile("a", 100, y), tile("tag", 90, top, "a"), post],
+    1s,
+  )
+
+  expect not plan.lifted().has("a")
+  expect corner(plan, "a", 500ms) == (50, if y == top { top + 11 } else { top })
+}
