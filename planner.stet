@@ -57,7 +57,7 @@ fn placing_order(all: [Traveler]) -> List<Size> {
 data Course { bend: Bend = :straight, layer: Size = 0 }
 
 // A box that's on a layer.
-data Occupant { id: Size, route: Route }
+data Occupant { id: Size, route: Route, is_bent: Bool = false }
 
 type Planner {
   all: List<Traveler>,
@@ -120,11 +120,12 @@ fn Planner.bend(edit self, id: Size) -> Bool {
   false
 }
 
-// Returns a rectangle that covers the routes of all the boxes that this one would run into.
+// Returns a rectangle that covers the routes of all the boxes that this one would run into. Boxes
+// that bend are left out, or each detour would go around the last, ever further from the layout.
 fn Planner.obstacles(self, id: Size, route: Route, layer: Size) -> Rect? {
   var cover: Rect? = none
   for other in @layers[layer] {
-    if @must_watch(id, route, other) and not route.can_go_with(other.route) {
+    if not other.is_bent and @must_watch(id, route, other) and not route.can_go_with(other.route) {
       cover = other.route.hull.hull(cover else other.route.hull)
     }
   }
@@ -152,7 +153,7 @@ fn Planner.place(edit self, id: Size, course: Course) -> Bool {
   route = @all[id].straight.bent(course.bend) else return false
   links = @links(id, route, course.layer) else return false
   if not @schedule.add(id, links) { return false }
-  @layers[course.layer].push(Occupant { id, route })
+  @layers[course.layer].push(Occupant { id, route, is_bent: course.bend != :straight })
   @placed[id] = (course, route)
   true
 }

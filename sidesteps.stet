@@ -3,6 +3,10 @@
 import ./geometry { Rect }
 import ./routes { Bend, Route }
 
+// Each try goes past all that blocked the last. In a crowd that could go on for a long time, and
+// would seldom find a way.
+const tries_per_direction = 3
+
 table Direction | x: Int | y: Int {
   up            | 0      | -1
   down          | 0      | 1
@@ -33,7 +37,9 @@ pub fn propose(straight: Route, max_percent: u16, obstacles: fn(Route) -> Rect?)
   for direction in Direction.all {
     reach = (if direction.x == 0 { across } else { down }) * Int(max_percent) / 100
     var distance = direction.distance_past(straight.hull, first_obstacle)
-    while 0 < distance <= reach {
+    for _ in 0..tries_per_direction {
+      if distance <= 0 or distance > reach { break }
+
       // Passing with a little room looks better than brushing past, so that's tried first.
       if margin > 0 and distance + margin <= reach {
         found.push((distance, direction.step(distance + margin)))

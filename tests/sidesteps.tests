@@ -1,5 +1,5 @@
 import relayout { Item, Options, Plan }
-import ./helpers { box, corner, pose, tile }
+import ./helpers { box, corner, pose, rows, tile }
 
 // Of two boxes that are alike, the one that's listed later gives way, which here is "a".
 fn swap_among(others: [Item], parent: Text? = none, options: Options = Options {}) -> Plan {
@@ -37,6 +37,14 @@ test "a box goes further out to pass a second obstacle, and leaves it a little r
   plan =
     relayout.plan(still[..] + [box("a", 0, 0, 16, 16)], still[..] + [box("a", 300, 0, 16, 16)], 1s)
   expect plan.lifted().is_empty() and pose(plan, "a", 500ms).rect.bottom == -32
+}
+
+test "detours don't go around each other" {
+  keys = List.filled_by(100, i => "k{i}")
+  plan = relayout.plan(rows(keys.join(" ")), rows(keys.reversed().join(" ")), 1s)
+  for n in 0..100 {
+    expect plan.frame(n * 10ms).all(each => each.rect.left.abs() <= 301)
+  }
 }
 
 test "no detour leaves the range of coordinates, even for a part that sticks out" {
