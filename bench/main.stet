@@ -1,0 +1,41 @@
+// Times the planner on large layouts, and counts what it lifts.
+
+import random
+import relayout { Item, Rect }
+
+fn grid(order: [Int], per_row: Int, width: Int) -> List<Item> {
+  List.filled_by(order.size, i => {
+    Item {
+      key: "box {order[i]}",
+      rect: Rect(i % per_row * (width + 8), i / per_row * 48, width, 40),
+    }
+  })
+}
+
+fn measure(title: Str, before: [Item], after: [Item]) {
+  start = Clock.monotonic()
+  plan = relayout.plan(before, after, 1s)
+  planned = Clock.monotonic()
+  drawn = plan.frame(500ms).size
+  Console.print(
+    "{title}: {drawn} boxes, {plan.lifted().size} lifted, {planned - start} to plan, {Clock.monotonic() - planned} a frame"
+  )
+}
+
+fn main() {
+  var rng = random.new(1)
+  for count in [100, 1_000, 10_000] {
+    order = List.filled_by(count, i => i)
+    var shuffled = copy order
+    rng.shuffle(edit shuffled)
+    side = count.isqrt()
+    list = grid(order, 1, 300)
+    tiles = grid(order, side, 40)
+    measure("list, last to first", list, grid([count - 1] + order[..count - 1], 1, 300))
+    measure("list, shuffled", list, grid(shuffled, 1, 300))
+    measure("list, reversed", list, grid(order.reversed(), 1, 300))
+    measure("grid, first removed", tiles, grid(order[1..], side, 40))
+    measure("grid, narrowed", tiles, grid(order, side - 1, 40))
+    measure("grid, shuffled", tiles, grid(shuffled, side, 40))
+  }
+}
