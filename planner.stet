@@ -2,8 +2,7 @@
 //
 // Boxes are placed one at a time, each in a wave that keeps it clear of the others on its layer.
 // Layer 0 is the ground. A box that doesn't fit there tries to bend, and failing that is lifted to
-// the lowest layer where it does fit. The boxes that are in the way of the most others come last,
-// so they're the ones that give way.
+// the lowest layer where it does fit. So the boxes that come last are the ones that give way.
 
 import ./geometry { Rect }
 import ./layouts { Change }
@@ -15,13 +14,42 @@ import ./travelers { Carrier, Traveler }
 pub data Limits { waves: Size, may_bend: Bool, max_sidestep_percent: u16 }
 pub data Choice { route: Route, wave: Size, layer: Size }
 
-// Returns a choice for each box that's in both layouts.
+// Returns a choice for each box that's in both layouts. It tries two orders, as each often beats
+// the other: a box that's in the way of many is the best to lift, and one that goes far has room to
+// bend.
 pub fn choose(changes: Map<Text, Change>, limits: Limits) -> Map<Text, Choice> {
-  var planner = Planner(travelers.list(changes), limits)
+  all = travelers.list(changes)
+  var best = place_all(all, obstruction(all), limits)
+  if lift_count(best) > 0 {
+    other = place_all(all, all.map(each => each.straight.slide(:middle).length()), limits)
+    if lift_count(other) < lift_count(best) { best = other }
+  }
+
+  Map.of_pairs(List.filled_by(all.size, id => (all[id].key, best[id])))
+}
+
+fn lift_count(choices: [Choice]) -> Size { choices.count(choice => choice.layer > 0) }
+
+// Scores each traveler by how many others it's in the way of.
+fn obstruction(all: [Traveler]) -> List<Int> {
+  var scores = List.filled(all.size, 0)
+  travelers.each_collision(all, (i, j) => {
+    // A collision that no delay can prevent counts for more than any number of others.
+    weight = if all[i].straight.safe_orders(all[j].straight) == no_order { all.size } else { 1 }
+    scores[i] += weight
+    scores[j] += weight
+  })
+
+  scores
+}
+
+// The travelers with the highest scores are the ones that give way.
+fn place_all(all: [Traveler], take scores: List<Int>, limits: Limits) -> List<Choice> {
+  var planner = Planner(all, limits)
 
   // Every box that can go without a detour of its own is placed first, so no detour takes its room.
   var stuck = List<Size>()
-  for id in placing_order(planner.all) {
+  for id in placing_order(all, scores) {
     if not planner.follow_carrier(id) { stuck.push(id) }
   }
 
@@ -29,28 +57,20 @@ pub fn choose(changes: Map<Text, Change>, limits: Limits) -> Map<Text, Choice> {
     if not planner.follow_carrier(id) and not planner.bend(id) { planner.lift(id) }
   }
 
-  Map.of_pairs(List.filled_by(planner.all.size, id => (planner.all[id].key, planner.choice(id))))
+  List.filled_by(all.size, id => planner.choice(id))
 }
 
-// Lists the travelers that move. Of two that are equally in the way, the larger comes first, since
-// it would cover more if it were lifted.
-fn placing_order(all: [Traveler]) -> List<Size> {
-  var obstructed = List.filled(all.size, 0)
-  travelers.each_collision(all, (i, j) => {
-    // A collision that no delay can prevent counts for more than any number of others.
-    weight = if all[i].straight.safe_orders(all[j].straight) == no_order { all.size } else { 1 }
-    obstructed[i] += weight
-    obstructed[j] += weight
-  })
-
+// Lists the travelers that move. Of two with the same score, the larger comes first, since it would
+// cover more if it were lifted.
+fn placing_order(all: [Traveler], take scores: List<Int>) -> List<Size> {
   // Carriers come before what they carry, so that it can follow their lead.
   for id, traveler in all {
-    if traveler.carrier is some(carrier) { obstructed[id] += obstructed[carrier.id] + 1 }
+    if traveler.carrier is some(carrier) { scores[id] += scores[carrier.id] + 1 }
   }
 
   var order = List.filled_by(all.size, id => Size(id))
   order.retain(id => all[id].moves())
-  order.sort_by(id => (obstructed[id], -all[id].straight.to.area()))
+  order.sort_by(id => (scores[id], -all[id].straight.to.area()))
   order
 }
 
@@ -60,7 +80,7 @@ data Course { bend: Bend = :straight, layer: Size = 0 }
 data Occupant { id: Size, route: Route, is_bent: Bool = false }
 
 type Planner {
-  all: List<Traveler>,
+  all: [Traveler],
   limits: Limits,
   placed: List<(Course, Route)?>,
   layers: List<List<Occupant>>,
@@ -68,7 +88,7 @@ type Planner {
 }
 
 // The boxes that don't move start out on the ground.
-fn Planner.new(take all: List<Traveler>, limits: Limits) -> Planner {
+fn Planner.new(all: [Traveler], limits: Limits) -> Planner {
   var placed = List<(Course, Route)?>(), ground = List<Occupant>()
   for id, traveler in all {
     placed.push(if traveler.moves() { none } else { (Course {}, traveler.straight) })

@@ -28,7 +28,8 @@ test "a box waits for its place to be free, in whatever order they're listed" {
 test "boxes are lifted if there's no time for them all to wait" {
   (before, after) = (staircase(8, 0), staircase(8, 1))
   expect relayout.plan(before, after, 800ms).lifted().is_empty()
-  expect relayout.plan(before, after, 799ms).lifted().size == 1
+  expect relayout.plan(before, after, 799ms, Options { may_bend: false }).lifted().size == 1
+  expect relayout.plan(before, after, 799ms).lifted().is_empty()
   expect relayout.plan(before, after, 100ms, Options { may_bend: false }).lifted().size == 4
   expect relayout.plan(before, after, 100ms).lifted().size == 3
   expect relayout.plan(before, after, 100ms, Options { time_per_wave: 0s }).lifted().is_empty()

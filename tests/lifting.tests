@@ -20,6 +20,26 @@ test "of two rows that swap, the smaller is lifted" {
   expect relayout.plan(before, after, 1s).lifted() == ["small"]
 }
 
+test "a tall row is lifted over three short ones, though it has less far to go" {
+  tall = box("tall", 0, 30, 300, 100)
+  after = rows("a b c").map(row => box(row.key, 0, row.rect.top + 100, 300, 10))
+  plan = relayout.plan(rows("a b c") + [tall], after + [box("tall", 0, 0, 300, 100)], 1s)
+  expect plan.lifted() == ["tall"]
+}
+
+fn grid(per_row: Int) -> List<Item> {
+  var layout: List<Item> = [box("window", 0, 0, 48, 48)]
+  for i in 0..8 {
+    layout.push(tile("k{i}", i % per_row * 12, i / per_row * 12, "window"))
+  }
+
+  layout
+}
+
+test "as a grid gets narrower, the tiles that go far are the ones to give way" {
+  expect relayout.plan(grid(4), grid(3), 1s).lifted() == ["k3"]
+}
+
 test "a box that stands in the way is neither moved nor lifted" {
   plan = relayout.plan(rows("a b c"), rows("c b a"), 1s)
   expect plan.lifted().sorted() == ["a", "c"]
