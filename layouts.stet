@@ -36,14 +36,36 @@ pub data Change { before: Spot?, after: Spot? }
 
 // Returns the old layout's boxes in the order given, and then those that enter.
 pub fn changes(before: [Item], after: [Item]) -> Map<Text, Change> fails BadLayout {
+  claim if succeeds {
+    records(result, :before, before) and records(result, :after, after)
+  }
+
   old_spots = spots(before, :before)
   new_spots = spots(after, :after)
   var paired = Map<Text, Change>()
   for key, spot in old_spots {
+    invariant every each: Text {
+      paired.get(each)
+        == if old_spots.has(each) and not _rest.has(each) {
+          some(Change { before: old_spots.get(each), after: new_spots.get(each) })
+        } else {
+          none
+        }
+    }
+
     paired[key] = Change { before: spot, after: new_spots.get(key) }
   }
 
   for key, spot in new_spots {
+    invariant every each: Text {
+      paired.get(each)
+        == if old_spots.has(each) or (new_spots.has(each) and not _rest.has(each)) {
+          some(Change { before: old_spots.get(each), after: new_spots.get(each) })
+        } else {
+          none
+        }
+    }
+
     if not old_spots.has(key) { paired[key] = Change { before: none, after: spot } }
   }
 
@@ -51,6 +73,14 @@ pub fn changes(before: [Item], after: [Item]) -> Map<Text, Change> fails BadLayo
 }
 
 fn spots(items: [Item], side: Side) -> Map<Text, Spot> fails BadLayout {
+  claim if succeeds {
+    every item in items { result.get(item.key)?.rect == item.rect }
+  }
+
+  claim if succeeds {
+    every key, _ in result { items.any(item => item.key == key) }
+  }
+
   spans = level_spans(items, side)
   var found = Map<Text, Spot>()
   for i, item in items {
@@ -149,4 +179,20 @@ pub fn Change.must_avoid(self, other: Change) -> Bool {
 
 fn overlap(first: Spot?, second: Spot?) -> Bool {
   first is some(a) and second is some(b) and a.rect.overlaps(b.rect)
+}
+
+// On one side, the changes have the layout's rectangles, and no others.
+pub spec fn records(paired: Map<Text, Change>, side: Side, layout: [Item]) -> Bool {
+  (every item in layout {
+    paired.get(item.key) is some(change)
+      and change.on(side) is some(spot)
+      and spot.rect == item.rect
+  })
+    and every key, change in paired {
+      change.on(side) is none or layout.any(item => item.key == key)
+    }
+}
+
+pub spec fn Change.on(self, side: Side) -> Spot? {
+  if side is :before { @before } else { @after }
 }

@@ -12,7 +12,7 @@ import ./sidesteps
 import ./travelers { Carrier, Traveler }
 
 pub data Limits { waves: Size, may_bend: Bool, max_sidestep_percent: u16 }
-pub data Choice { route: Route, wave: Size, layer: Size }
+pub data Choice { bend: Bend, wave: Size, layer: Size }
 
 // Returns a choice for each box that's in both layouts. It tries two orders, as each often beats
 // the other: a box that's in the way of many is the best to lift, and one that goes far has room to
@@ -103,8 +103,8 @@ fn Planner.placement(self, id: Size) -> (Course, Route) {
 }
 
 fn Planner.choice(self, id: Size) -> Choice {
-  (course, route) = @placement(id)
-  Choice { route, wave: @schedule.waves[id], layer: course.layer }
+  (course, _) = @placement(id)
+  Choice { bend: course.bend, wave: @schedule.waves[id], layer: course.layer }
 }
 
 // Returns the course of a box's carrier, which is the one that the box would rather take.

@@ -9,7 +9,7 @@ import ./layouts
 import ./planner
 import ./stacking
 import ./timing { Phases, Timeline }
-import ./tracks { Track, Trip }
+import ./tracks { Track }
 import ./travelers
 
 pub type Rect = geometry.Rect
@@ -63,6 +63,22 @@ pub fn plan(
   duration: Duration,
   options: Options = Options {},
 ) -> Plan fails BadLayout | BadDuration {
+  // The plan starts exactly at the old layout, and ends exactly at the new one.
+  claim if succeeds { result.shows(before, 0s) and result.shows(after, duration) }
+
+  // A box whose place hasn't changed never moves.
+  claim if succeeds {
+    every first in before {
+      every last in after {
+        if first.key == last.key and first.rect == last.rect {
+          every time: Duration {
+            if result.pose(first.key, time) returns pose { pose?.rect == first.rect }
+          }
+        }
+      }
+    }
+  }
+
   if duration <= 0s { fail BadDuration { duration } }
   changes = layouts.changes(before, after)
   phases = Phases {
@@ -74,13 +90,7 @@ pub fn plan(
   moving = phases.moving_span(duration)
   choices = planner.choose(changes, options.limits(moving.length(), changes.size))
   heights = stacking.heights(changes, key => choices.get(key)?.layer else 0)
-  var planned = Map<Text, Track>()
-  for key, change in changes {
-    trip = choices.get(key)
-      .map(choice => Trip { route: choice.route, wave: choice.wave, height: heights[key] })
-    planned[key] = Track { change, trip }
-  }
-
+  planned = tracks.lay_out(changes, choices, heights)
   timeline = Timeline(duration, moving, tracks.stage_lengths(planned))
   Plan { tracks: planned, timeline }
 }
@@ -119,4 +129,16 @@ pub fn collisions(before: [Item], after: [Item]) -> List<(Text, Text)> fails Bad
 
   pairs.sort()
   pairs
+}
+
+// Every box of the layout is in its place and opaque, and no other box can be seen.
+spec fn Plan.shows(self, layout: [Item], time: Duration) -> Bool {
+  (every item in layout {
+    @pose(item.key, time) is some(pose) and pose.rect == item.rect and pose.opacity == 1.0
+  })
+    and every key: Text {
+      if @pose(key, time) is some(pose) and pose.opacity != 0.0 {
+        layout.any(item => item.key == key)
+      }
+    }
 }

@@ -21,22 +21,33 @@ pub type Route {
   pub readonly to: Rect,
   pub readonly hull: Rect,
 }
+  claim @hull.contains(@from)
+    and @hull.contains(@first_turn)
+    and @hull.contains(@second_turn)
+    and @hull.contains(@to)
+  claim if @from == @to { @first_turn == @from and @second_turn == @from }
 
 pub fn Route.straight(from: Rect, to: Rect) -> Route { through(from, from, to, to) }
 
 // Returns none if the bend would leave the range of coordinates.
 pub fn Route.bent(self, bend: Bend) -> Route? {
+  claim if result is some(route) { route.from == @from and route.to == @to }
+
+  if @from == @to { return self }  // A box whose place hasn't changed never moves.
   match bend {
     :straight => Route.straight(@from, @to)
-    :across_first => @via(Rect { ..@from, left: @to.left, right: @to.right })
-    :down_first => @via(Rect { ..@from, top: @to.top, bottom: @to.bottom })
+    :across_first | :down_first => {
+      (x, y) = if bend is :across_first { (@to, @from) } else { (@from, @to) }
+      corner = Rect { left: x.left, top: y.top, right: x.right, bottom: y.bottom }
+      through(@from, corner, corner, @to)
+    }
     :sidestep(x, y) => through(@from, try @from.shifted(x, y), try @to.shifted(x, y), @to)
   }
 }
 
-fn Route.via(self, corner: Rect) -> Route { through(@from, corner, corner, @to) }
-
 fn through(from: Rect, first_turn: Rect, second_turn: Rect, to: Rect) -> Route {
+  proved require if from == to { first_turn == from and second_turn == from }
+
   Route {
     from,
     first_turn,

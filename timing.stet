@@ -9,6 +9,9 @@ pub type Stage = exits | wave(Size, Leg) | entrances
 // A moment in a plan. Its progress has already been eased.
 pub data Instant { stage: Stage, progress: Progress }
 
+pub const first_instant = Instant { stage: :exits, progress: 0 }
+pub const last_instant = Instant { stage: :entrances, progress: whole }
+
 pub data Span { start: Duration, end: Duration }
 
 pub fn Span.length(self) -> Duration { @end - @start }
@@ -37,6 +40,8 @@ pub fn Phases.moving_span(self, duration: Duration) -> Span {
 // Each stage of moving comes with the length of its longest slide. Its time goes by the square root
 // of that, so boxes accelerate about as hard in one stage as in another.
 pub fn Timeline.new(duration: Duration, moving: Span, lengths: [(Stage, Int)]) -> Timeline {
+  claim result.duration == duration
+
   var stages = List<(Stage, Span)>()
   stages.push((:exits, Span { start: 0s, end: moving.start }))
   stages.append(divide(moving, lengths.map(((stage, length)) => (stage, (length << 16).isqrt()))))
@@ -65,8 +70,14 @@ fn share(amount: Int, part: Int, total: Int) -> Int {
 
 // Any time before the start counts as the start, and any time after the end as the end.
 pub fn Timeline.at(self, time: Duration) -> Instant {
-  if time <= 0s { return Instant { stage: :exits, progress: 0 } }
-  if time >= @duration { return Instant { stage: :entrances, progress: whole } }
+  claim if time <= 0s {
+    result == first_instant
+  } else if time >= @duration {
+    result == last_instant
+  }
+
+  if time <= 0s { return first_instant }
+  if time >= @duration { return last_instant }
   (stage, span) = @stages[@stages.partition_point(((_, each)) => each.end <= time)]
   elapsed = share(whole, (time - span.start).micros(), span.length().micros())
   Instant { stage, progress: eased(elapsed) }

@@ -2,9 +2,10 @@
 
 import ./geometry { Progress, Rect, whole }
 import ./layouts { Change, Spot }
+import ./planner { Choice }
 import ./routes { Leg, Route }
 import ./stacking { Height }
-import ./timing { Instant, Stage }
+import ./timing { Instant, Stage, first_instant, last_instant }
 
 // How to draw a box at one moment.
 pub data Pose {
@@ -16,7 +17,7 @@ pub data Pose {
 }
 
 // The move of a box that's in both layouts.
-pub data Trip { route: Route, wave: Size, height: Height }
+data Trip { route: Route, wave: Size, height: Height }
 
 fn Trip.rect(self, wave: Size, leg: Leg, progress: Progress) -> Rect {
   if wave < @wave { return @route.from }
@@ -24,12 +25,48 @@ fn Trip.rect(self, wave: Size, leg: Leg, progress: Progress) -> Rect {
   @route.slide(leg).at(progress)
 }
 
-// A box has a trip if it's in both layouts.
-pub data Track { change: Change, trip: Trip? }
+pub type Track { pub readonly change: Change, trip: Trip? }
+  // A box has a trip if it's in both layouts, and it leads from the old place to the new.
+  claim if @change.before is some(before) and @change.after is some(after) {
+    @trip is some(trip) and trip.route.from == before.rect and trip.route.to == after.rect
+  } else {
+    @trip is none
+  }
+
+pub fn lay_out(
+  changes: Map<Text, Change>,
+  choices: Map<Text, Choice>,
+  heights: Map<Text, Height>,
+) -> Map<Text, Track> {
+  claim every key: Text { result.get(key)?.change == changes.get(key) }
+
+  var tracks = Map<Text, Track>()
+  for key, change in changes { tracks[key] = Track(change, choices.get(key), heights[key]) }
+
+  tracks
+}
+
+fn Track.new(change: Change, choice: Choice?, height: Height) -> Track {
+  claim result.change == change
+
+  before = change.before else return Track { change, trip: none }
+  after = change.after else return Track { change, trip: none }
+  chosen = choice else panic("the planner places every box that's in both layouts")
+  route = Route.straight(before.rect, after.rect).bent(chosen.bend)
+    else panic("the planner has tried this bend")
+  Track { change, trip: Trip { route, wave: chosen.wave, height } }
+}
 
 pub fn Track.is_lifted(self) -> Bool { @trip is some(trip) and trip.height.is_lifted }
 
 pub fn Track.pose(self, key: Str, instant: Instant) -> Pose {
+  claim result.key == key
+  claim if instant == first_instant { shows_spot(result, @change.before) }
+  claim if instant == last_instant { shows_spot(result, @change.after) }
+  claim if @change.before is some(spot) and @change.after?.rect == spot.rect {
+    result.rect == spot.rect
+  }
+
   match instant.stage {
     :exits if @change.before is some(spot) => {
       standing(key, spot, if @trip is none { opacity(whole - instant.progress) } else { 1.0 })
@@ -69,4 +106,8 @@ pub fn stage_lengths(tracks: Map<Text, Track>) -> List<(Stage, Int)> {
   longest.entry_list()
     .sorted_by(entry => (entry.key.0, Int(entry.key.1)))
     .map(entry => (Stage.wave(entry.key.0, entry.key.1), entry.value))
+}
+
+pub spec fn shows_spot(pose: Pose, spot: Spot?) -> Bool {
+  if spot is some(at) { pose.rect == at.rect and pose.opacity == 1.0 } else { pose.opacity == 0.0 }
 }
