@@ -67,6 +67,10 @@ pub fn Rect.hull(self, other: Rect) -> Rect {
 
 // Whether the rectangles share some area. Those that only touch don't, and nor do those with none.
 pub fn Rect.overlaps(self, other: Rect) -> Bool {
+  claim result
+    == (max(@left, other.left) < min(@right, other.right)
+      and max(@top, other.top) < min(@bottom, other.bottom))
+
   not @is_beside(other)
     and @left < @right
     and @top < @bottom

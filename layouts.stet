@@ -31,8 +31,8 @@ BadLayout is Shown {
 // nested in this one have the levels from just above its own to `last_nested_level`.
 pub data Spot { rect: Rect, parent: Text?, level: Size, last_nested_level: Size }
 
-// A box's spots in the two layouts. It has at least one.
-pub data Change { before: Spot?, after: Spot? }
+// A box's spots in the two layouts.
+pub data Change { before: Spot?, after: Spot? } where before is not none or after is not none
 
 // Returns the old layout's boxes in the order given, and then those that enter.
 pub fn changes(before: [Item], after: [Item]) -> Map<Text, Change> fails BadLayout {

@@ -9,7 +9,7 @@ import ./layouts
 import ./planner
 import ./stacking
 import ./timing { Phases, Timeline }
-import ./tracks { Track }
+import ./tracks { Track, all_clear }
 import ./travelers
 
 pub type Rect = geometry.Rect
@@ -55,6 +55,7 @@ fn Options.limits(self, moving_time: Duration, box_count: Size) -> planner.Limit
 }
 
 pub type Plan { tracks: Map<Text, Track>, timeline: Timeline }
+  claim all_clear(@tracks) and @timeline.duration > 0s
 
 // Plans the change from one layout to another. A box is known in both by its key.
 pub fn plan(
@@ -65,6 +66,7 @@ pub fn plan(
 ) -> Plan fails BadLayout | BadDuration {
   // The plan starts exactly at the old layout, and ends exactly at the new one.
   claim if succeeds { result.shows(before, 0s) and result.shows(after, duration) }
+  claim if succeeds { result.duration() == duration }
 
   // A box whose place hasn't changed never moves.
   claim if succeeds {
@@ -91,6 +93,7 @@ pub fn plan(
   choices = planner.choose(changes, options.limits(moving.length(), changes.size))
   heights = stacking.heights(changes, key => choices.get(key)?.layer else 0)
   planned = tracks.lay_out(changes, choices, heights)
+  if not tracks.are_clear(planned) { panic("the planner let two boxes collide") }
   timeline = Timeline(duration, moving, tracks.stage_lengths(planned))
   Plan { tracks: planned, timeline }
 }
@@ -141,4 +144,27 @@ spec fn Plan.shows(self, layout: [Item], time: Duration) -> Bool {
         layout.any(item => item.key == key)
       }
     }
+}
+
+// Unrelated boxes that are apart in both layouts overlap on the way only if one is lifted. The
+// layouts are what the plan shows at its start and its end, as `plan` claims.
+pub proof fn Plan.keeps_apart(self, a: Str, b: Str, time: Duration) {
+  require a != b, @tracks.has(a), @tracks.has(b)
+  require not @tracks[a].change.is_related_to(@tracks[b].change)
+  require not are_seen_to_overlap(@pose(a, 0s), @pose(b, 0s))
+  require not are_seen_to_overlap(@pose(a, @duration()), @pose(b, @duration()))
+
+  claim if @pose(a, time) returns first {
+    if @pose(b, time) returns second {
+      if are_seen_to_overlap(first, second) {
+        first?.is_lifted == true or second?.is_lifted == true
+      }
+    }
+  }
+
+  if @timeline.at(time) returns instant { tracks.never_collide(@tracks, a, b, instant) }
+}
+
+spec fn are_seen_to_overlap(first: Pose?, second: Pose?) -> Bool {
+  first is some(a) and second is some(b) and tracks.seen_to_overlap(a, b)
 }

@@ -1,6 +1,6 @@
 // The way that a box takes, and whether two boxes' ways are clear of each other.
 
-import ./geometry { Rect, Slide, stay_apart }
+import ./geometry { Progress, Rect, Slide, stay_apart }
 
 pub type Bend =
   | straight
@@ -126,4 +126,39 @@ pub fn Route.enclosed_orders(self, outer: Route) -> Orders {
 
 fn Route.always_contains(self, inner: Rect) -> Bool {
   [@from, @first_turn, @second_turn, @to].all(rect => rect.contains(inner))
+}
+
+// In each order that's called safe, the box that's moving is clear of the other, whether that one
+// is waiting, moving too, or has arrived.
+pub proof fn orders_are_safe(a: Route, b: Route, leg: Leg, progress: Progress) {
+  spec orders = a.safe_orders(b)
+  spec a_now = a.slide(leg).at(progress)
+  spec b_now = b.slide(leg).at(progress)
+
+  claim if orders.first {
+    not a_now.overlaps(b.from) and not a.to.overlaps(b.from) and not a.to.overlaps(b_now)
+  }
+
+  claim if orders.together { not a_now.overlaps(b_now) }
+  claim if orders.second {
+    not a.from.overlaps(b_now) and not a.from.overlaps(b.to) and not a_now.overlaps(b.to)
+  }
+
+  passes_safely(a, b.from, leg, progress)
+  passes_safely(a, b.to, leg, progress)
+  passes_safely(b, a.from, leg, progress)
+  passes_safely(b, a.to, leg, progress)
+  if a.hull.is_beside(b.hull) or stay_apart(a.slide(leg), b.slide(leg)) {
+    geometry.never_meet(a.slide(leg), b.slide(leg), progress)
+  }
+}
+
+proof fn passes_safely(route: Route, obstacle: Rect, leg: Leg, progress: Progress) {
+  claim if route.passes(obstacle) {
+    not route.slide(leg).at(progress).overlaps(obstacle) and not route.to.overlaps(obstacle)
+  }
+
+  if route.passes(obstacle) {
+    geometry.never_meet(route.slide(leg), Slide { from: obstacle, to: obstacle }, progress)
+  }
 }

@@ -92,6 +92,31 @@ fn standing(key: Str, spot: Spot, opacity: F64) -> Pose {
 
 fn opacity(progress: Progress) -> F64 { F64(progress) / F64(whole) }
 
+// Whether every two boxes that must avoid each other do, unless one is lifted. This checks the
+// planner's work, so that the planner can search however it likes and needs no proof.
+pub fn are_clear(tracks: Map<Text, Track>) -> Bool {
+  claim if result { all_clear(tracks) }
+
+  for key, a in tracks {
+    if a.is_lifted() or not a.change.is_move() { continue }
+    for other, b in tracks {
+      if not a.is_clear_of(b) and key != other { return false }
+    }
+  }
+
+  true
+}
+
+fn Track.is_clear_of(self, other: Track) -> Bool {
+  own = @trip else return true
+  theirs = other.trip else return true
+  own.route.hull.is_beside(theirs.route.hull)
+    or own.height.is_lifted
+    or theirs.height.is_lifted
+    or not @change.must_avoid(other.change)
+    or own.route.safe_orders(theirs.route).allow(own.wave, theirs.wave)
+}
+
 // Returns the stages of moving in order, each with the length of its longest slide.
 pub fn stage_lengths(tracks: Map<Text, Track>) -> List<(Stage, Int)> {
   var longest = Map<(Size, Leg), Int>()
@@ -110,4 +135,44 @@ pub fn stage_lengths(tracks: Map<Text, Track>) -> List<(Stage, Int)> {
 
 pub spec fn shows_spot(pose: Pose, spot: Spot?) -> Bool {
   if spot is some(at) { pose.rect == at.rect and pose.opacity == 1.0 } else { pose.opacity == 0.0 }
+}
+
+pub spec fn all_clear(tracks: Map<Text, Track>) -> Bool {
+  every key, a in tracks {
+    every other, b in tracks {
+      if key != other and a.change.is_move() { a.is_clear_of(b) }
+    }
+  }
+}
+
+pub spec fn seen_to_overlap(a: Pose, b: Pose) -> Bool {
+  a.opacity != 0.0 and b.opacity != 0.0 and a.rect.overlaps(b.rect)
+}
+
+pub proof fn never_collide(tracks: Map<Text, Track>, a: Str, b: Str, instant: Instant) {
+  require all_clear(tracks), tracks.has(a), tracks.has(b), a != b
+  require tracks[a].change.must_avoid(tracks[b].change)
+
+  spec one = tracks[a].pose(a, instant)
+  spec other = tracks[b].pose(b, instant)
+
+  claim if seen_to_overlap(one, other) { one.is_lifted or other.is_lifted }
+
+  if instant.stage is :wave(wave, leg)
+      and tracks[a].trip is some(first)
+      and tracks[b].trip is some(second) {
+    trips_never_meet(first, second, wave, leg, instant.progress)
+    trips_never_meet(second, first, wave, leg, instant.progress)
+  }
+}
+
+proof fn trips_never_meet(a: Trip, b: Trip, wave: Size, leg: Leg, progress: Progress) {
+  spec are_apart = not a.route.from.overlaps(b.route.from) and not a.route.to.overlaps(b.route.to)
+  spec stand_still = a.route.from == a.route.to and b.route.from == b.route.to
+
+  claim if are_apart and (stand_still or a.route.safe_orders(b.route).allow(a.wave, b.wave)) {
+    not a.rect(wave, leg, progress).overlaps(b.rect(wave, leg, progress))
+  }
+
+  routes.orders_are_safe(a.route, b.route, leg, progress)
 }
