@@ -2,8 +2,8 @@
 // out from the layouts here, with none of the package's own code.
 
 import random
-import relayout { Item, Plan, Pose, Rect }
-import ./helpers { box }
+import relayout { Item, Options, Plan, Pose, Rect }
+import ./helpers { box, pose }
 
 const frame_count = 240
 
@@ -27,7 +27,7 @@ fn are_strangers(layout: [Item], a: Str, b: Str) -> Bool {
 fn expect_shows(frame: [Pose], layout: [Item]) {
   expect frame.size == layout.size
   for item in layout {
-    shown = frame.first_where(pose => pose.key == item.key) else panic("a box is missing")
+    shown = frame.first_where(each => each.key == item.key) else panic("a box is missing")
     expect shown.rect == item.rect and shown.opacity == 1.0 and not shown.is_lifted
     for other in frame {
       if other.key == item.parent { expect other.level < shown.level }
@@ -35,13 +35,44 @@ fn expect_shows(frame: [Pose], layout: [Item]) {
   }
 }
 
-fn expect_rules(before: [Item], after: [Item], duration: Duration) {
-  plan = relayout.plan(before, after, duration)
+// How different two poses are. A unit of movement counts the same as a hundredth of opacity.
+fn difference(a: Pose, b: Pose) -> Int {
+  (from, to) = (a.rect, b.rect)
+  fade = ((a.opacity - b.opacity).abs() * 100.0).to_int() else panic("an opacity is a number")
+  across = max((from.left - to.left).abs(), (from.right - to.right).abs())
+  max(fade, max(across, max((from.top - to.top).abs(), (from.bottom - to.bottom).abs())))
+}
+
+// Narrows each stretch of time down to the microsecond in which the box changes the most.
+fn expect_no_jumps(plan: Plan, key: Str) {
+  for n in 0..20 {
+    var start = plan.duration() * n / 20, end = plan.duration() * (n + 1) / 20
+    while end - start > 1us {
+      middle = (start + end) / 2
+      halfway = pose(plan, key, middle)
+      if difference(pose(plan, key, start), halfway) > difference(halfway, pose(plan, key, end)) {
+        end = middle
+      } else {
+        start = middle
+      }
+    }
+
+    expect difference(pose(plan, key, start), pose(plan, key, end)) <= 1
+  }
+}
+
+fn expect_rules(before: [Item], after: [Item], duration: Duration, options: Options = Options {}) {
+  plan = relayout.plan(before, after, duration, options)
   expect_shows(plan.frame(0s), before)
   expect_shows(plan.frame(duration), after)
   for n in 0..=frame_count {
-    frame = plan.frame(duration * n / frame_count)
+    time = duration * n / frame_count
+    frame = plan.frame(time)
+    expect before.all(
+      item => find(after, item.key) is none or frame.any(each => each.key == item.key)
+    )
     for i, upper in frame {
+      expect plan.pose(upper.key, time) == upper and upper.opacity <= 1.0
       old_rect = find(before, upper.key)?.rect
       if old_rect == find(after, upper.key)?.rect { expect upper.rect == old_rect }
       expect_stays_inside(before, after, frame, upper)
@@ -64,10 +95,10 @@ fn enclosing_parent(layout: [Item], key: Str) -> Text? {
   if is_within(item.rect, parent.rect) { parent.key } else { none }
 }
 
-fn expect_stays_inside(before: [Item], after: [Item], frame: [Pose], pose: Pose) {
-  parent = enclosing_parent(before, pose.key) else return
-  if enclosing_parent(after, pose.key) == parent {
-    expect frame.any(outer => outer.key == parent and is_within(pose.rect, outer.rect))
+fn expect_stays_inside(before: [Item], after: [Item], frame: [Pose], inner: Pose) {
+  parent = enclosing_parent(before, inner.key) else return
+  if enclosing_parent(after, inner.key) == parent {
+    expect frame.any(outer => outer.key == parent and is_within(inner.rect, outer.rect))
   }
 }
 
@@ -127,4 +158,41 @@ test "the rules hold for cards on a board" (seed: u32) {
 test "the rules hold at the ends of the range of coordinates" (pairs: [(Rect, Rect); 4]) {
   before = List.filled_by(4, i => Item { key: "k{i}", rect: pairs[i].0 })
   expect_rules(before, List.filled_by(4, i => Item { key: "k{i}", rect: pairs[i].1 }), 1s)
+}
+
+test "the rules hold for any duration and options" (
+  seed: u32,
+  duration: Duration,
+  options: Options,
+) {
+  var rng = random.new(seed)
+  before = board(edit rng)
+  if duration > 0s {
+    expect_rules(before, board(edit rng), duration, options)
+  } else {
+    expect relayout.plan(before, [], duration, options) fails relayout.BadDuration { .. }
+  }
+}
+
+test "nothing jumps" (seed: u32, is_cluttered: Bool) {
+  var rng = random.new(seed)
+  before = if is_cluttered { clutter(edit rng, []) } else { board(edit rng) }
+  after = if is_cluttered { clutter(edit rng, before) } else { board(edit rng) }
+  plan = relayout.plan(before, after, 1s)
+  for item in before + after { expect_no_jumps(plan, item.key) }
+}
+
+test "a shuffle of 400 tiles gets a plan in which only lifted tiles cover others" {
+  var rng = random.new(7), cells = List.filled_by(400, i => i)
+  before = cells.map(i => box("k{i}", i % 20 * 12, i / 20 * 12, 10, 10))
+  rng.shuffle(edit cells)
+  after = List.filled_by(400, i => Item { key: before[cells[i]].key, rect: before[i].rect })
+  plan = relayout.plan(before, after, 1s)
+  for n in 0..=frame_count {
+    ground = plan.frame(1s * n / frame_count).filter(each => not each.is_lifted)
+    expect ground.size >= 100
+    for i, upper in ground {
+      expect ground[..i].all(lower => not share_area(lower.rect, upper.rect))
+    }
+  }
 }
