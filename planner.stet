@@ -158,13 +158,15 @@ fn Planner.must_watch(self, id: Size, route: Route, other: Occupant) -> Bool {
   not route.hull.is_beside(other.route.hull) and @all[id].change.must_avoid(@all[other.id].change)
 }
 
-// This always ends, as a new layer has nothing to avoid, and a box can always go with its carrier.
 fn Planner.lift(edit self, id: Size) {
-  var course = @carried_course(id)
-  loop {
-    course.layer += 1
-    if course.layer == @layers.size { @layers.push([]) }
-    if @place(id, course) { return }
+  course = @carried_course(id)
+  for layer in course.layer + 1..@layers.size {
+    if @place(id, Course { ..course, layer }) { return }
+  }
+
+  @layers.push([])
+  if not @place(id, Course { ..course, layer: @layers.size - 1 }) {
+    panic("a new layer has nothing to avoid, and a box can always go with its carrier")
   }
 }
 
