@@ -108,6 +108,16 @@ pub fn Plan.pose(self, key: Str, time: Duration) -> Pose? {
 
 // Returns the boxes that can be seen, in the order to draw them.
 pub fn Plan.frame(self, time: Duration) -> List<Pose> {
+  claim every shown in result {
+    shown.opacity > 0.0 and identical(@pose(shown.key, time), some(shown))
+  }
+
+  claim every key: Text {
+    if @pose(key, time) is some(pose) and pose.opacity > 0.0 {
+      result.any(shown => shown.key == key)
+    }
+  }
+
   instant = @timeline.at(time)
   var poses = @tracks.map((key, track) => track.pose(key, instant))
   poses.retain(pose => pose.opacity > 0.0)
