@@ -120,7 +120,9 @@ fn between(from: Coordinate, to: Coordinate, progress: Progress) -> Coordinate {
 
 // The room between an edge of one box and the facing edge of another, as a slide starts and as it
 // ends. The boxes are apart whenever one of their four gaps isn't negative.
-data Gap { start: Int, end: Int }
+data Gap { start: Distance, end: Distance }
+
+type Distance = Int where -2 * max_coordinate <= it <= 2 * max_coordinate
 
 fn gaps(a: Slide, b: Slide) -> [Gap; 4] {
   [
