@@ -173,6 +173,26 @@ proof fn keeps_order(
 
 proof fn one_is_open(first: Gap, second: Gap, progress: Progress) {
   claim if hands_over(first, second) { first.at(progress) >= 0 or second.at(progress) >= 0 }
+
+  if hands_over(first, second) and first.end < 0 and second.start < 0 {
+    cross_multiply(first.start, -first.end, -second.start, second.end, progress, whole - progress)
+  }
+}
+
+// If both gaps were closed, multiplying those two inequalities would contradict `hands_over`.
+proof fn cross_multiply(a: Int, b: Int, c: Int, d: Int, done: Int, left: Int) {
+  require a >= 0, d >= 0, done >= 0, left >= 0, b * c <= a * d
+
+  claim a * left >= b * done or d * done >= c * left
+
+  if a * left < b * done and d * done < c * left {
+    mul_nonnegative(a, left)
+    mul_nonnegative(d, done)
+    mul_nonnegative(done, left)
+    mul_monotonic(a * left, b * done, d * done)
+    mul_monotonic(d * done + 1, c * left, b * done)
+    mul_monotonic(b * c, a * d, done * left)
+  }
 }
 
 // If `stay_apart` says so, then the boxes don't overlap at any moment, even after rounding.
