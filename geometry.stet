@@ -97,8 +97,6 @@ pub fn Slide.at(self, progress: Progress) -> Rect {
   claim if progress == 0 { result == @from }
   claim if progress == whole or @from == @to { result == @to }
 
-  proof keeps_order(@from.left, @to.left, @from.right, @to.right, progress)
-  proof keeps_order(@from.top, @to.top, @from.bottom, @to.bottom, progress)
   Rect {
     left: between(@from.left, @to.left, progress),
     top: between(@from.top, @to.top, progress),
@@ -179,12 +177,12 @@ proof fn one_is_open(first: Gap, second: Gap, progress: Progress) {
   }
 }
 
-// If both gaps were closed, multiplying those two inequalities would contradict `hands_over`.
 proof fn cross_multiply(a: Int, b: Int, c: Int, d: Int, done: Int, left: Int) {
   require a >= 0, d >= 0, done >= 0, left >= 0, b * c <= a * d
 
   claim a * left >= b * done or d * done >= c * left
 
+  // If both gaps were closed, the product of those two inequalities would contradict `hands_over`.
   if a * left < b * done and d * done < c * left {
     mul_nonnegative(a, left)
     mul_nonnegative(d, done)
