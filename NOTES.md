@@ -12,6 +12,21 @@
 1. The plan starts exactly at my old layout, and ends exactly at my new one.
 2. Unrelated boxes that are apart in both layouts overlap on the way only if one is marked as lifted.
 3. A box whose place hasn't changed never moves.
-4. A lifted box is drawn above every box that isn't lifted, and no box is hidden behind its parent.
+4. A lifted box is drawn above every box that isn't lifted, and no box is hidden behind a parent that it has in both layouts.
 5. Nothing jumps: boxes slide and fade.
 6. Any two valid layouts get a plan.
+
+## Other rules
+- Exits, moves and entrances share the duration 1 : 3 : 1. A phase with nothing in it takes no time.
+- Each slide and fade eases in and out. A box that bends comes to rest at each turn.
+- A time before the start shows the old layout, and a time after the end shows the new one.
+- A box that leaves or enters fades where it stands, and doesn't travel with its parent.
+- A lifted box is marked for the whole phase of moving, and never during the fades.
+- A lifted box passes above everything that isn't lifted, even a dialog that covers it in both layouts.
+- A box that stands still is lifted only along with a box that it's nested in.
+- Lifted boxes wait for each other where they can, and otherwise one passes above the other.
+- While boxes move, they're stacked in the new layout's order, and a box that changes parents is above both. If the nesting turns inside out, the new nesting wins.
+- A box that keeps its offset in a moving parent, or sticks out of it, goes when the parent does and the same way.
+- A box never bends if it holds one that stands still.
+- Of two boxes that are equally in each other's way, the smaller gives way, or else the one that's drawn later.
+- A rectangle with no area overlaps nothing.
