@@ -196,3 +196,5 @@ pub spec fn records(paired: Map<Text, Change>, side: Side, layout: [Item]) -> Bo
 pub spec fn Change.on(self, side: Side) -> Spot? {
   if side is :before { @before } else { @after }
 }
+
+pub spec fn has_key(layout: [Item], key: Str) -> Bool { layout.any(item => item.key == key) }

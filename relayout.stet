@@ -5,7 +5,7 @@
 pub module
 
 import ./geometry
-import ./layouts
+import ./layouts { has_key }
 import ./planner
 import ./stacking
 import ./timing { Phases, Timeline }
@@ -68,13 +68,25 @@ pub fn plan(
   claim if succeeds { result.shows(before, 0s) and result.shows(after, duration) }
   claim if succeeds { result.duration() == duration }
 
-  // A box whose place hasn't changed never moves.
+  // There's a pose at any moment for each box, and for nothing else.
+  claim if succeeds {
+    every key: Text {
+      every time: Duration {
+        (result.pose(key, time) is not none) == (has_key(before, key) or has_key(after, key))
+      }
+    }
+  }
+
+  // A box that's in both layouts is opaque all the way, and if its place hasn't changed, it never
+  // moves.
   claim if succeeds {
     every first in before {
       every last in after {
-        if first.key == last.key and first.rect == last.rect {
+        if first.key == last.key {
           every time: Duration {
-            if result.pose(first.key, time) returns pose { pose?.rect == first.rect }
+            result.pose(first.key, time) is some(pose)
+              and pose.opacity == 1.0
+              and (first.rect != last.rect or pose.rect == first.rect)
           }
         }
       }
@@ -103,11 +115,17 @@ pub fn Plan.duration(self) -> Duration { @timeline.duration }
 // Returns how to draw a box, even if it can't be seen then, or none if neither layout has its key.
 // Times before the start show the old layout, and times after the end show the new one.
 pub fn Plan.pose(self, key: Str, time: Duration) -> Pose? {
+  claim never panics
+  claim terminates
+
   (try @tracks.get(key)).pose(key, @timeline.at(time))
 }
 
 // Returns the boxes that can be seen, in the order to draw them.
 pub fn Plan.frame(self, time: Duration) -> List<Pose> {
+  claim never panics
+  claim terminates
+
   claim every shown in result {
     shown.opacity > 0.0 and identical(@pose(shown.key, time), some(shown))
   }
@@ -150,9 +168,7 @@ spec fn Plan.shows(self, layout: [Item], time: Duration) -> Bool {
     @pose(item.key, time) is some(pose) and pose.rect == item.rect and pose.opacity == 1.0
   })
     and every key: Text {
-      if @pose(key, time) is some(pose) and pose.opacity != 0.0 {
-        layout.any(item => item.key == key)
-      }
+      if @pose(key, time) is some(pose) and pose.opacity != 0.0 { has_key(layout, key) }
     }
 }
 
@@ -164,15 +180,11 @@ pub proof fn Plan.keeps_apart(self, a: Str, b: Str, time: Duration) {
   require not are_seen_to_overlap(@pose(a, 0s), @pose(b, 0s))
   require not are_seen_to_overlap(@pose(a, @duration()), @pose(b, @duration()))
 
-  claim if @pose(a, time) returns first {
-    if @pose(b, time) returns second {
-      if are_seen_to_overlap(first, second) {
-        first?.is_lifted == true or second?.is_lifted == true
-      }
-    }
+  claim if are_seen_to_overlap(@pose(a, time), @pose(b, time)) {
+    @pose(a, time)?.is_lifted == true or @pose(b, time)?.is_lifted == true
   }
 
-  if @timeline.at(time) returns instant { tracks.never_collide(@tracks, a, b, instant) }
+  tracks.never_collide(@tracks, a, b, @timeline.at(time))
 }
 
 spec fn are_seen_to_overlap(first: Pose?, second: Pose?) -> Bool {

@@ -16,8 +16,10 @@ pub data Span { start: Duration, end: Duration }
 
 pub fn Span.length(self) -> Duration { @end - @start }
 
-// The stages are in order, and fill the duration.
-pub type Timeline { pub readonly duration: Duration, stages: List<(Stage, Span)> }
+// Each stage comes with the time when it ends, which is when the next one starts. So every
+// moment is in some stage.
+pub type Timeline { pub readonly duration: Duration, stages: List<(Stage, Duration)> }
+  claim @stages.last()?.1 == @duration
 
 // Fading is quicker to take in than moving.
 const fade_weight = 1
@@ -42,23 +44,21 @@ pub fn Phases.moving_span(self, duration: Duration) -> Span {
 pub fn Timeline.new(duration: Duration, moving: Span, lengths: [(Stage, Int)]) -> Timeline {
   claim result.duration == duration
 
-  var stages = List<(Stage, Span)>()
-  stages.push((:exits, Span { start: 0s, end: moving.start }))
+  var stages = List<(Stage, Duration)>()
+  stages.push((:exits, moving.start))
   stages.append(divide(moving, lengths.map(((stage, length)) => (stage, (length << 16).isqrt()))))
-  stages.push((:entrances, Span { start: moving.end, end: duration }))
+  stages.push((:entrances, duration))
   Timeline { duration, stages }
 }
 
 // Divides a span in proportion to the weights, and leaves out the stages that have none.
-fn divide(span: Span, weights: [(Stage, Int)]) -> List<(Stage, Span)> {
+fn divide(span: Span, weights: [(Stage, Int)]) -> List<(Stage, Duration)> {
   total = weights.sum(((_, weight)) => weight)
-  var stages = List<(Stage, Span)>(), start = span.start, done = 0
+  var stages = List<(Stage, Duration)>(), done = 0
   for (stage, weight) in weights {
     if weight == 0 { continue }
     done += weight
-    end = span.start + share(span.length().micros(), done, total) * 1us
-    stages.push((stage, Span { start, end }))
-    start = end
+    stages.push((stage, span.start + share(span.length().micros(), done, total) * 1us))
   }
 
   stages
@@ -70,6 +70,7 @@ fn share(amount: Int, part: Int, total: Int) -> Int {
 
 // Any time before the start counts as the start, and any time after the end as the end.
 pub fn Timeline.at(self, time: Duration) -> Instant {
+  claim never panics
   claim if time <= 0s {
     result == first_instant
   } else if time >= @duration {
@@ -78,8 +79,10 @@ pub fn Timeline.at(self, time: Duration) -> Instant {
 
   if time <= 0s { return first_instant }
   if time >= @duration { return last_instant }
-  (stage, span) = @stages[@stages.partition_point(((_, each)) => each.end <= time)]
-  elapsed = share(whole, (time - span.start).micros(), span.length().micros())
+  index = @stages.partition_point(((_, end)) => end <= time)
+  start = if index == 0 { 0s } else { @stages[index - 1].1 }
+  (stage, end) = @stages[index]
+  elapsed = share(whole, (time - start).micros(), (end - start).micros())
   Instant { stage, progress: eased(elapsed) }
 }
 

@@ -63,6 +63,7 @@ pub fn Track.pose(self, key: Str, instant: Instant) -> Pose {
   claim result.key == key
   claim if instant == first_instant { shows_spot(result, @change.before) }
   claim if instant == last_instant { shows_spot(result, @change.after) }
+  claim if @change.before is not none and @change.after is not none { result.opacity == 1.0 }
   claim if @change.before is some(spot) and @change.after?.rect == spot.rect {
     result.rect == spot.rect
   }
