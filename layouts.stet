@@ -1,6 +1,7 @@
 // Reads the two layouts, and pairs up their boxes by key.
 
 import ./geometry { Rect }
+import ./nesting { Levels }
 
 // A box in a layout. Its rectangle is in the layout's coordinates, and not its parent's. It's drawn
 // above its parent, and above the siblings that are listed before it.
@@ -36,6 +37,8 @@ pub data Change { before: Spot?, after: Spot? } where before is not none or afte
 
 // Returns the old layout's boxes in the order given, and then those that enter.
 pub fn changes(before: [Item], after: [Item]) -> Map<Text, Change> fails BadLayout {
+  claim never panics
+  claim terminates
   claim if succeeds {
     records(result, :before, before) and records(result, :after, after)
   }
@@ -73,6 +76,8 @@ pub fn changes(before: [Item], after: [Item]) -> Map<Text, Change> fails BadLayo
 }
 
 fn spots(items: [Item], side: Side) -> Map<Text, Spot> fails BadLayout {
+  claim never panics
+  claim terminates
   claim if succeeds {
     every item in items { result.get(item.key)?.rect == item.rect }
   }
@@ -81,40 +86,33 @@ fn spots(items: [Item], side: Side) -> Map<Text, Spot> fails BadLayout {
     every key, _ in result { items.any(item => item.key == key) }
   }
 
-  spans = level_spans(items, side)
+  parents = parent_positions(items, side)
+  levels = nesting.levels(parents) catch cycle {
+    fail BadLayout { side, key: items[cycle.position].key, fault: :nested_in_itself }
+  }
+
   var found = Map<Text, Spot>()
   for i, item in items {
     if found.has(item.key) {
       fail BadLayout { side, key: item.key, fault: :duplicate_key }
     }
 
-    (level, last_nested_level) = spans[i]
+    Levels { level, last_nested_level } = levels[i]
     found[item.key] = Spot { rect: item.rect, parent: item.parent, level, last_nested_level }
   }
 
   found
 }
 
-// Returns each item's level, and the last level that's nested in it.
-fn level_spans(items: [Item], side: Side) -> List<(Size, Size)> fails BadLayout {
-  parents = parent_positions(items, side)
-  order = drawing_order(parents)
-  if order.size < items.size {
-    fail BadLayout { side, key: items[on_a_cycle(parents, order)].key, fault: :nested_in_itself }
-  }
-
-  var spans = List.filled(items.size, (Size(0), Size(0)))
-  for level, i in order { spans[i] = (level, level) }
-  for i in reverse order {
-    if parents[i] is some(parent) { spans[parent].1 = max(spans[parent].1, spans[i].1) }
-  }
-
-  spans
-}
-
 fn parent_positions(items: [Item], side: Side) -> List<Size?> fails BadLayout {
+  claim fails == items.any(item => item.parent is some(parent) and not has_key(items, parent))
+  claim if succeeds { are_parents(result, items) }
+
   var positions = Map<Text, Size>()
   for i, item in items {
+    invariant every key, position in positions { position < i and items[position].key == key }
+    invariant every earlier in items[..i] { positions.has(earlier.key) }
+
     if not positions.has(item.key) { positions[item.key] = i }
   }
 
@@ -124,32 +122,14 @@ fn parent_positions(items: [Item], side: Side) -> List<Size?> fails BadLayout {
   })
 }
 
-// Lists each box and then what's nested in it. A box that no root leads to is left out.
-fn drawing_order(parents: [Size?]) -> List<Size> {
-  var children = List.filled(parents.size, List<Size>()), pending = List<Size>()
-  for i, parent in reverse parents {
-    if parent is some(position) { children[position].push(i) } else { pending.push(i) }
+spec fn are_parents(parents: [Size?], items: [Item]) -> Bool {
+  parents.size == items.size and every i, item in items {
+    if parents[i] is some(position) {
+      position < items.size and item.parent == items[position].key
+    } else {
+      item.parent is none
+    }
   }
-
-  var order = List<Size>()
-  while pending.pop() is some(i) {
-    order.push(i)
-    pending.extend(children[i])
-  }
-
-  order
-}
-
-// A box that was left out may only hang from a cycle, so this climbs until it must be on it.
-fn on_a_cycle(parents: [Size?], order: [Size]) -> Size {
-  drawn = Set.of(order)
-  var at = Size(0)
-  while drawn.has(at) { at += 1 }
-  for _ in parents {
-    at = parents[at] else panic("a box with no parent is always drawn")
-  }
-
-  at
 }
 
 // Returns the box's parent in each layout where it has one.

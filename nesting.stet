@@ -1,0 +1,237 @@
+// Puts the boxes of one layout in drawing order. Here a box is known by its position in the layout,
+// and `parents` has the position of each one's parent.
+
+// Levels count up from 0 in drawing order, so the boxes that are nested in one have the levels from
+// just above its own to `last_nested_level`.
+pub data Levels { level: Size, last_nested_level: Size }
+
+// A box is nested in itself, and this is its position.
+pub data Cycle { position: Size }
+
+pub fn levels(parents: [Size?]) -> List<Levels> fails Cycle {
+  proved require are_in_range(parents)
+
+  claim never panics
+  claim terminates
+  claim if succeeds { describe(result, parents) }
+  claim if fails Cycle(cycle) { cycle.position < parents.size }
+  claim if fails {
+    any i in 0..parents.size { not reaches_top(parents, i, parents.size) }
+  }
+
+  (order, places) = drawing_order(parents)
+  if places.find_where(place => place < 0) is some(left_out) {
+    proof stays_left_out(parents, places, left_out, parents.size)
+    fail Cycle { position: on_a_cycle(parents, places, left_out) }
+  }
+
+  proof pigeonhole_in_range(order, i => i, 0, parents.size)
+  var found = places.map(place => Levels { level: place, last_nested_level: place })
+  for level, i in reverse order {
+    invariant found.size == parents.size
+    invariant every j, each in found {
+      each.level == places[j] and each.level <= each.last_nested_level
+    }
+
+    invariant every j, each in found {
+      if places[j] >= level and parents[j] is some(parent) {
+        each.last_nested_level <= found[parent].last_nested_level
+      }
+    }
+
+    invariant every outer in found {
+      every j, inner in found {
+        if outer.level < inner.level <= outer.last_nested_level {
+          parent_place(parents, places, j) >= outer.level
+        }
+      }
+    }
+
+    if parents[i] is some(parent) {
+      found[parent].last_nested_level =
+        max(found[parent].last_nested_level, found[i].last_nested_level)
+    }
+  }
+
+  found
+}
+
+// Lists each box and then what's nested in it, and returns each box's place in that list too. A box
+// that no root leads to is left out, and its place is -1.
+fn drawing_order(parents: [Size?]) -> (List<Size>, List<Int>) {
+  proved require are_in_range(parents)
+
+  claim never panics
+  claim terminates
+  claim is_depth_first(parents, result.0, result.1) and is_complete(parents, result.1)
+
+  (roots, children) = families(parents)
+  var pending = roots, order = List<Size>(), places = List.filled(parents.size, -1)
+  while pending.pop() is some(i) {
+    invariant is_depth_first(parents, order, places)
+    invariant are_next(parents, places, pending)
+    decreases places.count(place => place < 0)
+
+    places[i] = order.size
+    order.push(i)
+    pending.extend(children[i])
+  }
+
+  (order, places)
+}
+
+// Returns the boxes that have no parent, and each box's children. Each list is backward.
+fn families(parents: [Size?]) -> (List<Size>, List<List<Size>>) {
+  proved require are_in_range(parents)
+
+  claim never panics
+  claim lists_children(result.0, parents, none, 0)
+  claim result.1.size == parents.size
+  claim every parent, list in result.1 { lists_children(list, parents, parent, 0) }
+
+  var roots = List<Size>(), children = List.filled(parents.size, List<Size>())
+  for i, parent in reverse parents {
+    invariant children.size == parents.size and lists_children(roots, parents, none, i)
+    invariant every j, list in children { lists_children(list, parents, j, i) }
+
+    if parent is some(position) { children[position].push(i) } else { roots.push(i) }
+  }
+
+  (roots, children)
+}
+
+// A box that was left out may only hang from a cycle, so this climbs until it must be on it.
+fn on_a_cycle(parents: [Size?], places: [Int], left_out: Size) -> Size {
+  proved require are_in_range(parents) and is_complete(parents, places)
+  proved require left_out < parents.size and places[left_out] < 0
+
+  claim never panics
+  claim result < parents.size
+
+  var at = left_out
+  for _ in parents {
+    invariant at < parents.size and places[at] < 0
+
+    at = parents[at] else panic("a box with no parent is always drawn")
+  }
+
+  at
+}
+
+pub spec fn are_in_range(parents: [Size?]) -> Bool {
+  every parent in parents {
+    if parent is some(position) { position < parents.size }
+  }
+}
+
+// Whether a box is at most this many parents away from one that has none.
+pub spec fn reaches_top(parents: [Size?], i: Int, steps: Int) -> Bool {
+  decreases steps
+
+  entry = parents.get(i) else return false
+  parent = entry else return true
+  steps > 0 and reaches_top(parents, parent, steps - 1)
+}
+
+// Each box has its own level. Its range of levels is within its parent's, and holds no box whose
+// parent is below that range.
+pub spec fn describe(found: [Levels], parents: [Size?]) -> Bool {
+  found.size == parents.size
+    and are_in_range(parents)
+    and found.all_distinct(each => each.level)
+    and (every i, own in found {
+      own.level < found.size
+        and own.level <= own.last_nested_level
+        and if parents[i] is some(parent) {
+          found[parent].level < own.level
+            and own.last_nested_level <= found[parent].last_nested_level
+        }
+    })
+    and every outer in found {
+      every i, inner in found {
+        if outer.level < inner.level <= outer.last_nested_level {
+          parents[i] is some(parent) and found[parent].level >= outer.level
+        }
+      }
+    }
+}
+
+// The list has the children of `parent` from position `start` on, with the last one first.
+spec fn lists_children(list: [Size], parents: [Size?], parent: Int?, start: Int) -> Bool {
+  (every i in list { start <= i < parents.size and parents[i] == parent })
+    and (every i, each in parents {
+      if i >= start and each == parent { list.has(i) }
+    })
+    and every j in 0..list.size {
+      every k in 0..j { list[k] > list[j] }
+    }
+}
+
+spec fn parent_place(parents: [Size?], places: [Int], i: Int) -> Int {
+  if parents.get(i) is some(some(parent)) { places.get(parent) else -1 } else { -1 }
+}
+
+// Each box that's drawn is after its parent, and all that's between them is nested in that parent.
+spec fn is_depth_first(parents: [Size?], order: [Size], places: [Int]) -> Bool {
+  places.size == parents.size
+    and (every place, i in order { i < places.size and places[i] == place })
+    and (every i, place in places {
+      if place >= 0 {
+        place < order.size
+          and order[place] == i
+          and parent_place(parents, places, i) < place
+          and is_ready(parents, places, i)
+          and nothing_escapes(parents, places, parent_place(parents, places, i), place)
+      }
+    })
+}
+
+// Every box that's drawn between these two places has a parent that's at the first, or after it.
+spec fn nothing_escapes(parents: [Size?], places: [Int], low: Int, high: Int) -> Bool {
+  every j, place in places {
+    if low < place < high { parent_place(parents, places, j) >= low }
+  }
+}
+
+// A box has no parent, or one that has been drawn.
+spec fn is_ready(parents: [Size?], places: [Int], i: Int) -> Bool {
+  parents.get(i) is some(none) or parent_place(parents, places, i) >= 0
+}
+
+spec fn is_complete(parents: [Size?], places: [Int]) -> Bool {
+  places.size == parents.size and every i, place in places {
+    if is_ready(parents, places, i) { place >= 0 }
+  }
+}
+
+// The stack has the boxes that are ready but not drawn, with the most deeply nested on top.
+spec fn are_next(parents: [Size?], places: [Int], pending: [Size]) -> Bool {
+  (every i in pending {
+    i < places.size
+      and places[i] < 0
+      and is_ready(parents, places, i)
+      and every j, place in places {
+        if parent_place(parents, places, i) < place {
+          parent_place(parents, places, j) >= parent_place(parents, places, i)
+        }
+      }
+  })
+    and (every i, place in places {
+      if place < 0 and is_ready(parents, places, i) { pending.has(i) }
+    })
+    and every j in 0..pending.size {
+      every k in 0..j {
+        pending[k] != pending[j]
+          and parent_place(parents, places, pending[k]) <= parent_place(parents, places, pending[j])
+      }
+    }
+}
+
+proof fn stays_left_out(parents: [Size?], places: [Int], i: Int, steps: Int) {
+  require are_in_range(parents), is_complete(parents, places), 0 <= i < places.size, places[i] < 0
+  decreases steps
+
+  claim not reaches_top(parents, i, steps)
+
+  if steps > 0 and parents[i] is some(parent) { stays_left_out(parents, places, parent, steps - 1) }
+}
