@@ -1,5 +1,7 @@
 // Reads the two layouts, and pairs up their boxes by key.
 
+part proofs/layouts
+
 import ./geometry { Rect }
 import ./nesting { Levels }
 
@@ -39,8 +41,18 @@ pub data Change { before: Spot?, after: Spot? } where before is not none or afte
 pub fn changes(before: [Item], after: [Item]) -> Map<Text, Change> fails BadLayout {
   claim never panics
   claim terminates
+  claim fails == not (is_valid(before) and is_valid(after))
   claim if succeeds {
     records(result, :before, before) and records(result, :after, after)
+  }
+
+  // The levels say just what the caller's parents do.
+  claim if succeeds {
+    every key, a in result {
+      every other, b in result {
+        a.must_avoid(b) == must_keep_apart(before, after, key, other)
+      }
+    }
   }
 
   old_spots = spots(before, :before)
@@ -78,30 +90,50 @@ pub fn changes(before: [Item], after: [Item]) -> Map<Text, Change> fails BadLayo
 fn spots(items: [Item], side: Side) -> Map<Text, Spot> fails BadLayout {
   claim never panics
   claim terminates
+  claim fails == not is_valid(items)
   claim if succeeds {
-    every item in items { result.get(item.key)?.rect == item.rect }
+    every item in items { result.get(item.key) is some(spot) and spot.is_for(item) }
   }
 
   claim if succeeds {
-    every key, _ in result { items.any(item => item.key == key) }
+    every key, _ in result { has_key(items, key) }
+  }
+
+  claim if succeeds {
+    every key, outer in result {
+      every other, inner in result {
+        outer.holds(inner) == is_nested(items, other, key)
+          and (key == other or outer.level != inner.level)
+      }
+    }
   }
 
   parents = parent_positions(items, side)
+  proof climbs_alike(items, parents, items.size)
   levels = nesting.levels(parents) catch cycle {
     fail BadLayout { side, key: items[cycle.position].key, fault: :nested_in_itself }
   }
 
   var found = Map<Text, Spot>()
   for i, item in items {
+    invariant items[..i].all_distinct(each => each.key)
+    invariant every j in 0..i { found.get(items[j].key) == spot_of(items[j], levels[j]) }
+    invariant every key, _ in found { has_key(items[..i], key) }
+
     if found.has(item.key) {
       fail BadLayout { side, key: item.key, fault: :duplicate_key }
     }
 
-    Levels { level, last_nested_level } = levels[i]
-    found[item.key] = Spot { rect: item.rect, parent: item.parent, level, last_nested_level }
+    found[item.key] = spot_of(item, levels[i])
   }
 
+  proof levels_show_nesting(items, parents, levels, items.size)
   found
+}
+
+fn spot_of(item: Item, levels: Levels) -> Spot {
+  Levels { level, last_nested_level } = levels
+  Spot { rect: item.rect, parent: item.parent, level, last_nested_level }
 }
 
 fn parent_positions(items: [Item], side: Side) -> List<Size?> fails BadLayout {
@@ -161,20 +193,76 @@ fn overlap(first: Spot?, second: Spot?) -> Bool {
   first is some(a) and second is some(b) and a.rect.overlaps(b.rect)
 }
 
-// On one side, the changes have the layout's rectangles, and no others.
+// On one side, the changes have the layout's boxes and no others, and their levels show its
+// nesting.
 pub spec fn records(paired: Map<Text, Change>, side: Side, layout: [Item]) -> Bool {
   (every item in layout {
-    paired.get(item.key) is some(change)
-      and change.on(side) is some(spot)
-      and spot.rect == item.rect
+    paired.get(item.key) is some(change) and change.on(side) is some(spot) and spot.is_for(item)
   })
-    and every key, change in paired {
-      change.on(side) is none or layout.any(item => item.key == key)
+    and (every key, change in paired { change.on(side) is none or has_key(layout, key) })
+    and every key, outer in paired {
+      every other, inner in paired {
+        if outer.on(side) is some(a) and inner.on(side) is some(b) {
+          a.holds(b) == is_nested(layout, other, key)
+        }
+      }
     }
 }
+
+pub spec fn Spot.is_for(self, item: Item) -> Bool { @rect == item.rect and @parent == item.parent }
 
 pub spec fn Change.on(self, side: Side) -> Spot? {
   if side is :before { @before } else { @after }
 }
 
 pub spec fn has_key(layout: [Item], key: Str) -> Bool { layout.any(item => item.key == key) }
+
+spec fn parent_of(layout: [Item], key: Str) -> Text? {
+  layout.first_where(item => item.key == key)?.parent
+}
+
+// No key is listed twice, every parent is listed, and no chain of parents goes on forever.
+pub spec fn is_valid(layout: [Item]) -> Bool {
+  layout.all_distinct(item => item.key)
+    and (every item in layout {
+      if item.parent is some(parent) { has_key(layout, parent) }
+    })
+    and every item in layout { reaches_top(layout, item.key, layout.size) }
+}
+
+// Whether a box is at most this many parents away from one that has none.
+spec fn reaches_top(layout: [Item], key: Str, steps: Int) -> Bool {
+  decreases steps
+
+  parent = parent_of(layout, key) else return true
+  steps > 0 and reaches_top(layout, parent, steps - 1)
+}
+
+// Whether two boxes are unrelated, and apart in both layouts.
+pub spec fn must_keep_apart(before: [Item], after: [Item], a: Str, b: Str) -> Bool {
+  are_strangers(before, a, b) and are_strangers(after, a, b)
+}
+
+spec fn are_strangers(layout: [Item], a: Str, b: Str) -> Bool {
+  not is_nested(layout, a, b) and not is_nested(layout, b, a) and every first in layout {
+    every second in layout {
+      if first.key == a and second.key == b { not first.rect.overlaps(second.rect) }
+    }
+  }
+}
+
+// Whether one box is nested in another at any depth, going by the parents that the caller gave.
+pub spec fn is_nested(layout: [Item], inner: Str, outer: Str) -> Bool {
+  reaches(layout, inner, outer, layout.size)
+}
+
+spec fn reaches(layout: [Item], inner: Str, outer: Str, steps: Int) -> Bool {
+  claim if result {
+    has_key(layout, inner) and layout.any(item => item.parent == outer)
+  }
+
+  decreases steps
+
+  parent = parent_of(layout, inner) else return false
+  steps > 0 and (parent == outer or reaches(layout, parent, outer, steps - 1))
+}

@@ -5,7 +5,7 @@
 pub module
 
 import ./geometry
-import ./layouts { has_key }
+import ./layouts { has_key, is_valid, must_keep_apart }
 import ./planner
 import ./stacking
 import ./timing { Phases, Timeline }
@@ -64,6 +64,8 @@ pub fn plan(
   duration: Duration,
   options: Options = Options {},
 ) -> Plan fails BadLayout | BadDuration {
+  claim fails == (duration <= 0s or not is_valid(before) or not is_valid(after))
+
   // The plan starts exactly at the old layout, and ends exactly at the new one.
   claim if succeeds { result.shows(before, 0s) and result.shows(after, duration) }
   claim if succeeds { result.duration() == duration }
@@ -93,6 +95,17 @@ pub fn plan(
     }
   }
 
+  // Unrelated boxes that are apart in both layouts overlap on the way only if one is lifted.
+  claim if succeeds {
+    every a: Text {
+      every b: Text {
+        if a != b and must_keep_apart(before, after, a, b) {
+          every time: Duration { not collide(result.pose(a, time), result.pose(b, time)) }
+        }
+      }
+    }
+  }
+
   if duration <= 0s { fail BadDuration { duration } }
   changes = layouts.changes(before, after)
   phases = Phases {
@@ -107,7 +120,9 @@ pub fn plan(
   planned = tracks.lay_out(changes, choices, heights)
   if not tracks.are_clear(planned) { panic("the planner let two boxes collide") }
   timeline = Timeline(duration, moving, tracks.stage_lengths(planned))
-  Plan { tracks: planned, timeline }
+  made = Plan { tracks: planned, timeline }
+  proof made.keeps_apart()
+  made
 }
 
 pub fn Plan.duration(self) -> Duration { @timeline.duration }
@@ -172,21 +187,24 @@ spec fn Plan.shows(self, layout: [Item], time: Duration) -> Bool {
     }
 }
 
-// Unrelated boxes that are apart in both layouts overlap on the way only if one is lifted. The
-// layouts are what the plan shows at its start and its end, as `plan` claims.
-pub proof fn Plan.keeps_apart(self, a: Str, b: Str, time: Duration) {
-  require a != b, @tracks.has(a), @tracks.has(b)
-  require not @tracks[a].change.is_related_to(@tracks[b].change)
-  require not are_seen_to_overlap(@pose(a, 0s), @pose(b, 0s))
-  require not are_seen_to_overlap(@pose(a, @duration()), @pose(b, @duration()))
-
-  claim if are_seen_to_overlap(@pose(a, time), @pose(b, time)) {
-    @pose(a, time)?.is_lifted == true or @pose(b, time)?.is_lifted == true
-  }
-
-  tracks.never_collide(@tracks, a, b, @timeline.at(time))
+// Both can be seen, neither is lifted, and they overlap.
+spec fn collide(first: Pose?, second: Pose?) -> Bool {
+  first is some(a)
+    and second is some(b)
+    and tracks.seen_to_overlap(a, b)
+    and not (a.is_lifted or b.is_lifted)
 }
 
-spec fn are_seen_to_overlap(first: Pose?, second: Pose?) -> Bool {
-  first is some(a) and second is some(b) and tracks.seen_to_overlap(a, b)
+proof fn Plan.keeps_apart(self) {
+  claim every a, first in @tracks {
+    every b, second in @tracks {
+      every time: Duration {
+        if a != b and first.change.must_avoid(second.change) {
+          not collide(@pose(a, time), @pose(b, time))
+        }
+      }
+    }
+  } by {
+    tracks.never_collide(@tracks, a, b, @timeline.at(time))
+  }
 }
