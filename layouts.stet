@@ -46,6 +46,8 @@ pub fn changes(before: [Item], after: [Item]) -> Map<Text, Change> fails BadLayo
     records(result, :before, before) and records(result, :after, after)
   }
 
+  claim if succeeds { is_sound(result, :before) and is_sound(result, :after) }
+
   // The levels say just what the caller's parents do.
   claim if succeeds {
     every key, a in result {
@@ -108,6 +110,14 @@ fn spots(items: [Item], side: Side) -> Map<Text, Spot> fails BadLayout {
     }
   }
 
+  claim if succeeds {
+    every _, spot in result {
+      if spot.parent is some(parent) {
+        result.get(parent) is some(outer) and outer.level < spot.level
+      }
+    }
+  }
+
   parents = parent_positions(items, side)
   proof climbs_alike(items, parents, items.size)
   levels = nesting.levels(parents) catch cycle {
@@ -166,6 +176,10 @@ spec fn are_parents(parents: [Size?], items: [Item]) -> Bool {
 
 // Returns the box's parent in each layout where it has one.
 pub fn Change.parents(self) -> List<Text> {
+  claim every key: Text {
+    result.has(key) == (@before?.parent == key or @after?.parent == key)
+  }
+
   [@before, @after].filter_map(spot => (try spot).parent)
 }
 
@@ -209,7 +223,25 @@ pub spec fn records(paired: Map<Text, Change>, side: Side, layout: [Item]) -> Bo
     }
 }
 
+// On one side, each box has its own level, and is above its parent.
+pub spec fn is_sound(paired: Map<Text, Change>, side: Side) -> Bool {
+  every key, change in paired {
+    if change.on(side) is some(spot) {
+      (every other, each in paired { key == other or each.on(side)?.level != spot.level })
+        and if spot.parent is some(parent) {
+          paired.get(parent) is some(outer)
+            and outer.on(side) is some(below)
+            and below.level < spot.level
+        }
+    }
+  }
+}
+
 pub spec fn Spot.is_for(self, item: Item) -> Bool { @rect == item.rect and @parent == item.parent }
+
+pub spec fn Change.keeps_parent(self, parent: Str) -> Bool {
+  @before?.parent == parent and @after?.parent == parent
+}
 
 pub spec fn Change.on(self, side: Side) -> Spot? {
   if side is :before { @before } else { @after }

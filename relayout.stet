@@ -4,13 +4,17 @@
 
 pub module
 
+part proofs/relayout
+
 import ./geometry
 import ./layouts { has_key, is_valid, must_keep_apart }
 import ./planner
 import ./stacking
 import ./timing { Phases, Timeline }
-import ./tracks { Track, all_clear }
+import ./tracks { Track, all_clear, all_stacked }
 import ./travelers
+
+pub type Height = stacking.Height
 
 pub type Rect = geometry.Rect
 pub type Coordinate = geometry.Coordinate
@@ -55,7 +59,7 @@ fn Options.limits(self, moving_time: Duration, box_count: Size) -> planner.Limit
 }
 
 pub type Plan { tracks: Map<Text, Track>, timeline: Timeline }
-  claim all_clear(@tracks) and @timeline.duration > 0s
+  claim all_clear(@tracks) and all_stacked(@tracks) and @timeline.duration > 0s
 
 // Plans the change from one layout to another. A box is known in both by its key.
 pub fn plan(
@@ -106,6 +110,19 @@ pub fn plan(
     }
   }
 
+  // A box is always above a parent that it has in both layouts, and is lifted along with it.
+  claim if succeeds {
+    every first in before {
+      every last in after {
+        if first.key == last.key and first.parent == last.parent and last.parent is some(parent) {
+          every time: Duration {
+            rests_on(result.pose(first.key, time), result.pose(parent, time))
+          }
+        }
+      }
+    }
+  }
+
   if duration <= 0s { fail BadDuration { duration } }
   changes = layouts.changes(before, after)
   phases = Phases {
@@ -122,6 +139,7 @@ pub fn plan(
   timeline = Timeline(duration, moving, tracks.stage_lengths(planned))
   made = Plan { tracks: planned, timeline }
   proof made.keeps_apart()
+  proof made.keeps_parents_below()
   made
 }
 
@@ -151,15 +169,39 @@ pub fn Plan.frame(self, time: Duration) -> List<Pose> {
     }
   }
 
+  // Each box is there once, the levels rise, and the lifted boxes are above all the rest.
+  claim every i, upper in result {
+    every lower in result[..i] {
+      lower.key != upper.key
+        and lower.level < upper.level
+        and (upper.is_lifted or not lower.is_lifted)
+    }
+  }
+
   instant = @timeline.at(time)
   var poses = @tracks.map((key, track) => track.pose(key, instant))
   poses.retain(pose => pose.opacity > 0.0)
+  prove every i, upper in poses {
+    every j, lower in poses {
+      i == j or (upper.key != lower.key and upper.height().can_stack_with(lower.height()))
+    }
+  } by {
+    tracks.poses_stack(@tracks, upper.key, lower.key, instant)
+  }
+
   poses.sort_by_int(pose => pose.level)
   poses
 }
 
 // Returns the keys of the boxes that are lifted while the boxes move.
 pub fn Plan.lifted(self) -> List<Text> {
+  claim never panics
+  claim every key: Text {
+    every time: Duration {
+      if @pose(key, time)?.is_lifted == true { result.has(key) }
+    }
+  }
+
   @tracks.filter_map((key, track) => if track.is_lifted() { some(key) } else { none })
 }
 
@@ -177,10 +219,13 @@ pub fn collisions(before: [Item], after: [Item]) -> List<(Text, Text)> fails Bad
   pairs
 }
 
-// Every box of the layout is in its place and opaque, and no other box can be seen.
+// Every box of the layout is in its place, opaque and not lifted, and no other box can be seen.
 spec fn Plan.shows(self, layout: [Item], time: Duration) -> Bool {
   (every item in layout {
-    @pose(item.key, time) is some(pose) and pose.rect == item.rect and pose.opacity == 1.0
+    @pose(item.key, time) is some(pose)
+      and pose.rect == item.rect
+      and pose.opacity == 1.0
+      and not pose.is_lifted
   })
     and every key: Text {
       if @pose(key, time) is some(pose) and pose.opacity != 0.0 { has_key(layout, key) }
@@ -195,16 +240,10 @@ spec fn collide(first: Pose?, second: Pose?) -> Bool {
     and not (a.is_lifted or b.is_lifted)
 }
 
-proof fn Plan.keeps_apart(self) {
-  claim every a, first in @tracks {
-    every b, second in @tracks {
-      every time: Duration {
-        if a != b and first.change.must_avoid(second.change) {
-          not collide(@pose(a, time), @pose(b, time))
-        }
-      }
-    }
-  } by {
-    tracks.never_collide(@tracks, a, b, @timeline.at(time))
-  }
+// A box is above its parent, and is lifted if that is.
+spec fn rests_on(child: Pose?, parent: Pose?) -> Bool {
+  child is some(upper)
+    and parent is some(lower)
+    and upper.level > lower.level
+    and (upper.is_lifted or not lower.is_lifted)
 }

@@ -3,21 +3,40 @@
 // Neither layout's order will do. A card on its way from one column to another has to be above
 // both, and each layout only puts it above one.
 
-import ./layouts { Change }
+import ./layouts { Change, is_sound }
 
 pub data Height { level: Size, is_lifted: Bool }
 
 // Stacks the boxes by the layers that they're on. A box is raised to its parents' layers, or a
 // lifted parent would hide it.
 pub fn heights(changes: Map<Text, Change>, layer_of: fn(Str) -> Size) -> Map<Text, Height> {
+  proved require is_sound(changes, :after)
+
+  claim are_stacked(result, changes)
+
+  order = moving_order(changes)
   var layers = Map<Text, Size>()
-  for key in moving_order(changes) {
+  for i, key in order {
+    invariant layers.keys() == order[..i]
+    invariant every each, layer in layers {
+      if new_parent(changes, each) is some(parent) {
+        layers.get(parent) is some(under) and under <= layer
+      }
+    }
+
     inherited = changes[key].parents().filter_map(parent => layers.get(parent)).max() else 0
     layers[key] = max(layer_of(key), inherited)
   }
 
+  entries = layers.entry_list().sorted_by(each => each.value)
   var found = Map<Text, Height>()
-  for level, entry in layers.entry_list().sorted_by(each => each.value) {
+  for level, entry in entries {
+    invariant every j in 0..level {
+      found.get(entries[j].key) == Height { level: j, is_lifted: entries[j].value > 0 }
+    }
+
+    invariant every key, _ in found { entries[..level].any(each => each.key == key) }
+
     found[entry.key] = Height { level, is_lifted: entry.value > 0 }
   }
 
@@ -27,22 +46,123 @@ pub fn heights(changes: Map<Text, Change>, layer_of: fn(Str) -> Size) -> Map<Tex
 // Returns the keys from the bottom up. They're in the new layout's order, except that a box is held
 // back until its old parent has been drawn too.
 fn moving_order(changes: Map<Text, Change>) -> List<Text> {
+  proved require is_sound(changes, :after)
+
+  claim never panics
+  claim terminates
+  claim result.all_distinct(key => key)
+  claim every key: Text { result.has(key) == changes.has(key) }
+  claim has_parents_first(result, changes)
+
   wanted = changes.keys().sorted_by(key => changes[key].after?.level else -1)
+  prove every key: Text { wanted.has(key) == changes.has(key) }
   var order = Set<Text>(), waiting_for = Map<Text, List<Text>>()
   for next in wanted {
-    var ready = Deque<Text>()
-    ready.push_back(next)
-    while ready.pop_front() is some(key) {
-      if changes[key].parents().first_where(parent => not order.has(parent)) is some(parent) {
-        waiting_for.get_or_insert(parent, []).push(key)
-      } else {
-        order.add(key)
-        for child in waiting_for.swap_remove(key) else [] { ready.push_back(child) }
-      }
-    }
+    invariant is_partly_ordered(changes, order, waiting_for)
+
+    draw_or_hold(edit order, edit waiting_for, next, changes)
   }
 
   // Boxes are left over if the nesting turns inside out. Then the new nesting wins.
-  order.extend(wanted)
+  for i, key in wanted {
+    invariant has_parents_first(order.keys(), changes)
+    invariant every each in order { changes.has(each) }
+    invariant every each in wanted[..i] { order.has(each) }
+
+    prove if new_parent(changes, key) is some(parent) { wanted[..i].has(parent) }
+    draw(edit order, key, changes)
+  }
+
   order.keys()
+}
+
+// Draws a box if its parents have been drawn, and then those that were waiting for it.
+fn draw_or_hold(
+  edit order: Set<Text>,
+  edit waiting_for: Map<Text, List<Text>>,
+  next: Text,
+  changes: Map<Text, Change>,
+) {
+  proved require changes.has(next) and is_partly_ordered(changes, order, waiting_for)
+
+  claim never panics
+  claim terminates
+  claim is_partly_ordered(changes, order, waiting_for)
+
+  var ready = Deque<Text>()
+  ready.push_back(next)
+  while ready.pop_front() is some(key) {
+    invariant is_partly_ordered(changes, order, waiting_for)
+    invariant every each in ready { changes.has(each) }
+    decreases (changes.size - order.size, ready.size)
+
+    proof pigeonhole(order.keys(), each => each, changes.keys())
+    if changes[key].parents().first_where(parent => not order.has(parent)) is some(parent) {
+      waiting_for.get_or_insert(parent, []).push(key)
+    } else {
+      prove if new_parent(changes, key) is some(parent) {
+        changes[key].parents().has(parent) and order.has(parent)
+      }
+
+      draw(edit order, key, changes)
+      for child in waiting_for.swap_remove(key) else [] { ready.push_back(child) }
+    }
+  }
+}
+
+fn draw(edit order: Set<Text>, key: Text, changes: Map<Text, Change>) {
+  proved require has_parents_first(order.keys(), changes)
+  proved require if new_parent(changes, key) is some(parent) { order.has(parent) }
+
+  claim has_parents_first(order.keys(), changes)
+  claim every each: Text { order.has(each) == (each == key or (old order).has(each)) }
+
+  order.add(key)
+}
+
+// Each box has its own level, the lifted ones are above the rest, and each box is above its new
+// parent and is lifted along with it.
+pub spec fn are_stacked(found: Map<Text, Height>, changes: Map<Text, Change>) -> Bool {
+  (every key: Text { found.has(key) == changes.has(key) }) and every key, own in found {
+    every other, theirs in found {
+      (key == other or own.can_stack_with(theirs))
+        and if new_parent(changes, key) == other { own.rests_on(theirs) }
+    }
+  }
+}
+
+pub spec fn Height.can_stack_with(self, other: Height) -> Bool {
+  @level != other.level and if @is_lifted and not other.is_lifted { @level > other.level }
+}
+
+pub spec fn Height.rests_on(self, parent: Height) -> Bool {
+  @level > parent.level and (@is_lifted or not parent.is_lifted)
+}
+
+spec fn new_parent(changes: Map<Text, Change>, key: Str) -> Text? {
+  changes.get(key)?.after?.parent
+}
+
+spec fn has_parents_first(order: [Text], changes: Map<Text, Change>) -> Bool {
+  (every key in order {
+    if new_parent(changes, key) is some(parent) { order.has(parent) }
+  })
+    and every i, key in order {
+      every j, other in order {
+        if new_parent(changes, key) == other { j < i }
+      }
+    }
+}
+
+// Only known boxes are drawn or wait, and none waits for a box that has been drawn.
+spec fn is_partly_ordered(
+  changes: Map<Text, Change>,
+  order: Set<Text>,
+  waiting_for: Map<Text, List<Text>>,
+) -> Bool {
+  has_parents_first(order.keys(), changes)
+    and (every key in order { changes.has(key) and not waiting_for.has(key) })
+    and every _, waiting in waiting_for {
+      every key in waiting { changes.has(key) }
+    }
 }

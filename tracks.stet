@@ -1,10 +1,10 @@
 // What one box does over the whole of a plan.
 
 import ./geometry { Progress, Rect, whole }
-import ./layouts { Change, Spot }
+import ./layouts { Change, Spot, is_sound }
 import ./planner { Choice }
 import ./routes { Leg, Route }
-import ./stacking { Height }
+import ./stacking { Height, are_stacked }
 import ./timing { Instant, Stage, first_instant, last_instant }
 
 // How to draw a box at one moment.
@@ -38,16 +38,26 @@ pub fn lay_out(
   choices: Map<Text, Choice>,
   heights: Map<Text, Height>,
 ) -> Map<Text, Track> {
+  proved require is_sound(changes, :before) and is_sound(changes, :after)
+  proved require are_stacked(heights, changes)
+
   claim every key: Text { result.get(key)?.change == changes.get(key) }
+  claim all_stacked(result)
 
   var tracks = Map<Text, Track>()
   for key, change in changes { tracks[key] = Track(change, choices.get(key), heights[key]) }
+
+  prove every key: Text { tracks.get(key)?.change == changes.get(key) }
+  prove every key, track in tracks {
+    if track.trip is some(trip) { trip.height == heights.get(key) }
+  }
 
   tracks
 }
 
 fn Track.new(change: Change, choice: Choice?, height: Height) -> Track {
   claim result.change == change
+  claim if result.trip is some(trip) { trip.height == height }
 
   before = change.before else return Track { change, trip: none }
   after = change.after else return Track { change, trip: none }
@@ -135,7 +145,11 @@ pub fn stage_lengths(tracks: Map<Text, Track>) -> List<(Stage, Int)> {
 }
 
 pub spec fn shows_spot(pose: Pose, spot: Spot?) -> Bool {
-  if spot is some(at) { pose.rect == at.rect and pose.opacity == 1.0 } else { pose.opacity == 0.0 }
+  if spot is some(at) {
+    pose.rect == at.rect and pose.opacity == 1.0 and not pose.is_lifted
+  } else {
+    pose.opacity == 0.0
+  }
 }
 
 pub spec fn all_clear(tracks: Map<Text, Track>) -> Bool {
@@ -144,6 +158,55 @@ pub spec fn all_clear(tracks: Map<Text, Track>) -> Bool {
       if key != other and a.change.is_move() { a.is_clear_of(b) }
     }
   }
+}
+
+// In each phase, every box that can be seen has its own level, the lifted ones are on top, and a
+// box that keeps its parent is above it.
+pub spec fn all_stacked(tracks: Map<Text, Track>) -> Bool {
+  every key, a in tracks {
+    every other, b in tracks {
+      (key == other or a.can_stack_with(b)) and if a.change.keeps_parent(other) { a.rests_on(b) }
+    }
+  }
+}
+
+spec fn Track.can_stack_with(self, other: Track) -> Bool {
+  (if @change.before is some(own) and other.change.before is some(theirs) {
+    own.level != theirs.level
+  })
+    and (if @change.after is some(own) and other.change.after is some(theirs) {
+      own.level != theirs.level
+    })
+    and if @trip is some(own) and other.trip is some(theirs) {
+      own.height.can_stack_with(theirs.height)
+    }
+}
+
+spec fn Track.rests_on(self, parent: Track) -> Bool {
+  is_above(@change.before, parent.change.before)
+    and is_above(@change.after, parent.change.after)
+    and @trip is some(own)
+    and parent.trip is some(theirs)
+    and own.height.rests_on(theirs.height)
+}
+
+spec fn is_above(upper: Spot?, lower: Spot?) -> Bool {
+  upper is some(a) and lower is some(b) and a.level > b.level
+}
+
+pub spec fn Pose.height(self) -> Height { Height { level: @level, is_lifted: @is_lifted } }
+
+pub proof fn poses_stack(tracks: Map<Text, Track>, a: Str, b: Str, instant: Instant) {
+  require all_stacked(tracks), tracks.has(a), tracks.has(b)
+
+  spec one = tracks[a].pose(a, instant)
+  spec other = tracks[b].pose(b, instant)
+
+  claim if a != b and one.opacity > 0.0 and other.opacity > 0.0 {
+    one.height().can_stack_with(other.height())
+  }
+
+  claim if tracks[a].change.keeps_parent(b) { one.height().rests_on(other.height()) }
 }
 
 pub spec fn seen_to_overlap(a: Pose, b: Pose) -> Bool {
