@@ -76,9 +76,3 @@ test "a box with no area is apart from everything, and is in nobody's way" {
   line = box("line", 50, -500, 0, 1000)
   expect relayout.plan([tile("a", 0, 0), line], [tile("a", 99, 0), line], 1s).lifted().is_empty()
 }
-
-test "the straight moves that would collide can be listed" {
-  expect relayout.collisions(rows("a b c d"), rows("c a b d")) == [("a", "c"), ("b", "c")]
-  expect relayout.collisions(rows("a b c"), rows("c b a")) == [("a", "b"), ("a", "c"), ("b", "c")]
-  expect relayout.collisions(rows("gone a b"), rows("a b")).is_empty()
-}

@@ -4,25 +4,10 @@
 import random
 import relayout { Item, Options, Plan, Pose, Rect }
 import ./helpers { box, pose }
+import ./model { are_strangers, find, is_inside, share_area }
+import ./samples { board, clutter, thicket }
 
 const frame_count = 240
-
-fn find(layout: [Item], key: Str) -> Item? { layout.first_where(item => item.key == key) }
-
-fn is_inside(layout: [Item], key: Str, outer: Str) -> Bool {
-  find(layout, key)?.parent is some(parent)
-    and (parent == outer or is_inside(layout, parent, outer))
-}
-
-fn share_area(a: Rect, b: Rect) -> Bool {
-  max(a.left, b.left) < min(a.right, b.right) and max(a.top, b.top) < min(a.bottom, b.bottom)
-}
-
-fn are_strangers(layout: [Item], a: Str, b: Str) -> Bool {
-  first = find(layout, a) else return true
-  second = find(layout, b) else return true
-  not (is_inside(layout, a, b) or is_inside(layout, b, a) or share_area(first.rect, second.rect))
-}
 
 fn expect_shows(frame: [Pose], layout: [Item]) {
   expect frame.size == layout.size
@@ -112,41 +97,16 @@ fn expect_pair(before: [Item], after: [Item], lower: Pose, upper: Pose) {
   }
 }
 
-// Boxes of any size in any place, nested at random. A third of them are as they were in `earlier`.
-fn clutter(edit rng: random.Rng, earlier: [Item]) -> List<Item> {
-  var keys = List.filled_by(9, i => "k{i}"), layout = List<Item>()
-  rng.shuffle(edit keys)
-  for key in keys[..rng.between(6, 9)] {
-    parent = if rng.chance(0.3) { rng.choice(layout)?.key } else { none }
-    var item =
-      box(key, rng.below(60), rng.below(60), rng.between(1, 15), rng.between(1, 15), parent)
-    if rng.chance(0.3) and find(earlier, key) is some(same) { item.rect = same.rect }
-    layout.push(item)
-  }
-
-  layout
-}
-
-// Cards that each have two parts, in the cells of a grid, on a board.
-fn board(edit rng: random.Rng) -> List<Item> {
-  var cells = List.filled_by(12, i => i), layout = List<Item>()
-  layout.push(box("board", 0, 0, 160 + rng.below(2), 120))
-  rng.shuffle(edit cells)
-  for i, cell in cells[..rng.between(3, 7)] {
-    (x, y) = (cell % 4 * 40, cell / 4 * 40)
-    side = rng.below(2) * 20
-    layout.push(box("card{i}", x, y, 30 + rng.below(2) * 10, 40, "board"))
-    layout.push(box("icon{i}", x + side, y, 10, 10, "card{i}"))
-    layout.push(box("text{i}", x + 20 - side, y, 10, 10, "card{i}"))
-  }
-
-  layout
-}
-
 test "the rules hold for cluttered layouts" (seed: u32) {
   var rng = random.new(seed)
   before = clutter(edit rng, [])
   expect_rules(before, clutter(edit rng, before), 1s)
+}
+
+test "the rules hold for crowded and deeply nested layouts" (seed: u32) {
+  var rng = random.new(seed)
+  before = thicket(edit rng, [])
+  expect_rules(before, thicket(edit rng, before), 1s)
 }
 
 test "the rules hold for cards on a board" (seed: u32) {

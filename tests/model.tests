@@ -1,0 +1,71 @@
+// Says what the rules mean, slowly and with none of the package's own code.
+
+import relayout { Item, Rect }
+
+pub fn find(layout: [Item], key: Str) -> Item? { layout.first_where(item => item.key == key) }
+
+pub fn is_inside(layout: [Item], key: Str, outer: Str) -> Bool {
+  find(layout, key)?.parent is some(parent)
+    and (parent == outer or is_inside(layout, parent, outer))
+}
+
+pub fn share_area(a: Rect, b: Rect) -> Bool {
+  max(a.left, b.left) < min(a.right, b.right) and max(a.top, b.top) < min(a.bottom, b.bottom)
+}
+
+pub fn are_strangers(layout: [Item], a: Str, b: Str) -> Bool {
+  first = find(layout, a) else return true
+  second = find(layout, b) else return true
+  not (is_inside(layout, a, b) or is_inside(layout, b, a) or share_area(first.rect, second.rect))
+}
+
+// Whether two boxes are unrelated, and apart in both layouts.
+pub fn must_keep_apart(before: [Item], after: [Item], a: Str, b: Str) -> Bool {
+  a != b and are_strangers(before, a, b) and are_strangers(after, a, b)
+}
+
+pub data Move { key: Text, from: Rect, to: Rect }
+
+// Returns a move for each box that's in both layouts, even if it goes nowhere.
+pub fn moves(before: [Item], after: [Item]) -> List<Move> {
+  before.filter_map(item => Move {
+    key: item.key,
+    from: item.rect,
+    to: try find(after, item.key)?.rect,
+  })
+}
+
+// The rectangles share some area just when all of these are positive.
+fn reaches(a: Rect, b: Rect) -> List<Int> {
+  across = [a.right, b.right].flat_map(right => [right - a.left, right - b.left])
+  across + [a.bottom, b.bottom].flat_map(bottom => [bottom - a.top, bottom - b.top])
+}
+
+// Whether two boxes overlap at some moment as they slide together. Each reach is positive for a
+// stretch of time, whose ends are exact fractions, and this looks for a moment that's in them all.
+pub fn meet(a: Move, b: Move) -> Bool {
+  ends = reaches(a.to, b.to)
+  var earliest = (0, 1), latest = (1, 1)
+  for i, start in reaches(a.from, b.from) {
+    end = ends[i]
+    if start <= 0 and end <= 0 { return false }
+    if start <= 0 and is_less(earliest, (-start, end - start)) { earliest = (-start, end - start) }
+    if end <= 0 and is_less((start, start - end), latest) { latest = (start, start - end) }
+  }
+
+  is_less(earliest, latest)
+}
+
+fn is_less(a: (Int, Int), b: (Int, Int)) -> Bool { i128(a.0) * b.1 < i128(b.0) * a.1 }
+
+pub fn collisions(before: [Item], after: [Item]) -> List<(Text, Text)> {
+  all = moves(before, after).sorted_by(move => move.key)
+  var pairs = List<(Text, Text)>()
+  for i, a in all {
+    for b in all[i + 1..] {
+      if must_keep_apart(before, after, a.key, b.key) and meet(a, b) { pairs.push((a.key, b.key)) }
+    }
+  }
+
+  pairs
+}
