@@ -239,6 +239,8 @@ pub spec fn is_sound(paired: Map<Text, Change>, side: Side) -> Bool {
 
 pub spec fn Spot.is_for(self, item: Item) -> Bool { @rect == item.rect and @parent == item.parent }
 
+pub spec fn Change.stays(self) -> Bool { @before is not none and @after is not none }
+
 pub spec fn Change.keeps_parent(self, parent: Str) -> Bool {
   @before?.parent == parent and @after?.parent == parent
 }

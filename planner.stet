@@ -5,7 +5,7 @@
 // the lowest layer where it does fit. So the boxes that come last are the ones that give way.
 
 import ./geometry { Rect }
-import ./layouts { Change }
+import ./layouts { Change, is_sound }
 import ./routes { Bend, Orders, Route, any_order, no_order, only_together }
 import ./schedule { Link, Schedule }
 import ./sidesteps
@@ -18,6 +18,8 @@ pub data Choice { bend: Bend, wave: Size, layer: Size }
 // the other: a box that's in the way of many is the best to lift, and one that goes far has room to
 // bend.
 pub fn choose(changes: Map<Text, Change>, limits: Limits) -> Map<Text, Choice> {
+  proved require is_sound(changes, :after)
+
   all = travelers.list(changes)
   var best = place_all(all, obstruction(all), limits)
   if lift_count(best) > 0 {
@@ -33,12 +35,18 @@ fn lift_count(choices: [Choice]) -> Size { choices.count(choice => choice.layer 
 // Scores each traveler by how many others it's in the way of.
 fn obstruction(all: [Traveler]) -> List<Int> {
   var scores = List.filled(all.size, 0)
-  travelers.each_collision(all, (i, j) => {
-    // A collision that no delay can prevent counts for more than any number of others.
-    weight = if all[i].straight.safe_orders(all[j].straight) == no_order { all.size } else { 1 }
-    scores[i] += weight
-    scores[j] += weight
-  })
+  hulls = travelers.hulls(all)
+  for i, own in all {
+    if not own.moves() { continue }
+    for j in 0..all.size {
+      if not travelers.is_rival(all, hulls, i, j) { continue }
+
+      // A collision that no delay can prevent counts for more than any number of others.
+      weight = if own.straight.safe_orders(all[j].straight) == no_order { all.size } else { 1 }
+      scores[i] += weight
+      scores[j] += weight
+    }
+  }
 
   scores
 }

@@ -6,13 +6,14 @@ pub module
 
 part proofs/relayout
 
-import ./geometry
-import ./layouts { has_key, is_valid, must_keep_apart }
+import ./geometry { Slide }
+import ./layouts { Change, has_key, is_valid, must_keep_apart }
 import ./planner
+import ./routes
 import ./stacking
 import ./timing { Phases, Timeline }
 import ./tracks { Track, all_clear, all_stacked }
-import ./travelers
+import ./travelers { Traveler }
 
 pub type Height = stacking.Height
 
@@ -208,15 +209,38 @@ pub fn Plan.lifted(self) -> List<Text> {
 // Returns the pairs of unrelated boxes, apart in both layouts, that would pass through each other
 // if every box slid straight to its place at once. The pairs, and the keys in each, are sorted.
 pub fn collisions(before: [Item], after: [Item]) -> List<(Text, Text)> fails BadLayout {
-  all = travelers.list(layouts.changes(before, after))
-  var pairs = List<(Text, Text)>()
-  travelers.each_collision(all, (i, j) => {
-    (a, b) = (all[i].key, all[j].key)
-    pairs.push(if a < b { (a, b) } else { (b, a) })
-  })
+  claim never panics
+  claim terminates
+  claim fails == not (is_valid(before) and is_valid(after))
+  claim if succeeds { result.is_sorted() and result.all_distinct(pair => pair) }
+  claim if succeeds {
+    every a: Text {
+      every b: Text {
+        result.has((a, b)) == (a < b and would_collide(before, after, a, b))
+      }
+    }
+  }
 
+  changes = layouts.changes(before, after)
+  all = travelers.list(changes)
+  var pairs = travelers.collisions(all)
+  proof travelers_collide_alike(before, after, changes, all)
   pairs.sort()
   pairs
+}
+
+// Whether two boxes must keep apart, and don't if they slide straight to their places at once.
+spec fn would_collide(before: [Item], after: [Item], a: Str, b: Str) -> Bool {
+  must_keep_apart(before, after, a, b)
+    and slide_of(before, after, a) is some(first)
+    and slide_of(before, after, b) is some(second)
+    and not geometry.stay_apart(first, second)
+}
+
+spec fn slide_of(before: [Item], after: [Item], key: Str) -> Slide? {
+  first = before.first_where(item => item.key == key) else return none
+  last = after.first_where(item => item.key == key) else return none
+  Slide { from: first.rect, to: last.rect }
 }
 
 // Every box of the layout is in its place, opaque and not lifted, and no other box can be seen.

@@ -162,3 +162,17 @@ proof fn passes_safely(route: Route, obstacle: Rect, leg: Leg, progress: Progres
     geometry.never_meet(route.slide(leg), Slide { from: obstacle, to: obstacle }, progress)
   }
 }
+
+// Of two boxes that start and end apart and don't bend, only the middle leg matters.
+pub proof fn straight_is_one_slide(a: Route, b: Route) {
+  require a == Route.straight(a.from, a.to), b == Route.straight(b.from, b.to)
+
+  spec are_apart = stay_apart(a.slide(:middle), b.slide(:middle))
+
+  claim are_apart == stay_apart(b.slide(:middle), a.slide(:middle))
+  claim if not a.from.overlaps(b.from) and not a.to.overlaps(b.to) {
+    a.can_go_with(b) == are_apart
+      and b.can_go_with(a) == are_apart
+      and (are_apart or a.from != a.to or b.from != b.to)
+  }
+}

@@ -1,7 +1,8 @@
 // The boxes that are in both layouts. They're the only ones that can collide, since the others
 // can't be seen while anything moves.
 
-import ./layouts { Change, Spot }
+import ./geometry { Rect }
+import ./layouts { Change, Spot, is_sound }
 import ./routes { Route }
 
 pub data Traveler {
@@ -23,13 +24,31 @@ pub type Tie =
 
 // A traveler is known by its position in this list, where it comes after its carrier.
 pub fn list(changes: Map<Text, Change>) -> List<Traveler> {
+  proved require is_sound(changes, :after)
+
+  claim never panics
+  claim terminates
+  claim are_listed(result, changes) and follow_carriers(result)
+
+  keys = changes.keys().sorted_by(each => changes[each].after?.level else -1)
   var all = List<Traveler>(), ids = Map<Text, Size>()
-  for key in changes.keys().sorted_by(each => changes[each].after?.level else -1) {
+  prove every key: Text { keys.has(key) == changes.has(key) }
+  for i, key in keys {
+    invariant follow_carriers(all) and all.all_distinct(each => each.key)
+    invariant every each in all { keys[..i].has(each.key) and each.is_from(changes) }
+    invariant every each in keys[..i] {
+      if changes[each].stays() { ids.has(each) }
+    }
+
+    invariant every each, id in ids { id < all.size and all[id].key == each }
+
     change = changes[key]
     before = change.before else continue
     after = change.after else continue
     straight = Route.straight(before.rect, after.rect)
-    carrier = carrier_key(changes, before, after).map(outer => {
+    outer_key = carrier_key(changes, key, before)
+    prove if outer_key is some(outer) { keys[..i].has(outer) }
+    carrier = outer_key.map(outer => {
       Carrier { id: ids[outer], tie: tie(straight, all[ids[outer]].straight) }
     })
 
@@ -37,18 +56,50 @@ pub fn list(changes: Map<Text, Change>) -> List<Traveler> {
     all.push(Traveler { key, change, straight, carrier, is_anchored: not change.is_move() })
   }
 
-  for id in reverse 0..all.size {
-    if all[id].is_anchored and all[id].carrier is some(carrier) {
-      all[carrier.id].is_anchored = true
-    }
+  prove every key, change in changes {
+    if change.stays() { all[ids[key]].key == key }
+  }
+
+  anchor_carriers(edit all)
+  prove every key, change in changes {
+    if change.stays() { all[ids[key]].key == key }
   }
 
   all
 }
 
-fn carrier_key(changes: Map<Text, Change>, before: Spot, after: Spot) -> Text? {
-  var key = try after.parent
+fn anchor_carriers(edit all: [Traveler]) {
+  proved require follow_carriers(all)
+
+  claim never panics
+  claim all.size == (old all).size
+  claim every id, each in all {
+    each == Traveler { ..(old all)[id], is_anchored: each.is_anchored }
+  }
+
+  for id in reverse 0..all.size {
+    invariant every i, each in all {
+      each == Traveler { ..(old all)[i], is_anchored: each.is_anchored }
+    }
+
+    if all[id].is_anchored and all[id].carrier is some(carrier) {
+      all[carrier.id].is_anchored = true
+    }
+  }
+}
+
+fn carrier_key(changes: Map<Text, Change>, inner: Str, before: Spot) -> Text? {
+  proved require is_sound(changes, :after) and changes.has(inner)
+
+  claim never panics
+  claim terminates
+  claim if result is some(outer) { is_under(changes, outer, inner) and changes[outer].stays() }
+
+  var key = try changes[inner].after?.parent
   while not (changes[key].before is some(outer) and outer.holds(before)) {
+    invariant is_under(changes, key, inner)
+    decreases changes.get(key)?.after?.level else 0
+
     key = try changes[key].after?.parent
   }
 
@@ -56,10 +107,16 @@ fn carrier_key(changes: Map<Text, Change>, before: Spot, after: Spot) -> Text? {
 }
 
 fn tie(own: Route, carrier: Route) -> Tie {
-  is_inside = carrier.from.contains(own.from) and carrier.to.contains(own.to)
   shift = corner_shift(carrier)
-  if shift != (0, 0) and (corner_shift(own) == shift or not is_inside) { return :riding }
-  if is_inside { :inside } else { :loose }
+  if shift != (0, 0) and (corner_shift(own) == shift or not is_inside(own, carrier)) {
+    return :riding
+  }
+
+  if is_inside(own, carrier) { :inside } else { :loose }
+}
+
+pub fn is_inside(own: Route, carrier: Route) -> Bool {
+  carrier.from.contains(own.from) and carrier.to.contains(own.to)
 }
 
 fn corner_shift(route: Route) -> (Int, Int) {
@@ -68,17 +125,113 @@ fn corner_shift(route: Route) -> (Int, Int) {
 
 pub fn Traveler.moves(self) -> Bool { @straight.from != @straight.to }
 
-// Visits each pair of travelers that must avoid each other, and wouldn't if all went straight at
-// once. The first of the pair is one that moves.
-pub fn each_collision(all: [Traveler], visit: fn(Size, Size)) {
-  hulls = all.map(each => each.straight.hull)
-  for i, a in all {
-    if not a.moves() { continue }
-    for j, hull in hulls {
-      if i == j or hull.is_beside(hulls[i]) { continue }
-      b = all[j]
-      if j < i and b.moves() { continue }
-      if a.change.must_avoid(b.change) and not a.straight.can_go_with(b.straight) { visit(i, j) }
+// Returns the keys of each two travelers that collide, with the smaller key first.
+pub fn collisions(all: [Traveler]) -> List<(Text, Text)> {
+  proved require all.all_distinct(each => each.key)
+
+  claim never panics
+  claim are_collisions(result, all, all.size, 0)
+
+  all_hulls = hulls(all)
+  var pairs = List<(Text, Text)>()
+  for i, own in all {
+    invariant are_collisions(pairs, all, i, 0)
+
+    if not own.moves() { continue }
+    for j, other in all {
+      invariant are_collisions(pairs, all, i, j)
+
+      if is_rival(all, all_hulls, i, j) { pairs.push(pair_of(own, other)) }
     }
   }
+
+  pairs
+}
+
+pub fn pair_of(a: Traveler, b: Traveler) -> (Text, Text) {
+  if a.key < b.key { (a.key, b.key) } else { (b.key, a.key) }
+}
+
+// The pairs are the collisions that are found before this row and column, and each is there once.
+pub spec fn are_collisions(pairs: [(Text, Text)], all: [Traveler], row: Int, column: Int) -> Bool {
+  pairs.all_distinct(pair => pair)
+    and (every pair in pairs {
+      any i in 0..all.size {
+        any j in 0..all.size {
+          (i < row or (i == row and j < column))
+            and lists_rival(all, i, j)
+            and pair == pair_of(all[i], all[j])
+        }
+      }
+    })
+    and every i in 0..all.size {
+      every j in 0..all.size {
+        if (i < row or (i == row and j < column)) and lists_rival(all, i, j) {
+          pairs.has(pair_of(all[i], all[j]))
+        }
+      }
+    }
+}
+
+// The hulls are kept in a list of their own, which is much quicker to search than the travelers.
+pub fn hulls(all: [Traveler]) -> List<Rect> { all.map(each => each.straight.hull) }
+
+// Whether two travelers must avoid each other, and wouldn't if both went straight at once. So that
+// each collision counts once, the first has to move, and be the earlier if both do.
+pub fn is_rival(all: [Traveler], hulls: [Rect], i: Size, j: Size) -> Bool {
+  proved require i < all.size and j < all.size and hulls == all.map(each => each.straight.hull)
+
+  claim never panics
+  claim result == lists_rival(all, i, j)
+
+  if i == j or hulls[j].is_beside(hulls[i]) { return false }
+  a = all[i]
+  b = all[j]
+  a.moves() and (i < j or not b.moves()) and a.collides_with(b)
+}
+
+fn Traveler.collides_with(self, other: Traveler) -> Bool {
+  @change.must_avoid(other.change) and not @straight.can_go_with(other.straight)
+}
+
+pub spec fn lists_rival(all: [Traveler], i: Int, j: Int) -> Bool {
+  all.get(i) is some(a)
+    and all.get(j) is some(b)
+    and i != j
+    and a.moves()
+    and (i < j or not b.moves())
+    and a.collides_with(b)
+}
+
+// There's one traveler for each box that's in both layouts.
+pub spec fn are_listed(all: [Traveler], changes: Map<Text, Change>) -> Bool {
+  all.all_distinct(each => each.key)
+    and (every each in all { each.is_from(changes) })
+    and every key, change in changes {
+      if change.stays() { all.any(each => each.key == key) }
+    }
+}
+
+pub spec fn Traveler.is_from(self, changes: Map<Text, Change>) -> Bool {
+  changes.get(@key) == @change
+    and @change.before is some(before)
+    and @change.after is some(after)
+    and @straight == Route.straight(before.rect, after.rect)
+}
+
+// Each traveler comes after its carrier, and one that's tied inside it starts and ends there.
+pub spec fn follow_carriers(all: [Traveler]) -> Bool {
+  every id, own in all {
+    if own.carrier is some(carrier) {
+      carrier.id < id
+        and (carrier.tie is not :inside or is_inside(own.straight, all[carrier.id].straight))
+    }
+  }
+}
+
+// Whether one box is drawn before another in the new layout.
+spec fn is_under(changes: Map<Text, Change>, lower: Str, upper: Str) -> Bool {
+  changes.get(lower)?.after is some(a)
+    and changes.get(upper)?.after is some(b)
+    and a.level < b.level
 }

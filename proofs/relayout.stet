@@ -27,3 +27,28 @@ proof fn Plan.keeps_parents_below(self) {
     tracks.poses_stack(@tracks, key, parent, @timeline.at(time))
   }
 }
+
+proof fn travelers_collide_alike(
+  before: [Item],
+  after: [Item],
+  changes: Map<Text, Change>,
+  all: [Traveler],
+) {
+  require layouts.changes(before, after) returns paired and identical(paired, changes)
+  require travelers.are_listed(all, changes)
+
+  claim every key: Text {
+    (slide_of(before, after, key) is not none) == all.any(each => each.key == key)
+  }
+
+  claim every i, a in all {
+    every j, b in all {
+      (i != j and would_collide(before, after, a.key, b.key))
+        == (travelers.lists_rival(all, i, j) or travelers.lists_rival(all, j, i))
+    }
+  } by {
+    prove slide_of(before, after, a.key) == a.straight.slide(:middle)
+    prove slide_of(before, after, b.key) == b.straight.slide(:middle)
+    routes.straight_is_one_slide(a.straight, b.straight)
+  }
+}
