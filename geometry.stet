@@ -52,7 +52,7 @@ pub fn Rect.contains(self, inner: Rect) -> Bool {
 
 // Returns none if an edge would be out of range.
 pub fn Rect.shifted(self, x: Int, y: Int) -> Rect? {
-  rect_at(@left + x, @top + y, @width(), @height())
+  rect_at(try @left.checked_add(x), try @top.checked_add(y), @width(), @height())
 }
 
 // Returns the smallest rectangle that covers both.

@@ -4,12 +4,14 @@
 // Layer 0 is the ground. A box that doesn't fit there tries to bend, and failing that is lifted to
 // the lowest layer where it does fit. So the boxes that come last are the ones that give way.
 
+part proofs/planner
+
 import ./geometry { Rect }
 import ./layouts { Change, is_sound }
 import ./routes { Bend, Orders, Route, any_order, no_order, only_together }
 import ./schedule { Link, Schedule }
 import ./sidesteps
-import ./travelers { Carrier, Traveler }
+import ./travelers { Carrier, Traveler, follow_carriers }
 
 pub data Limits { waves: Size, may_bend: Bool, max_sidestep_percent: u16 }
 pub data Choice { bend: Bend, wave: Size, layer: Size }
@@ -18,27 +20,55 @@ pub data Choice { bend: Bend, wave: Size, layer: Size }
 // the other: a box that's in the way of many is the best to lift, and one that goes far has room to
 // bend.
 pub fn choose(changes: Map<Text, Change>, limits: Limits) -> Map<Text, Choice> {
-  proved require is_sound(changes, :after)
+  proved require is_sound(changes, :after) and limits.waves >= 1
+
+  claim never panics
+  claim terminates
+  claim are_safe(result, changes)
 
   all = travelers.list(changes)
+  proof pigeonhole(all, each => each.key, changes.keys())
   var best = place_all(all, obstruction(all), limits)
   if lift_count(best) > 0 {
-    other = place_all(all, all.map(each => each.straight.slide(:middle).length()), limits)
+    other = place_all(all, all.map(each => Score(each.straight.slide(:middle).length())), limits)
     if lift_count(other) < lift_count(best) { best = other }
   }
 
-  Map.of_pairs(List.filled_by(all.size, id => (all[id].key, best[id])))
+  var choices = Map<Text, Choice>()
+  for id, each in all {
+    invariant every k in 0..id { choices.get(all[k].key) == best[k] }
+    invariant every key, _ in choices { all.any(other => other.key == key) }
+
+    choices[each.key] = best[id]
+  }
+
+  choices
 }
 
 fn lift_count(choices: [Choice]) -> Size { choices.count(choice => choice.layer > 0) }
 
+// A score can reach the cube of the number of boxes, which may not fit in an Int.
+type Score = i128
+
+// A Map has fewer entries than this.
+const max_boxes = 1 << 32
+
 // Scores each traveler by how many others it's in the way of.
-fn obstruction(all: [Traveler]) -> List<Int> {
-  var scores = List.filled(all.size, 0)
+fn obstruction(all: [Traveler]) -> List<Score> {
+  proved require all.size <= max_boxes
+
+  claim never panics
+  claim are_scores(result, all)
+
+  var scores = List.filled(all.size, Score(0))
   hulls = travelers.hulls(all)
   for i, own in all {
+    invariant scores.size == all.size and are_counted(scores, i, 0)
+
     if not own.moves() { continue }
     for j in 0..all.size {
+      invariant scores.size == all.size and are_counted(scores, i, j)
+
       if not travelers.is_rival(all, hulls, i, j) { continue }
 
       // A collision that no delay can prevent counts for more than any number of others.
@@ -52,27 +82,53 @@ fn obstruction(all: [Traveler]) -> List<Int> {
 }
 
 // The travelers with the highest scores are the ones that give way.
-fn place_all(all: [Traveler], take scores: List<Int>, limits: Limits) -> List<Choice> {
+fn place_all(all: [Traveler], take scores: List<Score>, limits: Limits) -> List<Choice> {
+  proved require are_travelers(all) and are_scores(scores, all) and limits.waves >= 1
+
+  claim never panics
+  claim terminates
+  claim keep_apart(all, result)
+
   var planner = Planner(all, limits)
+  order = placing_order(all, scores)
 
   // Every box that can go without a detour of its own is placed first, so no detour takes its room.
   var stuck = List<Size>()
-  for id in placing_order(all, scores) {
+  for i, id in order {
+    invariant planner.all == all and planner.has_left(stuck + order[i..])
+
     if not planner.follow_carrier(id) { stuck.push(id) }
   }
 
-  for id in stuck {
+  for i, id in stuck {
+    invariant planner.all == all and planner.has_left(stuck[i..])
+
     if not planner.follow_carrier(id) and not planner.bend(id) { planner.lift(id) }
   }
 
-  List.filled_by(all.size, id => planner.choice(id))
+  planner.choices()
 }
 
 // Lists the travelers that move. Of two with the same score, the larger comes first, since it would
 // cover more if it were lifted.
-fn placing_order(all: [Traveler], take scores: List<Int>) -> List<Size> {
+fn placing_order(all: [Traveler], take scores: List<Score>) -> List<Size> {
+  proved require follow_carriers(all) and are_scores(scores, all)
+
+  claim never panics
+  claim has_carriers_first(result, all)
+  claim every id, each in all { result.has(id) == each.moves() }
+
   // Carriers come before what they carry, so that it can follow their lead.
   for id, traveler in all {
+    invariant scores.size == all.size
+    invariant every k, score in scores {
+      0 <= score <= (if k < id { k + 1 } else { 1 }) * (max_score + 1) - 1
+    }
+
+    invariant every k in 0..id {
+      if all[k].carrier is some(carrier) { scores[k] > scores[carrier.id] }
+    }
+
     if traveler.carrier is some(carrier) { scores[id] += scores[carrier.id] + 1 }
   }
 
@@ -94,11 +150,32 @@ type Planner {
   layers: List<List<Occupant>>,
   schedule: Schedule,
 }
+  claim are_travelers(@all) and @schedule.is_sound()
+  claim @placed.size == @all.size and @schedule.waves.size == @all.size
+  claim are_placed(@all, @placed, @layers)
+  claim are_linked(@all, @placed, @schedule)
 
 // The boxes that don't move start out on the ground.
 fn Planner.new(all: [Traveler], limits: Limits) -> Planner {
+  proved require are_travelers(all) and limits.waves >= 1
+
+  claim never panics
+  claim result.all == all
+  claim every id, each in all { (result.placed[id] is none) == each.moves() }
+
   var placed = List<(Course, Route)?>(), ground = List<Occupant>()
   for id, traveler in all {
+    invariant placed.size == id
+    invariant every k, each in placed {
+      each == if all[k].moves() { none } else { some((Course {}, all[k].straight)) }
+    }
+
+    invariant every each in ground {
+      each.id < id and not all[each.id].moves() and each.route == all[each.id].straight
+    }
+
+    invariant every k in 0..id { all[k].moves() or ground.any(each => each.id == k) }
+
     placed.push(if traveler.moves() { none } else { (Course {}, traveler.straight) })
     if not traveler.moves() { ground.push(Occupant { id, route: traveler.straight }) }
   }
@@ -110,9 +187,19 @@ fn Planner.placement(self, id: Size) -> (Course, Route) {
   @placed[id] else panic("a box is placed before what it carries, and before the plan is read")
 }
 
-fn Planner.choice(self, id: Size) -> Choice {
-  (course, _) = @placement(id)
-  Choice { bend: course.bend, wave: @schedule.waves[id], layer: course.layer }
+fn Planner.choices(self) -> List<Choice> {
+  proved require @placed.all(each => each is not none)
+
+  claim never panics
+  claim keep_apart(@all, result)
+
+  found = List.filled_by(@all.size, id => {
+    (course, _) = @placement(id)
+    Choice { bend: course.bend, wave: @schedule.waves[id], layer: course.layer }
+  })
+
+  proof @links_keep_apart(found)
+  found
 }
 
 // Returns the course of a box's carrier, which is the one that the box would rather take.
@@ -125,11 +212,23 @@ fn Planner.carried_course(self, id: Size) -> Course {
 }
 
 fn Planner.follow_carrier(edit self, id: Size) -> Bool {
+  proved require id < @placed.size and @placed[id] is none
+
+  claim never panics
+  claim terminates
+  claim @has_tried(old self, id, result)
+
   if @all[id].carrier is some(carrier) and @placed[carrier.id] is none { return false }
   @place(id, @carried_course(id))
 }
 
 fn Planner.bend(edit self, id: Size) -> Bool {
+  proved require @is_next(id)
+
+  claim never panics
+  claim terminates
+  claim @has_tried(old self, id, result)
+
   if not @limits.may_bend or @all[id].is_anchored or @all[id].carrier?.tie == :riding {
     return false
   }
@@ -142,6 +241,8 @@ fn Planner.bend(edit self, id: Size) -> Bool {
     sidesteps.propose(straight, @limits.max_sidestep_percent, route => @obstacles(id, route, layer))
   )
   for bend in bends {
+    invariant @has_tried(old self, id, false)
+
     if @place(id, Course { bend, layer }) { return true }
   }
 
@@ -167,12 +268,21 @@ fn Planner.must_watch(self, id: Size, route: Route, other: Occupant) -> Bool {
 }
 
 fn Planner.lift(edit self, id: Size) {
+  proved require @is_next(id)
+
+  claim never panics
+  claim terminates
+  claim @all == old @all and @has_placed(old self, id)
+
   course = @carried_course(id)
   for layer in course.layer + 1..@layers.size {
+    invariant @has_tried(old self, id, false)
+
     if @place(id, Course { ..course, layer }) { return }
   }
 
   @layers.push([])
+  proof @can_follow_carrier(id)
   if not @place(id, Course { ..course, layer: @layers.size - 1 }) {
     panic("a new layer has nothing to avoid, and a box can always go with its carrier")
   }
@@ -180,9 +290,21 @@ fn Planner.lift(edit self, id: Size) {
 
 // Returns false, and changes nothing, if the box doesn't fit.
 fn Planner.place(edit self, id: Size, course: Course) -> Bool {
+  proved require @is_next(id) and course.layer < @layers.size
+
+  claim never panics
+  claim terminates
+  claim @has_tried(old self, id, result)
+  claim if (old @layers)[course.layer].is_empty()
+      and (old self).can_go_with_carrier(id, course.bend) {
+    result
+  }
+
   route = @all[id].straight.bent(course.bend) else return false
   links = @links(id, route, course.layer) else return false
+  spec earlier = self
   if not @schedule.add(id, links) { return false }
+  proof earlier.links_are_kept(id, course, route, links, @schedule)
   @layers[course.layer].push(Occupant { id, route, is_bent: course.bend != :straight })
   @placed[id] = (course, route)
   true
@@ -191,6 +313,20 @@ fn Planner.place(edit self, id: Size, course: Course) -> Bool {
 // Returns what a box's carrier and the others on a layer allow it, or none if it's blocked in any
 // order.
 fn Planner.links(self, id: Size, route: Route, layer: Size) -> List<Link>? {
+  proved require @is_next(id) and layer < @layers.size
+
+  claim never panics
+  claim if result is some(found) {
+    (every link in found {
+      link.other < @placed.size and @placed[link.other] is not none
+    }) and every other in @layers[layer] { @is_minded(id, route, other, found) }
+  }
+
+  claim if @layers[layer].is_empty() and @suits_carrier(id, route) {
+    result is some(found)
+      and every link in found { link.orders.together and link.other == @all[id].carrier?.id }
+  }
+
   var links = List<Link>()
   if @all[id].carrier is some(carrier) {
     orders = @carried_orders(route, carrier)
@@ -198,7 +334,15 @@ fn Planner.links(self, id: Size, route: Route, layer: Size) -> List<Link>? {
     if orders != any_order { links.push(Link { other: carrier.id, orders }) }
   }
 
-  for other in @layers[layer] {
+  spec carried = links
+  for i, other in @layers[layer] {
+    invariant every link in links {
+      link.other < @placed.size and @placed[link.other] is not none
+    }
+
+    invariant every each in @layers[layer][..i] { @is_minded(id, route, each, links) }
+    invariant i > 0 or links == carried
+
     if not @must_watch(id, route, other) { continue }
     orders = route.safe_orders(other.route)
     if orders == no_order { return none }
@@ -223,4 +367,37 @@ fn Planner.carried_orders(self, route: Route, carrier: Carrier) -> Orders {
       }
     }
   }
+}
+
+// Each box that's in both layouts has a bend that it can take, and boxes on the same layer go in an
+// order that keeps them apart if they must be.
+pub spec fn are_safe(choices: Map<Text, Choice>, changes: Map<Text, Change>) -> Bool {
+  (every key, change in changes {
+    if change.stays() {
+      choices.get(key) is some(choice) and choice.route(change) is not none
+    }
+  })
+    and every key, a in changes {
+      every other, b in changes {
+        if key != other and choices.get(key) is some(own) and choices.get(other) is some(theirs) {
+          are_safe_pair(a, own, b, theirs)
+        }
+      }
+    }
+}
+
+pub spec fn are_safe_pair(a: Change, own: Choice, b: Change, theirs: Choice) -> Bool {
+  if a.is_move()
+      and a.must_avoid(b)
+      and own.layer == theirs.layer
+      and own.route(a) is some(first)
+      and theirs.route(b) is some(second) {
+    first.safe_orders(second).allow(own.wave, theirs.wave)
+  }
+}
+
+pub spec fn Choice.route(self, change: Change) -> Route? {
+  before = change.before else return none
+  after = change.after else return none
+  Route.straight(before.rect, after.rect).bent(@bend)
 }

@@ -176,3 +176,23 @@ pub proof fn straight_is_one_slide(a: Route, b: Route) {
       and (are_apart or a.from != a.to or b.from != b.to)
   }
 }
+
+pub proof fn orders_are_mutual(a: Route, b: Route) {
+  claim a.safe_orders(b) == b.safe_orders(a).reversed()
+
+  prove every leg: Leg {
+    stay_apart(a.slide(leg), b.slide(leg)) == stay_apart(b.slide(leg), a.slide(leg))
+  }
+}
+
+// A box that starts and ends within another can take the same bend, and stays within it.
+pub proof fn bends_within(inner: Route, outer: Route, bend: Bend) {
+  claim if outer.from.contains(inner.from)
+      and outer.to.contains(inner.to)
+      and inner.from != inner.to
+      and outer.bent(bend) is some(around) {
+    if outer.from != outer.to or bend is :straight {
+      inner.bent(bend) is some(route) and route.enclosed_orders(around).together
+    }
+  }
+}

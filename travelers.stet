@@ -213,8 +213,11 @@ pub spec fn are_listed(all: [Traveler], changes: Map<Text, Change>) -> Bool {
 }
 
 pub spec fn Traveler.is_from(self, changes: Map<Text, Change>) -> Bool {
-  changes.get(@key) == @change
-    and @change.before is some(before)
+  changes.get(@key) == @change and @is_straight()
+}
+
+pub spec fn Traveler.is_straight(self) -> Bool {
+  @change.before is some(before)
     and @change.after is some(after)
     and @straight == Route.straight(before.rect, after.rect)
 }
