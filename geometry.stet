@@ -105,8 +105,10 @@ pub fn Slide.at(self, progress: Progress) -> Rect {
   }
 }
 
+pub type Length = Int where 0 <= it <= 2 * max_coordinate
+
 // How far the edge that moves the most has to go.
-pub fn Slide.length(self) -> Int {
+pub fn Slide.length(self) -> Length {
   across = max((@to.left - @from.left).abs(), (@to.right - @from.right).abs())
   down = max((@to.top - @from.top).abs(), (@to.bottom - @from.bottom).abs())
   max(across, down)

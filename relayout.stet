@@ -69,6 +69,9 @@ pub fn plan(
   duration: Duration,
   options: Options = Options {},
 ) -> Plan fails BadLayout | BadDuration {
+  // Any two valid layouts get a plan.
+  claim never panics
+  claim terminates
   claim fails == (duration <= 0s or not is_valid(before) or not is_valid(after))
 
   // The plan starts exactly at the old layout, and ends exactly at the new one.

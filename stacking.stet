@@ -12,12 +12,18 @@ pub data Height { level: Size, is_lifted: Bool }
 pub fn heights(changes: Map<Text, Change>, layer_of: fn(Str) -> Size) -> Map<Text, Height> {
   proved require is_sound(changes, :after)
 
+  claim never panics
+  claim terminates
   claim are_stacked(result, changes)
+  claim every key, height in result {
+    if layer_of(key) > 0 { height.is_lifted }
+  }
 
   order = moving_order(changes)
   var layers = Map<Text, Size>()
   for i, key in order {
     invariant layers.keys() == order[..i]
+    invariant every each, layer in layers { layer >= layer_of(each) }
     invariant every each, layer in layers {
       if new_parent(changes, each) is some(parent) {
         layers.get(parent) is some(under) and under <= layer

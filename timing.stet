@@ -1,7 +1,7 @@
 // Shares the duration among a plan's stages. All that moves during a stage follows one clock, so
 // easing that clock can't change which boxes meet.
 
-import ./geometry { Progress, whole }
+import ./geometry { Length, Progress, whole }
 import ./routes { Leg }
 
 pub type Stage = exits | wave(Size, Leg) | entrances
@@ -41,21 +41,35 @@ pub fn Phases.moving_span(self, duration: Duration) -> Span {
 
 // Each stage of moving comes with the length of its longest slide. Its time goes by the square root
 // of that, so boxes accelerate about as hard in one stage as in another.
-pub fn Timeline.new(duration: Duration, moving: Span, lengths: [(Stage, Int)]) -> Timeline {
+pub fn Timeline.new(duration: Duration, moving: Span, lengths: [(Stage, Length)]) -> Timeline {
+  proved require lengths.size <= 1 << 32
+
+  claim never panics
   claim result.duration == duration
 
   var stages = List<(Stage, Duration)>()
   stages.push((:exits, moving.start))
-  stages.append(divide(moving, lengths.map(((stage, length)) => (stage, (length << 16).isqrt()))))
+  stages.append(divide(moving, lengths.map(((stage, length)) => (stage, weight_of(length)))))
   stages.push((:entrances, duration))
   Timeline { duration, stages }
 }
 
+type Weight = Int where 0 <= it <= 1 << 24
+
+// The shift keeps short slides from being rounded to the same weight.
+fn weight_of(length: Length) -> Weight { (length << 16).isqrt() }
+
 // Divides a span in proportion to the weights, and leaves out the stages that have none.
-fn divide(span: Span, weights: [(Stage, Int)]) -> List<(Stage, Duration)> {
+fn divide(span: Span, weights: [(Stage, Weight)]) -> List<(Stage, Duration)> {
+  proved require weights.size <= 1 << 32
+
+  claim never panics
+
   total = weights.sum(((_, weight)) => weight)
   var stages = List<(Stage, Duration)>(), done = 0
-  for (stage, weight) in weights {
+  for i, (stage, weight) in weights {
+    invariant done == weights[..i].sum(((_, each)) => each)
+
     if weight == 0 { continue }
     done += weight
     stages.push((stage, span.start + share(span.length().micros(), done, total) * 1us))

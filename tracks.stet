@@ -1,8 +1,8 @@
 // What one box does over the whole of a plan.
 
-import ./geometry { Progress, Rect, whole }
+import ./geometry { Length, Progress, Rect, whole }
 import ./layouts { Change, Spot, is_sound }
-import ./planner { Choice }
+import ./planner { Choice, are_safe }
 import ./routes { Leg, Route }
 import ./stacking { Height, are_stacked }
 import ./timing { Instant, Stage, first_instant, last_instant }
@@ -39,25 +39,34 @@ pub fn lay_out(
   heights: Map<Text, Height>,
 ) -> Map<Text, Track> {
   proved require is_sound(changes, :before) and is_sound(changes, :after)
-  proved require are_stacked(heights, changes)
+  proved require are_stacked(heights, changes) and are_safe(choices, changes)
+  proved require every key, height in heights {
+    height.is_lifted or (choices.get(key)?.layer else 0) == 0
+  }
 
+  claim never panics
   claim every key: Text { result.get(key)?.change == changes.get(key) }
-  claim all_stacked(result)
+  claim all_stacked(result) and all_clear(result)
 
   var tracks = Map<Text, Track>()
   for key, change in changes { tracks[key] = Track(change, choices.get(key), heights[key]) }
 
   prove every key: Text { tracks.get(key)?.change == changes.get(key) }
   prove every key, track in tracks {
-    if track.trip is some(trip) { trip.height == heights.get(key) }
+    if track.trip is some(trip) {
+      trip.height == heights.get(key) and trip.follows(choices.get(key), track.change)
+    }
   }
 
   tracks
 }
 
 fn Track.new(change: Change, choice: Choice?, height: Height) -> Track {
+  proved require if change.stays() { choice is some(chosen) and chosen.route(change) is not none }
+
+  claim never panics
   claim result.change == change
-  claim if result.trip is some(trip) { trip.height == height }
+  claim if result.trip is some(trip) { trip.height == height and trip.follows(choice, change) }
 
   before = change.before else return Track { change, trip: none }
   after = change.after else return Track { change, trip: none }
@@ -103,10 +112,11 @@ fn standing(key: Str, spot: Spot, opacity: F64) -> Pose {
 
 fn opacity(progress: Progress) -> F64 { F64(progress) / F64(whole) }
 
-// Whether every two boxes that must avoid each other do, unless one is lifted. This checks the
-// planner's work, so that the planner can search however it likes and needs no proof.
+// Whether every two boxes that must avoid each other do, unless one is lifted. The planner is
+// proved to pass this. It still runs, to catch a slip in a build that hasn't been proved.
 pub fn are_clear(tracks: Map<Text, Track>) -> Bool {
-  claim if result { all_clear(tracks) }
+  claim never panics
+  claim result == all_clear(tracks)
 
   for key, a in tracks {
     if a.is_lifted() or not a.change.is_move() { continue }
@@ -129,8 +139,11 @@ fn Track.is_clear_of(self, other: Track) -> Bool {
 }
 
 // Returns the stages of moving in order, each with the length of its longest slide.
-pub fn stage_lengths(tracks: Map<Text, Track>) -> List<(Stage, Int)> {
-  var longest = Map<(Size, Leg), Int>()
+pub fn stage_lengths(tracks: Map<Text, Track>) -> List<(Stage, Length)> {
+  claim never panics
+  claim result.size <= 1 << 32
+
+  var longest = Map<(Size, Leg), Length>()
   for _, track in tracks {
     trip = track.trip else continue
     for leg in Leg.all {
@@ -142,6 +155,10 @@ pub fn stage_lengths(tracks: Map<Text, Track>) -> List<(Stage, Int)> {
   longest.entry_list()
     .sorted_by(entry => (entry.key.0, Int(entry.key.1)))
     .map(entry => (Stage.wave(entry.key.0, entry.key.1), entry.value))
+}
+
+spec fn Trip.follows(self, choice: Choice?, change: Change) -> Bool {
+  choice is some(chosen) and @wave == chosen.wave and @route == chosen.route(change)
 }
 
 pub spec fn shows_spot(pose: Pose, spot: Spot?) -> Bool {
