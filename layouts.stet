@@ -2,7 +2,7 @@
 
 part proofs/layouts
 
-import ./geometry { Rect }
+import ./geometry { Rect, Slide, stay_apart }
 import ./nesting { Levels }
 
 // A box in a layout. Its rectangle is in the layout's coordinates, and not its parent's. It's drawn
@@ -48,14 +48,7 @@ pub fn changes(before: [Item], after: [Item]) -> Map<Text, Change> fails BadLayo
 
   claim if succeeds { is_sound(result, :before) and is_sound(result, :after) }
 
-  // The levels say just what the caller's parents do.
-  claim if succeeds {
-    every key, a in result {
-      every other, b in result {
-        a.must_avoid(b) == must_keep_apart(before, after, key, other)
-      }
-    }
-  }
+  claim if succeeds { tells_strangers(result, before, after) }
 
   old_spots = spots(before, :before)
   new_spots = spots(after, :after)
@@ -223,6 +216,15 @@ pub spec fn records(paired: Map<Text, Change>, side: Side, layout: [Item]) -> Bo
     }
 }
 
+// The levels and rectangles say which boxes must keep apart, just as the caller's layouts do.
+pub spec fn tells_strangers(paired: Map<Text, Change>, before: [Item], after: [Item]) -> Bool {
+  every key, a in paired {
+    every other, b in paired {
+      a.must_avoid(b) == must_keep_apart(before, after, key, other)
+    }
+  }
+}
+
 // On one side, each box has its own level, and is above its parent.
 pub spec fn is_sound(paired: Map<Text, Change>, side: Side) -> Bool {
   every key, change in paired {
@@ -240,6 +242,26 @@ pub spec fn is_sound(paired: Map<Text, Change>, side: Side) -> Bool {
 pub spec fn Spot.is_for(self, item: Item) -> Bool { @rect == item.rect and @parent == item.parent }
 
 pub spec fn Change.stays(self) -> Bool { @before is not none and @after is not none }
+
+pub spec fn Change.slide(self) -> Slide? {
+  first = @before else return none
+  last = @after else return none
+  Slide { from: first.rect, to: last.rect }
+}
+
+// No two boxes that must avoid each other would collide if all slid straight at once.
+pub spec fn are_quiet(paired: Map<Text, Change>) -> Bool {
+  every key, a in paired {
+    every other, b in paired {
+      if key != other
+          and a.must_avoid(b)
+          and a.slide() is some(first)
+          and b.slide() is some(second) {
+        stay_apart(first, second)
+      }
+    }
+  }
+}
 
 pub spec fn Change.keeps_parent(self, parent: Str) -> Bool {
   @before?.parent == parent and @after?.parent == parent

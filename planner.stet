@@ -7,7 +7,7 @@
 part proofs/planner
 
 import ./geometry { Rect }
-import ./layouts { Change, is_sound }
+import ./layouts { Change, are_quiet, is_sound }
 import ./routes { Bend, Orders, Route, any_order, no_order, only_together }
 import ./schedule { Link, Schedule }
 import ./sidesteps
@@ -15,6 +15,9 @@ import ./travelers { Carrier, Traveler, follow_carriers }
 
 pub data Limits { waves: Size, may_bend: Bool, max_sidestep_percent: u16 }
 pub data Choice { bend: Bend, wave: Size, layer: Size }
+
+// The choice of a box that isn't bent, delayed or lifted.
+pub const plain = Choice { bend: :straight, wave: 0, layer: 0 }
 
 // Returns a choice for each box that's in both layouts. It tries two orders, as each often beats
 // the other: a box that's in the way of many is the best to lift, and one that goes far has room to
@@ -25,8 +28,12 @@ pub fn choose(changes: Map<Text, Change>, limits: Limits) -> Map<Text, Choice> {
   claim never panics
   claim terminates
   claim are_safe(result, changes)
+  claim if are_quiet(changes) {
+    every _, choice in result { choice == plain }
+  }
 
   all = travelers.list(changes)
+  proof quiet_boxes_go_together(all, changes)
   proof pigeonhole(all, each => each.key, changes.keys())
   var best = place_all(all, obstruction(all), limits)
   if lift_count(best) > 0 {
@@ -88,6 +95,7 @@ fn place_all(all: [Traveler], take scores: List<Score>, limits: Limits) -> List<
   claim never panics
   claim terminates
   claim keep_apart(all, result)
+  claim if can_go_together(all) { result.all(choice => choice == plain) }
 
   var planner = Planner(all, limits)
   order = placing_order(all, scores)
@@ -96,12 +104,14 @@ fn place_all(all: [Traveler], take scores: List<Score>, limits: Limits) -> List<
   var stuck = List<Size>()
   for i, id in order {
     invariant planner.all == all and planner.has_left(stuck + order[i..])
+    invariant if can_go_together(all) { planner.is_plain() and stuck.is_empty() }
 
     if not planner.follow_carrier(id) { stuck.push(id) }
   }
 
   for i, id in stuck {
     invariant planner.all == all and planner.has_left(stuck[i..])
+    invariant if can_go_together(all) { planner.is_plain() }
 
     if not planner.follow_carrier(id) and not planner.bend(id) { planner.lift(id) }
   }
@@ -160,7 +170,7 @@ fn Planner.new(all: [Traveler], limits: Limits) -> Planner {
   proved require are_travelers(all) and limits.waves >= 1
 
   claim never panics
-  claim result.all == all
+  claim result.all == all and result.is_plain()
   claim every id, each in all { (result.placed[id] is none) == each.moves() }
 
   var placed = List<(Course, Route)?>(), ground = List<Occupant>()
@@ -192,6 +202,7 @@ fn Planner.choices(self) -> List<Choice> {
 
   claim never panics
   claim keep_apart(@all, result)
+  claim if @is_plain() { result.all(choice => choice == plain) }
 
   found = List.filled_by(@all.size, id => {
     (course, _) = @placement(id)
@@ -217,6 +228,9 @@ fn Planner.follow_carrier(edit self, id: Size) -> Bool {
   claim never panics
   claim terminates
   claim @has_tried(old self, id, result)
+  claim if can_go_together(@all) and (old self).is_plain() and (old self).is_next(id) {
+    result and @is_plain()
+  }
 
   if @all[id].carrier is some(carrier) and @placed[carrier.id] is none { return false }
   @place(id, @carried_course(id))
@@ -300,6 +314,10 @@ fn Planner.place(edit self, id: Size, course: Course) -> Bool {
     result
   }
 
+  claim if can_go_together(@all) and (old self).is_plain() and course == Course {} {
+    result and @is_plain()
+  }
+
   route = @all[id].straight.bent(course.bend) else return false
   links = @links(id, route, course.layer) else return false
   spec earlier = self
@@ -327,6 +345,10 @@ fn Planner.links(self, id: Size, route: Route, layer: Size) -> List<Link>? {
       and every link in found { link.orders.together and link.other == @all[id].carrier?.id }
   }
 
+  claim if can_go_together(@all) and @is_plain() and route == @all[id].straight {
+    result is some(found) and found.all(link => link.orders.together)
+  }
+
   var links = List<Link>()
   if @all[id].carrier is some(carrier) {
     orders = @carried_orders(route, carrier)
@@ -342,6 +364,9 @@ fn Planner.links(self, id: Size, route: Route, layer: Size) -> List<Link>? {
 
     invariant every each in @layers[layer][..i] { @is_minded(id, route, each, links) }
     invariant i > 0 or links == carried
+    invariant if can_go_together(@all) and @is_plain() and route == @all[id].straight {
+      links.all(link => link.orders.together)
+    }
 
     if not @must_watch(id, route, other) { continue }
     orders = route.safe_orders(other.route)

@@ -6,13 +6,13 @@ pub module
 
 part proofs/relayout
 
-import ./geometry { Slide }
-import ./layouts { Change, has_key, is_valid, must_keep_apart }
+import ./geometry { Progress, Slide }
+import ./layouts { Change, has_key, is_sound, is_valid, must_keep_apart }
 import ./planner
 import ./routes
 import ./stacking
 import ./timing { Phases, Timeline }
-import ./tracks { Track, all_clear, all_stacked }
+import ./tracks { Track, all_clear, all_plain, all_stacked, follow }
 import ./travelers { Traveler }
 
 pub type Height = stacking.Height
@@ -103,29 +103,9 @@ pub fn plan(
     }
   }
 
-  // Unrelated boxes that are apart in both layouts overlap on the way only if one is lifted.
-  claim if succeeds {
-    every a: Text {
-      every b: Text {
-        if a != b and must_keep_apart(before, after, a, b) {
-          every time: Duration { not collide(result.pose(a, time), result.pose(b, time)) }
-        }
-      }
-    }
-  }
-
-  // A box is always above a parent that it has in both layouts, and is lifted along with it.
-  claim if succeeds {
-    every first in before {
-      every last in after {
-        if first.key == last.key and first.parent == last.parent and last.parent is some(parent) {
-          every time: Duration {
-            rests_on(result.pose(first.key, time), result.pose(parent, time))
-          }
-        }
-      }
-    }
-  }
+  claim if succeeds { result.keeps_apart(before, after) }
+  claim if succeeds { result.keeps_parents_below(before, after) }
+  claim if succeeds and not any_would_collide(before, after) { result.just_slides(before, after) }
 
   if duration <= 0s { fail BadDuration { duration } }
   changes = layouts.changes(before, after)
@@ -136,15 +116,31 @@ pub fn plan(
   }
 
   moving = phases.moving_span(duration)
-  choices = planner.choose(changes, options.limits(moving.length(), changes.size))
+  planned = tracks_for(changes, options.limits(moving.length(), changes.size))
+  made = Plan {
+    tracks: planned,
+    timeline: Timeline(duration, moving, tracks.stage_lengths(planned)),
+  }
+
+  proof made.no_strangers_meet(before, after, changes)
+  proof made.no_parent_covers(before, after, changes)
+  proof made.nothing_is_needless(before, after, changes)
+  made
+}
+
+fn tracks_for(changes: Map<Text, Change>, limits: planner.Limits) -> Map<Text, Track> {
+  proved require is_sound(changes, :before) and is_sound(changes, :after) and limits.waves >= 1
+
+  claim never panics
+  claim terminates
+  claim follow(result, changes) and all_clear(result) and all_stacked(result)
+  claim if layouts.are_quiet(changes) { all_plain(result) }
+
+  choices = planner.choose(changes, limits)
   heights = stacking.heights(changes, key => choices.get(key)?.layer else 0)
   planned = tracks.lay_out(changes, choices, heights)
   if not tracks.are_clear(planned) { panic("the planner let two boxes collide") }
-  timeline = Timeline(duration, moving, tracks.stage_lengths(planned))
-  made = Plan { tracks: planned, timeline }
-  proof made.keeps_apart()
-  proof made.keeps_parents_below()
-  made
+  planned
 }
 
 pub fn Plan.duration(self) -> Duration { @timeline.duration }
@@ -257,6 +253,54 @@ spec fn Plan.shows(self, layout: [Item], time: Duration) -> Bool {
     and every key: Text {
       if @pose(key, time) is some(pose) and pose.opacity != 0.0 { has_key(layout, key) }
     }
+}
+
+// Unrelated boxes that are apart in both layouts overlap on the way only if one is lifted.
+spec fn Plan.keeps_apart(self, before: [Item], after: [Item]) -> Bool {
+  every a: Text {
+    every b: Text {
+      if a != b and must_keep_apart(before, after, a, b) {
+        every time: Duration { not collide(@pose(a, time), @pose(b, time)) }
+      }
+    }
+  }
+}
+
+// A box is always above a parent that it has in both layouts, and is lifted along with it.
+spec fn Plan.keeps_parents_below(self, before: [Item], after: [Item]) -> Bool {
+  every first in before {
+    every last in after {
+      if first.key == last.key and first.parent == last.parent and last.parent is some(parent) {
+        every time: Duration { rests_on(@pose(first.key, time), @pose(parent, time)) }
+      }
+    }
+  }
+}
+
+spec fn any_would_collide(before: [Item], after: [Item]) -> Bool {
+  any a: Text {
+    any b: Text { a != b and would_collide(before, after, a, b) }
+  }
+}
+
+// No box is lifted, delayed or bent.
+spec fn Plan.just_slides(self, before: [Item], after: [Item]) -> Bool {
+  @lifted().is_empty() and every time: Duration {
+    any progress: Progress { @shows_slides(before, after, time, progress) }
+  }
+}
+
+// Each box that's in both layouts is equally far along the straight line between its places.
+spec fn Plan.shows_slides(
+  self,
+  before: [Item],
+  after: [Item],
+  time: Duration,
+  progress: Progress,
+) -> Bool {
+  every key: Text {
+    if slide_of(before, after, key) is some(slide) { @pose(key, time)?.rect == slide.at(progress) }
+  }
 }
 
 // Both can be seen, neither is lifted, and they overlap.

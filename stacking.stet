@@ -19,10 +19,18 @@ pub fn heights(changes: Map<Text, Change>, layer_of: fn(Str) -> Size) -> Map<Tex
     if layer_of(key) > 0 { height.is_lifted }
   }
 
+  claim if every key, _ in changes { layer_of(key) == 0 } {
+    every _, height in result { not height.is_lifted }
+  }
+
   order = moving_order(changes)
   var layers = Map<Text, Size>()
   for i, key in order {
     invariant layers.keys() == order[..i]
+    invariant if every each, _ in changes { layer_of(each) == 0 } {
+      every _, layer in layers { layer == 0 }
+    }
+
     invariant every each, layer in layers { layer >= layer_of(each) }
     invariant every each, layer in layers {
       if new_parent(changes, each) is some(parent) {

@@ -45,8 +45,12 @@ pub fn lay_out(
   }
 
   claim never panics
-  claim every key: Text { result.get(key)?.change == changes.get(key) }
+  claim follow(result, changes)
   claim all_stacked(result) and all_clear(result)
+  claim if (every _, choice in choices { choice == planner.plain })
+      and (every _, height in heights { not height.is_lifted }) {
+    all_plain(result)
+  }
 
   var tracks = Map<Text, Track>()
   for key, change in changes { tracks[key] = Track(change, choices.get(key), heights[key]) }
@@ -159,6 +163,42 @@ pub fn stage_lengths(tracks: Map<Text, Track>) -> List<(Stage, Length)> {
 
 spec fn Trip.follows(self, choice: Choice?, change: Change) -> Bool {
   choice is some(chosen) and @wave == chosen.wave and @route == chosen.route(change)
+}
+
+// There's one track for each change.
+pub spec fn follow(tracks: Map<Text, Track>, changes: Map<Text, Change>) -> Bool {
+  every key: Text { tracks.get(key)?.change == changes.get(key) }
+}
+
+pub spec fn all_plain(tracks: Map<Text, Track>) -> Bool {
+  every _, track in tracks { track.is_plain() }
+}
+
+// The box isn't bent, delayed or lifted.
+spec fn Track.is_plain(self) -> Bool {
+  if @trip is some(trip) {
+    trip.route == Route.straight(trip.route.from, trip.route.to)
+      and trip.wave == 0
+      and not trip.height.is_lifted
+  }
+}
+
+// How far along its slide a plain box is.
+pub spec fn plain_progress(instant: Instant) -> Progress {
+  match instant.stage {
+    :exits | :wave(0, :outward) => 0
+    :wave(0, :middle) => instant.progress
+    else => whole
+  }
+}
+
+pub proof fn plain_boxes_slide(track: Track, key: Str, instant: Instant) {
+  require track.is_plain()
+
+  spec pose = track.pose(key, instant)
+
+  claim not pose.is_lifted
+  claim if track.change.slide() is some(slide) { pose.rect == slide.at(plain_progress(instant)) }
 }
 
 pub spec fn shows_spot(pose: Pose, spot: Spot?) -> Bool {

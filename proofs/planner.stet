@@ -186,3 +186,34 @@ proof fn Planner.links_are_kept(
     every link in @schedule.links_of(j) { schedule.links_of(j).has(link) }
   }
 }
+
+// No two boxes that must avoid each other would collide if all went straight at once.
+spec fn can_go_together(all: [Traveler]) -> Bool {
+  every i, a in all {
+    every j, b in all {
+      if i != j and a.change.must_avoid(b.change) { a.straight.can_go_with(b.straight) }
+    }
+  }
+}
+
+// So far, no box has been bent, delayed or lifted.
+spec fn Planner.is_plain(self) -> Bool {
+  (every each in @placed { each is none or each?.0 == Course {} })
+    and every wave in @schedule.waves { wave == 0 }
+}
+
+proof fn quiet_boxes_go_together(all: [Traveler], changes: Map<Text, Change>) {
+  require travelers.are_listed(all, changes)
+
+  claim if are_quiet(changes) { can_go_together(all) }
+
+  prove every i, a in all {
+    every j, b in all {
+      if are_quiet(changes) and i != j and a.change.must_avoid(b.change) {
+        a.straight.can_go_with(b.straight)
+      }
+    }
+  } by {
+    routes.straight_is_one_slide(a.straight, b.straight)
+  }
+}

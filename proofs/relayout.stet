@@ -2,8 +2,12 @@
 
 part of relayout
 
-proof fn Plan.keeps_apart(self) {
-  claim every a, first in @tracks {
+proof fn Plan.no_strangers_meet(self, before: [Item], after: [Item], changes: Map<Text, Change>) {
+  require follow(@tracks, changes), layouts.tells_strangers(changes, before, after)
+
+  claim @keeps_apart(before, after)
+
+  prove every a, first in @tracks {
     every b, second in @tracks {
       every time: Duration {
         if a != b and first.change.must_avoid(second.change) {
@@ -16,8 +20,13 @@ proof fn Plan.keeps_apart(self) {
   }
 }
 
-proof fn Plan.keeps_parents_below(self) {
-  claim every key, track in @tracks {
+proof fn Plan.no_parent_covers(self, before: [Item], after: [Item], changes: Map<Text, Change>) {
+  require follow(@tracks, changes), is_sound(changes, :after)
+  require layouts.records(changes, :before, before), layouts.records(changes, :after, after)
+
+  claim @keeps_parents_below(before, after)
+
+  prove every key, track in @tracks {
     every parent, _ in @tracks {
       every time: Duration {
         if track.change.keeps_parent(parent) { rests_on(@pose(key, time), @pose(parent, time)) }
@@ -25,6 +34,24 @@ proof fn Plan.keeps_parents_below(self) {
     }
   } by {
     tracks.poses_stack(@tracks, key, parent, @timeline.at(time))
+  }
+}
+
+proof fn Plan.nothing_is_needless(self, before: [Item], after: [Item], changes: Map<Text, Change>) {
+  require follow(@tracks, changes), layouts.tells_strangers(changes, before, after)
+  require layouts.records(changes, :before, before), layouts.records(changes, :after, after)
+  require if layouts.are_quiet(changes) { all_plain(@tracks) }
+
+  claim if not any_would_collide(before, after) { @just_slides(before, after) }
+
+  slides_are_recorded(before, after, changes)
+  if not any_would_collide(before, after) {
+    prove every a, _ in changes {
+      every b, _ in changes { a == b or not would_collide(before, after, a, b) }
+    }
+
+    prove layouts.are_quiet(changes)
+    @slides_if_plain(before, after)
   }
 }
 
@@ -50,5 +77,33 @@ proof fn travelers_collide_alike(
     prove slide_of(before, after, a.key) == a.straight.slide(:middle)
     prove slide_of(before, after, b.key) == b.straight.slide(:middle)
     routes.straight_is_one_slide(a.straight, b.straight)
+  }
+}
+
+proof fn slides_are_recorded(before: [Item], after: [Item], changes: Map<Text, Change>) {
+  require layouts.records(changes, :before, before), layouts.records(changes, :after, after)
+
+  claim every key: Text { slide_of(before, after, key) == changes.get(key)?.slide() }
+}
+
+proof fn Plan.slides_if_plain(self, before: [Item], after: [Item]) {
+  require every key: Text {
+    slide_of(before, after, key) == @tracks.get(key)?.change.slide()
+  }
+
+  require all_plain(@tracks)
+
+  claim @just_slides(before, after)
+
+  prove every time: Duration {
+    @shows_slides(before, after, time, tracks.plain_progress(@timeline.at(time)))
+  } by {
+    prove every key, track in @tracks {
+      if track.change.slide() is some(slide) {
+        @pose(key, time)?.rect == slide.at(tracks.plain_progress(@timeline.at(time)))
+      }
+    } by {
+      tracks.plain_boxes_slide(track, key, @timeline.at(time))
+    }
   }
 }
