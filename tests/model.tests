@@ -1,6 +1,7 @@
 // Says what the rules mean, slowly and with none of the package's own code.
 
-import relayout { Item, Rect }
+import relayout { Item, Plan, Rect }
+import ./helpers { pose }
 
 pub fn find(layout: [Item], key: Str) -> Item? { layout.first_where(item => item.key == key) }
 
@@ -68,4 +69,22 @@ pub fn collisions(before: [Item], after: [Item]) -> List<(Text, Text)> {
   }
 
   pairs
+}
+
+fn edges(rect: Rect) -> List<Int> { [rect.left, rect.top, rect.right, rect.bottom] }
+
+// Whether the box is ever further from its straight line than rounding could put it.
+pub fn is_bent(plan: Plan, move: Move) -> Bool {
+  (from, to) = (edges(move.from), edges(move.to))
+  ways = List.filled_by(4, i => to[i] - from[i])
+  lead = ways.find_max_by(way => way.abs()) else panic("there are four edges")
+  for n in 0..=200 {
+    now = edges(pose(plan, move.key, plan.duration() * n / 200).rect)
+    for i in 0..4 {
+      error = (now[i] - from[i]) * ways[lead] - (now[lead] - from[lead]) * ways[i]
+      if error.abs() > ways[lead].abs() { return true }
+    }
+  }
+
+  false
 }

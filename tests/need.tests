@@ -1,28 +1,10 @@
 // Checks on generated layouts that a box isn't lifted, bent or delayed without need.
 
 import random
-import relayout { Item, Options, Plan, Rect }
+import relayout { Item, Options, Rect }
 import ./helpers { box, pose, tile }
-import ./model { Move, find, meet, moves, must_keep_apart }
+import ./model { Move, find, is_bent, meet, moves, must_keep_apart }
 import ./samples { Kind, sample }
-
-fn edges(rect: Rect) -> List<Int> { [rect.left, rect.top, rect.right, rect.bottom] }
-
-// Whether the box is ever further from its straight line than rounding could put it.
-fn is_bent(plan: Plan, move: Move) -> Bool {
-  (from, to) = (edges(move.from), edges(move.to))
-  ways = List.filled_by(4, i => to[i] - from[i])
-  lead = ways.find_max_by(way => way.abs()) else panic("there are four edges")
-  for n in 0..=200 {
-    now = edges(pose(plan, move.key, plan.duration() * n / 200).rect)
-    for i in 0..4 {
-      error = (now[i] - from[i]) * ways[lead] - (now[lead] - from[lead]) * ways[i]
-      if error.abs() > ways[lead].abs() { return true }
-    }
-  }
-
-  false
-}
 
 // Plans the change with one more box, far from the rest, which has no reason to wait. Returns the
 // boxes that haven't set out when that one is well on its way.

@@ -1,0 +1,92 @@
+// Holds generated plans to the lesser rules in NOTES.md, which say how fades, lifts and nested
+// boxes look on the way.
+
+import random
+import relayout { Item, Plan }
+import ./helpers { corner, pose }
+import ./model { find, is_bent, is_inside, moves }
+import ./samples { Kind, sample }
+
+fn planned(seed: u32, kind: Kind) -> (List<Item>, List<Item>, Plan) {
+  var rng = random.new(seed)
+  (before, after) = sample(kind, edit rng)
+  plan = relayout.plan(before, after, 1s)
+  (before, after, plan)
+}
+
+// Returns the parent that a box has in both layouts.
+fn kept_parent(before: [Item], after: [Item], key: Str) -> Text? {
+  parent = try find(before, key)?.parent
+  if find(after, key)?.parent == parent { parent } else { none }
+}
+
+test "boxes fade where they stand, and moves and lifts come between the fades" (
+  seed: u32,
+  kind: Kind,
+) {
+  (before, after, plan) = planned(seed, kind)
+  leaving = before.filter(item => find(after, item.key) is none)
+  entering = after.filter(item => find(before, item.key) is none)
+  all = moves(before, after)
+  (exits, entrances) = (Int(not leaving.is_empty()), Int(not entering.is_empty()))
+  total = max(exits + 3 * Int(all.any(move => move.from != move.to)) + entrances, 1)
+  (start, end) = (1s * exits / total, 1s * (total - entrances) / total)
+  for n in 0..=100 {
+    time = n * 10ms
+    for item in leaving {
+      now = pose(plan, item.key, time)
+      expect now.rect == item.rect and not now.is_lifted and (now.opacity > 0.0) == (time < start)
+    }
+
+    for item in entering {
+      now = pose(plan, item.key, time)
+      expect now.rect == item.rect and not now.is_lifted and (now.opacity > 0.0) == (time > end)
+    }
+
+    for move in all {
+      now = pose(plan, move.key, time)
+      expect (time > start or now.rect == move.from) and (time < end or now.rect == move.to)
+      expect now.is_lifted == (plan.lifted().has(move.key) and time > 0s and start <= time < end)
+    }
+  }
+}
+
+test "a box that stands still is lifted only along with one that it's nested in" (
+  seed: u32,
+  kind: Kind,
+) {
+  (before, after, plan) = planned(seed, kind)
+  lifted = plan.lifted()
+  for move in moves(before, after) {
+    if move.from == move.to and lifted.has(move.key) {
+      expect lifted.any(
+        outer => is_inside(before, move.key, outer) or is_inside(after, move.key, outer)
+      )
+    }
+  }
+}
+
+test "a box doesn't bend away from a child that stands still" (seed: u32, kind: Kind) {
+  (before, after, plan) = planned(seed, kind)
+  all = moves(before, after)
+  for child in all {
+    if child.from == child.to {
+      expect not all.any(
+        move => move.key == kept_parent(before, after, child.key) and is_bent(plan, move)
+      )
+    }
+  }
+}
+
+test "a box that has the same offset in its parent keeps it all the way" (seed: u32, kind: Kind) {
+  (before, after, plan) = planned(seed, kind)
+  for item in before {
+    parent = kept_parent(before, after, item.key) else continue
+    offsets = List.filled_by(101, n => {
+      (own, outer) = (corner(plan, item.key, n * 10ms), corner(plan, parent, n * 10ms))
+      (own.0 - outer.0, own.1 - outer.1)
+    })
+
+    if offsets[0] == offsets[100] { expect offsets.all(offset => offset == offsets[0]) }
+  }
+}
