@@ -76,6 +76,20 @@ fn scattered(edit rng: random.Rng, count: Int) -> List<Item> {
   )
 }
 
+// Six cells of a small grid, and then each box one step on. These often have to wait in a chain.
+fn queue(edit rng: random.Rng) -> List<Item> {
+  var cells = List.filled_by(9, i => i)
+  rng.shuffle(edit cells)
+  cells[..6].map(cell => box("k{cell}", cell % 3 * 8, cell / 3 * 8, 8, 8))
+}
+
+fn stepped(edit rng: random.Rng, layout: [Item]) -> List<Item> {
+  layout.map(item => {
+    (x, y) = [(8, 0), (0, 8)][rng.below(2)]
+    box(item.key, item.rect.left + x, item.rect.top + y, 8, 8)
+  })
+}
+
 // Tries every way to put the boxes in waves, and returns those in which none collide.
 fn schedules(before: [Item], after: [Item], wave_count: Int) -> List<List<Int>> {
   all = moves(before, after)
@@ -108,11 +122,12 @@ fn has_free_choice(before: [Item], after: [Item]) -> Bool {
 
 test "if waiting is enough then none is lifted or bent, and only those that must wait do" (
   seed: u32,
+  is_queue: Bool,
 ) {
   var rng = random.new(seed)
   (count, wave_count) = (rng.between(2, 5), rng.between(1, 4))
-  before = scattered(edit rng, count)
-  after = scattered(edit rng, count)
+  before = if is_queue { queue(edit rng) } else { scattered(edit rng, count) }
+  after = if is_queue { stepped(edit rng, before) } else { scattered(edit rng, count) }
   options = Options { time_per_wave: 1s / wave_count }
   plan = relayout.plan(before, after, 1s, options)
   ways = schedules(before, after, wave_count)
