@@ -1,7 +1,14 @@
-// Times the planner on large layouts, and counts what it lifts.
+// Times the planner on large layouts, and counts what it lifts. Its arguments, if it has any, are
+// the numbers of boxes to try.
 
 import random
 import relayout { Item, Rect }
+
+type BadCount {}
+
+BadCount is Shown {
+  fn text(self) -> Text { "each argument has to be a number of boxes, 4 or more" }
+}
 
 fn grid(order: [Int], per_row: Int, width: Int) -> List<Item> {
   List.filled_by(order.size, i => {
@@ -23,8 +30,10 @@ fn measure(title: Str, before: [Item], after: [Item]) {
 }
 
 fn main() {
-  var rng = random.new(1)
-  for count in [100, 1_000, 10_000] {
+  var rng = random.new(1), counts = Env.args().map(arg => arg.to_int() else fail BadCount {})
+  if counts.any(count => count < 4) { fail BadCount {} }
+  if counts.is_empty() { counts = [100, 1_000, 10_000] }
+  for count in counts {
     order = List.filled_by(count, i => i)
     var shuffled = copy order
     rng.shuffle(edit shuffled)

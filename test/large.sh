@@ -1,0 +1,19 @@
+#!/bin/sh
+# Plans layouts of 3,000 boxes with an optimized build, which no other check makes, and compares how
+# many are lifted. A change that lifts fewer should lower the counts here.
+set -eu
+
+folder=$(mktemp -d)
+trap 'rm -rf "$folder"' EXIT
+
+stet build bench/main.stet -o "$folder/bench"
+"$folder/bench" 3000 > "$folder/printed"
+sed 's/ lifted,.*/ lifted/' "$folder/printed" > "$folder/counts"
+diff - "$folder/counts" <<END
+list, last to first: 3000 boxes, 0 lifted
+list, shuffled: 3000 boxes, 2315 lifted
+list, reversed: 3000 boxes, 2979 lifted
+grid, first removed: 2999 boxes, 53 lifted
+grid, narrowed: 3000 boxes, 703 lifted
+grid, shuffled: 3000 boxes, 2549 lifted
+END
