@@ -146,7 +146,6 @@ fn parent_positions(items: [Item], side: Side) -> List<Size?> fails BadLayout {
   var positions = Map<Text, Size>()
   for i, item in items {
     invariant every key, position in positions { position < i and items[position].key == key }
-    invariant every earlier in items[..i] { positions.has(earlier.key) }
 
     if not positions.has(item.key) { positions[item.key] = i }
   }

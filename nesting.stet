@@ -28,7 +28,6 @@ pub fn levels(parents: [Size?]) -> List<Levels> fails Cycle {
   proof pigeonhole_in_range(order, i => i, 0, parents.size)
   var found = places.map(place => Levels { level: place, last_nested_level: place })
   for level, i in reverse order {
-    invariant found.size == parents.size
     invariant every j, each in found {
       each.level == places[j] and each.level <= each.last_nested_level
     }
@@ -39,6 +38,7 @@ pub fn levels(parents: [Size?]) -> List<Levels> fails Cycle {
       }
     }
 
+    // A range never grows to take in a box whose parent is outside it.
     invariant every outer in found {
       every j, inner in found {
         if outer.level < inner.level <= outer.last_nested_level {
@@ -91,7 +91,6 @@ fn families(parents: [Size?]) -> (List<Size>, List<List<Size>>) {
 
   var roots = List<Size>(), children = List.filled(parents.size, List<Size>())
   for i, parent in reverse parents {
-    invariant children.size == parents.size and lists_children(roots, parents, none, i)
     invariant every j, list in children { lists_children(list, parents, j, i) }
 
     if parent is some(position) { children[position].push(i) } else { roots.push(i) }
@@ -110,8 +109,6 @@ fn on_a_cycle(parents: [Size?], places: [Int], left_out: Size) -> Size {
 
   var at = left_out
   for _ in parents {
-    invariant at < parents.size and places[at] < 0
-
     at = parents[at] else panic("a box with no parent is always drawn")
   }
 

@@ -44,7 +44,6 @@ pub fn choose(changes: Map<Text, Change>, limits: Limits) -> Map<Text, Choice> {
   var choices = Map<Text, Choice>()
   for id, each in all {
     invariant every k in 0..id { choices.get(all[k].key) == best[k] }
-    invariant every key, _ in choices { all.any(other => other.key == key) }
 
     choices[each.key] = best[id]
   }
@@ -70,8 +69,6 @@ fn obstruction(all: [Traveler]) -> List<Score> {
   var scores = List.filled(all.size, Score(0))
   hulls = travelers.hulls(all)
   for i, own in all {
-    invariant scores.size == all.size and are_counted(scores, i, 0)
-
     if not own.moves() { continue }
     for j in 0..all.size {
       invariant scores.size == all.size and are_counted(scores, i, j)
@@ -175,16 +172,9 @@ fn Planner.new(all: [Traveler], limits: Limits) -> Planner {
 
   var placed = List<(Course, Route)?>(), ground = List<Occupant>()
   for id, traveler in all {
-    invariant placed.size == id
     invariant every k, each in placed {
       each == if all[k].moves() { none } else { some((Course {}, all[k].straight)) }
     }
-
-    invariant every each in ground {
-      each.id < id and not all[each.id].moves() and each.route == all[each.id].straight
-    }
-
-    invariant every k in 0..id { all[k].moves() or ground.any(each => each.id == k) }
 
     placed.push(if traveler.moves() { none } else { (Course {}, traveler.straight) })
     if not traveler.moves() { ground.push(Occupant { id, route: traveler.straight }) }
@@ -255,8 +245,6 @@ fn Planner.bend(edit self, id: Size) -> Bool {
     sidesteps.propose(straight, @limits.max_sidestep_percent, route => @obstacles(id, route, layer))
   )
   for bend in bends {
-    invariant @has_tried(old self, id, false)
-
     if @place(id, Course { bend, layer }) { return true }
   }
 
@@ -356,14 +344,7 @@ fn Planner.links(self, id: Size, route: Route, layer: Size) -> List<Link>? {
     if orders != any_order { links.push(Link { other: carrier.id, orders }) }
   }
 
-  spec carried = links
-  for i, other in @layers[layer] {
-    invariant every link in links {
-      link.other < @placed.size and @placed[link.other] is not none
-    }
-
-    invariant every each in @layers[layer][..i] { @is_minded(id, route, each, links) }
-    invariant i > 0 or links == carried
+  for other in @layers[layer] {
     invariant if can_go_together(@all) and @is_plain() and route == @all[id].straight {
       links.all(link => link.orders.together)
     }

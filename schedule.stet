@@ -149,7 +149,6 @@ fn Schedule.settle(edit self, new_id: Size) -> Bool {
     spec queued = pending.size
     for i, link in @links[id] {
       invariant @is_in_range() and are_delays(earlier_waves, old @waves, @waves)
-      invariant every each in pending { each < @waves.size }
       invariant hold_except(@links, @waves, pending.items() + [id])
       invariant every done in @links[id][..i] {
         done.holds(@waves, id) or pending.items().has(id) or pending.items().has(done.other)
@@ -176,9 +175,8 @@ fn Schedule.settle(edit self, new_id: Size) -> Bool {
   }
 
   @wave_count = max(@wave_count, @waves[new_id] + 1)
-  for i, (id, _) in earlier_waves {
+  for (id, _) in earlier_waves {
     invariant @wave_count >= old @wave_count and @waves[new_id] < @wave_count <= @wave_limit
-    invariant every each in earlier_waves[..i] { @waves[each.0] < @wave_count }
 
     @wave_count = max(@wave_count, @waves[id] + 1)
   }
@@ -200,7 +198,6 @@ fn delay(
 
   earlier_waves.push((id, waves[id]))
   waves[id] = wave
-  prove waves.with_item_at(id, (old waves)[id]) == old waves
 }
 
 fn undo(edit waves: List<Size>, earlier_waves: [(Size, Size)]) {
@@ -209,12 +206,7 @@ fn undo(edit waves: List<Size>, earlier_waves: [(Size, Size)]) {
   claim never panics
   claim waves == undone(old waves, earlier_waves)
 
-  for i, (id, earlier) in reverse earlier_waves {
-    invariant waves.size == old waves.size
-      and undone(waves, earlier_waves[..i]) == undone(old waves, earlier_waves)
-
-    waves[id] = earlier
-  }
+  for (id, earlier) in reverse earlier_waves { waves[id] = earlier }
 }
 
 // Returns which of two boxes to delay so that a broken link holds, and its new wave.

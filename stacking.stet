@@ -71,15 +71,10 @@ fn moving_order(changes: Map<Text, Change>) -> List<Text> {
   wanted = changes.keys().sorted_by(key => changes[key].after?.level else -1)
   prove every key: Text { wanted.has(key) == changes.has(key) }
   var order = Set<Text>(), waiting_for = Map<Text, List<Text>>()
-  for next in wanted {
-    invariant is_partly_ordered(changes, order, waiting_for)
-
-    draw_or_hold(edit order, edit waiting_for, next, changes)
-  }
+  for next in wanted { draw_or_hold(edit order, edit waiting_for, next, changes) }
 
   // Boxes are left over if the nesting turns inside out. Then the new nesting wins.
   for i, key in wanted {
-    invariant has_parents_first(order.keys(), changes)
     invariant every each in order { changes.has(each) }
     invariant every each in wanted[..i] { order.has(each) }
 

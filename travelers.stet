@@ -61,9 +61,6 @@ pub fn list(changes: Map<Text, Change>) -> List<Traveler> {
   }
 
   anchor_carriers(edit all)
-  prove every key, change in changes {
-    if change.stays() { all[ids[key]].key == key }
-  }
 
   all
 }
@@ -78,10 +75,6 @@ fn anchor_carriers(edit all: [Traveler]) {
   }
 
   for id in reverse 0..all.size {
-    invariant every i, each in all {
-      each == Traveler { ..(old all)[i], is_anchored: each.is_anchored }
-    }
-
     if all[id].is_anchored and all[id].carrier is some(carrier) {
       all[carrier.id].is_anchored = true
     }

@@ -214,6 +214,7 @@ proof fn quiet_boxes_go_together(all: [Traveler], changes: Map<Text, Change>) {
       }
     }
   } by {
+    // The changes speak of one slide, and the planner of three legs.
     routes.straight_is_one_slide(a.straight, b.straight)
   }
 }

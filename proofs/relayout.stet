@@ -33,6 +33,7 @@ proof fn Plan.no_parent_covers(self, before: [Item], after: [Item], changes: Map
       }
     }
   } by {
+    // Whichever phase it is, the two poses have that phase's heights.
     tracks.poses_stack(@tracks, key, parent, @timeline.at(time))
   }
 }
@@ -103,6 +104,7 @@ proof fn Plan.slides_if_plain(self, before: [Item], after: [Item]) {
         @pose(key, time)?.rect == slide.at(tracks.plain_progress(@timeline.at(time)))
       }
     } by {
+      // A straight route stands still on all but its middle leg.
       tracks.plain_boxes_slide(track, key, @timeline.at(time))
     }
   }
