@@ -1,5 +1,7 @@
 // What one box does over the whole of a plan.
 
+part proofs/tracks
+
 import ./geometry { Length, Progress, Rect, whole }
 import ./layouts { Change, Spot, is_sound }
 import ./planner { Choice, are_safe }
@@ -192,15 +194,6 @@ pub spec fn plain_progress(instant: Instant) -> Progress {
   }
 }
 
-pub proof fn plain_boxes_slide(track: Track, key: Str, instant: Instant) {
-  require track.is_plain()
-
-  spec pose = track.pose(key, instant)
-
-  claim not pose.is_lifted
-  claim if track.change.slide() is some(slide) { pose.rect == slide.at(plain_progress(instant)) }
-}
-
 pub spec fn shows_spot(pose: Pose, spot: Spot?) -> Bool {
   if spot is some(at) {
     pose.rect == at.rect and pose.opacity == 1.0 and not pose.is_lifted
@@ -253,47 +246,6 @@ spec fn is_above(upper: Spot?, lower: Spot?) -> Bool {
 
 pub spec fn Pose.height(self) -> Height { Height { level: @level, is_lifted: @is_lifted } }
 
-pub proof fn poses_stack(tracks: Map<Text, Track>, a: Str, b: Str, instant: Instant) {
-  require all_stacked(tracks), tracks.has(a), tracks.has(b)
-
-  spec one = tracks[a].pose(a, instant)
-  spec other = tracks[b].pose(b, instant)
-
-  claim if a != b and one.opacity > 0.0 and other.opacity > 0.0 {
-    one.height().can_stack_with(other.height())
-  }
-
-  claim if tracks[a].change.keeps_parent(b) { one.height().rests_on(other.height()) }
-}
-
 pub spec fn seen_to_overlap(a: Pose, b: Pose) -> Bool {
   a.opacity != 0.0 and b.opacity != 0.0 and a.rect.overlaps(b.rect)
-}
-
-pub proof fn never_collide(tracks: Map<Text, Track>, a: Str, b: Str, instant: Instant) {
-  require all_clear(tracks), tracks.has(a), tracks.has(b), a != b
-  require tracks[a].change.must_avoid(tracks[b].change)
-
-  spec one = tracks[a].pose(a, instant)
-  spec other = tracks[b].pose(b, instant)
-
-  claim if seen_to_overlap(one, other) { one.is_lifted or other.is_lifted }
-
-  if instant.stage is :wave(wave, leg)
-      and tracks[a].trip is some(first)
-      and tracks[b].trip is some(second) {
-    trips_never_meet(first, second, wave, leg, instant.progress)
-    trips_never_meet(second, first, wave, leg, instant.progress)
-  }
-}
-
-proof fn trips_never_meet(a: Trip, b: Trip, wave: Size, leg: Leg, progress: Progress) {
-  spec are_apart = not a.route.from.overlaps(b.route.from) and not a.route.to.overlaps(b.route.to)
-  spec stand_still = a.route.from == a.route.to and b.route.from == b.route.to
-
-  claim if are_apart and (stand_still or a.route.safe_orders(b.route).allow(a.wave, b.wave)) {
-    not a.rect(wave, leg, progress).overlaps(b.rect(wave, leg, progress))
-  }
-
-  routes.orders_are_safe(a.route, b.route, leg, progress)
 }

@@ -1,4 +1,4 @@
-// Carries what's known about the tracks over to a plan's poses, at every moment.
+// Carries what's known about the tracks and the travelers over to the caller's own layouts.
 
 part of relayout
 

@@ -1,0 +1,53 @@
+// Carries what's known about the tracks over to their poses, at any instant.
+
+part of tracks
+
+pub proof fn plain_boxes_slide(track: Track, key: Str, instant: Instant) {
+  require track.is_plain()
+
+  spec pose = track.pose(key, instant)
+
+  claim not pose.is_lifted
+  claim if track.change.slide() is some(slide) { pose.rect == slide.at(plain_progress(instant)) }
+}
+
+pub proof fn poses_stack(tracks: Map<Text, Track>, a: Str, b: Str, instant: Instant) {
+  require all_stacked(tracks), tracks.has(a), tracks.has(b)
+
+  spec one = tracks[a].pose(a, instant)
+  spec other = tracks[b].pose(b, instant)
+
+  claim if a != b and one.opacity > 0.0 and other.opacity > 0.0 {
+    one.height().can_stack_with(other.height())
+  }
+
+  claim if tracks[a].change.keeps_parent(b) { one.height().rests_on(other.height()) }
+}
+
+pub proof fn never_collide(tracks: Map<Text, Track>, a: Str, b: Str, instant: Instant) {
+  require all_clear(tracks), tracks.has(a), tracks.has(b), a != b
+  require tracks[a].change.must_avoid(tracks[b].change)
+
+  spec one = tracks[a].pose(a, instant)
+  spec other = tracks[b].pose(b, instant)
+
+  claim if seen_to_overlap(one, other) { one.is_lifted or other.is_lifted }
+
+  if instant.stage is :wave(wave, leg)
+      and tracks[a].trip is some(first)
+      and tracks[b].trip is some(second) {
+    trips_never_meet(first, second, wave, leg, instant.progress)
+    trips_never_meet(second, first, wave, leg, instant.progress)
+  }
+}
+
+proof fn trips_never_meet(a: Trip, b: Trip, wave: Size, leg: Leg, progress: Progress) {
+  spec are_apart = not a.route.from.overlaps(b.route.from) and not a.route.to.overlaps(b.route.to)
+  spec stand_still = a.route.from == a.route.to and b.route.from == b.route.to
+
+  claim if are_apart and (stand_still or a.route.safe_orders(b.route).allow(a.wave, b.wave)) {
+    not a.rect(wave, leg, progress).overlaps(b.rect(wave, leg, progress))
+  }
+
+  routes.orders_are_safe(a.route, b.route, leg, progress)
+}
