@@ -14,7 +14,10 @@
 3. A box whose place hasn't changed never moves.
 4. A lifted box is drawn above every box that isn't lifted, and no box is hidden behind a parent that it has in both layouts.
 5. Nothing jumps: boxes slide and fade.
-6. Any two valid layouts get a plan.
+6. Any two valid layouts get a plan, and a plan gives each box a pose at any moment.
+7. A box that's in both layouts is opaque all the way.
+8. A frame has each box that can be seen once, from the bottom up.
+9. If no straight moves would collide, no box is lifted, delayed or bent.
 
 ## Other rules
 - Exits, moves and entrances share the duration 1 : 3 : 1. A phase with nothing in it takes no time.

@@ -79,19 +79,37 @@ The time to plan grows with the square of the number of boxes. In bench/main.ste
 move take up to 4 ms, 1,000 up to 0.3 s, and 10,000 up to 14 s. A frame of 1,000 takes 0.05 ms.
 
 ## How sure it is
-**Proved,** for every call that returns:
-- At the start, every box of the old layout is exactly in its place and opaque, and no other box can
-  be seen. The same goes for the new layout at the end.
-- A box with the same rectangle in both layouts has that rectangle at every moment.
-- A frame holds the poses that can be seen, and no others.
+**Proved,** for any layouts, duration and options:
+- Any two valid layouts get a plan if the duration is positive, and all other input is refused.
+  `plan`, `pose`, `frame` and `collisions` always finish, and never panic.
+- At the start, every box of the old layout is exactly in its place, opaque and not lifted, and no
+  other box can be seen. The same goes for the new layout at the end.
+- Each box has a pose at any moment. One that's in both layouts is opaque all the way, and one with
+  the same rectangle in both never moves.
+- Unrelated boxes that are apart in both layouts overlap on the way only if one is lifted, rounding
+  included. "Related" goes by the parents that you gave.
+- A frame holds the poses that can be seen, each once, and no others. Their levels rise, and the
+  lifted boxes are above all the rest. `lifted` has every box that's ever marked as lifted.
+- A box is always above a parent that it has in both layouts, and is lifted whenever that is.
+- `collisions` misses no pair of unrelated boxes, apart in both layouts, that would overlap as they
+  slid. It lists only boxes that are unrelated, in both layouts and apart in both, in order and each
+  pair once.
+- If `collisions` lists nothing, no box is lifted, and all slide straight to their places in step.
 
-**Checked on every call:** unrelated boxes that are apart in both layouts overlap on the way only if
-one is lifted. `plan` ends by checking each pair, and would panic rather than return a plan that
-fails. It's proved that a plan which passes has no such overlap at any moment, rounding included.
-Working out which boxes are related is only tested.
+The proofs suppose that memory and time don't run out, and that Stet's standard library does what it
+claims. `plan` also still checks each pair for a collision on every call, which is proved to pass.
 
 **Only tested,** on examples and on generated layouts:
-- Any two valid layouts get a plan, and bad ones are refused.
-- Stacking levels and the order of a frame, including that lifted boxes are above the rest.
-- Nothing jumps, and a box stays within its parent.
-- Which boxes wait, bend or are lifted, and the list from `collisions`.
+- Each pair that `collisions` lists really would overlap, before rounding.
+- Who gives way once some boxes do collide. A box that nothing could be in the way of, nor of what
+  holds it, goes straight and isn't lifted. Among a few boxes with no nesting, none is lifted or bent
+  if waiting is enough, and only those that must wait do, unless two could go in either order. On
+  fixed sets of layouts, no more boxes are lifted than are today.
+- Nothing jumps, a box stays within its parent, and one that keeps its offset there keeps it all the
+  way.
+- When the fades and moves happen, and for how long a box is marked as lifted.
+- The rest of the drawing order, such as that of siblings.
+- Which box and fault a `BadLayout` names.
+
+**Only tested on examples:** which way a box steps aside and how far, easing, the time that each wave
+gets, and which rectangles `Rect` refuses.
