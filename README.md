@@ -101,10 +101,11 @@ claims. `plan` also still checks each pair for a collision on every call, which 
 
 **Only tested,** on examples and on generated layouts:
 - Each pair that `collisions` lists really would overlap, before rounding.
-- Who gives way once some boxes do collide. A box that nothing could be in the way of, nor of what
-  holds it, goes straight and isn't lifted. Among a few boxes with no nesting, none is lifted or bent
-  if waiting is enough, and only those that must wait do, unless two could go in either order. On
-  fixed sets of layouts, no more boxes are lifted than are today.
+- Who gives way once some boxes do collide:
+  - A box goes straight and isn't lifted if its way is free, and so are the ways of all that hold it.
+  - Among a few boxes with no nesting, none is lifted or bent if waiting is enough, and only those
+    that must wait do. That leaves out layouts in which two boxes could take turns in either order.
+  - On fixed sets of layouts, the number that are lifted doesn't grow.
 - Nothing jumps, a box stays within its parent, and one that keeps its offset there keeps it all the
   way.
 - When the fades and moves happen, and for how long a box is marked as lifted.
