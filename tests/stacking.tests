@@ -1,4 +1,4 @@
-import relayout
+import relayout { Item }
 import ./helpers { box, drawn, tile }
 
 test "a card is above both columns as it moves between them, in either direction" {
@@ -12,6 +12,24 @@ test "a card is above both columns as it moves between them, in either direction
   )
 
   expect drawn(plan, 500ms) == ["left", "right", "card", "text"]
+}
+
+// A queen lies on a king, and covers its face.
+fn fan(pile: Str) -> List<Item> {
+  x = if pile == "left" { 0 } else { 60 }
+  [
+    box("left", 0, 0, 50, 200),
+    box("right", 60, 0, 50, 200),
+    box("king", x, 0, 50, 70, pile),
+    box("face", x + 5, 25, 40, 40, "king"),
+    box("queen", x, 20, 50, 70, pile),
+  ]
+}
+
+test "cards that change piles together keep their order, in either direction" {
+  (from, to) = each(("left", "right"), ("right", "left"))
+  plan = relayout.plan(fan(from), fan(to), 1s)
+  expect drawn(plan, 500ms) == ["left", "right", "king", "face", "queen"]
 }
 
 test "a window's contents stay under the window in front of it" {
