@@ -70,7 +70,7 @@ fn moving_order(changes: Map<Text, Change>) -> List<Text> {
   claim every key: Text { result.has(key) == changes.has(key) }
   claim has_parents_first(result, changes)
 
-  wanted = changes.keys().sorted_by(key => changes[key].after?.level else -1)
+  wanted = changes.keys().sorted_by(key => new_level(changes, key))
   prove every key: Text { wanted.has(key) == changes.has(key) }
   var order = Set<Text>(), waiting_for = Map<Text, List<Text>>()
   for next in wanted { draw_or_hold(edit order, edit waiting_for, next, changes) }
@@ -87,7 +87,11 @@ fn moving_order(changes: Map<Text, Change>) -> List<Text> {
   order.keys()
 }
 
-// Draws a box if its parents have been drawn, and then those that were waiting for it.
+// A box that leaves can't be seen by then, so it goes at the bottom.
+fn new_level(changes: Map<Text, Change>, key: Str) -> Int { changes.get(key)?.after?.level else -1 }
+
+// Draws a box if its parents have been drawn, and then those that were waiting for it, in the new
+// layout's order.
 fn draw_or_hold(
   edit order: Set<Text>,
   edit waiting_for: Map<Text, List<Text>>,
@@ -100,12 +104,12 @@ fn draw_or_hold(
   claim terminates
   claim is_partly_ordered(changes, order, waiting_for)
 
-  var ready = Deque<Text>()
-  ready.push_back(next)
-  while ready.pop_front() is some(key) {
+  var ready = Heap<Ready>()
+  ready.push((new_level(changes, next), next), is_lower)
+  while ready.pop(is_lower) is some((_, key)) {
     invariant is_partly_ordered(changes, order, waiting_for)
-    invariant every each in ready { changes.has(each) }
-    decreases (changes.size - order.size, ready.size)
+    invariant every each in ready.items() { changes.has(each.1) }
+    decreases (changes.size - order.size, ready.items().size)
 
     proof pigeonhole(order.keys(), each => each, changes.keys())
     if changes[key].parents().first_where(parent => not order.has(parent)) is some(parent) {
@@ -116,10 +120,17 @@ fn draw_or_hold(
       }
 
       draw(edit order, key, changes)
-      for child in waiting_for.swap_remove(key) else [] { ready.push_back(child) }
+      for child in waiting_for.swap_remove(key) else [] {
+        ready.push((new_level(changes, child), child), is_lower)
+      }
     }
   }
 }
+
+// A box's new level and its key.
+type Ready = (Int, Text)
+
+fn is_lower(a: Ready, b: Ready) -> Bool { a.0 < b.0 }
 
 fn draw(edit order: Set<Text>, key: Text, changes: Map<Text, Change>) {
   proved require has_parents_first(order.keys(), changes)
