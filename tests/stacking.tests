@@ -52,3 +52,14 @@ test "if the nesting turns inside out, the new parent goes underneath as the box
   expect drawn(plan, 0s) == ["a", "b"]
   expect drawn(plan, each(500ms, 1s)) == ["b", "a"]
 }
+
+test "boxes whose nesting turns inside out stay under a dialog" {
+  dialog = box("dialog", 0, 0, 100, 100)
+  plan = relayout.plan(
+    [box("a", 0, 0, 50, 50), tile("b", 5, 5, "a"), dialog],
+    [tile("a", 5, 5, "b"), box("b", 0, 0, 50, 50), dialog],
+    1s,
+  )
+
+  expect drawn(plan, 500ms) == ["b", "a", "dialog"]
+}
