@@ -75,7 +75,8 @@ fn moving_order(changes: Map<Text, Change>) -> List<Text> {
   var order = Set<Text>(), waiting_for = Map<Text, List<Text>>()
   for next in wanted { draw_or_hold(edit order, edit waiting_for, next, changes) }
 
-  // Boxes are left over if the nesting turns inside out. Then the new nesting wins.
+  // No boxes wait in a circle, so none should be left over. The proof that each is drawn, and above
+  // its new parent, rests on this loop and not on that.
   for i, key in wanted {
     invariant every each in order { changes.has(each) }
     invariant every each in wanted[..i] { order.has(each) }
@@ -112,19 +113,52 @@ fn draw_or_hold(
     decreases (changes.size - order.size, ready.items().size)
 
     proof pigeonhole(order.keys(), each => each, changes.keys())
-    if changes[key].parents().first_where(parent => not order.has(parent)) is some(parent) {
+    if awaited_parent(changes, order, key) is some(parent) {
       waiting_for.get_or_insert(parent, []).push(key)
     } else {
-      prove if new_parent(changes, key) is some(parent) {
-        changes[key].parents().has(parent) and order.has(parent)
-      }
-
       draw(edit order, key, changes)
       for child in waiting_for.swap_remove(key) else [] {
         ready.push((new_level(changes, child), child), is_lower)
       }
     }
   }
+}
+
+// Returns a parent that has to be drawn before this box can be. If the nesting turns inside out,
+// the old parent is waiting for the box, and then the new nesting wins.
+fn awaited_parent(changes: Map<Text, Change>, order: Set<Text>, key: Text) -> Text? {
+  proved require changes.has(key)
+
+  claim never panics
+  claim terminates
+  claim if result is some(parent) {
+    not order.has(parent)
+  } else if new_parent(changes, key) is some(parent) {
+    order.has(parent)
+  }
+
+  change = changes[key]
+  if change.after?.parent is some(parent) and not order.has(parent) { return parent }
+  old_parent = try change.before?.parent
+  if order.has(old_parent) or is_held_by(changes, old_parent, key) { none } else { old_parent }
+}
+
+// Whether parents lead from one box to another, taking each step in either layout. It's written
+// out since `graph.reachable` isn't proved to end.
+fn is_held_by(changes: Map<Text, Change>, inner: Text, outer: Str) -> Bool {
+  claim never panics
+  claim terminates
+
+  var seen = Set.of([inner]), pending: List<Text> = [inner]
+  for _ in 0..changes.size {
+    key = pending.pop() else break
+    for parent in changes.get(key)?.parents() else [] {
+      if parent == outer { return true }
+      if seen.add(parent) { pending.push(parent) }
+    }
+  }
+
+  false
 }
 
 // A box's new level and its key.
