@@ -28,6 +28,23 @@ test "a detour stays within the parent" {
   expect swap_among([box("tray", 0, -9, 20, 28)], "tray").lifted() == ["a"]
 }
 
+test "a detour stays within the window, even if the parent is smaller or reaches beyond it" {
+  tray = each(box("tray", 0, 0, 20, 5, "window"), box("tray", 0, -500, 20, 1000, "window"))
+  plan = swap_among([box("window", 0, 0, 100, 100), tray], "tray")
+  expect plan.lifted().is_empty() and corner(plan, "a", 300ms) == (0, 10)
+}
+
+test "a detour doesn't carry a part that sticks out beyond the window" {
+  still = [box("window", 0, -11, 200, 100), tile("post", 50, 0, "window")]
+  plan = relayout.plan(
+    still[..] + [tile("a", 0, 0, "window"), box("tag", 0, -5, 5, 5, "a")],
+    still[..] + [tile("a", 100, 0, "window"), box("tag", 100, -5, 5, 5, "a")],
+    1s,
+  )
+
+  expect corner(plan, "a", 500ms) == (50, 11)
+}
+
 test "a box is lifted rather than sent too far out of its way" {
   expect swap_among([], options: Options { max_sidestep_percent: 99 }).lifted() == ["a"]
 }
