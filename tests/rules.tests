@@ -4,8 +4,8 @@
 import random
 import relayout { Item, Options, Plan, Pose, Rect }
 import ./helpers { box, pose }
-import ./model { are_strangers, find, is_inside, share_area }
-import ./samples { board, clutter, thicket }
+import ./model { are_strangers, find, is_inside, moves, share_area }
+import ./samples { Kind, board, clutter, sample, thicket }
 
 const frame_count = 240
 
@@ -140,6 +140,33 @@ test "nothing jumps" (seed: u32, is_cluttered: Bool) {
   after = if is_cluttered { clutter(edit rng, before) } else { board(edit rng) }
   plan = relayout.plan(before, after, 1s)
   for item in before + after { expect_no_jumps(plan, item.key) }
+}
+
+// Nests a whole layout in a window.
+fn windowed(layout: [Item], window: Rect) -> List<Item> {
+  [Item { key: "window", rect: window }]
+    + layout.map(item => Item { ..item, parent: item.parent else "window" })
+}
+
+test "a box that starts and ends on screen stays there, whatever lies between it and the window" (
+  seed: u32,
+  kind: Kind,
+) {
+  var rng = random.new(seed)
+  for _ in 0..10 {
+    (before, after) = sample(kind, edit rng)
+    (old_window, new_window) =
+      (Rect(0, 0, rng.between(50, 80), 64), Rect(0, 0, rng.between(50, 80), 64))
+    screen = Rect(0, 0, max(old_window.right, new_window.right), 64)
+    plan = relayout.plan(windowed(before, old_window), windowed(after, new_window), 1s)
+    for move in moves(before, after) {
+      if is_within(move.from, old_window) and is_within(move.to, new_window) {
+        for n in 0..=50 {
+          expect is_within(pose(plan, move.key, n * 20ms).rect, screen)
+        }
+      }
+    }
+  }
 }
 
 test "a shuffle of 400 tiles gets a plan in which only lifted tiles cover others" {
