@@ -66,6 +66,8 @@ size or an edge more than 1,000,000,000 from the origin.
   their parents'. A box is drawn above its parent, and above the siblings listed before it.
 - **Staying on screen.** A box that starts and ends within the same parent stays within it. A box with
   no parent may step outside the layout, so nest everything in a box for the window to prevent that.
+  Then a box that starts and ends within the window stays within the rectangle that covers the
+  window's old and new places.
 - **Units.** Coordinates are whole numbers, so that boxes that touch never overlap by rounding. For
   movement finer than a pixel, use a finer unit, such as 1/64 of one.
 
@@ -106,8 +108,8 @@ claims. `plan` also still checks each pair for a collision on every call, which 
   - Among a few boxes with no nesting, none is lifted or bent if waiting is enough, and only those
     that must wait do. That leaves out layouts in which two boxes could take turns in either order.
   - On fixed sets of layouts, the number that are lifted doesn't grow.
-- Nothing jumps, a box stays within its parent, and one that keeps its offset there keeps it all the
-  way.
+- Nothing jumps, a box stays within its parent and its window, and one that keeps its offset in its
+  parent keeps it all the way.
 - When the fades and moves happen, and for how long a box is marked as lifted.
 - The rest of the drawing order, such as that of siblings.
 - Which box and fault a `BadLayout` names.

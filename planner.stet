@@ -6,6 +6,7 @@
 
 part proofs/planner
 
+import ./fences { Fence }
 import ./geometry { Rect }
 import ./layouts { Change, are_quiet, is_sound }
 import ./routes { Bend, Orders, Route, any_order, no_order, only_together }
@@ -153,12 +154,15 @@ data Occupant { id: Size, route: Route, is_bent: Bool = false }
 type Planner {
   all: [Traveler],
   limits: Limits,
+  fences: List<Fence?>,
   placed: List<(Course, Route)?>,
   layers: List<List<Occupant>>,
   schedule: Schedule,
 }
   claim are_travelers(@all) and @schedule.is_sound()
-  claim @placed.size == @all.size and @schedule.waves.size == @all.size
+  claim @placed.size == @all.size
+    and @schedule.waves.size == @all.size
+    and @fences.size == @all.size
   claim are_placed(@all, @placed, @layers)
   claim are_linked(@all, @placed, @schedule)
 
@@ -180,7 +184,14 @@ fn Planner.new(all: [Traveler], limits: Limits) -> Planner {
     if not traveler.moves() { ground.push(Occupant { id, route: traveler.straight }) }
   }
 
-  Planner { limits, placed, layers: [ground], schedule: Schedule(all.size, limits.waves), all }
+  Planner {
+    limits,
+    fences: fences.list(all),
+    placed,
+    layers: [ground],
+    schedule: Schedule(all.size, limits.waves),
+    all,
+  }
 }
 
 fn Planner.placement(self, id: Size) -> (Course, Route) {
@@ -244,6 +255,7 @@ fn Planner.bend(edit self, id: Size) -> Bool {
   bends.append(
     sidesteps.propose(straight, @limits.max_sidestep_percent, route => @obstacles(id, route, layer))
   )
+  if @fences[id] is some(fence) { bends.retain(bend => fence.allows(bend)) }
   for bend in bends {
     if @place(id, Course { bend, layer }) { return true }
   }
