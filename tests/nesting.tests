@@ -34,6 +34,21 @@ test "a card that's lifted takes its parts up with it" {
   expect_carried(plan, "a")
 }
 
+test "a card that waits to widen keeps its badge on its corner, whichever way it grows" {
+  is_leftward = each(true, false)
+  layouts = [(100, 20), (150, 60)].map(((width, y)) => [
+    box("card", if is_leftward { -width } else { 0 }, 10, width, 40),
+    tile("badge", if is_leftward { -width - 5 } else { width - 5 }, 5, "card"),
+    box("neighbor", if is_leftward { -150 } else { 110 }, y, 40, 40),
+  ])
+
+  plan = relayout.plan(layouts[0], layouts[1], 1s)
+  for n in 0..=100 {
+    rect = pose(plan, "card", n * 10ms).rect
+    expect corner(plan, "badge", n * 10ms).0 + 5 == if is_leftward { rect.left } else { rect.right }
+  }
+}
+
 fn crossing(size: Int, is_done: Bool) -> List<Item> {
   far = if is_done { 90 } else { 0 }
   [box("panel", 0, 0, size, size), tile("across", far, 20, "panel"), tile("down", 20, far, "panel")]
