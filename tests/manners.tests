@@ -2,8 +2,8 @@
 // boxes look on the way.
 
 import random
-import relayout { Item, Plan }
-import ./helpers { corner, pose }
+import relayout { Item, Plan, Rect }
+import ./helpers { box, corner, pose }
 import ./model { find, is_bent, is_inside, moves }
 import ./samples { Kind, sample }
 
@@ -88,5 +88,43 @@ test "a box that has the same offset in its parent keeps it all the way" (seed: 
     })
 
     if offsets[0] == offsets[100] { expect offsets.all(offset => offset == offsets[0]) }
+  }
+}
+
+fn corners(rect: Rect) -> [(Int, Int); 4] {
+  [
+    (rect.left, rect.top),
+    (rect.right, rect.top),
+    (rect.left, rect.bottom),
+    (rect.right, rect.bottom),
+  ]
+}
+
+// Pins a badge on one corner of each box.
+fn with_badges(layout: [Item], which: Int) -> List<Item> {
+  layout + layout.map(item => {
+    (x, y) = corners(item.rect)[which]
+    box("{item.key}.badge", x - 1, y - 1, 2, 2, item.key)
+  })
+}
+
+test "a badge stays on any corner of a box, however that moves or grows" (seed: u32, kind: Kind) {
+  var rng = random.new(seed)
+  (before, scattered) = sample(kind, edit rng)
+
+  // Half of the boxes only change their size.
+  after = scattered.map(item => {
+    start = (if rng.chance(0.5) { find(before, item.key)?.rect } else { none }) else item.rect
+    box(item.key, start.left, start.top, item.rect.width(), item.rect.height(), item.parent)
+  })
+
+  for which in 0..4 {
+    plan = relayout.plan(with_badges(before, which), with_badges(after, which), 1s)
+    for move in moves(before, after) {
+      for n in 0..=50 {
+        (x, y) = corner(plan, "{move.key}.badge", n * 20ms)
+        expect (x + 1, y + 1) == corners(pose(plan, move.key, n * 20ms).rect)[which]
+      }
+    }
   }
 }
