@@ -105,7 +105,19 @@ fn tie(own: Route, carrier: Route) -> Tie {
     return :riding
   }
 
-  if is_inside(own, carrier) { :inside } else { :loose }
+  if is_inside(own, carrier) { return :inside }
+
+  // A carrier that only changes its size takes along what sits on its edge, such as a badge. What
+  // overflows it is left free to wait and bend, or resizing a window would lift far more.
+  is_attached = is_on_edge(own.from, carrier.from) and is_on_edge(own.to, carrier.to)
+  if is_attached and carrier.from != carrier.to { :riding } else { :loose }
+}
+
+// Whether a box sticks out of another, and overlaps or touches it.
+fn is_on_edge(own: Rect, outer: Rect) -> Bool {
+  not outer.contains(own)
+    and max(own.left, outer.left) <= min(own.right, outer.right)
+    and max(own.top, outer.top) <= min(own.bottom, outer.bottom)
 }
 
 pub fn is_inside(own: Route, carrier: Route) -> Bool {

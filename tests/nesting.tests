@@ -65,6 +65,15 @@ test "boxes take turns in a parent that grows or shrinks, and stay inside it" {
   }
 }
 
+fn overflowing(per_row: Int) -> List<Item> {
+  [box("window", 0, 0, per_row * 48, 200)]
+    + List.filled_by(60, i => box("k{i}", i % per_row * 48, i / per_row * 48, 40, 40, "window"))
+}
+
+test "tiles that overflow a window may still wait and bend as it narrows" {
+  expect relayout.plan(overflowing(8), overflowing(4), 1s).lifted().size <= 2
+}
+
 test "a card that changes columns is lifted only if another column is in its way" {
   columns = List.filled_by(3, i => box("column{i}", i * 50, 0, 50, 500))
   target = each(1, 2)
