@@ -20,6 +20,13 @@ test "of two rows that swap, the smaller is lifted" {
   expect relayout.plan(before, after, 1s).lifted() == ["small"]
 }
 
+test "the smaller is lifted even if the larger is nested more deeply" {
+  group = box("group", 0, 0, 300, 40)
+  before = [group, box("small", 0, 0, 300, 10), box("large", 0, 10, 300, 30, "group")]
+  after = [group, box("large", 0, 0, 300, 30, "group"), box("small", 0, 30, 300, 10)]
+  expect relayout.plan(before, after, 1s).lifted() == ["small"]
+}
+
 test "a tall row is lifted over three short ones, though it has less far to go" {
   tall = box("tall", 0, 30, 300, 100)
   after = rows("a b c").map(row => box(row.key, 0, row.rect.top + 100, 300, 10))
