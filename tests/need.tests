@@ -181,6 +181,29 @@ test "a box among posts is lifted only if neither corner is free" (seed: u32) {
   expect lifted.is_empty() or (lifted == ["a"] and not has_free_corner)
 }
 
+// Nests some of the boxes in groups that stand still, have no area, and leave the order as it was.
+fn grouped(layout: [Item], keys: [Text]) -> List<Item> {
+  layout.flat_map(item => {
+    if not keys.has(item.key) { return [item] }
+    group = "{item.key}.group"
+    [box(group, 0, 0, 0, 0), Item { ..item, parent: group }]
+  })
+}
+
+test "how deeply a box is nested has no say in who gives way" (seed: u32) {
+  var rng = random.new(seed)
+  (before, after) = (scattered(edit rng, 6), scattered(edit rng, 6))
+  keys = before.map(item => item.key).filter(_ => rng.chance(0.5))
+  flat = relayout.plan(before, after, 1s)
+  nested = relayout.plan(grouped(before, keys), grouped(after, keys), 1s)
+  expect nested.lifted() == flat.lifted()
+  for item in before {
+    for n in 0..=20 {
+      expect pose(nested, item.key, n * 50ms).rect == pose(flat, item.key, n * 50ms).rect
+    }
+  }
+}
+
 // The search is greedy, so no rule says just how many are needed. These are today's counts, and a
 // change that lowers one should lower it here too.
 test "over many layouts, no more boxes are lifted than there used to be" {
