@@ -31,5 +31,5 @@
 - While boxes move, they're stacked in the new layout's order, except as far as it takes to put a box that changes parents above both, and it's lifted if either is. If the nesting turns inside out, the new nesting wins.
 - A box that keeps its offset in a moving parent, or sticks out of it, goes when the parent does and the same way. If the parent's top left corner stays put as it changes size, that's only so for a box that sticks out of it, and overlaps or touches it, in both layouts.
 - A box never bends if it holds one that stands still.
-- Of two boxes that are equally in each other's way, the smaller gives way, or else the one that's drawn later.
+- Of two boxes that are equally in each other's way, the smaller gives way, or else the one that's drawn later. A box counts as being in the way of all that its moving parents are.
 - A rectangle with no area overlaps nothing.

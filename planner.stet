@@ -87,7 +87,7 @@ fn obstruction(all: [Traveler]) -> List<Score> {
 }
 
 // The travelers with the highest scores are the ones that give way.
-fn place_all(all: [Traveler], take scores: List<Score>, limits: Limits) -> List<Choice> {
+fn place_all(all: [Traveler], scores: [Score], limits: Limits) -> List<Choice> {
   proved require are_travelers(all) and are_scores(scores, all) and limits.waves >= 1
 
   claim never panics
@@ -117,32 +117,37 @@ fn place_all(all: [Traveler], take scores: List<Score>, limits: Limits) -> List<
   planner.choices()
 }
 
-// Lists the travelers that move. Of two with the same score, the larger comes first, since it would
-// cover more if it were lifted.
-fn placing_order(all: [Traveler], take scores: List<Score>) -> List<Size> {
+// The lowest rank is placed first. It's a score, and then the area negated: of two with the same
+// score, the larger comes first, since it would cover more if it were lifted.
+type Rank = (Score, Int)
+
+const lowest_rank: Rank = (0, Int.min_value())
+
+// Lists the travelers that move.
+fn placing_order(all: [Traveler], scores: [Score]) -> List<Size> {
   proved require follow_carriers(all) and are_scores(scores, all)
 
   claim never panics
   claim has_carriers_first(result, all)
   claim every id, each in all { result.has(id) == each.moves() }
 
-  // Carriers come before what they carry, so that it can follow their lead.
+  // Carriers come before what they carry, so that it can follow their lead. One that stands still
+  // is in its place already, so it adds nothing to their ranks.
+  var ranks = List<Rank>()
   for id, traveler in all {
-    invariant scores.size == all.size
-    invariant every k, score in scores {
-      0 <= score <= (if k < id { k + 1 } else { 1 }) * (max_score + 1) - 1
-    }
-
+    invariant every k, rank in ranks { 0 <= rank.0 <= (k + 1) * max_score }
     invariant every k in 0..id {
-      if all[k].carrier is some(carrier) { scores[k] > scores[carrier.id] }
+      if all[k].carrier is some(carrier) { ranks[k] >= ranks[carrier.id] }
     }
 
-    if traveler.carrier is some(carrier) { scores[id] += scores[carrier.id] + 1 }
+    carried = if traveler.carrier is some(carrier) { ranks[carrier.id] } else { lowest_rank }
+    own = (carried.0 + scores[id], -traveler.straight.to.area())
+    ranks.push(if traveler.moves() and own > carried { own } else { carried })
   }
 
   var order = List.filled_by(all.size, id => Size(id))
   order.retain(id => all[id].moves())
-  order.sort_by(id => (scores[id], -all[id].straight.to.area()))
+  order.sort_by(id => ranks[id])
   order
 }
 

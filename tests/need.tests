@@ -207,7 +207,7 @@ test "how deeply a box is nested has no say in who gives way" (seed: u32) {
 // The search is greedy, so no rule says just how many are needed. These are today's counts, and a
 // change that lowers one should lower it here too.
 test "over many layouts, no more boxes are lifted than there used to be" {
-  (kind, most) = each((Kind.clutter, 33), (Kind.board, 621), (Kind.thicket, 167))
+  (kind, most) = each((Kind.clutter, 33), (Kind.board, 621), (Kind.thicket, 164))
   var rng = random.new(1), lifted = 0
   for _ in 0..200 {
     (before, after) = sample(kind, edit rng)
