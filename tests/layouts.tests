@@ -3,6 +3,7 @@
 import random
 import relayout { BadLayout, Item }
 import ./helpers { drawn, tile }
+import ./samples { Kind, sample }
 
 // Each box, followed by its children in the order that they're listed.
 fn drawing_order(layout: [Item], parent: Text?) -> List<Text> {
@@ -62,4 +63,12 @@ test "a larger tree is drawn in order, however it's listed" (seed: u32) {
 
   rng.shuffle(edit layout)
   expect_read(layout, :after)
+}
+
+test "a plan starts in the old layout's order, and ends in the new one's" (seed: u32, kind: Kind) {
+  var rng = random.new(seed)
+  (before, after) = sample(kind, edit rng)
+  plan = relayout.plan(before, after, 1s)
+  expect drawn(plan, 0s) == drawing_order(before, none)
+  expect drawn(plan, 1s) == drawing_order(after, none)
 }
