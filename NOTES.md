@@ -7,6 +7,11 @@
 - **Are boxes that touch "apart"?** Here, yes. Rows with no gap between them are kept from overlapping.
 - **Can only one box be lifted?** Here, one for each deadlock, along with what's nested in it. A plan may have several.
 - **What if the duration is zero?** It's refused, as one moment can't show both layouts.
+- **May a lifted box pass above a dialog that covers it in both layouts?** Here, yes, as the spec lifts it "above the rest". So rows that swap behind a dialog show through it. The alternative is to lift the dialog too, though it stands still.
+- **May a wave be too short to see?** Here, yes, since waves share the time by how far their boxes go. Beside a move of 48,000, one of 40 gets 10 ms out of 400. The alternative is to give every wave at least `time_per_wave`, which would hurry the long moves.
+- **Should all that sticks out of a parent go with it as it changes size?** Here, only what sits on its edge does, so a popup that's set apart from it may go earlier or later. The alternative lifts many more of the tiles that overflow a window.
+- **Does a pane inside the window hold detours in?** Here, only a box's parent and the window do. So a tile in scrolling content may step out of the pane that clips it. The alternative is to hold it within all that it's nested in, which would lift more.
+- **How many boxes must a plan handle?** Here, about 1,000 in good time. README.md gives the time and memory for more. The alternatives are to limit the waves even when asked not to, or to leave out boxes that are off screen.
 
 ## Rules that must always hold
 1. The plan starts exactly at my old layout, and ends exactly at my new one.
@@ -25,7 +30,6 @@
 - A time before the start shows the old layout, and a time after the end shows the new one.
 - A box that leaves or enters fades where it stands, and doesn't travel with its parent.
 - A lifted box is marked for the whole phase of moving, and never during the fades.
-- A lifted box passes above everything that isn't lifted, even a dialog that covers it in both layouts.
 - A box that stands still is lifted only along with a box that it's nested in.
 - Lifted boxes wait for each other where they can, and otherwise one passes above the other.
 - While boxes move, they're stacked in the new layout's order, except as far as it takes to put a box that changes parents above both, and it's lifted if either is. If the nesting turns inside out, the new nesting wins.

@@ -73,12 +73,15 @@ size or an edge more than 1,000,000,000 from the origin.
 
 | Option | Default | What it does |
 |-|-|-|
-| `time_per_wave` | `100ms` | Allows one wave for each this much time for moving. Fewer waves mean more lifts. `0s` allows any number, which is slower to plan. |
+| `time_per_wave` | `100ms` | Allows one wave for each this much time for moving, though a wave of short moves gets less time than one of long moves. Fewer waves mean more lifts. `0s` allows any number, which is slower to plan. |
 | `may_bend` | `true` | With `false`, every box goes in a straight line. |
 | `max_sidestep_percent` | `100` | How far a box may step out of its line, compared with how far it goes. |
 
 The time to plan grows with the square of the number of boxes. In bench/main.stet, 100 boxes that all
 move take up to 4 ms, 1,000 up to 0.3 s, and 10,000 up to 14 s. A frame of 1,000 takes 0.05 ms.
+Memory can grow with the square too: scrolling 2,000 rows by their whole length takes 70 MB, and
+10,000 take 1.6 GB. With no limit on waves, the time can grow with the cube: a shuffle of 1,000 rows
+takes 5 s, and one of 2,000 over a minute.
 
 ## How sure it is
 **Proved,** for any layouts, duration and options:
@@ -107,11 +110,13 @@ claims. `plan` also still checks each pair for a collision on every call, which 
   - A box goes straight and isn't lifted if its way is free, and so are the ways of all that hold it.
   - Among a few boxes with no nesting, none is lifted or bent if waiting is enough, and only those
     that must wait do. That leaves out layouts in which two boxes could take turns in either order.
+  - Putting boxes in groups that stand still and are in nobody's way changes nothing.
   - On fixed sets of layouts, the number that are lifted doesn't grow.
-- Nothing jumps, a box stays within its parent and its window, and one that keeps its offset in its
-  parent keeps it all the way.
+- Nothing jumps, and a box stays within its parent and its window. One that keeps its offset in its
+  parent keeps it all the way, and a badge stays on its corner.
 - When the fades and moves happen, and for how long a box is marked as lifted.
-- The rest of the drawing order, such as that of siblings.
+- The rest of the drawing order, at the two ends as well as on the way: that of siblings and unrelated
+  boxes, and that a box which changes parents is above both.
 - Which box and fault a `BadLayout` names.
 
 **Only tested on examples:** which way a box steps aside and how far, easing, the time that each wave
