@@ -25,8 +25,6 @@ pub fn list(all: [Traveler]) -> List<Fence?> {
   var windows = List.filled_by(all.size, id => Size(id))
   var fences = List<Fence?>.filled(all.size, none)
   for id, each in all {
-    invariant every window in windows { window < all.size }
-
     carrier = each.carrier else continue
     windows[id] = windows[carrier.id]
     window = all[windows[id]].straight

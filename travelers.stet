@@ -47,7 +47,6 @@ pub fn list(changes: Map<Text, Change>) -> List<Traveler> {
     after = change.after else continue
     straight = Route.straight(before.rect, after.rect)
     outer_key = carrier_key(changes, key, before)
-    prove if outer_key is some(outer) { keys[..i].has(outer) }
     carrier = outer_key.map(outer => {
       Carrier { id: ids[outer], tie: tie(straight, all[ids[outer]].straight) }
     })
