@@ -75,8 +75,8 @@ fn moving_order(changes: Map<Text, Change>) -> List<Text> {
   var order = Set<Text>(), waiting_for = Map<Text, List<Text>>()
   for next in wanted { draw_or_hold(edit order, edit waiting_for, next, changes) }
 
-  // No boxes wait in a circle, so none should be left over. The proof that each is drawn, and above
-  // its new parent, rests on this loop and not on that.
+  // No boxes wait in a circle, so this finds none left to draw. That's only tested, and this loop
+  // is how the proof knows that every box is drawn.
   for i, key in wanted {
     invariant every each in order { changes.has(each) }
     invariant every each in wanted[..i] { order.has(each) }

@@ -20,7 +20,7 @@ pub data Carrier { id: Size, tie: Tie }
 pub type Tie =
   | riding  // The traveler goes when its carrier does, and the same way.
   | inside  // It may go at any time that keeps it within its carrier.
-  | loose   // It sticks out of a carrier that stays in place, so there's nothing to keep to.
+  | loose   // It overflows a carrier whose top left corner stays put, and may go at any time.
 
 // A traveler is known by its position in this list, where it comes after its carrier.
 pub fn list(changes: Map<Text, Change>) -> List<Traveler> {
