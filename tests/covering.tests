@@ -1,0 +1,65 @@
+import relayout { Item, Plan }
+import ./helpers { box, corner, drawn, tile }
+
+// Two rows swap places under some boxes that stand still.
+fn swap_under(others: [Item]) -> Plan {
+  relayout.plan(
+    [box("milk", 0, 0, 300, 40), box("eggs", 0, 40, 300, 40)][..] + others,
+    [box("eggs", 0, 0, 300, 40), box("milk", 0, 40, 300, 40)][..] + others,
+    400ms,
+  )
+}
+
+test "rows that swap behind a dialog stay behind it" {
+  plan = swap_under([box("dialog", 50, 10, 200, 200), box("ok", 60, 170, 40, 20, "dialog")])
+  expect drawn(plan, 200ms) == ["eggs", "milk", "dialog", "ok"]
+  expect corner(plan, each("eggs", "milk"), 200ms) == (0, 20)
+  expect plan.lifted() == ["milk", "dialog", "ok"]
+}
+
+test "what covers a lifted dialog is lifted too" {
+  plan = swap_under([box("dialog", 50, 10, 200, 200), box("tip", 200, 150, 100, 20)])
+  expect drawn(plan, 200ms) == ["eggs", "milk", "dialog", "tip"]
+  expect plan.lifted() == ["milk", "dialog", "tip"]
+}
+
+test "a dialog that covers nothing isn't lifted" {
+  plan = swap_under([box("dialog", 400, 10, 200, 200)])
+  expect drawn(plan, 200ms) == ["eggs", "dialog", "milk"] and plan.lifted() == ["milk"]
+}
+
+fn list_with_button(order: [Int]) -> List<Item> {
+  [box("window", 0, 0, 300, 400), box("list", 0, 0, 300, 400, "window")][..]
+    + List.filled_by(10, i => box("r{order[i]}", 0, i * 40, 300, 40, "list"))
+    + [box("button", 240, 180, 50, 50, "window")]
+}
+
+test "a button that floats over a list covers every row" {
+  order = List.filled_by(10, i => i)
+  plan = relayout.plan(list_with_button(order), list_with_button([9] + order[..9]), 400ms)
+  expect plan.lifted() == ["r9", "button"]
+  for n in 0..=40 { expect drawn(plan, n * 10ms).last() == "button" }
+}
+
+test "a card that's held above the column it leaves stays under what covers it" {
+  (left, right) = (box("left", 0, 0, 50, 50), box("right", 50, 0, 50, 50))
+  tip = tile("tip", 25, 25)
+  plan = relayout.plan(
+    [left, right, tile("card", 70, 20, "right"), tip],
+    [left, tile("card", 20, 20, "left"), tip, right],
+    400ms,
+  )
+
+  expect drawn(plan, 200ms) == ["left", "right", "card", "tip"] and plan.lifted().is_empty()
+}
+
+test "a parent gives way if it joins the dialog that covers the box that's leaving it" {
+  dialog = box("dialog", 0, 0, 100, 100)
+  plan = relayout.plan(
+    [box("tray", 10, 10, 50, 50), tile("card", 20, 20, "tray"), dialog],
+    [tile("card", 70, 70), dialog, box("tray", 10, 10, 50, 50, "dialog")],
+    400ms,
+  )
+
+  expect drawn(plan, 200ms) == ["card", "dialog", "tray"]
+}
