@@ -7,7 +7,7 @@ pub module
 part proofs/relayout
 
 import ./geometry { Progress, Slide }
-import ./layouts { Change, has_key, is_sound, is_valid, must_keep_apart }
+import ./layouts { Change, has_key, is_nested, is_sound, is_valid, must_keep_apart }
 import ./planner
 import ./routes
 import ./stacking
@@ -105,6 +105,7 @@ pub fn plan(
 
   claim if succeeds { result.keeps_apart(before, after) }
   claim if succeeds { result.keeps_parents_below(before, after) }
+  claim if succeeds { result.keeps_covered_below(before, after) }
   claim if succeeds and not any_would_collide(before, after) { result.just_slides(before, after) }
 
   if duration <= 0s { fail BadDuration { duration } }
@@ -277,6 +278,37 @@ spec fn Plan.keeps_parents_below(self, before: [Item], after: [Item]) -> Bool {
   }
 }
 
+// A box is always above one that it covers, and above all that's nested in that in both layouts. If
+// any of those is lifted, so is it.
+spec fn Plan.keeps_covered_below(self, before: [Item], after: [Item]) -> Bool {
+  every upper: Text {
+    every outer: Text {
+      every lower: Text {
+        if @covers(before, after, upper, outer)
+            and (lower == outer or is_always_nested(before, after, lower, outer)) {
+          every time: Duration { rests_on(@pose(upper, time), @pose(lower, time)) }
+        }
+      }
+    }
+  }
+}
+
+// Two unrelated boxes are in both layouts and overlap in at least one, and the first is drawn above
+// the second in both.
+spec fn Plan.covers(self, before: [Item], after: [Item], upper: Str, lower: Str) -> Bool {
+  slide_of(before, after, upper) is some(a)
+    and slide_of(before, after, lower) is some(b)
+    and (a.from.overlaps(b.from) or a.to.overlaps(b.to))
+    and not (is_nested(before, upper, lower) or is_nested(before, lower, upper))
+    and not (is_nested(after, upper, lower) or is_nested(after, lower, upper))
+    and rests_on(@pose(upper, 0s), @pose(lower, 0s))
+    and rests_on(@pose(upper, @duration()), @pose(lower, @duration()))
+}
+
+spec fn is_always_nested(before: [Item], after: [Item], inner: Str, outer: Str) -> Bool {
+  is_nested(before, inner, outer) and is_nested(after, inner, outer)
+}
+
 spec fn any_would_collide(before: [Item], after: [Item]) -> Bool {
   any a: Text {
     any b: Text { a != b and would_collide(before, after, a, b) }
@@ -311,10 +343,10 @@ spec fn collide(first: Pose?, second: Pose?) -> Bool {
     and not (a.is_lifted or b.is_lifted)
 }
 
-// A box is above its parent, and is lifted if that is.
-spec fn rests_on(child: Pose?, parent: Pose?) -> Bool {
-  child is some(upper)
-    and parent is some(lower)
+// One box is above another, and is lifted if that is.
+spec fn rests_on(first: Pose?, second: Pose?) -> Bool {
+  first is some(upper)
+    and second is some(lower)
     and upper.level > lower.level
     and (upper.is_lifted or not lower.is_lifted)
 }

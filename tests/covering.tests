@@ -1,5 +1,8 @@
+import random
 import relayout { Item, Plan }
-import ./helpers { box, corner, drawn, tile }
+import ./helpers { box, corner, drawn, pose, tile }
+import ./model { coverings }
+import ./samples { Kind, sample }
 
 // Two rows swap places under some boxes that stand still.
 fn swap_under(others: [Item]) -> Plan {
@@ -62,4 +65,18 @@ test "a parent gives way if it joins the dialog that covers the box that's leavi
   )
 
   expect drawn(plan, 200ms) == ["card", "dialog", "tray"]
+}
+
+test "nothing ever comes through a box that covers it" (seed: u32, kind: Kind) {
+  var rng = random.new(seed)
+  for _ in 0..10 {
+    (before, after) = sample(kind, edit rng)
+    plan = relayout.plan(before, after, 1s)
+    for (upper, lower) in coverings(before, after) {
+      expect plan.lifted().has(upper) or not plan.lifted().has(lower)
+      for n in 0..=10 {
+        expect pose(plan, upper, n * 100ms).level > pose(plan, lower, n * 100ms).level
+      }
+    }
+  }
 }

@@ -10,6 +10,10 @@ pub fn is_inside(layout: [Item], key: Str, outer: Str) -> Bool {
     and (parent == outer or is_inside(layout, parent, outer))
 }
 
+pub fn is_always_inside(before: [Item], after: [Item], key: Str, outer: Str) -> Bool {
+  is_inside(before, key, outer) and is_inside(after, key, outer)
+}
+
 pub fn share_area(a: Rect, b: Rect) -> Bool {
   max(a.left, b.left) < min(a.right, b.right) and max(a.top, b.top) < min(a.bottom, b.bottom)
 }
@@ -23,6 +27,37 @@ pub fn are_strangers(layout: [Item], a: Str, b: Str) -> Bool {
 // Whether two boxes are unrelated, and apart in both layouts.
 pub fn must_keep_apart(before: [Item], after: [Item], a: Str, b: Str) -> Bool {
   a != b and are_strangers(before, a, b) and are_strangers(after, a, b)
+}
+
+// The positions of all that a box is nested in, from the outside in, and then its own. Boxes are
+// drawn in the order of these.
+fn path(layout: [Item], key: Text?) -> List<Int> {
+  at = layout.find_where(item => item.key == key) else return []
+  path(layout, layout[at].parent) + [at]
+}
+
+// Returns each box that covers another, with each one that it covers.
+pub fn coverings(before: [Item], after: [Item]) -> List<(Text, Text)> {
+  all = moves(before, after)
+  var found = Set<(Text, Text)>()
+  for upper in all {
+    for lower in all {
+      is_above = [before, after].all(layout => {
+        path(layout, upper.key) > path(layout, lower.key)
+          and not is_inside(layout, upper.key, lower.key)
+      })
+
+      if is_above and (share_area(upper.from, lower.from) or share_area(upper.to, lower.to)) {
+        for each in all {
+          if each == lower or is_always_inside(before, after, each.key, lower.key) {
+            found.add((upper.key, each.key))
+          }
+        }
+      }
+    }
+  }
+
+  found.keys()
 }
 
 pub data Move { key: Text, from: Rect, to: Rect }
