@@ -5,9 +5,8 @@
 - **Is a box's "place" on the screen, or in its parent?** Here, on the screen. A box whose rectangle is the same in both layouts stands still, even if its parent moves or changes.
 - **Is a box that's in only one layout "apart in both"?** Here, a box is apart from everything in a layout that it isn't in. So the rule on overlaps covers boxes that leave or enter too, for as long as they can be seen.
 - **Are boxes that touch "apart"?** Here, yes. Rows with no gap between them are kept from overlapping.
-- **Can only one box be lifted?** Here, one for each deadlock, along with what's nested in it. A plan may have several.
+- **Can only one box be lifted?** Here, one for each deadlock, along with what's nested in it or covers it. A plan may have several.
 - **What if the duration is zero?** It's refused, as one moment can't show both layouts.
-- **May a lifted box pass above a dialog that covers it in both layouts?** Here, yes, as the spec lifts it "above the rest". So rows that swap behind a dialog show through it. The alternative is to lift the dialog too, though it stands still.
 - **May a wave be too short to see?** Here, yes, since waves share the time by how far their boxes go. Beside a move of 48,000, one of 40 gets 10 ms out of 400. The alternative is to give every wave at least `time_per_wave`, which would hurry the long moves.
 - **Should all that sticks out of a parent go with it as it changes size?** Here, only what sits on its edge does, so a popup that's set apart from it may go earlier or later. The alternative lifts many more of the tiles that overflow a window.
 - **Does a pane inside the window hold detours in?** Here, only a box's parent and the window do. So a tile in scrolling content may step out of the pane that clips it. The alternative is to hold it within all that it's nested in, which would lift more.
@@ -23,6 +22,7 @@
 7. A box that's in both layouts is opaque all the way.
 8. A frame has each box that can be seen once, from the bottom up.
 9. If no straight moves would collide, no box is lifted, delayed or bent.
+10. Nothing ever comes through a box that covers it.
 
 ## Other rules
 - Exits, moves and entrances share the duration 1 : 3 : 1. A phase with nothing in it takes no time.
@@ -30,9 +30,11 @@
 - A time before the start shows the old layout, and a time after the end shows the new one.
 - A box that leaves or enters fades where it stands, and doesn't travel with its parent.
 - A lifted box is marked for the whole phase of moving, and never during the fades.
-- A box that stands still is lifted only along with a box that it's nested in.
+- A box that stands still is lifted only along with a box that it's nested in or covers.
+- Covering changes only levels and marks, and never a box's way or when it goes.
 - Lifted boxes wait for each other where they can, and otherwise one passes above the other.
-- While boxes move, they're stacked in the new layout's order, except as far as it takes to put a box that changes parents above both, and it's lifted if either is. If the nesting turns inside out, the new nesting wins.
+- While boxes move, they're stacked in the new layout's order, except as far as it takes to put a box that changes parents above both, and each box above what it covers. A box that changes parents is lifted if either is, unless the old one has given way.
+- A parent gives way to a box that's leaving it if the nesting turns inside out, or if something would otherwise come through a box that covers it. If either of two parents could give way for that, it's the one whose box is higher in the new layout.
 - A box that keeps its offset in a moving parent, or sticks out of it, goes when the parent does and the same way. If the parent's top left corner stays put as it changes size, that's only so for a box that sticks out of it, and overlaps or touches it, in both layouts.
 - A box never bends if it holds one that stands still.
 - Of two boxes that are equally in each other's way, the smaller gives way, or else the one that's drawn later. A box counts as being in the way of all that its moving parents are.

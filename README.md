@@ -46,6 +46,11 @@ straight move would collide with another box, the planner tries these in turn:
 2. **A bend.** The box turns a corner, or steps aside, passes and steps back.
 3. **A lift.** The box is marked as lifted, and passes above the rest with all that's nested in it.
 
+One box *covers* another if they're unrelated, it's drawn above the other in both layouts, and they
+overlap in at least one. It then also covers all that's nested in the other in both layouts. A box
+stays above what it covers, so a dialog is lifted along with a row behind it, even if it stands
+still. So are the boxes that are nested in the dialog or cover it, and so on.
+
 The search is greedy, so it doesn't always find the fewest lifts.
 
 ## Calls
@@ -107,7 +112,8 @@ claims. `plan` also still checks each pair for a collision on every call, which 
 **Only tested,** on examples and on generated layouts:
 - Each pair that `collisions` lists really would overlap, before rounding.
 - Who gives way once some boxes do collide:
-  - A box goes straight and isn't lifted if its way is free, and so are the ways of all that hold it.
+  - A box goes straight if its way is free, and so are the ways of all that hold it. It's then lifted
+    only to stay above something that it, or a box that holds it, covers.
   - Among a few boxes with no nesting, none is lifted or bent if waiting is enough, and only those
     that must wait do. That leaves out layouts in which two boxes could take turns in either order.
   - Putting boxes in groups that stand still and are in nobody's way changes nothing.

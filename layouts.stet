@@ -175,6 +175,11 @@ pub fn Change.parents(self) -> List<Text> {
   [@before, @after].filter_map(spot => (try spot).parent)
 }
 
+// Returns the box's old parent, unless that's its new one too.
+pub fn Change.parent_left(self) -> Text? {
+  if @before?.parent == @after?.parent { none } else { @before?.parent }
+}
+
 pub fn Change.is_move(self) -> Bool {
   @before is some(before) and @after is some(after) and before.rect != after.rect
 }
@@ -189,6 +194,35 @@ fn are_nested(first: Spot?, second: Spot?) -> Bool {
 }
 
 pub fn Spot.holds(self, other: Spot) -> Bool { @level < other.level <= @last_nested_level }
+
+// Whether the other box is nested in this one, at any depth, in both layouts.
+pub fn Change.always_holds(self, other: Change) -> Bool {
+  @ends_up_holding(other)
+    and @before is some(outer)
+    and other.before is some(inner)
+    and outer.holds(inner)
+}
+
+pub fn Change.ends_up_holding(self, other: Change) -> Bool {
+  @after is some(outer) and other.after is some(inner) and outer.holds(inner)
+}
+
+// Whether the box is in both layouts, and has something nested in it in each.
+pub fn Change.is_container(self) -> Bool {
+  [@before, @after].all(spot => spot is some(at) and at.level < at.last_nested_level)
+}
+
+// Whether the boxes are unrelated and overlap in some layout, and this one is above in both.
+pub fn Change.covers(self, other: Change) -> Bool {
+  is_above(@after, other.after)
+    and is_above(@before, other.before)
+    and (overlap(@before, other.before) or overlap(@after, other.after))
+    and not @is_related_to(other)
+}
+
+pub fn is_above(upper: Spot?, lower: Spot?) -> Bool {
+  upper is some(a) and lower is some(b) and a.level > b.level
+}
 
 // Whether the boxes are unrelated, and overlap in neither layout.
 pub fn Change.must_avoid(self, other: Change) -> Bool {

@@ -6,11 +6,13 @@
 part proofs/stacking
 
 import ./layouts { Change, is_sound }
+import ./old_parents
+import ./sheets { Sheet }
 
 pub data Height { level: Size, is_lifted: Bool }
 
-// Stacks the boxes by the layers that they're on. A box is raised to its parents' layers, or a
-// lifted parent would hide it.
+// Stacks the boxes by the layers that they're on. A box is raised to the layers of its parents
+// and of all that it covers, or those would hide it if they were lifted.
 pub fn heights(changes: Map<Text, Change>, layer_of: fn(Str) -> Size) -> Map<Text, Height> {
   proved require is_sound(changes, :after)
 
@@ -25,156 +27,80 @@ pub fn heights(changes: Map<Text, Change>, layer_of: fn(Str) -> Size) -> Map<Tex
     every _, height in result { not height.is_lifted }
   }
 
-  order = moving_order(changes)
-  var layers = Map<Text, Size>()
-  for i, key in order {
-    invariant layers.keys() == order[..i]
-    invariant if every each, _ in changes { layer_of(each) == 0 } {
-      every _, layer in layers { layer == 0 }
-    }
-
-    invariant every each, layer in layers { layer >= layer_of(each) }
-    invariant every each, layer in layers {
-      if new_parent(changes, each) is some(parent) {
-        layers.get(parent) is some(under) and under <= layer
-      }
-    }
-
-    inherited = changes[key].parents().filter_map(parent => layers.get(parent)).max() else 0
-    layers[key] = max(layer_of(key), inherited)
-  }
-
-  entries = layers.entry_list().sorted_by(each => each.value)
+  all = sheets.list(changes)
+  order = moving_order(all, old_parents.kept(all, changes))
+  layers = raised_layers(all, order, layer_of)
+  boxes = order.filter(id => not all[id].is_lid).sorted_by(id => layers[id])
   var found = Map<Text, Height>()
-  for level, entry in entries {
-    invariant every j in 0..level {
-      found.get(entries[j].key) == Height { level: j, is_lifted: entries[j].value > 0 }
-    }
-
-    invariant every key, _ in found { entries[..level].any(each => each.key == key) }
-
-    found[entry.key] = Height { level, is_lifted: entry.value > 0 }
+  for level, id in boxes {
+    found[all[id].key] = Height { level, is_lifted: layers[id] > 0 }
   }
 
   found
 }
 
-// Returns the keys from the bottom up. They're in the new layout's order, except that a box is held
-// back until its old parent has been drawn too.
-fn moving_order(changes: Map<Text, Change>) -> List<Text> {
-  proved require is_sound(changes, :after)
+fn raised_layers(all: [Sheet], order: [Size], layer_of: fn(Str) -> Size) -> List<Size> {
+  var layers = List.filled(all.size, Size(0)), lifted = List<Size>()
+  for id in order {
+    sheet = all[id]
+    var layer = layer_of(sheet.key)
+    if sheet.old_parent is some(parent) { layer = max(layer, layers[parent]) }
+    for lower in lifted {
+      if layers[lower] > layer and sheet.rests_on(all[lower]) { layer = layers[lower] }
+    }
 
-  claim never panics
-  claim terminates
-  claim result.all_distinct(key => key)
-  claim every key: Text { result.has(key) == changes.has(key) }
-  claim has_parents_first(result, changes)
-
-  wanted = changes.keys().sorted_by(key => new_level(changes, key))
-  prove every key: Text { wanted.has(key) == changes.has(key) }
-  var order = Set<Text>(), waiting_for = Map<Text, List<Text>>()
-  for next in wanted { draw_or_hold(edit order, edit waiting_for, next, changes) }
-
-  // No boxes wait in a circle, so this finds none left to draw. That's only tested, and this loop
-  // is how the proof knows that every box is drawn.
-  for i, key in wanted {
-    invariant every each in order { changes.has(each) }
-    invariant every each in wanted[..i] { order.has(each) }
-
-    prove if new_parent(changes, key) is some(parent) { wanted[..i].has(parent) }
-    draw(edit order, key, changes)
+    layers[id] = layer
+    if layer > 0 { lifted.push(id) }
   }
+
+  layers
+}
+
+// Returns the sheets from the bottom up. They're in the new layout's order, except that a box is
+// held back until its old parent has been drawn too, and so is all that rests on it.
+fn moving_order(all: [Sheet], kept_parents: [Size?]) -> List<Size> {
+  var order = Set<Size>(), waiting_for = Map<Size, List<Size>>(), held = List<Size>()
+  for next, sheet in all {
+    draw_or_hold(edit order, edit waiting_for, next, held, all, kept_parents)
+    if not order.has(next) and sheet.is_in_new_layout() { held.push(next) }
+  }
+
+  // No sheets wait in a circle, so this finds none left to draw. That's only tested, and this loop
+  // is how the proof knows that every sheet is drawn.
+  for id in 0..all.size { order.add(id) }
 
   order.keys()
 }
 
-// A box that leaves can't be seen by then, so it goes at the bottom.
-fn new_level(changes: Map<Text, Change>, key: Str) -> Int { changes.get(key)?.after?.level else -1 }
-
-// Draws a box if its parents have been drawn, and then those that were waiting for it, in the new
-// layout's order.
+// Draws a sheet if all that goes under it has been drawn, and then those that were waiting for it,
+// in the new layout's order. `held` has the earlier sheets that had to wait.
 fn draw_or_hold(
-  edit order: Set<Text>,
-  edit waiting_for: Map<Text, List<Text>>,
-  next: Text,
-  changes: Map<Text, Change>,
+  edit order: Set<Size>,
+  edit waiting_for: Map<Size, List<Size>>,
+  next: Size,
+  held: [Size],
+  all: [Sheet],
+  kept_parents: [Size?],
 ) {
-  proved require changes.has(next) and is_partly_ordered(changes, order, waiting_for)
-
-  claim never panics
-  claim terminates
-  claim is_partly_ordered(changes, order, waiting_for)
-
-  var ready = Heap<Ready>()
-  ready.push((new_level(changes, next), next), is_lower)
-  while ready.pop(is_lower) is some((_, key)) {
-    invariant is_partly_ordered(changes, order, waiting_for)
-    invariant every each in ready.items() { changes.has(each.1) }
-    decreases (changes.size - order.size, ready.items().size)
-
-    proof pigeonhole(order.keys(), each => each, changes.keys())
-    if awaited_parent(changes, order, key) is some(parent) {
-      waiting_for.get_or_insert(parent, []).push(key)
+  var ready = Heap<Size>()
+  ready.push(next, is_lower)
+  while ready.pop(is_lower) is some(id) {
+    awaited = if kept_parents[id] is some(parent) and not order.has(parent) {
+      some(parent)
     } else {
-      draw(edit order, key, changes)
-      for child in waiting_for.swap_remove(key) else [] {
-        ready.push((new_level(changes, child), child), is_lower)
-      }
+      held.last_where(lower => all[id].rests_on(all[lower]) and not order.has(lower))
+    }
+
+    if awaited is some(lower) {
+      waiting_for.get_or_insert(lower, []).push(id)
+    } else {
+      order.add(id)
+      for upper in waiting_for.swap_remove(id) else [] { ready.push(upper, is_lower) }
     }
   }
 }
 
-// Returns a parent that has to be drawn before this box can be. If the nesting turns inside out,
-// the old parent is waiting for the box, and then the new nesting wins.
-fn awaited_parent(changes: Map<Text, Change>, order: Set<Text>, key: Text) -> Text? {
-  proved require changes.has(key)
-
-  claim never panics
-  claim terminates
-  claim if result is some(parent) {
-    not order.has(parent)
-  } else if new_parent(changes, key) is some(parent) {
-    order.has(parent)
-  }
-
-  change = changes[key]
-  if change.after?.parent is some(parent) and not order.has(parent) { return parent }
-  old_parent = try change.before?.parent
-  if order.has(old_parent) or is_held_by(changes, old_parent, key) { none } else { old_parent }
-}
-
-// Whether parents lead from one box to another, taking each step in either layout. It's written
-// out since `graph.reachable` isn't proved to end.
-fn is_held_by(changes: Map<Text, Change>, inner: Text, outer: Str) -> Bool {
-  claim never panics
-  claim terminates
-
-  var seen = Set.of([inner]), pending: List<Text> = [inner]
-  for _ in 0..changes.size {
-    key = pending.pop() else break
-    for parent in changes.get(key)?.parents() else [] {
-      if parent == outer { return true }
-      if seen.add(parent) { pending.push(parent) }
-    }
-  }
-
-  false
-}
-
-// A box's new level and its key.
-type Ready = (Int, Text)
-
-fn is_lower(a: Ready, b: Ready) -> Bool { a.0 < b.0 }
-
-fn draw(edit order: Set<Text>, key: Text, changes: Map<Text, Change>) {
-  proved require has_parents_first(order.keys(), changes)
-  proved require if new_parent(changes, key) is some(parent) { order.has(parent) }
-
-  claim has_parents_first(order.keys(), changes)
-  claim every each: Text { order.has(each) == (each == key or (old order).has(each)) }
-
-  order.add(key)
-}
+fn is_lower(a: Size, b: Size) -> Bool { a < b }
 
 // Each box has its own level, the lifted ones are above the rest, and each box is above its new
 // parent and is lifted along with it.

@@ -3,7 +3,7 @@
 part proofs/tracks
 
 import ./geometry { Length, Progress, Rect, whole }
-import ./layouts { Change, Spot, is_sound }
+import ./layouts { Change, Spot, is_above, is_sound }
 import ./planner { Choice, are_safe }
 import ./routes { Leg, Route }
 import ./stacking { Height, are_stacked }
@@ -238,10 +238,6 @@ spec fn Track.rests_on(self, parent: Track) -> Bool {
     and @trip is some(own)
     and parent.trip is some(theirs)
     and own.height.rests_on(theirs.height)
-}
-
-spec fn is_above(upper: Spot?, lower: Spot?) -> Bool {
-  upper is some(a) and lower is some(b) and a.level > b.level
 }
 
 pub spec fn Pose.height(self) -> Height { Height { level: @level, is_lifted: @is_lifted } }

@@ -67,6 +67,30 @@ test "a parent gives way if it joins the dialog that covers the box that's leavi
   expect drawn(plan, 200ms) == ["card", "dialog", "tray"]
 }
 
+test "another parent doesn't give way along with it" {
+  dialog = box("dialog", 0, 0, 100, 100)
+  shelf = box("shelf", 15, 15, 30, 30)
+  plan = relayout.plan(
+    [
+      box("tray", 10, 10, 50, 50),
+      tile("card", 20, 20, "tray"),
+      shelf,
+      tile("book", 30, 30, "shelf"),
+      dialog,
+    ],
+    [
+      tile("card", 20, 70),
+      tile("book", 70, 30),
+      shelf,
+      dialog,
+      box("tray", 10, 10, 50, 50, "dialog"),
+    ],
+    400ms,
+  )
+
+  expect drawn(plan, 200ms) == ["card", "shelf", "book", "dialog", "tray"]
+}
+
 test "nothing ever comes through a box that covers it" (seed: u32, kind: Kind) {
   var rng = random.new(seed)
   for _ in 0..10 {

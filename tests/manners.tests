@@ -4,7 +4,7 @@
 import random
 import relayout { Item, Plan, Rect }
 import ./helpers { box, corner, pose }
-import ./model { find, is_bent, is_inside, moves }
+import ./model { coverings, find, is_bent, is_inside, moves }
 import ./samples { Kind, sample }
 
 fn planned(seed: u32, kind: Kind) -> (List<Item>, List<Item>, Plan) {
@@ -51,17 +51,20 @@ test "boxes fade where they stand, and moves and lifts come between the fades" (
   }
 }
 
-test "a box that stands still is lifted only along with one that it's nested in" (
+test "a box that stands still is lifted only along with one that it's nested in or covers" (
   seed: u32,
   kind: Kind,
 ) {
   (before, after, plan) = planned(seed, kind)
   lifted = plan.lifted()
+  pairs = coverings(before, after)
   for move in moves(before, after) {
     if move.from == move.to and lifted.has(move.key) {
-      expect lifted.any(
-        outer => is_inside(before, move.key, outer) or is_inside(after, move.key, outer)
-      )
+      expect lifted.any(lower => {
+        is_inside(before, move.key, lower)
+          or is_inside(after, move.key, lower)
+          or pairs.has((move.key, lower))
+      })
     }
   }
 }

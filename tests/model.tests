@@ -31,7 +31,7 @@ pub fn must_keep_apart(before: [Item], after: [Item], a: Str, b: Str) -> Bool {
 
 // The positions of all that a box is nested in, from the outside in, and then its own. Boxes are
 // drawn in the order of these.
-fn path(layout: [Item], key: Text?) -> List<Int> {
+pub fn path(layout: [Item], key: Text?) -> List<Int> {
   at = layout.find_where(item => item.key == key) else return []
   path(layout, layout[at].parent) + [at]
 }

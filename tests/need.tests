@@ -3,7 +3,7 @@
 import random
 import relayout { Item, Options, Rect }
 import ./helpers { box, pose, tile }
-import ./model { Move, find, is_bent, meet, moves, must_keep_apart }
+import ./model { Move, coverings, find, is_bent, meet, moves, must_keep_apart }
 import ./samples { Kind, sample }
 
 // Plans the change with one more box, far from the rest, which has no reason to wait. Returns the
@@ -31,13 +31,18 @@ fn can_go(a: Move, a_wave: Int, b: Move, b_wave: Int) -> Bool {
   not meet(a, staying(b, b.from)) and not meet(staying(a, a.to), b)
 }
 
-// Whether nothing could be in a box's way, whenever it went, nor in the way of what holds it.
-fn has_free_way(before: [Item], after: [Item], key: Str) -> Bool {
+// Whether nothing could be in a box's way, whenever it went, nor in the way of what holds it, nor
+// of what these pairs put under those.
+fn has_free_way(before: [Item], after: [Item], key: Str, pairs: [(Text, Text)] = []) -> Bool {
   all = moves(before, after)
   var keys: List<Text> = [key], done = 0
   while done < keys.size {
     for layout in [before, after] {
       if find(layout, keys[done])?.parent is some(parent) { keys.push_unique(parent) }
+    }
+
+    for (upper, lower) in pairs {
+      if upper == keys[done] { keys.push_unique(lower) }
     }
 
     done += 1
@@ -48,7 +53,7 @@ fn has_free_way(before: [Item], after: [Item], key: Str) -> Bool {
   }))
 }
 
-test "a box with a free way goes straight and isn't lifted, whatever happens to the rest" (
+test "a box with a free way goes straight, and is lifted only to stay above what it covers" (
   seed: u32,
   kind: Kind,
   options: Options,
@@ -56,10 +61,10 @@ test "a box with a free way goes straight and isn't lifted, whatever happens to 
   var rng = random.new(seed)
   (before, after) = sample(kind, edit rng)
   plan = relayout.plan(before, after, 1s, options)
+  pairs = coverings(before, after)
   for move in moves(before, after) {
-    if has_free_way(before, after, move.key) {
-      expect not plan.lifted().has(move.key) and not is_bent(plan, move)
-    }
+    if has_free_way(before, after, move.key) { expect not is_bent(plan, move) }
+    if has_free_way(before, after, move.key, pairs) { expect not plan.lifted().has(move.key) }
   }
 }
 
@@ -207,7 +212,7 @@ test "how deeply a box is nested has no say in who gives way" (seed: u32) {
 // The search is greedy, so no rule says just how many are needed. These are today's counts, and a
 // change that lowers one should lower it here too.
 test "over many layouts, no more boxes are lifted than there used to be" {
-  (kind, most) = each((Kind.clutter, 33), (Kind.board, 621), (Kind.thicket, 164))
+  (kind, most) = each((Kind.clutter, 34), (Kind.board, 621), (Kind.thicket, 183))
   var rng = random.new(1), lifted = 0
   for _ in 0..200 {
     (before, after) = sample(kind, edit rng)

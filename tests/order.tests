@@ -1,17 +1,20 @@
 // Holds the drawing order of generated plans to NOTES.md: while boxes move, they're in the new
-// layout's order, except as far as it takes to keep them above what holds them.
+// layout's order, except as far as it takes to keep them above what holds them and what they
+// cover.
 
 import random
 import relayout { Item, Plan }
 import ./helpers { box, drawn, pose, tile }
-import ./model { find }
+import ./model { coverings, find, path }
 import ./samples { Kind, sample }
 
 // Nests boxes at random. Most keep the parent that they had in `earlier`, and a few are left out.
-fn forest(edit rng: random.Rng, earlier: [Item]) -> List<Item> {
-  var keys = List.filled_by(12, i => "k{i}"), layout = List<Item>()
-  if rng.chance(0.5) { rng.shuffle(edit keys) }
-  for key in keys {
+// The boxes in each lane lie on one another.
+fn forest(edit rng: random.Rng, earlier: [Item], lane_count: Int) -> List<Item> {
+  var numbers = List.filled_by(12, i => i), layout = List<Item>()
+  if rng.chance(0.5) { rng.shuffle(edit numbers) }
+  for number in numbers {
+    key = "k{number}"
     if rng.chance(0.1) { continue }
     var parent = if rng.chance(0.8) { rng.choice(layout)?.key } else { none }
     if rng.chance(0.6) and find(layout, find(earlier, key)?.parent else "") is some(kept) {
@@ -19,7 +22,7 @@ fn forest(edit rng: random.Rng, earlier: [Item]) -> List<Item> {
     }
 
     // They all slide alike, so none is lifted.
-    layout.push(tile(key, earlier.size, 0, parent))
+    layout.push(tile(key, earlier.size, number % lane_count * 10, parent))
   }
 
   rng.shuffle(edit layout)
@@ -31,7 +34,7 @@ fn bonds_in(layout: [Item]) -> List<(Text, Text)> {
   layout.filter_map(item => (item.key, try item.parent))
 }
 
-// Returns a box's parents, and theirs, and so on.
+// Returns the boxes that one is bound to be above, and those under them, and so on.
 fn holders(bonds: [(Text, Text)], key: Text) -> List<Text> {
   var found = List<Text>(), size = -1
   while size < found.size {
@@ -44,34 +47,48 @@ fn holders(bonds: [(Text, Text)], key: Text) -> List<Text> {
   found
 }
 
-// A box has to be above its new parent, and its old one unless that would have to be above it too.
+// A box has to be above its new parent and all that it covers. It has to be above its old parent
+// too, unless the nesting turns inside out, or that parent is bound to be above it already. The
+// boxes are taken from the bottom of the new layout up.
 fn binding(before: [Item], after: [Item]) -> List<(Text, Text)> {
-  all = bonds_in(before) + bonds_in(after)
-  bonds_in(after) + bonds_in(before).filter(((key, parent)) => not holders(all, parent).has(key))
+  nestings = bonds_in(before) + bonds_in(after)
+  var bonds = bonds_in(after) + coverings(before, after)
+  for (key, parent) in bonds_in(before).sorted_by(((key, _)) => path(after, key)) {
+    if not holders(nestings, parent).has(key) and not holders(bonds, parent).has(key) {
+      bonds.push((key, parent))
+    }
+  }
+
+  bonds
 }
 
-// Whether something holds `upper`, and not `lower`, and the new layout doesn't put it below
-// `lower`.
-fn is_held_up(bonds: [(Text, Text)], plan: Plan, upper: Text, lower: Text) -> Bool {
-  holders(bonds, upper).any(holder => {
-    not holders(bonds, lower).has(holder)
+// Whether `upper` is bound to be above something that `lower` isn't, and the new layout doesn't put
+// that below `lower`.
+fn is_held_up(under: Map<Text, List<Text>>, plan: Plan, upper: Text, lower: Text) -> Bool {
+  under[upper].any(holder => {
+    not under[lower].has(holder)
       and pose(plan, holder, 1s).opacity > 0.0
       and pose(plan, holder, 1s).level >= pose(plan, lower, 1s).level
   })
 }
 
-test "boxes move in the new layout's order, except to stay above what holds them" (seed: u32) {
+test "boxes move in the new layout's order, except to stay above what holds them or they cover" (
+  seed: u32,
+) {
   var rng = random.new(seed)
-  before = forest(edit rng, [])
-  after = forest(edit rng, before)
-  bonds = binding(before, after)
-  plan = relayout.plan(before, after, 1s)
-  order = drawn(plan, 500ms)
-  for i, lower in order {
-    for upper in order[i + 1..] {
-      expect not holders(bonds, lower).has(upper)
-      expect pose(plan, lower, 1s).level < pose(plan, upper, 1s).level
-        or is_held_up(bonds, plan, upper, lower)
+  for lane_count in [1, 4, 12] {
+    before = forest(edit rng, [], lane_count)
+    after = forest(edit rng, before, lane_count)
+    bonds = binding(before, after)
+    plan = relayout.plan(before, after, 1s)
+    order = drawn(plan, 500ms)
+    under = Map.of(order, key => (key, holders(bonds, key)))
+    for i, lower in order {
+      for upper in order[i + 1..] {
+        expect not under[lower].has(upper)
+        expect pose(plan, lower, 1s).level < pose(plan, upper, 1s).level
+          or is_held_up(under, plan, upper, lower)
+      }
     }
   }
 }
@@ -85,6 +102,7 @@ test "only a lifted box comes above a dialog that's on top in both layouts" (
   dialog = box("dialog", 0, 0, 200, 200)
   plan = relayout.plan(before + [dialog], after + [dialog], 1s)
   for n in 0..=10 {
-    expect plan.frame(n * 100ms).last_where(each => not each.is_lifted)?.key == "dialog"
+    level = pose(plan, "dialog", n * 100ms).level
+    expect plan.frame(n * 100ms).all(each => each.is_lifted or each.level <= level)
   }
 }
