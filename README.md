@@ -101,6 +101,8 @@ takes 5 s, and one of 2,000 over a minute.
 - A frame holds the poses that can be seen, each once, and no others. Their levels rise, and the
   lifted boxes are above all the rest. `lifted` has every box that's ever marked as lifted.
 - A box is always above a parent that it has in both layouts, and is lifted whenever that is.
+- A box is always above all that it covers, and is lifted whenever any of those is. "Drawn above in
+  both layouts" goes by the plan's own first and last frames, whose order is only tested.
 - `collisions` misses no pair of unrelated boxes, apart in both layouts, that would overlap as they
   slid. It lists only boxes that are unrelated, in both layouts and apart in both, in order and each
   pair once.
@@ -122,7 +124,7 @@ claims. `plan` also still checks each pair for a collision on every call, which 
   parent keeps it all the way, and a badge stays on its corner.
 - When the fades and moves happen, and for how long a box is marked as lifted.
 - The rest of the drawing order, at the two ends as well as on the way: that of siblings and unrelated
-  boxes, and that a box which changes parents is above both.
+  boxes, and that a box which changes parents is above both unless the old one has to give way.
 - Which box and fault a `BadLayout` names.
 
 **Only tested on examples:** which way a box steps aside and how far, easing, the time that each wave

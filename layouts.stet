@@ -105,9 +105,7 @@ fn spots(items: [Item], side: Side) -> Map<Text, Spot> fails BadLayout {
 
   claim if succeeds {
     every _, spot in result {
-      if spot.parent is some(parent) {
-        result.get(parent) is some(outer) and outer.level < spot.level
-      }
+      if spot.parent is some(parent) { result.get(parent) is some(outer) and outer.holds(spot) }
     }
   }
 
@@ -258,15 +256,13 @@ pub spec fn tells_strangers(paired: Map<Text, Change>, before: [Item], after: [I
   }
 }
 
-// On one side, each box has its own level, and is above its parent.
+// On one side, each box has its own level, which is in its parent's range.
 pub spec fn is_sound(paired: Map<Text, Change>, side: Side) -> Bool {
   every key, change in paired {
     if change.on(side) is some(spot) {
       (every other, each in paired { key == other or each.on(side)?.level != spot.level })
         and if spot.parent is some(parent) {
-          paired.get(parent) is some(outer)
-            and outer.on(side) is some(below)
-            and below.level < spot.level
+          paired.get(parent) is some(outer) and outer.on(side) is some(below) and below.holds(spot)
         }
     }
   }

@@ -7,6 +7,8 @@ import ./sheets { Sheet }
 // Returns the old parent that each sheet stays above. A parent gives way if the nesting turns
 // inside out, or if it's bound to be above the box already. The lowest boxes are looked at first.
 pub fn kept(all: [Sheet], changes: Map<Text, Change>) -> List<Size?> {
+  proved require sheets.are_in_order(all)
+
   claim never panics
   claim terminates
   claim result.size == all.size

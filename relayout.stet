@@ -12,7 +12,7 @@ import ./planner
 import ./routes
 import ./stacking
 import ./timing { Phases, Timeline }
-import ./tracks { Track, all_clear, all_plain, all_stacked, follow }
+import ./tracks { Track, all_clear, all_covered, all_plain, all_stacked, follow }
 import ./travelers { Traveler }
 
 pub type Height = stacking.Height
@@ -125,6 +125,7 @@ pub fn plan(
 
   proof made.no_strangers_meet(before, after, changes)
   proof made.no_parent_covers(before, after, changes)
+  proof made.nothing_comes_through(before, after, changes)
   proof made.nothing_is_needless(before, after, changes)
   made
 }
@@ -134,12 +135,16 @@ fn tracks_for(changes: Map<Text, Change>, limits: planner.Limits) -> Map<Text, T
 
   claim never panics
   claim terminates
-  claim follow(result, changes) and all_clear(result) and all_stacked(result)
+  claim follow(result, changes)
+    and all_clear(result)
+    and all_stacked(result)
+    and all_covered(result)
   claim if layouts.are_quiet(changes) { all_plain(result) }
 
   choices = planner.choose(changes, limits)
   heights = stacking.heights(changes, key => choices.get(key)?.layer else 0)
   planned = tracks.lay_out(changes, choices, heights)
+  proof tracks.heights_cover(planned, changes, choices, heights)
   if not tracks.are_clear(planned) { panic("the planner let two boxes collide") }
   planned
 }

@@ -24,26 +24,73 @@ pub fn Sheet.is_in_new_layout(self) -> Bool { @change.after is not none }
 // A sheet is known by its position in this list, which is in the new layout's order.
 pub fn list(changes: Map<Text, Change>) -> List<Sheet> {
   claim never panics
+  claim are_listed(result, changes) and are_in_order(result)
 
-  boxes = changes.map((key, change) => Sheet { key, change })
-  lids = boxes.filter(box => box.change.is_container()).map(box => Sheet { ..box, is_lid: true })
-  var all = boxes + lids, ids = Map<Text, Size>()
+  var all = List<Sheet>()
+  for key, change in changes {
+    invariant are_distinct(all) and every sheet in all {
+      changes.get(sheet.key) == sheet.change and not _rest.has(sheet.key)
+    }
+
+    invariant every each, done in changes { _rest.has(each) or has_sheets(all, each, done) }
+
+    all.push(Sheet { key, change })
+    if change.is_container() { all.push(Sheet { key, change, is_lid: true }) }
+  }
+
   all.sort_by(sheet => sheet.rank())
+  prove are_listed(all, changes)
+  with_old_parents(all)
+}
+
+fn with_old_parents(all: [Sheet]) -> List<Sheet> {
+  claim never panics
+  claim result.size == all.size
+  claim every id, sheet in result {
+    sheet == Sheet { ..all[id], old_parent: sheet.old_parent }
+      and if sheet.old_parent is some(parent) { parent < all.size }
+  }
+
+  var ids = Map<Text, Size>()
   for id, sheet in all {
+    invariant every _, each in ids { each < all.size }
+
     if not sheet.is_lid { ids[sheet.key] = id }
   }
 
-  for edit sheet in all {
-    if not sheet.is_lid and sheet.change.parent_left() is some(parent) {
-      sheet.old_parent = ids.get(parent)
-    }
-  }
-
-  all
+  all.map(sheet => {
+    parent = if sheet.is_lid { none } else { sheet.change.parent_left() }
+    Sheet { ..sheet, old_parent: if parent is some(key) { ids.get(key) } else { none } }
+  })
 }
 
 // A box that leaves can't be seen by then, so it goes at the bottom.
 fn Sheet.rank(self) -> Int {
   spot = @change.after else return -1
   if @is_lid { 2 * spot.last_nested_level + 1 } else { 2 * spot.level }
+}
+
+// There's one sheet for each box, and a lid for each container.
+pub spec fn are_listed(all: [Sheet], changes: Map<Text, Change>) -> Bool {
+  (every sheet in all { changes.get(sheet.key) == sheet.change })
+    and are_distinct(all)
+    and every key, change in changes { has_sheets(all, key, change) }
+}
+
+spec fn has_sheets(all: [Sheet], key: Str, change: Change) -> Bool {
+  all.any(sheet => sheet.key == key and not sheet.is_lid)
+    and if change.is_container() { all.any(sheet => sheet.key == key and sheet.is_lid) }
+}
+
+pub spec fn are_distinct(all: [Sheet]) -> Bool {
+  all.all_distinct(sheet => (sheet.key, sheet.is_lid))
+}
+
+// Each sheet comes after all that it rests on, and its old parent is in the list.
+pub spec fn are_in_order(all: [Sheet]) -> Bool {
+  every i, upper in all {
+    (if upper.old_parent is some(parent) { parent < all.size }) and every j, lower in all {
+      if upper.rests_on(lower) { j < i }
+    }
+  }
 }

@@ -18,7 +18,7 @@ pub fn heights(changes: Map<Text, Change>, layer_of: fn(Str) -> Size) -> Map<Tex
 
   claim never panics
   claim terminates
-  claim are_stacked(result, changes)
+  claim are_stacked(result, changes) and are_covered(result, changes)
   claim every key, height in result {
     if layer_of(key) > 0 { height.is_lifted }
   }
@@ -30,9 +30,27 @@ pub fn heights(changes: Map<Text, Change>, layer_of: fn(Str) -> Size) -> Map<Tex
   all = sheets.list(changes)
   order = moving_order(all, old_parents.kept(all, changes))
   layers = raised_layers(all, order, layer_of)
+  found = stack(all, order, layers)
+  proof sheets_stack(found, changes, all, order, layers)
+  found
+}
+
+fn stack(all: [Sheet], order: [Size], layers: [Size]) -> Map<Text, Height> {
+  proved require sheets.are_distinct(all) and layers.size == all.size
+  proved require order.all_distinct(id => id) and every id in order { id < all.size }
+
+  claim never panics
+  claim follow_layers(result, all, order, layers)
+
   boxes = order.filter(id => not all[id].is_lid).sorted_by(id => layers[id])
   var found = Map<Text, Height>()
   for level, id in boxes {
+    invariant every j in 0..level {
+      found.get(all[boxes[j]].key) == Height { level: j, is_lifted: layers[boxes[j]] > 0 }
+    }
+
+    invariant every key, _ in found { boxes[..level].any(each => all[each].key == key) }
+
     found[all[id].key] = Height { level, is_lifted: layers[id] > 0 }
   }
 
@@ -40,12 +58,34 @@ pub fn heights(changes: Map<Text, Change>, layer_of: fn(Str) -> Size) -> Map<Tex
 }
 
 fn raised_layers(all: [Sheet], order: [Size], layer_of: fn(Str) -> Size) -> List<Size> {
+  proved require sheets.are_in_order(all) and is_drawing_order(order, all)
+
+  claim never panics
+  claim are_raised(result, all)
+  claim every id, sheet in all { result[id] >= layer_of(sheet.key) }
+  claim if all.all(sheet => layer_of(sheet.key) == 0) { result.all(layer => layer == 0) }
+
   var layers = List.filled(all.size, Size(0)), lifted = List<Size>()
-  for id in order {
+  for i, id in order {
+    invariant layers.size == all.size and every each in lifted { each < all.size }
+    invariant if all.all(sheet => layer_of(sheet.key) == 0) { layers.all(layer => layer == 0) }
+    invariant every each, layer in layers { layer == 0 or lifted.has(each) }
+    invariant every done in order[..i] {
+      layers[done] >= layer_of(all[done].key) and every lower, base in all {
+        if all[done].rests_on(base) { layers[lower] <= layers[done] }
+      }
+    }
+
     sheet = all[id]
     var layer = layer_of(sheet.key)
     if sheet.old_parent is some(parent) { layer = max(layer, layers[parent]) }
-    for lower in lifted {
+    for j, lower in lifted {
+      invariant layer >= layer_of(sheet.key)
+      invariant if all.all(each => layer_of(each.key) == 0) { layer == 0 }
+      invariant every each in lifted[..j] {
+        if sheet.rests_on(all[each]) { layers[each] <= layer }
+      }
+
       if layers[lower] > layer and sheet.rests_on(all[lower]) { layer = layers[lower] }
     }
 
@@ -59,15 +99,28 @@ fn raised_layers(all: [Sheet], order: [Size], layer_of: fn(Str) -> Size) -> List
 // Returns the sheets from the bottom up. They're in the new layout's order, except that a box is
 // held back until its old parent has been drawn too, and so is all that rests on it.
 fn moving_order(all: [Sheet], kept_parents: [Size?]) -> List<Size> {
+  proved require sheets.are_in_order(all) and kept_parents.size == all.size
+
+  claim never panics
+  claim terminates
+  claim is_drawing_order(result, all)
+
   var order = Set<Size>(), waiting_for = Map<Size, List<Size>>(), held = List<Size>()
   for next, sheet in all {
+    invariant is_partly_ordered(all, order, waiting_for, next)
+    invariant are_drawn_or_held(all, order, held, next)
+
     draw_or_hold(edit order, edit waiting_for, next, held, all, kept_parents)
     if not order.has(next) and sheet.is_in_new_layout() { held.push(next) }
   }
 
   // No sheets wait in a circle, so this finds none left to draw. That's only tested, and this loop
   // is how the proof knows that every sheet is drawn.
-  for id in 0..all.size { order.add(id) }
+  for id in 0..all.size {
+    invariant has_bases_first(order.keys(), all) and every each in 0..id { order.has(each) }
+
+    draw(edit order, id, all)
+  }
 
   order.keys()
 }
@@ -82,9 +135,24 @@ fn draw_or_hold(
   all: [Sheet],
   kept_parents: [Size?],
 ) {
+  proved require sheets.are_in_order(all) and kept_parents.size == all.size and next < all.size
+  proved require is_partly_ordered(all, order, waiting_for, next)
+  proved require are_drawn_or_held(all, order, held, next)
+
+  claim never panics
+  claim terminates
+  claim is_partly_ordered(all, order, waiting_for, next + 1)
+  claim are_drawn_or_held(all, order, held, next)
+
   var ready = Heap<Size>()
   ready.push(next, is_lower)
   while ready.pop(is_lower) is some(id) {
+    invariant is_partly_ordered(all, order, waiting_for, next + 1)
+    invariant are_drawn_or_held(all, order, held, next)
+    invariant every each in ready.items() { each <= next }
+    decreases (all.size - order.size, ready.items().size)
+
+    proof pigeonhole_in_range(order.keys(), each => each, 0, all.size)
     awaited = if kept_parents[id] is some(parent) and not order.has(parent) {
       some(parent)
     } else {
@@ -94,13 +162,25 @@ fn draw_or_hold(
     if awaited is some(lower) {
       waiting_for.get_or_insert(lower, []).push(id)
     } else {
-      order.add(id)
+      draw(edit order, id, all)
       for upper in waiting_for.swap_remove(id) else [] { ready.push(upper, is_lower) }
     }
   }
 }
 
 fn is_lower(a: Size, b: Size) -> Bool { a < b }
+
+fn draw(edit order: Set<Size>, id: Size, all: [Sheet]) {
+  proved require id < all.size and has_bases_first(order.keys(), all)
+  proved require every lower, sheet in all {
+    if all[id].rests_on(sheet) { order.has(lower) }
+  }
+
+  claim has_bases_first(order.keys(), all)
+  claim every each: Size { order.has(each) == (each == id or (old order).has(each)) }
+
+  order.add(id)
+}
 
 // Each box has its own level, the lifted ones are above the rest, and each box is above its new
 // parent and is lifted along with it.
@@ -111,6 +191,24 @@ pub spec fn are_stacked(found: Map<Text, Height>, changes: Map<Text, Change>) ->
         and if new_parent(changes, key) == other { own.rests_on(theirs) }
     }
   }
+}
+
+// Each box is above one that it covers and all that's nested in that, and is lifted along with
+// them.
+pub spec fn are_covered(found: Map<Text, Height>, changes: Map<Text, Change>) -> Bool {
+  every upper, a in changes {
+    every outer, b in changes {
+      every lower, c in changes {
+        if a.covers(b) and (lower == outer or b.always_holds(c)) {
+          is_stacked_on(found, upper, lower)
+        }
+      }
+    }
+  }
+}
+
+spec fn is_stacked_on(found: Map<Text, Height>, upper: Str, lower: Str) -> Bool {
+  found.get(upper) is some(own) and found.get(lower) is some(theirs) and own.rests_on(theirs)
 }
 
 pub spec fn Height.can_stack_with(self, other: Height) -> Bool {

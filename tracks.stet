@@ -49,6 +49,7 @@ pub fn lay_out(
   claim never panics
   claim follow(result, changes)
   claim all_stacked(result) and all_clear(result)
+  claim carry_out(result, choices, heights)
   claim if (every _, choice in choices { choice == planner.plain })
       and (every _, height in heights { not height.is_lifted }) {
     all_plain(result)
@@ -58,12 +59,7 @@ pub fn lay_out(
   for key, change in changes { tracks[key] = Track(change, choices.get(key), heights[key]) }
 
   prove every key: Text { tracks.get(key)?.change == changes.get(key) }
-  prove every key, track in tracks {
-    if track.trip is some(trip) {
-      trip.height == heights.get(key) and trip.follows(choices.get(key), track.change)
-    }
-  }
-
+  prove carry_out(tracks, choices, heights)
   tracks
 }
 
@@ -167,6 +163,18 @@ spec fn Trip.follows(self, choice: Choice?, change: Change) -> Bool {
   choice is some(chosen) and @wave == chosen.wave and @route == chosen.route(change)
 }
 
+pub spec fn carry_out(
+  tracks: Map<Text, Track>,
+  choices: Map<Text, Choice>,
+  heights: Map<Text, Height>,
+) -> Bool {
+  every key, track in tracks {
+    if track.trip is some(trip) {
+      trip.height == heights.get(key) and trip.follows(choices.get(key), track.change)
+    }
+  }
+}
+
 // There's one track for each change.
 pub spec fn follow(tracks: Map<Text, Track>, changes: Map<Text, Change>) -> Bool {
   every key: Text { tracks.get(key)?.change == changes.get(key) }
@@ -220,6 +228,19 @@ pub spec fn all_stacked(tracks: Map<Text, Track>) -> Bool {
   }
 }
 
+// In each phase, a box is above one that it covers and all that's nested in that.
+pub spec fn all_covered(tracks: Map<Text, Track>) -> Bool {
+  every _, a in tracks {
+    every outer, b in tracks {
+      every lower, c in tracks {
+        if a.change.covers(b.change) and (lower == outer or b.change.always_holds(c.change)) {
+          a.rests_on(c)
+        }
+      }
+    }
+  }
+}
+
 spec fn Track.can_stack_with(self, other: Track) -> Bool {
   (if @change.before is some(own) and other.change.before is some(theirs) {
     own.level != theirs.level
@@ -232,11 +253,11 @@ spec fn Track.can_stack_with(self, other: Track) -> Bool {
     }
 }
 
-spec fn Track.rests_on(self, parent: Track) -> Bool {
-  is_above(@change.before, parent.change.before)
-    and is_above(@change.after, parent.change.after)
+spec fn Track.rests_on(self, lower: Track) -> Bool {
+  is_above(@change.before, lower.change.before)
+    and is_above(@change.after, lower.change.after)
     and @trip is some(own)
-    and parent.trip is some(theirs)
+    and lower.trip is some(theirs)
     and own.height.rests_on(theirs.height)
 }
 

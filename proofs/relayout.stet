@@ -38,6 +38,54 @@ proof fn Plan.no_parent_covers(self, before: [Item], after: [Item], changes: Map
   }
 }
 
+proof fn Plan.nothing_comes_through(
+  self,
+  before: [Item],
+  after: [Item],
+  changes: Map<Text, Change>,
+) {
+  require follow(@tracks, changes), all_covered(@tracks)
+  require layouts.records(changes, :before, before), layouts.records(changes, :after, after)
+
+  claim @keeps_covered_below(before, after)
+
+  slides_are_recorded(before, after, changes)
+  prove every upper: Text {
+    every outer: Text {
+      if @covers(before, after, upper, outer) {
+        changes.get(upper) is some(a) and changes.get(outer) is some(b) and a.covers(b)
+      }
+    }
+  }
+
+  nestings_are_recorded(before, after, changes)
+  prove every upper, a in @tracks {
+    every outer, b in @tracks {
+      every lower, c in @tracks {
+        every time: Duration {
+          if a.change.covers(b.change) and (lower == outer or b.change.always_holds(c.change)) {
+            rests_on(@pose(upper, time), @pose(lower, time))
+          }
+        }
+      }
+    }
+  } by {
+    tracks.poses_cover(@tracks, upper, outer, lower, @timeline.at(time))
+  }
+}
+
+proof fn nestings_are_recorded(before: [Item], after: [Item], changes: Map<Text, Change>) {
+  require layouts.records(changes, :before, before), layouts.records(changes, :after, after)
+
+  claim every outer, a in changes {
+    every inner: Text {
+      if a.stays() and is_always_nested(before, after, inner, outer) {
+        changes.get(inner) is some(b) and a.always_holds(b)
+      }
+    }
+  }
+}
+
 proof fn Plan.nothing_is_needless(self, before: [Item], after: [Item], changes: Map<Text, Change>) {
   require follow(@tracks, changes), layouts.tells_strangers(changes, before, after)
   require layouts.records(changes, :before, before), layouts.records(changes, :after, after)

@@ -1,14 +1,111 @@
-// What holds while the boxes are put in order.
+// What holds while the sheets are put in order, and why that keeps each box above what it covers.
 
 part of stacking
 
-spec fn has_parents_first(order: [Text], changes: Map<Text, Change>) -> Bool {
-  (every key in order {
-    if new_parent(changes, key) is some(parent) { order.has(parent) }
-  })
-    and every i, key in order {
-      every j, other in order {
-        if new_parent(changes, key) == other { j < i }
+// The order has no sheet twice, and each comes after all that it rests on.
+spec fn has_bases_first(order: [Size], all: [Sheet]) -> Bool {
+  (every id in order { id < all.size })
+    and order.all_distinct(id => id)
+    and (every id in order {
+      every lower, sheet in all {
+        if all[id].rests_on(sheet) { order.has(lower) }
+      }
+    })
+    and every i, upper in order {
+      every j, lower in order {
+        if all[upper].rests_on(all[lower]) { j < i }
       }
     }
+}
+
+spec fn is_drawing_order(order: [Size], all: [Sheet]) -> Bool {
+  has_bases_first(order, all) and every id in 0..all.size { order.has(id) }
+}
+
+// Only sheets before `end` are drawn or wait, and none waits for a sheet that has been drawn.
+spec fn is_partly_ordered(
+  all: [Sheet],
+  order: Set<Size>,
+  waiting_for: Map<Size, List<Size>>,
+  end: Int,
+) -> Bool {
+  has_bases_first(order.keys(), all)
+    and (every id in order { not waiting_for.has(id) })
+    and every _, waiting in waiting_for {
+      every id in waiting { id < end }
+    }
+}
+
+// Each sheet before `end` that another could rest on has been drawn, or is known to be held back.
+spec fn are_drawn_or_held(all: [Sheet], order: Set<Size>, held: [Size], end: Int) -> Bool {
+  (every id in held { id < all.size }) and every id, sheet in all {
+    if id < end and sheet.is_in_new_layout() { order.has(id) or held.has(id) }
+  }
+}
+
+spec fn are_raised(layers: [Size], all: [Sheet]) -> Bool {
+  layers.size == all.size and every i, upper in all {
+    every j, lower in all {
+      if upper.rests_on(lower) { layers[j] <= layers[i] }
+    }
+  }
+}
+
+// The boxes are stacked by their layers, and within a layer in this order.
+spec fn follow_layers(
+  found: Map<Text, Height>,
+  all: [Sheet],
+  order: [Size],
+  layers: [Size],
+) -> Bool {
+  layers.size == all.size
+    and (every id in order { id < all.size })
+    and (every key, _ in found { order.any(id => not all[id].is_lid and all[id].key == key) })
+    and (every id in order {
+      all[id].is_lid or found.get(all[id].key)?.is_lifted == (layers[id] > 0)
+    })
+    and every i, upper in order {
+      every j, lower in order {
+        if not all[upper].is_lid
+            and not all[lower].is_lid
+            and (layers[lower] < layers[upper] or (layers[lower] == layers[upper] and j < i)) {
+          found.get(all[upper].key) is some(own)
+            and found.get(all[lower].key) is some(theirs)
+            and own.level > theirs.level
+        }
+      }
+    }
+}
+
+proof fn sheets_stack(
+  found: Map<Text, Height>,
+  changes: Map<Text, Change>,
+  all: [Sheet],
+  order: [Size],
+  layers: [Size],
+) {
+  require is_sound(changes, :after), sheets.are_listed(all, changes)
+  require is_drawing_order(order, all), are_raised(layers, all)
+  require follow_layers(found, all, order, layers)
+
+  claim are_stacked(found, changes)
+  claim are_covered(found, changes)
+
+  prove every upper in all {
+    every lower in all {
+      if not upper.is_lid and not lower.is_lid and upper.rests_on(lower) {
+        is_stacked_on(found, upper.key, lower.key)
+      }
+    }
+  }
+
+  prove every upper in all {
+    every lid in all {
+      every lower in all {
+        if not upper.is_lid and lid.is_lid and upper.rests_on(lid) and lid.rests_on(lower) {
+          is_stacked_on(found, upper.key, lower.key)
+        }
+      }
+    }
+  }
 }

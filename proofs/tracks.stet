@@ -24,6 +24,26 @@ pub proof fn poses_stack(tracks: Map<Text, Track>, a: Str, b: Str, instant: Inst
   claim if tracks[a].change.keeps_parent(b) { one.height().rests_on(other.height()) }
 }
 
+pub proof fn heights_cover(
+  tracks: Map<Text, Track>,
+  changes: Map<Text, Change>,
+  choices: Map<Text, Choice>,
+  heights: Map<Text, Height>,
+) {
+  require follow(tracks, changes), carry_out(tracks, choices, heights)
+  require stacking.are_covered(heights, changes)
+
+  claim all_covered(tracks)
+}
+
+pub proof fn poses_cover(tracks: Map<Text, Track>, a: Str, b: Str, c: Str, instant: Instant) {
+  require all_covered(tracks), tracks.has(a), tracks.has(b), tracks.has(c)
+  require tracks[a].change.covers(tracks[b].change)
+  require c == b or tracks[b].change.always_holds(tracks[c].change)
+
+  claim tracks[a].pose(a, instant).height().rests_on(tracks[c].pose(c, instant).height())
+}
+
 pub proof fn never_collide(tracks: Map<Text, Track>, a: Str, b: Str, instant: Instant) {
   require all_clear(tracks), tracks.has(a), tracks.has(b), a != b
   require tracks[a].change.must_avoid(tracks[b].change)
