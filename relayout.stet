@@ -106,6 +106,7 @@ pub fn plan(
   claim if succeeds { result.keeps_apart(before, after) }
   claim if succeeds { result.keeps_parents_below(before, after) }
   claim if succeeds { result.keeps_covered_below(before, after) }
+  claim if succeeds { result.keeps_within_panes(before, after) }
   claim if succeeds and not any_would_collide(before, after) { result.just_slides(before, after) }
 
   if duration <= 0s { fail BadDuration { duration } }
@@ -308,6 +309,22 @@ spec fn Plan.covers(self, before: [Item], after: [Item], upper: Str, lower: Str)
     and not (is_nested(after, upper, lower) or is_nested(after, lower, upper))
     and rests_on(@pose(upper, 0s), @pose(lower, 0s))
     and rests_on(@pose(upper, @duration()), @pose(lower, @duration()))
+}
+
+// A box that starts and ends within a still box that it's nested in stays within it all the way.
+spec fn Plan.keeps_within_panes(self, before: [Item], after: [Item]) -> Bool {
+  every inner: Text {
+    every outer: Text {
+      if is_always_nested(before, after, inner, outer)
+          and slide_of(before, after, inner) is some(own)
+          and slide_of(before, after, outer) is some(pane)
+          and pane.from == pane.to
+          and pane.from.contains(own.from)
+          and pane.from.contains(own.to) {
+        every time: Duration { @pose(inner, time) is some(pose) and pane.from.contains(pose.rect) }
+      }
+    }
+  }
 }
 
 spec fn is_always_nested(before: [Item], after: [Item], inner: Str, outer: Str) -> Bool {

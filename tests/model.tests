@@ -14,6 +14,13 @@ pub fn is_always_inside(before: [Item], after: [Item], key: Str, outer: Str) -> 
   is_inside(before, key, outer) and is_inside(after, key, outer)
 }
 
+pub fn is_within(inner: Rect, outer: Rect) -> Bool {
+  outer.left <= inner.left
+    and inner.right <= outer.right
+    and outer.top <= inner.top
+    and inner.bottom <= outer.bottom
+}
+
 pub fn share_area(a: Rect, b: Rect) -> Bool {
   max(a.left, b.left) < min(a.right, b.right) and max(a.top, b.top) < min(a.bottom, b.bottom)
 }

@@ -1,5 +1,8 @@
-import relayout { Item, Plan }
+import random
+import relayout { Item, Plan, Rect }
 import ./helpers { box, corner, pose, tile }
+import ./model { is_always_inside, is_within, moves }
+import ./samples { Kind, sample }
 
 // Two tiles swap places near the top of a pane, in content that's scrolled.
 fn swap_in_pane(height: Int) -> Plan {
@@ -59,4 +62,76 @@ test "a pane holds a box in, even if the box's carrier is in it in only one layo
   )
 
   expect corner(plan, "tag", 500ms) == (50, 11)
+}
+
+// Nests a whole layout in a new box.
+fn nested(layout: [Item], key: Text, rect: Rect) -> List<Item> {
+  [Item { key, rect }] + layout.map(item => Item { ..item, parent: item.parent else key })
+}
+
+fn far_and_wide() -> Rect { Rect(-1000, -1000, 2000, 2000) }
+
+// Puts a layout in content that reaches far beyond each of these panes, from the inside out.
+fn in_panes(layout: [Item], panes: [Rect]) -> List<Item> {
+  var all = copy layout
+  for i, pane in panes {
+    all = nested(nested(all, "content{i}", far_and_wide()), "pane{i}", pane)
+  }
+
+  all
+}
+
+fn any_pane(edit rng: random.Rng) -> Rect {
+  Rect(rng.between(-8, 8), rng.between(-8, 8), rng.between(50, 160), rng.between(50, 120))
+}
+
+test "a box that starts and ends within a still box that it's nested in never leaves that" (
+  seed: u32,
+  kind: Kind,
+) {
+  var rng = random.new(seed)
+  for _ in 0..10 {
+    (first, last) = sample(kind, edit rng)
+    panes = [any_pane(edit rng), any_pane(edit rng), far_and_wide()]
+    (before, after) = (in_panes(first, panes), in_panes(last, panes))
+    plan = relayout.plan(before, after, 1s)
+    all = moves(before, after)
+    for pane in all.filter(move => move.from == move.to) {
+      for move in all {
+        if is_within(move.from, pane.from)
+            and is_within(move.to, pane.to)
+            and is_always_inside(before, after, move.key, pane.key) {
+          for n in 0..=20 {
+            expect is_within(pose(plan, move.key, n * 50ms).rect, pane.from)
+          }
+        }
+      }
+    }
+  }
+}
+
+test "a still pane allows just the detours that it would if it were the window" (
+  seed: u32,
+  kind: Kind,
+) {
+  var rng = random.new(seed)
+  for _ in 0..10 {
+    (first, last) = sample(kind, edit rng)
+    pane = any_pane(edit rng)
+    (before, after) = (in_panes(first, [pane]), in_panes(last, [pane]))
+    inner = relayout.plan(
+      nested(before, "window", far_and_wide()),
+      nested(after, "window", far_and_wide()),
+      1s,
+    )
+
+    // The number of boxes has a say in who gives way, so this one stands in for the window.
+    spare = [tile("spare", 9000, 0)]
+    outer = relayout.plan(before + spare, after + spare, 1s)
+    for move in moves(first, last) {
+      for n in 0..=10 {
+        expect pose(inner, move.key, n * 100ms).rect == pose(outer, move.key, n * 100ms).rect
+      }
+    }
+  }
 }

@@ -4,7 +4,7 @@
 import random
 import relayout { Item, Options, Plan, Pose, Rect }
 import ./helpers { box, pose }
-import ./model { are_strangers, find, is_inside, moves, share_area }
+import ./model { are_strangers, find, is_inside, is_within, moves, share_area }
 import ./samples { Kind, board, clutter, sample, thicket }
 
 const frame_count = 240
@@ -64,13 +64,6 @@ fn expect_rules(before: [Item], after: [Item], duration: Duration, options: Opti
       for lower in frame[..i] { expect_pair(before, after, lower, upper) }
     }
   }
-}
-
-fn is_within(inner: Rect, outer: Rect) -> Bool {
-  outer.left <= inner.left
-    and inner.right <= outer.right
-    and outer.top <= inner.top
-    and inner.bottom <= outer.bottom
 }
 
 // Returns a box's parent, if the box lies within it.
