@@ -9,7 +9,6 @@
 - **What if the duration is zero?** It's refused, as one moment can't show both layouts.
 - **May a wave be too short to see?** Here, yes, since waves share the time by how far their boxes go. Beside a move of 48,000, one of 40 gets 10 ms out of 400. The alternative is to give every wave at least `time_per_wave`, which would hurry the long moves.
 - **Should all that sticks out of a parent go with it as it changes size?** Here, only what sits on its edge does, so a popup that's set apart from it may go earlier or later. The alternative lifts many more of the tiles that overflow a window.
-- **Does a pane inside the window hold detours in?** Here, only a box's parent and the window do. So a tile in scrolling content may step out of the pane that clips it. The alternative is to hold it within all that it's nested in, which would lift more.
 - **How many boxes must a plan handle?** Here, about 1,000 in good time. README.md gives the time and memory for more. The alternatives are to limit the waves even when asked not to, or to leave out boxes that are off screen.
 
 ## Rules that must always hold
@@ -23,6 +22,7 @@
 8. A frame has each box that can be seen once, from the bottom up.
 9. If no straight moves would collide, no box is lifted, delayed or bent.
 10. Nothing ever comes through a box that covers it.
+11. A box that starts and ends within a still pane that it's nested in never leaves that pane.
 
 ## Other rules
 - Exits, moves and entrances share the duration 1 : 3 : 1. A phase with nothing in it takes no time.

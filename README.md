@@ -73,6 +73,10 @@ size or an edge more than 1,000,000,000 from the origin.
   no parent may step outside the layout, so nest everything in a box for the window to prevent that.
   Then a box that starts and ends within the window stays within the rectangle that covers the
   window's old and new places.
+- **Staying in a pane.** A box that's nested at any depth, in both layouts, in a box that stands
+  still, and that starts and ends within that box, stays within it all the way. No detour carries it
+  out. A pane that moves or changes size holds a box in only if it's the box's parent or its window,
+  so a tile in scrolling content may step out of such a pane.
 - **Units.** Coordinates are whole numbers, so that boxes that touch never overlap by rounding. For
   movement finer than a pixel, use a finer unit, such as 1/64 of one.
 

@@ -159,7 +159,7 @@ data Occupant { id: Size, route: Route, is_bent: Bool = false }
 type Planner {
   all: [Traveler],
   limits: Limits,
-  fences: List<Fence?>,
+  fences: List<Fence>,
   placed: List<(Course, Route)?>,
   layers: List<List<Occupant>>,
   schedule: Schedule,
@@ -260,7 +260,7 @@ fn Planner.bend(edit self, id: Size) -> Bool {
   bends.append(
     sidesteps.propose(straight, @limits.max_sidestep_percent, route => @obstacles(id, route, layer))
   )
-  if @fences[id] is some(fence) { bends.retain(bend => fence.allows(bend)) }
+  bends.retain(bend => @fences[id].allows(bend))
   for bend in bends {
     if @place(id, Course { bend, layer }) { return true }
   }

@@ -321,7 +321,9 @@ spec fn Plan.keeps_within_panes(self, before: [Item], after: [Item]) -> Bool {
           and pane.from == pane.to
           and pane.from.contains(own.from)
           and pane.from.contains(own.to) {
-        every time: Duration { @pose(inner, time) is some(pose) and pane.from.contains(pose.rect) }
+        every time: Duration {
+          @pose(inner, time) is some(pose) and pane.from.contains(pose.rect)
+        }
       }
     }
   }
