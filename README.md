@@ -107,6 +107,7 @@ takes 5 s, and one of 2,000 over a minute.
 - A box is always above a parent that it has in both layouts, and is lifted whenever that is.
 - A box is always above all that it covers, and is lifted whenever any of those is. "Drawn above in
   both layouts" goes by the plan's own first and last frames, whose order is only tested.
+- A box that starts and ends within a still box that it's nested in, in both layouts, stays within it.
 - `collisions` misses no pair of unrelated boxes, apart in both layouts, that would overlap as they
   slid. It lists only boxes that are unrelated, in both layouts and apart in both, in order and each
   pair once.
@@ -123,6 +124,7 @@ claims. `plan` also still checks each pair for a collision on every call, which 
   - Among a few boxes with no nesting, none is lifted or bent if waiting is enough, and only those
     that must wait do. That leaves out layouts in which two boxes could take turns in either order.
   - Putting boxes in groups that stand still and are in nobody's way changes nothing.
+  - A still pane allows just the detours that it would if it were the window.
   - On fixed sets of layouts, the number that are lifted doesn't grow.
 - Nothing jumps, and a box stays within its parent and its window. One that keeps its offset in its
   parent keeps it all the way, and a badge stays on its corner.

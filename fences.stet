@@ -52,13 +52,15 @@ pub fn list(all: [Traveler]) -> List<Fence> {
   proved require follow_carriers(all)
 
   claim never panics
-  claim result.size == all.size
+  claim are_fences(result, all)
 
   // A box's carriers may leave out one of its panes, if the nesting around it changes.
   panes = all.filter(each => not each.moves() and each.change.is_container())
   var fences = all.map(each => Fence { in_panes: room_in_panes(each, panes) })
   var windows = List.filled_by(all.size, id => Size(id))
   for id, each in all {
+    invariant mind_panes(fences, all)
+
     carrier = each.carrier else continue
     windows[id] = windows[carrier.id]
     window = all[windows[id]].straight
@@ -68,6 +70,8 @@ pub fn list(all: [Traveler]) -> List<Fence> {
   }
 
   for id, each in reverse all {
+    invariant mind_panes(fences, all) and mind_loads(fences, all, id)
+
     carrier = each.carrier else continue
     own = fences[id]
     edit outer = fences[carrier.id]
@@ -81,10 +85,14 @@ pub fn list(all: [Traveler]) -> List<Fence> {
 }
 
 fn room_in_panes(own: Traveler, panes: [Traveler]) -> Room {
+  claim every pane in panes { result.minds(own, pane) }
+
   // A box that stands still needs no room, as nothing that carries it bends.
   if not own.moves() { return unlimited }
   var room = unlimited
-  for pane in panes {
+  for i, pane in panes {
+    invariant every done in panes[..i] { room.minds(own, done) }
+
     if is_inside(own.straight, pane.straight) and pane.change.always_holds(own.change) {
       room = room.narrowed(Room.between(own.straight.hull, pane.straight.from))
     }
@@ -92,3 +100,33 @@ fn room_in_panes(own: Traveler, panes: [Traveler]) -> Room {
 
   room
 }
+
+pub spec fn are_fences(fences: [Fence], all: [Traveler]) -> Bool {
+  mind_panes(fences, all) and mind_loads(fences, all, 0)
+}
+
+spec fn mind_panes(fences: [Fence], all: [Traveler]) -> Bool {
+  fences.size == all.size and every id, own in all {
+    every pane in all { fences[id].in_panes.minds(own, pane) }
+  }
+}
+
+// From `start` on, each box has at least as much room in its panes as its carrier has.
+spec fn mind_loads(fences: [Fence], all: [Traveler], start: Int) -> Bool {
+  fences.size == all.size and every id, own in all {
+    if id >= start and own.carrier is some(carrier) {
+      carrier.id < all.size and fences[carrier.id].in_panes.is_within(fences[id].in_panes)
+    }
+  }
+}
+
+spec fn Room.minds(self, own: Traveler, pane: Traveler) -> Bool {
+  if own.moves()
+      and not pane.moves()
+      and is_inside(own.straight, pane.straight)
+      and pane.change.always_holds(own.change) {
+    @is_within(Room.between(own.straight.hull, pane.straight.from))
+  }
+}
+
+spec fn Room.is_within(self, other: Room) -> Bool { @narrowed(other) == self }

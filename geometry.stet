@@ -155,6 +155,11 @@ fn Slide.is_flat(self) -> Bool {
   (@from.width() == 0 and @to.width() == 0) or (@from.height() == 0 and @to.height() == 0)
 }
 
+// The other box stands still, and this one starts and ends within it.
+pub spec fn Slide.is_within_still(self, outer: Slide) -> Bool {
+  outer.from == outer.to and outer.from.contains(@from) and outer.from.contains(@to)
+}
+
 // A gap's size partway through a slide, times `whole`, before any rounding.
 spec fn Gap.at(self, progress: Progress) -> Int { @start * (whole - progress) + @end * progress }
 
@@ -168,6 +173,13 @@ proof fn keeps_order(
 ) {
   claim if (high_from - low_from) * (whole - progress) + (high_to - low_to) * progress >= 0 {
     between(low_from, low_to, progress) <= between(high_from, high_to, progress)
+  }
+}
+
+// A box that starts and ends a slide within a rectangle is within it all the way.
+pub proof fn stays_within(slide: Slide, outer: Rect, progress: Progress) {
+  claim if outer.contains(slide.from) and outer.contains(slide.to) {
+    outer.contains(slide.at(progress))
   }
 }
 

@@ -28,7 +28,7 @@ pub fn choose(changes: Map<Text, Change>, limits: Limits) -> Map<Text, Choice> {
 
   claim never panics
   claim terminates
-  claim are_safe(result, changes)
+  claim are_safe(result, changes) and stay_in_panes(result, changes)
   claim if are_quiet(changes) {
     every _, choice in result { choice == plain }
   }
@@ -92,7 +92,7 @@ fn place_all(all: [Traveler], scores: [Score], limits: Limits) -> List<Choice> {
 
   claim never panics
   claim terminates
-  claim keep_apart(all, result)
+  claim keep_apart(all, result) and keep_to_panes(all, result)
   claim if can_go_together(all) { result.all(choice => choice == plain) }
 
   var planner = Planner(all, limits)
@@ -165,9 +165,8 @@ type Planner {
   schedule: Schedule,
 }
   claim are_travelers(@all) and @schedule.is_sound()
-  claim @placed.size == @all.size
-    and @schedule.waves.size == @all.size
-    and @fences.size == @all.size
+  claim @placed.size == @all.size and @schedule.waves.size == @all.size
+  claim fences.are_fences(@fences, @all) and are_fenced(@placed, @fences)
   claim are_placed(@all, @placed, @layers)
   claim are_linked(@all, @placed, @schedule)
 
@@ -207,7 +206,7 @@ fn Planner.choices(self) -> List<Choice> {
   proved require @placed.all(each => each is not none)
 
   claim never panics
-  claim keep_apart(@all, result)
+  claim keep_apart(@all, result) and keep_to_panes(@all, result)
   claim if @is_plain() { result.all(choice => choice == plain) }
 
   found = List.filled_by(@all.size, id => {
@@ -216,6 +215,7 @@ fn Planner.choices(self) -> List<Choice> {
   })
 
   proof @links_keep_apart(found)
+  proof @fences_keep_to_panes(found)
   found
 }
 
@@ -262,6 +262,8 @@ fn Planner.bend(edit self, id: Size) -> Bool {
   )
   bends.retain(bend => @fences[id].allows(bend))
   for bend in bends {
+    invariant @has_tried(old self, id, false)
+
     if @place(id, Course { bend, layer }) { return true }
   }
 
@@ -310,6 +312,7 @@ fn Planner.lift(edit self, id: Size) {
 // Returns false, and changes nothing, if the box doesn't fit.
 fn Planner.place(edit self, id: Size, course: Course) -> Bool {
   proved require @is_next(id) and course.layer < @layers.size
+  proved require @fences[id].in_panes.allows(course.bend)
 
   claim never panics
   claim terminates
@@ -416,6 +419,28 @@ pub spec fn are_safe_pair(a: Change, own: Choice, b: Change, theirs: Choice) -> 
       and own.route(a) is some(first)
       and theirs.route(b) is some(second) {
     first.safe_orders(second).allow(own.wave, theirs.wave)
+  }
+}
+
+pub spec fn stay_in_panes(choices: Map<Text, Choice>, changes: Map<Text, Change>) -> Bool {
+  every key, own in changes {
+    every _, pane in changes {
+      if choices.get(key) is some(choice) { choice.keeps_to(own, pane) }
+    }
+  }
+}
+
+spec fn Choice.keeps_to(self, own: Change, pane: Change) -> Bool {
+  if @route(own) is some(route) { keeps_to(route, own, pane) }
+}
+
+// If a box starts and ends within a still box that it's nested in, its whole route is within that.
+pub spec fn keeps_to(route: Route, own: Change, pane: Change) -> Bool {
+  if pane.always_holds(own)
+      and pane.slide() is some(place)
+      and own.slide() is some(slide)
+      and slide.is_within_still(place) {
+    route.is_within(place.from)
   }
 }
 

@@ -12,7 +12,7 @@ import ./planner
 import ./routes
 import ./stacking
 import ./timing { Phases, Timeline }
-import ./tracks { Track, all_clear, all_covered, all_plain, all_stacked, follow }
+import ./tracks { Track, all_clear, all_covered, all_in_panes, all_plain, all_stacked, follow }
 import ./travelers { Traveler }
 
 pub type Height = stacking.Height
@@ -127,6 +127,7 @@ pub fn plan(
   proof made.no_strangers_meet(before, after, changes)
   proof made.no_parent_covers(before, after, changes)
   proof made.nothing_comes_through(before, after, changes)
+  proof made.nothing_leaves_its_pane(before, after, changes)
   proof made.nothing_is_needless(before, after, changes)
   made
 }
@@ -136,16 +137,14 @@ fn tracks_for(changes: Map<Text, Change>, limits: planner.Limits) -> Map<Text, T
 
   claim never panics
   claim terminates
-  claim follow(result, changes)
-    and all_clear(result)
-    and all_stacked(result)
-    and all_covered(result)
+  claim follow(result, changes) and all_clear(result) and all_stacked(result)
+  claim all_covered(result) and all_in_panes(result)
   claim if layouts.are_quiet(changes) { all_plain(result) }
 
   choices = planner.choose(changes, limits)
   heights = stacking.heights(changes, key => choices.get(key)?.layer else 0)
   planned = tracks.lay_out(changes, choices, heights)
-  proof tracks.heights_cover(planned, changes, choices, heights)
+  proof tracks.rules_carry_over(planned, changes, choices, heights)
   if not tracks.are_clear(planned) { panic("the planner let two boxes collide") }
   planned
 }
@@ -318,9 +317,7 @@ spec fn Plan.keeps_within_panes(self, before: [Item], after: [Item]) -> Bool {
       if is_always_nested(before, after, inner, outer)
           and slide_of(before, after, inner) is some(own)
           and slide_of(before, after, outer) is some(pane)
-          and pane.from == pane.to
-          and pane.from.contains(own.from)
-          and pane.from.contains(own.to) {
+          and own.is_within_still(pane) {
         every time: Duration {
           @pose(inner, time) is some(pose) and pane.from.contains(pose.rect)
         }

@@ -128,6 +128,13 @@ fn Route.always_contains(self, inner: Rect) -> Bool {
   [@from, @first_turn, @second_turn, @to].all(rect => rect.contains(inner))
 }
 
+pub spec fn Route.is_within(self, outer: Rect) -> Bool {
+  outer.contains(@from)
+    and outer.contains(@first_turn)
+    and outer.contains(@second_turn)
+    and outer.contains(@to)
+}
+
 // In each order that's called safe, the box that's moving is clear of the other, whether that one
 // is waiting, moving too, or has arrived.
 pub proof fn orders_are_safe(a: Route, b: Route, leg: Leg, progress: Progress) {

@@ -241,6 +241,14 @@ pub spec fn all_covered(tracks: Map<Text, Track>) -> Bool {
   }
 }
 
+pub spec fn all_in_panes(tracks: Map<Text, Track>) -> Bool {
+  every _, own in tracks {
+    every _, pane in tracks {
+      if own.trip is some(trip) { planner.keeps_to(trip.route, own.change, pane.change) }
+    }
+  }
+}
+
 spec fn Track.can_stack_with(self, other: Track) -> Bool {
   (if @change.before is some(own) and other.change.before is some(theirs) {
     own.level != theirs.level

@@ -43,6 +43,19 @@ spec fn keep_apart(all: [Traveler], choices: [Choice]) -> Bool {
     }
 }
 
+spec fn keep_to_panes(all: [Traveler], choices: [Choice]) -> Bool {
+  choices.size == all.size and every id, own in all {
+    every pane in all { choices[id].keeps_to(own.change, pane.change) }
+  }
+}
+
+// Each box that has been placed has room in its panes for its bend.
+spec fn are_fenced(placed: [(Course, Route)?], limits: [Fence]) -> Bool {
+  placed.size == limits.size and every id, each in placed {
+    if each is some((course, _)) { limits[id].in_panes.allows(course.bend) }
+  }
+}
+
 // The layers hold just the boxes that have been placed, which include all that stand still.
 spec fn are_placed(all: [Traveler], placed: [(Course, Route)?], layers: [List<Occupant>]) -> Bool {
   layers.size >= 1
@@ -107,6 +120,7 @@ spec fn Planner.is_next(self, id: Size) -> Bool {
 
 spec fn Planner.has_tried(self, earlier: Planner, id: Size, has_fit: Bool) -> Bool {
   @all == earlier.all
+    and @fences == earlier.fences
     and @layers.size == earlier.layers.size
     and if has_fit { @has_placed(earlier, id) } else { @placed == earlier.placed }
 }
@@ -154,6 +168,13 @@ proof fn Planner.links_keep_apart(self, choices: [Choice]) {
       routes.orders_are_mutual(own.1, theirs.1)
     }
   }
+}
+
+proof fn Planner.fences_keep_to_panes(self, choices: [Choice]) {
+  require choices.size == @all.size
+  require every id, choice in choices { @placed[id]?.0.bend == choice.bend }
+
+  claim keep_to_panes(@all, choices)
 }
 
 proof fn Planner.links_are_kept(

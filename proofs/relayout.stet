@@ -74,6 +74,35 @@ proof fn Plan.nothing_comes_through(
   }
 }
 
+proof fn Plan.nothing_leaves_its_pane(
+  self,
+  before: [Item],
+  after: [Item],
+  changes: Map<Text, Change>,
+) {
+  require follow(@tracks, changes), all_in_panes(@tracks)
+  require layouts.records(changes, :before, before), layouts.records(changes, :after, after)
+
+  claim @keeps_within_panes(before, after)
+
+  slides_are_recorded(before, after, changes)
+  nestings_are_recorded(before, after, changes)
+  prove every inner, a in @tracks {
+    every outer, b in @tracks {
+      every time: Duration {
+        if b.change.always_holds(a.change)
+            and a.change.slide() is some(own)
+            and b.change.slide() is some(pane)
+            and own.is_within_still(pane) {
+          @pose(inner, time) is some(pose) and pane.from.contains(pose.rect)
+        }
+      }
+    }
+  } by {
+    tracks.poses_keep_to_panes(@tracks, inner, outer, @timeline.at(time))
+  }
+}
+
 proof fn nestings_are_recorded(before: [Item], after: [Item], changes: Map<Text, Change>) {
   require layouts.records(changes, :before, before), layouts.records(changes, :after, after)
 

@@ -24,16 +24,17 @@ pub proof fn poses_stack(tracks: Map<Text, Track>, a: Str, b: Str, instant: Inst
   claim if tracks[a].change.keeps_parent(b) { one.height().rests_on(other.height()) }
 }
 
-pub proof fn heights_cover(
+pub proof fn rules_carry_over(
   tracks: Map<Text, Track>,
   changes: Map<Text, Change>,
   choices: Map<Text, Choice>,
   heights: Map<Text, Height>,
 ) {
   require follow(tracks, changes), carry_out(tracks, choices, heights)
-  require stacking.are_covered(heights, changes)
+  require stacking.are_covered(heights, changes), planner.stay_in_panes(choices, changes)
 
   claim all_covered(tracks)
+  claim all_in_panes(tracks)
 }
 
 pub proof fn poses_cover(tracks: Map<Text, Track>, a: Str, b: Str, c: Str, instant: Instant) {
@@ -42,6 +43,28 @@ pub proof fn poses_cover(tracks: Map<Text, Track>, a: Str, b: Str, c: Str, insta
   require c == b or tracks[b].change.always_holds(tracks[c].change)
 
   claim tracks[a].pose(a, instant).height().rests_on(tracks[c].pose(c, instant).height())
+}
+
+pub proof fn poses_keep_to_panes(
+  tracks: Map<Text, Track>,
+  inner: Str,
+  outer: Str,
+  instant: Instant,
+) {
+  require all_in_panes(tracks), tracks.has(inner), tracks.has(outer)
+
+  claim if tracks[outer].change.always_holds(tracks[inner].change)
+      and tracks[inner].change.slide() is some(own)
+      and tracks[outer].change.slide() is some(pane)
+      and own.is_within_still(pane) {
+    pane.from.contains(tracks[inner].pose(inner, instant).rect)
+  }
+
+  if instant.stage is :wave(_, leg)
+      and tracks[inner].trip is some(trip)
+      and tracks[outer].change.slide() is some(pane) {
+    geometry.stays_within(trip.route.slide(leg), pane.from, instant.progress)
+  }
 }
 
 pub proof fn never_collide(tracks: Map<Text, Track>, a: Str, b: Str, instant: Instant) {
