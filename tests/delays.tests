@@ -1,5 +1,5 @@
 import relayout { Item, Options }
-import ./helpers { corner, tile }
+import ./helpers { box, corner, tile }
 
 test "of two boxes whose ways cross, one waits" {
   plan = relayout.plan(
@@ -40,4 +40,15 @@ test "a wave with a longer move gets more of the time" {
     relayout.plan([tile("a", 0, 0), tile("b", 90, 0)], [tile("a", 90, 0), tile("b", 90, 10)], 1s)
   expect corner(plan, "a", 250ms) == (0, 0) and corner(plan, "b", 250ms) == (90, 10)
   expect corner(plan, "a", 625ms) == (45, 0)
+}
+
+test "a short move gets time to be seen, even after a very long one" {
+  plan = relayout.plan(
+    [box("a", 0, 0, 40, 40), box("b", 40, 0, 40, 40)],
+    [box("a", 40, 0, 40, 40), box("b", 40, 48_000, 40, 40)],
+    400ms,
+  )
+
+  expect corner(plan, "b", 300ms) == (40, 48_000) and corner(plan, "a", 300ms) == (0, 0)
+  expect corner(plan, "a", 350ms) == (20, 0)
 }
