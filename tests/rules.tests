@@ -135,6 +135,27 @@ test "nothing jumps" (seed: u32, is_cluttered: Bool) {
   for item in before + after { expect_no_jumps(plan, item.key) }
 }
 
+// There's at most one wave for each 100 ms, so each gets at least 50. Easing is at most half again
+// as fast as an even pace, so a frame of 10 ms shows at most 30% of the way.
+test "no box goes most of its way in one frame, however far another goes" (seed: u32, kind: Kind) {
+  var rng = random.new(seed)
+  (before, after) = sample(kind, edit rng)
+  plan = relayout.plan(
+    before + [box("rocket", 0, 9000, 10, 10)],
+    after + [box("rocket", 1 << rng.between(1, 29), 9000, 10, 10)],
+    1s,
+    Options { may_bend: false },
+  )
+
+  for move in moves(before, after) {
+    way = difference(pose(plan, move.key, 0s), pose(plan, move.key, 1s))
+    for n in 0..100 {
+      step = difference(pose(plan, move.key, n * 10ms), pose(plan, move.key, (n + 1) * 10ms))
+      expect step <= way * 3 / 10 + 1
+    }
+  }
+}
+
 // Nests a whole layout in a window.
 fn windowed(layout: [Item], window: Rect) -> List<Item> {
   [Item { key: "window", rect: window }]
