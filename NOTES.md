@@ -7,7 +7,6 @@
 - **Are boxes that touch "apart"?** Here, yes. Rows with no gap between them are kept from overlapping.
 - **Can only one box be lifted?** Here, one for each deadlock, along with what's nested in it or covers it. A plan may have several.
 - **What if the duration is zero?** It's refused, as one moment can't show both layouts.
-- **May a wave be too short to see?** Here, yes, since waves share the time by how far their boxes go. Beside a move of 48,000, one of 40 gets 10 ms out of 400. The alternative is to give every wave at least `time_per_wave`, which would hurry the long moves.
 - **Should all that sticks out of a parent go with it as it changes size?** Here, only what sits on its edge does, so a popup that's set apart from it may go earlier or later. The alternative lifts many more of the tiles that overflow a window.
 - **How many boxes must a plan handle?** Here, about 1,000 in good time. README.md gives the time and memory for more. The alternatives are to limit the waves even when asked not to, or to leave out boxes that are off screen.
 
@@ -23,9 +22,11 @@
 9. If no straight moves would collide, no box is lifted, delayed or bent.
 10. Nothing ever comes through a box that covers it.
 11. A box that starts and ends within a still pane that it's nested in never leaves that pane.
+12. Every wave gets at least half of an equal share of the time for moving.
 
 ## Other rules
 - Exits, moves and entrances share the duration 1 : 3 : 1. A phase with nothing in it takes no time.
+- The waves in which something moves share the time by weight, and so do the legs of a wave. A leg's weight is the square root of its longest slide. A wave that would get less than half of an equal share gets just that, give or take a microsecond, and the others share the rest.
 - Each slide and fade eases in and out. A box that bends comes to rest at each turn.
 - A time before the start shows the old layout, and a time after the end shows the new one.
 - A box that leaves or enters fades where it stands, and doesn't travel with its parent.

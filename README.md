@@ -82,7 +82,7 @@ size or an edge more than 1,000,000,000 from the origin.
 
 | Option | Default | What it does |
 |-|-|-|
-| `time_per_wave` | `100ms` | Allows one wave for each this much time for moving, though a wave of short moves gets less time than one of long moves. Fewer waves mean more lifts. `0s` allows any number, which is slower to plan. |
+| `time_per_wave` | `100ms` | Allows one wave for each this much time for moving. A wave of short moves gets less time than one of long moves, but at least half of an equal share. Fewer waves mean more lifts. `0s` allows any number, which is slower to plan. |
 | `may_bend` | `true` | With `false`, every box goes in a straight line. |
 | `max_sidestep_percent` | `100` | How far a box may step out of its line, compared with how far it goes. |
 

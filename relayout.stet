@@ -119,10 +119,7 @@ pub fn plan(
 
   moving = phases.moving_span(duration)
   planned = tracks_for(changes, options.limits(moving.length(), changes.size))
-  made = Plan {
-    tracks: planned,
-    timeline: Timeline(duration, moving, tracks.stage_lengths(planned)),
-  }
+  made = Plan { tracks: planned, timeline: Timeline(duration, moving, tracks.waves(planned)) }
 
   proof made.no_strangers_meet(before, after, changes)
   proof made.no_parent_covers(before, after, changes)

@@ -39,43 +39,100 @@ pub fn Phases.moving_span(self, duration: Duration) -> Span {
   }
 }
 
-// Each stage of moving comes with the length of its longest slide. Its time goes by the square root
-// of that, so boxes accelerate about as hard in one stage as in another.
-pub fn Timeline.new(duration: Duration, moving: Span, lengths: [(Stage, Length)]) -> Timeline {
-  proved require lengths.size <= 1 << 32
+// A wave, with the length of the longest slide on each of its legs.
+pub data Wave { number: Size, lengths: [Length; 3] }
+
+// The waves are in the order that they go.
+pub fn Timeline.new(duration: Duration, moving: Span, waves: [Wave]) -> Timeline {
+  proved require waves.size <= 1 << 32
 
   claim never panics
   claim result.duration == duration
 
   var stages = List<(Stage, Duration)>()
   stages.push((:exits, moving.start))
-  stages.append(divide(moving, lengths.map(((stage, length)) => (stage, weight_of(length)))))
+  stages.append(divide(moving, waves.filter(wave => wave.weight() > 0)))
   stages.push((:entrances, duration))
   Timeline { duration, stages }
 }
 
-type Weight = Int where 0 <= it <= 1 << 24
+type Weight = Int where 0 <= it <= 1 << 26
 
-// The shift keeps short slides from being rounded to the same weight.
+// A stage's time goes by the square root of its length, so boxes accelerate about as hard in one
+// stage as in another. The shift keeps short slides from being rounded to the same weight.
 fn weight_of(length: Length) -> Weight { (length << 16).isqrt() }
 
-// Divides a span in proportion to the weights, and leaves out the stages that have none.
-fn divide(span: Span, weights: [(Stage, Weight)]) -> List<(Stage, Duration)> {
-  proved require weights.size <= 1 << 32
+fn Wave.weight(self) -> Weight { @lengths.sum(length => weight_of(length)) }
+
+// Divides a span among the waves, and leaves out the legs in which nothing moves.
+fn divide(span: Span, waves: [Wave]) -> List<(Stage, Duration)> {
+  proved require waves.size <= 1 << 32 and waves.all(wave => wave.weight() > 0)
 
   claim never panics
 
-  total = weights.sum(((_, weight)) => weight)
-  var stages = List<(Stage, Duration)>(), done = 0
-  for i, (stage, weight) in weights {
-    invariant done == weights[..i].sum(((_, each)) => each)
+  var stages = List<(Stage, Duration)>(), start = span.start
+  for i, portion in portions(span.length().micros(), waves.map(wave => wave.weight())) {
+    var done = 0
+    for leg in Leg.all {
+      weight = weight_of(waves[i].lengths[Int(leg)])
+      if weight == 0 { continue }
+      done += weight
+      stages.push((:wave(waves[i].number, leg), start + portion.time_for(done) * 1us))
+    }
 
-    if weight == 0 { continue }
-    done += weight
-    stages.push((stage, span.start + share(span.length().micros(), done, total) * 1us))
+    start += portion.time_for(done) * 1us
   }
 
   stages
+}
+
+// A wave's part of some time that's shared by weight. It comes after `earlier` of the total weight.
+data Portion { time: Int, earlier: Int, total: Int }
+
+// Returns the time for this much of the wave's weight. Rounding the ends, and not the length, keeps
+// errors from adding up.
+fn Portion.time_for(self, weight: Int) -> Int {
+  share(@time, @earlier + weight, @total) - share(@time, @earlier, @total)
+}
+
+// A short wave gets half of an equal share of the time, and the others share the rest by weight.
+fn portions(time: Int, weights: [Weight]) -> List<Portion> {
+  proved require weights.size <= 1 << 32 and weights.all(weight => weight > 0)
+
+  claim never panics
+  claim result.size == weights.size
+
+  if weights.is_empty() { return [] }
+  cutoff = least_long_weight(weights)
+  long = weights.filter(weight => weight >= cutoff)
+  (halves, total) = (2 * weights.size, long.sum())
+  rest = time - share(time, weights.size - long.size, halves)
+  var found = List<Portion>(), short_count = 0, done = 0
+  for weight in weights {
+    if weight < cutoff {
+      found.push(Portion { time, earlier: short_count * weight, total: halves * weight })
+      short_count += 1
+    } else {
+      found.push(Portion { time: rest, earlier: done, total })
+      done += weight
+    }
+  }
+
+  found
+}
+
+// Returns the weight below which a wave is short. The time that short waves gain comes from the
+// others, which may then be short too.
+fn least_long_weight(weights: [Weight]) -> Int {
+  var cutoff = 0
+  loop {
+    long = weights.filter(weight => weight >= cutoff)
+
+    // There are two halves for each wave, and each short wave has taken one.
+    needed = long.sum().ceil_div(weights.size + long.size)
+    if needed <= cutoff { return cutoff }
+    cutoff = needed
+  }
 }
 
 fn share(amount: Int, part: Int, total: Int) -> Int {

@@ -15,14 +15,10 @@ fn any_waves(edit rng: random.Rng) -> List<[Length; 3]> {
 
 // Returns the microseconds that each leg of each wave gets.
 fn stage_times(waves: [[Length; 3]], time: u32) -> List<[Int; 3]> {
-  var lengths = List<(Stage, Length)>()
-  for number, wave in waves {
-    for leg in Leg.all { lengths.push((:wave(number, leg), wave[Int(leg)])) }
-  }
-
+  numbered = List.filled_by(waves.size, number => Wave { number, lengths: waves[number] })
   moving = Span { start: 1s, end: 1s + Int(time) * 1us }
   var times = List.filled(waves.size, [0, 0, 0]), start = 0s
-  for (stage, end) in Timeline(moving.end + 1s, moving, lengths).stages {
+  for (stage, end) in Timeline(moving.end + 1s, moving, numbered).stages {
     if stage is :wave(number, leg) { times[number][Int(leg)] = (end - start).micros() }
     start = end
   }

@@ -7,7 +7,7 @@ import ./layouts { Change, Spot, is_above, is_sound }
 import ./planner { Choice, are_safe }
 import ./routes { Leg, Route }
 import ./stacking { Height, are_stacked }
-import ./timing { Instant, Stage, first_instant, last_instant }
+import ./timing { Instant, Wave, first_instant, last_instant }
 
 // How to draw a box at one moment.
 pub data Pose {
@@ -140,23 +140,21 @@ fn Track.is_clear_of(self, other: Track) -> Bool {
     or own.route.safe_orders(theirs.route).allow(own.wave, theirs.wave)
 }
 
-// Returns the stages of moving in order, each with the length of its longest slide.
-pub fn stage_lengths(tracks: Map<Text, Track>) -> List<(Stage, Length)> {
+// Returns the waves in the order that they go.
+pub fn waves(tracks: Map<Text, Track>) -> List<Wave> {
   claim never panics
   claim result.size <= 1 << 32
 
-  var longest = Map<(Size, Leg), Length>()
+  var longest = Map<Size, [Length; 3]>()
   for _, track in tracks {
     trip = track.trip else continue
+    edit lengths = longest.get_or_insert(trip.wave, [0; 3])
     for leg in Leg.all {
-      edit length = longest.get_or_insert((trip.wave, leg), 0)
-      length = max(length, trip.route.slide(leg).length())
+      lengths[Int(leg)] = max(lengths[Int(leg)], trip.route.slide(leg).length())
     }
   }
 
-  longest.entry_list()
-    .sorted_by(entry => (entry.key.0, Int(entry.key.1)))
-    .map(entry => (Stage.wave(entry.key.0, entry.key.1), entry.value))
+  longest.map((number, lengths) => Wave { number, lengths }).sorted_by(wave => wave.number)
 }
 
 spec fn Trip.follows(self, choice: Choice?, change: Change) -> Bool {
