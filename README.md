@@ -112,6 +112,8 @@ takes 5 s, and one of 2,000 over a minute.
   slid. It lists only boxes that are unrelated, in both layouts and apart in both, in order and each
   pair once.
 - If `collisions` lists nothing, no box is lifted, and all slide straight to their places in step.
+- The time that's worked out for each wave is at least half of an equal share, rounded down to a
+  microsecond. That the plan then gives the wave that time is only tested.
 
 The proofs suppose that memory and time don't run out, and that Stet's standard library does what it
 claims. `plan` also still checks each pair for a collision on every call, which is proved to pass.
@@ -128,10 +130,11 @@ claims. `plan` also still checks each pair for a collision on every call, which 
   - On fixed sets of layouts, the number that are lifted doesn't grow.
 - Nothing jumps, and a box stays within its parent and its window. One that keeps its offset in its
   parent keeps it all the way, and a badge stays on its corner.
-- When the fades and moves happen, and for how long a box is marked as lifted.
+- When the fades and moves happen, the time that each wave and each of its legs gets, and for how
+  long a box is marked as lifted.
 - The rest of the drawing order, at the two ends as well as on the way: that of siblings and unrelated
   boxes, and that a box which changes parents is above both unless the old one has to give way.
 - Which box and fault a `BadLayout` names.
 
-**Only tested on examples:** which way a box steps aside and how far, easing, the time that each wave
-gets, and which rectangles `Rect` refuses.
+**Only tested on examples:** which way a box steps aside and how far, easing, and which rectangles
+`Rect` refuses.

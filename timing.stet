@@ -1,6 +1,8 @@
 // Shares the duration among a plan's stages. All that moves during a stage follows one clock, so
 // easing that clock can't change which boxes meet.
 
+part proofs/timing
+
 import ./geometry { Length, Progress, whole }
 import ./routes { Leg }
 
@@ -30,6 +32,10 @@ pub data Phases { has_exits: Bool, has_moves: Bool, has_entrances: Bool }
 
 // Returns the part of the duration in which the boxes move.
 pub fn Phases.moving_span(self, duration: Duration) -> Span {
+  proved require duration >= 0s
+
+  claim result.start <= result.end
+
   exits = Int(@has_exits) * fade_weight
   moves = Int(@has_moves) * move_weight
   total = max(exits + moves + Int(@has_entrances) * fade_weight, 1)
@@ -44,7 +50,7 @@ pub data Wave { number: Size, lengths: [Length; 3] }
 
 // The waves are in the order that they go.
 pub fn Timeline.new(duration: Duration, moving: Span, waves: [Wave]) -> Timeline {
-  proved require waves.size <= 1 << 32
+  proved require waves.size <= 1 << 32 and moving.start <= moving.end
 
   claim never panics
   claim result.duration == duration
@@ -67,6 +73,7 @@ fn Wave.weight(self) -> Weight { @lengths.sum(length => weight_of(length)) }
 // Divides a span among the waves, and leaves out the legs in which nothing moves.
 fn divide(span: Span, waves: [Wave]) -> List<(Stage, Duration)> {
   proved require waves.size <= 1 << 32 and waves.all(wave => wave.weight() > 0)
+  proved require span.start <= span.end
 
   claim never panics
 
@@ -92,30 +99,54 @@ data Portion { time: Int, earlier: Int, total: Int }
 // Returns the time for this much of the wave's weight. Rounding the ends, and not the length, keeps
 // errors from adding up.
 fn Portion.time_for(self, weight: Int) -> Int {
+  proved require @has_room_for(weight)
+
+  claim never panics
+
   share(@time, @earlier + weight, @total) - share(@time, @earlier, @total)
 }
 
 // A short wave gets half of an equal share of the time, and the others share the rest by weight.
 fn portions(time: Int, weights: [Weight]) -> List<Portion> {
-  proved require weights.size <= 1 << 32 and weights.all(weight => weight > 0)
+  proved require time >= 0 and weights.size <= 1 << 32 and weights.all(weight => weight > 0)
 
   claim never panics
+  claim terminates
   claim result.size == weights.size
+  claim every i, portion in result { portion.has_room_for(weights[i]) }
+  claim every i, portion in result { portion.time_for(weights[i]) >= time / (2 * weights.size) }
 
   if weights.is_empty() { return [] }
   cutoff = least_long_weight(weights)
   long = weights.filter(weight => weight >= cutoff)
   (halves, total) = (2 * weights.size, long.sum())
   rest = time - share(time, weights.size - long.size, halves)
+  spec least = time / halves
+  proof rest_is_enough(time, weights.size - long.size, halves)
   var found = List<Portion>(), short_count = 0, done = 0
-  for weight in weights {
+  for i, weight in weights {
+    invariant found.size == i and 0 <= short_count <= i
+    invariant done == weights[..i].filter(each => each >= cutoff).sum()
+    invariant every j, portion in found { portion.gives(weights[j], least) }
+
     if weight < cutoff {
+      proof mul_monotonic(short_count + 1, halves, weight)
+      proof short_wave_gets_least(time, halves, weight)
       found.push(Portion { time, earlier: short_count * weight, total: halves * weight })
       short_count += 1
     } else {
+      prove done + weight <= total by {
+        prove weights == weights[..i] + [weight] + weights[i + 1..]
+      }
+
+      proof long_wave_gets_least(rest, least, weights.size + long.size, total, weight)
       found.push(Portion { time: rest, earlier: done, total })
       done += weight
     }
+  }
+
+  prove every i, portion in found { portion.time_for(weights[i]) >= least } by {
+    rounding_keeps_least(portion, weights[i], least)
   }
 
   found
@@ -124,8 +155,18 @@ fn portions(time: Int, weights: [Weight]) -> List<Portion> {
 // Returns the weight below which a wave is short. The time that short waves gain comes from the
 // others, which may then be short too.
 fn least_long_weight(weights: [Weight]) -> Int {
+  proved require 1 <= weights.size <= 1 << 32
+
+  spec kept = weights.filter(weight => weight >= result)
+
+  claim never panics
+  claim terminates
+  claim result * (weights.size + kept.size) >= kept.sum()
+
   var cutoff = 0
   loop {
+    decreases (1 << 58) - cutoff
+
     long = weights.filter(weight => weight >= cutoff)
 
     // There are two halves for each wave, and each short wave has taken one.
@@ -136,6 +177,10 @@ fn least_long_weight(weights: [Weight]) -> Int {
 }
 
 fn share(amount: Int, part: Int, total: Int) -> Int {
+  proved require amount >= 0 and 0 <= part <= total and total > 0
+
+  claim never panics
+
   amount.mul_div(part, total, :floor) else panic("a part is no more than its total")
 }
 
