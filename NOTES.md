@@ -1,14 +1,16 @@
 # Notes
 
 ## Open questions about the spec
-- **What does "unrelated" mean?** Here, two boxes are related if one is nested in the other, at any depth, in either layout. Siblings and cousins are unrelated.
-- **Is a box's "place" on the screen, or in its parent?** Here, on the screen. A box whose rectangle is the same in both layouts stands still, even if its parent moves or changes.
-- **Is a box that's in only one layout "apart in both"?** Here, a box is apart from everything in a layout that it isn't in. So the rule on overlaps covers boxes that leave or enter too, for as long as they can be seen.
-- **Are boxes that touch "apart"?** Here, yes. Rows with no gap between them are kept from overlapping.
-- **Can only one box be lifted?** Here, one for each deadlock, along with what's nested in it or covers it. A plan may have several.
+None. The owner has settled these:
+- **What does "unrelated" mean?** Two boxes are related if one is nested in the other, at any depth, in either layout. Siblings and cousins are unrelated.
+- **Is a box's "place" on the screen, or in its parent?** On the screen. A box whose rectangle is the same in both layouts stands still, even if its parent moves or changes.
+- **Is a box that's in only one layout "apart in both"?** A box is apart from everything in a layout that it isn't in. So the rule on overlaps covers boxes that leave or enter too, for as long as they can be seen.
+- **Are boxes that touch "apart"?** Yes. Rows with no gap between them are kept from overlapping.
+- **Can only one box be lifted?** One for each deadlock, along with what's nested in it or covers it. A plan may have several.
 - **What if the duration is zero?** It's refused, as one moment can't show both layouts.
-- **Should all that sticks out of a parent go with it as it changes size?** Here, only what sits on its edge does, so a popup that's set apart from it may go earlier or later. The alternative lifts many more of the tiles that overflow a window.
-- **How many boxes must a plan handle?** Here, about 1,000 in good time. README.md gives the time and memory for more. The alternatives are to limit the waves even when asked not to, or to leave out boxes that are off screen.
+- **Should all that sticks out of a parent go with it as it changes size?** Only what sits on its edge does, so a popup that's set apart from it may go earlier or later.
+- **How many boxes must a plan handle?** About 1,000 in good time. README.md gives the time and memory for more.
+- **Must a plan have the fewest lifts?** No. A rare needless lift from the greedy search is acceptable.
 
 ## Rules that must always hold
 1. The plan starts exactly at my old layout, and ends exactly at my new one.
