@@ -19,6 +19,14 @@ fn grid(order: [Int], per_row: Int, width: Int) -> List<Item> {
   })
 }
 
+// Cards that each cover all the earlier ones, in one of two columns.
+fn pile(count: Int, column: Int) -> List<Item> {
+  List.filled_by(2, i => Item { key: "column {i}", rect: Rect(i * 100, 0, 100, 100) })
+    + List.filled_by(count - 2, i => {
+      Item { key: "card {i}", rect: Rect(column * 100, 0, 80, 80), parent: "column {column}" }
+    })
+}
+
 fn measure(title: Str, before: [Item], after: [Item]) {
   start = Clock.monotonic()
   plan = relayout.plan(before, after, 1s)
@@ -46,5 +54,8 @@ fn main() {
     measure("grid, first removed", tiles, grid(order[1..], side, 40))
     measure("grid, narrowed", tiles, grid(order, side - 1, 40))
     measure("grid, shuffled", tiles, grid(shuffled, side, 40))
+    measure("pile, moved to another column", pile(count, 1), pile(count, 0))
+    cards = pile(count - 2, 0)
+    measure("pile, over rows that swap", grid([0, 1], 1, 300) + cards, grid([1, 0], 1, 300) + cards)
   }
 }

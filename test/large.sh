@@ -16,4 +16,6 @@ list, reversed: 3000 boxes, 2979 lifted
 grid, first removed: 2999 boxes, 53 lifted
 grid, narrowed: 3000 boxes, 703 lifted
 grid, shuffled: 3000 boxes, 2549 lifted
+pile, moved to another column: 3000 boxes, 0 lifted
+pile, over rows that swap: 3000 boxes, 2999 lifted
 END
