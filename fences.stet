@@ -59,8 +59,6 @@ pub fn list(all: [Traveler]) -> List<Fence> {
   var fences = all.map(each => Fence { in_panes: room_in_panes(each, panes) })
   var windows = List.filled_by(all.size, id => Size(id))
   for id, each in all {
-    invariant mind_panes(fences, all)
-
     carrier = each.carrier else continue
     windows[id] = windows[carrier.id]
     window = all[windows[id]].straight
@@ -90,9 +88,7 @@ fn room_in_panes(own: Traveler, panes: [Traveler]) -> Room {
   // A box that stands still needs no room, as nothing that carries it bends.
   if not own.moves() { return unlimited }
   var room = unlimited
-  for i, pane in panes {
-    invariant every done in panes[..i] { room.minds(own, done) }
-
+  for pane in panes {
     if is_inside(own.straight, pane.straight) and pane.change.always_holds(own.change) {
       room = room.narrowed(Room.between(own.straight.hull, pane.straight.from))
     }

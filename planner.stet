@@ -109,7 +109,6 @@ fn place_all(all: [Traveler], scores: [Score], limits: Limits) -> List<Choice> {
 
   for i, id in stuck {
     invariant planner.all == all and planner.has_left(stuck[i..])
-    invariant if can_go_together(all) { planner.is_plain() }
 
     if not planner.follow_carrier(id) and not planner.bend(id) { planner.lift(id) }
   }

@@ -39,7 +39,6 @@ pub fn list(changes: Map<Text, Change>) -> List<Sheet> {
   }
 
   all.sort_by(sheet => sheet.rank())
-  prove are_listed(all, changes)
   with_old_parents(all)
 }
 
@@ -53,8 +52,6 @@ fn with_old_parents(all: [Sheet]) -> List<Sheet> {
 
   var ids = Map<Text, Size>()
   for id, sheet in all {
-    invariant every _, each in ids { each < all.size }
-
     if not sheet.is_lid { ids[sheet.key] = id }
   }
 

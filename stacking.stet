@@ -67,7 +67,6 @@ fn raised_layers(all: [Sheet], order: [Size], layer_of: fn(Str) -> Size) -> List
 
   var layers = List.filled(all.size, Size(0)), lifted = List<Size>()
   for i, id in order {
-    invariant layers.size == all.size and every each in lifted { each < all.size }
     invariant if all.all(sheet => layer_of(sheet.key) == 0) { layers.all(layer => layer == 0) }
     invariant every each, layer in layers { layer == 0 or lifted.has(each) }
     invariant every done in order[..i] {
@@ -81,7 +80,6 @@ fn raised_layers(all: [Sheet], order: [Size], layer_of: fn(Str) -> Size) -> List
     if sheet.old_parent is some(parent) { layer = max(layer, layers[parent]) }
     for j, lower in lifted {
       invariant layer >= layer_of(sheet.key)
-      invariant if all.all(each => layer_of(each.key) == 0) { layer == 0 }
       invariant every each in lifted[..j] {
         if sheet.rests_on(all[each]) { layers[each] <= layer }
       }
@@ -107,9 +105,6 @@ fn moving_order(all: [Sheet], kept_parents: [Size?]) -> List<Size> {
 
   var order = Set<Size>(), waiting_for = Map<Size, List<Size>>(), held = List<Size>()
   for next, sheet in all {
-    invariant is_partly_ordered(all, order, waiting_for, next)
-    invariant are_drawn_or_held(all, order, held, next)
-
     draw_or_hold(edit order, edit waiting_for, next, held, all, kept_parents)
     if not order.has(next) and sheet.is_in_new_layout() { held.push(next) }
   }

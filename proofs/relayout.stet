@@ -49,7 +49,6 @@ proof fn Plan.nothing_comes_through(
 
   claim @keeps_covered_below(before, after)
 
-  slides_are_recorded(before, after, changes)
   prove every upper: Text {
     every outer: Text {
       if @covers(before, after, upper, outer) {

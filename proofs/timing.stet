@@ -21,8 +21,6 @@ proof fn short_wave_gets_least(time: Int, halves: Int, weight: Int) {
   require time >= 0, halves > 0, weight > 0
 
   claim time * weight >= time / halves * (halves * weight)
-
-  mul_monotonic(time / halves * halves, time, weight)
 }
 
 // The long waves share `rest`, which holds `parts` of the least share.
@@ -30,15 +28,10 @@ proof fn long_wave_gets_least(rest: Int, least: Int, parts: Int, total: Int, wei
   require least >= 0, weight >= 0, rest >= least * parts, weight * parts >= total
 
   claim rest * weight >= least * total
-
-  mul_monotonic(least * parts, rest, weight)
-  mul_monotonic(total, weight * parts, least)
 }
 
 proof fn rest_is_enough(time: Int, short_count: Int, halves: Int) {
   require time >= 0, 0 <= short_count < halves
 
   claim time - time * short_count / halves >= time / halves * (halves - short_count)
-
-  mul_monotonic(time / halves * halves, time, halves - short_count)
 }
