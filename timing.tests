@@ -1,16 +1,18 @@
 // Holds the time that each stage gets to a plain model of the rule.
 
-import arrays
 import random
 
 // The lengths of the three legs of each wave. They differ widely, and many are zero.
 fn any_waves(edit rng: random.Rng) -> List<[Length; 3]> {
   most_bits = rng.between(1, 30)
-  List.filled_by(rng.between(1, 9), _ => {
-    arrays.map([0, 1, 2], _ => {
-      if rng.chance(0.5) { Length(0) } else { Length(rng.below(1 << rng.between(0, most_bits))) }
-    })
-  })
+  var waves = List.filled(rng.between(1, 9), [Length(0); 3])
+  for edit wave in waves {
+    for edit length in wave {
+      if rng.chance(0.5) { length = rng.below(1 << rng.between(0, most_bits)) }
+    }
+  }
+
+  waves
 }
 
 // Returns the microseconds that each leg of each wave gets.
@@ -74,8 +76,8 @@ test "each wave gets at least half of an equal share, and the rest goes by the w
 
 test "if no wave is short, each stage ends just where its weight puts it" (seed: u32, time: u32) {
   var rng = random.new(seed)
-  waves = List.filled_by(rng.between(1, 9), _ => {
-    arrays.map([0, 1, 2], _ => Length(rng.between(100, 400)))
+  waves: List<[Length; 3]> = List.filled_by(rng.between(1, 9), _ => {
+    [rng.between(100, 400), rng.between(100, 400), rng.between(100, 400)]
   })
 
   total = waves.sum(wave => wave.sum(length => weight_of(length)))
