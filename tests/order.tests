@@ -93,6 +93,25 @@ test "boxes move in the new layout's order, except to stay above what holds them
   }
 }
 
+test "lifts keep a box above an old parent too, unless that has to give way" (
+  seed: u32,
+  kind: Kind,
+) {
+  var rng = random.new(seed)
+  for _ in 0..10 {
+    (before, after) = sample(kind, edit rng)
+
+    // If nothing moved, there would be no time between the two layouts' orders.
+    plan = relayout.plan(before + [tile("pacer", 0, 9000)], after + [tile("pacer", 9, 9000)], 1s)
+    order = drawn(plan, 500ms)
+    for (upper, lower) in binding(before, after) {
+      if order.find(upper) is some(own) and order.find(lower) is some(theirs) {
+        expect own > theirs
+      }
+    }
+  }
+}
+
 test "only a lifted box comes above a dialog that's on top in both layouts" (
   seed: u32,
   kind: Kind,
