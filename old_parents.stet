@@ -30,8 +30,9 @@ pub fn kept(all: [Sheet], changes: Map<Text, Change>) -> List<Size?> {
   found
 }
 
-// Returns, for each sheet, itself and all that it rests on at any remove. A circle needs a box that
-// leaves its parent, so sheets are left out unless they are such a box or rest on one.
+// Returns a set for each sheet, of itself and all that it rests on, directly or not. Only a box
+// that leaves its parent can close a circle, so a sheet is left out unless it is or rests on such a
+// box.
 fn sheets_under(all: [Sheet]) -> List<BitSet> {
   claim never panics
   claim result.size == all.size

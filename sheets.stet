@@ -18,7 +18,7 @@ pub fn Sheet.rests_on(self, lower: Sheet) -> Bool {
   @change.covers(lower.change) or (not lower.is_lid and lower.change.ends_up_holding(@change))
 }
 
-// Nothing rests on a sheet that isn't.
+// A box that leaves isn't, and nothing rests on it.
 pub fn Sheet.is_in_new_layout(self) -> Bool { @change.after is not none }
 
 // A sheet is known by its position in this list, which is in the new layout's order.

@@ -35,6 +35,7 @@ pub fn heights(changes: Map<Text, Change>, layer_of: fn(Str) -> Size) -> Map<Tex
   found
 }
 
+// Gives the boxes their levels: layer by layer, and within a layer in this order.
 fn stack(all: [Sheet], order: [Size], layers: [Size]) -> Map<Text, Height> {
   proved require sheets.are_distinct(all) and layers.size == all.size
   proved require order.all_distinct(id => id) and every id in order { id < all.size }
@@ -57,6 +58,7 @@ fn stack(all: [Sheet], order: [Size], layers: [Size]) -> Map<Text, Height> {
   found
 }
 
+// Returns each sheet's layer. An old parent that has given way, and so comes later, doesn't count.
 fn raised_layers(all: [Sheet], order: [Size], layer_of: fn(Str) -> Size) -> List<Size> {
   proved require sheets.are_in_order(all) and is_drawing_order(order, all)
 
