@@ -1,7 +1,12 @@
 # Notes
 
 ## Open questions about the spec
-None. The owner has settled these:
+The ticket on redirecting leaves these open. Each has the answer that the program gives today.
+- **What if the parent that a box is caught leaving has faded out?** It's skipped, as in the nesting. The box is then leaving what that parent was in or was leaving, so a card whose group is removed still stays above the column.
+- **Do others wait or bend for a box that's lifted in the picture?** No. It's planned as lifted from the start, so it passes above them, and it waits only for other lifted boxes.
+- **Is a box still leaving a parent that's nested in it in the picture?** No. The nesting has turned inside out, and that parent has given way for good.
+
+The owner has settled these:
 - **What does "unrelated" mean?** Two boxes are related if one is nested in the other, at any depth, in either layout. Siblings and cousins are unrelated.
 - **Is a box's "place" on the screen, or in its parent?** On the screen. A box whose rectangle is the same in both layouts stands still, even if its parent moves or changes.
 - **Is a box that's in only one layout "apart in both"?** A box is apart from everything in a layout that it isn't in. So the rule on overlaps covers boxes that leave or enter too, for as long as they can be seen.
@@ -13,16 +18,18 @@ None. The owner has settled these:
 - **Must a plan have the fewest lifts?** No. A rare needless lift from the greedy search is acceptable.
 
 ## Rules that must always hold
-1. The plan starts exactly at my old layout, and ends exactly at my new one.
+A redirected plan's old layout is the *picture*: the frame that the first plan shows at that moment.
+
+1. The plan starts exactly at my old layout, and ends exactly at my new one. A redirected plan starts with the picture's order, opacities and lifted marks too.
 2. Unrelated boxes that are apart in both layouts overlap on the way only if one is marked as lifted.
 3. A box whose place hasn't changed never moves.
 4. A lifted box is drawn above every box that isn't lifted, and no box is hidden behind a parent that it has in both layouts.
 5. Nothing jumps: boxes slide and fade.
 6. Any two valid layouts get a plan, and a plan gives each box a pose at any moment.
-7. A box that's in both layouts is opaque all the way.
+7. A box that's in both layouts, and is opaque at the start, is opaque all the way.
 8. A frame has each box that can be seen once, from the bottom up.
-9. If no straight moves would collide, no box is lifted, delayed or bent.
-10. Nothing ever comes through a box that covers it.
+9. If no straight moves would collide, no box is delayed or bent, and none is lifted unless one is in the picture.
+10. Nothing ever comes through a box that covers it. A box that's above its cover in the picture goes under it once the exits are over.
 11. A box that starts and ends within a still pane that it's nested in never leaves that pane.
 12. Every wave gets at least half of an equal share of the time for moving.
 
@@ -32,8 +39,8 @@ None. The owner has settled these:
 - Each slide and fade eases in and out. A box that bends comes to rest at each turn.
 - A time before the start shows the old layout, and a time after the end shows the new one.
 - A box that leaves or enters fades where it stands, and doesn't travel with its parent.
-- A lifted box is marked for the whole phase of moving, and never during the fades.
-- A box that stands still is lifted only along with a box that it's nested in or covers.
+- A lifted box is marked for the whole phase of moving, and never during the fades, unless it's lifted in the picture.
+- A box that stands still is lifted only along with a box that it's nested in or covers, unless it's lifted in the picture.
 - Covering changes only levels and marks, and never a box's way or when it goes.
 - Lifted boxes wait for each other where they can, and otherwise one passes above the other.
 - While boxes move, they're stacked in the new layout's order, except as far as it takes to put a box that changes parents above both, and each box above what it covers. A box that changes parents is lifted if either is, unless the old one has given way.
@@ -42,3 +49,14 @@ None. The owner has settled these:
 - A box never bends if it holds one that stands still.
 - Of two boxes that are equally in each other's way, the smaller gives way, or else the one that's drawn later. A box counts as being in the way of all that its moving parents are.
 - A rectangle with no area overlaps nothing.
+
+## Other rules for redirecting
+- Redirecting at or before the start of a plan between two layouts gives the poses that planning from its old layout would. Redirecting at or after the end of any plan gives those that planning from its new layout would.
+- The picture's order, levels and lifted marks last until the exits are over.
+- A box that isn't in the picture is forgotten, and enters like any other.
+- At a plan's start and during its exits, the picture is nested as that plan's old layout is, and after that as its new one is. A parent that can't be seen is skipped, for the nearest outer one that can.
+- A box that's caught leaving a parent during the moves is still leaving it, through further redirects, until some plan's moves have ended. It's stacked and lifted with that parent as any box that changes parents is. That doesn't make the two related.
+- A partly faded box that leaves fades out from the opacity that it has, and can be seen until the exits are over. One that stays keeps its opacity until the entrances, and counts as an entrance when the time is shared.
+- A box that's lifted in the picture is listed as lifted, and stays lifted until the moves end or it has faded out. If nothing moves, the moves end when the exits do, and no other box is lifted with it.
+- Covering goes by the order in the picture and in the new layout.
+- A redirect takes about the time and memory of a plan that size, however many came before it.
