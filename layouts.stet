@@ -3,6 +3,7 @@
 part proofs/layouts
 
 import ./geometry { Rect, Slide, stay_apart }
+import ./looks { Look, opaque }
 import ./nesting { Levels }
 
 // A box in a layout. Its rectangle is in the layout's coordinates, and not its parent's. It's drawn
@@ -34,8 +35,9 @@ BadLayout is Shown {
 // nested in this one have the levels from just above its own to `last_nested_level`.
 pub data Spot { rect: Rect, parent: Text?, level: Size, last_nested_level: Size }
 
-// A box's spots in the two layouts.
-pub data Change { before: Spot?, after: Spot? } where before is not none or after is not none
+// A box's spots in the two layouts, and how it's drawn at the start.
+pub data Change { before: Spot?, after: Spot?, look: Look }
+  where before is not none or after is not none
 
 // Returns the old layout's boxes in the order given, and then those that enter.
 pub fn changes(before: [Item], after: [Item]) -> Map<Text, Change> fails BadLayout {
@@ -50,33 +52,20 @@ pub fn changes(before: [Item], after: [Item]) -> Map<Text, Change> fails BadLayo
 
   claim if succeeds { tells_strangers(result, before, after) }
 
-  old_spots = spots(before, :before)
-  new_spots = spots(after, :after)
-  var paired = Map<Text, Change>()
-  for key, spot in old_spots {
-    invariant every each: Text {
-      paired.get(each)
-        == if old_spots.has(each) and not _rest.has(each) {
-          some(Change { before: old_spots.get(each), after: new_spots.get(each) })
-        } else {
-          none
-        }
-    }
-
-    paired[key] = Change { before: spot, after: new_spots.get(key) }
+  var start = Map<Text, Change>()
+  for key, spot in spots(before, :before) {
+    start[key] = Change { before: spot, after: none, look: Look.at_rest(spot.level, opaque) }
   }
 
-  for key, spot in new_spots {
-    invariant every each: Text {
-      paired.get(each)
-        == if old_spots.has(each) or (new_spots.has(each) and not _rest.has(each)) {
-          some(Change { before: old_spots.get(each), after: new_spots.get(each) })
-        } else {
-          none
-        }
-    }
+  heading_for(start, after)
+}
 
-    if not old_spots.has(key) { paired[key] = Change { before: none, after: spot } }
+// Gives a new layout to some boxes that have only an old one, and adds those that enter.
+fn heading_for(start: Map<Text, Change>, after: [Item]) -> Map<Text, Change> fails BadLayout {
+  var paired = copy start
+  for key, spot in spots(after, :after) {
+    look = start.get(key)?.look else Look.at_rest(spot.level, 0)
+    paired[key] = Change { before: start.get(key)?.before, after: spot, look }
   }
 
   paired
@@ -182,6 +171,8 @@ pub fn Change.is_move(self) -> Bool {
   @before is some(before) and @after is some(after) and before.rect != after.rect
 }
 
+pub fn Change.fades_in(self) -> Bool { @after is not none and @look.opacity < opaque }
+
 // Whether one box is nested in the other, at any depth, in either layout.
 pub fn Change.is_related_to(self, other: Change) -> Bool {
   are_nested(@before, other.before) or are_nested(@after, other.after)
@@ -213,9 +204,13 @@ pub fn Change.is_container(self) -> Bool {
 // Whether the boxes are unrelated and overlap in some layout, and this one is above in both.
 pub fn Change.covers(self, other: Change) -> Bool {
   is_above(@after, other.after)
-    and is_above(@before, other.before)
+    and @starts_above(other)
     and (overlap(@before, other.before) or overlap(@after, other.after))
     and not @is_related_to(other)
+}
+
+pub fn Change.starts_above(self, other: Change) -> Bool {
+  @before is not none and other.before is not none and @look.height.level > other.look.height.level
 }
 
 pub fn is_above(upper: Spot?, lower: Spot?) -> Bool {

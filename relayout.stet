@@ -114,7 +114,7 @@ pub fn plan(
   phases = Phases {
     has_exits: changes.any((_, change) => change.after is none),
     has_moves: changes.any((_, change) => change.is_move()),
-    has_entrances: changes.any((_, change) => change.before is none),
+    has_entrances: changes.any((_, change) => change.fades_in()),
   }
 
   moving = phases.moving_span(duration)

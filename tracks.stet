@@ -4,6 +4,7 @@ part proofs/tracks
 
 import ./geometry { Length, Progress, Rect, whole }
 import ./layouts { Change, Spot, is_above, is_sound }
+import ./looks { Look, fade, opaque }
 import ./planner { Choice, are_safe }
 import ./routes { Leg, Route }
 import ./stacking { Height, are_stacked }
@@ -89,30 +90,28 @@ pub fn Track.pose(self, key: Str, instant: Instant) -> Pose {
     result.rect == spot.rect
   }
 
+  (rect, look) = @drawn(instant)
+  Height { level, is_lifted } = look.height
+  Pose { key, rect, opacity: looks.fraction(look.opacity), level, is_lifted }
+}
+
+fn Track.drawn(self, instant: Instant) -> (Rect, Look) {
+  start = @change.look
   match instant.stage {
     :exits if @change.before is some(spot) => {
-      standing(key, spot, if @trip is none { opacity(whole - instant.progress) } else { 1.0 })
+      opacity = if @trip is none { fade(start.opacity, 0, instant.progress) } else { start.opacity }
+      (spot.rect, Look { ..start, opacity })
     }
-    :wave(wave, leg) if @trip is some(trip) => Pose {
-      key,
-      rect: trip.rect(wave, leg, instant.progress),
-      opacity: 1.0,
-      level: trip.height.level,
-      is_lifted: trip.height.is_lifted,
+    :wave(wave, leg) if @trip is some(trip) =>
+      (trip.rect(wave, leg, instant.progress), Look { ..start, height: trip.height })
+    :entrances if @change.after is some(spot) =>
+      (spot.rect, Look.at_rest(spot.level, fade(start.opacity, opaque, instant.progress)))
+    else => {
+      spot = @change.before else @change.after else panic("every box is in a layout")
+      (spot.rect, Look.at_rest(start.height.level, 0))
     }
-    :entrances if @change.after is some(spot) => {
-      standing(key, spot, if @trip is none { opacity(instant.progress) } else { 1.0 })
-    }
-    else =>
-      standing(key, @change.before else @change.after else panic("every box is in a layout"), 0.0)
   }
 }
-
-fn standing(key: Str, spot: Spot, opacity: F64) -> Pose {
-  Pose { key, rect: spot.rect, opacity, level: spot.level, is_lifted: false }
-}
-
-fn opacity(progress: Progress) -> F64 { F64(progress) / F64(whole) }
 
 // Whether every two boxes that must avoid each other do, unless one is lifted. The planner is
 // proved to pass this. It still runs, to catch a slip in a build that hasn't been proved.

@@ -1,0 +1,24 @@
+// How a box is drawn, apart from where it is.
+
+import ./geometry { Progress, whole }
+import ./stacking { Height }
+
+// It's finer than Progress, so that the fade of a box that's faint already is smooth too.
+pub type Opacity = Int where 0 <= it <= opaque
+
+pub const opaque = whole * whole
+
+pub data Look { height: Height, opacity: Opacity }
+
+// How a layout draws a box.
+pub fn Look.at_rest(level: Size, opacity: Opacity) -> Look {
+  Look { height: Height { level, is_lifted: false }, opacity }
+}
+
+// It rounds toward the start, so however faint a box is, it can be seen until its fade is over.
+pub fn fade(from: Opacity, to: Opacity, progress: Progress) -> Opacity {
+  from + (to - from) * progress / whole
+}
+
+// Returns an opacity as a number from 0.0 to 1.0.
+pub fn fraction(opacity: Opacity) -> F64 { F64(opacity) / F64(opaque) }
