@@ -32,7 +32,8 @@ BadLayout is Shown {
 }
 
 // Where a box is in one layout. Levels count up from 0 in drawing order, so the boxes that are
-// nested in this one have the levels from just above its own to `last_nested_level`.
+// nested in this one have the levels from just above its own to `last_nested_level`. In a picture,
+// these levels only give the nesting, and the boxes' looks give the order.
 pub data Spot { rect: Rect, parent: Text?, level: Size, last_nested_level: Size }
 
 // A box's spots in the two layouts, and how it's drawn at the start.
@@ -61,7 +62,7 @@ pub fn changes(before: [Item], after: [Item]) -> Map<Text, Change> fails BadLayo
 }
 
 // Gives a new layout to some boxes that have only an old one, and adds those that enter.
-fn heading_for(start: Map<Text, Change>, after: [Item]) -> Map<Text, Change> fails BadLayout {
+pub fn heading_for(start: Map<Text, Change>, after: [Item]) -> Map<Text, Change> fails BadLayout {
   var paired = copy start
   for key, spot in spots(after, :after) {
     look = start.get(key)?.look else Look.at_rest(spot.level, 0)

@@ -8,6 +8,7 @@ part proofs/relayout
 
 import ./geometry { Progress, Slide }
 import ./layouts { Change, has_key, is_nested, is_sound, is_valid, must_keep_apart }
+import ./pictures
 import ./planner
 import ./routes
 import ./stacking
@@ -111,6 +112,31 @@ pub fn plan(
 
   if duration <= 0s { fail BadDuration { duration } }
   changes = layouts.changes(before, after)
+  made = plan_for(changes, duration, options)
+
+  proof made.no_strangers_meet(before, after, changes)
+  proof made.no_parent_covers(before, after, changes)
+  proof made.nothing_comes_through(before, after, changes)
+  proof made.nothing_leaves_its_pane(before, after, changes)
+  proof made.nothing_is_needless(before, after, changes)
+  made
+}
+
+// Plans the change from what this plan shows at some time to another layout. The new plan has its
+// own time from zero, and its boxes set off from rest.
+pub fn Plan.redirect(
+  self,
+  time: Duration,
+  after: [Item],
+  duration: Duration,
+  options: Options = Options {},
+) -> Plan fails BadLayout | BadDuration {
+  if duration <= 0s { fail BadDuration { duration } }
+  picture = pictures.at(@tracks, @timeline.at(time))
+  plan_for(layouts.heading_for(picture, after), duration, options)
+}
+
+fn plan_for(changes: Map<Text, Change>, duration: Duration, options: Options) -> Plan {
   phases = Phases {
     has_exits: changes.any((_, change) => change.after is none),
     has_moves: changes.any((_, change) => change.is_move()),
@@ -119,14 +145,7 @@ pub fn plan(
 
   moving = phases.moving_span(duration)
   planned = tracks_for(changes, options.limits(moving.length(), changes.size))
-  made = Plan { tracks: planned, timeline: Timeline(duration, moving, tracks.waves(planned)) }
-
-  proof made.no_strangers_meet(before, after, changes)
-  proof made.no_parent_covers(before, after, changes)
-  proof made.nothing_comes_through(before, after, changes)
-  proof made.nothing_leaves_its_pane(before, after, changes)
-  proof made.nothing_is_needless(before, after, changes)
-  made
+  Plan { tracks: planned, timeline: Timeline(duration, moving, tracks.waves(planned)) }
 }
 
 fn tracks_for(changes: Map<Text, Change>, limits: planner.Limits) -> Map<Text, Track> {

@@ -95,7 +95,14 @@ pub fn Track.pose(self, key: Str, instant: Instant) -> Pose {
   Pose { key, rect, opacity: looks.fraction(look.opacity), level, is_lifted }
 }
 
-fn Track.drawn(self, instant: Instant) -> (Rect, Look) {
+pub fn Track.is_seen(self, instant: Instant) -> Bool { @drawn(instant).1.opacity > 0 }
+
+// Returns the spot that says how the box is nested at this instant.
+pub fn Track.nesting(self, instant: Instant) -> read Spot? {
+  if instant.stage is :exits { @change.before } else { @change.after }
+}
+
+pub fn Track.drawn(self, instant: Instant) -> (Rect, Look) {
   start = @change.look
   match instant.stage {
     :exits if @change.before is some(spot) => {

@@ -26,3 +26,8 @@ pub fn rows(keys: Str) -> List<Item> {
   for key in keys.words() { layout.push(box(key, 0, layout.size * 10, 300, 10)) }
   layout
 }
+
+// Rows of 300 by 40, from the top down, with a key for each word.
+pub fn tall_rows(keys: Str, parent: Text? = none) -> List<Item> {
+  rows(keys).map(row => box(row.key, 0, row.rect.top * 4, 300, 40, parent))
+}
