@@ -172,6 +172,8 @@ pub fn Change.is_move(self) -> Bool {
   @before is some(before) and @after is some(after) and before.rect != after.rect
 }
 
+pub fn Change.starts_lifted(self) -> Bool { @look.height.is_lifted }
+
 pub fn Change.fades_in(self) -> Bool { @after is not none and @look.opacity < opaque }
 
 // Whether one box is nested in the other, at any depth, in either layout.

@@ -3,6 +3,7 @@
 // Boxes are placed one at a time, each in a wave that keeps it clear of the others on its layer.
 // Layer 0 is the ground. A box that doesn't fit there tries to bend, and failing that is lifted to
 // the lowest layer where it does fit. So the boxes that come last are the ones that give way.
+// A box that's lifted already starts from layer 1, so those on the ground needn't mind it.
 
 part proofs/planner
 
@@ -37,9 +38,9 @@ pub fn choose(changes: Map<Text, Change>, limits: Limits) -> Map<Text, Choice> {
   proof quiet_boxes_go_together(all, changes)
   proof pigeonhole(all, each => each.key, changes.keys())
   var best = place_all(all, obstruction(all), limits)
-  if lift_count(best) > 0 {
+  if lift_count(all, best) > 0 {
     other = place_all(all, all.map(each => Score(each.straight.slide(:middle).length())), limits)
-    if lift_count(other) < lift_count(best) { best = other }
+    if lift_count(all, other) < lift_count(all, best) { best = other }
   }
 
   var choices = Map<Text, Choice>()
@@ -52,7 +53,17 @@ pub fn choose(changes: Map<Text, Change>, limits: Limits) -> Map<Text, Choice> {
   choices
 }
 
-fn lift_count(choices: [Choice]) -> Size { choices.count(choice => choice.layer > 0) }
+// Counts the boxes that are lifted, and weren't at the start.
+fn lift_count(all: [Traveler], choices: [Choice]) -> Size {
+  proved require choices.size == all.size
+
+  var count: Size = 0
+  for id, choice in choices {
+    if choice.layer > 0 and not all[id].change.starts_lifted() { count += 1 }
+  }
+
+  count
+}
 
 // A score can reach the cube of the number of boxes, which may not fit in an Int.
 type Score = i128
@@ -75,6 +86,7 @@ fn obstruction(all: [Traveler]) -> List<Score> {
       invariant scores.size == all.size and are_counted(scores, i, j)
 
       if not travelers.is_rival(all, hulls, i, j) { continue }
+      if own.lowest_layer() != all[j].lowest_layer() { continue }
 
       // A collision that no delay can prevent counts for more than any number of others.
       weight = if own.straight.safe_orders(all[j].straight) == no_order { all.size } else { 1 }
@@ -152,6 +164,8 @@ fn placing_order(all: [Traveler], scores: [Score]) -> List<Size> {
 
 data Course { bend: Bend = :straight, layer: Size = 0 }
 
+fn Course.lowest(traveler: Traveler) -> Course { Course { layer: traveler.lowest_layer() } }
+
 // A box that's on a layer.
 data Occupant { id: Size, route: Route, is_bent: Bool = false }
 
@@ -169,7 +183,7 @@ type Planner {
   claim are_placed(@all, @placed, @layers)
   claim are_linked(@all, @placed, @schedule)
 
-// The boxes that don't move start out on the ground.
+// The boxes that don't move start out in place, each on its lowest layer.
 fn Planner.new(all: [Traveler], limits: Limits) -> Planner {
   proved require are_travelers(all) and limits.waves >= 1
 
@@ -177,21 +191,24 @@ fn Planner.new(all: [Traveler], limits: Limits) -> Planner {
   claim result.all == all and result.is_plain()
   claim every id, each in all { (result.placed[id] is none) == each.moves() }
 
-  var placed = List<(Course, Route)?>(), ground = List<Occupant>()
+  var placed = List<(Course, Route)?>(), layers = List.filled(2, List<Occupant>())
   for id, traveler in all {
     invariant every k, each in placed {
-      each == if all[k].moves() { none } else { some((Course {}, all[k].straight)) }
+      each == if all[k].moves() { none } else { some((Course.lowest(all[k]), all[k].straight)) }
     }
 
-    placed.push(if traveler.moves() { none } else { (Course {}, traveler.straight) })
-    if not traveler.moves() { ground.push(Occupant { id, route: traveler.straight }) }
+    course = Course.lowest(traveler)
+    placed.push(if traveler.moves() { none } else { (course, traveler.straight) })
+    if not traveler.moves() {
+      layers[course.layer].push(Occupant { id, route: traveler.straight })
+    }
   }
 
   Planner {
     limits,
     fences: fences.list(all),
     placed,
-    layers: [ground],
+    layers,
     schedule: Schedule(all.size, limits.waves),
     all,
   }
@@ -220,11 +237,16 @@ fn Planner.choices(self) -> List<Choice> {
 
 // Returns the course of a box's carrier, which is the one that the box would rather take.
 fn Planner.carried_course(self, id: Size) -> Course {
-  carrier = @all[id].carrier else return Course {}
+  carrier = @all[id].carrier else return Course.lowest(@all[id])
   (course, _) = @placement(carrier.id)
+  layer = max(course.layer, @all[id].lowest_layer())
 
   // A box that sticks out of its carrier may have no room for the same bend.
-  if @all[id].straight.bent(course.bend) is none { Course { layer: course.layer } } else { course }
+  if @all[id].straight.bent(course.bend) is none {
+    Course { layer }
+  } else {
+    Course { ..course, layer }
+  }
 }
 
 fn Planner.follow_carrier(edit self, id: Size) -> Bool {
@@ -252,7 +274,9 @@ fn Planner.bend(edit self, id: Size) -> Bool {
     return false
   }
 
-  layer = @carried_course(id).layer
+  // A box that's lifted apart from its carrier waits for others that are, or passes above them.
+  layer = if @all[id].carrier is some(carrier) { @placement(carrier.id).0.layer } else { 0 }
+  if layer < @all[id].lowest_layer() { return false }
   straight = @all[id].straight
   (across, down) = straight.travel()
   var bends: List<Bend> = if across > 0 and down > 0 { [:across_first, :down_first] } else { [] }

@@ -215,7 +215,7 @@ pub fn Plan.frame(self, time: Duration) -> List<Pose> {
   poses
 }
 
-// Returns the keys of the boxes that are lifted while the boxes move.
+// Returns the keys of the boxes that are lifted at the start, or while the boxes move.
 pub fn Plan.lifted(self) -> List<Text> {
   claim never panics
   claim every key: Text {
@@ -224,7 +224,10 @@ pub fn Plan.lifted(self) -> List<Text> {
     }
   }
 
-  @tracks.filter_map((key, track) => if track.is_lifted() { some(key) } else { none })
+  has_moves = @timeline.has_moves()
+  @tracks.filter_map((key, track) => {
+    if track.change.starts_lifted() or (has_moves and track.is_lifted()) { some(key) } else { none }
+  })
 }
 
 // Returns the pairs of unrelated boxes, apart in both layouts, that would pass through each other

@@ -184,6 +184,8 @@ fn share(amount: Int, part: Int, total: Int) -> Int {
   amount.mul_div(part, total, :floor) else panic("a part is no more than its total")
 }
 
+pub fn Timeline.has_moves(self) -> Bool { @stages.any(((stage, _)) => stage is :wave(_, _)) }
+
 // Any time before the start counts as the start, and any time after the end as the end.
 pub fn Timeline.at(self, time: Duration) -> Instant {
   claim never panics

@@ -129,6 +129,11 @@ fn corner_shift(route: Route) -> (Int, Int) {
 
 pub fn Traveler.moves(self) -> Bool { @straight.from != @straight.to }
 
+// A box that starts out lifted never goes back to the ground, which is layer 0.
+pub fn Traveler.lowest_layer(self) -> Size {
+  if @change.starts_lifted() { 1 } else { 0 }
+}
+
 // Returns the keys of each two travelers that collide, with the smaller key first.
 pub fn collisions(all: [Traveler]) -> List<(Text, Text)> {
   proved require all.all_distinct(each => each.key)
