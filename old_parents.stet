@@ -1,30 +1,36 @@
-// Decides which boxes can stay above the parent that they leave.
+// Decides which boxes can stay above the parents that they leave.
 
 import bitset { BitSet }
-import ./layouts { Change }
 import ./sheets { Sheet }
 
-// Returns the old parent that each sheet stays above. A parent gives way if the nesting turns
+// Returns the old parents that each sheet stays above. A parent gives way if the nesting turns
 // inside out, or if it's bound to be above the box already. The lowest boxes are looked at first.
-pub fn kept(all: [Sheet], changes: Map<Text, Change>) -> List<Size?> {
+pub fn kept(all: [Sheet]) -> List<List<Size>> {
   proved require sheets.are_in_order(all)
 
   claim never panics
   claim terminates
   claim result.size == all.size
 
-  var under = sheets_under(all), found = List<Size?>.filled(all.size, none)
+  var found = List.filled(all.size, List<Size>())
+  if all.all(sheet => sheet.old_parents.is_empty()) { return found }
+  children = children_in_either_layout(all)
+  var under = sheets_under(all)
   for id, sheet in all {
-    parent = sheet.old_parent else continue
-    if under[parent].has(id) or is_held_by(changes, all[parent].key, sheet.key) { continue }
-    found[id] = parent
+    if sheet.old_parents.is_empty() { continue }
+    held = held_by(children, id)
+    parents = sheet.old_parents.filter(parent => not (under[parent].has(id) or held.has(parent)))
 
-    // Whatever is above the box is now above all that's under the parent.
-    added = copy under[parent]
-    if added.is_empty() { continue }
-    for edit each in under {
-      if each.has(id) and not each.has(parent) { each.add_all(added) }
+    // Whatever is above the box is now above all that's under those parents.
+    var added = BitSet()
+    for parent in parents { added.add_all(under[parent]) }
+    if not added.is_empty() {
+      for edit each in under {
+        if each.has(id) and not parents.all(parent => each.has(parent)) { each.add_all(added) }
+      }
     }
+
+    found[id] = parents
   }
 
   found
@@ -44,7 +50,7 @@ fn sheets_under(all: [Sheet]) -> List<BitSet> {
       if not own.has(lower) and sheet.rests_on(all[lower]) { own.add_all(under[lower]) }
     }
 
-    if sheet.old_parent is not none or not own.is_empty() {
+    if not (sheet.old_parents.is_empty() and own.is_empty()) {
       own.add(id)
       if sheet.is_in_new_layout() { bases.push(id) }
     }
@@ -55,20 +61,42 @@ fn sheets_under(all: [Sheet]) -> List<BitSet> {
   under
 }
 
-// Whether parents lead from one box to another, taking each step in either layout. It's written
-// out since `graph.reachable` isn't proved to end.
-fn is_held_by(changes: Map<Text, Change>, inner: Text, outer: Str) -> Bool {
+fn children_in_either_layout(all: [Sheet]) -> List<List<Size>> {
   claim never panics
-  claim terminates
+  claim result.size == all.size and are_in_range(result)
 
-  var seen = Set.of([inner]), pending: List<Text> = [inner]
-  for _ in 0..changes.size {
-    key = pending.pop() else break
-    for parent in changes.get(key)?.parents() else [] {
-      if parent == outer { return true }
-      if seen.add(parent) { pending.push(parent) }
+  ids = sheets.positions(all)
+  var children = List.filled(all.size, List<Size>())
+  for _, id in ids {
+    for parent in all[id].change.parents().filter_map(key => ids.get(key)) {
+      children[parent].push(id)
     }
   }
 
-  false
+  children
+}
+
+// Returns all that children lead to from a box, taking each step in either layout. It's written out
+// since `graph.reachable` isn't proved to end.
+fn held_by(children: [List<Size>], outer: Size) -> BitSet {
+  proved require are_in_range(children) and outer < children.size
+
+  claim never panics
+  claim terminates
+
+  var seen = BitSet(), pending: List<Size> = [outer]
+  for _ in 0..=children.size {
+    id = pending.pop() else break
+    for child in children[id] {
+      if seen.add(child) { pending.push(child) }
+    }
+  }
+
+  seen
+}
+
+spec fn are_in_range(children: [List<Size>]) -> Bool {
+  every list in children {
+    every child in list { child < children.size }
+  }
 }

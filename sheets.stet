@@ -7,7 +7,7 @@ import ./layouts { Change }
 
 // A box, or its lid. A lid is never seen. It rests on all that's nested in the box in both layouts,
 // and what covers the box rests on the lid, so no test of a pair has to climb through the nesting.
-pub data Sheet { key: Text, change: Change, is_lid: Bool = false, old_parent: Size? = none }
+pub data Sheet { key: Text, change: Change, is_lid: Bool = false, old_parents: List<Size> = [] }
 
 // Whether this sheet has to be above another, whatever else gives way.
 pub fn Sheet.rests_on(self, lower: Sheet) -> Bool {
@@ -46,19 +46,32 @@ fn with_old_parents(all: [Sheet]) -> List<Sheet> {
   claim never panics
   claim result.size == all.size
   claim every id, sheet in result {
-    sheet == Sheet { ..all[id], old_parent: sheet.old_parent }
-      and if sheet.old_parent is some(parent) { parent < all.size }
+    sheet == Sheet { ..all[id], old_parents: sheet.old_parents }
+      and every parent in sheet.old_parents { parent < all.size }
   }
+
+  ids = positions(all)
+  all.map(sheet => {
+    var old_parents = List<Size>()
+    if not sheet.is_lid and sheet.change.parent_left() is some(key) and ids.get(key) is some(id) {
+      old_parents.push(id)
+    }
+
+    Sheet { ..sheet, old_parents }
+  })
+}
+
+// Returns the position of each box's own sheet.
+pub fn positions(all: [Sheet]) -> Map<Text, Size> {
+  claim never panics
+  claim every _, id in result { id < all.size }
 
   var ids = Map<Text, Size>()
   for id, sheet in all {
     if not sheet.is_lid { ids[sheet.key] = id }
   }
 
-  all.map(sheet => {
-    parent = if sheet.is_lid { none } else { sheet.change.parent_left() }
-    Sheet { ..sheet, old_parent: if parent is some(key) { ids.get(key) } else { none } }
-  })
+  ids
 }
 
 // A box that leaves can't be seen by then, so it goes at the bottom.
@@ -83,10 +96,10 @@ pub spec fn are_distinct(all: [Sheet]) -> Bool {
   all.all_distinct(sheet => (sheet.key, sheet.is_lid))
 }
 
-// Each sheet comes after all that it rests on, and its old parent is in the list.
+// Each sheet comes after all that it rests on, and its old parents are in the list.
 pub spec fn are_in_order(all: [Sheet]) -> Bool {
   every i, upper in all {
-    (if upper.old_parent is some(parent) { parent < all.size }) and every j, lower in all {
+    (every parent in upper.old_parents { parent < all.size }) and every j, lower in all {
       if upper.rests_on(lower) { j < i }
     }
   }

@@ -28,7 +28,7 @@ pub fn heights(changes: Map<Text, Change>, layer_of: fn(Str) -> Size) -> Map<Tex
   }
 
   all = sheets.list(changes)
-  order = moving_order(all, old_parents.kept(all, changes))
+  order = moving_order(all, old_parents.kept(all))
   layers = raised_layers(all, order, layer_of)
   found = stack(all, order, layers)
   proof sheets_stack(found, changes, all, order, layers)
@@ -79,7 +79,7 @@ fn raised_layers(all: [Sheet], order: [Size], layer_of: fn(Str) -> Size) -> List
 
     sheet = all[id]
     var layer = layer_of(sheet.key)
-    if sheet.old_parent is some(parent) { layer = max(layer, layers[parent]) }
+    for parent in sheet.old_parents { layer = max(layer, layers[parent]) }
     for j, lower in lifted {
       invariant layer >= layer_of(sheet.key)
       invariant every each in lifted[..j] {
@@ -97,8 +97,8 @@ fn raised_layers(all: [Sheet], order: [Size], layer_of: fn(Str) -> Size) -> List
 }
 
 // Returns the sheets from the bottom up. They're in the new layout's order, except that a box is
-// held back until its old parent has been drawn too, and so is all that rests on it.
-fn moving_order(all: [Sheet], kept_parents: [Size?]) -> List<Size> {
+// held back until its old parents have been drawn too, and so is all that rests on it.
+fn moving_order(all: [Sheet], kept_parents: [List<Size>]) -> List<Size> {
   proved require sheets.are_in_order(all) and kept_parents.size == all.size
 
   claim never panics
@@ -130,7 +130,7 @@ fn draw_or_hold(
   next: Size,
   held: [Size],
   all: [Sheet],
-  kept_parents: [Size?],
+  kept_parents: [List<Size>],
 ) {
   proved require sheets.are_in_order(all) and kept_parents.size == all.size and next < all.size
   proved require is_partly_ordered(all, order, waiting_for, next)
@@ -150,11 +150,8 @@ fn draw_or_hold(
     decreases (all.size - order.size, ready.items().size)
 
     proof pigeonhole_in_range(order.keys(), each => each, 0, all.size)
-    awaited = if kept_parents[id] is some(parent) and not order.has(parent) {
-      some(parent)
-    } else {
-      held.last_where(lower => all[id].rests_on(all[lower]) and not order.has(lower))
-    }
+    awaited = kept_parents[id].last_where(parent => not order.has(parent))
+      else held.last_where(lower => all[id].rests_on(all[lower]) and not order.has(lower))
 
     if awaited is some(lower) {
       waiting_for.get_or_insert(lower, []).push(id)
