@@ -172,6 +172,8 @@ pub fn Change.is_move(self) -> Bool {
   @before is some(before) and @after is some(after) and before.rect != after.rect
 }
 
+pub fn Change.start_level(self) -> Size { @look.height.level }
+
 pub fn Change.starts_lifted(self) -> Bool { @look.height.is_lifted }
 
 pub fn Change.fades_in(self) -> Bool { @after is not none and @look.opacity < opaque }
@@ -213,7 +215,7 @@ pub fn Change.covers(self, other: Change) -> Bool {
 }
 
 pub fn Change.starts_above(self, other: Change) -> Bool {
-  @before is not none and other.before is not none and @look.height.level > other.look.height.level
+  @before is not none and other.before is not none and @start_level() > other.start_level()
 }
 
 pub fn is_above(upper: Spot?, lower: Spot?) -> Bool {

@@ -6,6 +6,7 @@ pub module
 
 part proofs/relayout
 
+import ./departures { Departures }
 import ./geometry { Progress, Slide }
 import ./layouts { Change, has_key, is_nested, is_sound, is_valid, must_keep_apart }
 import ./pictures
@@ -60,7 +61,7 @@ fn Options.limits(self, moving_time: Duration, box_count: Size) -> planner.Limit
   }
 }
 
-pub type Plan { tracks: Map<Text, Track>, timeline: Timeline }
+pub type Plan { tracks: Map<Text, Track>, timeline: Timeline, leaving: Departures }
   claim all_clear(@tracks) and all_stacked(@tracks) and @timeline.duration > 0s
 
 // Plans the change from one layout to another. A box is known in both by its key.
@@ -112,7 +113,7 @@ pub fn plan(
 
   if duration <= 0s { fail BadDuration { duration } }
   changes = layouts.changes(before, after)
-  made = plan_for(changes, duration, options)
+  made = plan_for(changes, Departures(), duration, options)
 
   proof made.no_strangers_meet(before, after, changes)
   proof made.no_parent_covers(before, after, changes)
@@ -132,11 +133,18 @@ pub fn Plan.redirect(
   options: Options = Options {},
 ) -> Plan fails BadLayout | BadDuration {
   if duration <= 0s { fail BadDuration { duration } }
-  picture = pictures.at(@tracks, @timeline.at(time))
-  plan_for(layouts.heading_for(picture, after), duration, options)
+  instant = @timeline.at(time)
+  picture = pictures.at(@tracks, instant)
+  changes = layouts.heading_for(picture, after)
+  plan_for(changes, departures.at(@leaving, @tracks, picture, instant), duration, options)
 }
 
-fn plan_for(changes: Map<Text, Change>, duration: Duration, options: Options) -> Plan {
+fn plan_for(
+  changes: Map<Text, Change>,
+  take leaving: Departures,
+  duration: Duration,
+  options: Options,
+) -> Plan {
   phases = Phases {
     has_exits: changes.any((_, change) => change.after is none),
     has_moves: changes.any((_, change) => change.is_move()),
@@ -144,11 +152,15 @@ fn plan_for(changes: Map<Text, Change>, duration: Duration, options: Options) ->
   }
 
   moving = phases.moving_span(duration)
-  planned = tracks_for(changes, options.limits(moving.length(), changes.size))
-  Plan { tracks: planned, timeline: Timeline(duration, moving, tracks.waves(planned)) }
+  planned = tracks_for(changes, leaving, options.limits(moving.length(), changes.size))
+  Plan { tracks: planned, timeline: Timeline(duration, moving, tracks.waves(planned)), leaving }
 }
 
-fn tracks_for(changes: Map<Text, Change>, limits: planner.Limits) -> Map<Text, Track> {
+fn tracks_for(
+  changes: Map<Text, Change>,
+  leaving: Departures,
+  limits: planner.Limits,
+) -> Map<Text, Track> {
   proved require is_sound(changes, :before) and is_sound(changes, :after) and limits.waves >= 1
 
   claim never panics
@@ -158,7 +170,7 @@ fn tracks_for(changes: Map<Text, Change>, limits: planner.Limits) -> Map<Text, T
   claim if layouts.are_quiet(changes) { all_plain(result) }
 
   choices = planner.choose(changes, limits)
-  heights = stacking.heights(changes, key => choices.get(key)?.layer else 0)
+  heights = stacking.heights(changes, leaving, key => choices.get(key)?.layer else 0)
   planned = tracks.lay_out(changes, choices, heights)
   proof tracks.rules_carry_over(planned, changes, choices, heights)
   if not tracks.are_clear(planned) { panic("the planner let two boxes collide") }

@@ -3,6 +3,7 @@
 // In a pile of cards, every two have to be in order. So pairs are tested as they're needed, and
 // are never listed.
 
+import ./departures { Departures }
 import ./layouts { Change }
 
 // A box, or its lid. A lid is never seen. It rests on all that's nested in the box in both layouts,
@@ -22,7 +23,7 @@ pub fn Sheet.rests_on(self, lower: Sheet) -> Bool {
 pub fn Sheet.is_in_new_layout(self) -> Bool { @change.after is not none }
 
 // A sheet is known by its position in this list, which is in the new layout's order.
-pub fn list(changes: Map<Text, Change>) -> List<Sheet> {
+pub fn list(changes: Map<Text, Change>, leaving: Departures) -> List<Sheet> {
   claim never panics
   claim are_listed(result, changes) and are_in_order(result)
 
@@ -39,10 +40,12 @@ pub fn list(changes: Map<Text, Change>) -> List<Sheet> {
   }
 
   all.sort_by(sheet => sheet.rank())
-  with_old_parents(all)
+  with_old_parents(all, leaving)
 }
 
-fn with_old_parents(all: [Sheet]) -> List<Sheet> {
+// A box's old parents are the one that it leaves in this plan, and those that it was leaving
+// already.
+fn with_old_parents(all: [Sheet], leaving: Departures) -> List<Sheet> {
   claim never panics
   claim result.size == all.size
   claim every id, sheet in result {
@@ -51,10 +54,18 @@ fn with_old_parents(all: [Sheet]) -> List<Sheet> {
   }
 
   ids = positions(all)
+  starts = ids.filter_map((_, id) => {
+    if all[id].change.before is none { none } else { some((all[id].change.start_level(), id)) }
+  })
+
   all.map(sheet => {
+    if sheet.is_lid { return sheet }
     var old_parents = List<Size>()
-    if not sheet.is_lid and sheet.change.parent_left() is some(key) and ids.get(key) is some(id) {
-      old_parents.push(id)
+    if sheet.change.parent_left() is some(key) and ids.get(key) is some(id) { old_parents.push(id) }
+    if leaving.get(sheet.key) is some(levels) {
+      for (level, id) in starts {
+        if levels.has(level) { old_parents.push(id) }
+      }
     }
 
     Sheet { ..sheet, old_parents }

@@ -5,6 +5,7 @@
 
 part proofs/stacking
 
+import ./departures { Departures }
 import ./layouts { Change, is_sound }
 import ./old_parents
 import ./sheets { Sheet }
@@ -13,7 +14,11 @@ pub data Height { level: Size, is_lifted: Bool }
 
 // Stacks the boxes by the layers that they're on. A box is raised to the layers of its parents
 // and of all that it covers, or those would hide it if they were lifted.
-pub fn heights(changes: Map<Text, Change>, layer_of: fn(Str) -> Size) -> Map<Text, Height> {
+pub fn heights(
+  changes: Map<Text, Change>,
+  leaving: Departures,
+  layer_of: fn(Str) -> Size,
+) -> Map<Text, Height> {
   proved require is_sound(changes, :after)
 
   claim never panics
@@ -27,7 +32,7 @@ pub fn heights(changes: Map<Text, Change>, layer_of: fn(Str) -> Size) -> Map<Tex
     every _, height in result { not height.is_lifted }
   }
 
-  all = sheets.list(changes)
+  all = sheets.list(changes, leaving)
   order = moving_order(all, old_parents.kept(all))
   layers = raised_layers(all, order, layer_of)
   found = stack(all, order, layers)
