@@ -45,14 +45,18 @@ pub fn path(layout: [Item], key: Text?) -> List<Int> {
 
 // Returns each box that covers another, with each one that it covers.
 pub fn coverings(before: [Item], after: [Item]) -> List<(Text, Text)> {
+  coverings_from(before.map(item => item.key).sorted_by(key => path(before, key)), before, after)
+}
+
+// The boxes start in this order, from the bottom up.
+pub fn coverings_from(order: [Text], before: [Item], after: [Item]) -> List<(Text, Text)> {
   all = moves(before, after)
   var found = Set<(Text, Text)>()
   for upper in all {
     for lower in all {
-      is_above = [before, after].all(layout => {
-        path(layout, upper.key) > path(layout, lower.key)
-          and not is_inside(layout, upper.key, lower.key)
-      })
+      is_above = order[..order.find(upper.key) else panic("a box is missing")].has(lower.key)
+        and path(after, upper.key) > path(after, lower.key)
+        and not [before, after].any(layout => is_inside(layout, upper.key, lower.key))
 
       if is_above and (share_area(upper.from, lower.from) or share_area(upper.to, lower.to)) {
         for each in all {

@@ -9,7 +9,7 @@ import ./samples { Kind, board, clutter, sample, thicket }
 
 const frame_count = 240
 
-fn expect_shows(frame: [Pose], layout: [Item]) {
+pub fn expect_shows(frame: [Pose], layout: [Item]) {
   expect frame.size == layout.size
   for item in layout {
     shown = frame.first_where(each => each.key == item.key) else panic("a box is missing")
@@ -29,7 +29,7 @@ fn difference(a: Pose, b: Pose) -> Int {
 }
 
 // Narrows each stretch of time down to the microsecond in which the box changes the most.
-fn expect_no_jumps(plan: Plan, key: Str) {
+pub fn expect_no_jumps(plan: Plan, key: Str) {
   for n in 0..20 {
     var start = plan.duration() * n / 20, end = plan.duration() * (n + 1) / 20
     while end - start > 1us {
@@ -73,14 +73,14 @@ fn enclosing_parent(layout: [Item], key: Str) -> Text? {
   if is_within(item.rect, parent.rect) { parent.key } else { none }
 }
 
-fn expect_stays_inside(before: [Item], after: [Item], frame: [Pose], inner: Pose) {
+pub fn expect_stays_inside(before: [Item], after: [Item], frame: [Pose], inner: Pose) {
   parent = enclosing_parent(before, inner.key) else return
   if enclosing_parent(after, inner.key) == parent {
     expect frame.any(outer => outer.key == parent and is_within(inner.rect, outer.rect))
   }
 }
 
-fn expect_pair(before: [Item], after: [Item], lower: Pose, upper: Pose) {
+pub fn expect_pair(before: [Item], after: [Item], lower: Pose, upper: Pose) {
   expect lower.level < upper.level
   expect upper.is_lifted or not lower.is_lifted
   expect not (is_inside(before, lower.key, upper.key) and is_inside(after, lower.key, upper.key))

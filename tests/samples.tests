@@ -69,7 +69,7 @@ pub fn sample(kind: Kind, edit rng: random.Rng) -> (List<Item>, List<Item>) {
   (before, after)
 }
 
-fn layout_of(kind: Kind, edit rng: random.Rng, earlier: [Item]) -> List<Item> {
+pub fn layout_of(kind: Kind, edit rng: random.Rng, earlier: [Item]) -> List<Item> {
   match kind {
     :clutter => clutter(edit rng, earlier)
     :board => board(edit rng)

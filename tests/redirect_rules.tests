@@ -1,0 +1,149 @@
+// Plays generated runs of redirects, and holds each plan to the rules in NOTES.md.
+
+import random
+import relayout { Plan }
+import ./helpers { drawn, pose }
+import ./model { find, is_always_inside, is_within, moves, path }
+import ./rules { expect_no_jumps, expect_pair, expect_shows, expect_stays_inside }
+import ./runs { Run, first_run, redirects }
+import ./samples { Kind, layout_of }
+
+const times: List<Duration> = List.filled_by(41, n => n * 25ms)
+
+test "a redirect goes from the picture to the new layout, and keeps boxes apart" (
+  seed: u32,
+  kind: Kind,
+) {
+  for run in redirects(seed, kind) {
+    expect run.plan.frame(0s) == run.picture
+    expect_shows(run.plan.frame(1s), run.after)
+    expect drawn(run.plan, 1s)
+      == run.after.map(item => item.key).sorted_by(key => path(run.after, key))
+    for time in times {
+      frame = run.plan.frame(time)
+      for i, upper in frame {
+        old_rect = find(run.before, upper.key)?.rect
+        if old_rect == find(run.after, upper.key)?.rect { expect upper.rect == old_rect }
+        expect_stays_inside(run.before, run.after, frame, upper)
+        for lower in frame[..i] { expect_pair(run.before, run.after, lower, upper) }
+      }
+    }
+  }
+}
+
+test "the picture's order and marks last until the exits are over" (seed: u32, kind: Kind) {
+  for run in redirects(seed, kind) {
+    (start, _) = run.moving()
+    for time in [start / 2, start - 1us] {
+      expect run.plan.frame(time).map(each => (each.key, each.rect, each.level, each.is_lifted))
+        == run.picture.map(each => (each.key, each.rect, each.level, each.is_lifted))
+    }
+  }
+}
+
+// How far along a stage is, once it's eased.
+fn eased(time: Duration, start: Duration, end: Duration) -> F64 {
+  if time <= 0s or time < start { return 0.0 }
+  if time >= end { return 1.0 }
+  part = (time - start).float_seconds() / (end - start).float_seconds()
+  part * part * (3.0 - 2.0 * part)
+}
+
+test "fades go on from the picture, in the exits and the entrances" (seed: u32, kind: Kind) {
+  for run in redirects(seed, kind) {
+    (start, end) = run.moving()
+    for item in run.before + run.after {
+      first = run.start(item.key)?.opacity else 0.0
+      for time in times {
+        now = pose(run.plan, item.key, time)
+        if find(run.after, item.key) is none {
+          expect (now.opacity - first * (1.0 - eased(time, 0s, start))).abs() < 0.00001
+          expect now.rect == item.rect and (now.opacity > 0.0) == (time < start)
+        } else if time <= end or first == 1.0 {
+          expect now.opacity == first
+        } else {
+          expect (now.opacity - first - (1.0 - first) * eased(time, end, 1s)).abs() < 0.00001
+        }
+      }
+    }
+  }
+}
+
+test "a lift lasts until the moves end or the box is gone, and just those boxes are listed" (
+  seed: u32,
+  kind: Kind,
+) {
+  for run in redirects(seed, kind) {
+    (start, end) = run.moving()
+    var marked = Set<Text>()
+    for time in times {
+      for each in run.plan.frame(time) {
+        if each.is_lifted { marked.add(each.key) }
+        if time > 0s and time >= end {
+          expect not each.is_lifted
+        } else if time > 0s and time >= start {
+          expect each.is_lifted == run.plan.lifted().has(each.key)
+          expect each.is_lifted or run.start(each.key)?.is_lifted != true
+        }
+      }
+    }
+
+    expect run.plan.lifted().sorted() == marked.keys().sorted()
+  }
+}
+
+test "a redirected box never jumps, or leaves a still pane" (seed: u32, kind: Kind) {
+  run = redirects(seed, kind)[2]
+  for item in run.before + run.after { expect_no_jumps(run.plan, item.key) }
+  all = moves(run.before, run.after)
+  for pane in all.filter(move => move.from == move.to) {
+    for move in all.filter(move => is_always_inside(run.before, run.after, move.key, pane.key)) {
+      if is_within(move.from, pane.from) and is_within(move.to, pane.from) {
+        expect times.all(time => is_within(pose(run.plan, move.key, time).rect, pane.from))
+      }
+    }
+  }
+}
+
+test "if the picture is opaque and has no lifts, boxes go the way that they would from a layout" (
+  seed: u32,
+  kind: Kind,
+) {
+  for run in redirects(seed, kind) {
+    if run.picture.any(each => each.is_lifted or each.opacity < 1.0) { continue }
+    direct = relayout.plan(run.before, run.after, 1s)
+    for item in run.before + run.after {
+      expect times.all(
+        time => pose(run.plan, item.key, time).rect == pose(direct, item.key, time).rect
+      )
+    }
+  }
+}
+
+fn expect_same_poses(plan: Plan, direct: Plan, keys: [Text]) {
+  for key in keys {
+    for time in times { expect plan.pose(key, time) == direct.pose(key, time) }
+  }
+}
+
+fn Run.keys(self) -> List<Text> { (@before + @after).map(item => item.key) }
+
+test "redirecting at the start of a plan is planning from its old layout" (seed: u32, kind: Kind) {
+  var rng = random.new(seed)
+  run = first_run(kind, edit rng)
+  next = layout_of(kind, edit rng, run.before)
+  direct = relayout.plan(run.before, next, 1s)
+  for time in [-1ms, 0s] {
+    expect_same_poses(run.plan.redirect(time, next, 1s), direct, run.keys() + drawn(direct, 1s))
+  }
+}
+
+test "redirecting at the end of any plan is planning from its new layout" (seed: u32, kind: Kind) {
+  var rng = random.new(seed)
+  for run in redirects(seed, kind) {
+    next = layout_of(kind, edit rng, run.after)
+    direct = relayout.plan(run.after, next, 1s)
+    time = if rng.chance(0.5) { 1s } else { 1h }
+    expect_same_poses(run.plan.redirect(time, next, 1s), direct, run.keys() + drawn(direct, 1s))
+  }
+}

@@ -1,0 +1,95 @@
+// Makes runs of redirects at random, and works out from the ticket's words what each starts from.
+
+import random
+import relayout { Item, Plan, Pose }
+import ./model { find, is_inside, moves }
+import ./samples { Kind, layout_of, sample }
+
+// A plan, with what the model knows of it. `before` is the picture as a layout, and `leaving` has
+// each box with each parent that it's still leaving.
+pub data Run {
+  plan: Plan,
+  picture: List<Pose>,
+  before: List<Item>,
+  leaving: List<(Text, Text)>,
+  after: List<Item>,
+}
+
+// Returns when the moves start and end.
+pub fn Run.moving(self) -> (Duration, Duration) {
+  exits = Int(@before.any(item => find(@after, item.key) is none))
+  moving = 3 * Int(moves(@before, @after).any(move => move.from != move.to))
+  entrances = Int(@after.any(item => @start(item.key)?.opacity != 1.0))
+  total = max(exits + moving + entrances, 1)
+  (1s * exits / total, 1s * (exits + moving) / total)
+}
+
+pub fn Run.start(self, key: Str) -> Pose? { @picture.first_where(each => each.key == key) }
+
+pub fn Run.redirect(self, time: Duration, after: [Item]) -> Run {
+  picture = @plan.frame(time)
+  seen = picture.map(each => each.key)
+  (start, end) = @moving()
+  is_early = time <= 0s or time < start
+  before = picture.map(each => Item {
+    key: each.key,
+    rect: each.rect,
+    parent: seen_parent(if is_early { @before } else { @after }, seen, each.key),
+  })
+
+  leaving = if is_early { @leaving } else if time < end { @caught_leaving(seen) } else { [] }
+  Run { plan: @plan.redirect(time, after, 1s), picture, before, leaving, after }
+}
+
+fn seen_parent(layout: [Item], seen: [Text], key: Str) -> Text? {
+  parent = try find(layout, key)?.parent
+  if seen.has(parent) { parent } else { seen_parent(layout, seen, parent) }
+}
+
+// Returns each box with each parent that it leaves in this plan, or was leaving already.
+pub fn Run.departures(self) -> List<(Text, Text)> {
+  changed = @before.filter(item => item.parent != find(@after, item.key)?.parent)
+  changed.filter_map(item => (item.key, try item.parent)) + @leaving
+}
+
+fn Run.caught_leaving(self, seen: [Text]) -> List<(Text, Text)> {
+  all = @departures()
+  var found = Set.of(all), size = 0
+  while size < found.size {
+    size = found.size
+    for (key, gone) in found.keys().filter(((_, parent)) => not seen.has(parent)) {
+      found.extend(all.filter(((child, _)) => child == gone).map(((_, outer)) => (key, outer)))
+    }
+  }
+
+  found.keys().filter(((key, parent)) => {
+    seen.has(key) and seen.has(parent) and key != parent and not is_inside(@after, parent, key)
+  })
+}
+
+pub fn first_run(kind: Kind, edit rng: random.Rng) -> Run {
+  (before, after) = sample(kind, edit rng)
+  plan = relayout.plan(before, after, 1s)
+  Run { picture: plan.frame(0s), plan, before, leaving: [], after }
+}
+
+// Returns some redirects in a row. A few go to the same layout again, or to just what's on screen.
+pub fn redirects(seed: u32, kind: Kind) -> List<Run> {
+  var rng = random.new(seed), found = List<Run>()
+  var run = first_run(kind, edit rng)
+  for _ in 0..6 {
+    (start, end) = run.moving()
+    edges = [-1ms, 0s, start - 1us, start, end - 1us, end, end + 1ms, 1s]
+    time = if rng.chance(0.3) { edges[rng.below(edges.size)] } else { rng.below(1000) * 1ms }
+    after = match rng.below(8) {
+      0 => run.after
+      1 => run.redirect(time, []).before
+      else => layout_of(kind, edit rng, run.redirect(time, []).before)
+    }
+
+    run = run.redirect(time, after)
+    found.push(run)
+  }
+
+  found
+}
