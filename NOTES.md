@@ -55,7 +55,7 @@ A redirected plan's old layout is the *picture*: the frame that the first plan s
 - The picture's order, levels and lifted marks last until the exits are over.
 - A box that isn't in the picture is forgotten, and enters like any other.
 - At a plan's start and during its exits, the picture is nested as that plan's old layout is, and after that as its new one is. A parent that can't be seen is skipped, for the nearest outer one that can.
-- A box that's caught leaving a parent during the moves is still leaving it, through further redirects, until some plan's moves have ended. It's stacked and lifted with that parent as any box that changes parents is. That doesn't make the two related.
+- A box that's caught leaving a parent during the moves is still leaving it, through further redirects, until some plan's moves have ended. It's stacked and lifted with that parent as any box that changes parents is. That doesn't make the two related. If either of two parents could give way, and the new layout has neither's box, it's the one whose box is lower in the picture.
 - A partly faded box that leaves fades out from the opacity that it has, and can be seen until the exits are over. One that stays keeps its opacity until the entrances, and counts as an entrance when the time is shared.
 - A box that's lifted in the picture is listed as lifted, and stays lifted until the moves end or it has faded out. If nothing moves, the moves end when the exits do, and no other box is lifted with it.
 - Covering goes by the order in the picture and in the new layout.

@@ -51,7 +51,7 @@ fn during_moves(earlier: Departures, all: Map<Text, Track>) -> Departures {
 data Seen { earlier_level: Size, level: Size, nesting_level: Size }
 
 // Leaves out the parents that can't be seen. One that's now nested in the box has given way for
-// good, or else the two could end up leaving each other, and change places at every redirect.
+// good, or else the two would end up leaving each other, and either might be put on top.
 fn renumbered(
   earlier: Departures,
   all: Map<Text, Track>,

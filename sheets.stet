@@ -85,9 +85,10 @@ pub fn positions(all: [Sheet]) -> Map<Text, Size> {
   ids
 }
 
-// A box that leaves can't be seen by then, so it goes at the bottom.
+// A box that leaves can't be seen by then, so it goes at the bottom. Of those, the one that
+// starts higher comes first, and so keeps its old parent if two are leaving each other.
 fn Sheet.rank(self) -> Int {
-  spot = @change.after else return -1
+  spot = @change.after else return -1 - @change.start_level()
   if @is_lid { 2 * spot.last_nested_level + 1 } else { 2 * spot.level }
 }
 

@@ -5,7 +5,8 @@
 import random
 import relayout { Item, Plan }
 import ./helpers { box, drawn, pose, tile }
-import ./model { coverings, find, path }
+import ./model { coverings, coverings_from, find, path }
+import ./runs { Run, redirects }
 import ./samples { Kind, sample }
 
 // Nests boxes at random. Most keep the parent that they had in `earlier`, and a few are left out.
@@ -51,9 +52,18 @@ fn holders(bonds: [(Text, Text)], key: Text) -> List<Text> {
 // too, unless the nesting turns inside out, or that parent is bound to be above it already. The
 // boxes are taken from the bottom of the new layout up.
 fn binding(before: [Item], after: [Item]) -> List<(Text, Text)> {
+  binding_with(before, after, coverings(before, after), bonds_in(before))
+}
+
+fn binding_with(
+  before: [Item],
+  after: [Item],
+  covers: [(Text, Text)],
+  old_parents: [(Text, Text)],
+) -> List<(Text, Text)> {
   nestings = bonds_in(before) + bonds_in(after)
-  var bonds = bonds_in(after) + coverings(before, after)
-  for (key, parent) in bonds_in(before).sorted_by(((key, _)) => path(after, key)) {
+  var bonds = bonds_in(after) + covers
+  for (key, parent) in old_parents.sorted_by(((key, _)) => path(after, key)) {
     if not holders(nestings, parent).has(key) and not holders(bonds, parent).has(key) {
       bonds.push((key, parent))
     }
@@ -79,16 +89,18 @@ test "boxes move in the new layout's order, except to stay above what holds them
   for lane_count in [1, 4, 12] {
     before = forest(edit rng, [], lane_count)
     after = forest(edit rng, before, lane_count)
-    bonds = binding(before, after)
-    plan = relayout.plan(before, after, 1s)
-    order = drawn(plan, 500ms)
-    under = Map.of(order, key => (key, holders(bonds, key)))
-    for i, lower in order {
-      for upper in order[i + 1..] {
-        expect not under[lower].has(upper)
-        expect pose(plan, lower, 1s).level < pose(plan, upper, 1s).level
-          or is_held_up(under, plan, upper, lower)
-      }
+    expect_order(relayout.plan(before, after, 1s), 500ms, binding(before, after))
+  }
+}
+
+fn expect_order(plan: Plan, time: Duration, bonds: [(Text, Text)]) {
+  order = drawn(plan, time)
+  under = Map.of(order, key => (key, holders(bonds, key)))
+  for i, lower in order {
+    for upper in order[i + 1..] {
+      expect not under[lower].has(upper)
+      expect pose(plan, lower, 1s).level < pose(plan, upper, 1s).level
+        or is_held_up(under, plan, upper, lower)
     }
   }
 }
@@ -123,5 +135,74 @@ test "only a lifted box comes above a dialog that's on top in both layouts" (
   for n in 0..=10 {
     level = pose(plan, "dialog", n * 100ms).level
     expect plan.frame(n * 100ms).all(each => each.is_lifted or each.level <= level)
+  }
+}
+
+fn Run.binding(self) -> List<(Text, Text)> {
+  covers = coverings_from(drawn(@plan, 0s), @before, @after)
+
+  // Those that the new layout lacks are taken from the top of the picture down.
+  old_parents = (bonds_in(@before) + @leaving).sorted_by(((key, _)) => -pose(@plan, key, 0s).level)
+  binding_with(@before, @after, covers, old_parents)
+}
+
+fn expect_redirected_order(seed: u32) {
+  var rng = random.new(seed)
+  for lane_count in [1, 4, 12] {
+    before = forest(edit rng, [], lane_count)
+    after = forest(edit rng, before, lane_count)
+    plan = relayout.plan(before, after, 1s)
+    var run = Run { picture: plan.frame(0s), plan, before, leaving: [], after }
+    for step in 1..=6 {
+      next = forest(edit rng, run.after, lane_count)
+        .map(item => { tile(item.key, step * 1000, item.rect.top, item.parent) })
+
+      run = run.redirect(rng.below(900) * 1ms, next)
+      expect run.plan.lifted().is_empty()
+      expect_order(run.plan, 500ms, run.binding())
+    }
+  }
+}
+
+test "redirected boxes move in that order too, and above the parents that they're still leaving" (
+  seed: u32,
+) {
+  expect_redirected_order(seed)
+}
+
+test "so they do if two boxes that fade out are leaving each other" {
+  expect_redirected_order(2643780842)
+}
+
+test "a redirected box is above all that it's bound to be, and is lifted with that" (
+  seed: u32,
+  kind: Kind,
+) {
+  for run in redirects(seed, kind) {
+    (start, end) = run.moving()
+    if start == end { continue }
+    frame = run.plan.frame((start + end) / 2)
+    bonds = run.binding()
+    for i, upper in frame {
+      under = holders(bonds, upper.key)
+      expect not frame[i + 1..].any(each => under.has(each.key))
+      expect upper.is_lifted or not frame.any(each => each.is_lifted and under.has(each.key))
+    }
+  }
+}
+
+test "a redirected box that stands still is lifted only if it was, or along with another" (
+  seed: u32,
+  kind: Kind,
+) {
+  for run in redirects(seed, kind) {
+    lifted = run.plan.lifted()
+    bonds = run.binding() + run.departures()
+    for each in run.picture {
+      if find(run.after, each.key)?.rect == each.rect and lifted.has(each.key) {
+        expect each.is_lifted
+          or holders(bonds, each.key).any(key => key != each.key and lifted.has(key))
+      }
+    }
   }
 }
