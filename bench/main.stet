@@ -1,5 +1,5 @@
-// Times the planner on large layouts, and counts what it lifts. Its arguments, if it has any, are
-// the numbers of boxes to try.
+// Times plans and redirects on large layouts, and counts the lifts. Its arguments, if it has any,
+// are the numbers of boxes to try.
 
 import random
 import relayout { Item, Rect }
@@ -35,6 +35,44 @@ fn measure(title: Str, before: [Item], after: [Item]) {
   Console.print(
     "{title}: {drawn} boxes, {plan.lifted().size} lifted, {planned - start} to plan, {Clock.monotonic() - planned} a frame"
   )
+
+  redirected = Clock.monotonic()
+  back = plan.redirect(500ms, before, 1s)
+  Console.print(
+    "{title}, sent back: {back.lifted().size} lifted, {Clock.monotonic() - redirected} to redirect"
+  )
+}
+
+// Half of the boxes are columns, and the rest are cards that are each in any of those.
+fn scattered(count: Int, edit rng: random.Rng) -> List<Item> {
+  var layout = List.filled_by(count / 2, i => {
+    Item { key: "column {i}", rect: Rect(i * 100, 0, 100, count * 50) }
+  })
+
+  for i in 0..count / 2 {
+    column = layout[rng.below(count / 2)]
+    rect = Rect(column.rect.left, i * 50, 80, 40)
+    layout.push(Item { key: "card {i}", rect, parent: column.key })
+  }
+
+  layout
+}
+
+// No plan's moves ever end, so each card comes to be leaving nearly every column.
+fn measure_in_a_row(count: Int) {
+  var rng = random.new(1), times = List<Duration>()
+  first = scattered(count, edit rng)
+  var plan = relayout.plan(first, scattered(count, edit rng), 1s)
+  for _ in 0..1_000 {
+    after = scattered(count, edit rng)
+    start = Clock.monotonic()
+    plan = plan.redirect(500ms, after, 1s)
+    times.push(Clock.monotonic() - start)
+  }
+
+  Console.print(
+    "{count} boxes, redirected in a row: {plan.lifted().size} lifted, {times[0]} for the first, {times[999]} for the thousandth"
+  )
 }
 
 fn main() {
@@ -58,4 +96,6 @@ fn main() {
     cards = pile(count - 2, 0)
     measure("pile, over rows that swap", grid([0, 1], 1, 300) + cards, grid([1, 0], 1, 300) + cards)
   }
+
+  measure_in_a_row(300)
 }

@@ -1,6 +1,6 @@
 #!/bin/sh
-# Plans layouts of 3,000 boxes with an optimized build, which no other check makes, and compares how
-# many are lifted. A change that lifts fewer should lower the counts here.
+# Plans and redirects layouts of 3,000 boxes with an optimized build, which no other check makes, and
+# compares how many are lifted. A change that lifts fewer should lower the counts here.
 set -eu
 
 folder=$(mktemp -d)
@@ -11,11 +11,20 @@ stet build bench/main.stet -o "$folder/bench"
 sed 's/ lifted,.*/ lifted/' "$folder/printed" > "$folder/counts"
 diff - "$folder/counts" <<END
 list, last to first: 3000 boxes, 0 lifted
+list, last to first, sent back: 0 lifted
 list, shuffled: 3000 boxes, 2315 lifted
+list, shuffled, sent back: 2318 lifted
 list, reversed: 3000 boxes, 2979 lifted
+list, reversed, sent back: 2979 lifted
 grid, first removed: 2999 boxes, 53 lifted
+grid, first removed, sent back: 53 lifted
 grid, narrowed: 3000 boxes, 703 lifted
+grid, narrowed, sent back: 703 lifted
 grid, shuffled: 3000 boxes, 2549 lifted
+grid, shuffled, sent back: 2551 lifted
 pile, moved to another column: 3000 boxes, 0 lifted
+pile, moved to another column, sent back: 0 lifted
 pile, over rows that swap: 3000 boxes, 2999 lifted
+pile, over rows that swap, sent back: 2999 lifted
+300 boxes, redirected in a row: 147 lifted
 END

@@ -110,3 +110,11 @@ test "a parent that can't be seen is skipped for the nearest one that can" {
   reordered = first.redirect(150ms, [tile("pin", 100, 0), tile("tray", 50, 0)], 400ms)
   expect drawn(reordered, 200ms) == ["tray", "pin"]
 }
+
+test "a thousand redirects in a row keep no box that's gone" {
+  var plan = relayout.plan([], [tile("k0", 0, 0)], 400ms)
+  for i in 1..=1_000 {
+    plan = plan.redirect(300ms, [tile("k{i}", 0, 0)], 400ms)
+    expect plan.pose("k{i - 2}", 0s) is none and drawn(plan, 0s) == ["k{i - 1}"]
+  }
+}
