@@ -150,9 +150,7 @@ fn expect_redirected_order(seed: u32) {
   var rng = random.new(seed)
   for lane_count in [1, 4, 12] {
     before = forest(edit rng, [], lane_count)
-    after = forest(edit rng, before, lane_count)
-    plan = relayout.plan(before, after, 1s)
-    var run = Run { picture: plan.frame(0s), plan, before, leaving: [], after }
+    var run = Run.between(before, forest(edit rng, before, lane_count))
     for step in 1..=6 {
       next = forest(edit rng, run.after, lane_count)
         .map(item => { tile(item.key, step * 1000, item.rect.top, item.parent) })

@@ -1,9 +1,9 @@
 // Plays generated runs of redirects, and holds each plan to the rules in NOTES.md.
 
 import random
-import relayout { Plan }
-import ./helpers { drawn, pose }
-import ./model { find, is_always_inside, is_within, moves, path }
+import relayout { Item, Plan }
+import ./helpers { corner, drawn, pose, tile }
+import ./model { collisions, find, is_always_inside, is_within, moves, path }
 import ./rules { expect_no_jumps, expect_pair, expect_shows, expect_stays_inside }
 import ./runs { Run, first_run, redirects }
 import ./samples { Kind, layout_of }
@@ -116,6 +116,39 @@ test "if the picture is opaque and has no lifts, boxes go the way that they woul
       expect times.all(
         time => pose(run.plan, item.key, time).rect == pose(direct, item.key, time).rect
       )
+    }
+  }
+}
+
+// Far from the rest, it slides by as much as the moves have gone.
+fn with_pacer(layout: [Item], x: Int) -> List<Item> { layout + [tile("pacer", x, 9000)] }
+
+test "if no straight moves would collide, none is delayed or bent, whatever is lifted already" (
+  seed: u32,
+  kind: Kind,
+) {
+  var rng = random.new(seed)
+  for run in redirects(seed, kind) {
+    first = Run.between(with_pacer(run.before, 0), with_pacer(run.after, 0))
+    var after = with_pacer(layout_of(kind, edit rng, run.after), 1_000_000)
+    before = first.redirect(500ms, []).before
+
+    // A box that would collide gets a new key, so that it leaves and another enters.
+    rivals = collisions(before, after).map(((key, _)) => key)
+    for edit item in after {
+      if rivals.has(item.key) { item.key += " again" }
+      if item.parent is some(parent) and rivals.has(parent) { item.parent = "{parent} again" }
+    }
+
+    plan = first.redirect(500ms, after).plan
+    expect plan.lifted().is_empty() == plan.frame(0s).all(each => not each.is_lifted)
+    for time in times {
+      done = corner(plan, "pacer", time).0
+      for move in moves(before, after) {
+        (x, y) = corner(plan, move.key, time)
+        expect (x - move.from.left - (move.to.left - move.from.left) * done / 1_000_000).abs() <= 1
+        expect (y - move.from.top - (move.to.top - move.from.top) * done / 1_000_000).abs() <= 1
+      }
     }
   }
 }

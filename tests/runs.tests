@@ -69,6 +69,10 @@ fn Run.caught_leaving(self, seen: [Text]) -> List<(Text, Text)> {
 
 pub fn first_run(kind: Kind, edit rng: random.Rng) -> Run {
   (before, after) = sample(kind, edit rng)
+  Run.between(before, after)
+}
+
+pub fn Run.between(before: [Item], after: [Item]) -> Run {
   plan = relayout.plan(before, after, 1s)
   Run { picture: plan.frame(0s), plan, before, leaving: [], after }
 }
