@@ -50,26 +50,60 @@ pub fn changes(before: [Item], after: [Item]) -> Map<Text, Change> fails BadLayo
   }
 
   claim if succeeds { is_sound(result, :before) and is_sound(result, :after) }
-
+  claim if succeeds { start_at_rest(result) and start_stacked(result) }
   claim if succeeds { tells_strangers(result, before, after) }
 
   var start = Map<Text, Change>()
-  for key, spot in spots(before, :before) {
-    start[key] = Change { before: spot, after: none, look: Look.at_rest(spot.level, opaque) }
+  old_spots = spots(before, :before)
+  for key, spot in old_spots {
+    invariant every each: Text {
+      start.get(each)
+        == if _rest.has(each) { none } else { old_spots.get(each).map(at => at_rest(at)) }
+    }
+
+    start[key] = at_rest(spot)
   }
 
   heading_for(start, after)
 }
 
+fn at_rest(spot: Spot) -> Change {
+  Change { before: spot, after: none, look: Look.at_rest(spot.level, opaque) }
+}
+
 // Gives a new layout to some boxes that have only an old one, and adds those that enter.
 pub fn heading_for(start: Map<Text, Change>, after: [Item]) -> Map<Text, Change> fails BadLayout {
+  proved require every _, change in start { change.after is none }
+  proved require is_sound(start, :before) and start_stacked(start)
+
+  claim never panics
+  claim terminates
+  claim fails == not is_valid(after)
+  claim if succeeds { start_from(result, start) and records(result, :after, after) }
+  claim if succeeds {
+    is_sound(result, :before) and is_sound(result, :after) and start_stacked(result)
+  }
+
+  new_spots = spots(after, :after)
   var paired = copy start
-  for key, spot in spots(after, :after) {
-    look = start.get(key)?.look else Look.at_rest(spot.level, 0)
-    paired[key] = Change { before: start.get(key)?.before, after: spot, look }
+  for key, spot in new_spots {
+    invariant every each: Text {
+      paired.get(each)
+        == if new_spots.get(each) is some(at) and not _rest.has(each) {
+          some(arriving(start.get(each), at))
+        } else {
+          start.get(each)
+        }
+    }
+
+    paired[key] = arriving(start.get(key), spot)
   }
 
   paired
+}
+
+fn arriving(start: Change?, spot: Spot) -> Change {
+  Change { before: start?.before, after: spot, look: start?.look else Look.at_rest(spot.level, 0) }
 }
 
 fn spots(items: [Item], side: Side) -> Map<Text, Spot> fails BadLayout {
@@ -95,7 +129,7 @@ fn spots(items: [Item], side: Side) -> Map<Text, Spot> fails BadLayout {
 
   claim if succeeds {
     every _, spot in result {
-      if spot.parent is some(parent) { result.get(parent) is some(outer) and outer.holds(spot) }
+      if spot.parent is some(parent) { result.get(parent) is some(outer) and outer.encloses(spot) }
     }
   }
 
@@ -256,16 +290,57 @@ pub spec fn tells_strangers(paired: Map<Text, Change>, before: [Item], after: [I
   }
 }
 
-// On one side, each box has its own level, which is in its parent's range.
+// On one side, each box has its own level, and its range of levels is in its parent's.
 pub spec fn is_sound(paired: Map<Text, Change>, side: Side) -> Bool {
   every key, change in paired {
     if change.on(side) is some(spot) {
       (every other, each in paired { key == other or each.on(side)?.level != spot.level })
         and if spot.parent is some(parent) {
-          paired.get(parent) is some(outer) and outer.on(side) is some(below) and below.holds(spot)
+          paired.get(parent) is some(outer)
+            and outer.on(side) is some(below)
+            and below.encloses(spot)
         }
     }
   }
+}
+
+// The boxes that can be seen at the start are those of the old layout. Each has its own level, the
+// lifted ones are on top, and each is above all that it's nested in and is lifted along with that.
+pub spec fn start_stacked(paired: Map<Text, Change>) -> Bool {
+  every key, a in paired {
+    a.is_seen_if_there() and every other, b in paired { key == other or a.starts_stacked_with(b) }
+  }
+}
+
+pub spec fn Change.is_seen_if_there(self) -> Bool {
+  if @before is none { @look.opacity == 0 and not @starts_lifted() } else { @look.opacity > 0 }
+}
+
+pub spec fn Change.starts_stacked_with(self, other: Change) -> Bool {
+  if @before is some(own) and other.before is some(theirs) {
+    @look.height.can_stack_with(other.look.height)
+      and if theirs.holds(own) { @look.height.rests_on(other.look.height) }
+  }
+}
+
+// The old layout's boxes start out opaque, in its order, and not lifted.
+pub spec fn start_at_rest(paired: Map<Text, Change>) -> Bool {
+  every _, change in paired {
+    not change.starts_lifted()
+      and if change.before is some(spot) { change.look == Look.at_rest(spot.level, opaque) }
+  }
+}
+
+// The old layout has just these boxes, with these spots and looks.
+pub spec fn start_from(paired: Map<Text, Change>, start: Map<Text, Change>) -> Bool {
+  every key: Text {
+    paired.get(key)?.before == start.get(key)?.before
+      and if start.get(key) is some(first) { paired.get(key)?.look == first.look }
+  }
+}
+
+pub spec fn Spot.encloses(self, other: Spot) -> Bool {
+  @holds(other) and other.last_nested_level <= @last_nested_level
 }
 
 pub spec fn Spot.is_for(self, item: Item) -> Bool { @rect == item.rect and @parent == item.parent }
@@ -278,10 +353,11 @@ pub spec fn Change.slide(self) -> Slide? {
   Slide { from: first.rect, to: last.rect }
 }
 
-// No two boxes that must avoid each other would collide if all slid straight at once.
+// No box starts out lifted, and no two that must avoid each other would collide if all slid
+// straight at once.
 pub spec fn are_quiet(paired: Map<Text, Change>) -> Bool {
   every key, a in paired {
-    every other, b in paired {
+    not a.starts_lifted() and every other, b in paired {
       if key != other
           and a.must_avoid(b)
           and a.slide() is some(first)

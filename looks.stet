@@ -17,8 +17,17 @@ pub fn Look.at_rest(level: Size, opacity: Opacity) -> Look {
 
 // It rounds toward the start, so however faint a box is, it can be seen until its fade is over.
 pub fn fade(from: Opacity, to: Opacity, progress: Progress) -> Opacity {
+  claim never panics
+  claim if progress == 0 or from == to { result == from }
+  claim if progress == whole { result == to }
+
   from + (to - from) * progress / whole
 }
 
 // Returns an opacity as a number from 0.0 to 1.0.
-pub fn fraction(opacity: Opacity) -> F64 { F64(opacity) / F64(opaque) }
+pub fn fraction(opacity: Opacity) -> F64 {
+  claim (result > 0.0) == (opacity > 0) and (result == 0.0) == (opacity == 0)
+  claim (result == 1.0) == (opacity == opaque)
+
+  F64(opacity) / F64(opaque)
+}

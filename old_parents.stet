@@ -17,6 +17,8 @@ pub fn kept(all: [Sheet]) -> List<List<Size>> {
   children = children_in_either_layout(all)
   var under = sheets_under(all)
   for id, sheet in all {
+    invariant under.size == all.size and found.size == all.size
+
     if sheet.old_parents.is_empty() { continue }
     held = held_by(children, id)
     parents = sheet.old_parents.filter(parent => not (under[parent].has(id) or held.has(parent)))
@@ -86,6 +88,8 @@ fn held_by(children: [List<Size>], outer: Size) -> BitSet {
 
   var seen = BitSet(), pending: List<Size> = [outer]
   for _ in 0..=children.size {
+    invariant every each in pending { each < children.size }
+
     id = pending.pop() else break
     for child in children[id] {
       if seen.add(child) { pending.push(child) }

@@ -30,6 +30,7 @@ pub fn choose(changes: Map<Text, Change>, limits: Limits) -> Map<Text, Choice> {
   claim never panics
   claim terminates
   claim are_safe(result, changes) and stay_in_panes(result, changes)
+  claim keep_lifts(result, changes)
   claim if are_quiet(changes) {
     every _, choice in result { choice == plain }
   }
@@ -104,7 +105,7 @@ fn place_all(all: [Traveler], scores: [Score], limits: Limits) -> List<Choice> {
 
   claim never panics
   claim terminates
-  claim keep_apart(all, result) and keep_to_panes(all, result)
+  claim keep_apart(all, result) and keep_to_panes(all, result) and stay_lifted(all, result)
   claim if can_go_together(all) { result.all(choice => choice == plain) }
 
   var planner = Planner(all, limits)
@@ -188,7 +189,7 @@ fn Planner.new(all: [Traveler], limits: Limits) -> Planner {
   proved require are_travelers(all) and limits.waves >= 1
 
   claim never panics
-  claim result.all == all and result.is_plain()
+  claim result.all == all and if can_go_together(all) { result.is_plain() }
   claim every id, each in all { (result.placed[id] is none) == each.moves() }
 
   var placed = List<(Course, Route)?>(), layers = List.filled(2, List<Occupant>())
@@ -222,7 +223,7 @@ fn Planner.choices(self) -> List<Choice> {
   proved require @placed.all(each => each is not none)
 
   claim never panics
-  claim keep_apart(@all, result) and keep_to_panes(@all, result)
+  claim keep_apart(@all, result) and keep_to_panes(@all, result) and stay_lifted(@all, result)
   claim if @is_plain() { result.all(choice => choice == plain) }
 
   found = List.filled_by(@all.size, id => {
@@ -334,7 +335,7 @@ fn Planner.lift(edit self, id: Size) {
 
 // Returns false, and changes nothing, if the box doesn't fit.
 fn Planner.place(edit self, id: Size, course: Course) -> Bool {
-  proved require @is_next(id) and course.layer < @layers.size
+  proved require @is_next(id) and @all[id].lowest_layer() <= course.layer < @layers.size
   proved require @fences[id].in_panes.allows(course.bend)
 
   claim never panics
@@ -442,6 +443,12 @@ pub spec fn are_safe_pair(a: Change, own: Choice, b: Change, theirs: Choice) -> 
       and own.route(a) is some(first)
       and theirs.route(b) is some(second) {
     first.safe_orders(second).allow(own.wave, theirs.wave)
+  }
+}
+
+pub spec fn keep_lifts(choices: Map<Text, Choice>, changes: Map<Text, Change>) -> Bool {
+  every key, change in changes {
+    if change.starts_lifted() and choices.get(key) is some(choice) { choice.layer > 0 }
   }
 }
 

@@ -8,13 +8,15 @@ part proofs/relayout
 
 import ./departures { Departures }
 import ./geometry { Progress, Slide }
-import ./layouts { Change, has_key, is_nested, is_sound, is_valid, must_keep_apart }
+import ./layouts { Change, has_key, is_nested, is_sound, is_valid, must_keep_apart, start_stacked }
 import ./pictures
 import ./planner
 import ./routes
 import ./stacking
 import ./timing { Phases, Timeline }
-import ./tracks { Track, all_clear, all_covered, all_in_panes, all_plain, all_stacked, follow }
+import ./tracks {
+  Track, all_clear, all_covered, all_in_panes, all_nested, all_plain, all_stacked, follow,
+}
 import ./travelers { Traveler }
 
 pub type Height = stacking.Height
@@ -63,6 +65,7 @@ fn Options.limits(self, moving_time: Duration, box_count: Size) -> planner.Limit
 
 pub type Plan { tracks: Map<Text, Track>, timeline: Timeline, leaving: Departures }
   claim all_clear(@tracks) and all_stacked(@tracks) and @timeline.duration > 0s
+  claim all_nested(@tracks, :before) and all_nested(@tracks, :after)
 
 // Plans the change from one layout to another. A box is known in both by its key.
 pub fn plan(
@@ -132,6 +135,43 @@ pub fn Plan.redirect(
   duration: Duration,
   options: Options = Options {},
 ) -> Plan fails BadLayout | BadDuration {
+  // Any plan can be redirected at any time, to any valid layout.
+  claim never panics
+  claim terminates
+  claim fails == (duration <= 0s or not is_valid(after))
+
+  // The new plan starts exactly at what was on screen, and ends exactly at the new layout.
+  claim if succeeds {
+    every key: Text { result.seen(key, 0s) == @seen(key, time) }
+  }
+
+  claim if succeeds {
+    result.shows(after, duration) and result.duration() == duration
+  }
+
+  // There's a pose at any moment for each box of those two, and the rest are forgotten.
+  claim if succeeds {
+    every key: Text {
+      every later: Duration {
+        (result.pose(key, later) is not none)
+          == (@seen(key, time) is not none or has_key(after, key))
+      }
+    }
+  }
+
+  // A box that stays and is opaque is so all the way, and one that's in its new place never moves.
+  claim if succeeds {
+    every last in after {
+      if @seen(last.key, time) is some(first) {
+        every later: Duration {
+          result.pose(last.key, later) is some(pose)
+            and (first.opacity != 1.0 or pose.opacity == 1.0)
+            and (first.rect != last.rect or pose.rect == first.rect)
+        }
+      }
+    }
+  }
+
   if duration <= 0s { fail BadDuration { duration } }
   instant = @timeline.at(time)
   picture = pictures.at(@tracks, instant)
@@ -145,6 +185,15 @@ fn plan_for(
   duration: Duration,
   options: Options,
 ) -> Plan {
+  proved require is_sound(changes, :before) and is_sound(changes, :after) and start_stacked(changes)
+  proved require duration > 0s
+
+  claim never panics
+  claim terminates
+  claim result.duration() == duration and follow(result.tracks, changes)
+  claim all_covered(result.tracks) and all_in_panes(result.tracks)
+  claim if layouts.are_quiet(changes) { all_plain(result.tracks) }
+
   phases = Phases {
     has_exits: changes.any((_, change) => change.after is none),
     has_moves: changes.any((_, change) => change.is_move()),
@@ -161,7 +210,7 @@ fn tracks_for(
   leaving: Departures,
   limits: planner.Limits,
 ) -> Map<Text, Track> {
-  proved require is_sound(changes, :before) and is_sound(changes, :after) and limits.waves >= 1
+  proved require is_sound(changes, :after) and start_stacked(changes) and limits.waves >= 1
 
   claim never panics
   claim terminates
@@ -277,6 +326,11 @@ spec fn slide_of(before: [Item], after: [Item], key: Str) -> Slide? {
   first = before.first_where(item => item.key == key) else return none
   last = after.first_where(item => item.key == key) else return none
   Slide { from: first.rect, to: last.rect }
+}
+
+// Returns a box's pose if it can be seen, which is just when it's in the frame.
+spec fn Plan.seen(self, key: Str, time: Duration) -> Pose? {
+  if @pose(key, time) is some(pose) and pose.opacity > 0.0 { pose } else { none }
 }
 
 // Every box of the layout is in its place, opaque and not lifted, and no other box can be seen.

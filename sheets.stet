@@ -59,7 +59,7 @@ fn with_old_parents(all: [Sheet], leaving: Departures) -> List<Sheet> {
   })
 
   all.map(sheet => {
-    if sheet.is_lid { return sheet }
+    if sheet.is_lid { return Sheet { ..sheet, old_parents: [] } }
     var old_parents = List<Size>()
     if sheet.change.parent_left() is some(key) and ids.get(key) is some(id) { old_parents.push(id) }
     if leaving.get(sheet.key) is some(levels) {

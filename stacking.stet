@@ -181,13 +181,13 @@ fn draw(edit order: Set<Size>, id: Size, all: [Sheet]) {
   order.add(id)
 }
 
-// Each box has its own level, the lifted ones are above the rest, and each box is above its new
-// parent and is lifted along with it.
+// Each box has its own level, the lifted ones are above the rest, and each box is above all that
+// it ends up nested in, and is lifted along with that.
 pub spec fn are_stacked(found: Map<Text, Height>, changes: Map<Text, Change>) -> Bool {
   (every key: Text { found.has(key) == changes.has(key) }) and every key, own in found {
     every other, theirs in found {
       (key == other or own.can_stack_with(theirs))
-        and if new_parent(changes, key) == other { own.rests_on(theirs) }
+        and if ends_up_in(changes, key, other) { own.rests_on(theirs) }
     }
   }
 }
@@ -218,6 +218,6 @@ pub spec fn Height.rests_on(self, parent: Height) -> Bool {
   @level > parent.level and (@is_lifted or not parent.is_lifted)
 }
 
-spec fn new_parent(changes: Map<Text, Change>, key: Str) -> Text? {
-  changes.get(key)?.after?.parent
+spec fn ends_up_in(changes: Map<Text, Change>, inner: Str, outer: Str) -> Bool {
+  changes.get(inner) is some(a) and changes.get(outer) is some(b) and b.ends_up_holding(a)
 }

@@ -189,6 +189,7 @@ pub fn Timeline.has_moves(self) -> Bool { @stages.any(((stage, _)) => stage is :
 // Any time before the start counts as the start, and any time after the end as the end.
 pub fn Timeline.at(self, time: Duration) -> Instant {
   claim never panics
+  claim if result.stage is :wave(_, _) { @has_moves() }
   claim if time <= 0s {
     result == first_instant
   } else if time >= @duration {

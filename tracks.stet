@@ -3,7 +3,7 @@
 part proofs/tracks
 
 import ./geometry { Length, Progress, Rect, whole }
-import ./layouts { Change, Spot, is_above, is_sound }
+import ./layouts { Change, Spot, is_above, is_sound, start_stacked }
 import ./looks { Look, fade, opaque }
 import ./planner { Choice, are_safe }
 import ./routes { Leg, Route }
@@ -41,7 +41,7 @@ pub fn lay_out(
   choices: Map<Text, Choice>,
   heights: Map<Text, Height>,
 ) -> Map<Text, Track> {
-  proved require is_sound(changes, :before) and is_sound(changes, :after)
+  proved require is_sound(changes, :after) and start_stacked(changes)
   proved require are_stacked(heights, changes) and are_safe(choices, changes)
   proved require every key, height in heights {
     height.is_lifted or (choices.get(key)?.layer else 0) == 0
@@ -83,9 +83,9 @@ pub fn Track.is_lifted(self) -> Bool { @trip is some(trip) and trip.height.is_li
 
 pub fn Track.pose(self, key: Str, instant: Instant) -> Pose {
   claim result.key == key
-  claim if instant == first_instant { shows_spot(result, @change.before) }
+  claim if instant == first_instant { shows_start(result, @change) }
   claim if instant == last_instant { shows_spot(result, @change.after) }
-  claim if @change.before is not none and @change.after is not none { result.opacity == 1.0 }
+  claim if @change.stays() and @change.look.opacity == opaque { result.opacity == 1.0 }
   claim if @change.before is some(spot) and @change.after?.rect == spot.rect {
     result.rect == spot.rect
   }
@@ -206,6 +206,16 @@ pub spec fn plain_progress(instant: Instant) -> Progress {
   }
 }
 
+pub spec fn shows_start(pose: Pose, change: Change) -> Bool {
+  if change.before is some(spot) {
+    pose.rect == spot.rect
+      and pose.height() == change.look.height
+      and pose.opacity == looks.fraction(change.look.opacity)
+  } else {
+    pose.opacity == 0.0
+  }
+}
+
 pub spec fn shows_spot(pose: Pose, spot: Spot?) -> Bool {
   if spot is some(at) {
     pose.rect == at.rect and pose.opacity == 1.0 and not pose.is_lifted
@@ -223,16 +233,33 @@ pub spec fn all_clear(tracks: Map<Text, Track>) -> Bool {
 }
 
 // In each phase, every box that can be seen has its own level, the lifted ones are on top, and a
-// box that keeps its parent is above it.
+// box is above all that it's nested in then.
 pub spec fn all_stacked(tracks: Map<Text, Track>) -> Bool {
   every key, a in tracks {
-    every other, b in tracks {
-      (key == other or a.can_stack_with(b)) and if a.change.keeps_parent(other) { a.rests_on(b) }
+    a.change.is_seen_if_there() and every other, b in tracks {
+      (key == other or a.can_stack_with(b))
+        and if b.change.ends_up_holding(a.change) and a.change.stays() and b.change.stays() {
+          a.rests_on(b)
+        }
     }
   }
 }
 
-// In each phase, a box is above one that it covers and all that's nested in that.
+// In each layout, every box has its own level, and its range of levels is in its parent's.
+pub spec fn all_nested(tracks: Map<Text, Track>, side: layouts.Side) -> Bool {
+  every key, track in tracks {
+    if track.change.on(side) is some(spot) {
+      (every other, each in tracks { key == other or each.change.on(side)?.level != spot.level })
+        and if spot.parent is some(parent) {
+          tracks.get(parent) is some(outer)
+            and outer.change.on(side) is some(below)
+            and below.encloses(spot)
+        }
+    }
+  }
+}
+
+// Once the exits are over, a box is above one that it covers and all that's nested in that.
 pub spec fn all_covered(tracks: Map<Text, Track>) -> Bool {
   every _, a in tracks {
     every outer, b in tracks {
@@ -254,9 +281,7 @@ pub spec fn all_in_panes(tracks: Map<Text, Track>) -> Bool {
 }
 
 spec fn Track.can_stack_with(self, other: Track) -> Bool {
-  (if @change.before is some(own) and other.change.before is some(theirs) {
-    own.level != theirs.level
-  })
+  @change.starts_stacked_with(other.change)
     and (if @change.after is some(own) and other.change.after is some(theirs) {
       own.level != theirs.level
     })
@@ -265,9 +290,9 @@ spec fn Track.can_stack_with(self, other: Track) -> Bool {
     }
 }
 
+// From the end of the exits on, this box is above the other, and is lifted if that is.
 spec fn Track.rests_on(self, lower: Track) -> Bool {
-  is_above(@change.before, lower.change.before)
-    and is_above(@change.after, lower.change.after)
+  is_above(@change.after, lower.change.after)
     and @trip is some(own)
     and lower.trip is some(theirs)
     and own.height.rests_on(theirs.height)

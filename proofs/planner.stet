@@ -49,6 +49,10 @@ spec fn keep_to_panes(all: [Traveler], choices: [Choice]) -> Bool {
   }
 }
 
+spec fn stay_lifted(all: [Traveler], choices: [Choice]) -> Bool {
+  choices.size == all.size and every id, own in all { choices[id].layer >= own.lowest_layer() }
+}
+
 // Each box that has been placed has room in its panes for its bend.
 spec fn are_fenced(placed: [(Course, Route)?], limits: [Fence]) -> Bool {
   placed.size == limits.size and every id, each in placed {
@@ -58,13 +62,13 @@ spec fn are_fenced(placed: [(Course, Route)?], limits: [Fence]) -> Bool {
 
 // The layers hold just the boxes that have been placed, which include all that stand still.
 spec fn are_placed(all: [Traveler], placed: [(Course, Route)?], layers: [List<Occupant>]) -> Bool {
-  layers.size >= 1
+  layers.size >= 2
     and placed.size == all.size
     and (every id, each in placed {
-      (all[id].moves() or each?.0 == Course {})
+      (all[id].moves() or each?.0 == Course.lowest(all[id]))
         and if each is some((course, route)) {
           all[id].straight.bent(course.bend) == route
-            and course.layer < layers.size
+            and all[id].lowest_layer() <= course.layer < layers.size
             and layers[course.layer].any(occupant => occupant.id == id)
         }
     })
@@ -208,10 +212,11 @@ proof fn Planner.links_are_kept(
   }
 }
 
-// No two boxes that must avoid each other would collide if all went straight at once.
+// No box starts out lifted, and no two that must avoid each other would collide if all went
+// straight at once.
 spec fn can_go_together(all: [Traveler]) -> Bool {
   every i, a in all {
-    every j, b in all {
+    not a.change.starts_lifted() and every j, b in all {
       if i != j and a.change.must_avoid(b.change) { a.straight.can_go_with(b.straight) }
     }
   }

@@ -21,7 +21,7 @@ proof fn Plan.no_strangers_meet(self, before: [Item], after: [Item], changes: Ma
 }
 
 proof fn Plan.no_parent_covers(self, before: [Item], after: [Item], changes: Map<Text, Change>) {
-  require follow(@tracks, changes), is_sound(changes, :after)
+  require follow(@tracks, changes), is_sound(changes, :before), is_sound(changes, :after)
   require layouts.records(changes, :before, before), layouts.records(changes, :after, after)
 
   claim @keeps_parents_below(before, after)
@@ -44,7 +44,7 @@ proof fn Plan.nothing_comes_through(
   after: [Item],
   changes: Map<Text, Change>,
 ) {
-  require follow(@tracks, changes), all_covered(@tracks)
+  require follow(@tracks, changes), all_covered(@tracks), layouts.start_at_rest(changes)
   require layouts.records(changes, :before, before), layouts.records(changes, :after, after)
 
   claim @keeps_covered_below(before, after)
@@ -117,7 +117,7 @@ proof fn nestings_are_recorded(before: [Item], after: [Item], changes: Map<Text,
 proof fn Plan.nothing_is_needless(self, before: [Item], after: [Item], changes: Map<Text, Change>) {
   require follow(@tracks, changes), layouts.tells_strangers(changes, before, after)
   require layouts.records(changes, :before, before), layouts.records(changes, :after, after)
-  require if layouts.are_quiet(changes) { all_plain(@tracks) }
+  require layouts.start_at_rest(changes), if layouts.are_quiet(changes) { all_plain(@tracks) }
 
   claim if not any_would_collide(before, after) { @just_slides(before, after) }
 
@@ -168,7 +168,7 @@ proof fn Plan.slides_if_plain(self, before: [Item], after: [Item]) {
     slide_of(before, after, key) == @tracks.get(key)?.change.slide()
   }
 
-  require all_plain(@tracks)
+  require all_plain(@tracks), every _, track in @tracks { not track.change.starts_lifted() }
 
   claim @just_slides(before, after)
 

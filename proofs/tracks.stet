@@ -7,7 +7,7 @@ pub proof fn plain_boxes_slide(track: Track, key: Str, instant: Instant) {
 
   spec pose = track.pose(key, instant)
 
-  claim not pose.is_lifted
+  claim if not track.change.starts_lifted() { not pose.is_lifted }
   claim if track.change.slide() is some(slide) { pose.rect == slide.at(plain_progress(instant)) }
 }
 
@@ -21,7 +21,7 @@ pub proof fn poses_stack(tracks: Map<Text, Track>, a: Str, b: Str, instant: Inst
     one.height().can_stack_with(other.height())
   }
 
-  claim if tracks[a].change.keeps_parent(b) { one.height().rests_on(other.height()) }
+  claim if tracks[b].change.always_holds(tracks[a].change) { one.height().rests_on(other.height()) }
 }
 
 pub proof fn rules_carry_over(
@@ -42,7 +42,10 @@ pub proof fn poses_cover(tracks: Map<Text, Track>, a: Str, b: Str, c: Str, insta
   require tracks[a].change.covers(tracks[b].change)
   require c == b or tracks[b].change.always_holds(tracks[c].change)
 
-  claim tracks[a].pose(a, instant).height().rests_on(tracks[c].pose(c, instant).height())
+  claim if instant.stage is not :exits
+      or tracks[a].change.look.height.rests_on(tracks[c].change.look.height) {
+    tracks[a].pose(a, instant).height().rests_on(tracks[c].pose(c, instant).height())
+  }
 }
 
 pub proof fn poses_keep_to_panes(
