@@ -368,10 +368,6 @@ pub spec fn are_quiet(paired: Map<Text, Change>) -> Bool {
   }
 }
 
-pub spec fn Change.keeps_parent(self, parent: Str) -> Bool {
-  @before?.parent == parent and @after?.parent == parent
-}
-
 pub spec fn Change.on(self, side: Side) -> Spot? {
   if side is :before { @before } else { @after }
 }
@@ -404,7 +400,7 @@ pub spec fn must_keep_apart(before: [Item], after: [Item], a: Str, b: Str) -> Bo
   are_strangers(before, a, b) and are_strangers(after, a, b)
 }
 
-spec fn are_strangers(layout: [Item], a: Str, b: Str) -> Bool {
+pub spec fn are_strangers(layout: [Item], a: Str, b: Str) -> Bool {
   not is_nested(layout, a, b) and not is_nested(layout, b, a) and every first in layout {
     every second in layout {
       if first.key == a and second.key == b { not first.rect.overlaps(second.rect) }

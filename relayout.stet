@@ -4,7 +4,7 @@
 
 pub module
 
-part proofs/relayout
+part redirect_rules, proofs/relayout, proofs/redirects
 
 import ./departures { Departures }
 import ./geometry { Progress, Slide }
@@ -108,6 +108,7 @@ pub fn plan(
     }
   }
 
+  claim if succeeds { result.is_nested_as(before, after) }
   claim if succeeds { result.keeps_apart(before, after) }
   claim if succeeds { result.keeps_parents_below(before, after) }
   claim if succeeds { result.keeps_covered_below(before, after) }
@@ -172,11 +173,26 @@ pub fn Plan.redirect(
     }
   }
 
+  claim if succeeds { result.is_nested_as_picture(self, time, after) }
+  claim if succeeds { result.keeps_apart_from(self, time, after) }
+  claim if succeeds { result.holds_picture(self, time) }
+  claim if succeeds { result.keeps_parents_below_from(self, time, after) }
+  claim if succeeds { result.keeps_covered_below_from(self, time, after) }
+  claim if succeeds { result.keeps_within_panes_from(self, time, after) }
+
   if duration <= 0s { fail BadDuration { duration } }
   instant = @timeline.at(time)
   picture = pictures.at(@tracks, instant)
   changes = layouts.heading_for(picture, after)
-  plan_for(changes, departures.at(@leaving, @tracks, picture, instant), duration, options)
+  made = plan_for(changes, departures.at(@leaving, @tracks, picture, instant), duration, options)
+
+  proof @picture_is_recorded(time, picture, changes)
+  proof made.nesting_carries_on(self, time, after, changes)
+  proof made.no_strangers_meet_from(self, time, after, changes)
+  proof made.no_parent_covers_from(self, time, after, changes)
+  proof made.nothing_comes_through_from(self, time, after, changes)
+  proof made.nothing_leaves_its_pane_from(self, time, after, changes)
+  made
 }
 
 fn plan_for(
@@ -191,7 +207,9 @@ fn plan_for(
   claim never panics
   claim terminates
   claim result.duration() == duration and follow(result.tracks, changes)
-  claim all_covered(result.tracks) and all_in_panes(result.tracks)
+  claim all_covered(result.tracks)
+    and all_in_panes(result.tracks)
+    and tracks.all_keep_lifts(result.tracks)
   claim if layouts.are_quiet(changes) { all_plain(result.tracks) }
 
   phases = Phases {
@@ -215,7 +233,7 @@ fn tracks_for(
   claim never panics
   claim terminates
   claim follow(result, changes) and all_clear(result) and all_stacked(result)
-  claim all_covered(result) and all_in_panes(result)
+  claim all_covered(result) and all_in_panes(result) and tracks.all_keep_lifts(result)
   claim if layouts.are_quiet(changes) { all_plain(result) }
 
   choices = planner.choose(changes, limits)
@@ -326,11 +344,6 @@ spec fn slide_of(before: [Item], after: [Item], key: Str) -> Slide? {
   first = before.first_where(item => item.key == key) else return none
   last = after.first_where(item => item.key == key) else return none
   Slide { from: first.rect, to: last.rect }
-}
-
-// Returns a box's pose if it can be seen, which is just when it's in the frame.
-spec fn Plan.seen(self, key: Str, time: Duration) -> Pose? {
-  if @pose(key, time) is some(pose) and pose.opacity > 0.0 { pose } else { none }
 }
 
 // Every box of the layout is in its place, opaque and not lifted, and no other box can be seen.

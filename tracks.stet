@@ -272,6 +272,13 @@ pub spec fn all_covered(tracks: Map<Text, Track>) -> Bool {
   }
 }
 
+// A box that starts out lifted is still lifted while the boxes move.
+pub spec fn all_keep_lifts(tracks: Map<Text, Track>) -> Bool {
+  every _, track in tracks {
+    if track.change.starts_lifted() and track.trip is some(trip) { trip.height.is_lifted }
+  }
+}
+
 pub spec fn all_in_panes(tracks: Map<Text, Track>) -> Bool {
   every _, own in tracks {
     every _, pane in tracks {

@@ -7,7 +7,11 @@ proof fn Plan.no_strangers_meet(self, before: [Item], after: [Item], changes: Ma
 
   claim @keeps_apart(before, after)
 
-  prove every a, first in @tracks {
+  @tracks_keep_apart()
+}
+
+proof fn Plan.tracks_keep_apart(self) {
+  claim every a, first in @tracks {
     every b, second in @tracks {
       every time: Duration {
         if a != b and first.change.must_avoid(second.change) {
@@ -26,10 +30,16 @@ proof fn Plan.no_parent_covers(self, before: [Item], after: [Item], changes: Map
 
   claim @keeps_parents_below(before, after)
 
-  prove every key, track in @tracks {
-    every parent, _ in @tracks {
+  @tracks_keep_parents_below()
+}
+
+proof fn Plan.tracks_keep_parents_below(self) {
+  claim every key, track in @tracks {
+    every parent, outer in @tracks {
       every time: Duration {
-        if track.change.keeps_parent(parent) { rests_on(@pose(key, time), @pose(parent, time)) }
+        if outer.change.always_holds(track.change) {
+          rests_on(@pose(key, time), @pose(parent, time))
+        }
       }
     }
   } by {
@@ -86,7 +96,13 @@ proof fn Plan.nothing_leaves_its_pane(
 
   slides_are_recorded(before, after, changes)
   nestings_are_recorded(before, after, changes)
-  prove every inner, a in @tracks {
+  @tracks_keep_to_panes()
+}
+
+proof fn Plan.tracks_keep_to_panes(self) {
+  require all_in_panes(@tracks)
+
+  claim every inner, a in @tracks {
     every outer, b in @tracks {
       every time: Duration {
         if b.change.always_holds(a.change)
