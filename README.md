@@ -53,10 +53,67 @@ still. So are the boxes that are nested in the dialog or cover it, and so on.
 
 The search is greedy, so it doesn't always find the fewest lifts.
 
+## Redirecting a plan
+If the layout changes again before a plan has finished, redirect the plan. You get an ordinary plan,
+with its own time from zero, which can be redirected in turn. The first plan is unchanged.
+
+```stet
+import local/relayout { Item, Rect }
+
+fn main() {
+  before = [
+    Item { key: "milk", rect: Rect(0, 0, 300, 40) },
+    Item { key: "eggs", rect: Rect(0, 40, 300, 40) },
+  ]
+
+  after = [
+    Item { key: "eggs", rect: Rect(0, 0, 300, 40) },
+    Item { key: "milk", rect: Rect(0, 40, 300, 40) },
+  ]
+
+  // Halfway through the swap, someone presses undo.
+  swap = relayout.plan(before, after, 400ms)
+  undo = swap.redirect(200ms, before, 400ms)
+
+  for time in [0ms, 200ms, 400ms] {
+    for pose in undo.frame(time) {
+      Console.print("{time} {pose.key}: top {pose.rect.top}, lifted {pose.is_lifted}")
+    }
+  }
+}
+```
+```text
+0s eggs: top 20, lifted false
+0s milk: top 20, lifted true
+200ms eggs: top 30, lifted false
+200ms milk: top 10, lifted true
+400ms milk: top 0, lifted false
+400ms eggs: top 40, lifted false
+```
+
+The *picture* is the first plan's frame at that moment. The new plan starts with exactly that, and
+keeps its order and lifted marks until the exits are over. A box that isn't in it is forgotten. The
+picture counts as the old layout everywhere on this page, with these differences:
+
+- **Nesting.** It's nested as the first plan's old layout until that plan's exits are over, and then
+  as its new one. A parent that can't be seen is skipped, for the nearest outer one that can.
+- **Between parents.** A box that's caught leaving a parent stays above that too while boxes move,
+  through further redirects, until some plan's moves have ended.
+- **Fades.** A partly faded box that leaves fades out from the opacity that it has. One that stays
+  keeps its opacity as it moves, and fades up during the entrances.
+- **Lifts.** A lifted box stays lifted until the moves end or it has faded out, even if it stands
+  still. Boxes that aren't lifted don't wait or bend for it.
+- **Covering** goes by the order in the picture and in the new layout. If a box then covers, through a
+  parent, one that's above it in the picture, it rises above that once the exits are over.
+
+**Boxes set off again from rest.** A redirect keeps each box's place but not its speed, so a box that
+was moving stops and starts again. If you redirect on every frame, little will move.
+
 ## Calls
 | Call | What it does |
 |-|-|
 | `plan(before, after, duration, options)` | Makes a plan. The options can be left out. |
+| `plan.redirect(time, after, duration, options)` | Makes a plan from what this one shows at that time. The options can be left out, and aren't inherited. |
 | `plan.frame(time)` | Returns the poses that can be seen, from the bottom up. |
 | `plan.pose(key, time)` | Returns one box's `rect`, `opacity`, `level` and `is_lifted`, even if it can't be seen. |
 | `plan.lifted()` | Returns the keys of the boxes that are lifted on the way. |
@@ -64,8 +121,8 @@ The search is greedy, so it doesn't always find the fewest lifts.
 | `collisions(before, after)` | Returns the pairs that would collide if every box slid straight at once. |
 
 `plan` fails with `BadLayout` for a repeated key, an unknown parent or a box that's nested in itself,
-and with `BadDuration` unless the duration is positive. `Rect` fails with `BadRect` for a negative
-size or an edge more than 1,000,000,000 from the origin.
+and with `BadDuration` unless the duration is positive. So does `redirect`. `Rect` fails with
+`BadRect` for a negative size or an edge more than 1,000,000,000 from the origin.
 
 - **Nesting.** Give an item a `parent: "key"`. All rectangles are in the same coordinates, and not
   their parents'. A box is drawn above its parent, and above the siblings listed before it.
@@ -92,8 +149,13 @@ Memory can grow with the square too: scrolling 2,000 rows by their whole length 
 10,000 take 1.6 GB. With no limit on waves, the time can grow with the cube: a shuffle of 1,000 rows
 takes 5 s, and one of 2,000 over a minute.
 
+A redirect takes about the time and memory of a plan that size, and keeps no earlier plan. What can
+add up is the parents that boxes are still leaving, which take at most one bit for each box and parent.
+With 1,000 boxes that change parents at random every time, the first redirect takes up to 20 ms, and
+the thousandth in a row from 10 to 90 ms.
+
 ## How sure it is
-**Proved,** for any layouts, duration and options:
+**Proved,** for any two layouts, duration and options:
 - Any two valid layouts get a plan if the duration is positive, and all other input is refused.
   `plan`, `pose`, `frame` and `collisions` always finish, and never panic.
 - At the start, every box of the old layout is exactly in its place, opaque and not lifted, and no
@@ -115,8 +177,22 @@ takes 5 s, and one of 2,000 over a minute.
 - The time that's worked out for each wave is at least half of an equal share, rounded down to a
   microsecond. That the plan then gives the wave that time is only tested.
 
+**Proved** of `redirect`, for any plan and moment, however many redirects came before:
+- Any valid layout gets a plan if the duration is positive, and all other input is refused. It always
+  finishes, and never panics. What's said above of frames and of `lifted` holds for that plan too.
+- At the start, just the picture's boxes can be seen, each with exactly the pose that it had. At the
+  end, the new layout is shown exactly. Only the boxes of those two have poses.
+- Unrelated boxes that are apart both in the picture and in the new layout overlap on the way only
+  if one is lifted. "Related" goes by the parents that you gave, as Nesting above says.
+- A box that's already in its new place never moves, and one that's opaque and stays is always opaque.
+- The picture's places, levels and marks last through the exits, and a lift lasts until the moves end
+  or the box can't be seen. When those phases end is only tested.
+- A box is always above one that it's nested in at both ends, and is lifted whenever that is. If that
+  stands still, and the box starts and ends within it, it stays within it.
+- Once the exits are over, a box is above all that it covers, and is lifted whenever any of those is.
+
 The proofs suppose that memory and time don't run out, and that Stet's standard library does what it
-claims. `plan` also still checks each pair for a collision on every call, which is proved to pass.
+claims. Both calls also still check each pair for a collision every time, which is proved to pass.
 
 **Only tested,** on examples and on generated layouts:
 - Each pair that `collisions` lists really would overlap, before rounding.
@@ -135,6 +211,14 @@ claims. `plan` also still checks each pair for a collision on every call, which 
 - The rest of the drawing order, at the two ends as well as on the way: that of siblings and unrelated
   boxes, and that a box which changes parents is above both unless the old one has to give way.
 - Which box and fault a `BadLayout` names.
+- In runs of redirects:
+  - A box stays above the parents that it's still leaving, and the rest of the drawing order.
+  - The opacity of a box that fades, how the time is shared, and that nothing jumps.
+  - `lifted` has no box that's never marked, and a still box is lifted only if it was in the picture
+    or goes along with another.
+  - If no straight moves would collide, none is delayed or bent.
+  - Redirecting at the start of a plan between two layouts, or at the end of any plan, gives the same
+    poses as planning from that layout.
 
-**Only tested on examples:** which way a box steps aside and how far, easing, and which rectangles
-`Rect` refuses.
+**Only tested on examples:** which way a box steps aside and how far, easing, which rectangles
+`Rect` refuses, and who gives way to a box that's lifted in the picture.
