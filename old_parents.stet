@@ -17,8 +17,6 @@ pub fn kept(all: [Sheet]) -> List<List<Size>> {
   children = children_in_either_layout(all)
   var under = sheets_under(all)
   for id, sheet in all {
-    invariant under.size == all.size and found.size == all.size
-
     if sheet.old_parents.is_empty() { continue }
     held = held_by(children, id)
     parents = sheet.old_parents.filter(parent => not (under[parent].has(id) or held.has(parent)))

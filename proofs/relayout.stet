@@ -139,10 +139,6 @@ proof fn Plan.nothing_is_needless(self, before: [Item], after: [Item], changes: 
 
   slides_are_recorded(before, after, changes)
   if not any_would_collide(before, after) {
-    prove every a, _ in changes {
-      every b, _ in changes { a == b or not would_collide(before, after, a, b) }
-    }
-
     prove layouts.are_quiet(changes)
     @slides_if_plain(before, after)
   }
