@@ -1,6 +1,6 @@
 #!/bin/sh
-# Plans and redirects layouts of 3,000 boxes with an optimized build, which no other check makes, and
-# compares how many are lifted. A change that lifts fewer should lower the counts here.
+# Plans and redirects layouts of 3,000 boxes with an optimized build, which no other check makes,
+# and compares how many are lifted. A change that lifts fewer should lower the counts here.
 set -eu
 
 folder=$(mktemp -d)
