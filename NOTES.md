@@ -1,10 +1,10 @@
 # Notes
 
 ## Open questions about the spec
-The ticket on redirecting leaves these open. Each has the answer that the program gives today.
-- **What if the parent that a box is caught leaving has faded out?** It's skipped, as in the nesting. The box is then leaving what that parent was in or was leaving, so a card whose group is removed still stays above the column.
-- **Do others wait or bend for a box that's lifted in the picture?** No. It's planned as lifted from the start, so it passes above them, and it waits only for other lifted boxes.
-- **Is a box still leaving a parent that's nested in it in the picture?** No. The nesting has turned inside out, and that parent has given way for good.
+The ticket on early entrances leaves these open. Each has the answer that the program gives today.
+- **What if a moving box is in a new box's place, or has yet to cross it?** Fading in at the end of the exits would break rule 2, so the new box waits until its place is clear for good, and at the latest for the entrances. It isn't lifted to go sooner, which would break rule 9. It doesn't wait if either is lifted anyway, or if they're related or overlap in the new layout.
+- **Does a new box wait for a new one that it's nested in?** Yes, at any depth, so a label doesn't appear ahead of a card that's waiting for its place.
+- **Is a new box that waits for the entrances lifted?** No. It can't be seen while boxes move, so it isn't listed as lifted, and it neither covers nor is covered.
 
 The owner has settled these:
 - **What does "unrelated" mean?** Two boxes are related if one is nested in the other, at any depth, in either layout. Siblings and cousins are unrelated.
@@ -16,6 +16,9 @@ The owner has settled these:
 - **Should all that sticks out of a parent go with it as it changes size?** Only what sits on its edge does, so a popup that's set apart from it may go earlier or later.
 - **How many boxes must a plan handle?** About 1,000 in good time. README.md gives the time and memory for more.
 - **Must a plan have the fewest lifts?** No. A rare needless lift from the greedy search is acceptable.
+- **What if the parent that a box is caught leaving has faded out?** It's skipped, as in the nesting. The box is then leaving what that parent was in or was leaving, so a card whose group is removed still stays above the column.
+- **Do others wait or bend for a box that's lifted in the picture?** No. It's planned as lifted from the start, so it passes above them, and it waits only for other lifted boxes.
+- **Is a box still leaving a parent that's nested in it in the picture?** No. The nesting has turned inside out, and that parent has given way for good.
 
 ## Rules that must always hold
 A redirected plan's old layout is the *picture*: the frame that the first plan shows at that moment.
@@ -32,6 +35,7 @@ A redirected plan's old layout is the *picture*: the frame that the first plan s
 10. Nothing ever comes through a box that covers it. A box that's above its cover in the picture goes under it once the exits are over.
 11. A box that starts and ends within a still pane that it's nested in never leaves that pane.
 12. Every wave gets at least half of an equal share of the time for moving.
+13. Turning early entrances on for a plan never changes where a box is at any moment, and never makes one fainter.
 
 ## Other rules
 - Exits, moves and entrances share the duration 1 : 3 : 1. A phase with nothing in it takes no time.
@@ -39,7 +43,7 @@ A redirected plan's old layout is the *picture*: the frame that the first plan s
 - Each slide and fade eases in and out. A box that bends comes to rest at each turn.
 - A time before the start shows the old layout, and a time after the end shows the new one.
 - A box that leaves or enters fades where it stands, and doesn't travel with its parent.
-- A lifted box is marked for the whole phase of moving, and never during the fades, unless it's lifted in the picture.
+- A lifted box is marked for the whole phase of moving, and never during the exits or the entrances, unless it's lifted in the picture.
 - A box that stands still is lifted only along with a box that it's nested in or covers, unless it's lifted in the picture.
 - Covering changes only levels and marks, and never a box's way or when it goes.
 - Lifted boxes wait for each other where they can, and otherwise one passes above the other.
@@ -56,7 +60,16 @@ A redirected plan's old layout is the *picture*: the frame that the first plan s
 - A box that isn't in the picture is forgotten, and enters like any other.
 - At a plan's start and during its exits, the picture is nested as that plan's old layout is, and after that as its new one is. A parent that can't be seen is skipped, for the nearest outer one that can.
 - A box that's caught leaving a parent during the moves is still leaving it, through further redirects, until some plan's moves have ended. It's stacked and lifted with that parent as any box that changes parents is. That doesn't make the two related. If either of two parents could give way, and the new layout has neither's box, it's the one whose box is lower in the picture.
-- A partly faded box that leaves fades out from the opacity that it has, and can be seen until the exits are over. One that stays keeps its opacity until the entrances, and counts as an entrance when the time is shared.
+- A partly faded box that leaves fades out from the opacity that it has, and can be seen until the exits are over. One that stays keeps its opacity until the entrances, unless they're early, and counts as an entrance when the time is shared.
 - A box that's lifted in the picture is listed as lifted, and stays lifted until the moves end or it has faded out. If nothing moves, the moves end when the exits do, and no other box is lifted with it.
 - Covering goes by the order in the picture and in the new layout.
 - A redirect takes about the time and memory of a plan that size, however many came before it.
+
+## Other rules for early entrances
+- The option is off by default. It doesn't change how the time is shared, so it changes nothing if nothing moves.
+- A new box's fade starts as early as the end of the exits. It takes as long as the entrances do and eases as they do, so one that had to wait may go on past the end of the moves.
+- A partly faded box that a redirect keeps always fades up from the end of the exits, even while it travels.
+- A new box that's nested, at any depth, in one that moves waits for the entrances. Changing size counts as moving.
+- While boxes move, a new box is stacked in the new layout's order, and is lifted along with what it's nested in or covers. So is a box that covers it.
+- If either of two boxes is new, whether one covers the other goes by the new layout alone, nesting included. Between two boxes that stay, it goes by both layouts.
+- A box that has appeared early is in a redirect's picture, like any other that can be seen.
