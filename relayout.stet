@@ -7,6 +7,7 @@ pub module
 part redirect_rules, proofs/relayout, proofs/redirects
 
 import ./departures { Departures }
+import ./entrances
 import ./geometry { Progress, Slide }
 import ./layouts { Change, has_key, is_nested, is_sound, is_valid, must_keep_apart, start_stacked }
 import ./pictures
@@ -52,6 +53,9 @@ pub data Options {
   // default lets two square tiles swap, but lifts a wide row rather than swing it out by its whole
   // width.
   max_sidestep_percent: u16 = 100,
+
+  // With early entrances, boxes fade in while the others move, from as soon as the exits are over.
+  early_entrances: Bool = false,
 } where time_per_wave >= 0s
 
 fn Options.limits(self, moving_time: Duration, box_count: Size) -> planner.Limits {
@@ -219,8 +223,10 @@ fn plan_for(
   }
 
   moving = phases.moving_span(duration)
-  planned = tracks_for(changes, leaving, options.limits(moving.length(), changes.size))
-  Plan { tracks: planned, timeline: Timeline(duration, moving, tracks.waves(planned)), leaving }
+  var planned = tracks_for(changes, leaving, options.limits(moving.length(), changes.size))
+  timeline = Timeline(duration, moving, tracks.waves(planned))
+  if options.early_entrances { entrances.bring_forward(edit planned, timeline) }
+  Plan { tracks: planned, timeline, leaving }
 }
 
 fn tracks_for(

@@ -9,19 +9,31 @@ import ./routes { Leg }
 pub type Stage = exits | wave(Size, Leg) | entrances
 
 // A moment in a plan. Its progress has already been eased.
-pub data Instant { stage: Stage, progress: Progress }
+pub data Instant { time: Duration, stage: Stage, progress: Progress }
 
-pub const first_instant = Instant { stage: :exits, progress: 0 }
-pub const last_instant = Instant { stage: :entrances, progress: whole }
+pub const first_instant = Instant { time: 0s, stage: :exits, progress: 0 }
+
+pub fn last_instant(duration: Duration) -> Instant {
+  Instant { time: duration, stage: :entrances, progress: whole }
+}
 
 pub data Span { start: Duration, end: Duration }
 
 pub fn Span.length(self) -> Duration { @end - @start }
 
+// Returns how far along the span is at some time, once that's eased.
+pub fn Span.progress(self, time: Duration) -> Progress {
+  claim never panics
+
+  if time >= @end { return whole }
+  if time <= @start { return 0 }
+  eased(share(whole, (time - @start).micros(), @length().micros()))
+}
+
 // Each stage comes with the time when it ends, which is when the next one starts. So every
 // moment is in some stage.
 pub type Timeline { pub readonly duration: Duration, stages: List<(Stage, Duration)> }
-  claim @stages.last()?.1 == @duration
+  claim @stages.size >= 2 and @stages.last()?.1 == @duration
 
 // Fading is quicker to take in than moving.
 const fade_weight = 1
@@ -186,6 +198,17 @@ fn share(amount: Int, part: Int, total: Int) -> Int {
 
 pub fn Timeline.has_moves(self) -> Bool { @stages.any(((stage, _)) => stage is :wave(_, _)) }
 
+pub fn Timeline.exits_end(self) -> Duration { @stages[0].1 }
+
+pub fn Timeline.entrances(self) -> Span {
+  Span { start: @stages[@stages.size - 2].1, end: @duration }
+}
+
+// Returns a span that's as long as the entrances, and starts at this time.
+pub fn Timeline.entrance_from(self, start: Duration) -> Span {
+  Span { start, end: start + @entrances().length() }
+}
+
 // Any time before the start counts as the start, and any time after the end as the end.
 pub fn Timeline.at(self, time: Duration) -> Instant {
   claim never panics
@@ -193,16 +216,15 @@ pub fn Timeline.at(self, time: Duration) -> Instant {
   claim if time <= 0s {
     result == first_instant
   } else if time >= @duration {
-    result == last_instant
+    result == last_instant(@duration)
   }
 
   if time <= 0s { return first_instant }
-  if time >= @duration { return last_instant }
+  if time >= @duration { return last_instant(@duration) }
   index = @stages.partition_point(((_, end)) => end <= time)
   start = if index == 0 { 0s } else { @stages[index - 1].1 }
   (stage, end) = @stages[index]
-  elapsed = share(whole, (time - start).micros(), (end - start).micros())
-  Instant { stage, progress: eased(elapsed) }
+  Instant { time, stage, progress: Span { start, end }.progress(time) }
 }
 
 // Smoothstep, which starts and stops gently.

@@ -4,11 +4,11 @@ part proofs/tracks
 
 import ./geometry { Length, Progress, Rect, whole }
 import ./layouts { Change, Spot, is_above, is_sound, start_stacked }
-import ./looks { Look, fade, opaque }
+import ./looks { Look, Opacity, fade, opaque }
 import ./planner { Choice, are_safe }
 import ./routes { Leg, Route }
 import ./stacking { Height, are_stacked }
-import ./timing { Instant, Wave, first_instant, last_instant }
+import ./timing { Instant, Span, Wave, first_instant, last_instant }
 
 // How to draw a box at one moment.
 pub data Pose {
@@ -28,7 +28,11 @@ fn Trip.rect(self, wave: Size, leg: Leg, progress: Progress) -> Rect {
   @route.slide(leg).at(progress)
 }
 
-pub type Track { pub readonly change: Change, trip: Trip? }
+pub type Track {
+  pub readonly change: Change,
+  trip: Trip?,
+  pub early_fade: Span? = none,  // When it fades in, if that's before the entrances.
+}
   // A box has a trip if it's in both layouts, and it leads from the old place to the new.
   claim if @change.before is some(before) and @change.after is some(after) {
     @trip is some(trip) and trip.route.from == before.rect and trip.route.to == after.rect
@@ -84,7 +88,10 @@ pub fn Track.is_lifted(self) -> Bool { @trip is some(trip) and trip.height.is_li
 pub fn Track.pose(self, key: Str, instant: Instant) -> Pose {
   claim result.key == key
   claim if instant == first_instant { shows_start(result, @change) }
-  claim if instant == last_instant { shows_spot(result, @change.after) }
+  claim if instant == last_instant(instant.time) and @has_faded_in_by(instant.time) {
+    shows_spot(result, @change.after)
+  }
+
   claim if @change.stays() and @change.look.opacity == opaque { result.opacity == 1.0 }
   claim if @change.before is some(spot) and @change.after?.rect == spot.rect {
     result.rect == spot.rect
@@ -109,15 +116,23 @@ pub fn Track.drawn(self, instant: Instant) -> (Rect, Look) {
       opacity = if @trip is none { fade(start.opacity, 0, instant.progress) } else { start.opacity }
       (spot.rect, Look { ..start, opacity })
     }
-    :wave(wave, leg) if @trip is some(trip) =>
-      (trip.rect(wave, leg, instant.progress), Look { ..start, height: trip.height })
+    :wave(wave, leg) if @trip is some(trip) => {
+      look = Look { height: trip.height, opacity: @fade_in(instant) }
+      (trip.rect(wave, leg, instant.progress), look)
+    }
     :entrances if @change.after is some(spot) =>
-      (spot.rect, Look.at_rest(spot.level, fade(start.opacity, opaque, instant.progress)))
+      (spot.rect, Look.at_rest(spot.level, @fade_in(instant)))
     else => {
       spot = @change.before else @change.after else panic("every box is in a layout")
       (spot.rect, Look.at_rest(start.height.level, 0))
     }
   }
+}
+
+// Returns the opacity of a box that's in the new layout, once the exits are over.
+fn Track.fade_in(self, instant: Instant) -> Opacity {
+  usual = if instant.stage is :entrances { instant.progress } else { 0 }
+  fade(@change.look.opacity, opaque, @early_fade?.progress(instant.time) else usual)
 }
 
 // Whether every two boxes that must avoid each other do, unless one is lifted. The planner is
@@ -204,6 +219,10 @@ pub spec fn plain_progress(instant: Instant) -> Progress {
     :wave(0, :middle) => instant.progress
     else => whole
   }
+}
+
+pub spec fn Track.has_faded_in_by(self, time: Duration) -> Bool {
+  if @early_fade is some(span) { span.end <= time }
 }
 
 pub spec fn shows_start(pose: Pose, change: Change) -> Bool {
