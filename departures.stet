@@ -57,10 +57,15 @@ fn renumbered(
   all: Map<Text, Track>,
   picture: Map<Text, Change>,
 ) -> Departures {
-  seen = picture.filter_map((key, change) => Seen {
-    earlier_level: try all.get(key)?.change.start_level(),
-    level: change.start_level(),
-    nesting_level: try change.before?.level,
+  seen = picture.filter_map((key, change) => {
+    // No box is leaving one that has appeared early, and its level at the start may be another's.
+    start = (try all.get(key)).change
+    if start.before is none { return none }
+    Seen {
+      earlier_level: start.start_level(),
+      level: change.start_level(),
+      nesting_level: try change.before?.level,
+    }
   })
 
   var found = Departures()

@@ -150,6 +150,11 @@ pub fn stay_apart(a: Slide, b: Slide) -> Bool {
   sides.any(first => sides.any(second => hands_over(first, second))) or a.is_flat() or b.is_flat()
 }
 
+// Whether the box keeps clear of a place from this point of its slide on.
+pub fn Slide.has_passed(self, place: Rect, progress: Progress) -> Bool {
+  @at(progress).hull(@to).is_beside(place) or stay_apart(self, Slide { from: place, to: place })
+}
+
 // Whether the box has no area all the way.
 fn Slide.is_flat(self) -> Bool {
   (@from.width() == 0 and @to.width() == 0) or (@from.height() == 0 and @to.height() == 0)

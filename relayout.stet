@@ -1,6 +1,7 @@
 // Plans how boxes travel from one layout to another, so that few pass through each other.
 //
-// First the boxes that leave fade out. Then the boxes that stay move. Last, the new ones fade in.
+// First the boxes that leave fade out. Then the boxes that stay move. Last, the new ones fade in,
+// unless their entrances are early.
 
 pub module
 
@@ -225,7 +226,10 @@ fn plan_for(
   moving = phases.moving_span(duration)
   var planned = tracks_for(changes, leaving, options.limits(moving.length(), changes.size))
   timeline = Timeline(duration, moving, tracks.waves(planned))
-  if options.early_entrances { entrances.bring_forward(edit planned, timeline) }
+  if options.early_entrances {
+    entrances.bring_forward(edit planned, entrances.candidates(changes), timeline)
+  }
+
   Plan { tracks: planned, timeline, leaving }
 }
 

@@ -8,6 +8,14 @@ import ./routes { Leg }
 
 pub type Stage = exits | wave(Size, Leg) | entrances
 
+pub fn Stage.is_before(self, other: Stage) -> Bool {
+  match (self, other) {
+    (:wave(own, own_leg), :wave(theirs, leg)) => (own, Int(own_leg)) < (theirs, Int(leg))
+    (:entrances, _) | (_, :exits) => false
+    else => true
+  }
+}
+
 // A moment in a plan. Its progress has already been eased.
 pub data Instant { time: Duration, stage: Stage, progress: Progress }
 

@@ -8,7 +8,7 @@ import ./looks { Look, Opacity, fade, opaque }
 import ./planner { Choice, are_safe }
 import ./routes { Leg, Route }
 import ./stacking { Height, are_stacked }
-import ./timing { Instant, Span, Wave, first_instant, last_instant }
+import ./timing { Instant, Span, Stage, Wave, first_instant, last_instant }
 
 // How to draw a box at one moment.
 pub data Pose {
@@ -20,7 +20,7 @@ pub data Pose {
 }
 
 // The move of a box that's in both layouts.
-data Trip { route: Route, wave: Size, height: Height }
+data Trip { route: Route, wave: Size }
 
 fn Trip.rect(self, wave: Size, leg: Leg, progress: Progress) -> Rect {
   if wave < @wave { return @route.from }
@@ -28,9 +28,19 @@ fn Trip.rect(self, wave: Size, leg: Leg, progress: Progress) -> Rect {
   @route.slide(leg).at(progress)
 }
 
+// Whether the box keeps clear of a place on all the legs that it has yet to finish.
+fn Trip.has_passed(self, place: Rect, instant: Instant) -> Bool {
+  @route.hull.is_beside(place) or Leg.all.all(leg => {
+    stage = Stage.wave(@wave, leg)
+    progress = if stage == instant.stage { instant.progress } else { 0 }
+    stage.is_before(instant.stage) or @route.slide(leg).has_passed(place, progress)
+  })
+}
+
 pub type Track {
   pub readonly change: Change,
   trip: Trip?,
+  height: Height,                // Where it's stacked while the boxes move, if it can be seen then.
   pub early_fade: Span? = none,  // When it fades in, if that's before the entrances.
 }
   // A box has a trip if it's in both layouts, and it leads from the old place to the new.
@@ -72,18 +82,29 @@ fn Track.new(change: Change, choice: Choice?, height: Height) -> Track {
   proved require if change.stays() { choice is some(chosen) and chosen.route(change) is not none }
 
   claim never panics
-  claim result.change == change
-  claim if result.trip is some(trip) { trip.height == height and trip.follows(choice, change) }
+  claim result.change == change and result.height == height and result.early_fade is none
+  claim if result.trip is some(trip) { trip.follows(choice, change) }
 
-  before = change.before else return Track { change, trip: none }
-  after = change.after else return Track { change, trip: none }
+  before = change.before else return Track { change, trip: none, height }
+  after = change.after else return Track { change, trip: none, height }
   chosen = choice else panic("the planner places every box that's in both layouts")
   route = Route.straight(before.rect, after.rect).bent(chosen.bend)
     else panic("the planner has tried this bend")
-  Track { change, trip: Trip { route, wave: chosen.wave, height } }
+  Track { change, trip: Trip { route, wave: chosen.wave }, height }
 }
 
-pub fn Track.is_lifted(self) -> Bool { @trip is some(trip) and trip.height.is_lifted }
+pub fn Track.shows_in_moves(self) -> Bool { @trip is not none or @early_fade is not none }
+
+pub fn Track.is_lifted(self) -> Bool { @shows_in_moves() and @height.is_lifted }
+
+// Whether this box has yet to leave or cross the place of a new one that it must keep apart from.
+pub fn Track.is_in_way_of(self, new: Track, instant: Instant) -> Bool {
+  @trip is some(trip)
+    and new.change.after is some(spot)
+    and not (@height.is_lifted or new.height.is_lifted)
+    and not trip.has_passed(spot.rect, instant)
+    and @change.must_avoid(new.change)
+}
 
 pub fn Track.pose(self, key: Str, instant: Instant) -> Pose {
   claim result.key == key
@@ -116,9 +137,9 @@ pub fn Track.drawn(self, instant: Instant) -> (Rect, Look) {
       opacity = if @trip is none { fade(start.opacity, 0, instant.progress) } else { start.opacity }
       (spot.rect, Look { ..start, opacity })
     }
-    :wave(wave, leg) if @trip is some(trip) => {
-      look = Look { height: trip.height, opacity: @fade_in(instant) }
-      (trip.rect(wave, leg, instant.progress), look)
+    :wave(wave, leg) if @shows_in_moves() and @change.after is some(spot) => {
+      rect = @trip?.rect(wave, leg, instant.progress) else spot.rect
+      (rect, Look { height: @height, opacity: @fade_in(instant) })
     }
     :entrances if @change.after is some(spot) =>
       (spot.rect, Look.at_rest(spot.level, @fade_in(instant)))
@@ -155,8 +176,8 @@ fn Track.is_clear_of(self, other: Track) -> Bool {
   own = @trip else return true
   theirs = other.trip else return true
   own.route.hull.is_beside(theirs.route.hull)
-    or own.height.is_lifted
-    or theirs.height.is_lifted
+    or @height.is_lifted
+    or other.height.is_lifted
     or not @change.must_avoid(other.change)
     or own.route.safe_orders(theirs.route).allow(own.wave, theirs.wave)
 }
@@ -188,9 +209,8 @@ pub spec fn carry_out(
   heights: Map<Text, Height>,
 ) -> Bool {
   every key, track in tracks {
-    if track.trip is some(trip) {
-      trip.height == heights.get(key) and trip.follows(choices.get(key), track.change)
-    }
+    track.height == heights.get(key)
+      and if track.trip is some(trip) { trip.follows(choices.get(key), track.change) }
   }
 }
 
@@ -205,11 +225,10 @@ pub spec fn all_plain(tracks: Map<Text, Track>) -> Bool {
 
 // The box isn't bent, delayed or lifted.
 spec fn Track.is_plain(self) -> Bool {
-  if @trip is some(trip) {
-    trip.route == Route.straight(trip.route.from, trip.route.to)
-      and trip.wave == 0
-      and not trip.height.is_lifted
-  }
+  not @height.is_lifted
+    and if @trip is some(trip) {
+      trip.route == Route.straight(trip.route.from, trip.route.to) and trip.wave == 0
+    }
 }
 
 // How far along its slide a plain box is.
@@ -257,9 +276,7 @@ pub spec fn all_stacked(tracks: Map<Text, Track>) -> Bool {
   every key, a in tracks {
     a.change.is_seen_if_there() and every other, b in tracks {
       (key == other or a.can_stack_with(b))
-        and if b.change.ends_up_holding(a.change) and a.change.stays() and b.change.stays() {
-          a.rests_on(b)
-        }
+        and if b.change.ends_up_holding(a.change) { a.rests_on(b) }
     }
   }
 }
@@ -294,7 +311,7 @@ pub spec fn all_covered(tracks: Map<Text, Track>) -> Bool {
 // A box that starts out lifted is still lifted while the boxes move.
 pub spec fn all_keep_lifts(tracks: Map<Text, Track>) -> Bool {
   every _, track in tracks {
-    if track.change.starts_lifted() and track.trip is some(trip) { trip.height.is_lifted }
+    if track.change.starts_lifted() and track.trip is not none { track.height.is_lifted }
   }
 }
 
@@ -311,17 +328,12 @@ spec fn Track.can_stack_with(self, other: Track) -> Bool {
     and (if @change.after is some(own) and other.change.after is some(theirs) {
       own.level != theirs.level
     })
-    and if @trip is some(own) and other.trip is some(theirs) {
-      own.height.can_stack_with(theirs.height)
-    }
+    and @height.can_stack_with(other.height)
 }
 
-// From the end of the exits on, this box is above the other, and is lifted if that is.
+// Whenever both can be seen after the exits, this box is above the other, and is lifted if that is.
 spec fn Track.rests_on(self, lower: Track) -> Bool {
-  is_above(@change.after, lower.change.after)
-    and @trip is some(own)
-    and lower.trip is some(theirs)
-    and own.height.rests_on(theirs.height)
+  is_above(@change.after, lower.change.after) and @height.rests_on(lower.height)
 }
 
 pub spec fn Pose.height(self) -> Height { Height { level: @level, is_lifted: @is_lifted } }

@@ -1,5 +1,5 @@
-// The boxes that are in both layouts. They're the only ones that can collide, since the others
-// can't be seen while anything moves.
+// The boxes that are in both layouts. They're the only ones that can collide, since those that
+// leave are gone before anything moves, and a new box waits until its place is clear.
 
 import ./geometry { Rect }
 import ./layouts { Change, Spot, is_sound }
