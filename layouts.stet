@@ -240,12 +240,21 @@ pub fn Change.is_container(self) -> Bool {
   [@before, @after].all(spot => spot is some(at) and at.level < at.last_nested_level)
 }
 
+pub fn Change.ends_up_as_container(self) -> Bool {
+  @after is some(spot) and spot.level < spot.last_nested_level
+}
+
 // Whether the boxes are unrelated and overlap in some layout, and this one is above in both.
 pub fn Change.covers(self, other: Change) -> Bool {
   is_above(@after, other.after)
     and @starts_above(other)
     and (overlap(@before, other.before) or overlap(@after, other.after))
     and not @is_related_to(other)
+}
+
+// Whether this box covers the other, going by the new layout alone.
+pub fn Change.ends_up_covering(self, other: Change) -> Bool {
+  is_above(@after, other.after) and overlap(@after, other.after) and not other.ends_up_holding(self)
 }
 
 pub fn Change.starts_above(self, other: Change) -> Bool {

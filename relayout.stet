@@ -12,7 +12,7 @@ import ./entrances
 import ./geometry { Progress, Slide }
 import ./layouts { Change, has_key, is_nested, is_sound, is_valid, must_keep_apart, start_stacked }
 import ./pictures
-import ./planner
+import ./planner { Choice }
 import ./routes
 import ./stacking
 import ./timing { Phases, Timeline }
@@ -224,21 +224,43 @@ fn plan_for(
   }
 
   moving = phases.moving_span(duration)
-  var planned = tracks_for(changes, leaving, options.limits(moving.length(), changes.size))
+  choices = planner.choose(changes, options.limits(moving.length(), changes.size))
+  var planned = tracks_for(changes, choices, leaving, Set())
   timeline = Timeline(duration, moving, tracks.waves(planned))
   if options.early_entrances {
-    entrances.bring_forward(edit planned, entrances.candidates(changes), timeline)
+    planned = early_tracks_for(changes, choices, leaving, timeline)
   }
 
   Plan { tracks: planned, timeline, leaving }
 }
 
+// Which new boxes have to wait depends on what's lifted, and that on which are there to cover the
+// rest. So any that turn out to wait for the entrances are left out, and the rest stacked again.
+fn early_tracks_for(
+  changes: Map<Text, Change>,
+  choices: Map<Text, Choice>,
+  leaving: Departures,
+  timeline: Timeline,
+) -> Map<Text, Track> {
+  var early = entrances.candidates(changes)
+  loop {
+    decreases early.size
+
+    var planned = tracks_for(changes, choices, leaving, early)
+    entrances.bring_forward(edit planned, early, timeline)
+    count = early.size
+    early.retain(key => planned[key].shows_in_moves())
+    if early.size == count { return planned }
+  }
+}
+
 fn tracks_for(
   changes: Map<Text, Change>,
+  choices: Map<Text, Choice>,
   leaving: Departures,
-  limits: planner.Limits,
+  early: Set<Text>,
 ) -> Map<Text, Track> {
-  proved require is_sound(changes, :after) and start_stacked(changes) and limits.waves >= 1
+  proved require is_sound(changes, :after) and start_stacked(changes)
 
   claim never panics
   claim terminates
@@ -246,8 +268,7 @@ fn tracks_for(
   claim all_covered(result) and all_in_panes(result) and tracks.all_keep_lifts(result)
   claim if layouts.are_quiet(changes) { all_plain(result) }
 
-  choices = planner.choose(changes, limits)
-  heights = stacking.heights(changes, leaving, key => choices.get(key)?.layer else 0)
+  heights = stacking.heights(changes, leaving, early, key => choices.get(key)?.layer else 0)
   planned = tracks.lay_out(changes, choices, heights)
   proof tracks.rules_carry_over(planned, changes, choices, heights)
   if not tracks.are_clear(planned) { panic("the planner let two boxes collide") }

@@ -6,41 +6,83 @@
 import ./departures { Departures }
 import ./layouts { Change }
 
-// A box, or its lid. A lid is never seen. It rests on all that's nested in the box in both layouts,
-// and what covers the box rests on the lid, so no test of a pair has to climb through the nesting.
-pub data Sheet { key: Text, change: Change, is_lid: Bool = false, old_parents: List<Size> = [] }
+// A box, or one of its lids. A lid is never seen. It rests on what's nested in the box, and what
+// covers the box rests on the lid, so no test of a pair has to climb through the nesting.
+pub data Sheet {
+  key: Text,
+  change: Change,
+  role: Role,
+  is_early: Bool,  // The box is new, and appears while the others move.
+  old_parents: List<Size> = [],
+}
+
+// Covering goes by the new layout alone if either box is early, which takes lids of its own.
+pub type Role =
+  | box
+  | lid              // It lies between boxes that stay.
+  | lid_on_early     // It lies between early boxes and any that cover them.
+  | lid_under_early  // It lies between any boxes and the early ones that cover them.
+
+pub fn Sheet.is_lid(self) -> Bool { @role is not :box }
 
 // Whether this sheet has to be above another, whatever else gives way.
 pub fn Sheet.rests_on(self, lower: Sheet) -> Bool {
-  if @is_lid {
-    return not lower.is_lid and @change.always_holds(lower.change)
+  (own, theirs) = (@change, lower.change)
+  match (@role, lower.role) {
+    (:box, :box) => own.covers(theirs) or theirs.ends_up_holding(own) or @covers_early(lower)
+    (:box, :lid) => own.covers(theirs)
+    (:lid, :box) => own.always_holds(theirs)
+    (:box, :lid_on_early) => @shows_in_moves() and own.ends_up_covering(theirs)
+    (:lid_on_early, :box) => lower.is_early and own.ends_up_holding(theirs)
+    (:box, :lid_under_early) => @is_early and own.ends_up_covering(theirs)
+    (:lid_under_early, :box) => lower.shows_in_moves() and own.ends_up_holding(theirs)
+    else => false
   }
-
-  @change.covers(lower.change) or (not lower.is_lid and lower.change.ends_up_holding(@change))
 }
+
+// Whether this box covers another, and one of the two is early.
+fn Sheet.covers_early(self, lower: Sheet) -> Bool {
+  (@is_early or lower.is_early)
+    and @shows_in_moves()
+    and lower.shows_in_moves()
+    and @change.ends_up_covering(lower.change)
+}
+
+// It's only asked of boxes in the new layout.
+fn Sheet.shows_in_moves(self) -> Bool { @is_early or @change.before is not none }
 
 // A box that leaves isn't, and nothing rests on it.
 pub fn Sheet.is_in_new_layout(self) -> Bool { @change.after is not none }
 
 // A sheet is known by its position in this list, which is in the new layout's order.
-pub fn list(changes: Map<Text, Change>, leaving: Departures) -> List<Sheet> {
+pub fn list(changes: Map<Text, Change>, leaving: Departures, early: Set<Text>) -> List<Sheet> {
   claim never panics
-  claim are_listed(result, changes) and are_in_order(result)
+  claim are_listed(result, changes, early) and are_in_order(result)
 
   var all = List<Sheet>()
   for key, change in changes {
-    invariant are_distinct(all) and every sheet in all {
-      changes.get(sheet.key) == sheet.change and not _rest.has(sheet.key)
+    invariant are_distinct(all)
+      and every sheet in all { sheet.is_from(changes, early) and not _rest.has(sheet.key) }
+
+    invariant every each, done in changes { _rest.has(each) or has_sheets(all, each, done, early) }
+
+    for role in Role.all {
+      if role.is_needed(change, early) {
+        all.push(Sheet { key, change, role, is_early: early.has(key) })
+      }
     }
-
-    invariant every each, done in changes { _rest.has(each) or has_sheets(all, each, done) }
-
-    all.push(Sheet { key, change })
-    if change.is_container() { all.push(Sheet { key, change, is_lid: true }) }
   }
 
   all.sort_by(sheet => sheet.rank())
   with_old_parents(all, leaving)
+}
+
+fn Role.is_needed(self, change: Change, early: Set<Text>) -> Bool {
+  match self {
+    :box => true
+    :lid => change.is_container()
+    :lid_on_early | :lid_under_early => not early.is_empty() and change.ends_up_as_container()
+  }
 }
 
 // A box's old parents are the one that it leaves in this plan, and those that it was leaving
@@ -59,7 +101,7 @@ fn with_old_parents(all: [Sheet], leaving: Departures) -> List<Sheet> {
   })
 
   all.map(sheet => {
-    if sheet.is_lid { return Sheet { ..sheet, old_parents: [] } }
+    if sheet.is_lid() { return Sheet { ..sheet, old_parents: [] } }
     var old_parents = List<Size>()
     if sheet.change.parent_left() is some(key) and ids.get(key) is some(id) { old_parents.push(id) }
     if leaving.get(sheet.key) is some(levels) {
@@ -79,7 +121,7 @@ pub fn positions(all: [Sheet]) -> Map<Text, Size> {
 
   var ids = Map<Text, Size>()
   for id, sheet in all {
-    if not sheet.is_lid { ids[sheet.key] = id }
+    if not sheet.is_lid() { ids[sheet.key] = id }
   }
 
   ids
@@ -89,23 +131,28 @@ pub fn positions(all: [Sheet]) -> Map<Text, Size> {
 // starts higher comes first, and so keeps its old parent if two are leaving each other.
 fn Sheet.rank(self) -> Int {
   spot = @change.after else return -1 - @change.start_level()
-  if @is_lid { 2 * spot.last_nested_level + 1 } else { 2 * spot.level }
+  if @is_lid() { 2 * spot.last_nested_level + 1 } else { 2 * spot.level }
 }
 
-// There's one sheet for each box, and a lid for each container.
-pub spec fn are_listed(all: [Sheet], changes: Map<Text, Change>) -> Bool {
-  (every sheet in all { changes.get(sheet.key) == sheet.change })
+// There's one sheet for each box, and one for each lid that it needs.
+pub spec fn are_listed(all: [Sheet], changes: Map<Text, Change>, early: Set<Text>) -> Bool {
+  (every sheet in all { sheet.is_from(changes, early) })
     and are_distinct(all)
-    and every key, change in changes { has_sheets(all, key, change) }
+    and every key, change in changes { has_sheets(all, key, change, early) }
 }
 
-spec fn has_sheets(all: [Sheet], key: Str, change: Change) -> Bool {
-  all.any(sheet => sheet.key == key and not sheet.is_lid)
-    and if change.is_container() { all.any(sheet => sheet.key == key and sheet.is_lid) }
+spec fn Sheet.is_from(self, changes: Map<Text, Change>, early: Set<Text>) -> Bool {
+  changes.get(@key) == @change and @is_early == early.has(@key)
+}
+
+spec fn has_sheets(all: [Sheet], key: Str, change: Change, early: Set<Text>) -> Bool {
+  every role: Role {
+    if role.is_needed(change, early) { all.any(sheet => sheet.key == key and sheet.role == role) }
+  }
 }
 
 pub spec fn are_distinct(all: [Sheet]) -> Bool {
-  all.all_distinct(sheet => (sheet.key, sheet.is_lid))
+  all.all_distinct(sheet => (sheet.key, sheet.role))
 }
 
 // Each sheet comes after all that it rests on, and its old parents are in the list.

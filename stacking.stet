@@ -13,10 +13,12 @@ import ./sheets { Sheet }
 pub data Height { level: Size, is_lifted: Bool }
 
 // Stacks the boxes by the layers that they're on. A box is raised to the layers of its parents
-// and of all that it covers, or those would hide it if they were lifted.
+// and of all that it covers, or those would hide it if they were lifted. The early boxes are the
+// new ones that appear while the others move.
 pub fn heights(
   changes: Map<Text, Change>,
   leaving: Departures,
+  early: Set<Text>,
   layer_of: fn(Str) -> Size,
 ) -> Map<Text, Height> {
   proved require is_sound(changes, :after)
@@ -32,11 +34,11 @@ pub fn heights(
     every _, height in result { not height.is_lifted }
   }
 
-  all = sheets.list(changes, leaving)
+  all = sheets.list(changes, leaving, early)
   order = moving_order(all, old_parents.kept(all))
   layers = raised_layers(all, order, layer_of)
   found = stack(all, order, layers)
-  proof sheets_stack(found, changes, all, order, layers)
+  proof sheets_stack(found, changes, early, all, order, layers)
   found
 }
 
@@ -48,7 +50,7 @@ fn stack(all: [Sheet], order: [Size], layers: [Size]) -> Map<Text, Height> {
   claim never panics
   claim follow_layers(result, all, order, layers)
 
-  boxes = order.filter(id => not all[id].is_lid).sorted_by(id => layers[id])
+  boxes = order.filter(id => not all[id].is_lid()).sorted_by(id => layers[id])
   var found = Map<Text, Height>()
   for level, id in boxes {
     invariant every j in 0..level {

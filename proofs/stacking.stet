@@ -60,14 +60,14 @@ spec fn follow_layers(
 ) -> Bool {
   layers.size == all.size
     and (every id in order { id < all.size })
-    and (every key, _ in found { order.any(id => not all[id].is_lid and all[id].key == key) })
+    and (every key, _ in found { order.any(id => not all[id].is_lid() and all[id].key == key) })
     and (every id in order {
-      all[id].is_lid or found.get(all[id].key)?.is_lifted == (layers[id] > 0)
+      all[id].is_lid() or found.get(all[id].key)?.is_lifted == (layers[id] > 0)
     })
     and every i, upper in order {
       every j, lower in order {
-        if not all[upper].is_lid
-            and not all[lower].is_lid
+        if not all[upper].is_lid()
+            and not all[lower].is_lid()
             and (layers[lower] < layers[upper] or (layers[lower] == layers[upper] and j < i)) {
           found.get(all[upper].key) is some(own)
             and found.get(all[lower].key) is some(theirs)
@@ -80,11 +80,12 @@ spec fn follow_layers(
 proof fn sheets_stack(
   found: Map<Text, Height>,
   changes: Map<Text, Change>,
+  early: Set<Text>,
   all: [Sheet],
   order: [Size],
   layers: [Size],
 ) {
-  require is_sound(changes, :after), sheets.are_listed(all, changes)
+  require is_sound(changes, :after), sheets.are_listed(all, changes, early)
   require is_drawing_order(order, all), are_raised(layers, all)
   require follow_layers(found, all, order, layers)
 
@@ -93,7 +94,7 @@ proof fn sheets_stack(
 
   prove every upper in all {
     every lower in all {
-      if not upper.is_lid and not lower.is_lid and upper.rests_on(lower) {
+      if not upper.is_lid() and not lower.is_lid() and upper.rests_on(lower) {
         is_stacked_on(found, upper.key, lower.key)
       }
     }
@@ -102,7 +103,7 @@ proof fn sheets_stack(
   prove every upper in all {
     every lid in all {
       every lower in all {
-        if not upper.is_lid and lid.is_lid and upper.rests_on(lid) and lid.rests_on(lower) {
+        if not upper.is_lid() and lid.is_lid() and upper.rests_on(lid) and lid.rests_on(lower) {
           is_stacked_on(found, upper.key, lower.key)
         }
       }
