@@ -152,7 +152,20 @@ pub fn stay_apart(a: Slide, b: Slide) -> Bool {
 
 // Whether the box keeps clear of a place from this point of its slide on.
 pub fn Slide.has_passed(self, place: Rect, progress: Progress) -> Bool {
-  @at(progress).hull(@to).is_beside(place) or stay_apart(self, Slide { from: place, to: place })
+  @is_beyond(place, progress) or @misses(place)
+}
+
+// Whether the rest of the slide is all to one side of a place.
+fn Slide.is_beyond(self, place: Rect, progress: Progress) -> Bool {
+  @at(progress).hull(@to).is_beside(place)
+}
+
+// Whether the box never overlaps a place. It may clip a corner by so little that it's rounded off,
+// and then it's to one side of the place right up until it's beyond it.
+fn Slide.misses(self, place: Rect) -> Bool {
+  if stay_apart(self, Slide { from: place, to: place }) { return true }
+  last = whole.partition_point(progress => not @is_beyond(place, progress + 1))
+  @from.hull(@at(last)).is_beside(place)
 }
 
 // Whether the box has no area all the way.

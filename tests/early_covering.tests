@@ -1,7 +1,5 @@
 import relayout { Item, Options, Plan }
-import ./helpers { box, drawn, pose, tall_rows, tile }
-
-const early = Options { early_entrances: true }
+import ./helpers { box, drawn, early, pose, tall_rows, tile }
 
 // Two rows change places, so milk is lifted. The other boxes are listed after them.
 fn swap(before: [Item], after: [Item], options: Options = early) -> Plan {

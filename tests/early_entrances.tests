@@ -1,7 +1,5 @@
 import relayout { Item, Options, Plan }
-import ./helpers { box, corner, drawn, pose, tall_rows, tile }
-
-const early = Options { early_entrances: true }
+import ./helpers { box, corner, drawn, early, pose, tall_rows, tile }
 
 fn opacities(plan: Plan, key: Str, times: [Duration]) -> List<F64> {
   times.map(time => pose(plan, key, time).opacity)
@@ -93,6 +91,11 @@ test "a new row waits for the entrances if its place is taken until then" {
   before = [box("a", 0, 0, 300, 4_000_000)]
   after = [box("new", 0, 0, 300, 4_000_000), box("a", 0, 4_000_000, 300, 4_000_000)]
   expect opacities(relayout.plan(before, after, 400ms, early), "new", [300ms, 350ms]) == [0.0, 0.5]
+}
+
+test "a new box doesn't wait for one that clips its corner by less than can be drawn" {
+  plan = relayout.plan([tile("a", 0, 0)], [tile("a", 1, 100), tile("new", 10, 20)], 400ms, early)
+  expect pose(plan, "new", 50ms).opacity == 0.5
 }
 
 test "what's nested in a new box waits with it" {

@@ -1,4 +1,6 @@
-import relayout { Item, Plan, Pose, Rect }
+import relayout { Item, Options, Plan, Pose, Rect }
+
+pub const early = Options { early_entrances: true }
 
 pub fn box(key: Str, x: Int, y: Int, width: Int, height: Int, parent: Text? = none) -> Item {
   Item { key, rect: Rect(x, y, width, height), parent }

@@ -4,6 +4,7 @@ import random
 import relayout { Item, Options, Rect }
 import ./helpers { box, pose, tile }
 import ./model { Move, coverings, find, is_bent, meet, moves, must_keep_apart }
+import ./runs { Run }
 import ./samples { Kind, sample }
 
 // Plans the change with one more box, far from the rest, which has no reason to wait. Returns the
@@ -60,8 +61,9 @@ test "a box with a free way goes straight, and is lifted only to stay above what
 ) {
   var rng = random.new(seed)
   (before, after) = sample(kind, edit rng)
-  plan = relayout.plan(before, after, 1s, options)
-  pairs = coverings(before, after)
+  run = Run.between(before, after, options)
+  plan = run.plan
+  pairs = coverings(before, after) + run.early_coverings()
   for move in moves(before, after) {
     if has_free_way(before, after, move.key) { expect not is_bent(plan, move) }
     if has_free_way(before, after, move.key, pairs) { expect not plan.lifted().has(move.key) }

@@ -3,10 +3,10 @@
 // cover.
 
 import random
-import relayout { Item, Plan }
-import ./helpers { box, drawn, pose, tile }
+import relayout { Item, Options, Plan }
+import ./helpers { box, drawn, early, pose, tile }
 import ./model { coverings, coverings_from, find, path }
-import ./runs { Run, redirects }
+import ./runs { Run, early_runs, redirects }
 import ./samples { Kind, sample }
 
 // Nests boxes at random. Most keep the parent that they had in `earlier`, and a few are left out.
@@ -139,18 +139,18 @@ test "only a lifted box comes above a dialog that's on top in both layouts" (
 }
 
 fn Run.binding(self) -> List<(Text, Text)> {
-  covers = coverings_from(drawn(@plan, 0s), @before, @after)
+  covers = coverings_from(drawn(@plan, 0s), @before, @after) + @early_coverings()
 
   // Those that the new layout lacks are taken from the top of the picture down.
   old_parents = (bonds_in(@before) + @leaving).sorted_by(((key, _)) => -pose(@plan, key, 0s).level)
   binding_with(@before, @after, covers, old_parents)
 }
 
-fn expect_redirected_order(seed: u32) {
+fn expect_redirected_order(seed: u32, options: Options = Options {}) {
   var rng = random.new(seed)
   for lane_count in [1, 4, 12] {
     before = forest(edit rng, [], lane_count)
-    var run = Run.between(before, forest(edit rng, before, lane_count))
+    var run = Run.between(before, forest(edit rng, before, lane_count), options)
     for step in 1..=6 {
       next = forest(edit rng, run.after, lane_count)
         .map(item => { tile(item.key, step * 1000, item.rect.top, item.parent) })
@@ -168,15 +168,14 @@ test "redirected boxes move in that order too, and above the parents that they'r
   expect_redirected_order(seed)
 }
 
+test "so they do with early entrances" (seed: u32) { expect_redirected_order(seed, early) }
+
 test "so they do if two boxes that fade out are leaving each other" {
   expect_redirected_order(2643780842)
 }
 
-test "a redirected box is above all that it's bound to be, and is lifted with that" (
-  seed: u32,
-  kind: Kind,
-) {
-  for run in redirects(seed, kind) {
+fn expect_bonds(runs: [Run]) {
+  for run in runs {
     (start, end) = run.moving()
     if start == end { continue }
     frame = run.plan.frame((start + end) / 2)
@@ -189,11 +188,19 @@ test "a redirected box is above all that it's bound to be, and is lifted with th
   }
 }
 
+test "a redirected box is above all that it's bound to be, and is lifted with that" (
+  seed: u32,
+  kind: Kind,
+) {
+  expect_bonds(redirects(seed, kind))
+  expect_bonds(early_runs(seed, kind))
+}
+
 test "a redirected box that stands still is lifted only if it was, or along with another" (
   seed: u32,
   kind: Kind,
 ) {
-  for run in redirects(seed, kind) {
+  for run in redirects(seed, kind) + early_runs(seed, kind) {
     lifted = run.plan.lifted()
     bonds = run.binding() + run.departures()
     for each in run.picture {
@@ -201,6 +208,16 @@ test "a redirected box that stands still is lifted only if it was, or along with
         expect each.is_lifted
           or holders(bonds, each.key).any(key => key != each.key and lifted.has(key))
       }
+    }
+  }
+}
+
+test "a new box is lifted only along with another" (seed: u32, kind: Kind) {
+  for run in early_runs(seed, kind) {
+    lifted = run.plan.lifted()
+    bonds = run.binding()
+    for key in lifted.filter(each => run.start(each) is none) {
+      expect holders(bonds, key).any(lower => lifted.has(lower))
     }
   }
 }

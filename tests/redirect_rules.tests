@@ -5,16 +5,13 @@ import relayout { Item, Plan }
 import ./helpers { corner, drawn, pose, tile }
 import ./model { collisions, find, is_always_inside, is_within, moves, path }
 import ./rules { expect_no_jumps, expect_pair, expect_shows, expect_stays_inside }
-import ./runs { Run, first_run, redirects }
+import ./runs { Run, early_runs, first_run, redirects }
 import ./samples { Kind, layout_of }
 
 const times: List<Duration> = List.filled_by(41, n => n * 25ms)
 
-test "a redirect goes from the picture to the new layout, and keeps boxes apart" (
-  seed: u32,
-  kind: Kind,
-) {
-  for run in redirects(seed, kind) {
+fn expect_rules(runs: [Run]) {
+  for run in runs {
     expect run.plan.frame(0s) == run.picture
     expect_shows(run.plan.frame(1s), run.after)
     expect drawn(run.plan, 1s)
@@ -31,6 +28,14 @@ test "a redirect goes from the picture to the new layout, and keeps boxes apart"
   }
 }
 
+test "a redirect goes from the picture to the new layout, and keeps boxes apart" (
+  seed: u32,
+  kind: Kind,
+) {
+  expect_rules(redirects(seed, kind))
+  expect_rules(early_runs(seed, kind))
+}
+
 test "the picture's order and marks last until the exits are over" (seed: u32, kind: Kind) {
   for run in redirects(seed, kind) {
     (start, _) = run.moving()
@@ -42,7 +47,7 @@ test "the picture's order and marks last until the exits are over" (seed: u32, k
 }
 
 // How far along a stage is, once it's eased.
-fn eased(time: Duration, start: Duration, end: Duration) -> F64 {
+pub fn eased(time: Duration, start: Duration, end: Duration) -> F64 {
   if time <= 0s or time < start { return 0.0 }
   if time >= end { return 1.0 }
   part = (time - start).float_seconds() / (end - start).float_seconds()
@@ -69,11 +74,8 @@ test "fades go on from the picture, in the exits and the entrances" (seed: u32, 
   }
 }
 
-test "a lift lasts until the moves end or the box is gone, and just those boxes are listed" (
-  seed: u32,
-  kind: Kind,
-) {
-  for run in redirects(seed, kind) {
+fn expect_lifts(runs: [Run]) {
+  for run in runs {
     (start, end) = run.moving()
     var marked = Set<Text>()
     for time in times {
@@ -90,6 +92,14 @@ test "a lift lasts until the moves end or the box is gone, and just those boxes 
 
     expect run.plan.lifted().sorted() == marked.keys().sorted()
   }
+}
+
+test "a lift lasts until the moves end or the box is gone, and just those boxes are listed" (
+  seed: u32,
+  kind: Kind,
+) {
+  expect_lifts(redirects(seed, kind))
+  expect_lifts(early_runs(seed, kind))
 }
 
 test "a redirected box never jumps, or leaves a still pane" (seed: u32, kind: Kind) {

@@ -1,8 +1,9 @@
 // Makes runs of redirects at random, and works out from the ticket's words what each starts from.
 
 import random
-import relayout { Item, Plan, Pose }
-import ./model { find, is_inside, moves }
+import relayout { Item, Options, Plan, Pose }
+import ./helpers { drawn, early }
+import ./model { coverings, find, is_inside, moves }
 import ./samples { Kind, layout_of, sample }
 
 // A plan, with what the model knows of it. `before` is the picture as a layout, and `leaving` has
@@ -13,6 +14,7 @@ pub data Run {
   before: List<Item>,
   leaving: List<(Text, Text)>,
   after: List<Item>,
+  options: Options,
 }
 
 // Returns when the moves start and end.
@@ -38,7 +40,8 @@ pub fn Run.redirect(self, time: Duration, after: [Item]) -> Run {
   })
 
   leaving = if is_early { @leaving } else if time < end { @caught_leaving(seen) } else { [] }
-  Run { plan: @plan.redirect(time, after, 1s), picture, before, leaving, after }
+  plan = @plan.redirect(time, after, 1s, @options)
+  Run { plan, picture, before, leaving, after, options: @options }
 }
 
 fn seen_parent(layout: [Item], seen: [Text], key: Str) -> Text? {
@@ -50,6 +53,14 @@ fn seen_parent(layout: [Item], seen: [Text], key: Str) -> Text? {
 pub fn Run.departures(self) -> List<(Text, Text)> {
   changed = @before.filter(item => item.parent != find(@after, item.key)?.parent)
   changed.filter_map(item => (item.key, try item.parent)) + @leaving
+}
+
+// If either box is new, covering goes by the new layout alone, among the boxes that can be seen.
+pub fn Run.early_coverings(self) -> List<(Text, Text)> {
+  seen = drawn(@plan, @moving().1 - 1us)
+  coverings(@after, @after).filter(((upper, lower)) => {
+    seen.has(upper) and seen.has(lower) and (@start(upper) is none or @start(lower) is none)
+  })
 }
 
 fn Run.caught_leaving(self, seen: [Text]) -> List<(Text, Text)> {
@@ -67,20 +78,20 @@ fn Run.caught_leaving(self, seen: [Text]) -> List<(Text, Text)> {
   })
 }
 
-pub fn first_run(kind: Kind, edit rng: random.Rng) -> Run {
+pub fn first_run(kind: Kind, edit rng: random.Rng, options: Options = Options {}) -> Run {
   (before, after) = sample(kind, edit rng)
-  Run.between(before, after)
+  Run.between(before, after, options)
 }
 
-pub fn Run.between(before: [Item], after: [Item]) -> Run {
-  plan = relayout.plan(before, after, 1s)
-  Run { picture: plan.frame(0s), plan, before, leaving: [], after }
+pub fn Run.between(before: [Item], after: [Item], options: Options = Options {}) -> Run {
+  plan = relayout.plan(before, after, 1s, options)
+  Run { picture: plan.frame(0s), plan, before, leaving: [], after, options }
 }
 
 // Returns some redirects in a row. A few go to the same layout again, or to just what's on screen.
-pub fn redirects(seed: u32, kind: Kind) -> List<Run> {
+pub fn redirects(seed: u32, kind: Kind, options: Options = Options {}) -> List<Run> {
   var rng = random.new(seed), found = List<Run>()
-  var run = first_run(kind, edit rng)
+  var run = first_run(kind, edit rng, options)
   for _ in 0..6 {
     (start, end) = run.moving()
     edges = [-1ms, 0s, start - 1us, start, end - 1us, end, end + 1ms, 1s]
@@ -96,4 +107,10 @@ pub fn redirects(seed: u32, kind: Kind) -> List<Run> {
   }
 
   found
+}
+
+// Returns a plan between two layouts and some redirects of it, all with early entrances.
+pub fn early_runs(seed: u32, kind: Kind) -> List<Run> {
+  var rng = random.new(seed)
+  redirects(seed, kind, early) + [first_run(kind, edit rng, early)]
 }

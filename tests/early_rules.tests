@@ -1,0 +1,125 @@
+// Holds generated plans with early entrances to the rules in NOTES.md.
+
+import random
+import relayout { Item, Options, Plan, Rect }
+import ./helpers { early, pose }
+import ./model { coverings, find, is_inside, moves, must_keep_apart }
+import ./redirect_rules { eased }
+import ./rules { expect_no_jumps }
+import ./runs { Run, early_runs, redirects }
+import ./samples { Kind, layout_of, sample }
+
+fn expect_only_sooner(plan: Plan, usual: Plan, boxes: [Item]) {
+  for item in boxes {
+    for n in -1..=41 {
+      time = plan.duration() * n / 40
+      (own, theirs) = (pose(plan, item.key, time), pose(usual, item.key, time))
+      expect own.rect == theirs.rect and own.opacity >= theirs.opacity
+    }
+  }
+}
+
+test "the option moves no box, and makes none fainter" (seed: u32, kind: Kind, options: Options) {
+  var rng = random.new(seed)
+  (before, after) = sample(kind, edit rng)
+  next = layout_of(kind, edit rng, after)
+  (on, off) =
+    (Options { ..options, early_entrances: true }, Options { ..options, early_entrances: false })
+
+  for duration in [1us, 3us, 7us, 1s, 1000h] {
+    plan = relayout.plan(before, after, duration, on)
+    expect_only_sooner(plan, relayout.plan(before, after, duration, off), before + after)
+    time = duration * rng.below(100) / 100
+    expect_only_sooner(
+      plan.redirect(time, next, duration, on),
+      plan.redirect(time, next, duration, off),
+      next,
+    )
+  }
+}
+
+test "the option changes nothing at all if nothing moves" (seed: u32, kind: Kind) {
+  var rng = random.new(seed)
+  for run in early_runs(seed, kind) {
+    time = rng.below(1000) * 1ms
+    picture = run.redirect(time, []).before
+    after = layout_of(kind, edit rng, picture)
+      .map(item => Item { ..item, rect: find(picture, item.key)?.rect else item.rect })
+
+    (plan, usual) = (run.plan.redirect(time, after, 1s, early), run.plan.redirect(time, after, 1s))
+    expect plan.lifted() == usual.lifted()
+    for n in 0..=40 { expect plan.frame(n * 25ms) == usual.frame(n * 25ms) }
+  }
+}
+
+// Works back from the first moment when the box is opaque.
+fn Run.fade_start(self, key: Str) -> Duration {
+  end = 1s.micros().partition_point(micros => pose(@plan, key, micros * 1us).opacity < 1.0)
+  end * 1us - (1s - @moving().1)
+}
+
+test "each fade takes as long as the entrances and eases as they do, and nothing jumps" (
+  seed: u32,
+  kind: Kind,
+) {
+  for run in early_runs(seed, kind) {
+    (exits_end, moves_end) = run.moving()
+    for item in run.after {
+      first = run.start(item.key)?.opacity else 0.0
+      if first == 1.0 { continue }
+      start = run.fade_start(item.key)
+      expect exits_end <= start <= moves_end and (first == 0.0 or start == exits_end)
+      expect_no_jumps(run.plan, item.key)
+      for n in 0..=40 {
+        done = eased(n * 25ms, start, start + (1s - moves_end))
+        expect (pose(run.plan, item.key, n * 25ms).opacity - first - (1.0 - first) * done).abs()
+          < 0.00001
+      }
+    }
+  }
+}
+
+// A box that shrinks to nothing is in the way until it has finished, though it's rounded away
+// sooner.
+fn is_on(rect: Rect, place: Rect) -> Bool {
+  place.area() > 0
+    and rect.left < place.right
+    and place.left < rect.right
+    and rect.top < place.bottom
+    and place.top < rect.bottom
+}
+
+// Whether a moving box is at a new one's place, with no lift or relation to excuse that.
+fn Run.is_blocked(self, new: Item, time: Duration) -> Bool {
+  lifted = @plan.lifted()
+  is_lifted = lifted.any(key => is_inside(@after, new.key, key))
+    or coverings(@after, @after)
+      .any(((upper, lower)) => upper == new.key and lifted.has(lower) and @start(lower) is not none)
+
+  not is_lifted and moves(@before, @after).any(move => {
+    other = pose(@plan, move.key, time)
+    move.from != move.to
+      and not other.is_lifted
+      and must_keep_apart(@before, @after, move.key, new.key)
+      and is_on(other.rect, new.rect)
+  })
+}
+
+test "a new box waits only for what holds it, or for its place to clear" (seed: u32, kind: Kind) {
+  for run in early_runs(seed, kind) {
+    (exits_end, moves_end) = run.moving()
+    for new in run.after.filter(item => run.start(item.key) is none) {
+      var earliest = exits_end
+      for outer in run.after.filter(item => is_inside(run.after, new.key, item.key)) {
+        if run.start(outer.key) is some(first) {
+          if first.rect != outer.rect { earliest = moves_end }
+        } else {
+          earliest = max(earliest, run.fade_start(outer.key))
+        }
+      }
+
+      start = run.fade_start(new.key)
+      expect start == earliest or (start > earliest and run.is_blocked(new, start - 1us))
+    }
+  }
+}
