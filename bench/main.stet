@@ -2,7 +2,7 @@
 // are the numbers of boxes to try.
 
 import random
-import relayout { Item, Rect }
+import relayout { Item, Options, Rect }
 
 type BadCount {}
 
@@ -40,6 +40,16 @@ fn measure(title: Str, before: [Item], after: [Item]) {
   back = plan.redirect(500ms, before, 1s)
   Console.print(
     "{title}, sent back: {back.lifted().size} lifted, {Clock.monotonic() - redirected} to redirect"
+  )
+}
+
+// Counts the boxes that can be seen halfway through, which includes the new ones that are early.
+fn measure_early(title: Str, before: [Item], after: [Item]) {
+  start = Clock.monotonic()
+  plan = relayout.plan(before, after, 1s, Options { early_entrances: true })
+  time = Clock.monotonic() - start
+  Console.print(
+    "{title}, early entrances: {plan.frame(500ms).size} boxes, {plan.lifted().size} lifted, {time} to plan"
   )
 }
 
@@ -95,6 +105,10 @@ fn main() {
     measure("pile, moved to another column", pile(count, 1), pile(count, 0))
     cards = pile(count - 2, 0)
     measure("pile, over rows that swap", grid([0, 1], 1, 300) + cards, grid([1, 0], 1, 300) + cards)
+    half = order[..count / 2]
+    measure_early("list, pushed down", grid(half, 1, 300), grid(order[count / 2..] + half, 1, 300))
+    measure_early("grid, shuffled and doubled", grid(half, side, 40), grid(shuffled, side, 40))
+    measure_early("pile, over rows that swap", grid([0, 1], 1, 300), grid([1, 0], 1, 300) + cards)
   }
 
   measure_in_a_row(300)

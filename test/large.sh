@@ -26,5 +26,8 @@ pile, moved to another column: 3000 boxes, 0 lifted
 pile, moved to another column, sent back: 0 lifted
 pile, over rows that swap: 3000 boxes, 2999 lifted
 pile, over rows that swap, sent back: 2999 lifted
+list, pushed down, early entrances: 2610 boxes, 0 lifted
+grid, shuffled and doubled, early entrances: 2613 boxes, 1176 lifted
+pile, over rows that swap, early entrances: 3000 boxes, 2999 lifted
 300 boxes, redirected in a row: 147 lifted
 END
