@@ -163,9 +163,15 @@ fn Slide.is_beyond(self, place: Rect, progress: Progress) -> Bool {
 // Whether the box never overlaps a place. It may clip a corner by so little that it's rounded off,
 // and then it's to one side of the place right up until it's beyond it.
 fn Slide.misses(self, place: Rect) -> Bool {
-  if stay_apart(self, Slide { from: place, to: place }) { return true }
-  last = whole.partition_point(progress => not @is_beyond(place, progress + 1))
-  @from.hull(@at(last)).is_beside(place)
+  stay_apart(self, Slide { from: place, to: place })
+    or @from.hull(@at(@last_short_of(place))).is_beside(place)
+}
+
+// Returns the last point of the slide before the box is beyond a place.
+fn Slide.last_short_of(self, place: Rect) -> Progress {
+  claim result == whole or @is_beyond(place, result + 1)
+
+  whole.partition_point(progress => not @is_beyond(place, progress + 1))
 }
 
 // Whether the box has no area all the way.
@@ -198,6 +204,54 @@ proof fn keeps_order(
 pub proof fn stays_within(slide: Slide, outer: Rect, progress: Progress) {
   claim if outer.contains(slide.from) and outer.contains(slide.to) {
     outer.contains(slide.at(progress))
+  }
+}
+
+// Each edge goes one way, so the box is always between where it was and where it will be.
+proof fn stays_between(slide: Slide, first: Progress, now: Progress, last: Progress) {
+  require first <= now <= last
+
+  claim slide.at(first).hull(slide.at(last)).contains(slide.at(now))
+
+  goes_one_way(slide.from.left, slide.to.left, first, now, last)
+  goes_one_way(slide.from.top, slide.to.top, first, now, last)
+  goes_one_way(slide.from.right, slide.to.right, first, now, last)
+  goes_one_way(slide.from.bottom, slide.to.bottom, first, now, last)
+}
+
+proof fn goes_one_way(
+  from: Coordinate,
+  to: Coordinate,
+  first: Progress,
+  now: Progress,
+  last: Progress,
+) {
+  require first <= now <= last
+
+  spec (start, end) = (between(from, to, first), between(from, to, last))
+
+  claim min(start, end) <= between(from, to, now) <= max(start, end)
+
+  mul_nonnegative((to - from).abs(), now - first)
+  mul_nonnegative((to - from).abs(), last - now)
+}
+
+// A box that has passed a place doesn't overlap it, and doesn't come back.
+pub proof fn passes_for_good(slide: Slide, place: Rect, now: Progress, later: Progress) {
+  require slide.has_passed(place, now), now <= later
+
+  claim slide.has_passed(place, later) and not slide.at(later).overlaps(place)
+
+  stays_between(slide, now, later, whole)
+  if stay_apart(slide, Slide { from: place, to: place }) {
+    never_meet(slide, Slide { from: place, to: place }, later)
+  } else {
+    spec last = slide.last_short_of(place)
+    if later <= last {
+      stays_between(slide, 0, later, last)
+    } else {
+      stays_between(slide, last + 1, later, whole)
+    }
   }
 }
 

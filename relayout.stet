@@ -71,6 +71,7 @@ fn Options.limits(self, moving_time: Duration, box_count: Size) -> planner.Limit
 pub type Plan { tracks: Map<Text, Track>, timeline: Timeline, leaving: Departures }
   claim all_clear(@tracks) and all_stacked(@tracks) and @timeline.duration > 0s
   claim all_nested(@tracks, :before) and all_nested(@tracks, :after)
+  claim tracks.all_fade_safely(@tracks, @timeline)
 
 // Plans the change from one layout to another. A box is known in both by its key.
 pub fn plan(
@@ -192,6 +193,7 @@ pub fn Plan.redirect(
   made = plan_for(changes, departures.at(@leaving, @tracks, picture, instant), duration, options)
 
   proof @picture_is_recorded(time, picture, changes)
+  proof made.picture_lasts(self, time, changes)
   proof made.nesting_carries_on(self, time, after, changes)
   proof made.no_strangers_meet_from(self, time, after, changes)
   proof made.no_parent_covers_from(self, time, after, changes)
@@ -227,7 +229,7 @@ fn plan_for(
   choices = planner.choose(changes, options.limits(moving.length(), changes.size))
   var planned = tracks_for(changes, choices, leaving, Set())
   timeline = Timeline(duration, moving, tracks.waves(planned))
-  if options.early_entrances {
+  if options.early_entrances and timeline.has_entrances() {
     planned = early_tracks_for(changes, choices, leaving, timeline)
   }
 
@@ -242,8 +244,16 @@ fn early_tracks_for(
   leaving: Departures,
   timeline: Timeline,
 ) -> Map<Text, Track> {
+  proved require is_sound(changes, :after) and start_stacked(changes) and suit(choices, changes)
+  proved require timeline.has_entrances()
+
+  claim never panics
+  claim terminates
+  claim keep_rules(result, changes, choices) and tracks.all_fade_safely(result, timeline)
+
   var early = entrances.candidates(changes)
   loop {
+    invariant every key in early { changes.get(key) is some(change) and change.before is none }
     decreases early.size
 
     var planned = tracks_for(changes, choices, leaving, early)
@@ -260,19 +270,43 @@ fn tracks_for(
   leaving: Departures,
   early: Set<Text>,
 ) -> Map<Text, Track> {
-  proved require is_sound(changes, :after) and start_stacked(changes)
+  proved require is_sound(changes, :after) and start_stacked(changes) and suit(choices, changes)
 
   claim never panics
   claim terminates
-  claim follow(result, changes) and all_clear(result) and all_stacked(result)
-  claim all_covered(result) and all_in_panes(result) and tracks.all_keep_lifts(result)
-  claim if layouts.are_quiet(changes) { all_plain(result) }
+  claim keep_rules(result, changes, choices) and tracks.none_are_early(result)
 
   heights = stacking.heights(changes, leaving, early, key => choices.get(key)?.layer else 0)
   planned = tracks.lay_out(changes, choices, heights)
   proof tracks.rules_carry_over(planned, changes, choices, heights)
   if not tracks.are_clear(planned) { panic("the planner let two boxes collide") }
   planned
+}
+
+// What the planner promises of its choices.
+spec fn suit(choices: Map<Text, Choice>, changes: Map<Text, Change>) -> Bool {
+  planner.are_safe(choices, changes)
+    and planner.stay_in_panes(choices, changes)
+    and planner.keep_lifts(choices, changes)
+    and if layouts.are_quiet(changes) {
+      every _, choice in choices { choice == planner.plain }
+    }
+}
+
+// What holds of a plan's tracks, whenever they fade in.
+spec fn keep_rules(
+  all: Map<Text, Track>,
+  changes: Map<Text, Change>,
+  choices: Map<Text, Choice>,
+) -> Bool {
+  follow(all, changes)
+    and tracks.take_ways(all, choices)
+    and all_clear(all)
+    and all_stacked(all)
+    and all_covered(all)
+    and all_in_panes(all)
+    and tracks.all_keep_lifts(all)
+    and if layouts.are_quiet(changes) { all_plain(all) }
 }
 
 pub fn Plan.duration(self) -> Duration { @timeline.duration }

@@ -41,7 +41,8 @@ pub fn Span.progress(self, time: Duration) -> Progress {
 // Each stage comes with the time when it ends, which is when the next one starts. So every
 // moment is in some stage.
 pub type Timeline { pub readonly duration: Duration, stages: List<(Stage, Duration)> }
-  claim @stages.size >= 2 and @stages.last()?.1 == @duration
+  claim @stages.size >= 2 and @stages.last() == (Stage.entrances, @duration)
+  claim @stages[0].0 is :exits and @stages[0].1 >= 0s and are_in_order(@stages[..@stages.size - 1])
 
 // Fading is quicker to take in than moving.
 const fade_weight = 1
@@ -54,7 +55,7 @@ pub data Phases { has_exits: Bool, has_moves: Bool, has_entrances: Bool }
 pub fn Phases.moving_span(self, duration: Duration) -> Span {
   proved require duration >= 0s
 
-  claim result.start <= result.end
+  claim 0s <= result.start <= result.end
 
   exits = Int(@has_exits) * fade_weight
   moves = Int(@has_moves) * move_weight
@@ -70,7 +71,7 @@ pub data Wave { number: Size, lengths: [Length; 3] }
 
 // The waves are in the order that they go.
 pub fn Timeline.new(duration: Duration, moving: Span, waves: [Wave]) -> Timeline {
-  proved require waves.size <= 1 << 32 and moving.start <= moving.end
+  proved require waves.size <= 1 << 32 and are_numbered(waves) and 0s <= moving.start <= moving.end
 
   claim never panics
   claim result.duration == duration
@@ -93,16 +94,37 @@ fn Wave.weight(self) -> Weight { @lengths.sum(length => weight_of(length)) }
 // Divides a span among the waves, and leaves out the legs in which nothing moves.
 fn divide(span: Span, waves: [Wave]) -> List<(Stage, Duration)> {
   proved require waves.size <= 1 << 32 and waves.all(wave => wave.weight() > 0)
-  proved require span.start <= span.end
+  proved require are_numbered(waves) and span.start <= span.end
 
   claim never panics
+  claim are_in_order(result) and are_waves_from(result, span.start)
 
   var stages = List<(Stage, Duration)>(), start = span.start
   for i, portion in portions(span.length().micros(), waves.map(wave => wave.weight())) {
+    invariant are_in_order(stages) and are_waves_from(stages, span.start) and start >= span.start
+    invariant every (stage, end) in stages {
+      end <= start and i > 0 and stage is :wave(number, _) and number <= waves[i - 1].number
+    }
+
     var done = 0
-    for leg in Leg.all {
+    for k, leg in Leg.all {
+      invariant done == waves[i].lengths[..k].sum(length => weight_of(length))
+      invariant are_in_order(stages) and are_waves_from(stages, span.start)
+      invariant every (stage, end) in stages {
+        end <= start + portion.time_for(done) * 1us
+          and stage is :wave(number, earlier)
+          and (number < waves[i].number or (number == waves[i].number and Int(earlier) < k))
+      }
+
       weight = weight_of(waves[i].lengths[Int(leg)])
       if weight == 0 { continue }
+      proof shares_rise(
+        portion.time,
+        portion.earlier + done,
+        portion.earlier + done + weight,
+        portion.total,
+      )
+      proof shares_rise(portion.time, portion.earlier, portion.earlier + done, portion.total)
       done += weight
       stages.push((:wave(waves[i].number, leg), start + portion.time_for(done) * 1us))
     }
@@ -206,6 +228,8 @@ fn share(amount: Int, part: Int, total: Int) -> Int {
 
 pub fn Timeline.has_moves(self) -> Bool { @stages.any(((stage, _)) => stage is :wave(_, _)) }
 
+pub fn Timeline.has_entrances(self) -> Bool { @entrances().start < @duration }
+
 pub fn Timeline.exits_end(self) -> Duration { @stages[0].1 }
 
 pub fn Timeline.entrances(self) -> Span {
@@ -221,6 +245,7 @@ pub fn Timeline.entrance_from(self, start: Duration) -> Span {
 pub fn Timeline.at(self, time: Duration) -> Instant {
   claim never panics
   claim if result.stage is :wave(_, _) { @has_moves() }
+  claim if 0s < time < @duration { result.time == time }
   claim if time <= 0s {
     result == first_instant
   } else if time >= @duration {
@@ -238,4 +263,21 @@ pub fn Timeline.at(self, time: Duration) -> Instant {
 // Smoothstep, which starts and stops gently.
 fn eased(progress: Progress) -> Progress {
   progress * progress * (3 * whole - 2 * progress) / (whole * whole)
+}
+
+pub spec fn are_numbered(waves: [Wave]) -> Bool {
+  every i, later in waves {
+    every j, earlier in waves {
+      if j < i { earlier.number < later.number }
+    }
+  }
+}
+
+pub spec fn Instant.is_no_later_than(self, other: Instant) -> Bool {
+  @stage.is_before(other.stage) or (@stage == other.stage and @progress <= other.progress)
+}
+
+// The span is that of an entrance that starts no later than usual.
+pub spec fn Timeline.allows_early(self, span: Span) -> Bool {
+  @has_entrances() and 0s <= span.start <= @entrances().start and span == @entrance_from(span.start)
 }

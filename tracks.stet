@@ -8,7 +8,7 @@ import ./looks { Look, Opacity, fade, opaque }
 import ./planner { Choice, are_safe }
 import ./routes { Leg, Route }
 import ./stacking { Height, are_stacked }
-import ./timing { Instant, Span, Stage, Wave, first_instant, last_instant }
+import ./timing { Instant, Span, Stage, Timeline, Wave, first_instant, last_instant }
 
 // How to draw a box at one moment.
 pub data Pose {
@@ -64,7 +64,7 @@ pub fn lay_out(
   claim never panics
   claim follow(result, changes)
   claim all_stacked(result) and all_clear(result)
-  claim carry_out(result, choices, heights)
+  claim carry_out(result, choices, heights) and none_are_early(result)
   claim if (every _, choice in choices { choice == planner.plain })
       and (every _, height in heights { not height.is_lifted }) {
     all_plain(result)
@@ -185,7 +185,7 @@ fn Track.is_clear_of(self, other: Track) -> Bool {
 // Returns the waves in the order that they go.
 pub fn waves(tracks: Map<Text, Track>) -> List<Wave> {
   claim never panics
-  claim result.size <= 1 << 32
+  claim result.size <= 1 << 32 and timing.are_numbered(result)
 
   var longest = Map<Size, [Length; 3]>()
   for _, track in tracks {
@@ -208,15 +208,59 @@ pub spec fn carry_out(
   choices: Map<Text, Choice>,
   heights: Map<Text, Height>,
 ) -> Bool {
+  take_ways(tracks, choices) and every key, track in tracks { track.height == heights.get(key) }
+}
+
+pub spec fn take_ways(tracks: Map<Text, Track>, choices: Map<Text, Choice>) -> Bool {
   every key, track in tracks {
-    track.height == heights.get(key)
-      and if track.trip is some(trip) { trip.follows(choices.get(key), track.change) }
+    if track.trip is some(trip) { trip.follows(choices.get(key), track.change) }
   }
 }
 
 // There's one track for each change.
 pub spec fn follow(tracks: Map<Text, Track>, changes: Map<Text, Change>) -> Bool {
   every key: Text { tracks.get(key)?.change == changes.get(key) }
+}
+
+pub spec fn none_are_early(tracks: Map<Text, Track>) -> Bool {
+  every _, track in tracks { track.early_fade is none }
+}
+
+// The two have the same boxes, and each takes the same way in both.
+pub spec fn go_alike(tracks: Map<Text, Track>, others: Map<Text, Track>) -> Bool {
+  every key: Text {
+    tracks.get(key)?.change == others.get(key)?.change
+      and tracks.get(key)?.trip == others.get(key)?.trip
+  }
+}
+
+pub spec fn differ_only_in_fades(tracks: Map<Text, Track>, others: Map<Text, Track>) -> Bool {
+  go_alike(tracks, others)
+    and every key: Text { tracks.get(key)?.height == others.get(key)?.height }
+}
+
+// An early fade is an entrance that starts sooner, and a new box's place is clear from then on.
+pub spec fn all_fade_safely(tracks: Map<Text, Track>, timeline: Timeline) -> Bool {
+  every _, track in tracks {
+    if track.early_fade is some(span) {
+      timeline.allows_early(span)
+        and track.change.after is not none
+        and if track.change.before is none { is_clear_from(tracks, track, timeline, span.start) }
+    }
+  }
+}
+
+pub spec fn is_clear_from(
+  tracks: Map<Text, Track>,
+  new: Track,
+  timeline: Timeline,
+  start: Duration,
+) -> Bool {
+  every _, other in tracks {
+    every time: Duration {
+      if time >= start { not other.is_in_way_of(new, timeline.at(time)) }
+    }
+  }
 }
 
 pub spec fn all_plain(tracks: Map<Text, Track>) -> Bool {

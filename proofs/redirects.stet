@@ -53,6 +53,12 @@ proof fn Plan.stayers_are_recorded(
   }
 }
 
+proof fn Plan.picture_lasts(self, first: Plan, time: Duration, changes: Map<Text, Change>) {
+  require follow(@tracks, changes), first.is_recorded(time, changes), tracks.all_keep_lifts(@tracks)
+
+  claim @holds_picture(first, time)
+}
+
 proof fn Plan.nesting_carries_on(
   self,
   first: Plan,

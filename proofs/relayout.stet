@@ -20,7 +20,7 @@ proof fn Plan.tracks_keep_apart(self) {
       }
     }
   } by {
-    tracks.never_collide(@tracks, a, b, @timeline.at(time))
+    tracks.never_collide(@tracks, a, b, @timeline, time)
   }
 }
 

@@ -70,10 +70,17 @@ pub proof fn poses_keep_to_panes(
   }
 }
 
-pub proof fn never_collide(tracks: Map<Text, Track>, a: Str, b: Str, instant: Instant) {
-  require all_clear(tracks), tracks.has(a), tracks.has(b), a != b
-  require tracks[a].change.must_avoid(tracks[b].change)
+pub proof fn never_collide(
+  tracks: Map<Text, Track>,
+  a: Str,
+  b: Str,
+  timeline: Timeline,
+  time: Duration,
+) {
+  require all_clear(tracks), all_stacked(tracks), all_fade_safely(tracks, timeline)
+  require tracks.has(a), tracks.has(b), a != b, tracks[a].change.must_avoid(tracks[b].change)
 
+  spec instant = timeline.at(time)
   spec one = tracks[a].pose(a, instant)
   spec other = tracks[b].pose(b, instant)
 
@@ -84,6 +91,62 @@ pub proof fn never_collide(tracks: Map<Text, Track>, a: Str, b: Str, instant: In
       and tracks[b].trip is some(second) {
     trips_never_meet(first, second, wave, leg, instant.progress)
     trips_never_meet(second, first, wave, leg, instant.progress)
+  }
+
+  keeps_out_of_way(tracks[a], tracks[b], instant)
+  keeps_out_of_way(tracks[b], tracks[a], instant)
+}
+
+proof fn keeps_out_of_way(track: Track, new: Track, instant: Instant) {
+  claim if instant.stage is :wave(wave, leg)
+      and track.trip is some(trip)
+      and new.change.after is some(spot)
+      and track.change.must_avoid(new.change)
+      and trip.has_passed(spot.rect, instant) {
+    not trip.rect(wave, leg, instant.progress).overlaps(spot.rect)
+  }
+
+  if instant.stage is :wave(wave, leg)
+      and track.trip is some(trip)
+      and new.change.after is some(spot) {
+    spec (slide, progress) = if wave == trip.wave {
+      (trip.route.slide(leg), instant.progress)
+    } else {
+      (trip.route.slide(:outward), 0)
+    }
+
+    geometry.stays_within(slide, trip.route.hull, progress)
+    if slide.has_passed(spot.rect, progress) {
+      geometry.passes_for_good(slide, spot.rect, progress, progress)
+    }
+  }
+}
+
+// A box that's out of a new one's way never gets back in it.
+pub proof fn stays_out_of_way(track: Track, new: Track, timeline: Timeline, start: Duration) {
+  require not track.is_in_way_of(new, timeline.at(start))
+
+  claim every time: Duration {
+    if time >= start { not track.is_in_way_of(new, timeline.at(time)) }
+  } by {
+    if time >= start
+        and track.trip is some(trip)
+        and new.change.after is some(spot)
+        and trip.has_passed(spot.rect, timeline.at(start)) {
+      timeline.runs_forward(start, time)
+      trip_passes_for_good(trip, spot.rect, timeline.at(start), timeline.at(time))
+    }
+  }
+}
+
+proof fn trip_passes_for_good(trip: Trip, place: Rect, now: Instant, later: Instant) {
+  require trip.has_passed(place, now), now.is_no_later_than(later)
+
+  claim trip.has_passed(place, later)
+
+  spec progress = if now.stage == later.stage { now.progress } else { 0 }
+  if later.stage is :wave(_, leg) and trip.route.slide(leg).has_passed(place, progress) {
+    geometry.passes_for_good(trip.route.slide(leg), place, progress, later.progress)
   }
 }
 
