@@ -31,3 +31,11 @@ pub fn fraction(opacity: Opacity) -> F64 {
 
   F64(opacity) / F64(opaque)
 }
+
+pub proof fn fades_up(from: Opacity, earlier: Progress, later: Progress) {
+  claim if earlier <= later { fade(from, opaque, earlier) <= fade(from, opaque, later) }
+}
+
+pub proof fn fractions_rise(less: Opacity, more: Opacity) {
+  claim if less <= more { fraction(less) <= fraction(more) }
+}

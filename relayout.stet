@@ -5,7 +5,7 @@
 
 pub module
 
-part redirect_rules, proofs/relayout, proofs/redirects
+part redirect_rules, entrance_rules, proofs/relayout, proofs/redirects, proofs/entrances
 
 import ./departures { Departures }
 import ./entrances
@@ -211,6 +211,9 @@ fn plan_for(
   proved require is_sound(changes, :before) and is_sound(changes, :after) and start_stacked(changes)
   proved require duration > 0s
 
+  spec span = moving_span(changes, duration)
+  spec ways = planner.choose(changes, options.limits(span.length(), changes.size))
+
   claim never panics
   claim terminates
   claim result.duration() == duration and follow(result.tracks, changes)
@@ -218,14 +221,17 @@ fn plan_for(
     and all_in_panes(result.tracks)
     and tracks.all_keep_lifts(result.tracks)
   claim if layouts.are_quiet(changes) { all_plain(result.tracks) }
+  claim identical(result.leaving, old leaving)
+  claim options.early_entrances or tracks.none_are_early(result.tracks)
 
-  phases = Phases {
-    has_exits: changes.any((_, change) => change.after is none),
-    has_moves: changes.any((_, change) => change.is_move()),
-    has_entrances: changes.any((_, change) => change.fades_in()),
-  }
+  // The ways and the timeline are the same whether entrances are early or not.
+  claim tracks.take_ways(result.tracks, ways)
+  claim identical(
+    result.timeline,
+    Timeline(duration, span, tracks.waves(tracks_for(changes, ways, result.leaving, Set()))),
+  )
 
-  moving = phases.moving_span(duration)
+  moving = moving_span(changes, duration)
   choices = planner.choose(changes, options.limits(moving.length(), changes.size))
   var planned = tracks_for(changes, choices, leaving, Set())
   timeline = Timeline(duration, moving, tracks.waves(planned))
@@ -234,6 +240,18 @@ fn plan_for(
   }
 
   Plan { tracks: planned, timeline, leaving }
+}
+
+fn moving_span(changes: Map<Text, Change>, duration: Duration) -> timing.Span {
+  proved require duration > 0s
+
+  phases = Phases {
+    has_exits: changes.any((_, change) => change.after is none),
+    has_moves: changes.any((_, change) => change.is_move()),
+    has_entrances: changes.any((_, change) => change.fades_in()),
+  }
+
+  phases.moving_span(duration)
 }
 
 // Which new boxes have to wait depends on what's lifted, and that on which are there to cover the

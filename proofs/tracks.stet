@@ -160,3 +160,31 @@ proof fn trips_never_meet(a: Trip, b: Trip, wave: Size, leg: Leg, progress: Prog
 
   routes.orders_are_safe(a.route, b.route, leg, progress)
 }
+
+pub proof fn poses_are_sooner(
+  early: Map<Text, Track>,
+  usual: Map<Text, Track>,
+  key: Str,
+  timeline: Timeline,
+  time: Duration,
+) {
+  require go_alike(early, usual), all_fade_safely(early, timeline), none_are_early(usual)
+  require early.has(key), usual.has(key), timeline.duration > 0s
+
+  spec instant = timeline.at(time)
+  spec own = early[key].pose(key, instant)
+  spec theirs = usual[key].pose(key, instant)
+
+  claim own.rect == theirs.rect and own.opacity >= theirs.opacity
+
+  if early[key].early_fade is some(span) {
+    timeline.sooner_is_ahead(span.start, time)
+    looks.fades_up(
+      early[key].change.look.opacity,
+      if instant.stage is :entrances { instant.progress } else { 0 },
+      span.progress(instant.time),
+    )
+  }
+
+  looks.fractions_rise(usual[key].drawn(instant).1.opacity, early[key].drawn(instant).1.opacity)
+}
