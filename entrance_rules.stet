@@ -58,3 +58,49 @@ spec fn Plan.is_only_sooner_than(self, usual: Plan) -> Bool {
     }
   }
 }
+
+// A new box can't be seen before the exits are over. Nor can it before the entrances, if they
+// aren't early or it's nested in a box that moves.
+spec fn Plan.holds_back_new_boxes(self, after: [Item], options: Options) -> Bool {
+  every key: Text {
+    every time: Duration {
+      if @is_new(key) and @seen(key, time) is not none and not @has_ended_moves(time) {
+        options.early_entrances and not @is_in_exits(time) and every outer in after {
+          if is_nested(after, key, outer.key) and @seen(outer.key, 0s) is some(start) {
+            start.rect == outer.rect
+          }
+        }
+      }
+    }
+  }
+}
+
+spec fn Plan.is_new(self, key: Str) -> Bool { @seen(key, 0s) is none }
+
+// Of two boxes that can be seen, if either is new, then one that's nested in the other or covers it
+// in the new layout is above it, and is lifted if that is.
+spec fn Plan.stacks_new_boxes(self, after: [Item]) -> Bool {
+  every upper: Text {
+    every outer: Text {
+      every lower: Text {
+        if (@is_new(upper) or @is_new(lower))
+            and (is_nested(after, upper, lower)
+              or (@ends_up_covering(after, upper, outer)
+                and (lower == outer or is_nested(after, lower, outer)))) {
+          every time: Duration {
+            if @sees_both(upper, lower, time) { rests_on(@pose(upper, time), @pose(lower, time)) }
+          }
+        }
+      }
+    }
+  }
+}
+
+// In the last frame, one box overlaps another and is above it, and isn't nested in it.
+spec fn Plan.ends_up_covering(self, after: [Item], upper: Str, lower: Str) -> Bool {
+  @seen(upper, @duration()) is some(a)
+    and @seen(lower, @duration()) is some(b)
+    and a.rect.overlaps(b.rect)
+    and a.level > b.level
+    and not is_nested(after, upper, lower)
+}

@@ -9,7 +9,7 @@ import ./tracks { Track, all_fade_safely, differ_only_in_fades, is_clear_from, n
 // Returns the new boxes that aren't nested in one that moves.
 pub fn candidates(changes: Map<Text, Change>) -> Set<Text> {
   claim never panics
-  claim every key in result { changes.get(key) is some(change) and change.before is none }
+  claim are_candidates(result, changes)
 
   movers = changes.values().filter(change => change.is_move())
   var found = Set<Text>()
@@ -134,6 +134,14 @@ fn clear_time(all: Map<Text, Track>, new: Track, timeline: Timeline) -> Duration
 
 fn is_blocked(new: Track, others: [Track], instant: Instant) -> Bool {
   others.any(track => track.is_in_way_of(new, instant))
+}
+
+pub spec fn are_candidates(early: Set<Text>, changes: Map<Text, Change>) -> Bool {
+  every key in early {
+    changes.get(key) is some(change)
+      and change.before is none
+      and every _, outer in changes { not (outer.is_move() and outer.ends_up_holding(change)) }
+  }
 }
 
 spec fn may_start(

@@ -120,6 +120,8 @@ pub fn plan(
   claim if succeeds { result.keeps_covered_below(before, after) }
   claim if succeeds { result.keeps_within_panes(before, after) }
   claim if succeeds and not any_would_collide(before, after) { result.just_slides(before, after) }
+  claim if succeeds { result.holds_back_new_boxes(after, options) }
+  claim if succeeds { result.stacks_new_boxes(after) }
 
   if duration <= 0s { fail BadDuration { duration } }
   changes = layouts.changes(before, after)
@@ -130,6 +132,8 @@ pub fn plan(
   proof made.nothing_comes_through(before, after, changes)
   proof made.nothing_leaves_its_pane(before, after, changes)
   proof made.nothing_is_needless(before, after, changes)
+  proof made.no_new_box_is_ahead(after, changes, options)
+  proof made.no_new_box_is_crossed(after, changes)
   made
 }
 
@@ -185,6 +189,8 @@ pub fn Plan.redirect(
   claim if succeeds { result.keeps_parents_below_from(self, time, after) }
   claim if succeeds { result.keeps_covered_below_from(self, time, after) }
   claim if succeeds { result.keeps_within_panes_from(self, time, after) }
+  claim if succeeds { result.holds_back_new_boxes(after, options) }
+  claim if succeeds { result.stacks_new_boxes(after) }
 
   if duration <= 0s { fail BadDuration { duration } }
   instant = @timeline.at(time)
@@ -199,6 +205,8 @@ pub fn Plan.redirect(
   proof made.no_parent_covers_from(self, time, after, changes)
   proof made.nothing_comes_through_from(self, time, after, changes)
   proof made.nothing_leaves_its_pane_from(self, time, after, changes)
+  proof made.no_new_box_is_ahead(after, changes, options)
+  proof made.no_new_box_is_crossed(after, changes)
   made
 }
 
@@ -223,6 +231,7 @@ fn plan_for(
   claim if layouts.are_quiet(changes) { all_plain(result.tracks) }
   claim identical(result.leaving, old leaving)
   claim options.early_entrances or tracks.none_are_early(result.tracks)
+  claim tracks.all_wait_for_movers(result.tracks) and tracks.all_cover_early(result.tracks)
 
   // The ways and the timeline are the same whether entrances are early or not.
   claim tracks.take_ways(result.tracks, ways)
@@ -268,10 +277,11 @@ fn early_tracks_for(
   claim never panics
   claim terminates
   claim keep_rules(result, changes, choices) and tracks.all_fade_safely(result, timeline)
+  claim tracks.all_wait_for_movers(result) and tracks.all_cover_early(result)
 
   var early = entrances.candidates(changes)
   loop {
-    invariant every key in early { changes.get(key) is some(change) and change.before is none }
+    invariant entrances.are_candidates(early, changes)
     decreases early.size
 
     var planned = tracks_for(changes, choices, leaving, early)
@@ -293,10 +303,12 @@ fn tracks_for(
   claim never panics
   claim terminates
   claim keep_rules(result, changes, choices) and tracks.none_are_early(result)
+  claim tracks.are_stacked_for(result, early)
 
   heights = stacking.heights(changes, leaving, early, key => choices.get(key)?.layer else 0)
   planned = tracks.lay_out(changes, choices, heights)
   proof tracks.rules_carry_over(planned, changes, choices, heights)
+  proof tracks.early_covers_carry_over(planned, changes, choices, heights, early)
   if not tracks.are_clear(planned) { panic("the planner let two boxes collide") }
   planned
 }

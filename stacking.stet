@@ -26,6 +26,7 @@ pub fn heights(
   claim never panics
   claim terminates
   claim are_stacked(result, changes) and are_covered(result, changes)
+  claim are_covered_early(result, changes, early)
   claim every key, height in result {
     if layer_of(key) > 0 { height.is_lifted }
   }
@@ -206,6 +207,29 @@ pub spec fn are_covered(found: Map<Text, Height>, changes: Map<Text, Change>) ->
       }
     }
   }
+}
+
+// So it is by the new layout alone, if one of the two is early and the other is early or stays.
+pub spec fn are_covered_early(
+  found: Map<Text, Height>,
+  changes: Map<Text, Change>,
+  early: Set<Text>,
+) -> Bool {
+  every upper, a in changes {
+    every outer, b in changes {
+      every lower, c in changes {
+        if meet_early(early.has(upper), a, early.has(lower), c)
+            and a.ends_up_covering(b)
+            and (lower == outer or b.ends_up_holding(c)) {
+          is_stacked_on(found, upper, lower)
+        }
+      }
+    }
+  }
+}
+
+pub spec fn meet_early(is_early: Bool, own: Change, is_other_early: Bool, other: Change) -> Bool {
+  (is_early and (is_other_early or other.stays())) or (is_other_early and own.stays())
 }
 
 spec fn is_stacked_on(found: Map<Text, Height>, upper: Str, lower: Str) -> Bool {

@@ -352,6 +352,48 @@ pub spec fn all_covered(tracks: Map<Text, Track>) -> Bool {
   }
 }
 
+// The heights are right for these new boxes to appear early.
+pub spec fn are_stacked_for(tracks: Map<Text, Track>, early: Set<Text>) -> Bool {
+  every upper, a in tracks {
+    every outer, b in tracks {
+      every lower, c in tracks {
+        if stacking.meet_early(early.has(upper), a.change, early.has(lower), c.change)
+            and a.change.ends_up_covering(b.change)
+            and (lower == outer or b.change.ends_up_holding(c.change)) {
+          a.height.rests_on(c.height)
+        }
+      }
+    }
+  }
+}
+
+// They're right for the new boxes that do appear early.
+pub spec fn all_cover_early(tracks: Map<Text, Track>) -> Bool {
+  every _, a in tracks {
+    every outer, b in tracks {
+      every lower, c in tracks {
+        if stacking.meet_early(a.appears_early(), a.change, c.appears_early(), c.change)
+            and a.change.ends_up_covering(b.change)
+            and (lower == outer or b.change.ends_up_holding(c.change)) {
+          a.height.rests_on(c.height)
+        }
+      }
+    }
+  }
+}
+
+pub spec fn all_wait_for_movers(tracks: Map<Text, Track>) -> Bool {
+  every _, track in tracks {
+    every _, outer in tracks {
+      if outer.change.is_move() and outer.change.ends_up_holding(track.change) {
+        not track.appears_early()
+      }
+    }
+  }
+}
+
+spec fn Track.appears_early(self) -> Bool { @change.before is none and @early_fade is not none }
+
 // A box that starts out lifted is still lifted while the boxes move.
 pub spec fn all_keep_lifts(tracks: Map<Text, Track>) -> Bool {
   every _, track in tracks {

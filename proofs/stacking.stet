@@ -91,6 +91,7 @@ proof fn sheets_stack(
 
   claim are_stacked(found, changes)
   claim are_covered(found, changes)
+  claim are_covered_early(found, changes, early)
 
   prove every upper in all {
     every lower in all {

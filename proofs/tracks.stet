@@ -188,3 +188,36 @@ pub proof fn poses_are_sooner(
 
   looks.fractions_rise(usual[key].drawn(instant).1.opacity, early[key].drawn(instant).1.opacity)
 }
+
+pub proof fn early_covers_carry_over(
+  tracks: Map<Text, Track>,
+  changes: Map<Text, Change>,
+  choices: Map<Text, Choice>,
+  heights: Map<Text, Height>,
+  early: Set<Text>,
+) {
+  require follow(tracks, changes),
+    carry_out(tracks, choices, heights),
+    stacking.are_covered_early(heights, changes, early)
+
+  claim are_stacked_for(tracks, early)
+}
+
+pub proof fn new_poses_stack(tracks: Map<Text, Track>, a: Str, b: Str, c: Str, instant: Instant) {
+  require all_stacked(tracks),
+    all_cover_early(tracks),
+    all_nested(tracks, :after),
+    tracks.has(a),
+    tracks.has(b),
+    tracks.has(c)
+
+  spec (upper, outer, lower) = (tracks[a].change, tracks[b].change, tracks[c].change)
+
+  claim if (upper.before is none or lower.before is none)
+      and tracks[a].is_seen(instant)
+      and tracks[c].is_seen(instant)
+      and (lower.ends_up_holding(upper)
+        or (upper.ends_up_covering(outer) and (c == b or outer.ends_up_holding(lower)))) {
+    tracks[a].pose(a, instant).height().rests_on(tracks[c].pose(c, instant).height())
+  }
+}
