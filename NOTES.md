@@ -4,7 +4,7 @@
 The ticket on early entrances leaves these open. Each has the answer that the program gives today.
 - **What if a moving box is in a new box's place, or has yet to cross it?** Fading in at the end of the exits would break rule 2, so the new box waits until its place is clear for good, and at the latest for the entrances. It isn't lifted to go sooner, which would break rule 9. It doesn't wait if either is lifted anyway, or if they're related or overlap in the new layout.
 - **Does a new box wait for a new one that it's nested in?** Yes, at any depth, so a label doesn't appear ahead of a card that's waiting for its place.
-- **Is a new box that waits for the entrances lifted?** No. It can't be seen while boxes move, so it isn't listed as lifted, and it neither covers nor is covered.
+- **Is a new box that waits for the entrances lifted?** No. It can't be seen while boxes move, so it isn't listed as lifted, and no other box is lifted for covering it.
 
 The owner has settled these:
 - **What does "unrelated" mean?** Two boxes are related if one is nested in the other, at any depth, in either layout. Siblings and cousins are unrelated.

@@ -39,8 +39,9 @@ To watch five common changes play, build the demo with `stet build demo/main.ste
 `tmp/demo > tmp/demo.html`, and open that page.
 
 ## What a plan does
-The boxes that leave fade out. Then the boxes that stay move, and last the new ones fade in. If a
-straight move would collide with another box, the planner tries these in turn:
+The boxes that leave fade out. Then the boxes that stay move, and last the new ones fade in, unless
+you ask for [early entrances](#early-entrances). If a straight move would collide with another box,
+the planner tries these in turn:
 
 1. **A delay.** Boxes go in waves, so one can wait for its way or its place to clear.
 2. **A bend.** The box turns a corner, or steps aside, passes and steps back.
@@ -100,7 +101,7 @@ picture counts as the old layout everywhere on this page, with these differences
 - **Between parents.** A box that's caught leaving a parent stays above that too while boxes move,
   through further redirects, until some plan's moves have ended.
 - **Fades.** A partly faded box that leaves fades out from the opacity that it has. One that stays
-  keeps its opacity as it moves, and fades up during the entrances.
+  keeps its opacity as it moves, and fades up during the entrances, unless those are early.
 - **Lifts.** A lifted box stays lifted until the moves end or it has faded out, even if it stands
   still. Boxes that aren't lifted don't wait or bend for it.
 - **Covering** goes by the order in the picture and in the new layout. If a box then covers, through a
@@ -108,6 +109,46 @@ picture counts as the old layout everywhere on this page, with these differences
 
 **Boxes set off again from rest.** A redirect keeps each box's place but not its speed, so a box that
 was moving stops and starts again. If you redirect on every frame, little will move.
+
+## Early entrances
+A new box usually waits for every move to end, so it may never be seen if you keep redirecting. With
+the option `early_entrances`, for a plan or a redirect, it fades in while the others move.
+
+```stet
+import local/relayout { Item, Options, Rect }
+
+fn main() {
+  before = [Item { key: "milk", rect: Rect(0, 0, 300, 40) }]
+  after = [
+    Item { key: "milk", rect: Rect(0, 40, 300, 40) },
+    Item { key: "note", rect: Rect(400, 0, 100, 40) },
+  ]
+
+  plan = relayout.plan(before, after, 400ms, Options { early_entrances: true })
+  for pose in plan.frame(50ms) {
+    Console.print("{pose.key}: top {pose.rect.top}, opacity {pose.opacity}")
+  }
+}
+```
+```text
+milk: top 3, opacity 1
+note: top 0, opacity 0.5
+```
+
+The time is shared as usual, and every box is where it would have been. So the option changes nothing
+if nothing moves.
+
+- **Fades.** A new box fades in at its new place from the end of the exits, for as long as the
+  entrances take. A partly faded box that a redirect keeps fades up then too, even as it travels.
+- **A place that's taken.** If a moving box is in a new box's place or has yet to cross it, the new one
+  waits until it has passed. So a row that's inserted in a list appears once the others have made room.
+  It doesn't wait if either is lifted, or if they're related or overlap in the new layout.
+- **Nesting.** A new box that's nested, at any depth, in one that moves or changes size waits for the
+  entrances. One that's nested in a new box doesn't appear before that does.
+- **Covering** goes by the new layout alone if either box is new. So a new dialog is lifted along with
+  a row behind it, and so is all that's nested in the dialog or covers it. A box that waits for the
+  entrances isn't lifted, and lifts no other.
+- **Redirects.** A box that has appeared early is in the picture, like any other that can be seen.
 
 ## Calls
 | Call | What it does |
@@ -142,12 +183,17 @@ and with `BadDuration` unless the duration is positive. So does `redirect`. `Rec
 | `time_per_wave` | `100ms` | Allows one wave for each this much time for moving. A wave of short moves gets less time than one of long moves, but at least half of an equal share. Fewer waves mean more lifts. `0s` allows any number, which is slower to plan. |
 | `may_bend` | `true` | With `false`, every box goes in a straight line. |
 | `max_sidestep_percent` | `100` | How far a box may step out of its line, compared with how far it goes. |
+| `early_entrances` | `false` | With `true`, new boxes fade in while the others move. |
 
 The time to plan grows with the square of the number of boxes. In bench/main.stet, 100 boxes that all
 move take up to 4 ms, 1,000 up to 0.3 s, and 10,000 up to 14 s. A frame of 1,000 takes 0.05 ms.
 Memory can grow with the square too: scrolling 2,000 rows by their whole length takes 70 MB, and
 10,000 take 1.6 GB. With no limit on waves, the time can grow with the cube: a shuffle of 1,000 rows
 takes 5 s, and one of 2,000 over a minute.
+
+With early entrances, 1,000 boxes of which half are new take about 0.1 s, and 10,000 take 8 s, or 14 s
+if they're nested thousands deep. The time can grow with the cube if each new box that has to wait
+makes another wait: a chain of 1,000 boxes that was built to do so takes 0.7 s.
 
 A redirect takes about the time and memory of a plan that size, and keeps no earlier plan. What can
 add up is the parents that boxes are still leaving, which take at most one bit for each box and parent.
@@ -191,6 +237,15 @@ the thousandth in a row from 10 to 90 ms.
   stands still, and the box starts and ends within it, it stays within it.
 - Once the exits are over, a box is above all that it covers, and is lifted whenever any of those is.
 
+**Proved** of early entrances, for plans and redirects alike:
+- All of the above holds with the option on, so a box that appears early keeps apart like any other.
+  What's said there of covering is about boxes that stay.
+- Turning the option on never changes where a box is, and never makes one fainter.
+- A new box can't be seen during the exits. Nor can it before the entrances, if the option is off or
+  it's nested in a box that moves.
+- Of two boxes that can be seen, if either is new, one that's nested in the other or covers it in the
+  new layout is above it, and is lifted whenever that is.
+
 The proofs suppose that memory and time don't run out, and that Stet's standard library does what it
 claims. Both calls also still check each pair for a collision every time, which is proved to pass.
 
@@ -219,6 +274,11 @@ claims. Both calls also still check each pair for a collision every time, which 
   - If no straight moves would collide, none is delayed or bent.
   - Redirecting at the start of a plan between two layouts, or at the end of any plan, gives the same
     poses as planning from that layout.
+- With early entrances:
+  - That a box does appear early, and waits only for what holds it or for its place to clear.
+  - How long a fade takes and how it eases, and that no new box is ahead of a new one that holds it.
+  - The rest of the drawing order, and that a new box is lifted only along with another.
+  - The option changes nothing if nothing moves.
 
 **Only tested on examples:** which way a box steps aside and how far, easing, which rectangles
 `Rect` refuses, and who gives way to a box that's lifted in the picture.
