@@ -70,8 +70,6 @@ fn start_times(all: Map<Text, Track>, early: Set<Text>, timeline: Timeline) -> M
 
   var starts = Map<Text, Duration>()
   for key, track in all {
-    invariant every each, start in starts { may_start(all, early, timeline, each, start) }
-
     if not track.change.fades_in() { continue }
     if track.change.before is not none { starts[key] = timeline.exits_end() }
     (_, own) = waits.get(key) else continue

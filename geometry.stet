@@ -231,9 +231,6 @@ proof fn goes_one_way(
   spec (start, end) = (between(from, to, first), between(from, to, last))
 
   claim min(start, end) <= between(from, to, now) <= max(start, end)
-
-  mul_nonnegative((to - from).abs(), now - first)
-  mul_nonnegative((to - from).abs(), last - now)
 }
 
 // A box that has passed a place doesn't overlap it, and doesn't come back.

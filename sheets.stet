@@ -64,6 +64,7 @@ pub fn list(changes: Map<Text, Change>, leaving: Departures, early: Set<Text>) -
     invariant are_distinct(all)
       and every sheet in all { sheet.is_from(changes, early) and not _rest.has(sheet.key) }
 
+    // Each box so far has all of its sheets.
     invariant every each, done in changes { _rest.has(each) or has_sheets(all, each, done, early) }
 
     for role in Role.all {

@@ -74,7 +74,6 @@ pub proof fn Span.is_no_further(self, time: Duration, other: Span, other_time: D
 
   if @start < time and other_time < other.end {
     spec length = @length().micros()
-    shares_rise(whole, (time - @start).micros(), (other_time - other.start).micros(), length)
     easing_rises(
       share(whole, (time - @start).micros(), length),
       share(whole, (other_time - other.start).micros(), length),
@@ -93,7 +92,7 @@ proof fn easing_rises(less: Progress, more: Progress) {
 
   claim eased(less) <= eased(more)
 
-  // The difference between the two cubics is `more - less` times this.
+  // The two cubics differ by `more - less` times this, which is made up of the next four products.
   spec slope = 3 * whole * (less + more) - 2 * (less * less + less * more + more * more)
   mul_nonnegative(less, whole - less)
   mul_nonnegative(more, whole - more)
