@@ -135,8 +135,8 @@ milk: top 3, opacity 1
 note: top 0, opacity 0.5
 ```
 
-The time is shared as usual, and every box is where it would have been. So the option changes nothing
-if nothing moves.
+The plan shares its time as usual, and every box in it is where it would have been. So the option
+changes nothing if nothing moves.
 
 - **Fades.** A new box fades in at its new place from the end of the exits, for as long as the
   entrances take. A partly faded box that a redirect keeps fades up then too, even as it travels.
@@ -203,18 +203,18 @@ the thousandth in a row from 10 to 90 ms.
 ## How sure it is
 **Proved,** for any two layouts, duration and options:
 - Any two valid layouts get a plan if the duration is positive, and all other input is refused.
-  `plan`, `pose`, `frame` and `collisions` always finish, and never panic.
+  `plan`, `pose`, `frame` and `collisions` always finish, and never panic. But making `Options` with
+  a negative `time_per_wave` does panic.
 - At the start, every box of the old layout is exactly in its place, opaque and not lifted, and no
   other box can be seen. The same goes for the new layout at the end.
 - Each box has a pose at any moment. One that's in both layouts is opaque all the way, and one with
   the same rectangle in both never moves.
-- Unrelated boxes that are apart in both layouts overlap on the way only if one is lifted, rounding
-  included. "Related" goes by the parents that you gave.
+- Unrelated boxes that are apart in both layouts are seen to overlap only if one is lifted, rounding
+  included. Two boxes are related if one is nested in the other, at any depth, in either layout.
 - A frame holds the poses that can be seen, each once, and no others. Their levels rise, and the
   lifted boxes are above all the rest. `lifted` has every box that's ever marked as lifted.
 - A box is always above a parent that it has in both layouts, and is lifted whenever that is.
-- A box is always above all that it covers, and is lifted whenever any of those is. "Drawn above in
-  both layouts" goes by the plan's own first and last frames, whose order is only tested.
+- A box is always above all that it covers, and is lifted whenever any of those is.
 - A box that starts and ends within a still box that it's nested in, in both layouts, stays within it.
 - `collisions` misses no pair of unrelated boxes, apart in both layouts, that would overlap as they
   slid. It lists only boxes that are unrelated, in both layouts and apart in both, in order and each
@@ -228,26 +228,37 @@ the thousandth in a row from 10 to 90 ms.
   finishes, and never panics. What's said above of frames and of `lifted` holds for that plan too.
 - At the start, just the picture's boxes can be seen, each with exactly the pose that it had. At the
   end, the new layout is shown exactly. Only the boxes of those two have poses.
-- Unrelated boxes that are apart both in the picture and in the new layout overlap on the way only
-  if one is lifted. "Related" goes by the parents that you gave, as Nesting above says.
+- Unrelated boxes that are apart both in the picture and in the new layout are seen to overlap only
+  if one is lifted. [Redirecting a plan](#redirecting-a-plan) says how the picture is nested.
 - A box that's already in its new place never moves, and one that's opaque and stays is always opaque.
 - The picture's places, levels and marks last through the exits, and a lift lasts until the moves end
-  or the box can't be seen. When those phases end is only tested.
-- A box is always above one that it's nested in at both ends, and is lifted whenever that is. If that
-  stands still, and the box starts and ends within it, it stays within it.
+  or the box can't be seen.
+- A box is always above one that it's nested in at both ends, and is lifted whenever that is. If the
+  outer box stands still, and the inner one starts and ends within it, it stays within it.
 - Once the exits are over, a box is above all that it covers, and is lifted whenever any of those is.
 
 **Proved** of early entrances, for plans and redirects alike:
 - All of the above holds with the option on, so a box that appears early keeps apart like any other.
-  What's said there of covering is about boxes that stay.
-- Turning the option on never changes where a box is, and never makes one fainter.
-- A new box can't be seen during the exits. Nor can it before the entrances, if the option is off or
-  it's nested in a box that moves.
-- Of two boxes that can be seen, if either is new, one that's nested in the other or covers it in the
-  new layout is above it, and is lifted whenever that is.
+  The rules there on covering are about boxes that stay.
+- Turning the option on for one plan or redirect moves no box in it, and makes none fainter. A later
+  redirect can differ in both ways, since its picture has the boxes that appeared early.
+- A new box can't be seen during the exits. If the option is off, or the box is nested in one that
+  moves, it can't be seen until the entrances.
+- Say that one box is nested in another or covers it in the new layout, and either is new. While both
+  can be seen, the first is above the second, and is lifted whenever the second is.
 
-The proofs suppose that memory and time don't run out, and that Stet's standard library does what it
-claims. Both calls also still check each pair for a collision every time, which is proved to pass.
+**What these proofs leave out:**
+- Where a rule speaks of the exits, the moves or the entrances, it goes by the plan's own timing.
+  When each of those starts and ends is only tested.
+- Whether one box covers another goes by the plan's own first and last frames. That those draw a
+  layout's siblings in the order that you gave is only tested.
+- Once two boxes would collide, and in any redirect, the rules on overlaps could be met by lifting
+  every box. That few are lifted is only tested.
+- They suppose that memory and time don't run out, and that Stet's standard library does what it
+  claims.
+
+`plan` and `redirect` also check each time that no two boxes that stay collide. That check is proved
+to pass.
 
 **Only tested,** on examples and on generated layouts:
 - Each pair that `collisions` lists really would overlap, before rounding.
