@@ -72,3 +72,63 @@ These follow the rules as they're written, but could hurt a user.
   all of it. README.md names this gap.
 - **A negative `time_per_wave` panics** as the `Options` are made, where other bad input is a failure
   that can be caught.
+
+## 2027-01-09, a second look, at 401c543
+The code is as the review above saw it, so its bugs stand. Rectangles, rows and *early* are as there.
+
+### What I tried
+I called the library from another project, and looked where that review didn't.
+- About 10,000 random plans with a redirect each, under mixed options. No pose changed if I renamed
+  the keys to odd text, listed children before their parents, shifted everything, added a box far
+  away or nested everything in a huge window.
+- 800 plans and redirects built as JavaScript, with huge coordinates and durations among them. Their
+  frames were just those of the native build. I didn't try Wasm.
+- Lifts against known answers: lists against the fewest that would do, and 4,000 boards on which one
+  or two cards moved. No board lifted more cards or columns than the cards that I moved.
+- 17 kinds of change to 1,000 boxes, which took up to 0.3 s to plan, or 2.8 s with no limit on waves.
+  Runs of 300 redirects on 13 kinds of piles, trees and lists got no slower as they went.
+- Whether boxes ever arrive while redirects keep coming, and which is on top where two overlap.
+
+### Bugs
+**1. Boxes stop short of their places for as long as redirects keep coming.** It isn't bug 1 above,
+since nothing is removed.
+- *Input.* In each case the new layout also has a progress bar (400, 0, n, 10), which is one unit
+  wider each time. Redirect every 100 ms, 600 times, with the other boxes' new places unchanged.
+
+  | Change | Each plan | What it did, from 3 s to the end of the minute |
+  |-|-|-|
+  | Rows a, b swap | 1 s | The rows stood on top of each other, with tops at 23 and 17, and a was lifted. |
+  | Tiles a (0, 0, 40, 40) and b (48, 0, 40, 40) swap | 1 s | a hung at (40, -40), wholly out of its row. |
+  | Rows a, b become new, a, b | 400 ms, early | a stood at 39, and not 40. The new row was in no frame. |
+
+- *Right answer.* Boxes whose places don't change again get there, if slowly, and the new row then
+  appears. README.md says that an inserted row "appears once the others have made room", and warns
+  that little will move only "if you redirect on every frame". Ten a second is the ticket's own pace.
+- It's the same without the bar. With 1 s plans, a lone box that has 17 units to go never sets off.
+- With units of 1/64, tiles end within a pixel of their places, but the new row still never appears.
+  It does appear if the rows have gaps of 8.
+- Each redirect alone follows NOTES.md, so the owner may have to change a rule here too.
+
+### For the owner to decide
+These follow the rules as they're written, but could hurt a user.
+- **A box that starts on top can drop behind what it overlaps as it sets off.** It takes no option,
+  since boxes move in the new layout's order. In the first two cases, columns L (0, 0, 100, 300) and
+  R (120, 0, 100, 300) stand still, and are listed first.
+  - *A dropped card.* It's dragged to (130, 10, 80, 40) with no parent, and goes back to
+    (10, 10, 80, 40) in L. At 1 ms it's wholly behind R.
+  - *A pile.* Two cards are at (130, 10, 80, 120) in R, and the top one goes to (10, 10, 80, 120) in
+    L. At 1 ms it's wholly behind the other. Going from L to R, it stays on top.
+  - *A redirect that changes nothing.* Rows a, b, c, d become d, a, c, b. At 200 ms d is above b, and
+    overlaps half of it. Redirect then to the same layout, and 1 ms later b is above d.
+- **A short move can still be over within a frame,** if a box in its wave bends. A box goes from
+  (0, 0, 40, 40) to (48000, 48000), around a post at (24000, 24000, 40, 40). A row at
+  (-500, 0, 300, 40) then goes 40 down in about 5 ms. With a way of 1,000 by 800 it takes about 33 ms.
+  The ticket on short moves gave a least share to waves, and left their legs as they were.
+- **Rows that overlap by one unit, as with shared borders, are lifted all the way down.** Of 100 rows
+  that are 39 apart, move the first to sixth place. Each row covers the one before, so 95 are lifted,
+  against 1 if they're 40 apart.
+- **A redirect can double a detour.** The tiles of bug 1 swap in 400 ms, and a steps 45 up. Redirect
+  at 100 ms to the same layout, and it goes 83 up.
+- **Needless lifts aren't rare in a full shuffle.** Rows a, b, c, d, e become c, e, a, b, d, and a, b
+  and e are lifted, where c and e would do. Without bends, a third of the shuffles of 20 rows had one
+  to three lifts too many. When just one to three rows were moved, under 1% had any.
