@@ -1,10 +1,7 @@
 # Notes
 
 ## Open questions about the spec
-The ticket on early entrances leaves these open. Each has the answer that the program gives today.
-- **What if a moving box is in a new box's place, or has yet to cross it?** Fading in at the end of the exits would break rule 2, so the new box waits until its place is clear for good, and at the latest for the entrances. It isn't lifted to go sooner, which would break rule 9. It doesn't wait if either is lifted anyway, or if they're related or overlap in the new layout.
-- **Does a new box wait for a new one that it's nested in?** Yes, at any depth, so a label doesn't appear ahead of a card that's waiting for its place.
-- **Is a new box that waits for the entrances lifted?** No. It can't be seen while boxes move, so it isn't listed as lifted, and no other box is lifted for covering it.
+None is open.
 
 The owner has settled these:
 - **What does "unrelated" mean?** Two boxes are related if one is nested in the other, at any depth, in either layout. Siblings and cousins are unrelated.
@@ -19,6 +16,9 @@ The owner has settled these:
 - **What if the parent that a box is caught leaving has faded out?** It's skipped, as in the nesting. The box is then leaving what that parent was in or was leaving, so a card whose group is removed still stays above the column.
 - **Do others wait or bend for a box that's lifted in the picture?** No. It's planned as lifted from the start, so it passes above them, and it waits only for other lifted boxes.
 - **Is a box still leaving a parent that's nested in it in the picture?** No. The nesting has turned inside out, and that parent has given way for good.
+- **What if a moving box is in a new box's place, or has yet to cross it?** Fading in at the end of the exits would break rule 2, so the new box waits until its place is clear for good, and at the latest for the entrances. It isn't lifted to go sooner, which would break rule 9. It doesn't wait if either is lifted anyway, or if they're related or overlap in the new layout. README.md gives a rare exception.
+- **Does a new box wait for a new one that it's nested in?** Yes, at any depth, so a label doesn't appear ahead of a card that's waiting for its place.
+- **Is a new box that waits for the entrances lifted?** No. It can't be seen while boxes move, so it isn't listed as lifted, and no other box is lifted for covering it.
 
 ## Rules that must always hold
 A redirected plan's old layout is the *picture*: the frame that the first plan shows at that moment.
@@ -50,7 +50,7 @@ A redirected plan's old layout is the *picture*: the frame that the first plan s
 - While boxes move, they're stacked in the new layout's order, except as far as it takes to put a box that changes parents above both, and each box above what it covers. A box that changes parents is lifted if either is, unless the old one has given way.
 - A parent gives way to a box that's leaving it if the nesting turns inside out, or if something would otherwise come through a box that covers it. If either of two parents could give way for that, it's the one whose box is higher in the new layout.
 - A box that keeps its offset in a moving parent, or sticks out of it, goes when the parent does and the same way. If the parent's top left corner stays put as it changes size, that's only so for a box that sticks out of it, and overlaps or touches it, in both layouts.
-- A box never bends if it holds one that stands still.
+- A box never bends if it holds one that stands still, unless the nesting turns inside out.
 - Of two boxes that are equally in each other's way, the smaller gives way, or else the one that's drawn later. A box counts as being in the way of all that its moving parents are.
 - A rectangle with no area overlaps nothing.
 

@@ -52,7 +52,8 @@ overlap in at least one. It then also covers all that's nested in the other in b
 stays above what it covers, so a dialog is lifted along with a row behind it, even if it stands
 still. So are the boxes that are nested in the dialog or cover it, and so on.
 
-The search is greedy, so it doesn't always find the fewest lifts.
+The search is greedy, so it doesn't always find the fewest lifts. A box doesn't bend while it holds
+one that stands still, except that it can if the nesting turns inside out.
 
 ## Redirecting a plan
 If the layout changes again before a plan has finished, redirect the plan. You get an ordinary plan,
@@ -142,7 +143,8 @@ changes nothing if nothing moves.
   entrances take. A partly faded box that a redirect keeps fades up then too, even as it travels.
 - **A place that's taken.** If a moving box is in a new box's place or has yet to cross it, the new one
   waits until it has passed. So a row that's inserted in a list appears once the others have made room.
-  It doesn't wait if either is lifted, or if they're related or overlap in the new layout.
+  It doesn't wait if either is lifted, or if they're related or overlap in the new layout. But a new
+  box can, rarely, wait for a lifted one, if that lift depends on which other new boxes appear early.
 - **Nesting.** A new box that's nested, at any depth, in one that moves or changes size waits for the
   entrances. One that's nested in a new box doesn't appear before that does.
 - **Covering** goes by the new layout alone if either box is new. So a new dialog is lifted along with
