@@ -1,8 +1,11 @@
 // Boxes leave and arrive while redirects keep coming.
 
+import random
 import relayout { Item, Options, Pose }
 import ./helpers { box, early, tall_rows }
+import ./model { find, path }
 import ./rules { expect_shows }
+import ./samples { Kind, layout_of }
 
 // Redirects every 100 ms for a minute, and returns a frame for each 20 ms from `start` on. The
 // layouts are numbered from 0, which is the first old one.
@@ -89,5 +92,64 @@ test "rows make room for a new one, which then appears, whatever the units" {
 
   for frame in frames {
     expect_shows(frame.filter(each => each.key != "bar"), scaled(tall_rows("new a b"), scale))
+  }
+}
+
+// What keeps changing, far from the other boxes.
+type Churn = nothing | bar | ticker | ranking
+
+fn Churn.boxes(self, n: Int) -> List<Item> {
+  boxes: List<Item> = match self {
+    :nothing => []
+    :bar => [bar(n)]
+    :ticker => tall_rows("line{n} line{n + 1} line{n + 2}")
+    :ranking => tall_rows(["x y z", "z x y", "y x z"][n % 3])
+  }
+
+  boxes.map(item => Item { ..item, rect: item.rect.shifted(0, 9000) else panic("it's in range") })
+}
+
+test "within five durations, a run of redirects shows all that has stopped changing" (
+  seed: u32,
+  kind: Kind,
+  churn: Churn,
+  options: Options,
+) {
+  var rng = random.new(seed)
+  duration = [7us, 95us, 400ms, 1s, 1000h][rng.below(5)]
+  least = (duration + 9us) / 10
+  pace = if rng.chance(0.3) { least } else { least + duration * rng.below(100) / 100 }
+  scale = 1 << rng.below(15)
+  var layout = layout_of(kind, edit rng, [])
+  var plan = relayout.plan([], scaled(layout + churn.boxes(0), scale), duration, options)
+
+  // The last real change may come at any point of a run.
+  last_change = rng.between(1, 40)
+  for n in 1..=last_change + duration * 7 / pace {
+    if n == last_change or (n < last_change and rng.chance(0.3)) {
+      layout = layout_of(kind, edit rng, layout)
+    }
+
+    plan = plan.redirect(pace, scaled(layout + churn.boxes(n), scale), duration, options)
+    time = pace * rng.below(100) / 100
+    if pace * (n - last_change) + time < duration * 5 { continue }
+    frame = plan.frame(time)
+    settled = scaled(layout, scale)
+
+    // Only the ticker's latest lines may still be fading out.
+    lately = List.filled_by(duration * 5 / pace + 2, ago => churn.boxes(max(n - ago, 0)))
+    expect frame.all(each => {
+      find(settled, each.key) is not none or lately.any(boxes => find(boxes, each.key) is not none)
+    })
+
+    for item in settled {
+      shown = plan.pose(item.key, time) else panic("a box is missing")
+      expect shown.rect == item.rect and (shown.opacity == 1.0 or not options.early_entrances)
+    }
+
+    if churn is :nothing {
+      expect_shows(frame, settled)
+      expect keys(frame) == settled.map(item => item.key).sorted_by(key => path(settled, key))
+    }
   }
 }
