@@ -36,6 +36,7 @@ A redirected plan's old layout is the *picture*: the frame that the first plan s
 11. A box that starts and ends within a still pane that it's nested in never leaves that pane.
 12. Every wave gets at least half of an equal share of the time for moving.
 13. Turning early entrances on for a plan never changes where a box is at any moment, and never makes one fainter.
+14. Redirects of one duration that come at least a tenth of it apart never keep a box from leaving or arriving. Within five durations, a removed box is in no frame, and one that's given the same place each time is exactly there and opaque.
 
 ## Other rules
 - Exits, moves and entrances share the duration 1 : 3 : 1. A phase with nothing in it takes no time.
@@ -56,6 +57,7 @@ A redirected plan's old layout is the *picture*: the frame that the first plan s
 
 ## Other rules for redirecting
 - Redirecting at or before the start of a plan between two layouts gives the poses that planning from its old layout would. Redirecting at or after the end of any plan gives those that planning from its new layout would.
+- A plan that has to hurry, by README.md's rule, is planned as if its duration were that much shorter, so it may have fewer waves and more lifts. Its end, in all these rules, is when it has finished playing.
 - The picture's order, levels and lifted marks last until the exits are over.
 - A box that isn't in the picture is forgotten, and enters like any other.
 - At a plan's start and during its exits, the picture is nested as that plan's old layout is, and after that as its new one is. A parent that can't be seen is skipped, for the nearest outer one that can.

@@ -109,7 +109,22 @@ picture counts as the old layout everywhere on this page, with these differences
   parent, one that's above it in the picture, it rises above that once the exits are over.
 
 **Boxes set off again from rest.** A redirect keeps each box's place but not its speed, so a box that
-was moving stops and starts again. If you redirect on every frame, little will move.
+was moving stops and starts again.
+
+**A long run of redirects hurries.** A *run* lasts until a plan gets to its end, or has nothing to
+do. Its deadline is four durations after its start, and **each plan plays in half the time that's
+left,** but in no more than its duration and no less than a tenth of that. It then holds the new
+layout. So nothing changes for the first two durations, and after that the plans get quicker until
+one finishes. If the durations differ, each plan's time counts as a share of its own duration.
+
+So if redirects of one duration come **at least a tenth of it apart,** some plan shows its layout
+exactly within four durations, whatever the units. Removed boxes are gone by then, and a box that's
+given the same place each time is there, is opaque, and stays so. The limits are:
+
+- Faster redirects, such as one on every frame, may never let a plan finish. Boxes can then stop
+  short, and a removed one can hold up the rest, until the redirects slow down.
+- A change that comes late in a run is hurried with the rest, even if no redirect follows it. A plan
+  that hurries has time for fewer waves, so it may lift more boxes.
 
 ## Early entrances
 A new box usually waits for every move to end, so it may never be seen if you keep redirecting. With
@@ -160,7 +175,7 @@ changes nothing if nothing moves.
 | `plan.frame(time)` | Returns the poses that can be seen, from the bottom up. |
 | `plan.pose(key, time)` | Returns one box's `rect`, `opacity`, `level` and `is_lifted`, even if it can't be seen. |
 | `plan.lifted()` | Returns the keys of the boxes that are lifted on the way. |
-| `plan.duration()` | Returns the duration that it was given. |
+| `plan.duration()` | Returns the duration that it was given, even if it hurries and finishes sooner. |
 | `collisions(before, after)` | Returns the pairs that would collide if every box slid straight at once. |
 
 `plan` fails with `BadLayout` for a repeated key, an unknown parent or a box that's nested in itself,

@@ -15,7 +15,7 @@ pub proof fn early_plan_is_only_sooner(
   }
 
   if duration > 0s and layouts.changes(before, after) returns changes {
-    only_fades_change(changes, Departures(), duration, options)
+    only_fades_change(changes, Departures(), Deadline(duration), options)
   }
 }
 
@@ -38,7 +38,7 @@ pub proof fn early_redirect_is_only_sooner(
     only_fades_change(
       changes,
       departures.at(first.leaving, first.tracks, picture, instant),
-      duration,
+      first.next_deadline(time, duration),
       options,
     )
   }

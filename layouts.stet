@@ -212,6 +212,9 @@ pub fn Change.starts_lifted(self) -> Bool { @look.height.is_lifted }
 
 pub fn Change.fades_in(self) -> Bool { @after is not none and @look.opacity < opaque }
 
+// Whether the box is in its place and opaque from the start.
+pub fn Change.is_idle(self) -> Bool { @after is not none and not (@is_move() or @fades_in()) }
+
 // Whether one box is nested in the other, at any depth, in either layout.
 pub fn Change.is_related_to(self, other: Change) -> Bool {
   are_nested(@before, other.before) or are_nested(@after, other.after)

@@ -7,6 +7,7 @@ pub module
 
 part redirect_rules, entrance_rules, proofs/relayout, proofs/redirects, proofs/entrances
 
+import ./deadlines { Deadline }
 import ./departures { Departures }
 import ./entrances
 import ./geometry { Progress, Slide }
@@ -68,8 +69,15 @@ fn Options.limits(self, moving_time: Duration, box_count: Size) -> planner.Limit
   }
 }
 
-pub type Plan { tracks: Map<Text, Track>, timeline: Timeline, leaving: Departures }
-  claim all_clear(@tracks) and all_stacked(@tracks) and @timeline.duration > 0s
+// The timeline is shorter than the duration if the plan has to hurry.
+pub type Plan {
+  tracks: Map<Text, Track>,
+  timeline: Timeline,
+  leaving: Departures,
+  deadline: Deadline,
+}
+  claim all_clear(@tracks) and all_stacked(@tracks)
+  claim @timeline.duration == @deadline.playing_time()
   claim all_nested(@tracks, :before) and all_nested(@tracks, :after)
   claim tracks.all_fade_safely(@tracks, @timeline)
 
@@ -125,7 +133,7 @@ pub fn plan(
 
   if duration <= 0s { fail BadDuration { duration } }
   changes = layouts.changes(before, after)
-  made = plan_for(changes, Departures(), duration, options)
+  made = plan_for(changes, Departures(), Deadline(duration), options)
 
   proof made.no_strangers_meet(before, after, changes)
   proof made.no_parent_covers(before, after, changes)
@@ -138,7 +146,8 @@ pub fn plan(
 }
 
 // Plans the change from what this plan shows at some time to another layout. The new plan has its
-// own time from zero, and its boxes set off from rest.
+// own time from zero, and its boxes set off from rest. If redirects have been coming for over two
+// durations and no plan has finished, it plays faster, and then holds the new layout.
 pub fn Plan.redirect(
   self,
   time: Duration,
@@ -196,7 +205,8 @@ pub fn Plan.redirect(
   instant = @timeline.at(time)
   picture = pictures.at(@tracks, instant)
   changes = layouts.heading_for(picture, after)
-  made = plan_for(changes, departures.at(@leaving, @tracks, picture, instant), duration, options)
+  leaving = departures.at(@leaving, @tracks, picture, instant)
+  made = plan_for(changes, leaving, @next_deadline(time, duration), options)
 
   proof @picture_is_recorded(time, picture, changes)
   proof made.picture_lasts(self, time, changes)
@@ -210,21 +220,31 @@ pub fn Plan.redirect(
   made
 }
 
+// A run of redirects ends with a plan that has finished, or in which nothing happens.
+fn Plan.next_deadline(self, time: Duration, duration: Duration) -> Deadline {
+  proved require duration > 0s
+
+  if time >= @timeline.duration or @tracks.all((_, track) => track.change.is_idle()) {
+    Deadline(duration)
+  } else {
+    @deadline.passed_on(time, duration)
+  }
+}
+
 fn plan_for(
   changes: Map<Text, Change>,
   take leaving: Departures,
-  duration: Duration,
+  deadline: Deadline,
   options: Options,
 ) -> Plan {
   proved require is_sound(changes, :before) and is_sound(changes, :after) and start_stacked(changes)
-  proved require duration > 0s
 
-  spec span = moving_span(changes, duration)
+  spec span = moving_span(changes, deadline.playing_time())
   spec ways = planner.choose(changes, options.limits(span.length(), changes.size))
 
   claim never panics
   claim terminates
-  claim result.duration() == duration and follow(result.tracks, changes)
+  claim identical(result.deadline, deadline) and follow(result.tracks, changes)
   claim all_covered(result.tracks)
     and all_in_panes(result.tracks)
     and tracks.all_keep_lifts(result.tracks)
@@ -237,9 +257,14 @@ fn plan_for(
   claim tracks.take_ways(result.tracks, ways)
   claim identical(
     result.timeline,
-    Timeline(duration, span, tracks.waves(tracks_for(changes, ways, result.leaving, Set()))),
+    Timeline(
+      deadline.playing_time(),
+      span,
+      tracks.waves(tracks_for(changes, ways, result.leaving, Set())),
+    ),
   )
 
+  duration = deadline.playing_time()
   moving = moving_span(changes, duration)
   choices = planner.choose(changes, options.limits(moving.length(), changes.size))
   var planned = tracks_for(changes, choices, leaving, Set())
@@ -248,7 +273,7 @@ fn plan_for(
     planned = early_tracks_for(changes, choices, leaving, timeline)
   }
 
-  Plan { tracks: planned, timeline, leaving }
+  Plan { tracks: planned, timeline, leaving, deadline }
 }
 
 fn moving_span(changes: Map<Text, Change>, duration: Duration) -> timing.Span {
@@ -339,7 +364,7 @@ spec fn keep_rules(
     and if layouts.are_quiet(changes) { all_plain(all) }
 }
 
-pub fn Plan.duration(self) -> Duration { @timeline.duration }
+pub fn Plan.duration(self) -> Duration { @deadline.duration }
 
 // Returns how to draw a box, even if it can't be seen then, or none if neither layout has its key.
 // Times before the start show the old layout, and times after the end show the new one.

@@ -5,16 +5,13 @@ part of relayout
 proof fn only_fades_change(
   changes: Map<Text, Change>,
   leaving: Departures,
-  duration: Duration,
+  deadline: Deadline,
   options: Options,
 ) {
-  require is_sound(changes, :before),
-    is_sound(changes, :after),
-    start_stacked(changes),
-    duration > 0s
+  require is_sound(changes, :before), is_sound(changes, :after), start_stacked(changes)
 
-  spec early = plan_for(changes, leaving, duration, options.with_early(true))
-  spec usual = plan_for(changes, leaving, duration, options.with_early(false))
+  spec early = plan_for(changes, leaving, deadline, options.with_early(true))
+  spec usual = plan_for(changes, leaving, deadline, options.with_early(false))
 
   claim early.is_only_sooner_than(usual)
 

@@ -1,10 +1,10 @@
 // Boxes leave and arrive while redirects keep coming.
 
 import random
-import relayout { Item, Options, Pose }
-import ./helpers { box, early, tall_rows }
+import relayout { Item, Options, Plan, Pose }
+import ./helpers { box, corner, early, tall_rows }
 import ./model { find, path }
-import ./rules { expect_shows }
+import ./rules { expect_no_jumps, expect_shows }
 import ./samples { Kind, layout_of }
 
 // Redirects every 100 ms for a minute, and returns a frame for each 20 ms from `start` on. The
@@ -92,6 +92,68 @@ test "rows make room for a new one, which then appears, whatever the units" {
 
   for frame in frames {
     expect_shows(frame.filter(each => each.key != "bar"), scaled(tall_rows("new a b"), scale))
+  }
+}
+
+// A tile that's sent somewhere else, far away, each time.
+fn sent(n: Int) -> List<Item> { [box("tile", n * 100_000_000 % 900_000_007, 0, 10, 10)] }
+
+// Returns how long the tile takes to get there, to the millisecond.
+fn arrival(plan: Plan) -> Int {
+  end = corner(plan, "tile", plan.duration())
+  plan.duration().ms().partition_point(ms => corner(plan, "tile", ms * 1ms) != end)
+}
+
+// Returns the times that the first plan and its redirects take.
+fn arrivals(pace: Duration, count: Int) -> List<Int> {
+  var plan = relayout.plan(sent(0), sent(1), 400ms), found = List<Int>()
+  for n in 0..count {
+    expect plan.duration() == 400ms
+    found.push(arrival(plan))
+    plan = plan.redirect(pace, sent(n + 2), 400ms)
+  }
+
+  found
+}
+
+test "a plan plays in half the time that its run has left, and one that finishes ends the run" {
+  expect arrivals(200ms, 9) == [400, 400, 400, 400, 400, 300, 200, 400, 400]
+}
+
+test "no plan plays in less than a tenth of its duration, however fast redirects come" {
+  times = arrivals(20ms, 200)
+  expect times[..41].all(ms => ms == 400) and times[76..].all(ms => ms == 40)
+}
+
+test "redirects that come at once don't hurry a plan" {
+  expect arrivals(each(0s, -1s), 50).all(ms => ms == 400)
+}
+
+test "nor do those in which nothing happens" {
+  var plan = relayout.plan(sent(0), sent(0), 400ms)
+  for _ in 0..50 {
+    expect arrival(plan.redirect(100ms, sent(1), 400ms)) == 400
+    plan = plan.redirect(100ms, sent(0), 400ms)
+  }
+}
+
+test "each plan's time counts against its own duration" {
+  long = relayout.plan(sent(0), sent(1), 10s).redirect(9s, sent(2), 10s)
+  expect arrival(long.redirect(9s, sent(3), 400ms)) == 400
+  expect arrival(long.redirect(9s, sent(3), 10s).redirect(7s, sent(4), 400ms)) == 300
+}
+
+test "nothing jumps in a plan that hurries, or from one plan to the next" (seed: u32, kind: Kind) {
+  var rng = random.new(seed)
+  var layout = layout_of(kind, edit rng, [])
+  var plan = relayout.plan([], layout, 1s)
+  for n in 1..=40 {
+    picture = plan.frame(100ms)
+    layout = layout_of(kind, edit rng, layout)
+    plan = plan.redirect(100ms, layout, 1s)
+    expect plan.frame(0s) == picture
+    if n < 37 { continue }
+    for key in keys(picture) + layout.map(item => item.key) { expect_no_jumps(plan, key) }
   }
 }
 

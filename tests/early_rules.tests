@@ -55,7 +55,7 @@ test "the option changes nothing at all if nothing moves" (seed: u32, kind: Kind
 // Works back from the first moment when the box is opaque.
 fn Run.fade_start(self, key: Str) -> Duration {
   end = 1s.micros().partition_point(micros => pose(@plan, key, micros * 1us).opacity < 1.0)
-  end * 1us - (1s - @moving().1)
+  end * 1us - (@playing_time() - @moving().1)
 }
 
 test "each fade takes as long as the entrances and eases as they do, and nothing jumps" (
@@ -71,7 +71,7 @@ test "each fade takes as long as the entrances and eases as they do, and nothing
       expect exits_end <= start <= moves_end and (first == 0.0 or start == exits_end)
       expect_no_jumps(run.plan, item.key)
       for n in 0..=40 {
-        done = eased(n * 25ms, start, start + (1s - moves_end))
+        done = eased(n * 25ms, start, start + (run.playing_time() - moves_end))
         expect (pose(run.plan, item.key, n * 25ms).opacity - first - (1.0 - first) * done).abs()
           < 0.00001
       }

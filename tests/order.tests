@@ -157,7 +157,7 @@ fn expect_redirected_order(seed: u32, options: Options = Options {}) {
 
       run = run.redirect(rng.below(900) * 1ms, next)
       expect run.plan.lifted().is_empty()
-      expect_order(run.plan, 500ms, run.binding())
+      expect_order(run.plan, run.playing_time() / 2, run.binding())
     }
   }
 }

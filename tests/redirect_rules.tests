@@ -67,7 +67,8 @@ test "fades go on from the picture, in the exits and the entrances" (seed: u32, 
         } else if time <= end or first == 1.0 {
           expect now.opacity == first
         } else {
-          expect (now.opacity - first - (1.0 - first) * eased(time, end, 1s)).abs() < 0.00001
+          expect (now.opacity - first - (1.0 - first) * eased(time, end, run.playing_time())).abs()
+            < 0.00001
         }
       }
     }
@@ -121,7 +122,7 @@ test "if the picture is opaque and has no lifts, boxes go the way that they woul
 ) {
   for run in redirects(seed, kind) {
     if run.picture.any(each => each.is_lifted or each.opacity < 1.0) { continue }
-    direct = relayout.plan(run.before, run.after, 1s)
+    direct = relayout.plan(run.before, run.after, run.playing_time())
     for item in run.before + run.after {
       expect times.all(
         time => pose(run.plan, item.key, time).rect == pose(direct, item.key, time).rect

@@ -7,7 +7,8 @@ import ./model { coverings, find, is_inside, moves }
 import ./samples { Kind, layout_of, sample }
 
 // A plan, with what the model knows of it. `before` is the picture as a layout, and `leaving` has
-// each box with each parent that it's still leaving.
+// each box with each parent that it's still leaving. `age` is how long redirects have been coming
+// with no plan finishing. Every plan's duration is 1 s.
 pub data Run {
   plan: Plan,
   picture: List<Pose>,
@@ -15,15 +16,23 @@ pub data Run {
   leaving: List<(Text, Text)>,
   after: List<Item>,
   options: Options,
+  age: Duration = 0s,
 }
+
+pub fn Run.playing_time(self) -> Duration { ((4s - @age) / 2).clamp(100ms, 1s) }
 
 // Returns when the moves start and end.
 pub fn Run.moving(self) -> (Duration, Duration) {
+  (exits, moving, entrances) = @weights()
+  total = max(exits + moving + entrances, 1)
+  (@playing_time() * exits / total, @playing_time() * (exits + moving) / total)
+}
+
+fn Run.weights(self) -> (Int, Int, Int) {
   exits = Int(@before.any(item => find(@after, item.key) is none))
   moving = 3 * Int(moves(@before, @after).any(move => move.from != move.to))
   entrances = Int(@after.any(item => @start(item.key)?.opacity != 1.0))
-  total = max(exits + moving + entrances, 1)
-  (1s * exits / total, 1s * (exits + moving) / total)
+  (exits, moving, entrances)
 }
 
 pub fn Run.start(self, key: Str) -> Pose? { @picture.first_where(each => each.key == key) }
@@ -41,7 +50,9 @@ pub fn Run.redirect(self, time: Duration, after: [Item]) -> Run {
 
   leaving = if is_early { @leaving } else if time < end { @caught_leaving(seen) } else { [] }
   plan = @plan.redirect(time, after, 1s, @options)
-  Run { plan, picture, before, leaving, after, options: @options }
+  is_over = time >= @playing_time() or @weights() == (0, 0, 0)
+  age = if is_over { 0s } else { @age + max(time, 0s) }
+  Run { plan, picture, before, leaving, after, options: @options, age }
 }
 
 fn seen_parent(layout: [Item], seen: [Text], key: Str) -> Text? {
