@@ -5,8 +5,8 @@
 import random
 import relayout { Item, Options, Plan }
 import ./helpers { box, drawn, early, pose, tile }
-import ./model { coverings, coverings_from, find, path }
-import ./runs { Run, early_runs, redirects }
+import ./model { coverings, coverings_from, find, is_inside, path, share_area }
+import ./runs { Run, early_runs, first_run, redirects }
 import ./samples { Kind, sample }
 
 // Nests boxes at random. Most keep the parent that they had in `earlier`, and a few are left out.
@@ -218,6 +218,64 @@ test "a new box is lifted only along with another" (seed: u32, kind: Kind) {
     bonds = run.binding()
     for key in lifted.filter(each => run.start(each) is none) {
       expect holders(bonds, key).any(lower => lifted.has(lower))
+    }
+  }
+}
+
+// Returns a plan between two layouts and some redirects, with early entrances and without.
+fn all_runs(seed: u32, kind: Kind) -> List<Run> {
+  var rng = random.new(seed)
+  redirects(seed, kind) + early_runs(seed, kind) + [first_run(kind, edit rng)]
+}
+
+fn Run.overlap_at_end(self, a: Str, b: Str) -> Bool {
+  find(@after, a) is some(one)
+    and find(@after, b) is some(other)
+    and share_area(one.rect, other.rect)
+}
+
+test "a box drops behind what it lies on only for a lift, or a chain of boxes that keep their order" (
+  seed: u32,
+  kind: Kind,
+) {
+  for run in all_runs(seed, kind) {
+    (start, end) = run.moving()
+    if start == end { continue }
+    (order, lifted, lying) = (drawn(run.plan, end - 1us), run.plan.lifted(), run.lying())
+    var bonds = run.binding()
+    for i, upper in order {
+      for lower in order[..i] {
+        if lying.has((upper, lower))
+            or run.overlap_at_end(upper, lower)
+            or is_inside(run.before, upper, lower) {
+          bonds.push((upper, lower))
+        }
+      }
+    }
+
+    for (upper, lower) in lying {
+      expect bonds.has((upper, lower))
+        or (lifted.has(lower) and not lifted.has(upper))
+        or holders(bonds, lower).has(upper)
+    }
+  }
+}
+
+test "what a box lies on never changes the order of two that overlap in the new layout" (
+  seed: u32,
+  kind: Kind,
+) {
+  for run in all_runs(seed, kind) {
+    (start, end) = run.moving()
+    if start == end { continue }
+    ground = run.plan.frame(end - 1us).filter(each => not each.is_lifted).map(each => each.key)
+    bonds = run.binding()
+    under = Map.of(ground, key => (key, holders(bonds, key)))
+    for i, upper in ground {
+      for lower in ground[..i].filter(each => run.overlap_at_end(upper, each)) {
+        expect path(run.after, upper) > path(run.after, lower)
+          or is_held_up(under, run.plan, upper, lower)
+      }
     }
   }
 }

@@ -3,7 +3,7 @@
 import random
 import relayout { Item, Options, Plan, Pose }
 import ./helpers { drawn, early }
-import ./model { coverings, find, is_inside, moves }
+import ./model { are_strangers, coverings, find, is_inside, moves, share_area }
 import ./samples { Kind, layout_of, sample }
 
 // A plan, with what the model knows of it. `before` is the picture as a layout, and `leaving` has
@@ -64,6 +64,24 @@ fn seen_parent(layout: [Item], seen: [Text], key: Str) -> Text? {
 pub fn Run.departures(self) -> List<(Text, Text)> {
   changed = @before.filter(item => item.parent != find(@after, item.key)?.parent)
   changed.filter_map(item => (item.key, try item.parent)) + @leaving
+}
+
+// Returns each box that lies on another, with that one. They're unrelated and both stay, and they
+// overlap in the picture but not in the new layout.
+pub fn Run.lying(self) -> List<(Text, Text)> {
+  var found = List<(Text, Text)>()
+  for i, upper in @picture {
+    for lower in @picture[..i] {
+      if share_area(upper.rect, lower.rect)
+          and not is_inside(@before, upper.key, lower.key)
+          and [upper.key, lower.key].all(key => find(@after, key) is not none)
+          and are_strangers(@after, upper.key, lower.key) {
+        found.push((upper.key, lower.key))
+      }
+    }
+  }
+
+  found
 }
 
 // If either box is new, covering goes by the new layout alone, among the boxes that can be seen.
