@@ -37,6 +37,7 @@ A redirected plan's old layout is the *picture*: the frame that the first plan s
 12. Every wave gets at least half of an equal share of the time for moving.
 13. Turning early entrances on for a plan never changes where a box is at any moment, and never makes one fainter.
 14. Redirects of one duration that come at least a tenth of it apart never keep a box from leaving or arriving. Within five durations, a removed box is in no frame, and one that's given the same place each time is exactly there and opaque.
+15. A box doesn't drop behind one that it lies on as it sets off, unless nesting, covering, a lift or the order of boxes that overlap in the new layout calls for that, or no order suits every such pair.
 
 ## Other rules
 - Exits, moves and entrances share the duration 1 : 3 : 1. A phase with nothing in it takes no time.
@@ -46,9 +47,9 @@ A redirected plan's old layout is the *picture*: the frame that the first plan s
 - A box that leaves or enters fades where it stands, and doesn't travel with its parent.
 - A lifted box is marked for the whole phase of moving, and never during the exits or the entrances, unless it's lifted in the picture.
 - A box that stands still is lifted only along with a box that it's nested in or covers, unless it's lifted in the picture.
-- Covering changes only levels and marks, and never a box's way or when it goes.
-- Lifted boxes wait for each other where they can, and otherwise one passes above the other.
-- While boxes move, they're stacked in the new layout's order, except as far as it takes to put a box that changes parents above both, and each box above what it covers. A box that changes parents is lifted if either is, unless the old one has given way.
+- Covering changes only levels and marks, and never a box's way or when it goes. Lying on a box changes only levels.
+- Lifted boxes wait for each other where they can, and otherwise one passes above the other. One that lies on another stays above it, as on the ground.
+- While boxes move, they're stacked in the new layout's order, except as far as it takes to put a box that changes parents above both, and each box above what it covers or lies on. A box that changes parents is lifted if either is, unless the old one has given way.
 - A parent gives way to a box that's leaving it if the nesting turns inside out, or if something would otherwise come through a box that covers it. If either of two parents could give way for that, it's the one whose box is higher in the new layout.
 - A box that keeps its offset in a moving parent, or sticks out of it, goes when the parent does and the same way. If the parent's top left corner stays put as it changes size, that's only so for a box that sticks out of it, and overlaps or touches it, in both layouts.
 - A box never bends if it holds one that stands still, unless the nesting turns inside out.

@@ -52,6 +52,15 @@ overlap in at least one. It then also covers all that's nested in the other in b
 stays above what it covers, so a dialog is lifted along with a row behind it, even if it stands
 still. So are the boxes that are nested in the dialog or cover it, and so on.
 
+One box *lies on* another if they're unrelated and both stay, and it overlaps the other from above in
+the old layout but is apart from it in the new one. It then stays above the other while boxes move,
+as a dragged card does on its way back. This lifts nothing and changes no box's way. Nesting, covering,
+lifts and the order of boxes that overlap in the new layout come first, so a box may still drop.
+
+Where no order suits every such pair, **a pair that's in the right order stays so.** The boxes that
+have to rise are taken from the top of the old layout down, and each rises above all that it lies on,
+except what has to stay above it by then.
+
 The search is greedy, so it doesn't always find the fewest lifts. A box doesn't bend while it holds
 one that stands still, except that it can if the nesting turns inside out.
 

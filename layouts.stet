@@ -228,10 +228,11 @@ pub fn Spot.holds(self, other: Spot) -> Bool { @level < other.level <= @last_nes
 
 // Whether the other box is nested in this one, at any depth, in both layouts.
 pub fn Change.always_holds(self, other: Change) -> Bool {
-  @ends_up_holding(other)
-    and @before is some(outer)
-    and other.before is some(inner)
-    and outer.holds(inner)
+  @ends_up_holding(other) and @starts_holding(other)
+}
+
+pub fn Change.starts_holding(self, other: Change) -> Bool {
+  @before is some(outer) and other.before is some(inner) and outer.holds(inner)
 }
 
 pub fn Change.ends_up_holding(self, other: Change) -> Bool {
@@ -254,6 +255,18 @@ pub fn Change.covers(self, other: Change) -> Bool {
     and (overlap(@before, other.before) or overlap(@after, other.after))
     and not @is_related_to(other)
 }
+
+// Whether the boxes are unrelated and both stay, and this one starts on top of the other but ends
+// apart from it.
+pub fn Change.lies_on(self, other: Change) -> Bool {
+  overlap(@before, other.before)
+    and @starts_above(other)
+    and @after is not none
+    and other.after is not none
+    and not (@ends_up_overlapping(other) or @is_related_to(other))
+}
+
+pub fn Change.ends_up_overlapping(self, other: Change) -> Bool { overlap(@after, other.after) }
 
 // Whether this box covers the other, going by the new layout alone.
 pub fn Change.ends_up_covering(self, other: Change) -> Bool {

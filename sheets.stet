@@ -4,6 +4,7 @@
 // are never listed.
 
 import ./departures { Departures }
+import ./geometry { Rect }
 import ./layouts { Change }
 
 // A box, or one of its lids. A lid is never seen. It rests on what's nested in the box, and what
@@ -38,6 +39,21 @@ pub fn Sheet.rests_on(self, lower: Sheet) -> Bool {
     (:lid_under_early, :box) => lower.shows_in_moves() and own.ends_up_holding(theirs)
     else => false
   }
+}
+
+pub fn Sheet.lies_on(self, lower: Sheet) -> Bool {
+  not (@is_lid() or lower.is_lid()) and @change.lies_on(lower.change)
+}
+
+// Whether this sheet, once it's above another, may not be put under it to make way for a third.
+pub fn Sheet.stays_above(self, lower: Sheet, lower_id: Size) -> Bool {
+  if @rests_on(lower) { return true }
+  if @is_lid() or lower.is_lid() { return false }
+  (own, theirs) = (@change, lower.change)
+  own.lies_on(theirs)
+    or theirs.starts_holding(own)
+    or (own.ends_up_overlapping(theirs) and @shows_in_moves() and lower.shows_in_moves())
+    or @old_parents.has(lower_id)
 }
 
 // Whether this box covers another, and one of the two is early.
@@ -113,6 +129,34 @@ fn with_old_parents(all: [Sheet], leaving: Departures) -> List<Sheet> {
 
     Sheet { ..sheet, old_parents }
   })
+}
+
+// Returns the boxes that lie on one that passes a test, which is given the upper and then the
+// lower.
+pub fn lying_on(all: [Sheet], passes: fn(Size, Size) -> Bool) -> List<Size> {
+  claim never panics
+  claim every id in result { id < all.size }
+
+  // These are much quicker to search than the sheets.
+  var starts = List<(Size, Size, Rect)>()
+  for id, sheet in all {
+    if not sheet.is_lid() and sheet.change.before is some(spot) {
+      starts.push((id, sheet.change.start_level(), spot.rect))
+    }
+  }
+
+  // Two boxes can only come apart if one of them moves.
+  var found = Set<Size>()
+  for (id, level, rect) in starts {
+    if not all[id].change.is_move() { continue }
+    for (other, other_level, other_rect) in starts {
+      if rect.is_beside(other_rect) { continue }
+      (upper, lower) = if level > other_level { (id, other) } else { (other, id) }
+      if passes(upper, lower) and all[upper].lies_on(all[lower]) { found.add(upper) }
+    }
+  }
+
+  found.keys()
 }
 
 // Returns the position of each box's own sheet.

@@ -3,7 +3,7 @@
 // Neither layout's order will do. A card on its way from one column to another has to be above
 // both, and each layout only puts it above one.
 
-part proofs/stacking
+part piles, proofs/stacking
 
 import ./departures { Departures }
 import ./layouts { Change, is_sound }
@@ -36,8 +36,12 @@ pub fn heights(
   }
 
   all = sheets.list(changes, leaving, early)
-  order = moving_order(all, old_parents.kept(all))
-  layers = raised_layers(all, order, layer_of)
+  unlifted = moving_order(all, old_parents.kept(all))
+  raised = raised_layers(all, unlifted, layer_of)
+
+  // The layers give the lifted boxes a first order, and after that they all count as one layer.
+  layers: List<Size> = raised.map(layer => min(layer, 1))
+  order = with_piles_kept(all, unlifted.sorted_by(id => raised[id]), layers)
   found = stack(all, order, layers)
   proof sheets_stack(found, changes, early, all, order, layers)
   found

@@ -27,6 +27,11 @@ fn pile(count: Int, column: Int) -> List<Item> {
     })
 }
 
+// Lays boxes out side by side, in the order given and with no nesting.
+fn dealt(boxes: [Item]) -> List<Item> {
+  List.filled_by(boxes.size, i => Item { key: boxes[i].key, rect: Rect(i * 100, 200, 80, 80) })
+}
+
 fn measure(title: Str, before: [Item], after: [Item]) {
   start = Clock.monotonic()
   plan = relayout.plan(before, after, 1s)
@@ -103,6 +108,7 @@ fn main() {
     measure("grid, narrowed", tiles, grid(order, side - 1, 40))
     measure("grid, shuffled", tiles, grid(shuffled, side, 40))
     measure("pile, moved to another column", pile(count, 1), pile(count, 0))
+    measure("pile, dealt from the top", pile(count, 0), dealt(pile(count, 0).reversed()))
     cards = pile(count - 2, 0)
     measure("pile, over rows that swap", grid([0, 1], 1, 300) + cards, grid([1, 0], 1, 300) + cards)
     half = order[..count / 2]

@@ -24,6 +24,8 @@ grid, shuffled: 3000 boxes, 2549 lifted
 grid, shuffled, sent back: 2551 lifted
 pile, moved to another column: 3000 boxes, 0 lifted
 pile, moved to another column, sent back: 0 lifted
+pile, dealt from the top: 3000 boxes, 0 lifted
+pile, dealt from the top, sent back: 0 lifted
 pile, over rows that swap: 3000 boxes, 2999 lifted
 pile, over rows that swap, sent back: 2999 lifted
 list, pushed down, early entrances: 2610 boxes, 0 lifted
