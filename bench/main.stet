@@ -73,7 +73,8 @@ fn scattered(count: Int, edit rng: random.Rng) -> List<Item> {
   layout
 }
 
-// No plan's moves ever end, so each card comes to be leaving nearly every column.
+// The redirects come so fast that no plan's moves ever end, even once they hurry. So each card
+// comes to be leaving nearly every column.
 fn measure_in_a_row(count: Int) {
   var rng = random.new(1), times = List<Duration>()
   first = scattered(count, edit rng)
@@ -81,7 +82,7 @@ fn measure_in_a_row(count: Int) {
   for _ in 0..1_000 {
     after = scattered(count, edit rng)
     start = Clock.monotonic()
-    plan = plan.redirect(500ms, after, 1s)
+    plan = plan.redirect(50ms, after, 1s)
     times.push(Clock.monotonic() - start)
   }
 
