@@ -60,3 +60,22 @@ test "nor does one that waits with a parent whose place is taken" {
   plan = swap([from], [to, card, tile("label", 0, 50, "card")])
   expect plan.lifted() == ["milk"] and pose(plan, "label", 300ms).opacity == 0.0
 }
+
+fn with_labels(keys: Str) -> List<Item> {
+  tall_rows(keys).flat_map(row => {
+    [row, box("{row.key} label", 10, row.rect.top + 10, 80, 20, row.key)]
+  })
+}
+
+test "a pin that covers nothing isn't lifted because a note enters elsewhere" {
+  pin = box("pin", 280, 50, 40, 20)
+  plan = relayout.plan(
+    [pin][..] + with_labels("milk eggs"),
+    with_labels("eggs milk") + [pin, box("note", 400, 0, 100, 40)],
+    400ms,
+    early,
+  )
+
+  expect plan.lifted() == ["milk", "milk label"] and pose(plan, "note", 150ms).opacity == 1.0
+  expect drawn(plan, 150ms) == ["eggs", "eggs label", "pin", "note", "milk", "milk label"]
+}
