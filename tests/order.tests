@@ -196,11 +196,8 @@ test "a redirected box is above all that it's bound to be, and is lifted with th
   expect_bonds(early_runs(seed, kind))
 }
 
-test "a redirected box that stands still is lifted only if it was, or along with another" (
-  seed: u32,
-  kind: Kind,
-) {
-  for run in redirects(seed, kind) + early_runs(seed, kind) {
+fn expect_still_lifts(runs: [Run]) {
+  for run in runs {
     lifted = run.plan.lifted()
     bonds = run.binding() + run.departures()
     for each in run.picture {
@@ -209,6 +206,50 @@ test "a redirected box that stands still is lifted only if it was, or along with
           or holders(bonds, each.key).any(key => key != each.key and lifted.has(key))
       }
     }
+  }
+}
+
+test "a redirected box that stands still is lifted only if it was, or along with another" (
+  seed: u32,
+  kind: Kind,
+) {
+  expect_still_lifts(redirects(seed, kind) + early_runs(seed, kind))
+}
+
+// Returns two layouts with some pins that stand still, and are at the top or the bottom of each.
+fn pinned(kind: Kind, edit rng: random.Rng) -> (List<Item>, List<Item>) {
+  var (before, after) = sample(kind, edit rng)
+  for i in 0..4 {
+    pin = tile("pin{i}", rng.below(80), rng.below(80))
+    before.insert(rng.below(2) * before.size, pin)
+    after.insert(rng.below(2) * after.size, pin)
+  }
+
+  (before, after)
+}
+
+test "so it is with early entrances if it changes its place in the order" (seed: u32, kind: Kind) {
+  var rng = random.new(seed)
+  for _ in 0..10 {
+    (before, after) = pinned(kind, edit rng)
+    expect_still_lifts([Run.between(before, after + [tile("note", 0, 9000)], early)])
+  }
+}
+
+test "a box that enters far from the rest changes nothing for them by being early" (
+  seed: u32,
+  kind: Kind,
+) {
+  var rng = random.new(seed)
+  for _ in 0..10 {
+    (some_before, some_after) = pinned(kind, edit rng)
+    entering = some_after.filter(item => find(some_before, item.key) is none)
+
+    // The note is the only box that enters.
+    (before, after) = (some_before + entering, some_after + [tile("note", 0, 9000)])
+    (plan, usual) = (relayout.plan(before, after, 1s, early), relayout.plan(before, after, 1s))
+    expect plan.lifted() == usual.lifted()
+    expect drawn(plan, 500ms).filter(key => key != "note") == drawn(usual, 500ms)
   }
 }
 
