@@ -37,7 +37,10 @@ pub fn heights(
 
   all = sheets.list(changes, leaving, early)
   unlifted = moving_order(all, old_parents.kept(all))
-  raised = raised_layers(all, unlifted, layer_of)
+
+  // A lid is lifted only with what it rests on, which needn't include its own box.
+  raised =
+    raised_layers(all, unlifted, sheet => if sheet.is_lid() { 0 } else { layer_of(sheet.key) })
 
   // The layers give the lifted boxes a first order, and after that they all count as one layer.
   layers: List<Size> = raised.map(layer => min(layer, 1))
@@ -71,29 +74,29 @@ fn stack(all: [Sheet], order: [Size], layers: [Size]) -> Map<Text, Height> {
 }
 
 // Returns each sheet's layer. An old parent that has given way, and so comes later, doesn't count.
-fn raised_layers(all: [Sheet], order: [Size], layer_of: fn(Str) -> Size) -> List<Size> {
+fn raised_layers(all: [Sheet], order: [Size], layer_of: fn(Sheet) -> Size) -> List<Size> {
   proved require sheets.are_in_order(all) and is_drawing_order(order, all)
 
   claim never panics
   claim are_raised(result, all)
-  claim every id, sheet in all { result[id] >= layer_of(sheet.key) }
-  claim if all.all(sheet => layer_of(sheet.key) == 0) { result.all(layer => layer == 0) }
+  claim every id, sheet in all { result[id] >= layer_of(sheet) }
+  claim if all.all(sheet => layer_of(sheet) == 0) { result.all(layer => layer == 0) }
 
   var layers = List.filled(all.size, Size(0)), lifted = List<Size>()
   for i, id in order {
-    invariant if all.all(sheet => layer_of(sheet.key) == 0) { layers.all(layer => layer == 0) }
+    invariant if all.all(sheet => layer_of(sheet) == 0) { layers.all(layer => layer == 0) }
     invariant every each, layer in layers { layer == 0 or lifted.has(each) }
     invariant every done in order[..i] {
-      layers[done] >= layer_of(all[done].key) and every lower, base in all {
+      layers[done] >= layer_of(all[done]) and every lower, base in all {
         if all[done].rests_on(base) { layers[lower] <= layers[done] }
       }
     }
 
     sheet = all[id]
-    var layer = layer_of(sheet.key)
+    var layer = layer_of(sheet)
     for parent in sheet.old_parents { layer = max(layer, layers[parent]) }
     for j, lower in lifted {
-      invariant layer >= layer_of(sheet.key)
+      invariant layer >= layer_of(sheet)
       invariant every each in lifted[..j] {
         if sheet.rests_on(all[each]) { layers[each] <= layer }
       }

@@ -77,5 +77,5 @@ test "a pin that covers nothing isn't lifted because a note enters elsewhere" {
   )
 
   expect plan.lifted() == ["milk", "milk label"] and pose(plan, "note", 150ms).opacity == 1.0
-  expect drawn(plan, 150ms) == ["eggs", "eggs label", "pin", "note", "milk", "milk label"]
+  expect drawn(plan, 150ms) == ["pin", "eggs", "eggs label", "note", "milk", "milk label"]
 }
