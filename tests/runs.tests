@@ -11,6 +11,7 @@ import ./samples { Kind, layout_of, sample }
 // with no plan finishing. Every plan's duration is 1 s.
 pub data Run {
   plan: Plan,
+  usual: Plan,  // The same plan, but with no early entrances.
   picture: List<Pose>,
   before: List<Item>,
   leaving: List<(Text, Text)>,
@@ -50,9 +51,10 @@ pub fn Run.redirect(self, time: Duration, after: [Item]) -> Run {
 
   leaving = if is_early { @leaving } else if time < end { @caught_leaving(seen) } else { [] }
   plan = @plan.redirect(time, after, 1s, @options)
+  usual = @plan.redirect(time, after, 1s, Options { ..@options, early_entrances: false })
   is_over = time >= @playing_time() or @weights() == (0, 0, 0)
   age = if is_over { 0s } else { @age + max(time, 0s) }
-  Run { plan, picture, before, leaving, after, options: @options, age }
+  Run { plan, usual, picture, before, leaving, after, options: @options, age }
 }
 
 fn seen_parent(layout: [Item], seen: [Text], key: Str) -> Text? {
@@ -114,7 +116,8 @@ pub fn first_run(kind: Kind, edit rng: random.Rng, options: Options = Options {}
 
 pub fn Run.between(before: [Item], after: [Item], options: Options = Options {}) -> Run {
   plan = relayout.plan(before, after, 1s, options)
-  Run { picture: plan.frame(0s), plan, before, leaving: [], after, options }
+  usual = relayout.plan(before, after, 1s, Options { ..options, early_entrances: false })
+  Run { picture: plan.frame(0s), plan, usual, before, leaving: [], after, options }
 }
 
 // Returns some redirects in a row. A few go to the same layout again, or to just what's on screen.
