@@ -38,6 +38,7 @@ A redirected plan's old layout is the *picture*: the frame that the first plan s
 13. Turning early entrances on for a plan never changes where a box is at any moment, and never makes one fainter.
 14. Redirects of one duration that come at least a tenth of it apart never keep a box from leaving or arriving. Within five durations, a removed box is in no frame, and one that's given the same place each time is exactly there and opaque.
 15. A box doesn't drop behind one that it lies on as it sets off, unless nesting, covering, a lift or the order of boxes that overlap in the new layout calls for that, or no order suits every such pair.
+16. Turning early entrances on for a plan never puts a box behind a parent that it's leaving, or behind what it lies on.
 
 ## Other rules
 - Exits, moves and entrances share the duration 1 : 3 : 1. A phase with nothing in it takes no time.
@@ -73,6 +74,7 @@ A redirected plan's old layout is the *picture*: the frame that the first plan s
 - A new box's fade starts as early as the end of the exits. It takes as long as the entrances do and eases as they do, so one that had to wait may go on past the end of the moves.
 - A partly faded box that a redirect keeps always fades up from the end of the exits, even while it travels.
 - A new box that's nested, at any depth, in one that moves waits for the entrances. Changing size counts as moving.
+- A new box that could only be shown by breaking rule 16, through the order or through a lift, waits for the entrances, and so does all that's new and nested in it.
 - While boxes move, a new box is stacked in the new layout's order, and is lifted along with what it's nested in or covers. So is a box that covers it.
 - If either of two boxes is new, whether one covers the other goes by the new layout alone, nesting included. Between two boxes that stay, it goes by both layouts.
 - A box that has appeared early is in a redirect's picture, like any other that can be seen.

@@ -174,6 +174,9 @@ changes nothing if nothing moves.
 - **Covering** goes by the new layout alone if either box is new. So a new dialog is lifted along with
   a row behind it, and so is all that's nested in the dialog or covers it. A box that waits for the
   entrances isn't lifted, and lifts no other.
+- **Hiding.** A new box waits for the entrances if showing it would put a box behind a parent that
+  it's leaving, or behind what it lies on, where the box is above that with the option off. If it takes
+  several new boxes to do so, the highest waits. In a tangle, one can rarely wait though it needn't.
 - **Redirects.** A box that has appeared early is in the picture, like any other that can be seen.
 
 ## Calls

@@ -11,10 +11,12 @@ import ./deadlines { Deadline }
 import ./departures { Departures }
 import ./entrances
 import ./geometry { Progress, Slide }
+import ./hiding
 import ./layouts { Change, has_key, is_nested, is_sound, is_valid, must_keep_apart, start_stacked }
 import ./pictures
 import ./planner { Choice }
 import ./routes
+import ./sheets
 import ./stacking
 import ./timing { Phases, Timeline }
 import ./tracks {
@@ -270,7 +272,7 @@ fn plan_for(
   var planned = tracks_for(changes, choices, leaving, Set())
   timeline = Timeline(duration, moving, tracks.waves(planned))
   if options.early_entrances and timeline.has_entrances() {
-    planned = early_tracks_for(changes, choices, leaving, timeline)
+    planned = early_tracks_for(changes, choices, leaving, timeline, planned)
   }
 
   Plan { tracks: planned, timeline, leaving, deadline }
@@ -289,15 +291,17 @@ fn moving_span(changes: Map<Text, Change>, duration: Duration) -> timing.Span {
 }
 
 // Which new boxes have to wait depends on what's lifted, and that on which are there to cover the
-// rest. So any that turn out to wait for the entrances are left out, and the rest stacked again.
+// rest. So any that turn out to wait for the entrances, for their places or so as not to hide a
+// box, are left out, and the rest stacked again. `usual` has the tracks with no early entrances.
 fn early_tracks_for(
   changes: Map<Text, Change>,
   choices: Map<Text, Choice>,
   leaving: Departures,
   timeline: Timeline,
+  usual: Map<Text, Track>,
 ) -> Map<Text, Track> {
   proved require is_sound(changes, :after) and start_stacked(changes) and suit(choices, changes)
-  proved require timeline.has_entrances()
+  proved require timeline.has_entrances() and follow(usual, changes)
 
   claim never panics
   claim terminates
@@ -313,6 +317,15 @@ fn early_tracks_for(
     entrances.bring_forward(edit planned, early, timeline)
     count = early.size
     early.retain(key => planned[key].shows_in_moves())
+    if early.size < count { continue }
+
+    all = sheets.list(changes, leaving, early)
+    culprits = hiding.culprits(
+      all,
+      all.map(sheet => usual[sheet.key].height),
+      all.map(sheet => planned[sheet.key].height),
+    )
+    early.retain(key => not culprits.has(key))
     if early.size == count { return planned }
   }
 }

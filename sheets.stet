@@ -26,6 +26,8 @@ pub type Role =
 
 pub fn Sheet.is_lid(self) -> Bool { @role is not :box }
 
+pub fn Sheet.is_early_box(self) -> Bool { @is_early and not @is_lid() }
+
 // Whether this sheet has to be above another, whatever else gives way.
 pub fn Sheet.rests_on(self, lower: Sheet) -> Bool {
   (own, theirs) = (@change, lower.change)

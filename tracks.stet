@@ -40,7 +40,7 @@ fn Trip.has_passed(self, place: Rect, instant: Instant) -> Bool {
 pub type Track {
   pub readonly change: Change,
   trip: Trip?,
-  height: Height,                // Where it's stacked while the boxes move, if it can be seen then.
+  pub readonly height: Height,   // Where it's stacked while the boxes move, if it can be seen then.
   pub early_fade: Span? = none,  // When it fades in, if that's before the entrances.
 }
   // A box has a trip if it's in both layouts, and it leads from the old place to the new.

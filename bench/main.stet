@@ -32,6 +32,21 @@ fn dealt(boxes: [Item]) -> List<Item> {
   List.filled_by(boxes.size, i => Item { key: boxes[i].key, rect: Rect(i * 100, 200, 80, 80) })
 }
 
+// Cards in one of two columns. In the left one, each has a tip that reaches under the right one.
+fn board(count: Int, column: Int) -> List<Item> {
+  var layout =
+    List.filled_by(2, i => Item { key: "column {i}", rect: Rect(i * 100, 0, 100, count * 50) })
+  for i in 0..count / 2 - 1 {
+    parent = "column {column}"
+    layout.push(Item { key: "card {i}", rect: Rect(column * 100 + 10, i * 100, 80, 40), parent })
+    if column == 0 {
+      layout.push(Item { key: "tip {i}", rect: Rect(60, i * 100 + 30, 50, 20), parent })
+    }
+  }
+
+  layout
+}
+
 fn measure(title: Str, before: [Item], after: [Item]) {
   start = Clock.monotonic()
   plan = relayout.plan(before, after, 1s)
@@ -116,6 +131,7 @@ fn main() {
     measure_early("list, pushed down", grid(half, 1, 300), grid(order[count / 2..] + half, 1, 300))
     measure_early("grid, shuffled and doubled", grid(half, side, 40), grid(shuffled, side, 40))
     measure_early("pile, over rows that swap", grid([0, 1], 1, 300), grid([1, 0], 1, 300) + cards)
+    measure_early("board, with tips that have to wait", board(count, 1), board(count, 0))
   }
 
   measure_in_a_row(300)

@@ -1,10 +1,9 @@
 // A new box waits for the entrances if it could only be shown by hiding another.
 
-import random
 import relayout { Item, Options, Plan }
-import ./helpers { box, corner, drawn, early, pose }
-import ./runs { Run, early_runs }
-import ./samples { Kind, sample }
+import ./helpers { box, corner, drawn, early, pose, tall_rows, tile }
+import ./runs { crowded, early_runs }
+import ./samples { Kind }
 
 // A card goes from R, or from on top of R, to L. Some boxes enter there, listed after it.
 fn card_to_left(from: Text?, entering: [Item], options: Options = early) -> Plan {
@@ -25,17 +24,33 @@ test "a tip waits if it would put a card behind the column that it's leaving or 
   expect pose(plan, "tip", 350ms).opacity == 0.5
 }
 
-// Returns a plan in which some large boxes enter, anywhere in the order and the nesting.
-pub fn crowded(seed: u32, kind: Kind) -> Run {
-  var rng = random.new(seed)
-  var (before, after) = sample(kind, edit rng)
-  for i in 0..4 {
-    parent = if rng.chance(0.5) { rng.choice(after)?.key } else { none }
-    new = box("new{i}", rng.below(50), rng.below(50), rng.below(40), rng.below(40), parent)
-    after.insert(rng.between(0, after.size), new)
-  }
+test "a label waits with it, but a note elsewhere doesn't, and nor does a badge on the card" {
+  (label, badge) = (box("label", 60, 52, 5, 5, "tip"), box("badge", 5, 5, 10, 10, "L"))
+  plan = card_to_left("R", [tip(), label, badge, box("note", 400, 0, 100, 40)])
+  expect drawn(plan, 150ms) == ["L", "R", "card", "badge", "note"]
+  expect pose(plan, each("badge", "note"), 50ms).opacity == 0.5
+}
 
-  Run.between(before, after, early)
+test "if it takes two new boxes to hide the card, only the upper one waits" {
+  plan = card_to_left("R", [box("tip", 60, 40, 20, 20, "L"), box("more", 70, 55, 50, 20, "L")])
+  expect drawn(plan, 150ms) == ["L", "R", "card", "tip"]
+}
+
+test "a new box waits if it would lift what a card lies on, but not what it's leaving" {
+  tray = box("tray", 400, 0, 100, 100)
+  parent = each(some("tray"), none)
+  plan = relayout.plan(
+    tall_rows("milk eggs") + [tray, tile("card", 450, 50, parent)],
+    tall_rows("eggs milk") + [box("link", 290, 50, 120, 10), tile("card", 600, 50), tray],
+    400ms,
+    early,
+  )
+
+  if parent is none {
+    expect drawn(plan, 150ms) == ["eggs", "tray", "card", "milk"] and plan.lifted() == ["milk"]
+  } else {
+    expect drawn(plan, 150ms) == ["eggs", "milk", "link", "tray", "card"]
+  }
 }
 
 test "early entrances put no box behind a parent that it's leaving, or behind what it lies on" (

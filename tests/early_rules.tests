@@ -2,11 +2,13 @@
 
 import random
 import relayout { Item, Options, Plan, Rect }
-import ./helpers { early, pose }
-import ./model { coverings, find, is_inside, moves, must_keep_apart }
+import ./helpers { drawn, early, pose }
+import ./model {
+  bonds_in, coverings, coverings_from, find, holders, is_inside, moves, must_keep_apart,
+}
 import ./redirect_rules { eased }
 import ./rules { expect_no_jumps }
-import ./runs { Run, early_runs, redirects }
+import ./runs { Run, crowded, early_runs, redirects }
 import ./samples { Kind, layout_of, sample }
 
 fn expect_only_sooner(plan: Plan, usual: Plan, boxes: [Item]) {
@@ -105,8 +107,43 @@ fn Run.is_blocked(self, new: Item, time: Duration) -> Bool {
   })
 }
 
-test "a new box waits only for what holds it, or for its place to clear" (seed: u32, kind: Kind) {
-  for run in early_runs(seed, kind) {
+// Whether showing a new box too would undo the order that some others have with the option off.
+// Either it would close a circle, or it would lift a box that another lies on.
+fn Run.would_hide(self, new: Text) -> Bool {
+  time = @moving().1 - 1us
+  (seen, usual) = (drawn(@plan, time) + [new], drawn(@usual, time))
+  (lying, lifted) = (@lying(), @plan.lifted())
+  var bonds = bonds_in(@after) + coverings_from(drawn(@plan, 0s), @before, @after)
+  bonds.append(coverings(@after, @after).filter(((upper, lower)) => {
+    seen.has(upper) and seen.has(lower) and not (usual.has(upper) and usual.has(lower))
+  }))
+
+  bonds.append(@departures().filter(((upper, lower)) => {
+    not (usual.find(lower) is some(place) and usual[..place].has(upper))
+  }))
+
+  for i, upper in usual {
+    for lower in usual[..i] {
+      if lying.has((upper, lower))
+          or @overlap_at_end(upper, lower)
+          or is_inside(@before, upper, lower) {
+        bonds.push((upper, lower))
+      }
+    }
+  }
+
+  under = holders(bonds, new)
+  under.has(new)
+    or (under.any(key => lifted.has(key)) and lying.any(((upper, lower)) => {
+      bonds.has((upper, lower)) and not lifted.has(upper) and holders(bonds, lower).has(new)
+    }))
+}
+
+test "a new box waits only for what holds it, for its place to clear, or so as not to hide a box" (
+  seed: u32,
+  kind: Kind,
+) {
+  for run in early_runs(seed, kind) + [crowded(seed, kind)] {
     (exits_end, moves_end) = run.moving()
     for new in run.after.filter(item => run.start(item.key) is none) {
       var earliest = exits_end
@@ -119,7 +156,9 @@ test "a new box waits only for what holds it, or for its place to clear" (seed: 
       }
 
       start = run.fade_start(new.key)
-      expect start == earliest or (start > earliest and run.is_blocked(new, start - 1us))
+      expect start == earliest
+        or (start > earliest and run.is_blocked(new, start - 1us))
+        or (start == moves_end and run.would_hide(new.key))
     }
   }
 }

@@ -71,6 +71,24 @@ pub fn coverings_from(order: [Text], before: [Item], after: [Item]) -> List<(Tex
   found.keys()
 }
 
+// Each box with each of its parents.
+pub fn bonds_in(layout: [Item]) -> List<(Text, Text)> {
+  layout.filter_map(item => (item.key, try item.parent))
+}
+
+// Returns the boxes that one is bound to be above, and those under them, and so on.
+pub fn holders(bonds: [(Text, Text)], key: Text) -> List<Text> {
+  var found = List<Text>(), size = -1
+  while size < found.size {
+    size = found.size
+    for (child, parent) in bonds {
+      if child == key or found.has(child) { found.push_unique(parent) }
+    }
+  }
+
+  found
+}
+
 pub data Move { key: Text, from: Rect, to: Rect }
 
 // Returns a move for each box that's in both layouts, even if it goes nowhere.

@@ -5,7 +5,7 @@
 import random
 import relayout { Item, Options, Plan }
 import ./helpers { box, drawn, early, pose, tile }
-import ./model { coverings, coverings_from, find, is_inside, path, share_area }
+import ./model { bonds_in, coverings, coverings_from, find, holders, is_inside, path }
 import ./runs { Run, early_runs, first_run, redirects }
 import ./samples { Kind, sample }
 
@@ -28,24 +28,6 @@ fn forest(edit rng: random.Rng, earlier: [Item], lane_count: Int) -> List<Item> 
 
   rng.shuffle(edit layout)
   layout
-}
-
-// Each box with each of its parents.
-fn bonds_in(layout: [Item]) -> List<(Text, Text)> {
-  layout.filter_map(item => (item.key, try item.parent))
-}
-
-// Returns the boxes that one is bound to be above, and those under them, and so on.
-fn holders(bonds: [(Text, Text)], key: Text) -> List<Text> {
-  var found = List<Text>(), size = -1
-  while size < found.size {
-    size = found.size
-    for (child, parent) in bonds {
-      if child == key or found.has(child) { found.push_unique(parent) }
-    }
-  }
-
-  found
 }
 
 // A box has to be above its new parent and all that it covers. It has to be above its old parent
@@ -267,12 +249,6 @@ test "a new box is lifted only along with another" (seed: u32, kind: Kind) {
 fn all_runs(seed: u32, kind: Kind) -> List<Run> {
   var rng = random.new(seed)
   redirects(seed, kind) + early_runs(seed, kind) + [first_run(kind, edit rng)]
-}
-
-fn Run.overlap_at_end(self, a: Str, b: Str) -> Bool {
-  find(@after, a) is some(one)
-    and find(@after, b) is some(other)
-    and share_area(one.rect, other.rect)
 }
 
 test "a box drops behind what it lies on only for a lift, or a chain of boxes that keep their order" (

@@ -2,7 +2,7 @@
 
 import random
 import relayout { Item, Options, Plan, Pose }
-import ./helpers { drawn, early }
+import ./helpers { box, drawn, early }
 import ./model { are_strangers, coverings, find, is_inside, moves, share_area }
 import ./samples { Kind, layout_of, sample }
 
@@ -86,6 +86,12 @@ pub fn Run.lying(self) -> List<(Text, Text)> {
   found
 }
 
+pub fn Run.overlap_at_end(self, a: Str, b: Str) -> Bool {
+  find(@after, a) is some(one)
+    and find(@after, b) is some(other)
+    and share_area(one.rect, other.rect)
+}
+
 // If either box is new, covering goes by the new layout alone, among the boxes that can be seen.
 pub fn Run.early_coverings(self) -> List<(Text, Text)> {
   seen = drawn(@plan, @moving().1 - 1us)
@@ -145,4 +151,17 @@ pub fn redirects(seed: u32, kind: Kind, options: Options = Options {}) -> List<R
 pub fn early_runs(seed: u32, kind: Kind) -> List<Run> {
   var rng = random.new(seed)
   redirects(seed, kind, early) + [first_run(kind, edit rng, early)]
+}
+
+// Returns a plan in which some large boxes enter, anywhere in the order and the nesting.
+pub fn crowded(seed: u32, kind: Kind) -> Run {
+  var rng = random.new(seed)
+  var (before, after) = sample(kind, edit rng)
+  for i in 0..4 {
+    parent = if rng.chance(0.5) { rng.choice(after)?.key } else { none }
+    new = box("new{i}", rng.below(50), rng.below(50), rng.below(40), rng.below(40), parent)
+    after.insert(rng.between(0, after.size), new)
+  }
+
+  Run.between(before, after, early)
 }
