@@ -3,7 +3,7 @@
 // A box is hidden if it's put behind a parent that it's leaving, or behind what it lies on, though
 // it's above that in the usual plan, which has no early entrances.
 
-import ./sheets { Sheet }
+import ./sheets { Sheet, are_ids }
 import ./stacking { Height }
 
 // Returns the early boxes that have to wait, given each sheet's height in the usual plan and in one
@@ -22,6 +22,8 @@ pub fn culprits(all: [Sheet], usual: [Height], heights: [Height]) -> Set<Text> {
   involved = reached(hidden, ids, (from, to) => keeps_above(all, usual, from, to))
   var trial = Trial(all, usual, involved), waiting = List<Size>()
   for id, sheet in all {
+    invariant trial.all == all and are_ids(waiting, all)
+
     if sheet.is_early_box()
         and (waiting.any(outer => all[outer].change.ends_up_holding(sheet.change))
           or (involved.has(id) and not trial.admit(id))) {
@@ -35,6 +37,11 @@ pub fn culprits(all: [Sheet], usual: [Height], heights: [Height]) -> Set<Text> {
 }
 
 fn hidden_boxes(all: [Sheet], usual: [Height], heights: [Height]) -> List<Size> {
+  proved require sheets.are_in_order(all) and usual.size == all.size and heights.size == all.size
+
+  claim never panics
+  claim are_ids(result, all)
+
   var found = sheets.lying_on(all, (upper, lower) => drops(usual, heights, upper, lower))
   for id, sheet in all {
     if sheet.old_parents.any(parent => drops(usual, heights, id, parent)) { found.push(id) }
@@ -61,8 +68,14 @@ fn keeps_above(all: [Sheet], usual: [Height], upper: Size, lower: Size) -> Bool 
 // Adds early boxes to the usual plan one at a time. Stacking it all again for each would take a
 // time that grows with the cube of the number of boxes.
 type Trial { all: [Sheet], usual: [Height], shown: List<Size>, lifted: List<Size> }
+  claim @usual.size == @all.size and are_ids(@shown, @all) and are_ids(@lifted, @all)
 
 fn Trial.new(all: [Sheet], usual: [Height], ids: [Size]) -> Trial {
+  proved require usual.size == all.size and are_ids(ids, all)
+
+  claim never panics
+  claim result.all == all
+
   shown = ids.filter(id => not all[id].is_early_box())
   var trial = Trial { all, usual, shown, lifted: [] }
   trial.lifted = trial.lifted_with(shown.filter(id => not all[id].is_lid() and usual[id].is_lifted))
@@ -71,15 +84,24 @@ fn Trial.new(all: [Sheet], usual: [Height], ids: [Size]) -> Trial {
 
 // Returns false, and changes nothing, if the box would hide another.
 fn Trial.admit(edit self, id: Size) -> Bool {
+  proved require id < @all.size
+
+  claim never panics
+  claim @all == old @all
+
   sheet = @all[id]
   above = reached([id], @shown, (from, to) => keeps_above(@all, @usual, to, from))
+  prove are_ids(above, @all)
   if above.any(each => sheet.rests_on(@all[each])) { return false }
 
   // A box that's lifted with it passes above all that lie on that and aren't.
   if @lifted.any(each => sheet.rests_on(@all[each])) {
     raised = @lifted_with([id])
-    grounded = above.filter(each => not (raised.has(each) or @lifted.has(each)))
-    if grounded.any(upper => raised.any(lower => @keeps_lying_on(upper, lower))) { return false }
+    for upper in above {
+      if raised.has(upper) or @lifted.has(upper) { continue }
+      if raised.any(lower => @keeps_lying_on(upper, lower)) { return false }
+    }
+
     @lifted.extend(raised)
   }
 
@@ -88,11 +110,20 @@ fn Trial.admit(edit self, id: Size) -> Bool {
 }
 
 fn Trial.keeps_lying_on(self, upper: Size, lower: Size) -> Bool {
+  proved require upper < @all.size and lower < @all.size
+
+  claim never panics
+
   @all[upper].lies_on(@all[lower]) and @usual[upper].level > @usual[lower].level
 }
 
 // Returns these sheets, and those that are lifted along with them.
 fn Trial.lifted_with(self, ids: [Size]) -> List<Size> {
+  proved require are_ids(ids, @all)
+
+  claim never panics
+  claim are_ids(result, @all)
+
   reached(ids, @shown, (lower, upper) => {
     @all[upper].rests_on(@all[lower])
       or (@all[upper].old_parents.has(lower) and @usual[upper].level > @usual[lower].level)
@@ -101,8 +132,13 @@ fn Trial.lifted_with(self, ids: [Size]) -> List<Size> {
 
 // Returns the starts, and all of the others that some steps lead to from those.
 fn reached(starts: [Size], others: [Size], is_step: fn(Size, Size) -> Bool) -> List<Size> {
+  claim every id in result { starts.has(id) or others.has(id) }
+
   var found = copy starts, rest = others.filter(id => not starts.has(id))
   for done in 0..starts.size + others.size {
+    invariant every id in found { starts.has(id) or others.has(id) }
+    invariant every id in rest { others.has(id) }
+
     from = found.get(done) else break
     next = rest.filter(to => is_step(from, to))
     if next.is_empty() { continue }

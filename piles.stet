@@ -11,40 +11,54 @@ fn with_piles_kept(all: [Sheet], first: [Size], layers: [Size]) -> List<Size> {
   proved require is_drawing_order(first, all) and layers.size == all.size
 
   claim never panics
+  claim terminates
   claim is_drawing_order(result, all)
 
   var places = List.filled(all.size, 0), order = copy first
-  for place, id in first { places[id] = place }
+  for place, id in first {
+    invariant places.size == all.size
+
+    places[id] = place
+  }
+
   sunk = sheets.lying_on(all, (upper, lower) => {
     places[upper] < places[lower] and layers[upper] == layers[lower]
   })
 
   if sunk.is_empty() { return order }
-  for id in sunk.sorted_by(each => -all[each].change.start_level()) {
+  prove sheets.are_ids(sunk, all)
+  top_down = sunk.sorted_by(each => -all[each].change.start_level())
+  prove sheets.are_ids(top_down, all)
+  for id in top_down {
     invariant is_drawing_order(order, all)
 
-    order =
-      risen(all, order, id, lower => layers[lower] == layers[id] and all[id].lies_on(all[lower]))
+    order = risen(all, order, layers, id)
   }
 
   settled(all, order, places)
 }
 
-// Puts a sheet just above the highest of its goals, leaving out any that has to stay above it.
-fn risen(all: [Sheet], order: [Size], id: Size, is_goal: fn(Size) -> Bool) -> List<Size> {
-  proved require is_drawing_order(order, all) and id < all.size
+// Puts a box just above the highest that it lies on in its layer, leaving out any that has to stay
+// above it.
+fn risen(all: [Sheet], order: [Size], layers: [Size], id: Size) -> List<Size> {
+  proved require is_drawing_order(order, all) and layers.size == all.size and id < all.size
 
   claim never panics
   claim is_drawing_order(result, all)
 
   start = order.find(id) else panic("the order has every sheet")
-  highest = order.find_last_where(is_goal) else start
+  highest = order.find_last_where(each => layers[each] == layers[id] and all[id].lies_on(all[each]))
+    else return copy order
   var carried = Set.of([id]), end = start
-  for place in start + 1..=highest {
+  for place in start + 1..highest + 1 {
+    invariant start <= end <= place
+    invariant every each in carried { each < all.size and order[start..place].has(each) }
+    invariant is_closed(carried, order[..place], all)
+
     next = order[place]
     if carried.any(lower => all[next].stays_above(all[lower], lower)) {
       carried.add(next)
-    } else if is_goal(next) {
+    } else if all[id].lies_on(all[next]) {
       end = place + 1
     }
   }
@@ -61,9 +75,15 @@ fn settled(all: [Sheet], order: [Size], places: [Int]) -> List<Size> {
   claim is_drawing_order(result, all)
 
   var found = List<Size>()
-  for id in order {
+  for done, id in order {
+    invariant has_bases_first(found, all)
+    invariant every each: Size { found.has(each) == order[..done].has(each) }
+
     var at = found.size
     for place, lower in reverse found {
+      invariant place <= at <= found.size
+      invariant every each in found[place..] { not all[id].rests_on(all[each]) }
+
       if all[id].stays_above(all[lower], lower) { break }
       if places[lower] > places[id] { at = place }
     }

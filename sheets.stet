@@ -136,12 +136,13 @@ fn with_old_parents(all: [Sheet], leaving: Departures) -> List<Sheet> {
 // Returns the boxes that lie on one that passes a test, which is given the upper and then the
 // lower.
 pub fn lying_on(all: [Sheet], passes: fn(Size, Size) -> Bool) -> List<Size> {
-  claim never panics
-  claim every id in result { id < all.size }
+  claim are_ids(result, all)
 
   // These are much quicker to search than the sheets.
   var starts = List<(Size, Size, Rect)>()
   for id, sheet in all {
+    invariant every start in starts { start.0 < all.size }
+
     if not sheet.is_lid() and sheet.change.before is some(spot) {
       starts.push((id, sheet.change.start_level(), spot.rect))
     }
@@ -196,6 +197,10 @@ spec fn has_sheets(all: [Sheet], key: Str, change: Change, early: Set<Text>) -> 
   every role: Role {
     if role.is_needed(change, early) { all.any(sheet => sheet.key == key and sheet.role == role) }
   }
+}
+
+pub spec fn are_ids(ids: [Size], all: [Sheet]) -> Bool {
+  every id in ids { id < all.size }
 }
 
 pub spec fn are_distinct(all: [Sheet]) -> Bool {

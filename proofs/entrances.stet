@@ -15,7 +15,8 @@ proof fn only_fades_change(
 
   claim early.is_only_sooner_than(usual)
 
-  prove early.timeline == usual.timeline and tracks.go_alike(early.tracks, usual.tracks)
+  prove early.timeline == usual.timeline
+  prove tracks.go_alike(early.tracks, usual.tracks)
   early.fades_sooner(usual)
 }
 

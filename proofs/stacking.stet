@@ -43,6 +43,17 @@ spec fn are_drawn_or_held(all: [Sheet], order: Set<Size>, held: [Size], end: Int
   }
 }
 
+// Of these sheets, all that rest on a carried one are carried too.
+spec fn is_closed(carried: Set<Size>, ids: [Size], all: [Sheet]) -> Bool {
+  every upper in ids {
+    every lower in carried {
+      if upper < all.size and lower < all.size and all[upper].rests_on(all[lower]) {
+        carried.has(upper)
+      }
+    }
+  }
+}
+
 spec fn are_raised(layers: [Size], all: [Sheet]) -> Bool {
   layers.size == all.size and every i, upper in all {
     every j, lower in all {
