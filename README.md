@@ -136,7 +136,7 @@ given the same place each time is there, is opaque, and stays so. The limits are
   that hurries has time for fewer waves, so it may lift more boxes.
 
 ## Early entrances
-A new box usually waits for every move to end, so it may never be seen if you keep redirecting. With
+A new box usually waits for every move to end, so it's slow to appear if you keep redirecting. With
 the option `early_entrances`, for a plan or a redirect, it fades in while the others move.
 
 ```stet
@@ -265,6 +265,9 @@ the thousandth in a row from 10 to 90 ms.
 - A box is always above one that it's nested in at both ends, and is lifted whenever that is. If the
   outer box stands still, and the inner one starts and ends within it, it stays within it.
 - Once the exits are over, a box is above all that it covers, and is lifted whenever any of those is.
+- Keep redirecting any plan with its duration, at least a tenth of that apart, to any valid layouts.
+  Within four durations there's a moment when every box of the latest layout is in its place and
+  opaque, and no other can be seen.
 
 **Proved** of early entrances, for plans and redirects alike:
 - All of the above holds with the option on, so a box that appears early keeps apart like any other.
@@ -278,7 +281,7 @@ the thousandth in a row from 10 to 90 ms.
 
 **What these proofs leave out:**
 - Where a rule speaks of the exits, the moves or the entrances, it goes by the plan's own timing.
-  When each of those starts and ends is only tested.
+  When each of those starts and ends is only tested, and so is when a plan hurries and by how much.
 - Whether one box covers another goes by the plan's own first and last frames. That those draw a
   layout's siblings in the order that you gave is only tested.
 - Once two boxes would collide, and in any redirect, the rules on overlaps could be met by lifting
@@ -305,20 +308,26 @@ to pass.
   long a box is marked as lifted.
 - The rest of the drawing order, at the two ends as well as on the way: that of siblings and unrelated
   boxes, and that a box which changes parents is above both unless the old one has to give way.
+- A box stays above what it lies on, unless a lift or a chain of boxes that keep their order stops it.
 - Which box and fault a `BadLayout` names.
 - In runs of redirects:
   - A box stays above the parents that it's still leaving, and the rest of the drawing order.
   - The opacity of a box that fades, how the time is shared, and that nothing jumps.
+  - A layout that has stopped changing comes to be shown in its own order, with nothing lifted.
   - `lifted` has no box that's never marked, and a still box is lifted only if it was in the picture
     or goes along with another.
   - If no straight moves would collide, none is delayed or bent.
   - Redirecting at the start of a plan between two layouts, or at the end of any plan, gives the same
     poses as planning from that layout.
 - With early entrances:
-  - That a box does appear early, and waits only for what holds it or for its place to clear.
+  - That a box does appear early, and waits only for what holds it, for its place to clear, or so as
+    not to hide a box.
+  - No box is put behind a parent that it's leaving or behind what it lies on. Each plan also checks
+    this as it's made.
   - How long a fade takes and how it eases, and that no new box is ahead of a new one that holds it.
-  - The rest of the drawing order, and that a new box is lifted only along with another.
+  - The rest of the drawing order, and that a new or still box is lifted only along with another.
   - The option changes nothing if nothing moves.
 
 **Only tested on examples:** which way a box steps aside and how far, easing, which rectangles
-`Rect` refuses, and who gives way to a box that's lifted in the picture.
+`Rect` refuses, who gives way to a box that's lifted in the picture, and which box drops if not all
+can stay above what they lie on.

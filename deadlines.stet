@@ -23,6 +23,10 @@ pub fn Deadline.passed_on(self, time: Duration, duration: Duration) -> Deadline 
   proved require duration > 0s
 
   claim never panics
+  claim result.duration == duration
+  claim if duration == @duration and time >= 0s {
+    result.micros_left == max(@micros_left - time.micros(), 0)
+  }
 
   left = max(@micros_left - max(time, 0s).micros(), 0)
   micros_left = left.mul_div(duration.micros(), @duration.micros(), :floor)
@@ -33,7 +37,7 @@ pub fn Deadline.passed_on(self, time: Duration, duration: Duration) -> Deadline 
 // A plan plays in half the time that's left, but in no more than its duration and no less than a
 // tenth of that.
 pub fn Deadline.playing_time(self) -> Duration {
-  claim 0s < result <= @duration
+  claim 0s < result <= @duration and result >= @duration / 10
 
   (@micros_left / 2 * 1us).clamp(max(@duration / 10, 1us), @duration)
 }

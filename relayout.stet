@@ -5,7 +5,7 @@
 
 pub module
 
-part redirect_rules, entrance_rules, proofs/relayout, proofs/redirects, proofs/entrances
+part redirect_rules, run_rules, entrance_rules, proofs/relayout, proofs/redirects, proofs/entrances
 
 import ./deadlines { Deadline }
 import ./departures { Departures }
@@ -97,7 +97,11 @@ pub fn plan(
 
   // The plan starts exactly at the old layout, and ends exactly at the new one.
   claim if succeeds { result.shows(before, 0s) and result.shows(after, duration) }
-  claim if succeeds { result.duration() == duration }
+
+  // Only a redirect ever hurries.
+  claim if succeeds {
+    result.duration() == duration and result.timeline.duration == duration
+  }
 
   // There's a pose at any moment for each box, and for nothing else.
   claim if succeeds {
@@ -194,6 +198,7 @@ pub fn Plan.redirect(
     }
   }
 
+  claim if succeeds { identical(result.deadline, @next_deadline(time, duration)) }
   claim if succeeds { result.is_nested_as_picture(self, time, after) }
   claim if succeeds { result.keeps_apart_from(self, time, after) }
   claim if succeeds { result.holds_picture(self, time) }
