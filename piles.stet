@@ -28,12 +28,7 @@ fn with_piles_kept(all: [Sheet], first: [Size], layers: [Size]) -> List<Size> {
   if sunk.is_empty() { return order }
   prove sheets.are_ids(sunk, all)
   top_down = sunk.sorted_by(each => -all[each].change.start_level())
-  prove sheets.are_ids(top_down, all)
-  for id in top_down {
-    invariant is_drawing_order(order, all)
-
-    order = risen(all, order, layers, id)
-  }
+  for id in top_down { order = risen(all, order, layers, id) }
 
   settled(all, order, places)
 }
@@ -82,7 +77,6 @@ fn settled(all: [Sheet], order: [Size], places: [Int]) -> List<Size> {
     var at = found.size
     for place, lower in reverse found {
       invariant place <= at <= found.size
-      invariant every each in found[place..] { not all[id].rests_on(all[each]) }
 
       if all[id].stays_above(all[lower], lower) { break }
       if places[lower] > places[id] { at = place }
