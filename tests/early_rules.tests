@@ -4,7 +4,7 @@ import random
 import relayout { Item, Options, Plan, Rect }
 import ./helpers { drawn, early, pose }
 import ./model {
-  bonds_in, coverings, coverings_from, find, holders, is_inside, moves, must_keep_apart,
+  Move, bonds_in, coverings, coverings_from, find, holders, is_inside, meet, moves, must_keep_apart,
 }
 import ./redirect_rules { eased }
 import ./rules { expect_no_jumps }
@@ -91,6 +91,12 @@ fn is_on(rect: Rect, place: Rect) -> Bool {
     and place.top < rect.bottom
 }
 
+// Whether a box crosses a new one's place within the microsecond after this time.
+fn Run.cuts_corner(self, key: Text, new: Item, time: Duration) -> Bool {
+  step = Move { key, from: pose(@plan, key, time).rect, to: pose(@plan, key, time + 1us).rect }
+  meet(step, Move { key: new.key, from: new.rect, to: new.rect })
+}
+
 // Whether a moving box is at a new one's place, with no lift or relation to excuse that.
 fn Run.is_blocked(self, new: Item, time: Duration) -> Bool {
   lifted = @plan.lifted()
@@ -103,7 +109,7 @@ fn Run.is_blocked(self, new: Item, time: Duration) -> Bool {
     move.from != move.to
       and not other.is_lifted
       and must_keep_apart(@before, @after, move.key, new.key)
-      and is_on(other.rect, new.rect)
+      and (is_on(other.rect, new.rect) or @cuts_corner(move.key, new, time))
   })
 }
 
@@ -139,11 +145,8 @@ fn Run.would_hide(self, new: Text) -> Bool {
     }))
 }
 
-test "a new box waits only for what holds it, for its place to clear, or so as not to hide a box" (
-  seed: u32,
-  kind: Kind,
-) {
-  for run in early_runs(seed, kind) + [crowded(seed, kind)] {
+fn expect_waits(runs: [Run]) {
+  for run in runs {
     (exits_end, moves_end) = run.moving()
     for new in run.after.filter(item => run.start(item.key) is none) {
       var earliest = exits_end
@@ -161,4 +164,15 @@ test "a new box waits only for what holds it, for its place to clear, or so as n
         or (start == moves_end and run.would_hide(new.key))
     }
   }
+}
+
+test "a new box waits only for what holds it, for its place to clear, or so as not to hide a box" (
+  seed: u32,
+  kind: Kind,
+) {
+  expect_waits(early_runs(seed, kind) + [crowded(seed, kind)])
+}
+
+test "so it does if a box cuts its corner between two microseconds" {
+  expect_waits([crowded(3060778188, :thicket)])
 }
