@@ -227,8 +227,9 @@ test "a box that enters far from the rest changes nothing for them by being earl
     (some_before, some_after) = pinned(kind, edit rng)
     entering = some_after.filter(item => find(some_before, item.key) is none)
 
-    // The note is the only box that enters.
-    (before, after) = (some_before + entering, some_after + [tile("note", 0, 9000)])
+    // The note is the only box that enters, and the pacer makes sure that something moves.
+    before = some_before + entering + [tile("pacer", 0, 8000)]
+    after = some_after + [tile("pacer", 9, 8000), tile("note", 0, 9000)]
     (plan, usual) = (relayout.plan(before, after, 1s, early), relayout.plan(before, after, 1s))
     expect plan.lifted() == usual.lifted()
     expect drawn(plan, 500ms).filter(key => key != "note") == drawn(usual, 500ms)
