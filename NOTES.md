@@ -52,6 +52,7 @@ A redirected plan's old layout is the *picture*: the frame that the first plan s
 - Lifted boxes wait for each other where they can, and otherwise one passes above the other. One that lies on another stays above it, as on the ground.
 - While boxes move, they're stacked in the new layout's order, except as far as it takes to put a box that changes parents above both, and each box above what it covers or lies on. A box that changes parents is lifted if either is, unless the old one has given way.
 - A parent gives way to a box that's leaving it if the nesting turns inside out, or if something would otherwise come through a box that covers it. If either of two parents could give way for that, it's the one whose box is higher in the new layout.
+- No box is put behind a parent that it's leaving so that another can stay above what it lies on, even if that parent could give way.
 - A box that keeps its offset in a moving parent, or sticks out of it, goes when the parent does and the same way. If the parent's top left corner stays put as it changes size, that's only so for a box that sticks out of it, and overlaps or touches it, in both layouts.
 - A box never bends if it holds one that stands still, unless the nesting turns inside out.
 - Of two boxes that are equally in each other's way, the smaller gives way, or else the one that's drawn later. A box counts as being in the way of all that its moving parents are.

@@ -124,20 +124,7 @@ fn Run.would_hide(self, new: Text) -> Bool {
     seen.has(upper) and seen.has(lower) and not (usual.has(upper) and usual.has(lower))
   }))
 
-  bonds.append(@departures().filter(((upper, lower)) => {
-    not (usual.find(lower) is some(place) and usual[..place].has(upper))
-  }))
-
-  for i, upper in usual {
-    for lower in usual[..i] {
-      if lying.has((upper, lower))
-          or @overlap_at_end(upper, lower)
-          or is_inside(@before, upper, lower) {
-        bonds.push((upper, lower))
-      }
-    }
-  }
-
+  bonds.append(@kept_pairs(usual))
   under = holders(bonds, new)
   under.has(new)
     or (under.any(key => lifted.has(key)) and lying.any(((upper, lower)) => {

@@ -5,7 +5,7 @@
 import random
 import relayout { Item, Options, Plan }
 import ./helpers { box, drawn, early, pose, tile }
-import ./model { bonds_in, coverings, coverings_from, find, holders, is_inside, path }
+import ./model { bonds_in, coverings, coverings_from, find, holders, path }
 import ./runs { Run, early_runs, first_run, redirects }
 import ./samples { Kind, sample }
 
@@ -252,31 +252,29 @@ fn all_runs(seed: u32, kind: Kind) -> List<Run> {
   redirects(seed, kind) + early_runs(seed, kind) + [first_run(kind, edit rng)]
 }
 
-test "a box drops behind what it lies on only for a lift, or a chain of boxes that keep their order" (
-  seed: u32,
-  kind: Kind,
-) {
-  for run in all_runs(seed, kind) {
+fn expect_on_top(runs: [Run]) {
+  for run in runs {
     (start, end) = run.moving()
     if start == end { continue }
-    (order, lifted, lying) = (drawn(run.plan, end - 1us), run.plan.lifted(), run.lying())
-    var bonds = run.binding()
-    for i, upper in order {
-      for lower in order[..i] {
-        if lying.has((upper, lower))
-            or run.overlap_at_end(upper, lower)
-            or is_inside(run.before, upper, lower) {
-          bonds.push((upper, lower))
-        }
-      }
-    }
-
-    for (upper, lower) in lying {
-      expect bonds.has((upper, lower))
+    lifted = run.plan.lifted()
+    bonds = run.binding() + run.kept_pairs(drawn(run.plan, end - 1us))
+    for (upper, lower) in run.lying() {
+      expect pose(run.plan, upper, end - 1us).level > pose(run.plan, lower, end - 1us).level
         or (lifted.has(lower) and not lifted.has(upper))
         or holders(bonds, lower).has(upper)
     }
   }
+}
+
+test "a box drops behind what it lies on only for a lift, or a chain of boxes that keep their order" (
+  seed: u32,
+  kind: Kind,
+) {
+  expect_on_top(all_runs(seed, kind))
+}
+
+test "that chain may have a box that's leaving a parent which could have given way" {
+  expect_on_top(all_runs(2529169547, :thicket))
 }
 
 test "what a box lies on never changes the order of two that overlap in the new layout" (

@@ -92,6 +92,28 @@ pub fn Run.overlap_at_end(self, a: Str, b: Str) -> Bool {
     and share_area(one.rect, other.rect)
 }
 
+// Returns the pairs, with the upper first, that are to stay as they are in this order from the
+// bottom up. The upper is leaving the lower, starts out nested in it, lies on it or ends up
+// overlapping it.
+pub fn Run.kept_pairs(self, order: [Text]) -> List<(Text, Text)> {
+  lying = @lying()
+  var found = @departures().filter(((upper, lower)) => {
+    not (order.find(lower) is some(place) and order[..place].has(upper))
+  })
+
+  for i, upper in order {
+    for lower in order[..i] {
+      if lying.has((upper, lower))
+          or @overlap_at_end(upper, lower)
+          or is_inside(@before, upper, lower) {
+        found.push((upper, lower))
+      }
+    }
+  }
+
+  found
+}
+
 // If either box is new, covering goes by the new layout alone, among the boxes that can be seen.
 pub fn Run.early_coverings(self) -> List<(Text, Text)> {
   seen = drawn(@plan, @moving().1 - 1us)
