@@ -222,7 +222,8 @@ takes 5 s, and one of 2,000 over a minute.
 
 With early entrances, 1,000 boxes of which half are new take about 0.1 s, and 10,000 take 8 s, or 14 s
 if they're nested thousands deep. The time can grow with the cube if each new box that has to wait
-makes another wait: a chain of 1,000 boxes that was built to do so takes 0.7 s.
+makes another wait: a chain of 1,000 boxes that was built to do so takes 0.7 s. A tangle in
+which most new boxes would hide another takes 0.3 s for 1,000 boxes, and about a minute for 10,000.
 
 A redirect takes about the time and memory of a plan that size, and keeps no earlier plan. What can
 add up is the parents that boxes are still leaving, which take at most one bit for each box and parent.

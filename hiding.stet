@@ -3,7 +3,8 @@
 // A box is hidden if it's put behind a parent that it's leaving, or behind what it lies on, though
 // it's above that in the usual plan, which has no early entrances.
 
-import ./sheets { Sheet, are_ids }
+import bitset { BitSet }
+import ./sheets { Sheet }
 import ./stacking { Height }
 
 // Returns the early boxes that have to wait, given each sheet's height in the usual plan and in one
@@ -14,136 +15,123 @@ pub fn culprits(all: [Sheet], usual: [Height], heights: [Height]) -> Set<Text> {
   claim never panics
   claim terminates
 
-  hidden = hidden_boxes(all, usual, heights)
-  if hidden.is_empty() { return Set() }
-
-  // Only the sheets under a hidden box can have a part in that, and they're usually few.
-  ids = List.filled_by(all.size, id => Size(id))
-  involved = reached(hidden, ids, (from, to) => keeps_above(all, usual, from, to))
-  var trial = Trial(all, usual, involved), waiting = List<Size>()
+  if not any_is_hidden(all, usual, heights) { return Set() }
+  var trial = Trial(all, usual), waiting = List<Sheet>()
   for id, sheet in all {
-    invariant trial.all == all and are_ids(waiting, all)
+    invariant trial.uppers.size == all.size
 
     if sheet.is_early_box()
-        and (waiting.any(outer => all[outer].change.ends_up_holding(sheet.change))
-          or (involved.has(id) and not trial.admit(id))) {
-      waiting.push(id)
+        and (waiting.any(outer => outer.change.ends_up_holding(sheet.change))
+          or not trial.admit(id)) {
+      waiting.push(sheet)
     }
   }
 
   // The trial isn't the whole of stacking, so it could miss the cause. Then they all wait.
-  if waiting.is_empty() { waiting = ids.filter(id => all[id].is_early_box()) }
-  Set.of(waiting.map(id => all[id].key))
+  if waiting.is_empty() { waiting = all.filter(sheet => sheet.is_early_box()) }
+  Set.of(waiting.map(sheet => sheet.key))
 }
 
-fn hidden_boxes(all: [Sheet], usual: [Height], heights: [Height]) -> List<Size> {
+fn any_is_hidden(all: [Sheet], usual: [Height], heights: [Height]) -> Bool {
   proved require sheets.are_in_order(all) and usual.size == all.size and heights.size == all.size
 
   claim never panics
-  claim are_ids(result, all)
 
-  var found = sheets.lying_on(all, (upper, lower) => drops(usual, heights, upper, lower))
   for id, sheet in all {
-    if sheet.old_parents.any(parent => drops(usual, heights, id, parent)) { found.push(id) }
+    if sheet.old_parents.any(parent => drops(usual, heights, id, parent)) { return true }
   }
 
-  found
+  not sheets.lying_on(all, (upper, lower) => drops(usual, heights, upper, lower)).is_empty()
 }
 
 fn drops(usual: [Height], heights: [Height], upper: Size, lower: Size) -> Bool {
   usual[upper].level > usual[lower].level and heights[upper].level < heights[lower].level
 }
 
-// Whether one sheet has to be above another for no box to be hidden. The rest of the usual order
-// counts only where the new layout agrees with it, since an early box can bring that order back.
-fn keeps_above(all: [Sheet], usual: [Height], upper: Size, lower: Size) -> Bool {
-  (own, theirs) = (all[upper], all[lower])
-  own.rests_on(theirs)
-    or (usual[upper].level > usual[lower].level
-      and not (own.is_early or theirs.is_early)
-      and own.stays_above(theirs, lower)
-      and (upper > lower or own.old_parents.has(lower) or own.lies_on(theirs)))
+// Adds early boxes to the usual plan one at a time, which is far quicker than stacking it all again
+// for each. Each list has a set of sheets for each sheet.
+type Trial {
+  uppers: List<BitSet>,  // Those that have to be above it.
+  riders: List<BitSet>,  // Those that are lifted along with it.
+  piled: List<BitSet>,   // Those that lie on it, and have to stay above it.
+  shown: BitSet,
+  lifted: BitSet,
 }
+  claim @riders.size == @uppers.size and @piled.size == @uppers.size
 
-// Adds early boxes to the usual plan one at a time. Stacking it all again for each would take a
-// time that grows with the cube of the number of boxes.
-type Trial { all: [Sheet], usual: [Height], shown: List<Size>, lifted: List<Size> }
-  claim @usual.size == @all.size and are_ids(@shown, @all) and are_ids(@lifted, @all)
-
-fn Trial.new(all: [Sheet], usual: [Height], ids: [Size]) -> Trial {
-  proved require usual.size == all.size and are_ids(ids, all)
+fn Trial.new(all: [Sheet], usual: [Height]) -> Trial {
+  proved require usual.size == all.size
 
   claim never panics
-  claim result.all == all
+  claim result.uppers.size == all.size
 
-  shown = ids.filter(id => not all[id].is_early_box())
-  var trial = Trial { all, usual, shown, lifted: [] }
-  trial.lifted = trial.lifted_with(shown.filter(id => not all[id].is_lid() and usual[id].is_lifted))
-  trial
+  var uppers = List.filled(all.size, BitSet()), riders = copy uppers, piled = copy uppers
+  var shown = BitSet(), lifted = BitSet()
+  for lower, base in all {
+    if not base.is_early_box() { shown.add(lower) }
+    if not (base.is_early or base.is_lid()) and usual[lower].is_lifted { lifted.add(lower) }
+    for upper, sheet in all {
+      is_kept = usual[upper].level > usual[lower].level and not (sheet.is_early or base.is_early)
+      if sheet.rests_on(base) or (is_kept and sheet.old_parents.has(lower)) {
+        riders[lower].add(upper)
+      } else if is_kept and sheet.lies_on(base) {
+        piled[lower].add(upper)
+      } else if not (is_kept and upper > lower and sheet.stays_above(base, lower)) {
+        // The rest of the usual order counts only where the new layout agrees with it, since an
+        // early box can bring that order back.
+        continue
+      }
+
+      uppers[lower].add(upper)
+    }
+  }
+
+  Trial { lifted: reached(lifted, riders, shown), uppers, riders, piled, shown }
 }
 
 // Returns false, and changes nothing, if the box would hide another.
 fn Trial.admit(edit self, id: Size) -> Bool {
-  proved require id < @all.size
-
   claim never panics
-  claim @all == old @all
+  claim @uppers.size == old @uppers.size
 
-  sheet = @all[id]
-  above = reached([id], @shown, (from, to) => keeps_above(@all, @usual, to, from))
-  prove are_ids(above, @all)
-  if above.any(each => sheet.rests_on(@all[each])) { return false }
+  // It can't be above one that has to be above it.
+  if gathered(reached(BitSet.of([id]), @uppers, @shown), @uppers).has(id) { return false }
 
-  // A box that's lifted with it passes above all that lie on that and aren't.
-  if @lifted.any(each => sheet.rests_on(@all[each])) {
-    raised = @lifted_with([id])
-    for upper in above {
-      if raised.has(upper) or @lifted.has(upper) { continue }
-      if raised.any(lower => @keeps_lying_on(upper, lower)) { return false }
-    }
-
-    @lifted.extend(raised)
+  // Those that are lifted with it would pass above any that lie on them and aren't.
+  if gathered(@lifted, @riders).has(id) {
+    var lifted = reached(BitSet.of([id]), @riders, @shown)
+    lifted.add_all(@lifted)
+    if not lifted.has_all(gathered(lifted, @piled)) { return false }
+    @lifted = lifted
   }
 
-  @shown.push(id)
+  @shown.add(id)
   true
 }
 
-fn Trial.keeps_lying_on(self, upper: Size, lower: Size) -> Bool {
-  proved require upper < @all.size and lower < @all.size
-
+// Returns the starts, and all that steps lead to from those without leaving the shown sheets.
+fn reached(starts: BitSet, steps: [BitSet], shown: BitSet) -> BitSet {
   claim never panics
 
-  @all[upper].lies_on(@all[lower]) and @usual[upper].level > @usual[lower].level
+  var found = copy starts, latest = copy starts
+  for _ in steps {
+    latest = gathered(latest, steps)
+    latest.retain_all(shown)
+    latest.remove_all(found)
+    if latest.is_empty() { break }
+    found.add_all(latest)
+  }
+
+  found
 }
 
-// Returns these sheets, and those that are lifted along with them.
-fn Trial.lifted_with(self, ids: [Size]) -> List<Size> {
-  proved require are_ids(ids, @all)
-
+// Returns all that are in the set of any of these sheets.
+fn gathered(ids: BitSet, sets: [BitSet]) -> BitSet {
   claim never panics
-  claim are_ids(result, @all)
 
-  reached(ids, @shown, (lower, upper) => {
-    @all[upper].rests_on(@all[lower])
-      or (@all[upper].old_parents.has(lower) and @usual[upper].level > @usual[lower].level)
-  })
-}
-
-// Returns the starts, and all of the others that some steps lead to from those.
-fn reached(starts: [Size], others: [Size], is_step: fn(Size, Size) -> Bool) -> List<Size> {
-  claim every id in result { starts.has(id) or others.has(id) }
-
-  var found = copy starts, rest = others.filter(id => not starts.has(id))
-  for done in 0..starts.size + others.size {
-    invariant every id in found { starts.has(id) or others.has(id) }
-    invariant every id in rest { others.has(id) }
-
-    from = found.get(done) else break
-    next = rest.filter(to => is_step(from, to))
-    if next.is_empty() { continue }
-    rest.retain(to => not is_step(from, to))
-    found.append(next)
+  var found = BitSet()
+  for id, set in sets {
+    if ids.has(id) { found.add_all(set) }
   }
 
   found

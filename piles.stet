@@ -26,17 +26,42 @@ fn with_piles_kept(all: [Sheet], first: [Size], layers: [Size]) -> List<Size> {
   })
 
   if sunk.is_empty() { return order }
+  uppers = uppers_of(all)
   prove sheets.are_ids(sunk, all)
   top_down = sunk.sorted_by(each => -all[each].change.start_level())
-  for id in top_down { order = risen(all, order, layers, id) }
+  for id in top_down { order = risen(all, uppers, order, layers, id) }
 
-  settled(all, order, places)
+  settled(all, uppers, order, places)
+}
+
+// Returns a set for each sheet, of those that stay above it once they're there. In a tangle,
+// testing pairs again for each box that rises would take far too long.
+fn uppers_of(all: [Sheet]) -> List<BitSet> {
+  claim never panics
+  claim have_uppers(result, all)
+
+  var found = List<BitSet>()
+  for lower, base in all {
+    invariant found.size == lower and every i in 0..lower { has_uppers(found[i], all[i], all) }
+
+    var uppers = BitSet()
+    for id, sheet in all {
+      invariant has_uppers(uppers, base, all[..id])
+
+      if sheet.stays_above(base, lower) { uppers.add(id) }
+    }
+
+    found.push(uppers)
+  }
+
+  found
 }
 
 // Puts a box just above the highest that it lies on in its layer, leaving out any that has to stay
 // above it.
-fn risen(all: [Sheet], order: [Size], layers: [Size], id: Size) -> List<Size> {
-  proved require is_drawing_order(order, all) and layers.size == all.size and id < all.size
+fn risen(all: [Sheet], uppers: [BitSet], order: [Size], layers: [Size], id: Size) -> List<Size> {
+  proved require is_drawing_order(order, all) and have_uppers(uppers, all)
+  proved require layers.size == all.size and id < all.size
 
   claim never panics
   claim is_drawing_order(result, all)
@@ -44,15 +69,17 @@ fn risen(all: [Sheet], order: [Size], layers: [Size], id: Size) -> List<Size> {
   start = order.find(id) else panic("the order has every sheet")
   highest = order.find_last_where(each => layers[each] == layers[id] and all[id].lies_on(all[each]))
     else return copy order
-  var carried = Set.of([id]), end = start
+  var carried = Set.of([id]), bound = copy uppers[id], end = start
   for place in start + 1..highest + 1 {
     invariant start <= end <= place
     invariant every each in carried { each < all.size and order[start..place].has(each) }
+    invariant every each in carried { has_uppers(bound, all[each], all) }
     invariant is_closed(carried, order[..place], all)
 
     next = order[place]
-    if carried.any(lower => all[next].stays_above(all[lower], lower)) {
+    if bound.has(next) {
       carried.add(next)
+      bound.add_all(uppers[next])
     } else if all[id].lies_on(all[next]) {
       end = place + 1
     }
@@ -63,8 +90,9 @@ fn risen(all: [Sheet], order: [Size], layers: [Size], id: Size) -> List<Size> {
 
 // Boxes that rise one at a time pass each other for no reason. This puts them back in the order of
 // their first places, except that each is held back until all that it stays above is drawn.
-fn settled(all: [Sheet], order: [Size], places: [Int]) -> List<Size> {
-  proved require is_drawing_order(order, all) and places.size == all.size
+fn settled(all: [Sheet], uppers: [BitSet], order: [Size], places: [Int]) -> List<Size> {
+  proved require is_drawing_order(order, all) and have_uppers(uppers, all)
+  proved require places.size == all.size
 
   claim never panics
   claim is_drawing_order(result, all)
@@ -78,7 +106,7 @@ fn settled(all: [Sheet], order: [Size], places: [Int]) -> List<Size> {
     for place, lower in reverse found {
       invariant place <= at <= found.size
 
-      if all[id].stays_above(all[lower], lower) { break }
+      if uppers[lower].has(id) { break }
       if places[lower] > places[id] { at = place }
     }
 

@@ -5,6 +5,7 @@
 
 part piles, proofs/stacking
 
+import bitset { BitSet }
 import ./departures { Departures }
 import ./layouts { Change, is_sound }
 import ./old_parents

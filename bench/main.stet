@@ -47,6 +47,19 @@ fn board(count: Int, column: Int) -> List<Item> {
   layout
 }
 
+// Boxes that overlap many others, in any order. Half are nested in any of the earlier ones.
+fn tangle(count: Int) -> List<Item> {
+  var rng = random.new(count), numbers = List.filled_by(count, i => i), layout = List<Item>()
+  rng.shuffle(edit numbers)
+  for number in numbers {
+    parent = if rng.chance(0.5) { rng.choice(layout)?.key } else { none }
+    rect = Rect(rng.below(300), rng.below(300), 40, 40)
+    layout.push(Item { key: "box {number}", rect, parent })
+  }
+
+  layout
+}
+
 fn measure(title: Str, before: [Item], after: [Item]) {
   start = Clock.monotonic()
   plan = relayout.plan(before, after, 1s)
@@ -132,6 +145,7 @@ fn main() {
     measure_early("grid, shuffled and doubled", grid(half, side, 40), grid(shuffled, side, 40))
     measure_early("pile, over rows that swap", grid([0, 1], 1, 300), grid([1, 0], 1, 300) + cards)
     measure_early("board, with tips that have to wait", board(count, 1), board(count, 0))
+    measure_early("tangle, shuffled and doubled", tangle(count / 2), tangle(count))
   }
 
   measure_in_a_row(300)

@@ -43,6 +43,17 @@ spec fn are_drawn_or_held(all: [Sheet], order: Set<Size>, held: [Size], end: Int
   }
 }
 
+// The set has every sheet that rests on this one.
+spec fn has_uppers(uppers: BitSet, lower: Sheet, all: [Sheet]) -> Bool {
+  every id, sheet in all {
+    if sheet.rests_on(lower) { uppers.has(id) }
+  }
+}
+
+spec fn have_uppers(uppers: [BitSet], all: [Sheet]) -> Bool {
+  uppers.size == all.size and every id, sheet in all { has_uppers(uppers[id], sheet, all) }
+}
+
 // Of these sheets, all that rest on a carried one are carried too.
 spec fn is_closed(carried: Set<Size>, ids: [Size], all: [Sheet]) -> Bool {
   every upper in ids {

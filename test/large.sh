@@ -32,5 +32,6 @@ list, pushed down, early entrances: 2610 boxes, 0 lifted
 grid, shuffled and doubled, early entrances: 2613 boxes, 1176 lifted
 pile, over rows that swap, early entrances: 3000 boxes, 2999 lifted
 board, with tips that have to wait, early entrances: 1501 boxes, 0 lifted
+tangle, shuffled and doubled, early entrances: 1591 boxes, 1590 lifted
 300 boxes, redirected in a row: 150 lifted
 END
