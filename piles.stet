@@ -5,8 +5,7 @@
 
 part of stacking
 
-// Raises the boxes that are under one that they lie on, from the top of the old layout down. None
-// passes from one layer to another.
+// Raises the boxes that are under one that they lie on. None passes from one layer to another.
 fn with_piles_kept(all: [Sheet], first: [Size], layers: [Size]) -> List<Size> {
   proved require is_drawing_order(first, all) and layers.size == all.size
 
@@ -21,17 +20,31 @@ fn with_piles_kept(all: [Sheet], first: [Size], layers: [Size]) -> List<Size> {
     places[id] = place
   }
 
-  sunk = sheets.lying_on(all, (upper, lower) => {
+  sunk = sunk_boxes(all, places, layers)
+  if sunk.is_empty() { return order }
+  uppers = uppers_of(all)
+  for id in sunk {
+    invariant is_drawing_order(order, all)
+
+    order = risen(all, uppers, order, layers, id)
+  }
+
+  settled(all, uppers, order, places)
+}
+
+// Returns the boxes that are under one that they lie on in their layer, from the top of the old
+// layout down.
+fn sunk_boxes(all: [Sheet], places: [Int], layers: [Size]) -> List<Size> {
+  proved require places.size == all.size and layers.size == all.size
+
+  claim never panics
+  claim sheets.are_ids(result, all)
+
+  found = sheets.lying_on(all, (upper, lower) => {
     places[upper] < places[lower] and layers[upper] == layers[lower]
   })
 
-  if sunk.is_empty() { return order }
-  uppers = uppers_of(all)
-  prove sheets.are_ids(sunk, all)
-  top_down = sunk.sorted_by(each => -all[each].change.start_level())
-  for id in top_down { order = risen(all, uppers, order, layers, id) }
-
-  settled(all, uppers, order, places)
+  found.sorted_by(id => -all[id].change.start_level())
 }
 
 // Returns a set for each sheet, of those that stay above it once they're there. In a tangle,
