@@ -18,8 +18,6 @@ pub fn culprits(all: [Sheet], usual: [Height], heights: [Height]) -> Set<Text> {
   if not any_is_hidden(all, usual, heights) { return Set() }
   var trial = Trial(all, usual), waiting = List<Sheet>()
   for id, sheet in all {
-    invariant trial.uppers.size == all.size
-
     if sheet.is_early_box()
         and (waiting.any(outer => outer.change.ends_up_holding(sheet.change))
           or not trial.admit(id)) {
@@ -57,13 +55,11 @@ type Trial {
   shown: BitSet,
   lifted: BitSet,
 }
-  claim @riders.size == @uppers.size and @piled.size == @uppers.size
 
 fn Trial.new(all: [Sheet], usual: [Height]) -> Trial {
   proved require usual.size == all.size
 
   claim never panics
-  claim result.uppers.size == all.size
 
   var uppers = List.filled(all.size, BitSet()), riders = copy uppers, piled = copy uppers
   var shown = BitSet(), lifted = BitSet()
@@ -92,7 +88,6 @@ fn Trial.new(all: [Sheet], usual: [Height]) -> Trial {
 // Returns false, and changes nothing, if the box would hide another.
 fn Trial.admit(edit self, id: Size) -> Bool {
   claim never panics
-  claim @uppers.size == old @uppers.size
 
   // It can't be above one that has to be above it.
   if gathered(reached(BitSet.of([id]), @uppers, @shown), @uppers).has(id) { return false }

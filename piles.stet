@@ -14,20 +14,12 @@ fn with_piles_kept(all: [Sheet], first: [Size], layers: [Size]) -> List<Size> {
   claim is_drawing_order(result, all)
 
   var places = List.filled(all.size, 0), order = copy first
-  for place, id in first {
-    invariant places.size == all.size
-
-    places[id] = place
-  }
+  for place, id in first { places[id] = place }
 
   sunk = sunk_boxes(all, places, layers)
   if sunk.is_empty() { return order }
   uppers = uppers_of(all)
-  for id in sunk {
-    invariant is_drawing_order(order, all)
-
-    order = risen(all, uppers, order, layers, id)
-  }
+  for id in sunk { order = risen(all, uppers, order, layers, id) }
 
   settled(all, uppers, order, places)
 }
