@@ -52,14 +52,15 @@ overlap in at least one. It then also covers all that's nested in the other in b
 stays above what it covers, so a dialog is lifted along with a row behind it, even if it stands
 still. So are the boxes that are nested in the dialog or cover it, and so on.
 
-One box *lies on* another if they're unrelated and both stay, and it overlaps the other from above in
-the old layout but is apart from it in the new one. It then stays above the other while boxes move,
-as a dragged card does on its way back. This lifts nothing and changes no box's way. Nesting, covering,
-lifts and the order of boxes that overlap in the new layout come first, so a box may still drop.
+One box *lies on* another if they're unrelated and both stay, and it overlaps the other from above
+in the old layout but is apart from it in the new one. It then stays above the other while boxes
+move, as a dragged card does on its way back. This lifts nothing and changes no box's way. Nesting,
+covering, lifts and the order of boxes that overlap in the new layout come first, so a box may still
+drop.
 
 Where no order suits every such pair, **a pair that's in the right order stays so.** The boxes that
-have to rise are taken from the top of the old layout down, and each rises above all that it lies on,
-except what has to stay above it by then.
+have to rise are taken from the top of the old layout down, and each rises above all that it lies
+on, except what has to stay above it by then.
 
 The search is greedy, so it doesn't always find the fewest lifts. A box doesn't bend while it holds
 one that stands still, except that it can if the nesting turns inside out.
@@ -165,18 +166,20 @@ changes nothing if nothing moves.
 
 - **Fades.** A new box fades in at its new place from the end of the exits, for as long as the
   entrances take. A partly faded box that a redirect keeps fades up then too, even as it travels.
-- **A place that's taken.** If a moving box is in a new box's place or has yet to cross it, the new one
-  waits until it has passed. So a row that's inserted in a list appears once the others have made room.
-  It doesn't wait if either is lifted, or if they're related or overlap in the new layout. But a new
-  box can, rarely, wait for a lifted one, if that lift depends on which other new boxes appear early.
+- **A place that's taken.** If a moving box is in a new box's place or has yet to cross it, the new
+  one waits until it has passed. So a row that's inserted in a list appears once the others have
+  made room. It doesn't wait if either is lifted, or if they're related or overlap in the new
+  layout. But a new box can, rarely, wait for a lifted one, if that lift depends on which other new
+  boxes appear early.
 - **Nesting.** A new box that's nested, at any depth, in one that moves or changes size waits for the
   entrances. One that's nested in a new box doesn't appear before that does.
 - **Covering** goes by the new layout alone if either box is new. So a new dialog is lifted along with
   a row behind it, and so is all that's nested in the dialog or covers it. A box that waits for the
   entrances isn't lifted, and lifts no other.
 - **Hiding.** A new box waits for the entrances if showing it would put a box behind a parent that
-  it's leaving, or behind what it lies on, where the box is above that with the option off. If it takes
-  several new boxes to do so, the highest waits. In a tangle, one can rarely wait though it needn't.
+  it's leaving, or behind what it lies on, where the box is above that with the option off. If it
+  takes several new boxes to do so, the highest waits. In a tangle, one can rarely wait though it
+  needn't.
 - **Redirects.** A box that has appeared early is in the picture, like any other that can be seen.
 
 ## Calls
@@ -309,7 +312,8 @@ to pass.
   long a box is marked as lifted.
 - The rest of the drawing order, at the two ends as well as on the way: that of siblings and unrelated
   boxes, and that a box which changes parents is above both unless the old one has to give way.
-- A box stays above what it lies on, unless a lift or a chain of boxes that keep their order stops it.
+- A box stays above what it lies on, unless a lift or a chain of boxes that keep their order stops
+  it.
 - Which box and fault a `BadLayout` names.
 - In runs of redirects:
   - A box stays above the parents that it's still leaving, and the rest of the drawing order.
