@@ -327,10 +327,11 @@ to pass.
 - With early entrances:
   - That a box does appear early, and waits only for what holds it, for its place to clear, or so as
     not to hide a box.
-  - No box is put behind a parent that it's leaving or behind what it lies on. Each plan also checks
-    this as it's made.
+  - A box that's above a parent that it's leaving, or what it lies on, with the option off is so with
+    it on. Each plan also checks this as it's made.
   - How long a fade takes and how it eases, and that no new box is ahead of a new one that holds it.
-  - The rest of the drawing order, and that a new or still box is lifted only along with another.
+  - The rest of the drawing order, and that a new or still box is lifted only along with another, or
+    if it was lifted in the picture.
   - The option changes nothing if nothing moves.
 
 **Only tested on examples:** which way a box steps aside and how far, easing, which rectangles
