@@ -54,6 +54,9 @@ pub fn choose(changes: Map<Text, Change>, limits: Limits) -> Map<Text, Choice> {
   choices
 }
 
+// A box that's in only one layout has no choice, and is on the ground.
+pub fn layer_of(choices: Map<Text, Choice>, key: Str) -> Size { choices.get(key)?.layer else 0 }
+
 // Counts the boxes that are lifted, and weren't at the start.
 fn lift_count(all: [Traveler], choices: [Choice]) -> Size {
   proved require choices.size == all.size

@@ -348,7 +348,7 @@ fn tracks_for(
   claim keep_rules(result, changes, choices) and tracks.none_are_early(result)
   claim tracks.are_stacked_for(result, early)
 
-  heights = stacking.heights(changes, leaving, early, key => choices.get(key)?.layer else 0)
+  heights = stacking.heights(changes, leaving, early, choices)
   planned = tracks.lay_out(changes, choices, heights)
   proof tracks.rules_carry_over(planned, changes, choices, heights)
   proof tracks.early_covers_carry_over(planned, changes, choices, heights, early)

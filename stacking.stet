@@ -9,6 +9,7 @@ import bitset { BitSet }
 import ./departures { Departures }
 import ./layouts { Change, is_sound }
 import ./old_parents
+import ./planner { Choice, layer_of }
 import ./sheets { Sheet }
 
 pub data Height { level: Size, is_lifted: Bool }
@@ -16,11 +17,14 @@ pub data Height { level: Size, is_lifted: Bool }
 // Stacks the boxes by the layers that they're on. A box is raised to the layers of its parents
 // and of all that it covers, or those would hide it if they were lifted. The early boxes are the
 // new ones that appear while the others move.
+//
+// This and `raised_layers` take no closure, or the claims on `plan` would be proved "only for the
+// closures and arguments that this program passes".
 pub fn heights(
   changes: Map<Text, Change>,
   leaving: Departures,
   early: Set<Text>,
-  layer_of: fn(Str) -> Size,
+  choices: Map<Text, Choice>,
 ) -> Map<Text, Height> {
   proved require is_sound(changes, :after)
 
@@ -29,10 +33,10 @@ pub fn heights(
   claim are_stacked(result, changes) and are_covered(result, changes)
   claim are_covered_early(result, changes, early)
   claim every key, height in result {
-    if layer_of(key) > 0 { height.is_lifted }
+    if layer_of(choices, key) > 0 { height.is_lifted }
   }
 
-  claim if every key, _ in changes { layer_of(key) == 0 } {
+  claim if every key, _ in changes { layer_of(choices, key) == 0 } {
     every _, height in result { not height.is_lifted }
   }
 
@@ -40,8 +44,9 @@ pub fn heights(
   unlifted = moving_order(all, old_parents.kept(all))
 
   // A lid is lifted only with what it rests on, which needn't include its own box.
-  raised =
-    raised_layers(all, unlifted, sheet => if sheet.is_lid() { 0 } else { layer_of(sheet.key) })
+  chosen: List<Size> =
+    all.map(sheet => if sheet.is_lid() { 0 } else { layer_of(choices, sheet.key) })
+  raised = raised_layers(all, unlifted, chosen)
 
   // The layers give the lifted boxes a first order, and after that they all count as one layer.
   layers: List<Size> = raised.map(layer => min(layer, 1))
@@ -75,29 +80,30 @@ fn stack(all: [Sheet], order: [Size], layers: [Size]) -> Map<Text, Height> {
 }
 
 // Returns each sheet's layer. An old parent that has given way, and so comes later, doesn't count.
-fn raised_layers(all: [Sheet], order: [Size], layer_of: fn(Sheet) -> Size) -> List<Size> {
+fn raised_layers(all: [Sheet], order: [Size], chosen: [Size]) -> List<Size> {
   proved require sheets.are_in_order(all) and is_drawing_order(order, all)
+  proved require chosen.size == all.size
 
   claim never panics
   claim are_raised(result, all)
-  claim every id, sheet in all { result[id] >= layer_of(sheet) }
-  claim if all.all(sheet => layer_of(sheet) == 0) { result.all(layer => layer == 0) }
+  claim every id, layer in chosen { result[id] >= layer }
+  claim if chosen.all(layer => layer == 0) { result.all(layer => layer == 0) }
 
   var layers = List.filled(all.size, Size(0)), lifted = List<Size>()
   for i, id in order {
-    invariant if all.all(sheet => layer_of(sheet) == 0) { layers.all(layer => layer == 0) }
+    invariant if chosen.all(layer => layer == 0) { layers.all(layer => layer == 0) }
     invariant every each, layer in layers { layer == 0 or lifted.has(each) }
     invariant every done in order[..i] {
-      layers[done] >= layer_of(all[done]) and every lower, base in all {
+      layers[done] >= chosen[done] and every lower, base in all {
         if all[done].rests_on(base) { layers[lower] <= layers[done] }
       }
     }
 
     sheet = all[id]
-    var layer = layer_of(sheet)
+    var layer = chosen[id]
     for parent in sheet.old_parents { layer = max(layer, layers[parent]) }
     for j, lower in lifted {
-      invariant layer >= layer_of(sheet)
+      invariant layer >= chosen[id]
       invariant every each in lifted[..j] {
         if sheet.rests_on(all[each]) { layers[each] <= layer }
       }

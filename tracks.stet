@@ -58,7 +58,7 @@ pub fn lay_out(
   proved require is_sound(changes, :after) and start_stacked(changes)
   proved require are_stacked(heights, changes) and are_safe(choices, changes)
   proved require every key, height in heights {
-    height.is_lifted or (choices.get(key)?.layer else 0) == 0
+    height.is_lifted or planner.layer_of(choices, key) == 0
   }
 
   claim never panics
