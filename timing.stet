@@ -222,6 +222,7 @@ fn share(amount: Int, part: Int, total: Int) -> Int {
   proved require amount >= 0 and 0 <= part <= total and total > 0
 
   claim never panics
+  claim result == amount * part / total
 
   amount.mul_div(part, total, :floor) else panic("a part is no more than its total")
 }
