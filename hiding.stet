@@ -4,8 +4,8 @@
 // it's above that in the usual plan, which has no early entrances.
 
 import bitset { BitSet }
+import ./looks { Height }
 import ./sheets { Sheet }
-import ./stacking { Height }
 
 // Returns the early boxes that have to wait, given each sheet's height in the usual plan and in one
 // that has them all. They're taken from the bottom up. If a box is hidden, at least one waits.

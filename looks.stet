@@ -1,13 +1,13 @@
 // How a box is drawn, apart from where it is.
 
 import ./geometry { Progress, whole }
-import ./stacking { Height }
 
 // It's finer than Progress, so that the fade of a box that's faint already is smooth too.
 pub type Opacity = Int where 0 <= it <= opaque
 
 pub const opaque = whole * whole
 
+pub data Height { level: Size, is_lifted: Bool }
 pub data Look { height: Height, opacity: Opacity }
 
 // How a layout draws a box.
@@ -30,6 +30,15 @@ pub fn fraction(opacity: Opacity) -> F64 {
   claim (result == 1.0) == (opacity == opaque)
 
   F64(opacity) / F64(opaque)
+}
+
+pub spec fn Height.can_stack_with(self, other: Height) -> Bool {
+  @level != other.level and if @is_lifted and not other.is_lifted { @level > other.level }
+}
+
+// Whether this is above another, and is lifted if that is.
+pub spec fn Height.rests_on(self, lower: Height) -> Bool {
+  @level > lower.level and (@is_lifted or not lower.is_lifted)
 }
 
 pub proof fn fades_up(from: Opacity, earlier: Progress, later: Progress) {

@@ -13,6 +13,7 @@ import ./entrances
 import ./geometry { Progress, Slide }
 import ./hiding
 import ./layouts { Change, has_key, is_nested, is_sound, is_valid, must_keep_apart, start_stacked }
+import ./looks
 import ./pictures
 import ./planner { Choice }
 import ./routes
@@ -24,12 +25,11 @@ import ./tracks {
 }
 import ./travelers { Traveler }
 
-pub type Height = stacking.Height
-
 pub type Rect = geometry.Rect
 pub type Coordinate = geometry.Coordinate
 pub type Item = layouts.Item
 pub type Pose = tracks.Pose
+pub type Height = looks.Height
 
 pub type BadRect = geometry.BadRect
 pub type BadLayout = layouts.BadLayout

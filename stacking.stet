@@ -8,11 +8,10 @@ part piles, proofs/stacking
 import bitset { BitSet }
 import ./departures { Departures }
 import ./layouts { Change, is_sound }
+import ./looks { Height }
 import ./old_parents
 import ./planner { Choice, layer_of }
 import ./sheets { Sheet }
-
-pub data Height { level: Size, is_lifted: Bool }
 
 // Stacks the boxes by the layers that they're on. A box is raised to the layers of its parents
 // and of all that it covers, or those would hide it if they were lifted. The early boxes are the
@@ -248,14 +247,6 @@ pub spec fn meet_early(is_early: Bool, own: Change, is_other_early: Bool, other:
 
 spec fn is_stacked_on(found: Map<Text, Height>, upper: Str, lower: Str) -> Bool {
   found.get(upper) is some(own) and found.get(lower) is some(theirs) and own.rests_on(theirs)
-}
-
-pub spec fn Height.can_stack_with(self, other: Height) -> Bool {
-  @level != other.level and if @is_lifted and not other.is_lifted { @level > other.level }
-}
-
-pub spec fn Height.rests_on(self, parent: Height) -> Bool {
-  @level > parent.level and (@is_lifted or not parent.is_lifted)
 }
 
 spec fn ends_up_in(changes: Map<Text, Change>, inner: Str, outer: Str) -> Bool {

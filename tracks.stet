@@ -4,10 +4,10 @@ part proofs/tracks
 
 import ./geometry { Length, Progress, Rect, whole }
 import ./layouts { Change, Spot, is_above, is_sound, start_stacked }
-import ./looks { Look, Opacity, fade, opaque }
+import ./looks { Height, Look, Opacity, fade, opaque }
 import ./planner { Choice, are_safe }
 import ./routes { Leg, Route }
-import ./stacking { Height, are_stacked }
+import ./stacking { are_stacked }
 import ./timing { Instant, Span, Stage, Timeline, Wave, first_instant, last_instant }
 
 // How to draw a box at one moment.
