@@ -48,7 +48,7 @@ fn during_moves(earlier: Departures, all: Map<Text, Track>) -> Departures {
 }
 
 // A box in the picture, with its levels there and at the start of the plan that it's taken from.
-data Seen { earlier_level: Size, level: Size, nesting_level: Size }
+data Seen { earlier_level: Size, level: Size, rank: Size }
 
 // Leaves out the parents that can't be seen. One that's now nested in the box has given way for
 // good, or else the two would end up leaving each other, and either might be put on top.
@@ -64,7 +64,7 @@ fn renumbered(
     Seen {
       earlier_level: start.start_level(),
       level: change.start_level(),
-      nesting_level: try change.before?.level,
+      rank: try change.before?.rank,
     }
   })
 
@@ -73,8 +73,7 @@ fn renumbered(
     own = picture.get(key)?.before else continue
     var levels = BitSet()
     for each in seen {
-      if parents.has(each.earlier_level)
-          and not (own.level <= each.nesting_level <= own.last_nested_level) {
+      if parents.has(each.earlier_level) and not (own.rank <= each.rank <= own.last_nested_rank) {
         levels.add(each.level)
       }
     }

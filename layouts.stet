@@ -4,7 +4,7 @@ part proofs/layouts
 
 import ./geometry { Rect, Slide, stay_apart }
 import ./looks { Look, opaque }
-import ./nesting { Levels }
+import ./nesting { Ranks }
 
 // A box in a layout. Its rectangle is in the layout's coordinates, and not its parent's. It's drawn
 // above its parent, and above the siblings that are listed before it.
@@ -31,10 +31,10 @@ BadLayout is Shown {
   }
 }
 
-// Where a box is in one layout. Levels count up from 0 in drawing order, so the boxes that are
-// nested in this one have the levels from just above its own to `last_nested_level`. In a picture,
-// these levels only give the nesting, and the boxes' looks give the order.
-pub data Spot { rect: Rect, parent: Text?, level: Size, last_nested_level: Size }
+// Where a box is in one layout. Ranks count up from 0 in that layout's order, so the boxes that are
+// nested in this one have the ranks from just above its own to `last_nested_rank`. A layout at rest
+// draws each box at the level of its rank. In a picture, the ranks only give the nesting.
+pub data Spot { rect: Rect, parent: Text?, rank: Size, last_nested_rank: Size }
 
 // A box's spots in the two layouts, and how it's drawn at the start.
 pub data Change { before: Spot?, after: Spot?, look: Look }
@@ -68,7 +68,7 @@ pub fn changes(before: [Item], after: [Item]) -> Map<Text, Change> fails BadLayo
 }
 
 fn at_rest(spot: Spot) -> Change {
-  Change { before: spot, after: none, look: Look.at_rest(spot.level, opaque) }
+  Change { before: spot, after: none, look: Look.at_rest(spot.rank, opaque) }
 }
 
 // Gives a new layout to some boxes that have only an old one, and adds those that enter.
@@ -103,7 +103,7 @@ pub fn heading_for(start: Map<Text, Change>, after: [Item]) -> Map<Text, Change>
 }
 
 fn arriving(start: Change?, spot: Spot) -> Change {
-  Change { before: start?.before, after: spot, look: start?.look else Look.at_rest(spot.level, 0) }
+  Change { before: start?.before, after: spot, look: start?.look else Look.at_rest(spot.rank, 0) }
 }
 
 fn spots(items: [Item], side: Side) -> Map<Text, Spot> fails BadLayout {
@@ -122,7 +122,7 @@ fn spots(items: [Item], side: Side) -> Map<Text, Spot> fails BadLayout {
     every key, outer in result {
       every other, inner in result {
         outer.holds(inner) == is_nested(items, other, key)
-          and (key == other or outer.level != inner.level)
+          and (key == other or outer.rank != inner.rank)
       }
     }
   }
@@ -135,30 +135,30 @@ fn spots(items: [Item], side: Side) -> Map<Text, Spot> fails BadLayout {
 
   parents = parent_positions(items, side)
   proof climbs_alike(items, parents, items.size)
-  levels = nesting.levels(parents) catch cycle {
+  ranks = nesting.ranks(parents) catch cycle {
     fail BadLayout { side, key: items[cycle.position].key, fault: :nested_in_itself }
   }
 
   var found = Map<Text, Spot>()
   for i, item in items {
     invariant items[..i].all_distinct(each => each.key)
-    invariant every j in 0..i { found.get(items[j].key) == spot_of(items[j], levels[j]) }
+    invariant every j in 0..i { found.get(items[j].key) == spot_of(items[j], ranks[j]) }
     invariant every key, _ in found { has_key(items[..i], key) }
 
     if found.has(item.key) {
       fail BadLayout { side, key: item.key, fault: :duplicate_key }
     }
 
-    found[item.key] = spot_of(item, levels[i])
+    found[item.key] = spot_of(item, ranks[i])
   }
 
-  proof levels_show_nesting(items, parents, levels, items.size)
+  proof ranks_show_nesting(items, parents, ranks, items.size)
   found
 }
 
-fn spot_of(item: Item, levels: Levels) -> Spot {
-  Levels { level, last_nested_level } = levels
-  Spot { rect: item.rect, parent: item.parent, level, last_nested_level }
+fn spot_of(item: Item, ranks: Ranks) -> Spot {
+  Ranks { rank, last_nested_rank } = ranks
+  Spot { rect: item.rect, parent: item.parent, rank, last_nested_rank }
 }
 
 fn parent_positions(items: [Item], side: Side) -> List<Size?> fails BadLayout {
@@ -224,7 +224,7 @@ fn are_nested(first: Spot?, second: Spot?) -> Bool {
   first is some(a) and second is some(b) and (a.holds(b) or b.holds(a))
 }
 
-pub fn Spot.holds(self, other: Spot) -> Bool { @level < other.level <= @last_nested_level }
+pub fn Spot.holds(self, other: Spot) -> Bool { @rank < other.rank <= @last_nested_rank }
 
 // Whether the other box is nested in this one, at any depth, in both layouts.
 pub fn Change.always_holds(self, other: Change) -> Bool {
@@ -241,11 +241,11 @@ pub fn Change.ends_up_holding(self, other: Change) -> Bool {
 
 // Whether the box is in both layouts, and has something nested in it in each.
 pub fn Change.is_container(self) -> Bool {
-  [@before, @after].all(spot => spot is some(at) and at.level < at.last_nested_level)
+  [@before, @after].all(spot => spot is some(at) and at.rank < at.last_nested_rank)
 }
 
 pub fn Change.ends_up_as_container(self) -> Bool {
-  @after is some(spot) and spot.level < spot.last_nested_level
+  @after is some(spot) and spot.rank < spot.last_nested_rank
 }
 
 // Whether the boxes are unrelated and overlap in some layout, and this one is above in both.
@@ -278,7 +278,7 @@ pub fn Change.starts_above(self, other: Change) -> Bool {
 }
 
 pub fn is_above(upper: Spot?, lower: Spot?) -> Bool {
-  upper is some(a) and lower is some(b) and a.level > b.level
+  upper is some(a) and lower is some(b) and a.rank > b.rank
 }
 
 // Whether the boxes are unrelated, and overlap in neither layout.
@@ -290,7 +290,7 @@ fn overlap(first: Spot?, second: Spot?) -> Bool {
   first is some(a) and second is some(b) and a.rect.overlaps(b.rect)
 }
 
-// On one side, the changes have the layout's boxes and no others, and their levels show its
+// On one side, the changes have the layout's boxes and no others, and their ranks show its
 // nesting.
 pub spec fn records(paired: Map<Text, Change>, side: Side, layout: [Item]) -> Bool {
   (every item in layout {
@@ -306,7 +306,7 @@ pub spec fn records(paired: Map<Text, Change>, side: Side, layout: [Item]) -> Bo
     }
 }
 
-// The levels and rectangles say which boxes must keep apart, just as the caller's layouts do.
+// The ranks and rectangles say which boxes must keep apart, just as the caller's layouts do.
 pub spec fn tells_strangers(paired: Map<Text, Change>, before: [Item], after: [Item]) -> Bool {
   every key, a in paired {
     every other, b in paired {
@@ -315,11 +315,11 @@ pub spec fn tells_strangers(paired: Map<Text, Change>, before: [Item], after: [I
   }
 }
 
-// On one side, each box has its own level, and its range of levels is in its parent's.
+// On one side, each box has its own rank, and its range of ranks is in its parent's.
 pub spec fn is_sound(paired: Map<Text, Change>, side: Side) -> Bool {
   every key, change in paired {
     if change.on(side) is some(spot) {
-      (every other, each in paired { key == other or each.on(side)?.level != spot.level })
+      (every other, each in paired { key == other or each.on(side)?.rank != spot.rank })
         and if spot.parent is some(parent) {
           paired.get(parent) is some(outer)
             and outer.on(side) is some(below)
@@ -352,7 +352,7 @@ pub spec fn Change.starts_stacked_with(self, other: Change) -> Bool {
 pub spec fn start_at_rest(paired: Map<Text, Change>) -> Bool {
   every _, change in paired {
     not change.starts_lifted()
-      and if change.before is some(spot) { change.look == Look.at_rest(spot.level, opaque) }
+      and if change.before is some(spot) { change.look == Look.at_rest(spot.rank, opaque) }
   }
 }
 
@@ -365,7 +365,7 @@ pub spec fn start_from(paired: Map<Text, Change>, start: Map<Text, Change>) -> B
 }
 
 pub spec fn Spot.encloses(self, other: Spot) -> Bool {
-  @holds(other) and other.last_nested_level <= @last_nested_level
+  @holds(other) and other.last_nested_rank <= @last_nested_rank
 }
 
 pub spec fn Spot.is_for(self, item: Item) -> Bool { @rect == item.rect and @parent == item.parent }

@@ -4,7 +4,7 @@ fn item(key: Str, parent: Text? = none, x: Int = 0) -> Item {
 
 test "a box is drawn above its parent and below its parent's next sibling, however it's listed" {
   found = spots([item("b1", "b"), item("a"), item("b"), item("a1", "a"), item("a2", "a")], :before)
-  expect found.map((key, spot) => "{key}:{spot.level}-{spot.last_nested_level}").join(" ")
+  expect found.map((key, spot) => "{key}:{spot.rank}-{spot.last_nested_rank}").join(" ")
     == "b1:4-4 a:0-2 b:3-4 a1:1-1 a2:2-2"
 }
 

@@ -3,14 +3,14 @@
 
 part proofs/nesting
 
-// Levels count up from 0 in drawing order, so the boxes that are nested in one have the levels from
-// just above its own to `last_nested_level`.
-pub data Levels { level: Size, last_nested_level: Size }
+// Ranks count up from 0 in drawing order, so the boxes that are nested in one have the ranks from
+// just above its own to `last_nested_rank`.
+pub data Ranks { rank: Size, last_nested_rank: Size }
 
 // A box is nested in itself, and this is its position.
 pub data Cycle { position: Size }
 
-pub fn levels(parents: [Size?]) -> List<Levels> fails Cycle {
+pub fn ranks(parents: [Size?]) -> List<Ranks> fails Cycle {
   proved require are_in_range(parents)
 
   claim never panics
@@ -28,30 +28,30 @@ pub fn levels(parents: [Size?]) -> List<Levels> fails Cycle {
   }
 
   proof pigeonhole_in_range(order, i => i, 0, parents.size)
-  var found = places.map(place => Levels { level: place, last_nested_level: place })
-  for level, i in reverse order {
+  var found = places.map(place => Ranks { rank: place, last_nested_rank: place })
+  for rank, i in reverse order {
     invariant every j, each in found {
-      each.level == places[j] and each.level <= each.last_nested_level
+      each.rank == places[j] and each.rank <= each.last_nested_rank
     }
 
     invariant every j, each in found {
-      if places[j] >= level and parents[j] is some(parent) {
-        each.last_nested_level <= found[parent].last_nested_level
+      if places[j] >= rank and parents[j] is some(parent) {
+        each.last_nested_rank <= found[parent].last_nested_rank
       }
     }
 
     // A range never grows to take in a box whose parent is outside it.
     invariant every outer in found {
       every j, inner in found {
-        if outer.level < inner.level <= outer.last_nested_level {
-          parent_place(parents, places, j) >= outer.level
+        if outer.rank < inner.rank <= outer.last_nested_rank {
+          parent_place(parents, places, j) >= outer.rank
         }
       }
     }
 
     if parents[i] is some(parent) {
-      found[parent].last_nested_level =
-        max(found[parent].last_nested_level, found[i].last_nested_level)
+      found[parent].last_nested_rank =
+        max(found[parent].last_nested_rank, found[i].last_nested_rank)
     }
   }
 
@@ -132,24 +132,23 @@ pub spec fn reaches_top(parents: [Size?], i: Int, steps: Int) -> Bool {
   steps > 0 and reaches_top(parents, parent, steps - 1)
 }
 
-// Each box has its own level. Its range of levels is within its parent's, and holds no box whose
+// Each box has its own rank. Its range of ranks is within its parent's, and holds no box whose
 // parent is below that range.
-pub spec fn describe(found: [Levels], parents: [Size?]) -> Bool {
+pub spec fn describe(found: [Ranks], parents: [Size?]) -> Bool {
   found.size == parents.size
     and are_in_range(parents)
-    and found.all_distinct(each => each.level)
+    and found.all_distinct(each => each.rank)
     and (every i, own in found {
-      own.level < found.size
-        and own.level <= own.last_nested_level
+      own.rank < found.size
+        and own.rank <= own.last_nested_rank
         and if parents[i] is some(parent) {
-          found[parent].level < own.level
-            and own.last_nested_level <= found[parent].last_nested_level
+          found[parent].rank < own.rank and own.last_nested_rank <= found[parent].last_nested_rank
         }
     })
     and every outer in found {
       every i, inner in found {
-        if outer.level < inner.level <= outer.last_nested_level {
-          parents[i] is some(parent) and found[parent].level >= outer.level
+        if outer.rank < inner.rank <= outer.last_nested_rank {
+          parents[i] is some(parent) and found[parent].rank >= outer.rank
         }
       }
     }

@@ -4,7 +4,7 @@ import ./layouts { Change, Spot, is_sound, start_stacked }
 import ./timing { Instant }
 import ./tracks { Track, all_nested, all_stacked }
 
-// Returns the boxes that can be seen, with no new layout yet. Each keeps the range of levels that
+// Returns the boxes that can be seen, with no new layout yet. Each keeps the range of ranks that
 // it has in the layout that it's nested by, since leaving boxes out doesn't change which hold
 // which.
 pub fn at(all: Map<Text, Track>, instant: Instant) -> Map<Text, Change> {
@@ -45,7 +45,7 @@ fn seen_parent(all: Map<Text, Track>, spot: Spot, instant: Instant) -> Text? {
   var key = try spot.parent
   while not all[key].is_seen(instant) {
     invariant encloses(all, key, spot, instant)
-    decreases all.get(key)?.nesting(instant)?.level else 0
+    decreases all.get(key)?.nesting(instant)?.rank else 0
 
     key = try all[key].nesting(instant)?.parent
   }
@@ -70,7 +70,7 @@ pub spec fn shows(
       and change.before is some(spot)
       and (spot.rect, change.look) == track.drawn(instant)
       and track.nesting(instant) is some(nested)
-      and (spot.level, spot.last_nested_level) == (nested.level, nested.last_nested_level)
+      and (spot.rank, spot.last_nested_rank) == (nested.rank, nested.last_nested_rank)
       and if spot.parent is some(parent) {
         encloses(all, parent, spot, instant) and all[parent].is_seen(instant)
       }

@@ -132,11 +132,11 @@ fn place_all(all: [Traveler], scores: [Score], limits: Limits) -> List<Choice> {
   planner.choices()
 }
 
-// The lowest rank is placed first. It's a score, and then the area negated: of two with the same
-// score, the larger comes first, since it would cover more if it were lifted.
-type Rank = (Score, Int)
+// The lowest sort key is placed first. It's a score, and then the area negated: of two with the
+// same score, the larger comes first, since it would cover more if it were lifted.
+type SortKey = (Score, Int)
 
-const lowest_rank: Rank = (0, Int.min_value())
+const lowest_sort_key: SortKey = (0, Int.min_value())
 
 // Lists the travelers that move.
 fn placing_order(all: [Traveler], scores: [Score]) -> List<Size> {
@@ -147,22 +147,27 @@ fn placing_order(all: [Traveler], scores: [Score]) -> List<Size> {
   claim every id, each in all { result.has(id) == each.moves() }
 
   // Carriers come before what they carry, so that it can follow their lead. One that stands still
-  // is in its place already, so it adds nothing to their ranks.
-  var ranks = List<Rank>()
+  // is in its place already, so it adds nothing to their sort keys.
+  var sort_keys = List<SortKey>()
   for id, traveler in all {
-    invariant every k, rank in ranks { 0 <= rank.0 <= (k + 1) * max_score }
+    invariant every k, sort_key in sort_keys { 0 <= sort_key.0 <= (k + 1) * max_score }
     invariant every k in 0..id {
-      if all[k].carrier is some(carrier) { ranks[k] >= ranks[carrier.id] }
+      if all[k].carrier is some(carrier) { sort_keys[k] >= sort_keys[carrier.id] }
     }
 
-    carried = if traveler.carrier is some(carrier) { ranks[carrier.id] } else { lowest_rank }
+    carried = if traveler.carrier is some(carrier) {
+      sort_keys[carrier.id]
+    } else {
+      lowest_sort_key
+    }
+
     own = (carried.0 + scores[id], -traveler.straight.to.area())
-    ranks.push(if traveler.moves() and own > carried { own } else { carried })
+    sort_keys.push(if traveler.moves() and own > carried { own } else { carried })
   }
 
   var order = List.filled_by(all.size, id => Size(id))
   order.retain(id => all[id].moves())
-  order.sort_by(id => ranks[id])
+  order.sort_by(id => sort_keys[id])
   order
 }
 

@@ -92,7 +92,7 @@ pub fn list(changes: Map<Text, Change>, leaving: Departures, early: Set<Text>) -
     }
   }
 
-  all.sort_by(sheet => sheet.rank())
+  all.sort_by(sheet => sheet.sort_key())
   with_old_parents(all, leaving)
 }
 
@@ -177,9 +177,9 @@ pub fn positions(all: [Sheet]) -> Map<Text, Size> {
 
 // A box that leaves can't be seen by then, so it goes at the bottom. Of those, the one that
 // starts higher comes first, and so keeps its old parent if two are leaving each other.
-fn Sheet.rank(self) -> Int {
+fn Sheet.sort_key(self) -> Int {
   spot = @change.after else return -1 - @change.start_level()
-  if @is_lid() { 2 * spot.last_nested_level + 1 } else { 2 * spot.level }
+  if @is_lid() { 2 * spot.last_nested_rank + 1 } else { 2 * spot.rank }
 }
 
 // There's one sheet for each box, and one for each lid that it needs.

@@ -142,7 +142,7 @@ pub fn Track.drawn(self, instant: Instant) -> (Rect, Look) {
       (rect, Look { height: @height, opacity: @fade_in(instant) })
     }
     :entrances if @change.after is some(spot) =>
-      (spot.rect, Look.at_rest(spot.level, @fade_in(instant)))
+      (spot.rect, Look.at_rest(spot.rank, @fade_in(instant)))
     else => {
       spot = @change.before else @change.after else panic("every box is in a layout")
       (spot.rect, Look.at_rest(start.height.level, 0))
@@ -325,11 +325,11 @@ pub spec fn all_stacked(tracks: Map<Text, Track>) -> Bool {
   }
 }
 
-// In each layout, every box has its own level, and its range of levels is in its parent's.
+// In each layout, every box has its own rank, and its range of ranks is in its parent's.
 pub spec fn all_nested(tracks: Map<Text, Track>, side: layouts.Side) -> Bool {
   every key, track in tracks {
     if track.change.on(side) is some(spot) {
-      (every other, each in tracks { key == other or each.change.on(side)?.level != spot.level })
+      (every other, each in tracks { key == other or each.change.on(side)?.rank != spot.rank })
         and if spot.parent is some(parent) {
           tracks.get(parent) is some(outer)
             and outer.change.on(side) is some(below)
@@ -412,7 +412,7 @@ pub spec fn all_in_panes(tracks: Map<Text, Track>) -> Bool {
 spec fn Track.can_stack_with(self, other: Track) -> Bool {
   @change.starts_stacked_with(other.change)
     and (if @change.after is some(own) and other.change.after is some(theirs) {
-      own.level != theirs.level
+      own.rank != theirs.rank
     })
     and @height.can_stack_with(other.height)
 }

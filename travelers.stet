@@ -30,7 +30,7 @@ pub fn list(changes: Map<Text, Change>) -> List<Traveler> {
   claim terminates
   claim are_listed(result, changes) and follow_carriers(result)
 
-  keys = changes.keys().sorted_by(each => changes[each].after?.level else -1)
+  keys = changes.keys().sorted_by(each => changes[each].after?.rank else -1)
   var all = List<Traveler>(), ids = Map<Text, Size>()
   prove every key: Text { keys.has(key) == changes.has(key) }
   for i, key in keys {
@@ -90,7 +90,7 @@ fn carrier_key(changes: Map<Text, Change>, inner: Str, before: Spot) -> Text? {
   var key = try changes[inner].after?.parent
   while not (changes[key].before is some(outer) and outer.holds(before)) {
     invariant is_under(changes, key, inner)
-    decreases changes.get(key)?.after?.level else 0
+    decreases changes.get(key)?.after?.rank else 0
 
     key = try changes[key].after?.parent
   }
@@ -243,7 +243,5 @@ pub spec fn follow_carriers(all: [Traveler]) -> Bool {
 
 // Whether one box is drawn before another in the new layout.
 spec fn is_under(changes: Map<Text, Change>, lower: Str, upper: Str) -> Bool {
-  changes.get(lower)?.after is some(a)
-    and changes.get(upper)?.after is some(b)
-    and a.level < b.level
+  changes.get(lower)?.after is some(a) and changes.get(upper)?.after is some(b) and a.rank < b.rank
 }

@@ -1,4 +1,4 @@
-// Shows that following parents by key agrees with following them by position, and with the levels.
+// Shows that following parents by key agrees with following them by position, and with the ranks.
 
 part of layouts
 
@@ -15,26 +15,26 @@ proof fn climbs_alike(items: [Item], parents: [Size?], steps: Int) {
   if steps > 0 { climbs_alike(items, parents, steps - 1) }
 }
 
-// A box's level is at least its depth, so that many steps are enough to find all that holds it.
-proof fn levels_show_nesting(items: [Item], parents: [Size?], levels: [Levels], steps: Int) {
-  require are_parents(parents, items), nesting.describe(levels, parents)
+// A box's rank is at least its depth, so that many steps are enough to find all that holds it.
+proof fn ranks_show_nesting(items: [Item], parents: [Size?], ranks: [Ranks], steps: Int) {
+  require are_parents(parents, items), nesting.describe(ranks, parents)
   require items.all_distinct(item => item.key)
   decreases steps
 
-  claim every i, inner in levels {
-    if inner.level <= steps { reaches_top(items, items[i].key, steps) }
+  claim every i, inner in ranks {
+    if inner.rank <= steps { reaches_top(items, items[i].key, steps) }
   }
 
-  claim every i, inner in levels {
-    every j, outer in levels {
-      if inner.level <= steps {
+  claim every i, inner in ranks {
+    every j, outer in ranks {
+      if inner.rank <= steps {
         reaches(items, items[i].key, items[j].key, steps)
-            == (outer.level < inner.level and inner.last_nested_level <= outer.last_nested_level)
+            == (outer.rank < inner.rank and inner.last_nested_rank <= outer.last_nested_rank)
           and reaches(items, items[i].key, items[j].key, steps)
-            == (outer.level < inner.level <= outer.last_nested_level)
+            == (outer.rank < inner.rank <= outer.last_nested_rank)
       }
     }
   }
 
-  if steps > 0 { levels_show_nesting(items, parents, levels, steps - 1) }
+  if steps > 0 { ranks_show_nesting(items, parents, ranks, steps - 1) }
 }
