@@ -71,7 +71,6 @@ fn Options.limits(self, moving_time: Duration, box_count: Size) -> planner.Limit
   }
 }
 
-// The timeline is shorter than the duration if the plan has to hurry.
 pub type Plan {
   tracks: Map<Text, Track>,
   timeline: Timeline,
@@ -79,7 +78,7 @@ pub type Plan {
   deadline: Deadline,
 }
   claim all_clear(@tracks) and all_stacked(@tracks)
-  claim @timeline.duration == @deadline.playing_time()
+  claim @timeline.playing_time == @deadline.playing_time()
   claim all_nested(@tracks, :before) and all_nested(@tracks, :after)
   claim tracks.all_fade_safely(@tracks, @timeline)
 
@@ -100,7 +99,7 @@ pub fn plan(
 
   // Only a redirect ever hurries.
   claim if succeeds {
-    result.duration() == duration and result.timeline.duration == duration
+    result.duration() == duration and result.timeline.playing_time == duration
   }
 
   // There's a pose at any moment for each box, and for nothing else.
@@ -231,7 +230,7 @@ pub fn Plan.redirect(
 fn Plan.next_deadline(self, time: Duration, duration: Duration) -> Deadline {
   proved require duration > 0s
 
-  if time >= @timeline.duration or @tracks.all((_, track) => track.change.is_idle()) {
+  if time >= @timeline.playing_time or @tracks.all((_, track) => track.change.is_idle()) {
     Deadline(duration)
   } else {
     @deadline.passed_on(time, duration)
@@ -271,11 +270,11 @@ fn plan_for(
     ),
   )
 
-  duration = deadline.playing_time()
-  moving = moving_span(changes, duration)
+  playing_time = deadline.playing_time()
+  moving = moving_span(changes, playing_time)
   choices = planner.choose(changes, options.limits(moving.length(), changes.size))
   var planned = tracks_for(changes, choices, leaving, Set())
-  timeline = Timeline(duration, moving, tracks.waves(planned))
+  timeline = Timeline(playing_time, moving, tracks.waves(planned))
   if options.early_entrances and timeline.has_entrances() {
     planned = early_tracks_for(changes, choices, leaving, timeline, planned)
   }
@@ -283,8 +282,8 @@ fn plan_for(
   Plan { tracks: planned, timeline, leaving, deadline }
 }
 
-fn moving_span(changes: Map<Text, Change>, duration: Duration) -> timing.Span {
-  proved require duration > 0s
+fn moving_span(changes: Map<Text, Change>, playing_time: Duration) -> timing.Span {
+  proved require playing_time > 0s
 
   phases = Phases {
     has_exits: changes.any((_, change) => change.after is none),
@@ -292,7 +291,7 @@ fn moving_span(changes: Map<Text, Change>, duration: Duration) -> timing.Span {
     has_entrances: changes.any((_, change) => change.fades_in()),
   }
 
-  phases.moving_span(duration)
+  phases.moving_span(playing_time)
 }
 
 // Which new boxes have to wait depends on what's lifted, and that on which are there to cover the

@@ -43,14 +43,14 @@ spec fn Plan.has_arrived(self, time: Duration) -> Bool {
 
 proof fn Plan.meets_deadline(self, micros: Int, run: [Redirect]) {
   require keep_pace(run, @duration())
-  require micros >= @deadline.micros_left and micros >= @timeline.duration.micros()
+  require micros >= @deadline.micros_left and micros >= @timeline.playing_time.micros()
 
   claim @arrives_within(micros, run)
   decreases run.size
 
-  prove @has_arrived(@timeline.duration)
+  prove @has_arrived(@timeline.playing_time)
 
-  if run.first() is some(next) and next.time < @timeline.duration {
+  if run.first() is some(next) and next.time < @timeline.playing_time {
     if @tracks.all((_, track) => track.change.is_idle()) {
       prove @has_arrived(0s)
     } else if @redirect(next.time, next.after, @duration(), next.options) returns plan {

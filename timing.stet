@@ -1,5 +1,5 @@
-// Shares the duration among a plan's stages. All that moves during a stage follows one clock, so
-// easing that clock can't change which boxes meet.
+// Shares a plan's playing time among its stages. All that moves during a stage follows one clock,
+// so easing that clock can't change which boxes meet.
 
 part proofs/timing
 
@@ -21,8 +21,8 @@ pub data Instant { time: Duration, stage: Stage, progress: Progress }
 
 pub const first_instant = Instant { time: 0s, stage: :exits, progress: 0 }
 
-pub fn last_instant(duration: Duration) -> Instant {
-  Instant { time: duration, stage: :entrances, progress: whole }
+pub fn last_instant(playing_time: Duration) -> Instant {
+  Instant { time: playing_time, stage: :entrances, progress: whole }
 }
 
 pub data Span { start: Duration, end: Duration }
@@ -39,9 +39,9 @@ pub fn Span.progress(self, time: Duration) -> Progress {
 }
 
 // Each stage comes with the time when it ends, which is when the next one starts. So every
-// moment is in some stage.
-pub type Timeline { pub readonly duration: Duration, stages: List<(Stage, Duration)> }
-  claim @stages.size >= 2 and @stages.last() == (Stage.entrances, @duration)
+// moment is in some stage. The playing time is the plan's duration, or less if it has to hurry.
+pub type Timeline { pub readonly playing_time: Duration, stages: List<(Stage, Duration)> }
+  claim @stages.size >= 2 and @stages.last() == (Stage.entrances, @playing_time)
   claim @stages[0].0 is :exits and @stages[0].1 >= 0s and are_in_order(@stages[..@stages.size - 1])
 
 // Fading is quicker to take in than moving.
@@ -51,9 +51,9 @@ const move_weight = 3
 // What there is to show. A phase with nothing in it takes no time.
 pub data Phases { has_exits: Bool, has_moves: Bool, has_entrances: Bool }
 
-// Returns the part of the duration in which the boxes move.
-pub fn Phases.moving_span(self, duration: Duration) -> Span {
-  proved require duration >= 0s
+// Returns the part of the playing time in which the boxes move.
+pub fn Phases.moving_span(self, playing_time: Duration) -> Span {
+  proved require playing_time >= 0s
 
   claim 0s <= result.start <= result.end
 
@@ -61,8 +61,8 @@ pub fn Phases.moving_span(self, duration: Duration) -> Span {
   moves = Int(@has_moves) * move_weight
   total = max(exits + moves + Int(@has_entrances) * fade_weight, 1)
   Span {
-    start: share(duration.micros(), exits, total) * 1us,
-    end: share(duration.micros(), exits + moves, total) * 1us,
+    start: share(playing_time.micros(), exits, total) * 1us,
+    end: share(playing_time.micros(), exits + moves, total) * 1us,
   }
 }
 
@@ -70,17 +70,17 @@ pub fn Phases.moving_span(self, duration: Duration) -> Span {
 pub data Wave { number: Size, lengths: [Length; 3] }
 
 // The waves are in the order that they go.
-pub fn Timeline.new(duration: Duration, moving: Span, waves: [Wave]) -> Timeline {
+pub fn Timeline.new(playing_time: Duration, moving: Span, waves: [Wave]) -> Timeline {
   proved require waves.size <= 1 << 32 and are_numbered(waves) and 0s <= moving.start <= moving.end
 
   claim never panics
-  claim result.duration == duration
+  claim result.playing_time == playing_time
 
   var stages = List<(Stage, Duration)>()
   stages.push((:exits, moving.start))
   stages.append(divide(moving, waves.filter(wave => wave.weight() > 0)))
-  stages.push((:entrances, duration))
-  Timeline { duration, stages }
+  stages.push((:entrances, playing_time))
+  Timeline { playing_time, stages }
 }
 
 type Weight = Int where 0 <= it <= 1 << 26
@@ -229,12 +229,12 @@ fn share(amount: Int, part: Int, total: Int) -> Int {
 
 pub fn Timeline.has_moves(self) -> Bool { @stages.any(((stage, _)) => stage is :wave(_, _)) }
 
-pub fn Timeline.has_entrances(self) -> Bool { @entrances().start < @duration }
+pub fn Timeline.has_entrances(self) -> Bool { @entrances().start < @playing_time }
 
 pub fn Timeline.exits_end(self) -> Duration { @stages[0].1 }
 
 pub fn Timeline.entrances(self) -> Span {
-  Span { start: @stages[@stages.size - 2].1, end: @duration }
+  Span { start: @stages[@stages.size - 2].1, end: @playing_time }
 }
 
 // Returns a span that's as long as the entrances, and starts at this time.
@@ -246,15 +246,15 @@ pub fn Timeline.entrance_from(self, start: Duration) -> Span {
 pub fn Timeline.at(self, time: Duration) -> Instant {
   claim never panics
   claim if result.stage is :wave(_, _) { @has_moves() }
-  claim if 0s < time < @duration { result.time == time }
+  claim if 0s < time < @playing_time { result.time == time }
   claim if time <= 0s {
     result == first_instant
-  } else if time >= @duration {
-    result == last_instant(@duration)
+  } else if time >= @playing_time {
+    result == last_instant(@playing_time)
   }
 
   if time <= 0s { return first_instant }
-  if time >= @duration { return last_instant(@duration) }
+  if time >= @playing_time { return last_instant(@playing_time) }
   index = @stages.partition_point(((_, end)) => end <= time)
   start = if index == 0 { 0s } else { @stages[index - 1].1 }
   (stage, end) = @stages[index]

@@ -54,7 +54,7 @@ pub proof fn Timeline.runs_forward(self, earlier: Duration, later: Duration) {
 
   claim @at(earlier).is_no_later_than(@at(later))
 
-  if 0s < earlier and later < @duration {
+  if 0s < earlier and later < @playing_time {
     spec index = @stages.partition_point(((_, end)) => end <= earlier)
     spec span = Span {
       start: if index == 0 { 0s } else { @stages[index - 1].1 },
@@ -107,7 +107,7 @@ pub proof fn Timeline.sooner_is_ahead(self, start: Duration, time: Duration) {
 
   spec instant = @at(time)
 
-  claim if instant.stage is :entrances and @duration > 0s {
+  claim if instant.stage is :entrances and @playing_time > 0s {
     instant.progress <= @entrance_from(start).progress(instant.time)
   }
 

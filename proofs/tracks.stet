@@ -169,7 +169,7 @@ pub proof fn poses_are_sooner(
   time: Duration,
 ) {
   require go_alike(early, usual), all_fade_safely(early, timeline), none_are_early(usual)
-  require early.has(key), usual.has(key), timeline.duration > 0s
+  require early.has(key), usual.has(key), timeline.playing_time > 0s
 
   spec instant = timeline.at(time)
   spec own = early[key].pose(key, instant)
