@@ -68,7 +68,7 @@ fn Trial.new(all: [Sheet], usual: [Height]) -> Trial {
     if not (base.is_early or base.is_lid()) and usual[lower].is_lifted { lifted.add(lower) }
     for upper, sheet in all {
       is_kept = usual[upper].level > usual[lower].level and not (sheet.is_early or base.is_early)
-      if sheet.rests_on(base) or (is_kept and sheet.old_parents.has(lower)) {
+      if sheet.must_rest_on(base) or (is_kept and sheet.old_parents.has(lower)) {
         riders[lower].add(upper)
       } else if is_kept and sheet.lies_on(base) {
         piled[lower].add(upper)

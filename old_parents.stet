@@ -47,7 +47,7 @@ fn sheets_under(all: [Sheet]) -> List<BitSet> {
   for id, sheet in all {
     var own = BitSet()
     for lower in reverse bases {
-      if not own.has(lower) and sheet.rests_on(all[lower]) { own.add_all(under[lower]) }
+      if not own.has(lower) and sheet.must_rest_on(all[lower]) { own.add_all(under[lower]) }
     }
 
     if not (sheet.old_parents.is_empty() and own.is_empty()) {

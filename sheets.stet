@@ -28,8 +28,9 @@ pub fn Sheet.is_lid(self) -> Bool { @role is not :box }
 
 pub fn Sheet.is_early_box(self) -> Bool { @is_early and not @is_lid() }
 
-// Whether this sheet has to be above another, whatever else gives way.
-pub fn Sheet.rests_on(self, lower: Sheet) -> Bool {
+// Whether this sheet has to be above another and be lifted along with it, whatever else gives way.
+// `Height.rests_on` says whether it is.
+pub fn Sheet.must_rest_on(self, lower: Sheet) -> Bool {
   (own, theirs) = (@change, lower.change)
   match (@role, lower.role) {
     (:box, :box) => own.covers(theirs) or theirs.ends_up_holding(own) or @covers_early(lower)
@@ -49,7 +50,7 @@ pub fn Sheet.lies_on(self, lower: Sheet) -> Bool {
 
 // Whether this sheet, once it's above another, may not be put under it to make way for a third.
 pub fn Sheet.stays_above(self, lower: Sheet, lower_id: Size) -> Bool {
-  if @rests_on(lower) { return true }
+  if @must_rest_on(lower) { return true }
   if @is_lid() or lower.is_lid() { return false }
   (own, theirs) = (@change, lower.change)
   own.lies_on(theirs)
@@ -211,7 +212,7 @@ pub spec fn are_distinct(all: [Sheet]) -> Bool {
 pub spec fn are_in_order(all: [Sheet]) -> Bool {
   every i, upper in all {
     (every parent in upper.old_parents { parent < all.size }) and every j, lower in all {
-      if upper.rests_on(lower) { j < i }
+      if upper.must_rest_on(lower) { j < i }
     }
   }
 }

@@ -94,7 +94,7 @@ fn raised_layers(all: [Sheet], order: [Size], chosen: [Size]) -> List<Size> {
     invariant every each, layer in layers { layer == 0 or lifted.has(each) }
     invariant every done in order[..i] {
       layers[done] >= chosen[done] and every lower, base in all {
-        if all[done].rests_on(base) { layers[lower] <= layers[done] }
+        if all[done].must_rest_on(base) { layers[lower] <= layers[done] }
       }
     }
 
@@ -104,10 +104,10 @@ fn raised_layers(all: [Sheet], order: [Size], chosen: [Size]) -> List<Size> {
     for j, lower in lifted {
       invariant layer >= chosen[id]
       invariant every each in lifted[..j] {
-        if sheet.rests_on(all[each]) { layers[each] <= layer }
+        if sheet.must_rest_on(all[each]) { layers[each] <= layer }
       }
 
-      if layers[lower] > layer and sheet.rests_on(all[lower]) { layer = layers[lower] }
+      if layers[lower] > layer and sheet.must_rest_on(all[lower]) { layer = layers[lower] }
     }
 
     layers[id] = layer
@@ -172,7 +172,7 @@ fn draw_or_hold(
 
     proof pigeonhole_in_range(order.keys(), each => each, 0, all.size)
     awaited = kept_parents[id].last_where(parent => not order.has(parent))
-      else held.last_where(lower => all[id].rests_on(all[lower]) and not order.has(lower))
+      else held.last_where(lower => all[id].must_rest_on(all[lower]) and not order.has(lower))
 
     if awaited is some(lower) {
       waiting_for.get_or_insert(lower, []).push(id)
@@ -188,7 +188,7 @@ fn is_lower(a: Size, b: Size) -> Bool { a < b }
 fn draw(edit order: Set<Size>, id: Size, all: [Sheet]) {
   proved require id < all.size and has_bases_first(order.keys(), all)
   proved require every lower, sheet in all {
-    if all[id].rests_on(sheet) { order.has(lower) }
+    if all[id].must_rest_on(sheet) { order.has(lower) }
   }
 
   claim has_bases_first(order.keys(), all)

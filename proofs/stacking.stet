@@ -8,12 +8,12 @@ spec fn has_bases_first(order: [Size], all: [Sheet]) -> Bool {
     and order.all_distinct(id => id)
     and (every id in order {
       every lower, sheet in all {
-        if all[id].rests_on(sheet) { order.has(lower) }
+        if all[id].must_rest_on(sheet) { order.has(lower) }
       }
     })
     and every i, upper in order {
       every j, lower in order {
-        if all[upper].rests_on(all[lower]) { j < i }
+        if all[upper].must_rest_on(all[lower]) { j < i }
       }
     }
 }
@@ -46,7 +46,7 @@ spec fn are_drawn_or_held(all: [Sheet], order: Set<Size>, held: [Size], end: Int
 // The set has every sheet that rests on this one.
 spec fn has_uppers(uppers: BitSet, lower: Sheet, all: [Sheet]) -> Bool {
   every id, sheet in all {
-    if sheet.rests_on(lower) { uppers.has(id) }
+    if sheet.must_rest_on(lower) { uppers.has(id) }
   }
 }
 
@@ -58,7 +58,7 @@ spec fn have_uppers(uppers: [BitSet], all: [Sheet]) -> Bool {
 spec fn is_closed(carried: Set<Size>, ids: [Size], all: [Sheet]) -> Bool {
   every upper in ids {
     every lower in carried {
-      if upper < all.size and lower < all.size and all[upper].rests_on(all[lower]) {
+      if upper < all.size and lower < all.size and all[upper].must_rest_on(all[lower]) {
         carried.has(upper)
       }
     }
@@ -68,7 +68,7 @@ spec fn is_closed(carried: Set<Size>, ids: [Size], all: [Sheet]) -> Bool {
 spec fn are_raised(layers: [Size], all: [Sheet]) -> Bool {
   layers.size == all.size and every i, upper in all {
     every j, lower in all {
-      if upper.rests_on(lower) { layers[j] <= layers[i] }
+      if upper.must_rest_on(lower) { layers[j] <= layers[i] }
     }
   }
 }
@@ -117,7 +117,7 @@ proof fn sheets_stack(
 
   prove every upper in all {
     every lower in all {
-      if not upper.is_lid() and not lower.is_lid() and upper.rests_on(lower) {
+      if not upper.is_lid() and not lower.is_lid() and upper.must_rest_on(lower) {
         is_stacked_on(found, upper.key, lower.key)
       }
     }
@@ -126,7 +126,10 @@ proof fn sheets_stack(
   prove every upper in all {
     every lid in all {
       every lower in all {
-        if not upper.is_lid() and lid.is_lid() and upper.rests_on(lid) and lid.rests_on(lower) {
+        if not upper.is_lid()
+            and lid.is_lid()
+            and upper.must_rest_on(lid)
+            and lid.must_rest_on(lower) {
           is_stacked_on(found, upper.key, lower.key)
         }
       }
