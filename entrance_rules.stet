@@ -15,7 +15,7 @@ pub proof fn early_plan_is_only_sooner(
   }
 
   if duration > 0s and layouts.changes(before, after) returns changes {
-    only_fades_change(changes, Departures(), Deadline(duration), options)
+    only_fades_change(changes, InheritedParents(), Deadline(duration), options)
   }
 }
 
@@ -37,7 +37,7 @@ pub proof fn early_redirect_is_only_sooner(
   if duration > 0s and layouts.heading_for(picture, after) returns changes {
     only_fades_change(
       changes,
-      departures.at(first.leaving, first.tracks, picture, instant),
+      inherited_parents.at(first.inherited, first.tracks, picture, instant),
       first.next_deadline(time, duration),
       options,
     )

@@ -1,7 +1,7 @@
 // Finds the new boxes that could only appear early by hiding another.
 //
-// A box is hidden if it's put behind a parent that it's leaving, or behind what it lies on, though
-// it's above that in the usual plan, which has no early entrances.
+// A box is hidden if it's put behind an old parent, or behind what it lies on, though it's above
+// that in the usual plan, which has no early entrances.
 
 import bitset { BitSet }
 import ./looks { Height }

@@ -2,6 +2,7 @@
 
 part proofs/layouts
 
+import bitset { BitSet }
 import ./geometry { Rect, Slide, stay_apart }
 import ./looks { Look, opaque }
 import ./nesting { Ranks }
@@ -39,6 +40,10 @@ pub data Spot { rect: Rect, parent: Text?, rank: Size, last_nested_rank: Size }
 // A box's spots in the two layouts, and how it's drawn at the start.
 pub data Change { before: Spot?, after: Spot?, look: Look }
   where before is not none or after is not none
+
+// The old parents that each box brings to a redirect from earlier plans. A box may gain one at
+// every redirect, so each takes just a bit, which is numbered by the parent's level at the start.
+pub type InheritedParents = Map<Text, BitSet>
 
 // Returns the old layout's boxes in the order given, and then those that enter.
 pub fn changes(before: [Item], after: [Item]) -> Map<Text, Change> fails BadLayout {
@@ -197,8 +202,8 @@ pub fn Change.parents(self) -> List<Text> {
   [@before, @after].filter_map(spot => (try spot).parent)
 }
 
-// Returns the box's old parent, unless that's its new one too.
-pub fn Change.parent_left(self) -> Text? {
+// Returns the parent that the box moves out of, if it has one and doesn't keep it.
+pub fn Change.old_parent(self) -> Text? {
   if @before?.parent == @after?.parent { none } else { @before?.parent }
 }
 

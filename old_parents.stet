@@ -1,4 +1,4 @@
-// Decides which boxes can stay above the parents that they leave.
+// Decides which boxes can stay above their old parents.
 
 import bitset { BitSet }
 import ./sheets { Sheet }
@@ -37,8 +37,7 @@ pub fn kept(all: [Sheet]) -> List<List<Size>> {
 }
 
 // Returns a set for each sheet, of itself and all that it rests on, directly or not. Only a box
-// that leaves its parent can close a circle, so a sheet is left out unless it is or rests on such a
-// box.
+// with an old parent can close a circle, so a sheet is omitted unless it is or rests on such a box.
 fn sheets_under(all: [Sheet]) -> List<BitSet> {
   claim never panics
   claim result.size == all.size

@@ -117,14 +117,14 @@ fn place_all(all: [Traveler], scores: [Score], limits: Limits) -> List<Choice> {
   // Every box that can go without a detour of its own is placed first, so no detour takes its room.
   var stuck = List<Size>()
   for i, id in order {
-    invariant planner.all == all and planner.has_left(stuck + order[i..])
+    invariant planner.all == all and planner.has_yet_to_place(stuck + order[i..])
     invariant if can_go_together(all) { planner.is_plain() and stuck.is_empty() }
 
     if not planner.follow_carrier(id) { stuck.push(id) }
   }
 
   for i, id in stuck {
-    invariant planner.all == all and planner.has_left(stuck[i..])
+    invariant planner.all == all and planner.has_yet_to_place(stuck[i..])
 
     if not planner.follow_carrier(id) and not planner.bend(id) { planner.lift(id) }
   }

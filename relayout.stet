@@ -8,11 +8,13 @@ pub module
 part redirect_rules, run_rules, entrance_rules, proofs/relayout, proofs/redirects, proofs/entrances
 
 import ./deadlines { Deadline }
-import ./departures { Departures }
 import ./entrances
 import ./geometry { Progress, Slide }
 import ./hiding
-import ./layouts { Change, has_key, is_nested, is_sound, is_valid, must_keep_apart, start_stacked }
+import ./inherited_parents
+import ./layouts {
+  Change, InheritedParents, has_key, is_nested, is_sound, is_valid, must_keep_apart, start_stacked,
+}
 import ./looks
 import ./pictures
 import ./planner { Choice }
@@ -74,7 +76,7 @@ fn Options.limits(self, moving_time: Duration, box_count: Size) -> planner.Limit
 pub type Plan {
   tracks: Map<Text, Track>,
   timeline: Timeline,
-  leaving: Departures,
+  inherited: InheritedParents,
   deadline: Deadline,
 }
   claim all_clear(@tracks) and all_stacked(@tracks)
@@ -138,12 +140,12 @@ pub fn plan(
 
   if duration <= 0s { fail BadDuration { duration } }
   changes = layouts.changes(before, after)
-  made = plan_for(changes, Departures(), Deadline(duration), options)
+  made = plan_for(changes, InheritedParents(), Deadline(duration), options)
 
   proof made.no_strangers_meet(before, after, changes)
   proof made.no_parent_covers(before, after, changes)
   proof made.nothing_comes_through(before, after, changes)
-  proof made.nothing_leaves_its_pane(before, after, changes)
+  proof made.nothing_escapes_its_pane(before, after, changes)
   proof made.nothing_is_needless(before, after, changes)
   proof made.no_new_box_is_ahead(after, changes, options)
   proof made.no_new_box_is_crossed(after, changes)
@@ -211,8 +213,8 @@ pub fn Plan.redirect(
   instant = @timeline.at(time)
   picture = pictures.at(@tracks, instant)
   changes = layouts.heading_for(picture, after)
-  leaving = departures.at(@leaving, @tracks, picture, instant)
-  made = plan_for(changes, leaving, @next_deadline(time, duration), options)
+  inherited = inherited_parents.at(@inherited, @tracks, picture, instant)
+  made = plan_for(changes, inherited, @next_deadline(time, duration), options)
 
   proof @picture_is_recorded(time, picture, changes)
   proof made.picture_lasts(self, time, changes)
@@ -220,7 +222,7 @@ pub fn Plan.redirect(
   proof made.no_strangers_meet_from(self, time, after, changes)
   proof made.no_parent_covers_from(self, time, after, changes)
   proof made.nothing_comes_through_from(self, time, after, changes)
-  proof made.nothing_leaves_its_pane_from(self, time, after, changes)
+  proof made.nothing_escapes_its_pane_from(self, time, after, changes)
   proof made.no_new_box_is_ahead(after, changes, options)
   proof made.no_new_box_is_crossed(after, changes)
   made
@@ -239,7 +241,7 @@ fn Plan.next_deadline(self, time: Duration, duration: Duration) -> Deadline {
 
 fn plan_for(
   changes: Map<Text, Change>,
-  take leaving: Departures,
+  take inherited: InheritedParents,
   deadline: Deadline,
   options: Options,
 ) -> Plan {
@@ -255,7 +257,7 @@ fn plan_for(
     and all_in_panes(result.tracks)
     and tracks.all_keep_lifts(result.tracks)
   claim if layouts.are_quiet(changes) { all_plain(result.tracks) }
-  claim identical(result.leaving, old leaving)
+  claim identical(result.inherited, old inherited)
   claim options.early_entrances or tracks.none_are_early(result.tracks)
   claim tracks.all_wait_for_movers(result.tracks) and tracks.all_cover_early(result.tracks)
 
@@ -266,20 +268,20 @@ fn plan_for(
     Timeline(
       deadline.playing_time(),
       span,
-      tracks.waves(tracks_for(changes, ways, result.leaving, Set())),
+      tracks.waves(tracks_for(changes, ways, result.inherited, Set())),
     ),
   )
 
   playing_time = deadline.playing_time()
   moving = moving_span(changes, playing_time)
   choices = planner.choose(changes, options.limits(moving.length(), changes.size))
-  var planned = tracks_for(changes, choices, leaving, Set())
+  var planned = tracks_for(changes, choices, inherited, Set())
   timeline = Timeline(playing_time, moving, tracks.waves(planned))
   if options.early_entrances and timeline.has_entrances() {
-    planned = early_tracks_for(changes, choices, leaving, timeline, planned)
+    planned = early_tracks_for(changes, choices, inherited, timeline, planned)
   }
 
-  Plan { tracks: planned, timeline, leaving, deadline }
+  Plan { tracks: planned, timeline, inherited, deadline }
 }
 
 fn moving_span(changes: Map<Text, Change>, playing_time: Duration) -> timing.Span {
@@ -300,7 +302,7 @@ fn moving_span(changes: Map<Text, Change>, playing_time: Duration) -> timing.Spa
 fn early_tracks_for(
   changes: Map<Text, Change>,
   choices: Map<Text, Choice>,
-  leaving: Departures,
+  inherited: InheritedParents,
   timeline: Timeline,
   usual: Map<Text, Track>,
 ) -> Map<Text, Track> {
@@ -317,13 +319,13 @@ fn early_tracks_for(
     invariant entrances.are_candidates(early, changes)
     decreases early.size
 
-    var planned = tracks_for(changes, choices, leaving, early)
+    var planned = tracks_for(changes, choices, inherited, early)
     entrances.bring_forward(edit planned, early, timeline)
     count = early.size
     early.retain(key => planned[key].shows_in_moves())
     if early.size < count { continue }
 
-    all = sheets.list(changes, leaving, early)
+    all = sheets.list(changes, inherited, early)
     culprits = hiding.culprits(
       all,
       all.map(sheet => usual[sheet.key].height),
@@ -337,7 +339,7 @@ fn early_tracks_for(
 fn tracks_for(
   changes: Map<Text, Change>,
   choices: Map<Text, Choice>,
-  leaving: Departures,
+  inherited: InheritedParents,
   early: Set<Text>,
 ) -> Map<Text, Track> {
   proved require is_sound(changes, :after) and start_stacked(changes) and suit(choices, changes)
@@ -347,7 +349,7 @@ fn tracks_for(
   claim keep_rules(result, changes, choices) and tracks.none_are_early(result)
   claim tracks.are_stacked_for(result, early)
 
-  heights = stacking.heights(changes, leaving, early, choices)
+  heights = stacking.heights(changes, inherited, early, choices)
   planned = tracks.lay_out(changes, choices, heights)
   proof tracks.rules_carry_over(planned, changes, choices, heights)
   proof tracks.early_covers_carry_over(planned, changes, choices, heights, early)

@@ -3,9 +3,8 @@
 // In a pile of cards, every two have to be in order. So pairs are tested as they're needed, and
 // are never listed.
 
-import ./departures { Departures }
 import ./geometry { Rect }
-import ./layouts { Change }
+import ./layouts { Change, InheritedParents }
 
 // A box, or one of its lids. A lid is never seen. It rests on what's nested in the box, and what
 // covers the box rests on the lid, so no test of a pair has to climb through the nesting.
@@ -74,7 +73,11 @@ fn Sheet.shows_in_moves(self) -> Bool { @is_early or @change.before is not none 
 pub fn Sheet.is_in_new_layout(self) -> Bool { @change.after is not none }
 
 // A sheet is known by its position in this list, which is in the new layout's order.
-pub fn list(changes: Map<Text, Change>, leaving: Departures, early: Set<Text>) -> List<Sheet> {
+pub fn list(
+  changes: Map<Text, Change>,
+  inherited: InheritedParents,
+  early: Set<Text>,
+) -> List<Sheet> {
   claim never panics
   claim are_listed(result, changes, early) and are_in_order(result)
 
@@ -94,7 +97,7 @@ pub fn list(changes: Map<Text, Change>, leaving: Departures, early: Set<Text>) -
   }
 
   all.sort_by(sheet => sheet.sort_key())
-  with_old_parents(all, leaving)
+  with_old_parents(all, inherited)
 }
 
 fn Role.is_needed(self, change: Change, early: Set<Text>) -> Bool {
@@ -105,9 +108,8 @@ fn Role.is_needed(self, change: Change, early: Set<Text>) -> Bool {
   }
 }
 
-// A box's old parents are the one that it leaves in this plan, and those that it was leaving
-// already.
-fn with_old_parents(all: [Sheet], leaving: Departures) -> List<Sheet> {
+// A box's old parents are the one that it moves out of in this plan, and those that it inherits.
+fn with_old_parents(all: [Sheet], inherited: InheritedParents) -> List<Sheet> {
   claim never panics
   claim result.size == all.size
   claim every id, sheet in result {
@@ -123,8 +125,8 @@ fn with_old_parents(all: [Sheet], leaving: Departures) -> List<Sheet> {
   all.map(sheet => {
     if sheet.is_lid() { return Sheet { ..sheet, old_parents: [] } }
     var old_parents = List<Size>()
-    if sheet.change.parent_left() is some(key) and ids.get(key) is some(id) { old_parents.push(id) }
-    if leaving.get(sheet.key) is some(levels) {
+    if sheet.change.old_parent() is some(key) and ids.get(key) is some(id) { old_parents.push(id) }
+    if inherited.get(sheet.key) is some(levels) {
       for (level, id) in starts {
         if levels.has(level) { old_parents.push(id) }
       }
@@ -177,7 +179,7 @@ pub fn positions(all: [Sheet]) -> Map<Text, Size> {
 }
 
 // A box that leaves can't be seen by then, so it goes at the bottom. Of those, the one that
-// starts higher comes first, and so keeps its old parent if two are leaving each other.
+// starts higher comes first, and so keeps its old parent if each of two is the other's.
 fn Sheet.sort_key(self) -> Int {
   spot = @change.after else return -1 - @change.start_level()
   if @is_lid() { 2 * spot.last_nested_rank + 1 } else { 2 * spot.rank }

@@ -6,8 +6,7 @@
 part piles, proofs/stacking
 
 import bitset { BitSet }
-import ./departures { Departures }
-import ./layouts { Change, is_sound }
+import ./layouts { Change, InheritedParents, is_sound }
 import ./looks { Height }
 import ./old_parents
 import ./planner { Choice, layer_of }
@@ -21,7 +20,7 @@ import ./sheets { Sheet }
 // closures and arguments that this program passes".
 pub fn heights(
   changes: Map<Text, Change>,
-  leaving: Departures,
+  inherited: InheritedParents,
   early: Set<Text>,
   choices: Map<Text, Choice>,
 ) -> Map<Text, Height> {
@@ -39,7 +38,7 @@ pub fn heights(
     every _, height in result { not height.is_lifted }
   }
 
-  all = sheets.list(changes, leaving, early)
+  all = sheets.list(changes, inherited, early)
   unlifted = moving_order(all, old_parents.kept(all))
 
   // A lid is lifted only with what it rests on, which needn't include its own box.

@@ -102,7 +102,7 @@ fn scattered(count: Int, edit rng: random.Rng) -> List<Item> {
 }
 
 // The redirects come so fast that no plan's moves ever end, even once they hurry. So each card
-// comes to be leaving nearly every column.
+// comes to have nearly every column as an old parent.
 fn measure_in_a_row(count: Int) {
   var rng = random.new(1), times = List<Duration>()
   first = scattered(count, edit rng)

@@ -4,14 +4,14 @@ part of relayout
 
 proof fn only_fades_change(
   changes: Map<Text, Change>,
-  leaving: Departures,
+  inherited: InheritedParents,
   deadline: Deadline,
   options: Options,
 ) {
   require is_sound(changes, :before), is_sound(changes, :after), start_stacked(changes)
 
-  spec early = plan_for(changes, leaving, deadline, options.with_early(true))
-  spec usual = plan_for(changes, leaving, deadline, options.with_early(false))
+  spec early = plan_for(changes, inherited, deadline, options.with_early(true))
+  spec usual = plan_for(changes, inherited, deadline, options.with_early(false))
 
   claim early.is_only_sooner_than(usual)
 

@@ -111,7 +111,7 @@ spec fn Planner.is_minded(self, id: Size, route: Route, other: Occupant, links: 
 }
 
 // These are the boxes that are still to be placed, in an order that will do.
-spec fn Planner.has_left(self, order: [Size]) -> Bool {
+spec fn Planner.has_yet_to_place(self, order: [Size]) -> Bool {
   has_carriers_first(order, @all) and every id, each in @placed { (each is none) == order.has(id) }
 }
 

@@ -147,7 +147,7 @@ proof fn Plan.nothing_comes_through_from(
   }
 }
 
-proof fn Plan.nothing_leaves_its_pane_from(
+proof fn Plan.nothing_escapes_its_pane_from(
   self,
   first: Plan,
   time: Duration,

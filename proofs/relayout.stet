@@ -83,7 +83,7 @@ proof fn Plan.nothing_comes_through(
   }
 }
 
-proof fn Plan.nothing_leaves_its_pane(
+proof fn Plan.nothing_escapes_its_pane(
   self,
   before: [Item],
   after: [Item],

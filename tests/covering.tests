@@ -44,7 +44,7 @@ test "a button that floats over a list covers every row" {
   for n in 0..=40 { expect drawn(plan, n * 10ms).last() == "button" }
 }
 
-test "a card that's held above the column it leaves stays under what covers it" {
+test "a card that's held above its old column stays under what covers it" {
   (left, right) = (box("left", 0, 0, 50, 50), box("right", 50, 0, 50, 50))
   tip = tile("tip", 25, 25)
   plan = relayout.plan(
@@ -56,7 +56,7 @@ test "a card that's held above the column it leaves stays under what covers it" 
   expect drawn(plan, 200ms) == ["left", "right", "card", "tip"] and plan.lifted().is_empty()
 }
 
-test "a parent gives way if it joins the dialog that covers the box that's leaving it" {
+test "an old parent gives way if it joins the dialog that covers its box" {
   dialog = box("dialog", 0, 0, 100, 100)
   plan = relayout.plan(
     [box("tray", 10, 10, 50, 50), tile("card", 20, 20, "tray"), dialog],

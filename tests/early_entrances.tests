@@ -119,7 +119,7 @@ test "a new box doesn't wait for one that's lifted, or that it overlaps in the e
   expect plan.lifted() == ["a"] and pose(plan, "new", 50ms).opacity == 0.5
 }
 
-test "a box that appears early isn't taken for a parent that another is leaving" {
+test "a box that appears early isn't taken for another's old parent" {
   (todo, done) = (box("todo", 0, 0, 200, 600), box("done", 220, 0, 200, 600))
   first = relayout.plan(
     [done, tile("card", 230, 10, "done"), todo],

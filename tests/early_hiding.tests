@@ -18,7 +18,7 @@ fn card_to_left(from: Text?, entering: [Item], options: Options = early) -> Plan
 
 fn tip() -> Item { box("tip", 60, 40, 50, 20, "L") }
 
-test "a tip waits if it would put a card behind the column that it's leaving or lies on" {
+test "a tip waits if it would put a card behind its old column, or one that it lies on" {
   plan = card_to_left(each(some("R"), none), [tip()], each(early, Options {}))
   expect drawn(plan, 150ms) == ["L", "R", "card"] and corner(plan, "card", 150ms) == (60, 10)
   expect pose(plan, "tip", 350ms).opacity == 0.5
@@ -36,7 +36,7 @@ test "if it takes two new boxes to hide the card, only the upper one waits" {
   expect drawn(plan, 150ms) == ["L", "R", "card", "tip"]
 }
 
-test "a new box waits if it would lift what a card lies on, but not what it's leaving" {
+test "a new box waits if it would lift what a card lies on, but not if that's its old parent" {
   tray = box("tray", 400, 0, 100, 100)
   parent = each(some("tray"), none)
   plan = relayout.plan(
@@ -53,7 +53,7 @@ test "a new box waits if it would lift what a card lies on, but not what it's le
   }
 }
 
-test "early entrances put no box behind a parent that it's leaving, or behind what it lies on" (
+test "early entrances put no box behind an old parent, or behind what it lies on" (
   seed: u32,
   kind: Kind,
 ) {
@@ -61,7 +61,7 @@ test "early entrances put no box behind a parent that it's leaving, or behind wh
     (start, end) = run.moving()
     if start == end { continue }
     (order, usual) = (drawn(run.plan, end - 1us), drawn(run.usual, end - 1us))
-    for (upper, lower) in run.departures() + run.lying() {
+    for (upper, lower) in run.old_parents() + run.lying() {
       if usual.find(upper) is some(place) and usual[..place].has(lower) {
         expect order[..order.find(upper) else panic("a box is missing")].has(lower)
       }

@@ -19,7 +19,7 @@ test "a card that's dropped on a column stays above it on the way back" {
   expect drawn(plan, 400ms) == ["L", "card", "R"]
 }
 
-test "the top card of a pile stays on top as it leaves" {
+test "the top card of a pile stays on top as it sets off" {
   under = box("under", 130, 10, 80, 120, "R")
   plan = relayout.plan(
     columns([under, box("top", 130, 10, 80, 120, "R")]),

@@ -124,7 +124,8 @@ fn Run.binding(self) -> List<(Text, Text)> {
   covers = coverings_from(drawn(@plan, 0s), @before, @after) + @early_coverings()
 
   // Those that the new layout lacks are taken from the top of the picture down.
-  old_parents = (bonds_in(@before) + @leaving).sorted_by(((key, _)) => -pose(@plan, key, 0s).level)
+  old_parents =
+    (bonds_in(@before) + @inherited).sorted_by(((key, _)) => -pose(@plan, key, 0s).level)
   binding_with(@before, @after, covers, old_parents)
 }
 
@@ -144,7 +145,7 @@ fn expect_redirected_order(seed: u32, options: Options = Options {}) {
   }
 }
 
-test "redirected boxes move in that order too, and above the parents that they're still leaving" (
+test "redirected boxes move in that order too, and above the old parents that they inherit" (
   seed: u32,
 ) {
   expect_redirected_order(seed)
@@ -152,7 +153,7 @@ test "redirected boxes move in that order too, and above the parents that they'r
 
 test "so they do with early entrances" (seed: u32) { expect_redirected_order(seed, early) }
 
-test "so they do if two boxes that fade out are leaving each other" {
+test "so they do if two boxes that fade out are each other's old parents" {
   expect_redirected_order(2643780842)
 }
 
@@ -181,7 +182,7 @@ test "a redirected box is above all that it's bound to be, and is lifted with th
 fn expect_still_lifts(runs: [Run]) {
   for run in runs {
     lifted = run.plan.lifted()
-    bonds = run.binding() + run.departures()
+    bonds = run.binding() + run.old_parents()
     for each in run.picture {
       if find(run.after, each.key)?.rect == each.rect and lifted.has(each.key) {
         expect each.is_lifted
@@ -273,7 +274,7 @@ test "a box drops behind what it lies on only for a lift, or a chain of boxes th
   expect_on_top(all_runs(seed, kind))
 }
 
-test "that chain may have a box that's leaving a parent which could have given way" {
+test "that chain may have a box whose old parent could have given way" {
   expect_on_top(all_runs(2529169547, :thicket))
 }
 

@@ -85,7 +85,7 @@ fn any_pane(edit rng: random.Rng) -> Rect {
   Rect(rng.between(-8, 8), rng.between(-8, 8), rng.between(50, 160), rng.between(50, 120))
 }
 
-test "a box that starts and ends within a still box that it's nested in never leaves that" (
+test "a box that starts and ends within a still box that it's nested in stays within that" (
   seed: u32,
   kind: Kind,
 ) {

@@ -103,7 +103,7 @@ test "a lift lasts until the moves end or the box is gone, and just those boxes 
   expect_lifts(early_runs(seed, kind))
 }
 
-test "a redirected box never jumps, or leaves a still pane" (seed: u32, kind: Kind) {
+test "a redirected box never jumps, or goes outside a still pane" (seed: u32, kind: Kind) {
   run = redirects(seed, kind)[2]
   for item in run.before + run.after { expect_no_jumps(run.plan, item.key) }
   all = moves(run.before, run.after)

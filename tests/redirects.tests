@@ -106,7 +106,7 @@ test "a parent that can't be seen is skipped for the nearest one that can" {
   plan = crosses_tray(first, 150ms)
   expect plan.lifted().is_empty() and plan.pose("new", 0s) is none
 
-  // It's leaving the tray, so it stays above that although it's listed first.
+  // The tray is its old parent, so it stays above that although it's listed first.
   reordered = first.redirect(150ms, [tile("pin", 100, 0), tile("tray", 50, 0)], 400ms)
   expect drawn(reordered, 200ms) == ["tray", "pin"]
 }

@@ -6,15 +6,15 @@ import ./helpers { box, drawn, early }
 import ./model { are_strangers, coverings, find, is_inside, moves, share_area }
 import ./samples { Kind, layout_of, sample }
 
-// A plan, with what the model knows of it. `before` is the picture as a layout, and `leaving` has
-// each box with each parent that it's still leaving. `age` is how long redirects have been coming
+// A plan, with what the model knows of it. `before` is the picture as a layout, and `inherited` has
+// each box with each old parent from earlier plans. `age` is how long redirects have been coming
 // with no plan finishing. Every plan's duration is 1 s.
 pub data Run {
   plan: Plan,
   usual: Plan,  // The same plan, but with no early entrances.
   picture: List<Pose>,
   before: List<Item>,
-  leaving: List<(Text, Text)>,
+  inherited: List<(Text, Text)>,
   after: List<Item>,
   options: Options,
   age: Duration = 0s,
@@ -49,12 +49,12 @@ pub fn Run.redirect(self, time: Duration, after: [Item]) -> Run {
     parent: seen_parent(if is_early { @before } else { @after }, seen, each.key),
   })
 
-  leaving = if is_early { @leaving } else if time < end { @caught_leaving(seen) } else { [] }
+  inherited = if is_early { @inherited } else if time < end { @passed_on(seen) } else { [] }
   plan = @plan.redirect(time, after, 1s, @options)
   usual = @plan.redirect(time, after, 1s, Options { ..@options, early_entrances: false })
   is_over = time >= @playing_time() or @weights() == (0, 0, 0)
   age = if is_over { 0s } else { @age + max(time, 0s) }
-  Run { plan, usual, picture, before, leaving, after, options: @options, age }
+  Run { plan, usual, picture, before, inherited, after, options: @options, age }
 }
 
 fn seen_parent(layout: [Item], seen: [Text], key: Str) -> Text? {
@@ -62,10 +62,10 @@ fn seen_parent(layout: [Item], seen: [Text], key: Str) -> Text? {
   if seen.has(parent) { parent } else { seen_parent(layout, seen, parent) }
 }
 
-// Returns each box with each parent that it leaves in this plan, or was leaving already.
-pub fn Run.departures(self) -> List<(Text, Text)> {
+// Returns each box with each of its old parents, from this plan or an earlier one.
+pub fn Run.old_parents(self) -> List<(Text, Text)> {
   changed = @before.filter(item => item.parent != find(@after, item.key)?.parent)
-  changed.filter_map(item => (item.key, try item.parent)) + @leaving
+  changed.filter_map(item => (item.key, try item.parent)) + @inherited
 }
 
 // Returns each box that lies on another, with that one. They're unrelated and both stay, and they
@@ -93,11 +93,11 @@ pub fn Run.overlap_at_end(self, a: Str, b: Str) -> Bool {
 }
 
 // Returns the pairs, with the upper first, that are to stay as they are in this order from the
-// bottom up. The upper is leaving the lower, starts out nested in it, lies on it or ends up
-// overlapping it.
+// bottom up. The upper has the lower as an old parent, starts out nested in it, lies on it or ends
+// up overlapping it.
 pub fn Run.kept_pairs(self, order: [Text]) -> List<(Text, Text)> {
   lying = @lying()
-  var found = @departures().filter(((upper, lower)) => {
+  var found = @old_parents().filter(((upper, lower)) => {
     not (order.find(lower) is some(place) and order[..place].has(upper))
   })
 
@@ -122,8 +122,8 @@ pub fn Run.early_coverings(self) -> List<(Text, Text)> {
   })
 }
 
-fn Run.caught_leaving(self, seen: [Text]) -> List<(Text, Text)> {
-  all = @departures()
+fn Run.passed_on(self, seen: [Text]) -> List<(Text, Text)> {
+  all = @old_parents()
   var found = Set.of(all), size = 0
   while size < found.size {
     size = found.size
@@ -145,7 +145,7 @@ pub fn first_run(kind: Kind, edit rng: random.Rng, options: Options = Options {}
 pub fn Run.between(before: [Item], after: [Item], options: Options = Options {}) -> Run {
   plan = relayout.plan(before, after, 1s, options)
   usual = relayout.plan(before, after, 1s, Options { ..options, early_entrances: false })
-  Run { picture: plan.frame(0s), plan, usual, before, leaving: [], after, options }
+  Run { picture: plan.frame(0s), plan, usual, before, inherited: [], after, options }
 }
 
 // Returns some redirects in a row. A few go to the same layout again, or to just what's on screen.

@@ -1,21 +1,17 @@
-// Remembers the parents that boxes were leaving when their plans were redirected.
+// Works out the old parents that a redirect inherits: those that boxes were still moving out of.
 
 import bitset { BitSet }
-import ./layouts { Change }
+import ./layouts { Change, InheritedParents }
 import ./timing { Instant }
 import ./tracks { Track }
 
-// The parents that each box is still leaving as a plan starts. A box may gain one at every
-// redirect, so each takes just a bit, which is numbered by the parent's level at the start.
-pub type Departures = Map<Text, BitSet>
-
-// Returns the departures in a picture of a plan, given those that the plan started with.
+// Returns those of a picture of a plan, given those that the plan itself inherited.
 pub fn at(
-  earlier: Departures,
+  earlier: InheritedParents,
   all: Map<Text, Track>,
   picture: Map<Text, Change>,
   instant: Instant,
-) -> Departures {
+) -> InheritedParents {
   claim never panics
   claim terminates
 
@@ -26,12 +22,12 @@ pub fn at(
   }
 }
 
-// Adds the parents that boxes leave in this plan. One that has faded out is skipped, for all those
-// that it was in or was leaving.
-fn during_moves(earlier: Departures, all: Map<Text, Track>) -> Departures {
+// Adds the parents that boxes move out of in this plan. One that has faded out is skipped, for its
+// own old parents.
+fn during_moves(earlier: InheritedParents, all: Map<Text, Track>) -> InheritedParents {
   var found = copy earlier
   for key, track in all {
-    if track.change.parent_left() is some(left) and all.get(left) is some(parent) {
+    if track.change.old_parent() is some(name) and all.get(name) is some(parent) {
       found.get_or_insert(key, BitSet()).add(parent.change.start_level())
     }
   }
@@ -50,15 +46,15 @@ fn during_moves(earlier: Departures, all: Map<Text, Track>) -> Departures {
 // A box in the picture, with its levels there and at the start of the plan that it's taken from.
 data Seen { earlier_level: Size, level: Size, rank: Size }
 
-// Leaves out the parents that can't be seen. One that's now nested in the box has given way for
-// good, or else the two would end up leaving each other, and either might be put on top.
+// Drops the parents that can't be seen. One that's now nested in the box has given way for
+// good, or else each would end up as the other's old parent, and either might be put on top.
 fn renumbered(
-  earlier: Departures,
+  earlier: InheritedParents,
   all: Map<Text, Track>,
   picture: Map<Text, Change>,
-) -> Departures {
+) -> InheritedParents {
   seen = picture.filter_map((key, change) => {
-    // No box is leaving one that has appeared early, and its level at the start may be another's.
+    // One that has appeared early is no old parent, and its level at the start may be another's.
     start = (try all.get(key)).change
     if start.before is none { return none }
     Seen {
@@ -68,7 +64,7 @@ fn renumbered(
     }
   })
 
-  var found = Departures()
+  var found = InheritedParents()
   for key, parents in earlier {
     own = picture.get(key)?.before else continue
     var levels = BitSet()

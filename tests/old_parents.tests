@@ -41,7 +41,7 @@ test "that lasts through a redirect at the start or in the exits, but not after 
   expect drawn(second.redirect(time, in_todo(210), 400ms), 200ms) == expected
 }
 
-test "a card isn't leaving its column before the moves start" {
+test "a redirect before the moves start inherits no old parent from that plan" {
   first = relayout.plan(
     columns("todo done", [card(10, 10, "todo"), tile("goes", 0, 900)]),
     columns("todo done", [card(230, 10, "done")]),
@@ -53,13 +53,13 @@ test "a card isn't leaving its column before the moves start" {
 
 fn in_column(i: Int) -> List<Item> { columns("c0 c1 c2 c3", [card(i * 220 + 10, 10, "c{i}")]) }
 
-test "a card stays above every column that it's caught leaving" {
+test "a card stays above every column that it's caught moving out of" {
   var plan = relayout.plan(in_column(3), in_column(2), 400ms)
   for i in [1, 0, 0] { plan = plan.redirect(10ms, in_column(i), 400ms) }
   expect drawn(plan, 200ms).filter(key => key != "c1" and key != "c2") == ["c0", "c3", "card"]
 }
 
-test "a card whose group has faded out is still leaving the column that held that" {
+test "a card whose group has faded out stays above the column that held that" {
   groups = [box("outer", 220, 0, 200, 90, "done"), box("inner", 220, 0, 200, 80, "outer")]
   first =
     relayout.plan(columns("todo done", groups[..] + [card(230, 10, "inner")]), in_todo(10), 400ms)
@@ -74,7 +74,7 @@ test "a column that has faded out is forgotten, even if it comes back" {
   expect drawn(back.redirect(350ms, in_todo(310), 400ms), 150ms) == ["todo", "card", "done"]
 }
 
-test "a card is lifted with a column that it's still leaving" {
+test "a card is lifted with an old column that it inherits" {
   wall = box("wall", 500, -9000, 10, 18_000)
   first =
     relayout.plan(columns("todo done", [card(230, 10, "done"), wall]), in_todo(10) + [wall], 400ms)
@@ -83,7 +83,7 @@ test "a card is lifted with a column that it's still leaving" {
   expect first.redirect(200ms, after, 400ms).lifted() == ["done", "card"]
 }
 
-test "a parent that's still being left gives way if it joins what covers the box" {
+test "an inherited parent gives way if it joins what covers the box" {
   (tray, dialog) = (box("tray", 10, 10, 50, 50), box("dialog", 0, 0, 100, 100))
   first = relayout.plan(
     [tray, tile("card", 20, 20, "tray"), dialog],
