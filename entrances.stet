@@ -2,12 +2,57 @@
 //
 // No box changes its way for a new one, so it's the new box that has to keep clear.
 
-import ./layouts { Change }
+import ./hiding
+import ./layouts { Change, InheritedParents, is_sound, start_stacked }
+import ./planner { Choice }
+import ./sheets
 import ./timing { Instant, Timeline }
 import ./tracks { Track, all_fade_safely, differ_only_in_fades, is_clear_from, none_are_early }
 
+// Returns the tracks of a plan with early entrances, given the usual ones, which have none.
+//
+// Which new boxes have to wait depends on what's lifted, and that on which are there to cover the
+// rest. So any that turn out to wait for the entrances, for their places or so as not to hide a
+// box, are dropped, and the rest stacked again.
+pub fn early_tracks(
+  changes: Map<Text, Change>,
+  choices: Map<Text, Choice>,
+  inherited: InheritedParents,
+  timeline: Timeline,
+  usual: Map<Text, Track>,
+) -> Map<Text, Track> {
+  proved require is_sound(changes, :after) and start_stacked(changes) and timeline.has_entrances()
+  proved require planner.suit(choices, changes) and tracks.follow(usual, changes)
+
+  claim never panics
+  claim terminates
+  claim tracks.keep_rules(result, changes, choices) and all_fade_safely(result, timeline)
+  claim tracks.all_wait_for_movers(result) and tracks.all_cover_early(result)
+
+  var early = candidates(changes)
+  loop {
+    invariant are_candidates(early, changes)
+    decreases early.size
+
+    var planned = tracks.make(changes, choices, inherited, early)
+    bring_forward(edit planned, early, timeline)
+    count = early.size
+    early.retain(key => planned[key].shows_in_moves())
+    if early.size < count { continue }
+
+    all = sheets.list(changes, inherited, early)
+    culprits = hiding.culprits(
+      all,
+      all.map(sheet => usual[sheet.key].height),
+      all.map(sheet => planned[sheet.key].height),
+    )
+    early.retain(key => not culprits.has(key))
+    if early.size == count { return planned }
+  }
+}
+
 // Returns the new boxes that aren't nested in one that moves.
-pub fn candidates(changes: Map<Text, Change>) -> Set<Text> {
+fn candidates(changes: Map<Text, Change>) -> Set<Text> {
   claim never panics
   claim are_candidates(result, changes)
 
@@ -24,7 +69,7 @@ pub fn candidates(changes: Map<Text, Change>) -> Set<Text> {
 
 // Gives an early fade to each partly faded box that stays, and to each of these new boxes that
 // needn't wait for the entrances.
-pub fn bring_forward(edit all: Map<Text, Track>, early: Set<Text>, timeline: Timeline) {
+fn bring_forward(edit all: Map<Text, Track>, early: Set<Text>, timeline: Timeline) {
   proved require none_are_early(all) and timeline.has_entrances()
 
   claim never panics
@@ -134,7 +179,7 @@ fn is_blocked(new: Track, others: [Track], instant: Instant) -> Bool {
   others.any(track => track.is_in_way_of(new, instant))
 }
 
-pub spec fn are_candidates(early: Set<Text>, changes: Map<Text, Change>) -> Bool {
+spec fn are_candidates(early: Set<Text>, changes: Map<Text, Change>) -> Bool {
   every key in early {
     changes.get(key) is some(change)
       and change.before is none

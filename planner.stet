@@ -427,6 +427,16 @@ fn Planner.carried_orders(self, route: Route, carrier: Carrier) -> Orders {
   }
 }
 
+// All that `choose` promises.
+pub spec fn suit(choices: Map<Text, Choice>, changes: Map<Text, Change>) -> Bool {
+  are_safe(choices, changes)
+    and stay_in_panes(choices, changes)
+    and keep_lifts(choices, changes)
+    and if are_quiet(changes) {
+      every _, choice in choices { choice == plain }
+    }
+}
+
 // Each box that's in both layouts has a bend that it can take, and boxes on the same layer go in an
 // order that keeps them apart if they must be.
 pub spec fn are_safe(choices: Map<Text, Choice>, changes: Map<Text, Change>) -> Bool {

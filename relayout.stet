@@ -5,13 +5,12 @@
 
 pub module
 
-part plan_rules, redirect_rules, run_rules, entrance_rules
+part assembly, plan_rules, redirect_rules, run_rules, entrance_rules
 part proofs/relayout, proofs/redirects, proofs/entrances
 
 import ./deadlines { Deadline }
 import ./entrances
 import ./geometry { Progress, Slide }
-import ./hiding
 import ./inherited_parents
 import ./layouts {
   Change, InheritedParents, has_key, is_nested, is_sound, is_valid, must_keep_apart, start_stacked,
@@ -20,8 +19,6 @@ import ./looks
 import ./pictures
 import ./planner { Choice }
 import ./routes
-import ./sheets
-import ./stacking
 import ./timing { Phases, Timeline }
 import ./tracks {
   Track, all_clear, all_covered, all_in_panes, all_nested, all_plain, all_stacked, follow,
@@ -64,15 +61,6 @@ pub data Options {
   // With early entrances, boxes fade in while the others move, from as soon as the exits are over.
   early_entrances: Bool = false,
 } where time_per_wave >= 0s
-
-fn Options.limits(self, moving_time: Duration, box_count: Size) -> planner.Limits {
-  waves = if @time_per_wave == 0s { box_count } else { moving_time / @time_per_wave }
-  planner.Limits {
-    waves: max(1, min(waves, box_count)),
-    may_bend: @may_bend,
-    max_sidestep_percent: @max_sidestep_percent,
-  }
-}
 
 pub type Plan {
   tracks: Map<Text, Track>,
@@ -227,161 +215,6 @@ pub fn Plan.redirect(
   proof made.no_new_box_is_ahead(after, changes, options)
   proof made.no_new_box_is_crossed(after, changes)
   made
-}
-
-// A run of redirects ends with a plan that has finished, or in which nothing happens.
-fn Plan.next_deadline(self, time: Duration, duration: Duration) -> Deadline {
-  proved require duration > 0s
-
-  if time >= @timeline.playing_time or @tracks.all((_, track) => track.change.is_idle()) {
-    Deadline(duration)
-  } else {
-    @deadline.passed_on(time, duration)
-  }
-}
-
-fn plan_for(
-  changes: Map<Text, Change>,
-  take inherited: InheritedParents,
-  deadline: Deadline,
-  options: Options,
-) -> Plan {
-  proved require is_sound(changes, :before) and is_sound(changes, :after) and start_stacked(changes)
-
-  spec span = moving_span(changes, deadline.playing_time())
-  spec ways = planner.choose(changes, options.limits(span.length(), changes.size))
-
-  claim never panics
-  claim terminates
-  claim identical(result.deadline, deadline) and follow(result.tracks, changes)
-  claim all_covered(result.tracks)
-    and all_in_panes(result.tracks)
-    and tracks.all_keep_lifts(result.tracks)
-  claim if layouts.are_quiet(changes) { all_plain(result.tracks) }
-  claim identical(result.inherited, old inherited)
-  claim options.early_entrances or tracks.none_are_early(result.tracks)
-  claim tracks.all_wait_for_movers(result.tracks) and tracks.all_cover_early(result.tracks)
-
-  // The ways and the timeline are the same whether entrances are early or not.
-  claim tracks.take_ways(result.tracks, ways)
-  claim identical(
-    result.timeline,
-    Timeline(
-      deadline.playing_time(),
-      span,
-      tracks.waves(tracks_for(changes, ways, result.inherited, Set())),
-    ),
-  )
-
-  playing_time = deadline.playing_time()
-  moving = moving_span(changes, playing_time)
-  choices = planner.choose(changes, options.limits(moving.length(), changes.size))
-  var planned = tracks_for(changes, choices, inherited, Set())
-  timeline = Timeline(playing_time, moving, tracks.waves(planned))
-  if options.early_entrances and timeline.has_entrances() {
-    planned = early_tracks_for(changes, choices, inherited, timeline, planned)
-  }
-
-  Plan { tracks: planned, timeline, inherited, deadline }
-}
-
-fn moving_span(changes: Map<Text, Change>, playing_time: Duration) -> timing.Span {
-  proved require playing_time > 0s
-
-  phases = Phases {
-    has_exits: changes.any((_, change) => change.after is none),
-    has_moves: changes.any((_, change) => change.is_move()),
-    has_entrances: changes.any((_, change) => change.fades_in()),
-  }
-
-  phases.moving_span(playing_time)
-}
-
-// Which new boxes have to wait depends on what's lifted, and that on which are there to cover the
-// rest. So any that turn out to wait for the entrances, for their places or so as not to hide a
-// box, are left out, and the rest stacked again. `usual` has the tracks with no early entrances.
-fn early_tracks_for(
-  changes: Map<Text, Change>,
-  choices: Map<Text, Choice>,
-  inherited: InheritedParents,
-  timeline: Timeline,
-  usual: Map<Text, Track>,
-) -> Map<Text, Track> {
-  proved require is_sound(changes, :after) and start_stacked(changes) and suit(choices, changes)
-  proved require timeline.has_entrances() and follow(usual, changes)
-
-  claim never panics
-  claim terminates
-  claim keep_rules(result, changes, choices) and tracks.all_fade_safely(result, timeline)
-  claim tracks.all_wait_for_movers(result) and tracks.all_cover_early(result)
-
-  var early = entrances.candidates(changes)
-  loop {
-    invariant entrances.are_candidates(early, changes)
-    decreases early.size
-
-    var planned = tracks_for(changes, choices, inherited, early)
-    entrances.bring_forward(edit planned, early, timeline)
-    count = early.size
-    early.retain(key => planned[key].shows_in_moves())
-    if early.size < count { continue }
-
-    all = sheets.list(changes, inherited, early)
-    culprits = hiding.culprits(
-      all,
-      all.map(sheet => usual[sheet.key].height),
-      all.map(sheet => planned[sheet.key].height),
-    )
-    early.retain(key => not culprits.has(key))
-    if early.size == count { return planned }
-  }
-}
-
-fn tracks_for(
-  changes: Map<Text, Change>,
-  choices: Map<Text, Choice>,
-  inherited: InheritedParents,
-  early: Set<Text>,
-) -> Map<Text, Track> {
-  proved require is_sound(changes, :after) and start_stacked(changes) and suit(choices, changes)
-
-  claim never panics
-  claim terminates
-  claim keep_rules(result, changes, choices) and tracks.none_are_early(result)
-  claim tracks.are_stacked_for(result, early)
-
-  heights = stacking.heights(changes, inherited, early, choices)
-  planned = tracks.lay_out(changes, choices, heights)
-  proof tracks.rules_carry_over(planned, changes, choices, heights)
-  proof tracks.early_covers_carry_over(planned, changes, choices, heights, early)
-  if not tracks.are_clear(planned) { panic("the planner let two boxes collide") }
-  planned
-}
-
-// What the planner promises of its choices.
-spec fn suit(choices: Map<Text, Choice>, changes: Map<Text, Change>) -> Bool {
-  planner.are_safe(choices, changes)
-    and planner.stay_in_panes(choices, changes)
-    and planner.keep_lifts(choices, changes)
-    and if layouts.are_quiet(changes) {
-      every _, choice in choices { choice == planner.plain }
-    }
-}
-
-// What holds of a plan's tracks, whenever they fade in.
-spec fn keep_rules(
-  all: Map<Text, Track>,
-  changes: Map<Text, Change>,
-  choices: Map<Text, Choice>,
-) -> Bool {
-  follow(all, changes)
-    and tracks.take_ways(all, choices)
-    and all_clear(all)
-    and all_stacked(all)
-    and all_covered(all)
-    and all_in_panes(all)
-    and tracks.all_keep_lifts(all)
-    and if layouts.are_quiet(changes) { all_plain(all) }
 }
 
 pub fn Plan.duration(self) -> Duration { @deadline.duration }

@@ -3,7 +3,7 @@
 part proofs/tracks
 
 import ./geometry { Length, Progress, Rect, whole }
-import ./layouts { Change, Spot, is_above, is_sound, start_stacked }
+import ./layouts { Change, InheritedParents, Spot, is_above, is_sound, start_stacked }
 import ./looks { Height, Look, Opacity, fade, opaque }
 import ./planner { Choice, are_safe }
 import ./routes { Leg, Route }
@@ -50,7 +50,31 @@ pub type Track {
     @trip is none
   }
 
-pub fn lay_out(
+// Returns a track for each box, with no early fades yet. They're stacked so that the new boxes in
+// `early` can be given those.
+pub fn make(
+  changes: Map<Text, Change>,
+  choices: Map<Text, Choice>,
+  inherited: InheritedParents,
+  early: Set<Text>,
+) -> Map<Text, Track> {
+  proved require is_sound(changes, :after) and start_stacked(changes)
+  proved require planner.suit(choices, changes)
+
+  claim never panics
+  claim terminates
+  claim keep_rules(result, changes, choices) and none_are_early(result)
+  claim are_stacked_for(result, early)
+
+  heights = stacking.heights(changes, inherited, early, choices)
+  planned = lay_out(changes, choices, heights)
+  proof rules_carry_over(planned, changes, choices, heights)
+  proof early_covers_carry_over(planned, changes, choices, heights, early)
+  if not are_clear(planned) { panic("the planner let two boxes collide") }
+  planned
+}
+
+fn lay_out(
   changes: Map<Text, Change>,
   choices: Map<Text, Choice>,
   heights: Map<Text, Height>,
@@ -158,7 +182,7 @@ fn Track.fade_in(self, instant: Instant) -> Opacity {
 
 // Whether every two boxes that must avoid each other do, unless one is lifted. The planner is
 // proved to pass this. It still runs, to catch a slip in a build that hasn't been proved.
-pub fn are_clear(tracks: Map<Text, Track>) -> Bool {
+fn are_clear(tracks: Map<Text, Track>) -> Bool {
   claim never panics
   claim result == all_clear(tracks)
 
@@ -199,11 +223,27 @@ pub fn waves(tracks: Map<Text, Track>) -> List<Wave> {
   longest.map((number, lengths) => Wave { number, lengths }).sorted_by(wave => wave.number)
 }
 
+// What holds of a plan's tracks, whenever they fade in.
+pub spec fn keep_rules(
+  tracks: Map<Text, Track>,
+  changes: Map<Text, Change>,
+  choices: Map<Text, Choice>,
+) -> Bool {
+  follow(tracks, changes)
+    and take_ways(tracks, choices)
+    and all_clear(tracks)
+    and all_stacked(tracks)
+    and all_covered(tracks)
+    and all_in_panes(tracks)
+    and all_keep_lifts(tracks)
+    and if layouts.are_quiet(changes) { all_plain(tracks) }
+}
+
 spec fn Trip.follows(self, choice: Choice?, change: Change) -> Bool {
   choice is some(chosen) and @wave == chosen.wave and @route == chosen.route(change)
 }
 
-pub spec fn carry_out(
+spec fn carry_out(
   tracks: Map<Text, Track>,
   choices: Map<Text, Choice>,
   heights: Map<Text, Height>,

@@ -24,7 +24,7 @@ pub proof fn poses_stack(tracks: Map<Text, Track>, a: Str, b: Str, instant: Inst
   claim if tracks[b].change.always_holds(tracks[a].change) { one.height().rests_on(other.height()) }
 }
 
-pub proof fn rules_carry_over(
+proof fn rules_carry_over(
   tracks: Map<Text, Track>,
   changes: Map<Text, Change>,
   choices: Map<Text, Choice>,
@@ -189,7 +189,7 @@ pub proof fn poses_are_sooner(
   looks.fractions_rise(usual[key].drawn(instant).1.opacity, early[key].drawn(instant).1.opacity)
 }
 
-pub proof fn early_covers_carry_over(
+proof fn early_covers_carry_over(
   tracks: Map<Text, Track>,
   changes: Map<Text, Change>,
   choices: Map<Text, Choice>,
