@@ -1,11 +1,15 @@
 // Chooses when boxes fade in, in a plan with early entrances.
 //
-// No box changes its way for a new one, so it's the new box that has to keep clear.
+// No box changes its way for a new one, so it's the new box that has to keep clear. It waits for
+// any box that it's nested in, for its place to be free, and so as not to hide another box.
 
-import ./hiding
+part hiding
+
+import bitset { BitSet }
 import ./layouts { Change, InheritedParents, is_sound, start_stacked }
+import ./looks { Height }
 import ./planner { Choice }
-import ./sheets
+import ./sheets { Sheet }
 import ./timing { Instant, Timeline }
 import ./tracks { Track, all_fade_safely, differ_only_in_fades, is_clear_from, none_are_early }
 
@@ -40,13 +44,8 @@ pub fn early_tracks(
     early.retain(key => planned[key].shows_in_moves())
     if early.size < count { continue }
 
-    all = sheets.list(changes, inherited, early)
-    culprits = hiding.culprits(
-      all,
-      all.map(sheet => usual[sheet.key].height),
-      all.map(sheet => planned[sheet.key].height),
-    )
-    early.retain(key => not culprits.has(key))
+    waiting = culprits(sheets.list(changes, inherited, early), usual, planned)
+    early.retain(key => not waiting.has(key))
     if early.size == count { return planned }
   }
 }

@@ -3,19 +3,17 @@
 // A box is hidden if it's put behind an old parent, or behind what it lies on, though it's above
 // that in the usual plan, which has no early entrances.
 
-import bitset { BitSet }
-import ./looks { Height }
-import ./sheets { Sheet }
+part of entrances
 
-// Returns the early boxes that have to wait, given each sheet's height in the usual plan and in one
-// that has them all. They're taken from the bottom up. If a box is hidden, at least one waits.
-pub fn culprits(all: [Sheet], usual: [Height], heights: [Height]) -> Set<Text> {
-  proved require sheets.are_in_order(all) and usual.size == all.size and heights.size == all.size
+// Returns the early boxes that have to wait, given the usual tracks and some that show them all.
+// They're taken from the bottom up. If a box is hidden, at least one waits.
+fn culprits(all: [Sheet], usual: Map<Text, Track>, planned: Map<Text, Track>) -> Set<Text> {
+  proved require sheets.are_in_order(all) and have_tracks(all, usual) and have_tracks(all, planned)
 
   claim never panics
   claim terminates
 
-  if not any_is_hidden(all, usual, heights) { return Set() }
+  if not any_is_hidden(all, usual, planned) { return Set() }
   var trial = Trial(all, usual), waiting = List<Sheet>()
   for id, sheet in all {
     if sheet.is_early_box()
@@ -30,20 +28,27 @@ pub fn culprits(all: [Sheet], usual: [Height], heights: [Height]) -> Set<Text> {
   Set.of(waiting.map(sheet => sheet.key))
 }
 
-fn any_is_hidden(all: [Sheet], usual: [Height], heights: [Height]) -> Bool {
-  proved require sheets.are_in_order(all) and usual.size == all.size and heights.size == all.size
+fn any_is_hidden(all: [Sheet], usual: Map<Text, Track>, planned: Map<Text, Track>) -> Bool {
+  proved require sheets.are_in_order(all) and have_tracks(all, usual) and have_tracks(all, planned)
 
   claim never panics
 
+  levels = all.map(sheet => {
+    Levels { usual: usual[sheet.key].height.level, planned: planned[sheet.key].height.level }
+  })
+
   for id, sheet in all {
-    if sheet.old_parents.any(parent => drops(usual, heights, id, parent)) { return true }
+    if sheet.old_parents.any(parent => levels[id].drop_behind(levels[parent])) { return true }
   }
 
-  not sheets.lying_on(all, (upper, lower) => drops(usual, heights, upper, lower)).is_empty()
+  not sheets.lying_on(all, (upper, lower) => levels[upper].drop_behind(levels[lower])).is_empty()
 }
 
-fn drops(usual: [Height], heights: [Height], upper: Size, lower: Size) -> Bool {
-  usual[upper].level > usual[lower].level and heights[upper].level < heights[lower].level
+// A box's levels without early entrances, and with them.
+data Levels { usual: Size, planned: Size }
+
+fn Levels.drop_behind(self, other: Levels) -> Bool {
+  @usual > other.usual and @planned < other.planned
 }
 
 // Adds early boxes to the usual plan one at a time, which is far quicker than stacking it all again
@@ -56,18 +61,20 @@ type Trial {
   lifted: BitSet,
 }
 
-fn Trial.new(all: [Sheet], usual: [Height]) -> Trial {
-  proved require usual.size == all.size
+fn Trial.new(all: [Sheet], usual: Map<Text, Track>) -> Trial {
+  proved require have_tracks(all, usual)
 
   claim never panics
 
+  heights = all.map(sheet => usual[sheet.key].height)
   var uppers = List.filled(all.size, BitSet()), riders = copy uppers, piled = copy uppers
   var shown = BitSet(), lifted = BitSet()
   for lower, base in all {
     if not base.is_early_box() { shown.add(lower) }
-    if not (base.is_early or base.is_lid()) and usual[lower].is_lifted { lifted.add(lower) }
+    if not (base.is_early or base.is_lid()) and heights[lower].is_lifted { lifted.add(lower) }
     for upper, sheet in all {
-      is_kept = usual[upper].level > usual[lower].level and not (sheet.is_early or base.is_early)
+      is_kept =
+        heights[upper].level > heights[lower].level and not (sheet.is_early or base.is_early)
       if sheet.must_rest_on(base) or (is_kept and sheet.old_parents.has(lower)) {
         riders[lower].add(upper)
       } else if is_kept and sheet.lies_on(base) {
@@ -130,4 +137,8 @@ fn gathered(ids: BitSet, sets: [BitSet]) -> BitSet {
   }
 
   found
+}
+
+spec fn have_tracks(all: [Sheet], found: Map<Text, Track>) -> Bool {
+  every sheet in all { found.has(sheet.key) }
 }
