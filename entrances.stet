@@ -9,7 +9,7 @@ import bitset { BitSet }
 import ./layouts { Change, InheritedParents, is_sound, start_stacked }
 import ./looks { Height }
 import ./planner { Choice }
-import ./sheets { Sheet }
+import ./sheets { Bond, Sheet }
 import ./timing { Instant, Timeline }
 import ./tracks { Track, all_fade_safely, differ_only_in_fades, is_clear_from, none_are_early }
 

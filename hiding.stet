@@ -54,9 +54,9 @@ fn Levels.drop_behind(self, other: Levels) -> Bool {
 // Adds early boxes to the usual plan one at a time, which is far quicker than stacking it all again
 // for each. Each list has a set of sheets for each sheet.
 type Trial {
-  uppers: List<BitSet>,  // Those that have to be above it.
-  riders: List<BitSet>,  // Those that are lifted along with it.
-  piled: List<BitSet>,   // Those that lie on it, and have to stay above it.
+  above: List<BitSet>,   // Those with a bond to it that has to be kept.
+  riders: List<BitSet>,  // Of those, the ones that are lifted along with it.
+  lying: List<BitSet>,   // Of those, the ones that lie on it.
   shown: BitSet,
   lifted: BitSet,
 }
@@ -67,29 +67,35 @@ fn Trial.new(all: [Sheet], usual: Map<Text, Track>) -> Trial {
   claim never panics
 
   heights = all.map(sheet => usual[sheet.key].height)
-  var uppers = List.filled(all.size, BitSet()), riders = copy uppers, piled = copy uppers
+  var above = List.filled(all.size, BitSet()), riders = copy above, lying = copy above
   var shown = BitSet(), lifted = BitSet()
   for lower, base in all {
     if not base.is_early_box() { shown.add(lower) }
     if not (base.is_early or base.is_lid()) and heights[lower].is_lifted { lifted.add(lower) }
-    for upper, sheet in all {
-      is_kept =
-        heights[upper].level > heights[lower].level and not (sheet.is_early or base.is_early)
-      if sheet.must_rest_on(base) or (is_kept and sheet.old_parents.has(lower)) {
-        riders[lower].add(upper)
-      } else if is_kept and sheet.lies_on(base) {
-        piled[lower].add(upper)
-      } else if not (is_kept and upper > lower and sheet.stays_above(base, lower)) {
-        // The rest of the usual order counts only where the new layout agrees with it, since an
-        // early box can bring that order back.
-        continue
-      }
-
-      uppers[lower].add(upper)
+    for upper in 0..all.size {
+      bond = bond_to_keep(all, heights, upper, lower) else continue
+      above[lower].add(upper)
+      if bond.shares_lift { riders[lower].add(upper) }
+      if bond is :lying { lying[lower].add(upper) }
     }
   }
 
-  Trial { lifted: reached(lifted, riders, shown), uppers, riders, piled, shown }
+  Trial { lifted: reached(lifted, riders, shown), above, riders, lying, shown }
+}
+
+// A bond that isn't required has to be kept only if the usual plan keeps it.
+fn bond_to_keep(all: [Sheet], usual: [Height], upper: Size, lower: Size) -> Bond? {
+  proved require usual.size == all.size and upper < all.size and lower < all.size
+
+  (sheet, base) = (all[upper], all[lower])
+  if sheet.is_early or base.is_early or usual[upper].level <= usual[lower].level {
+    return if sheet.must_rest_on(base) { :required } else { none }
+  }
+
+  // The rest of the usual order counts only where the new layout agrees with it, since an early box
+  // can bring that order back.
+  bond = try sheet.bond_with(base, lower)
+  if bond is :in_order and upper < lower { none } else { bond }
 }
 
 // Returns false, and changes nothing, if the box would hide another.
@@ -97,13 +103,13 @@ fn Trial.admit(edit self, id: Size) -> Bool {
   claim never panics
 
   // It can't be above one that has to be above it.
-  if gathered(reached(BitSet.of([id]), @uppers, @shown), @uppers).has(id) { return false }
+  if gathered(reached(BitSet.of([id]), @above, @shown), @above).has(id) { return false }
 
   // Those that are lifted with it would pass above any that lie on them and aren't.
   if gathered(@lifted, @riders).has(id) {
     var lifted = reached(BitSet.of([id]), @riders, @shown)
     lifted.add_all(@lifted)
-    if not lifted.has_all(gathered(lifted, @piled)) { return false }
+    if not lifted.has_all(gathered(lifted, @lying)) { return false }
     @lifted = lifted
   }
 

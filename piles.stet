@@ -18,10 +18,10 @@ fn with_piles_kept(all: [Sheet], first: [Size], layers: [Size]) -> List<Size> {
 
   sunk = sunk_boxes(all, places, layers)
   if sunk.is_empty() { return order }
-  uppers = uppers_of(all)
-  for id in sunk { order = risen(all, uppers, order, layers, id) }
+  bonded = bonded_to_each(all)
+  for id in sunk { order = risen(all, bonded, order, layers, id) }
 
-  settled(all, uppers, order, places)
+  settled(all, bonded, order, places)
 }
 
 // Returns the boxes that are under one that they lie on in their layer, from the top of the old
@@ -39,24 +39,24 @@ fn sunk_boxes(all: [Sheet], places: [Int], layers: [Size]) -> List<Size> {
   found.sorted_by(id => -all[id].change.start_level())
 }
 
-// Returns a set for each sheet, of those that stay above it once they're there. In a tangle,
-// testing pairs again for each box that rises would take far too long.
-fn uppers_of(all: [Sheet]) -> List<BitSet> {
+// Returns a set for each sheet, of those with a bond that keeps them above it once they're there.
+// In a tangle, testing pairs again for each box that rises would take far too long.
+fn bonded_to_each(all: [Sheet]) -> List<BitSet> {
   claim never panics
-  claim have_uppers(result, all)
+  claim have_dependents(result, all)
 
   var found = List<BitSet>()
   for lower, base in all {
-    invariant found.size == lower and every i in 0..lower { has_uppers(found[i], all[i], all) }
+    invariant found.size == lower and every i in 0..lower { has_dependents(found[i], all[i], all) }
 
-    var uppers = BitSet()
+    var own = BitSet()
     for id, sheet in all {
-      invariant has_uppers(uppers, base, all[..id])
+      invariant has_dependents(own, base, all[..id])
 
-      if sheet.stays_above(base, lower) { uppers.add(id) }
+      if sheet.bond_with(base, lower) is not none { own.add(id) }
     }
 
-    found.push(uppers)
+    found.push(own)
   }
 
   found
@@ -64,8 +64,8 @@ fn uppers_of(all: [Sheet]) -> List<BitSet> {
 
 // Puts a box just above the highest that it lies on in its layer, leaving out any that has to stay
 // above it.
-fn risen(all: [Sheet], uppers: [BitSet], order: [Size], layers: [Size], id: Size) -> List<Size> {
-  proved require is_drawing_order(order, all) and have_uppers(uppers, all)
+fn risen(all: [Sheet], bonded: [BitSet], order: [Size], layers: [Size], id: Size) -> List<Size> {
+  proved require is_drawing_order(order, all) and have_dependents(bonded, all)
   proved require layers.size == all.size and id < all.size
 
   claim never panics
@@ -74,17 +74,17 @@ fn risen(all: [Sheet], uppers: [BitSet], order: [Size], layers: [Size], id: Size
   start = order.find(id) else panic("the order has every sheet")
   highest = order.find_last_where(each => layers[each] == layers[id] and all[id].lies_on(all[each]))
     else return copy order
-  var carried = Set.of([id]), bound = copy uppers[id], end = start
+  var carried = Set.of([id]), to_carry = copy bonded[id], end = start
   for place in start + 1..highest + 1 {
     invariant start <= end <= place
     invariant every each in carried { each < all.size and order[start..place].has(each) }
-    invariant every each in carried { has_uppers(bound, all[each], all) }
+    invariant every each in carried { has_dependents(to_carry, all[each], all) }
     invariant is_closed(carried, order[..place], all)
 
     next = order[place]
-    if bound.has(next) {
+    if to_carry.has(next) {
       carried.add(next)
-      bound.add_all(uppers[next])
+      to_carry.add_all(bonded[next])
     } else if all[id].lies_on(all[next]) {
       end = place + 1
     }
@@ -95,8 +95,8 @@ fn risen(all: [Sheet], uppers: [BitSet], order: [Size], layers: [Size], id: Size
 
 // Boxes that rise one at a time pass each other for no reason. This puts them back in the order of
 // their first places, except that each is held back until all that it stays above is drawn.
-fn settled(all: [Sheet], uppers: [BitSet], order: [Size], places: [Int]) -> List<Size> {
-  proved require is_drawing_order(order, all) and have_uppers(uppers, all)
+fn settled(all: [Sheet], bonded: [BitSet], order: [Size], places: [Int]) -> List<Size> {
+  proved require is_drawing_order(order, all) and have_dependents(bonded, all)
   proved require places.size == all.size
 
   claim never panics
@@ -111,7 +111,7 @@ fn settled(all: [Sheet], uppers: [BitSet], order: [Size], places: [Int]) -> List
     for place, lower in reverse found {
       invariant place <= at <= found.size
 
-      if uppers[lower].has(id) { break }
+      if bonded[lower].has(id) { break }
       if places[lower] > places[id] { at = place }
     }
 

@@ -27,6 +27,29 @@ pub fn Sheet.is_lid(self) -> Bool { @role is not :box }
 
 pub fn Sheet.is_early_box(self) -> Bool { @is_early and not @is_lid() }
 
+// A reason to keep one sheet above another, and whether it's then lifted along with that one.
+// stacking.stet says which reason wins if they clash.
+pub table Bond | shares_lift: Bool {
+  required     | true   // It ends up nested in the other, or covers it.
+  old_parent   | true   // It's moving out of the other.
+  in_order     | false  // It starts out nested in the other, or the two end up overlapping.
+  lying        | false  // It starts on top of the other, and they end up apart.
+}
+
+// Returns the first of those reasons that this sheet has to be above another.
+pub fn Sheet.bond_with(self, lower: Sheet, lower_id: Size) -> Bond? {
+  if @must_rest_on(lower) { return :required }
+  if @is_lid() or lower.is_lid() { return none }
+  if @old_parents.has(lower_id) { return :old_parent }
+  (own, theirs) = (@change, lower.change)
+  if theirs.starts_holding(own)
+      or (own.ends_up_overlapping(theirs) and @shows_in_moves() and lower.shows_in_moves()) {
+    return :in_order
+  }
+
+  if own.lies_on(theirs) { :lying } else { none }
+}
+
 // Whether this sheet has to be above another and be lifted along with it, whatever else gives way.
 // `Height.rests_on` says whether it is.
 pub fn Sheet.must_rest_on(self, lower: Sheet) -> Bool {
@@ -45,17 +68,6 @@ pub fn Sheet.must_rest_on(self, lower: Sheet) -> Bool {
 
 pub fn Sheet.lies_on(self, lower: Sheet) -> Bool {
   not (@is_lid() or lower.is_lid()) and @change.lies_on(lower.change)
-}
-
-// Whether this sheet, once it's above another, may not be put under it to make way for a third.
-pub fn Sheet.stays_above(self, lower: Sheet, lower_id: Size) -> Bool {
-  if @must_rest_on(lower) { return true }
-  if @is_lid() or lower.is_lid() { return false }
-  (own, theirs) = (@change, lower.change)
-  own.lies_on(theirs)
-    or theirs.starts_holding(own)
-    or (own.ends_up_overlapping(theirs) and @shows_in_moves() and lower.shows_in_moves())
-    or @old_parents.has(lower_id)
 }
 
 // Whether this box covers another, and one of the two is early.

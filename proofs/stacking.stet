@@ -43,15 +43,15 @@ spec fn are_drawn_or_held(all: [Sheet], order: Set<Size>, held: [Size], end: Int
   }
 }
 
-// The set has every sheet that rests on this one.
-spec fn has_uppers(uppers: BitSet, lower: Sheet, all: [Sheet]) -> Bool {
+// The set has every sheet that must rest on this one.
+spec fn has_dependents(ids: BitSet, lower: Sheet, all: [Sheet]) -> Bool {
   every id, sheet in all {
-    if sheet.must_rest_on(lower) { uppers.has(id) }
+    if sheet.must_rest_on(lower) { ids.has(id) }
   }
 }
 
-spec fn have_uppers(uppers: [BitSet], all: [Sheet]) -> Bool {
-  uppers.size == all.size and every id, sheet in all { has_uppers(uppers[id], sheet, all) }
+spec fn have_dependents(bonded: [BitSet], all: [Sheet]) -> Bool {
+  bonded.size == all.size and every id, sheet in all { has_dependents(bonded[id], sheet, all) }
 }
 
 // Of these sheets, all that rest on a carried one are carried too.
