@@ -12,6 +12,7 @@ import ./planner { Choice }
 import ./sheets { Bond, Sheet }
 import ./timing { Instant, Timeline }
 import ./tracks { Track, all_fade_safely, differ_only_in_fades, is_clear_from, none_are_early }
+import ./walks { Walk }
 
 // Returns the tracks of a plan with early entrances, given the usual ones, which have none.
 //

@@ -100,36 +100,41 @@ fn bond_to_keep(all: [Sheet], usual: [Height], upper: Size, lower: Size) -> Bond
 
 // Returns false, and changes nothing, if the box would hide another.
 fn Trial.admit(edit self, id: Size) -> Bool {
+  proved require id < @above.size
+
   claim never panics
 
+  var shown = copy @shown
+  shown.add(id)
+
   // It can't be above one that has to be above it.
-  if gathered(reached(BitSet.of([id]), @above, @shown), @above).has(id) { return false }
+  if reached(@above[id], @above, shown).has(id) { return false }
 
   // Those that are lifted with it would pass above any that lie on them and aren't.
   if gathered(@lifted, @riders).has(id) {
-    var lifted = reached(BitSet.of([id]), @riders, @shown)
+    var lifted = reached(BitSet.of([id]), @riders, shown)
     lifted.add_all(@lifted)
     if not lifted.has_all(gathered(lifted, @lying)) { return false }
     @lifted = lifted
   }
 
-  @shown.add(id)
+  @shown = shown
   true
 }
 
-// Returns the starts, and all that steps lead to from those without leaving the shown sheets.
+// Returns the starts and all that steps lead to from them, as if only the shown sheets were there.
 fn reached(starts: BitSet, steps: [BitSet], shown: BitSet) -> BitSet {
   claim never panics
 
-  var found = copy starts, latest = copy starts
+  var walk = Walk(steps.size, shown.complement(steps.size))
+  walk.add_all(starts)
   for _ in steps {
-    latest = gathered(latest, steps)
-    latest.retain_all(shown)
-    latest.remove_all(found)
-    if latest.is_empty() { break }
-    found.add_all(latest)
+    id = walk.next() else break
+    walk.add_all(steps[id])
   }
 
+  var found = copy walk.seen
+  found.retain_all(shown)
   found
 }
 

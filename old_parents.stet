@@ -2,6 +2,7 @@
 
 import bitset { BitSet }
 import ./sheets { Sheet }
+import ./walks { Walk }
 
 // Returns the old parents that each sheet stays above. A parent gives way if the nesting turns
 // inside out, or if it's bound to be above the box already. The lowest boxes are looked at first.
@@ -75,25 +76,21 @@ fn children_in_either_layout(all: [Sheet]) -> List<List<Size>> {
   children
 }
 
-// Returns all that children lead to from a box, taking each step in either layout. It's written out
-// since `graph.reachable` isn't proved to end.
+// Returns a box and all that its children lead to, taking each step in either layout.
 fn held_by(children: [List<Size>], outer: Size) -> BitSet {
   proved require are_in_range(children) and outer < children.size
 
   claim never panics
   claim terminates
 
-  var seen = BitSet(), pending: List<Size> = [outer]
-  for _ in 0..=children.size {
-    invariant every each in pending { each < children.size }
-
-    id = pending.pop() else break
-    for child in children[id] {
-      if seen.add(child) { pending.push(child) }
-    }
+  var walk = Walk(children.size, BitSet())
+  walk.add(outer)
+  for _ in children {
+    id = walk.next() else break
+    for child in children[id] { walk.add(child) }
   }
 
-  seen
+  walk.seen
 }
 
 spec fn are_in_range(children: [List<Size>]) -> Bool {
