@@ -5,9 +5,10 @@
 
 part of stacking
 
-// Raises the boxes that are under one that they lie on. None passes from one layer to another.
-fn with_piles_kept(all: [Sheet], first: [Size], layers: [Size]) -> List<Size> {
-  proved require is_drawing_order(first, all) and layers.size == all.size
+// Raises the boxes that are under one that they lie on. None passes a lifted box unless it's
+// lifted too.
+fn with_piles_kept(all: [Sheet], first: [Size], is_lifted: [Bool]) -> List<Size> {
+  proved require is_drawing_order(first, all) and is_lifted.size == all.size
 
   claim never panics
   claim terminates
@@ -16,24 +17,24 @@ fn with_piles_kept(all: [Sheet], first: [Size], layers: [Size]) -> List<Size> {
   var places = List.filled(all.size, 0), order = copy first
   for place, id in first { places[id] = place }
 
-  sunk = sunk_boxes(all, places, layers)
+  sunk = sunk_boxes(all, places, is_lifted)
   if sunk.is_empty() { return order }
   bonded = bonded_to_each(all)
-  for id in sunk { order = risen(all, bonded, order, layers, id) }
+  for id in sunk { order = risen(all, bonded, order, is_lifted, id) }
 
   settled(all, bonded, order, places)
 }
 
-// Returns the boxes that are under one that they lie on in their layer, from the top of the old
-// layout down.
-fn sunk_boxes(all: [Sheet], places: [Int], layers: [Size]) -> List<Size> {
-  proved require places.size == all.size and layers.size == all.size
+// Returns the boxes that are under one that they lie on, where both are lifted or neither is.
+// They're listed from the top of the old layout down.
+fn sunk_boxes(all: [Sheet], places: [Int], is_lifted: [Bool]) -> List<Size> {
+  proved require places.size == all.size and is_lifted.size == all.size
 
   claim never panics
   claim sheets.are_ids(result, all)
 
   found = sheets.lying_on(all, (upper, lower) => {
-    places[upper] < places[lower] and layers[upper] == layers[lower]
+    places[upper] < places[lower] and is_lifted[upper] == is_lifted[lower]
   })
 
   found.sorted_by(id => -all[id].change.start_level())
@@ -62,18 +63,19 @@ fn bonded_to_each(all: [Sheet]) -> List<BitSet> {
   found
 }
 
-// Puts a box just above the highest that it lies on in its layer, leaving out any that has to stay
-// above it.
-fn risen(all: [Sheet], bonded: [BitSet], order: [Size], layers: [Size], id: Size) -> List<Size> {
+// Puts a box just above the highest that it lies on, of those that are lifted just if it is and
+// needn't stay above it.
+fn risen(all: [Sheet], bonded: [BitSet], order: [Size], is_lifted: [Bool], id: Size) -> List<Size> {
   proved require is_drawing_order(order, all) and have_dependents(bonded, all)
-  proved require layers.size == all.size and id < all.size
+  proved require is_lifted.size == all.size and id < all.size
 
   claim never panics
   claim is_drawing_order(result, all)
 
   start = order.find(id) else panic("the order has every sheet")
-  highest = order.find_last_where(each => layers[each] == layers[id] and all[id].lies_on(all[each]))
-    else return copy order
+  highest = order.find_last_where(
+    each => is_lifted[each] == is_lifted[id] and all[id].lies_on(all[each])
+  ) else return copy order
   var carried = Set.of([id]), to_carry = copy bonded[id], end = start
   for place in start + 1..highest + 1 {
     invariant start <= end <= place

@@ -1,7 +1,23 @@
 // Decides what's drawn above what while the boxes move.
 //
 // Neither layout's order will do. A card on its way from one column to another has to be above
-// both, and each layout only puts it above one.
+// both, and each layout only puts it above one. So `heights` builds an order in these steps:
+//
+// 1. List the sheets in the new layout's order, which keeps every required bond.
+// 2. Hold each box back until its old parents are drawn, except those that have to give way.
+// 3. Raise each sheet to the highest layer of all that it rests on or is held back for. Those above
+//    layer 0 are lifted, and go above the rest.
+// 4. Raise each box above what it lies on, if both are lifted or neither is (piles.stet).
+// 5. Number the boxes from the bottom up.
+//
+// If rules clash, the first of these wins:
+//
+// - A box is above all that it ends up nested in or covers, and is lifted along with that.
+// - A box is above its old parents, and is lifted along with them.
+// - A lifted box is above all that aren't.
+// - Two boxes with any bond, if they're in order after step 3, stay so.
+// - A box is above what it lies on. Of two that can't both be, the one that starts higher is.
+// - Lifted boxes are in the order of their layers, and then all are in the new layout's order.
 
 part piles, proofs/stacking
 
@@ -12,9 +28,8 @@ import ./old_parents
 import ./planner { Choice, layer_of }
 import ./sheets { Sheet }
 
-// Stacks the boxes by the layers that they're on. A box is raised to the layers of its parents
-// and of all that it covers, or those would hide it if they were lifted. The early boxes are the
-// new ones that appear while the others move.
+// Returns each box's height, given the layers that the planner chose. The early boxes are the new
+// ones that appear while the others move.
 //
 // This and `raised_layers` take no closure, or the claims on `plan` would be proved "only for the
 // closures and arguments that this program passes".
@@ -44,34 +59,32 @@ pub fn heights(
   // A lid is lifted only with what it rests on, which needn't include its own box.
   chosen: List<Size> =
     all.map(sheet => if sheet.is_lid() { 0 } else { layer_of(choices, sheet.key) })
-  raised = raised_layers(all, unlifted, chosen)
-
-  // The layers give the lifted boxes a first order, and after that they all count as one layer.
-  layers: List<Size> = raised.map(layer => min(layer, 1))
-  order = with_piles_kept(all, unlifted.sorted_by(id => raised[id]), layers)
-  found = stack(all, order, layers)
-  proof sheets_stack(found, changes, early, all, order, layers)
+  layers = raised_layers(all, unlifted, chosen)
+  is_lifted = layers.map(layer => layer > 0)
+  order = with_piles_kept(all, unlifted.sorted_by(id => layers[id]), is_lifted)
+  found = stack(all, order, is_lifted)
+  proof sheets_stack(found, changes, early, all, order, is_lifted)
   found
 }
 
-// Gives the boxes their levels: layer by layer, and within a layer in this order.
-fn stack(all: [Sheet], order: [Size], layers: [Size]) -> Map<Text, Height> {
-  proved require sheets.are_distinct(all) and layers.size == all.size
+// Gives the boxes their levels: in this order, but with the lifted ones above the rest.
+fn stack(all: [Sheet], order: [Size], is_lifted: [Bool]) -> Map<Text, Height> {
+  proved require sheets.are_distinct(all) and is_lifted.size == all.size
   proved require order.all_distinct(id => id) and every id in order { id < all.size }
 
   claim never panics
-  claim follow_layers(result, all, order, layers)
+  claim follow_order(result, all, order, is_lifted)
 
-  boxes = order.filter(id => not all[id].is_lid()).sorted_by(id => layers[id])
+  boxes = order.filter(id => not all[id].is_lid()).sorted_by(id => is_lifted[id])
   var found = Map<Text, Height>()
   for level, id in boxes {
     invariant every j in 0..level {
-      found.get(all[boxes[j]].key) == Height { level: j, is_lifted: layers[boxes[j]] > 0 }
+      found.get(all[boxes[j]].key) == Height { level: j, is_lifted: is_lifted[boxes[j]] }
     }
 
     invariant every key, _ in found { boxes[..level].any(each => all[each].key == key) }
 
-    found[all[id].key] = Height { level, is_lifted: layers[id] > 0 }
+    found[all[id].key] = Height { level, is_lifted: is_lifted[id] }
   }
 
   found

@@ -73,24 +73,32 @@ spec fn are_raised(layers: [Size], all: [Sheet]) -> Bool {
   }
 }
 
-// The boxes are stacked by their layers, and within a layer in this order.
-spec fn follow_layers(
+spec fn share_lifts(is_lifted: [Bool], all: [Sheet]) -> Bool {
+  is_lifted.size == all.size and every i, upper in all {
+    every j, lower in all {
+      if upper.must_rest_on(lower) and is_lifted[j] { is_lifted[i] }
+    }
+  }
+}
+
+// The lifted boxes are above the rest, and otherwise the boxes are stacked in this order.
+spec fn follow_order(
   found: Map<Text, Height>,
   all: [Sheet],
   order: [Size],
-  layers: [Size],
+  is_lifted: [Bool],
 ) -> Bool {
-  layers.size == all.size
+  is_lifted.size == all.size
     and (every id in order { id < all.size })
     and (every key, _ in found { order.any(id => not all[id].is_lid() and all[id].key == key) })
     and (every id in order {
-      all[id].is_lid() or found.get(all[id].key)?.is_lifted == (layers[id] > 0)
+      all[id].is_lid() or found.get(all[id].key)?.is_lifted == is_lifted[id]
     })
     and every i, upper in order {
       every j, lower in order {
         if not all[upper].is_lid()
             and not all[lower].is_lid()
-            and (layers[lower] < layers[upper] or (layers[lower] == layers[upper] and j < i)) {
+            and (if is_lifted[lower] == is_lifted[upper] { j < i } else { is_lifted[upper] }) {
           found.get(all[upper].key) is some(own)
             and found.get(all[lower].key) is some(theirs)
             and own.level > theirs.level
@@ -105,11 +113,11 @@ proof fn sheets_stack(
   early: Set<Text>,
   all: [Sheet],
   order: [Size],
-  layers: [Size],
+  is_lifted: [Bool],
 ) {
   require is_sound(changes, :after), sheets.are_listed(all, changes, early)
-  require is_drawing_order(order, all), are_raised(layers, all)
-  require follow_layers(found, all, order, layers)
+  require is_drawing_order(order, all), share_lifts(is_lifted, all)
+  require follow_order(found, all, order, is_lifted)
 
   claim are_stacked(found, changes)
   claim are_covered(found, changes)
