@@ -16,12 +16,14 @@ pub data Sheet {
   old_parents: List<Size> = [],
 }
 
-// Covering goes by the new layout alone if either box is early, which takes lids of its own.
+// Covering goes by the new layout alone if either box is early, which takes lids of its own. Say
+// that a toast overlaps a list, but not the row that's nested in it. The toast rests on one of the
+// list's lids, and that rests on the row, so the toast is above the row and is lifted with it.
 pub type Role =
   | box
-  | lid              // It lies between boxes that stay.
-  | lid_on_early     // It lies between early boxes and any that cover them.
-  | lid_under_early  // It lies between any boxes and the early ones that cover them.
+  | lid              // All three stay, and the row is in the list in both layouts.
+  | lid_on_early     // The row is early, and the toast stays or is early too.
+  | lid_under_early  // The toast is early, and the row stays or is early too.
 
 pub fn Sheet.is_lid(self) -> Bool { @role is not :box }
 
