@@ -66,7 +66,7 @@ fn Trial.new(all: [Sheet], usual: Map<Text, Track>) -> Trial {
 
   claim never panics
 
-  heights = all.map(sheet => usual[sheet.key].height)
+  heights = heights_in(usual, all)
   var above = List.filled(all.size, BitSet()), riders = copy above, lying = copy above
   var shown = BitSet(), lifted = BitSet()
   for lower, base in all {
@@ -81,6 +81,15 @@ fn Trial.new(all: [Sheet], usual: Map<Text, Track>) -> Trial {
   }
 
   Trial { lifted: reached(lifted, riders, shown), above, riders, lying, shown }
+}
+
+fn heights_in(found: Map<Text, Track>, all: [Sheet]) -> List<Height> {
+  proved require have_tracks(all, found)
+
+  claim never panics
+  claim result.size == all.size
+
+  all.map(sheet => found[sheet.key].height)
 }
 
 // A bond that isn't required has to be kept only if the usual plan keeps it.

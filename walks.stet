@@ -19,14 +19,17 @@ pub fn Walk.add(edit self, node: Size) {
   if @seen.add(node) { @pending.push(node) }
 }
 
-// In a dense graph, most sets have nothing new, and this skips those a word at a time.
+// Adds those of the numbers that are nodes. In a dense graph most sets have nothing new, which this
+// finds out a word at a time.
 pub fn Walk.add_all(edit self, nodes: BitSet) {
   claim never panics
 
   if @seen.has_all(nodes) { return }
   var new = copy nodes
   new.remove_all(@seen)
-  new.each_in(0, @node_count, node => @add(node))
+  for node in new.iter() {
+    if node < @node_count { @add(node) }
+  }
 }
 
 pub fn Walk.next(edit self) -> Size? {
