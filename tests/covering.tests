@@ -1,33 +1,27 @@
 import random
 import relayout { Item, Plan }
-import ./helpers { box, corner, drawn, pose, tile }
+import ./helpers { box, corner, drawn, pose, swap_rows, tile }
 import ./model { coverings }
 import ./samples { Kind, sample }
 
-// Two rows swap places under some boxes that stand still.
-fn swap_under(others: [Item]) -> Plan {
-  relayout.plan(
-    [box("milk", 0, 0, 300, 40), box("eggs", 0, 40, 300, 40)][..] + others,
-    [box("eggs", 0, 0, 300, 40), box("milk", 0, 40, 300, 40)][..] + others,
-    400ms,
-  )
-}
-
 test "rows that swap behind a dialog stay behind it" {
-  plan = swap_under([box("dialog", 50, 10, 200, 200), box("ok", 60, 170, 40, 20, "dialog")])
+  still = [box("dialog", 50, 10, 200, 200), box("ok", 60, 170, 40, 20, "dialog")]
+  plan = swap_rows(still, still)
   expect drawn(plan, 200ms) == ["eggs", "milk", "dialog", "ok"]
   expect corner(plan, each("eggs", "milk"), 200ms) == (0, 20)
   expect plan.lifted() == ["milk", "dialog", "ok"]
 }
 
 test "what covers a lifted dialog is lifted too" {
-  plan = swap_under([box("dialog", 50, 10, 200, 200), box("tip", 200, 150, 100, 20)])
+  still = [box("dialog", 50, 10, 200, 200), box("tip", 200, 150, 100, 20)]
+  plan = swap_rows(still, still)
   expect drawn(plan, 200ms) == ["eggs", "milk", "dialog", "tip"]
   expect plan.lifted() == ["milk", "dialog", "tip"]
 }
 
 test "a dialog that covers nothing isn't lifted" {
-  plan = swap_under([box("dialog", 400, 10, 200, 200)])
+  still = [box("dialog", 400, 10, 200, 200)]
+  plan = swap_rows(still, still)
   expect drawn(plan, 200ms) == ["eggs", "dialog", "milk"] and plan.lifted() == ["milk"]
 }
 

@@ -1,32 +1,27 @@
 import relayout { Item, Options, Plan }
-import ./helpers { box, drawn, early, pose, tall_rows, tile }
-
-// Two rows change places, so milk is lifted. The other boxes are listed after them.
-fn swap(before: [Item], after: [Item], options: Options = early) -> Plan {
-  relayout.plan(tall_rows("milk eggs") + before, tall_rows("eggs milk") + after, 400ms, options)
-}
+import ./helpers { box, drawn, early, pose, swap_rows, tall_rows, tile }
 
 fn dialog() -> Item { box("dialog", 50, 10, 200, 200) }
 
 test "a new dialog stays above a lifted row" {
-  plan = swap([], [dialog()])
+  plan = swap_rows([], [dialog()], early)
   expect drawn(plan, 150ms) == ["eggs", "milk", "dialog"]
   expect pose(plan, "dialog", 150ms).opacity == 1.0
   expect plan.frame(150ms).map(each => each.is_lifted) == [false, true, true]
   expect plan.lifted() == ["milk", "dialog"]
   expect plan.frame(300ms).all(each => not each.is_lifted)
-  expect swap([], [dialog()], Options {}).lifted() == ["milk"]
+  expect swap_rows([], [dialog()]).lifted() == ["milk"]
 }
 
 test "what's nested in the dialog or covers it is lifted too, whether it's new or not" {
   (button, toast) = (tile("button", 60, 150, "dialog"), tile("toast", 200, 150))
-  plan = swap([toast], [dialog(), button, toast])
+  plan = swap_rows([toast], [dialog(), button, toast], early)
   expect drawn(plan, 150ms) == ["eggs", "milk", "dialog", "button", "toast"]
   expect plan.lifted().sorted() == ["button", "dialog", "milk", "toast"]
 }
 
 test "a new box doesn't cover one that it overlaps only in the old layout" {
-  plan = swap([], [tile("badge", 0, 0)])
+  plan = swap_rows([], [tile("badge", 0, 0)], early)
   expect drawn(plan, 150ms) == ["eggs", "badge", "milk"] and plan.lifted() == ["milk"]
 }
 
@@ -44,20 +39,20 @@ test "a new box covers all that's nested in what it covers, in the new layout al
 
 test "a box that covers a new box's parent covers the new box too" {
   (panel, toast) = (box("panel", 0, 100, 300, 100), tile("toast", 0, 150))
-  plan = swap([panel, toast], [panel, tile("tip", 0, 50, "panel"), toast])
+  plan = swap_rows([panel, toast], [panel, tile("tip", 0, 50, "panel"), toast], early)
   expect drawn(plan, 150ms) == ["eggs", "panel", "milk", "tip", "toast"]
 }
 
 test "a new box that waits for the entrances isn't lifted, and lifts nothing" {
   toast = tile("toast", 500, 0)
-  plan = swap([toast], [tile("label", 500, 0, "milk"), toast])
+  plan = swap_rows([toast], [tile("label", 500, 0, "milk"), toast], early)
   expect plan.lifted() == ["milk"] and drawn(plan, 150ms) == ["eggs", "toast", "milk"]
 }
 
 test "nor does one that waits with a parent whose place is taken" {
   (from, to) = (box("slow", 500, 0, 10, 4_000_000), box("slow", 500, 4_000_000, 10, 4_000_000))
   card = Item { key: "card", rect: from.rect }
-  plan = swap([from], [to, card, tile("label", 0, 50, "card")])
+  plan = swap_rows([from], [to, card, tile("label", 0, 50, "card")], early)
   expect plan.lifted() == ["milk"] and pose(plan, "label", 300ms).opacity == 0.0
 }
 

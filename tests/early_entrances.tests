@@ -1,5 +1,5 @@
 import relayout { Item, Options, Plan }
-import ./helpers { box, corner, drawn, early, pose, tall_rows, tile }
+import ./helpers { box, corner, drawn, early, pose, swap_rows, tall_rows, tile }
 
 fn opacities(plan: Plan, key: Str, times: [Duration]) -> List<F64> {
   times.map(time => pose(plan, key, time).opacity)
@@ -7,26 +7,21 @@ fn opacities(plan: Plan, key: Str, times: [Duration]) -> List<F64> {
 
 fn note(y: Int = 0) -> Item { box("note", 400, y, 100, 40) }
 
-// Two rows change places, as some other boxes leave and enter.
-fn swap(leaving: [Item], entering: [Item], options: Options = early) -> Plan {
-  relayout.plan(tall_rows("milk eggs") + leaving, tall_rows("eggs milk") + entering, 400ms, options)
-}
-
 fn tops(plan: Plan, time: Duration) -> List<Int> {
   ["milk", "eggs"].map(key => pose(plan, key, time).rect.top)
 }
 
 test "a new box fades in while the others move" {
-  plan = swap([], [note()])
+  plan = swap_rows([], [note()], early)
   expect drawn(plan, 0s) == ["milk", "eggs"] and pose(plan, "note", 50ms).opacity == 0.5
   for n in 10..=41 { expect pose(plan, "note", n * 10ms).opacity == 1.0 }
   expect drawn(plan, 150ms) == ["eggs", "note", "milk"] and tops(plan, 150ms) == [20, 20]
   expect plan.lifted() == ["milk"]
-  expect opacities(swap([], [note()], Options {}), "note", [150ms, 350ms]) == [0.0, 0.5]
+  expect opacities(swap_rows([], [note()]), "note", [150ms, 350ms]) == [0.0, 0.5]
 }
 
 test "it waits for the exits" {
-  plan = swap([box("old", 400, 100, 100, 40)], [note()])
+  plan = swap_rows([box("old", 400, 100, 100, 40)], [note()], early)
   expect pose(plan, "old", 40ms).opacity == 0.5 and tops(plan, 200ms) == [20, 20]
   expect opacities(plan, "note", [40ms, 120ms, 160ms]) == [0.0, 0.5, 1.0]
 }
@@ -44,7 +39,7 @@ test "a label doesn't appear ahead of its card" {
 }
 
 test "a box that's caught appearing early goes on as the redirect's options say" {
-  first = swap([], [note()])
+  first = swap_rows([], [note()], early)
   after = tall_rows("eggs milk") + [note(100)]
   plan = first.redirect(50ms, after, 400ms, early)
   expect opacities(plan, "note", [0s, 50ms, 100ms]) == [0.5, 0.75, 1.0]
@@ -53,7 +48,7 @@ test "a box that's caught appearing early goes on as the redirect's options say"
 }
 
 test "a box that has appeared early leaves like any other" {
-  plan = swap([], [note()]).redirect(150ms, tall_rows("milk eggs"), 400ms, early)
+  plan = swap_rows([], [note()], early).redirect(150ms, tall_rows("milk eggs"), 400ms, early)
   expect drawn(plan, 0s) == ["eggs", "note", "milk"]
   expect opacities(plan, "note", [0s, 50ms, 100ms]) == [1.0, 0.5, 0.0]
   expect tops(plan, 250ms) == [10, 30] and pose(plan, "milk", 250ms).is_lifted

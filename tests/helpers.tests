@@ -33,3 +33,18 @@ pub fn rows(keys: Str) -> List<Item> {
 pub fn tall_rows(keys: Str, parent: Text? = none) -> List<Item> {
   rows(keys).map(row => box(row.key, 0, row.rect.top * 4, 300, 40, parent))
 }
+
+// Two rows change places in 400 ms. Halfway through the moves both are at 20, and milk is lifted.
+// Each layout's other boxes are listed after them.
+pub fn swap_rows(before: [Item], after: [Item], options: Options = Options {}) -> Plan {
+  relayout.plan(tall_rows("milk eggs") + before, tall_rows("eggs milk") + after, 400ms, options)
+}
+
+// Nests a whole layout in a new box.
+pub fn nested(layout: [Item], key: Text, rect: Rect) -> List<Item> {
+  [Item { key, rect }] + layout.map(item => Item { ..item, parent: item.parent else key })
+}
+
+// Adds a tile that's far from the rest. It has no reason to wait, so giving it two places makes
+// sure that something moves, and shows how far the first wave has gone.
+pub fn with_pacer(layout: [Item], x: Int) -> List<Item> { layout + [tile("pacer", x, 9000)] }

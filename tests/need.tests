@@ -2,20 +2,14 @@
 
 import random
 import relayout { Item, Options, Rect }
-import ./helpers { box, pose, tile }
+import ./helpers { box, pose, tile, with_pacer }
 import ./model { Move, coverings, find, is_bent, meet, moves, must_keep_apart }
 import ./runs { Run }
 import ./samples { Kind, sample }
 
-// Plans the change with one more box, far from the rest, which has no reason to wait. Returns the
-// boxes that haven't set out when that one is well on its way.
+// Returns the boxes that haven't set out when a pacer is well on its way.
 fn delayed(before: [Item], after: [Item], options: Options) -> List<Text> {
-  plan = relayout.plan(
-    before + [tile("pacer", 0, 9000)],
-    after + [tile("pacer", 900, 9000)],
-    1s,
-    options,
-  )
+  plan = relayout.plan(with_pacer(before, 0), with_pacer(after, 900), 1s, options)
   var time = 0s
   while pose(plan, "pacer", time).rect.left < 450 { time += 1ms }
   moves(before, after)

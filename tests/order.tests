@@ -4,7 +4,7 @@
 
 import random
 import relayout { Item, Options, Plan }
-import ./helpers { box, drawn, early, pose, tile }
+import ./helpers { box, drawn, early, pose, tile, with_pacer }
 import ./model { bonds_in, coverings, coverings_from, find, holders, path }
 import ./runs { Run, early_runs, first_run, redirects }
 import ./samples { Kind, sample }
@@ -96,7 +96,7 @@ test "lifts keep a box above an old parent too, unless that has to give way" (
     (before, after) = sample(kind, edit rng)
 
     // If nothing moved, there would be no time between the two layouts' orders.
-    plan = relayout.plan(before + [tile("pacer", 0, 9000)], after + [tile("pacer", 9, 9000)], 1s)
+    plan = relayout.plan(with_pacer(before, 0), with_pacer(after, 9), 1s)
     order = drawn(plan, 500ms)
     for (upper, lower) in binding(before, after) {
       if order.find(upper) is some(own) and order.find(lower) is some(theirs) {
@@ -228,9 +228,9 @@ test "a box that enters far from the rest changes nothing for them by being earl
     (some_before, some_after) = pinned(kind, edit rng)
     entering = some_after.filter(item => find(some_before, item.key) is none)
 
-    // The note is the only box that enters, and the pacer makes sure that something moves.
-    before = some_before + entering + [tile("pacer", 0, 8000)]
-    after = some_after + [tile("pacer", 9, 8000), tile("note", 0, 9000)]
+    // The note is the only box that enters.
+    before = with_pacer(some_before + entering, 0)
+    after = with_pacer(some_after, 9) + [tile("note", 0, 8000)]
     (plan, usual) = (relayout.plan(before, after, 1s, early), relayout.plan(before, after, 1s))
     expect plan.lifted() == usual.lifted()
     expect drawn(plan, 500ms).filter(key => key != "note") == drawn(usual, 500ms)

@@ -1,6 +1,6 @@
 import random
 import relayout { Item, Plan, Rect }
-import ./helpers { box, corner, pose, tile }
+import ./helpers { box, corner, nested, pose, tile }
 import ./model { is_always_inside, is_within, moves }
 import ./samples { Kind, sample }
 
@@ -62,11 +62,6 @@ test "a pane holds a box in, even if the box's carrier is in it in only one layo
   )
 
   expect corner(plan, "tag", 500ms) == (50, 11)
-}
-
-// Nests a whole layout in a new box.
-fn nested(layout: [Item], key: Text, rect: Rect) -> List<Item> {
-  [Item { key, rect }] + layout.map(item => Item { ..item, parent: item.parent else key })
 }
 
 fn far_and_wide() -> Rect { Rect(-1000, -1000, 2000, 2000) }

@@ -2,7 +2,7 @@
 
 import random
 import relayout { Item, Plan }
-import ./helpers { corner, drawn, pose, tile }
+import ./helpers { corner, drawn, pose, tile, with_pacer }
 import ./model { collisions, find, is_always_inside, is_within, moves, path }
 import ./rules { expect_no_jumps, expect_pair, expect_shows, expect_stays_inside }
 import ./runs { Run, early_runs, first_run, redirects }
@@ -130,9 +130,6 @@ test "if the picture is opaque and has no lifts, boxes go the way that they woul
     }
   }
 }
-
-// Far from the rest, it slides by as much as the moves have gone.
-fn with_pacer(layout: [Item], x: Int) -> List<Item> { layout + [tile("pacer", x, 9000)] }
 
 test "if no straight moves would collide, none is delayed or bent, whatever is lifted already" (
   seed: u32,

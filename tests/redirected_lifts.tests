@@ -1,5 +1,5 @@
 import relayout { Item, Plan }
-import ./helpers { box, corner, drawn, pose, tall_rows, tile }
+import ./helpers { box, corner, drawn, pose, swap_rows, tall_rows, tile }
 import ./model { share_area }
 
 fn marked(plan: Plan, time: Duration) -> List<Text> {
@@ -10,13 +10,8 @@ fn tops(plan: Plan, time: Duration) -> List<(Text, Int)> {
   plan.frame(time).map(each => (each.key, Int(each.rect.top)))
 }
 
-// Halfway through, both rows are at 20, and milk is lifted.
-fn swapping(others: [Item] = []) -> Plan {
-  relayout.plan(tall_rows("milk eggs") + others, tall_rows("eggs milk") + others, 400ms)
-}
-
 test "a lifted row that's sent back stays above the one that it was passing" {
-  plan = swapping().redirect(200ms, tall_rows("milk eggs"), 400ms)
+  plan = swap_rows([], []).redirect(200ms, tall_rows("milk eggs"), 400ms)
   expect tops(plan, 0s) == [("eggs", 20), ("milk", 20)] and marked(plan, 0s) == ["milk"]
   expect tops(plan, 200ms) == [("eggs", 30), ("milk", 10)] and marked(plan, 200ms) == ["milk"]
   expect tops(plan, 400ms) == [("milk", 0), ("eggs", 40)] and marked(plan, 400ms).is_empty()
@@ -24,7 +19,7 @@ test "a lifted row that's sent back stays above the one that it was passing" {
 }
 
 test "a lift lasts through the exits and the moves" {
-  first = relayout.plan(tall_rows("milk eggs"), tall_rows("eggs milk tea"), 400ms)
+  first = swap_rows([], [box("tea", 0, 80, 300, 40)])
   plan = first.redirect(150ms, tall_rows("milk"), 400ms)
   expect plan.pose("tea", each(0s, 400ms)) is none
   expect tops(plan, 50ms) == [("eggs", 20), ("milk", 20)] and marked(plan, 50ms) == ["milk"]
@@ -61,13 +56,14 @@ test "it doesn't rise until the exits are over" {
 }
 
 test "a lifted box that leaves is lifted until it has faded out" {
-  plan = swapping().redirect(200ms, tall_rows("eggs"), 400ms)
+  plan = swap_rows([], []).redirect(200ms, tall_rows("eggs"), 400ms)
   expect marked(plan, 99ms) == ["milk"] and not pose(plan, "milk", 100ms).is_lifted
   expect plan.lifted() == ["milk"]
 }
 
 test "a lifted box that stands still stays lifted, with what comes to be nested in it" {
-  first = swapping([tile("pin", 0, 500)])
+  still = [tile("pin", 0, 500)]
+  first = swap_rows(still, still)
   after = [box("milk", 0, 20, 300, 40), tile("pin", 0, 500, "milk"), box("eggs", 0, 90, 300, 40)]
   plan = first.redirect(200ms, after, 400ms)
   expect marked(plan, 0s) == ["milk"] and marked(plan, 399ms) == ["milk", "pin"]
@@ -75,14 +71,16 @@ test "a lifted box that stands still stays lifted, with what comes to be nested 
 }
 
 test "if nothing moves, a lift ends with the exits, and takes nothing along" {
-  first = swapping([tile("pin", 0, 500)])
+  still = [tile("pin", 0, 500)]
+  first = swap_rows(still, still)
   plan = first.redirect(200ms, [box("milk", 0, 20, 300, 40), tile("pin", 0, 500, "milk")], 400ms)
   expect marked(plan, 399ms) == ["milk"] and marked(plan, 400ms).is_empty()
   expect plan.lifted() == ["milk"]
 }
 
 test "nothing is lifted, delayed or bent for a box that's lifted already" {
-  first = swapping([box("tea", 0, 100, 300, 40)])
+  still = [box("tea", 0, 100, 300, 40)]
+  first = swap_rows(still, still)
   milk_top = each(20, 100)
   after = [box("milk", 0, milk_top, 300, 40), box("tea", 0, -100, 300, 40)]
   plan = first.redirect(200ms, after, 400ms)

@@ -1,5 +1,5 @@
 import relayout { BadDuration, BadLayout, Item, Options, Plan }
-import ./helpers { box, corner, drawn, pose, tall_rows, tile }
+import ./helpers { box, corner, drawn, pose, swap_rows, tall_rows, tile }
 
 test "a box that's called back keeps its opacity as it moves, and then fades up" {
   first = relayout.plan([box("a", 0, 0, 40, 40)], [], 400ms)
@@ -30,15 +30,13 @@ test "a box that the new plan lifts isn't lifted at its start" {
   for n in 0..=40 { expect pose(plan, "b", n * 10ms).rect == b.rect }
 }
 
-fn swap_and_add() -> Plan {
-  relayout.plan(tall_rows("milk eggs"), tall_rows("eggs milk tea"), 400ms)
-}
+fn tea() -> Item { box("tea", 0, 80, 300, 40) }
 
 test "redirecting at either end of a plan is planning from that layout" {
   (time, shown) =
     each((-1ms, "milk eggs"), (0s, "milk eggs"), (400ms, "eggs milk tea"), (1s, "eggs milk tea"))
 
-  plan = swap_and_add().redirect(time, tall_rows("tea"), 400ms)
+  plan = swap_rows([], [tea()]).redirect(time, tall_rows("tea"), 400ms)
   direct = relayout.plan(tall_rows(shown), tall_rows("tea"), 400ms)
   for n in -1..=401 {
     for key in ["milk", "eggs", "tea"] {
@@ -48,18 +46,19 @@ test "redirecting at either end of a plan is planning from that layout" {
 }
 
 test "a redirect is refused for a bad layout or duration" {
-  expect swap_and_add().redirect(150ms, tall_rows("tea tea"), 400ms) fails BadLayout {
+  expect swap_rows([], [tea()]).redirect(150ms, tall_rows("tea tea"), 400ms) fails BadLayout {
     side: :after,
     key: "tea",
     fault: :duplicate_key,
   }
 
-  expect swap_and_add().redirect(150ms, tall_rows("tea"), each(0s, -1ms)) fails BadDuration { .. }
+  expect swap_rows([], [tea()])
+    .redirect(150ms, tall_rows("tea"), each(0s, -1ms)) fails BadDuration { .. }
 }
 
 test "a box that isn't in the picture is forgotten, and enters like any other" {
-  expect swap_and_add().redirect(150ms, tall_rows("milk"), 400ms).pose("tea", 0s) is none
-  plan = swap_and_add().redirect(150ms, tall_rows("tea"), 400ms)
+  expect swap_rows([], [tea()]).redirect(150ms, tall_rows("milk"), 400ms).pose("tea", 0s) is none
+  plan = swap_rows([], [tea()]).redirect(150ms, tall_rows("tea"), 400ms)
   expect corner(plan, "tea", 0s) == (0, 0) and pose(plan, "tea", 200ms).opacity == 0.0
   expect pose(plan, "tea", 300ms).opacity == 0.5
 }

@@ -3,7 +3,7 @@
 
 import random
 import relayout { Item, Options, Plan, Pose, Rect }
-import ./helpers { box, pose }
+import ./helpers { box, nested, pose }
 import ./model { are_strangers, find, is_inside, is_within, moves, share_area }
 import ./samples { Kind, board, clutter, sample, thicket }
 
@@ -156,12 +156,6 @@ test "no box goes most of its way in one frame, however far another goes" (seed:
   }
 }
 
-// Nests a whole layout in a window.
-fn windowed(layout: [Item], window: Rect) -> List<Item> {
-  [Item { key: "window", rect: window }]
-    + layout.map(item => Item { ..item, parent: item.parent else "window" })
-}
-
 test "a box that starts and ends on screen stays there, whatever lies between it and the window" (
   seed: u32,
   kind: Kind,
@@ -172,7 +166,8 @@ test "a box that starts and ends on screen stays there, whatever lies between it
     (old_window, new_window) =
       (Rect(0, 0, rng.between(50, 80), 64), Rect(0, 0, rng.between(50, 80), 64))
     screen = Rect(0, 0, max(old_window.right, new_window.right), 64)
-    plan = relayout.plan(windowed(before, old_window), windowed(after, new_window), 1s)
+    plan =
+      relayout.plan(nested(before, "window", old_window), nested(after, "window", new_window), 1s)
     for move in moves(before, after) {
       if is_within(move.from, old_window) and is_within(move.to, new_window) {
         for n in 0..=50 {
