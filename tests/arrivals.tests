@@ -2,9 +2,9 @@
 
 import random
 import relayout { Item, Options, Plan, Pose }
+import ./checks { expect_no_jumps, expect_shows }
 import ./helpers { box, corner, early, tall_rows }
 import ./model { find, path }
-import ./rules { expect_no_jumps, expect_shows }
 import ./samples { Kind, layout_of }
 
 // Redirects every 100 ms for a minute, and returns a frame for each 20 ms from `start` on. The

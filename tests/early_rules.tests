@@ -2,12 +2,12 @@
 
 import random
 import relayout { Item, Options, Plan, Rect }
+import ./checks { expect_no_jumps }
 import ./helpers { drawn, early, pose }
 import ./model {
-  Move, bonds_in, coverings, coverings_from, find, holders, is_inside, meet, moves, must_keep_apart,
+  Move, bonds_in, coverings, coverings_from, eased, find, holders, is_inside, meet, moves,
+  must_keep_apart,
 }
-import ./redirect_rules { eased }
-import ./rules { expect_no_jumps }
 import ./runs { Run, crowded, early_runs, redirects }
 import ./samples { Kind, layout_of, sample }
 

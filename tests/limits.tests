@@ -1,8 +1,8 @@
 // Shows the limits that README.md lists. A change that overcomes one should update both.
 
 import relayout { Item, Plan }
+import ./checks { expect_shows }
 import ./helpers { box, corner, drawn, early, pose, tall_rows, tile }
-import ./rules { expect_shows }
 
 fn with_bar(keys: Str, width: Int) -> List<Item> {
   tall_rows(keys) + [box("bar", 400, 0, width, 10)]

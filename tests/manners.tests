@@ -5,6 +5,7 @@ import random
 import relayout { Item, Plan, Rect }
 import ./helpers { box, corner, pose }
 import ./model { coverings, find, is_bent, is_inside, moves }
+import ./runs { Run }
 import ./samples { Kind, sample }
 
 fn planned(seed: u32, kind: Kind) -> (List<Item>, List<Item>, Plan) {
@@ -28,9 +29,7 @@ test "boxes fade where they stand, and moves and lifts come between the fades" (
   leaving = before.filter(item => find(after, item.key) is none)
   entering = after.filter(item => find(before, item.key) is none)
   all = moves(before, after)
-  (exits, entrances) = (Int(not leaving.is_empty()), Int(not entering.is_empty()))
-  total = max(exits + 3 * Int(all.any(move => move.from != move.to)) + entrances, 1)
-  (start, end) = (1s * exits / total, 1s * (total - entrances) / total)
+  (start, end) = Run.between(before, after).moving()
   for n in 0..=100 {
     time = n * 10ms
     for item in leaving {

@@ -152,3 +152,11 @@ pub fn is_bent(plan: Plan, move: Move) -> Bool {
 
   false
 }
+
+// How far along a stage is, once it's eased.
+pub fn eased(time: Duration, start: Duration, end: Duration) -> F64 {
+  if time <= 0s or time < start { return 0.0 }
+  if time >= end { return 1.0 }
+  part = (time - start).float_seconds() / (end - start).float_seconds()
+  part * part * (3.0 - 2.0 * part)
+}

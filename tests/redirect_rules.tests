@@ -2,38 +2,22 @@
 
 import random
 import relayout { Item, Plan }
+import ./checks { expect_frames, expect_no_jumps }
 import ./helpers { corner, drawn, pose, tile, with_pacer }
-import ./model { collisions, find, is_always_inside, is_within, moves, path }
-import ./rules { expect_no_jumps, expect_pair, expect_shows, expect_stays_inside }
+import ./model { collisions, eased, find, is_always_inside, is_within, moves, path }
 import ./runs { Run, early_runs, first_run, redirects }
 import ./samples { Kind, layout_of }
 
 const times: List<Duration> = List.filled_by(41, n => n * 25ms)
 
-fn expect_rules(runs: [Run]) {
-  for run in runs {
-    expect run.plan.frame(0s) == run.picture
-    expect_shows(run.plan.frame(1s), run.after)
-    expect drawn(run.plan, 1s)
-      == run.after.map(item => item.key).sorted_by(key => path(run.after, key))
-    for time in times {
-      frame = run.plan.frame(time)
-      for i, upper in frame {
-        old_rect = find(run.before, upper.key)?.rect
-        if old_rect == find(run.after, upper.key)?.rect { expect upper.rect == old_rect }
-        expect_stays_inside(run.before, run.after, frame, upper)
-        for lower in frame[..i] { expect_pair(run.before, run.after, lower, upper) }
-      }
-    }
-  }
-}
-
 test "a redirect goes from the picture to the new layout, and keeps boxes apart" (
   seed: u32,
   kind: Kind,
 ) {
-  expect_rules(redirects(seed, kind))
-  expect_rules(early_runs(seed, kind))
+  for run in redirects(seed, kind) + early_runs(seed, kind) {
+    expect run.plan.frame(0s) == run.picture
+    expect_frames(run.plan, run.before, run.after, 40)
+  }
 }
 
 test "the picture's order and marks last until the exits are over" (seed: u32, kind: Kind) {
@@ -44,14 +28,6 @@ test "the picture's order and marks last until the exits are over" (seed: u32, k
         == run.picture.map(each => (each.key, each.rect, each.level, each.is_lifted))
     }
   }
-}
-
-// How far along a stage is, once it's eased.
-pub fn eased(time: Duration, start: Duration, end: Duration) -> F64 {
-  if time <= 0s or time < start { return 0.0 }
-  if time >= end { return 1.0 }
-  part = (time - start).float_seconds() / (end - start).float_seconds()
-  part * part * (3.0 - 2.0 * part)
 }
 
 test "fades go on from the picture, in the exits and the entrances" (seed: u32, kind: Kind) {
