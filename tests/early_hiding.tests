@@ -2,8 +2,8 @@
 
 import relayout { Item, Options, Plan }
 import ./helpers { box, corner, drawn, early, pose, tall_rows, tile }
-import ./runs { crowded, early_runs }
 import ./samples { Kind }
+import ./steps { crowded, early_steps }
 
 // A card goes from R, or from on top of R, to L. Some boxes enter there, listed after it.
 fn card_to_left(from: Text?, entering: [Item], options: Options = early) -> Plan {
@@ -57,11 +57,11 @@ test "early entrances put no box behind an old parent, or behind what it lies on
   seed: u32,
   kind: Kind,
 ) {
-  for run in early_runs(seed, kind) + [crowded(seed, kind)] {
-    (start, end) = run.moving()
+  for step in early_steps(seed, kind) + [crowded(seed, kind)] {
+    (start, end) = step.moving()
     if start == end { continue }
-    (order, usual) = (drawn(run.plan, end - 1us), drawn(run.usual, end - 1us))
-    for (upper, lower) in run.old_parents() + run.lying() {
+    (order, usual) = (drawn(step.plan, end - 1us), drawn(step.usual, end - 1us))
+    for (upper, lower) in step.old_parents() + step.lying() {
       if usual.find(upper) is some(place) and usual[..place].has(lower) {
         expect order[..order.find(upper) else panic("a box is missing")].has(lower)
       }

@@ -8,8 +8,8 @@ import ./model {
   Move, bonds_in, coverings, coverings_from, eased, find, holders, is_inside, meet, moves,
   must_keep_apart,
 }
-import ./runs { Run, crowded, early_runs, redirects }
 import ./samples { Kind, layout_of, sample }
+import ./steps { Step, crowded, early_steps, redirects }
 
 fn expect_only_sooner(plan: Plan, usual: Plan, boxes: [Item]) {
   for item in boxes {
@@ -42,20 +42,21 @@ test "the option moves no box, and makes none fainter" (seed: u32, kind: Kind, o
 
 test "the option changes nothing at all if nothing moves" (seed: u32, kind: Kind) {
   var rng = random.new(seed)
-  for run in early_runs(seed, kind) {
+  for step in early_steps(seed, kind) {
     time = rng.below(1000) * 1ms
-    picture = run.redirect(time, []).before
+    picture = step.redirect(time, []).before
     after = layout_of(kind, edit rng, picture)
       .map(item => Item { ..item, rect: find(picture, item.key)?.rect else item.rect })
 
-    (plan, usual) = (run.plan.redirect(time, after, 1s, early), run.plan.redirect(time, after, 1s))
+    (plan, usual) =
+      (step.plan.redirect(time, after, 1s, early), step.plan.redirect(time, after, 1s))
     expect plan.lifted() == usual.lifted()
     for n in 0..=40 { expect plan.frame(n * 25ms) == usual.frame(n * 25ms) }
   }
 }
 
 // Works back from the first moment when the box is opaque.
-fn Run.fade_start(self, key: Str) -> Duration {
+fn Step.fade_start(self, key: Str) -> Duration {
   end = 1s.micros().partition_point(micros => pose(@plan, key, micros * 1us).opacity < 1.0)
   end * 1us - (@playing_time() - @moving().1)
 }
@@ -64,17 +65,17 @@ test "each fade takes as long as the entrances and eases as they do, and nothing
   seed: u32,
   kind: Kind,
 ) {
-  for run in early_runs(seed, kind) {
-    (exits_end, moves_end) = run.moving()
-    for item in run.after {
-      first = run.start(item.key)?.opacity else 0.0
+  for step in early_steps(seed, kind) {
+    (exits_end, moves_end) = step.moving()
+    for item in step.after {
+      first = step.start(item.key)?.opacity else 0.0
       if first == 1.0 { continue }
-      start = run.fade_start(item.key)
+      start = step.fade_start(item.key)
       expect exits_end <= start <= moves_end and (first == 0.0 or start == exits_end)
-      expect_no_jumps(run.plan, item.key)
+      expect_no_jumps(step.plan, item.key)
       for n in 0..=40 {
-        done = eased(n * 25ms, start, start + (run.playing_time() - moves_end))
-        expect (pose(run.plan, item.key, n * 25ms).opacity - first - (1.0 - first) * done).abs()
+        done = eased(n * 25ms, start, start + (step.playing_time() - moves_end))
+        expect (pose(step.plan, item.key, n * 25ms).opacity - first - (1.0 - first) * done).abs()
           < 0.00001
       }
     }
@@ -92,13 +93,13 @@ fn is_on(rect: Rect, place: Rect) -> Bool {
 }
 
 // Whether a box crosses a new one's place within the microsecond after this time.
-fn Run.cuts_corner(self, key: Text, new: Item, time: Duration) -> Bool {
-  step = Move { key, from: pose(@plan, key, time).rect, to: pose(@plan, key, time + 1us).rect }
-  meet(step, Move { key: new.key, from: new.rect, to: new.rect })
+fn Step.cuts_corner(self, key: Text, new: Item, time: Duration) -> Bool {
+  move = Move { key, from: pose(@plan, key, time).rect, to: pose(@plan, key, time + 1us).rect }
+  meet(move, Move { key: new.key, from: new.rect, to: new.rect })
 }
 
 // Whether a moving box is at a new one's place, with no lift or relation to excuse that.
-fn Run.is_blocked(self, new: Item, time: Duration) -> Bool {
+fn Step.is_blocked(self, new: Item, time: Duration) -> Bool {
   lifted = @plan.lifted()
   is_lifted = lifted.any(key => is_inside(@after, new.key, key))
     or coverings(@after, @after)
@@ -115,7 +116,7 @@ fn Run.is_blocked(self, new: Item, time: Duration) -> Bool {
 
 // Whether showing a new box too would undo the order that some others have with the option off.
 // Either it would close a circle, or it would lift a box that another lies on.
-fn Run.would_hide(self, new: Text) -> Bool {
+fn Step.would_hide(self, new: Text) -> Bool {
   time = @moving().1 - 1us
   (seen, usual) = (drawn(@plan, time) + [new], drawn(@usual, time))
   (lying, lifted) = (@lying(), @plan.lifted())
@@ -132,23 +133,23 @@ fn Run.would_hide(self, new: Text) -> Bool {
     }))
 }
 
-fn expect_waits(runs: [Run]) {
-  for run in runs {
-    (exits_end, moves_end) = run.moving()
-    for new in run.after.filter(item => run.start(item.key) is none) {
+fn expect_waits(steps: [Step]) {
+  for step in steps {
+    (exits_end, moves_end) = step.moving()
+    for new in step.after.filter(item => step.start(item.key) is none) {
       var earliest = exits_end
-      for outer in run.after.filter(item => is_inside(run.after, new.key, item.key)) {
-        if run.start(outer.key) is some(first) {
+      for outer in step.after.filter(item => is_inside(step.after, new.key, item.key)) {
+        if step.start(outer.key) is some(first) {
           if first.rect != outer.rect { earliest = moves_end }
         } else {
-          earliest = max(earliest, run.fade_start(outer.key))
+          earliest = max(earliest, step.fade_start(outer.key))
         }
       }
 
-      start = run.fade_start(new.key)
+      start = step.fade_start(new.key)
       expect start == earliest
-        or (start > earliest and run.is_blocked(new, start - 1us))
-        or (start == moves_end and run.would_hide(new.key))
+        or (start > earliest and step.is_blocked(new, start - 1us))
+        or (start == moves_end and step.would_hide(new.key))
     }
   }
 }
@@ -157,7 +158,7 @@ test "a new box waits only for what holds it, for its place to clear, or so as n
   seed: u32,
   kind: Kind,
 ) {
-  expect_waits(early_runs(seed, kind) + [crowded(seed, kind)])
+  expect_waits(early_steps(seed, kind) + [crowded(seed, kind)])
 }
 
 test "so it does if a box cuts its corner between two microseconds" {

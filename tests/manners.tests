@@ -5,8 +5,8 @@ import random
 import relayout { Item, Plan, Rect }
 import ./helpers { box, corner, pose }
 import ./model { coverings, find, is_bent, is_inside, moves }
-import ./runs { Run }
 import ./samples { Kind, sample }
+import ./steps { Step }
 
 fn planned(seed: u32, kind: Kind) -> (List<Item>, List<Item>, Plan) {
   var rng = random.new(seed)
@@ -29,7 +29,7 @@ test "boxes fade where they stand, and moves and lifts come between the fades" (
   leaving = before.filter(item => find(after, item.key) is none)
   entering = after.filter(item => find(before, item.key) is none)
   all = moves(before, after)
-  (start, end) = Run.between(before, after).moving()
+  (start, end) = Step.between(before, after).moving()
   for n in 0..=100 {
     time = n * 10ms
     for item in leaving {

@@ -4,8 +4,8 @@ import random
 import relayout { Item, Options, Rect }
 import ./helpers { box, pose, tile, with_pacer }
 import ./model { Move, coverings, find, is_bent, meet, moves, must_keep_apart }
-import ./runs { Run }
 import ./samples { Kind, sample }
+import ./steps { Step }
 
 // Returns the boxes that haven't set out when a pacer is well on its way.
 fn delayed(before: [Item], after: [Item], options: Options) -> List<Text> {
@@ -55,9 +55,9 @@ test "a box with a free way goes straight, and is lifted only to stay above what
 ) {
   var rng = random.new(seed)
   (before, after) = sample(kind, edit rng)
-  run = Run.between(before, after, options)
-  plan = run.plan
-  pairs = coverings(before, after) + run.early_coverings()
+  step = Step.between(before, after, options)
+  plan = step.plan
+  pairs = coverings(before, after) + step.early_coverings()
   for move in moves(before, after) {
     if has_free_way(before, after, move.key) { expect not is_bent(plan, move) }
     if has_free_way(before, after, move.key, pairs) { expect not plan.lifted().has(move.key) }

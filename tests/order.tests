@@ -6,8 +6,8 @@ import random
 import relayout { Item, Options, Plan }
 import ./helpers { box, drawn, early, pose, tile, with_pacer }
 import ./model { bonds_in, coverings, coverings_from, find, holders, path }
-import ./runs { Run, early_runs, first_run, redirects }
 import ./samples { Kind, sample }
+import ./steps { Step, early_steps, first_step, redirects }
 
 // Nests boxes at random. Most keep the parent that they had in `earlier`, and a few are left out.
 // The boxes in each lane lie on one another.
@@ -120,7 +120,7 @@ test "only a lifted box comes above a dialog that's on top in both layouts" (
   }
 }
 
-fn Run.binding(self) -> List<(Text, Text)> {
+fn Step.binding(self) -> List<(Text, Text)> {
   covers = coverings_from(drawn(@plan, 0s), @before, @after) + @early_coverings()
 
   // Those that the new layout lacks are taken from the top of the picture down.
@@ -133,14 +133,14 @@ fn expect_redirected_order(seed: u32, options: Options = Options {}) {
   var rng = random.new(seed)
   for lane_count in [1, 4, 12] {
     before = forest(edit rng, [], lane_count)
-    var run = Run.between(before, forest(edit rng, before, lane_count), options)
-    for step in 1..=6 {
-      next = forest(edit rng, run.after, lane_count)
-        .map(item => { tile(item.key, step * 1000, item.rect.top, item.parent) })
+    var step = Step.between(before, forest(edit rng, before, lane_count), options)
+    for n in 1..=6 {
+      next = forest(edit rng, step.after, lane_count)
+        .map(item => { tile(item.key, n * 1000, item.rect.top, item.parent) })
 
-      run = run.redirect(rng.below(900) * 1ms, next)
-      expect run.plan.lifted().is_empty()
-      expect_order(run.plan, run.playing_time() / 2, run.binding())
+      step = step.redirect(rng.below(900) * 1ms, next)
+      expect step.plan.lifted().is_empty()
+      expect_order(step.plan, step.playing_time() / 2, step.binding())
     }
   }
 }
@@ -157,12 +157,12 @@ test "so they do if two boxes that fade out are each other's old parents" {
   expect_redirected_order(2643780842)
 }
 
-fn expect_bonds(runs: [Run]) {
-  for run in runs {
-    (start, end) = run.moving()
+fn expect_bonds(steps: [Step]) {
+  for step in steps {
+    (start, end) = step.moving()
     if start == end { continue }
-    frame = run.plan.frame((start + end) / 2)
-    bonds = run.binding()
+    frame = step.plan.frame((start + end) / 2)
+    bonds = step.binding()
     for i, upper in frame {
       under = holders(bonds, upper.key)
       expect not frame[i + 1..].any(each => under.has(each.key))
@@ -176,15 +176,15 @@ test "a redirected box is above all that it's bound to be, and is lifted with th
   kind: Kind,
 ) {
   expect_bonds(redirects(seed, kind))
-  expect_bonds(early_runs(seed, kind))
+  expect_bonds(early_steps(seed, kind))
 }
 
-fn expect_still_lifts(runs: [Run]) {
-  for run in runs {
-    lifted = run.plan.lifted()
-    bonds = run.binding() + run.old_parents()
-    for each in run.picture {
-      if find(run.after, each.key)?.rect == each.rect and lifted.has(each.key) {
+fn expect_still_lifts(steps: [Step]) {
+  for step in steps {
+    lifted = step.plan.lifted()
+    bonds = step.binding() + step.old_parents()
+    for each in step.picture {
+      if find(step.after, each.key)?.rect == each.rect and lifted.has(each.key) {
         expect each.is_lifted
           or holders(bonds, each.key).any(key => key != each.key and lifted.has(key))
       }
@@ -196,7 +196,7 @@ test "a redirected box that stands still is lifted only if it was, or along with
   seed: u32,
   kind: Kind,
 ) {
-  expect_still_lifts(redirects(seed, kind) + early_runs(seed, kind))
+  expect_still_lifts(redirects(seed, kind) + early_steps(seed, kind))
 }
 
 // Returns two layouts with some pins that stand still, and are at the top or the bottom of each.
@@ -215,7 +215,7 @@ test "so it is with early entrances if it changes its place in the order" (seed:
   var rng = random.new(seed)
   for _ in 0..10 {
     (before, after) = pinned(kind, edit rng)
-    expect_still_lifts([Run.between(before, after + [tile("note", 0, 9000)], early)])
+    expect_still_lifts([Step.between(before, after + [tile("note", 0, 9000)], early)])
   }
 }
 
@@ -238,29 +238,29 @@ test "a box that enters far from the rest changes nothing for them by being earl
 }
 
 test "a new box is lifted only along with another" (seed: u32, kind: Kind) {
-  for run in early_runs(seed, kind) {
-    lifted = run.plan.lifted()
-    bonds = run.binding()
-    for key in lifted.filter(each => run.start(each) is none) {
+  for step in early_steps(seed, kind) {
+    lifted = step.plan.lifted()
+    bonds = step.binding()
+    for key in lifted.filter(each => step.start(each) is none) {
       expect holders(bonds, key).any(lower => lifted.has(lower))
     }
   }
 }
 
 // Returns a plan between two layouts and some redirects, with early entrances and without.
-fn all_runs(seed: u32, kind: Kind) -> List<Run> {
+fn all_steps(seed: u32, kind: Kind) -> List<Step> {
   var rng = random.new(seed)
-  redirects(seed, kind) + early_runs(seed, kind) + [first_run(kind, edit rng)]
+  redirects(seed, kind) + early_steps(seed, kind) + [first_step(kind, edit rng)]
 }
 
-fn expect_on_top(runs: [Run]) {
-  for run in runs {
-    (start, end) = run.moving()
+fn expect_on_top(steps: [Step]) {
+  for step in steps {
+    (start, end) = step.moving()
     if start == end { continue }
-    lifted = run.plan.lifted()
-    bonds = run.binding() + run.kept_pairs(drawn(run.plan, end - 1us))
-    for (upper, lower) in run.lying() {
-      expect pose(run.plan, upper, end - 1us).level > pose(run.plan, lower, end - 1us).level
+    lifted = step.plan.lifted()
+    bonds = step.binding() + step.kept_pairs(drawn(step.plan, end - 1us))
+    for (upper, lower) in step.lying() {
+      expect pose(step.plan, upper, end - 1us).level > pose(step.plan, lower, end - 1us).level
         or (lifted.has(lower) and not lifted.has(upper))
         or holders(bonds, lower).has(upper)
     }
@@ -271,27 +271,27 @@ test "a box drops behind what it lies on only for a lift, or a chain of boxes th
   seed: u32,
   kind: Kind,
 ) {
-  expect_on_top(all_runs(seed, kind))
+  expect_on_top(all_steps(seed, kind))
 }
 
 test "that chain may have a box whose old parent could have given way" {
-  expect_on_top(all_runs(2529169547, :thicket))
+  expect_on_top(all_steps(2529169547, :thicket))
 }
 
 test "what a box lies on never changes the order of two that overlap in the new layout" (
   seed: u32,
   kind: Kind,
 ) {
-  for run in all_runs(seed, kind) {
-    (start, end) = run.moving()
+  for step in all_steps(seed, kind) {
+    (start, end) = step.moving()
     if start == end { continue }
-    ground = run.plan.frame(end - 1us).filter(each => not each.is_lifted).map(each => each.key)
-    bonds = run.binding()
+    ground = step.plan.frame(end - 1us).filter(each => not each.is_lifted).map(each => each.key)
+    bonds = step.binding()
     under = Map.of(ground, key => (key, holders(bonds, key)))
     for i, upper in ground {
-      for lower in ground[..i].filter(each => run.overlap_at_end(upper, each)) {
-        expect path(run.after, upper) > path(run.after, lower)
-          or is_held_up(under, run.plan, upper, lower)
+      for lower in ground[..i].filter(each => step.overlap_at_end(upper, each)) {
+        expect path(step.after, upper) > path(step.after, lower)
+          or is_held_up(under, step.plan, upper, lower)
       }
     }
   }
