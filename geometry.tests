@@ -41,7 +41,7 @@ fn scaled(numbers: [Small; 4]) -> Rect {
   Rect(numbers[0] * 1024, numbers[1] * 1024, numbers[2] * 1024, numbers[3] * 1024)
 }
 
-test "working it out agrees with watching the slides" (rects: [[Small; 4]; 4]) {
+test "whether two slides stay apart agrees with watching them" (rects: [[Small; 4]; 4]) {
   a = Slide { from: scaled(rects[0]), to: scaled(rects[1]) }
   b = Slide { from: scaled(rects[2]), to: scaled(rects[3]) }
   var has_met = false

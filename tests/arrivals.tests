@@ -40,7 +40,7 @@ test "a removed row goes, and the rest follow" {
   }
 }
 
-test "it goes, and a note appears, even if the rest keep changing places" {
+test "a removed row goes and a note appears, even if the other rows keep changing places" {
   frames = frames_from(3s, 600ms, early, n => {
     if n == 0 { tall_rows("a b c d") } else { with_note(["d c b", "b c d"][n % 2]) }
   })
@@ -129,7 +129,7 @@ test "redirects that come at once don't hurry a plan" {
   expect arrivals(each(0s, -1s), 50).all(ms => ms == 400)
 }
 
-test "nor do those in which nothing happens" {
+test "redirects in which nothing happens don't hurry a later plan" {
   var plan = relayout.plan(sent(0), sent(0), 400ms)
   for _ in 0..50 {
     expect arrival(plan.redirect(100ms, sent(1), 400ms)) == 400

@@ -8,7 +8,7 @@ test "a box turns a corner to get around one that stands still" {
   expect corner(plan, "a", 250ms) == (50, 0) and corner(plan, "a", 750ms) == (100, 50)
 }
 
-test "it turns the other way if that corner is taken" {
+test "a box goes around a post by the other corner if the first is taken" {
   posts = [tile("post", 50, 50), tile("other", 100, 0)]
   plan = relayout.plan(posts[..] + [tile("a", 0, 0)], posts[..] + [tile("a", 100, 100)], 1s)
   expect plan.lifted().is_empty() and corner(plan, "a", 500ms) == (0, 100)

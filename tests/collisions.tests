@@ -25,18 +25,20 @@ test "a box may pass through what holds it in either layout, but not through a s
   ) == [("a", "cousin"), ("a", "sibling")]
 }
 
-test "the list agrees with a plain model" (seed: u32, kind: Kind) {
+test "the list of collisions agrees with a plain model" (seed: u32, kind: Kind) {
   var rng = random.new(seed)
   (before, after) = sample(kind, edit rng)
   expect relayout.collisions(before, after) == model.collisions(before, after)
 }
 
-test "it agrees at the ends of the range of coordinates" (pairs: [(Rect, Rect); 4]) {
+test "the list of collisions agrees with the model at the ends of the range of coordinates" (
+  pairs: [(Rect, Rect); 4],
+) {
   before = List.filled_by(4, i => Item { key: "k{i}", rect: pairs[i].0 })
   after = List.filled_by(4, i => Item { key: "k{i}", rect: pairs[i].1 })
   expect relayout.collisions(before, after) == model.collisions(before, after)
 }
 
-test "a bad layout has no list" {
+test "a bad layout has no list of collisions" {
   expect relayout.collisions(rows("a b"), rows("a a")) fails BadLayout { side: :after, .. }
 }

@@ -61,7 +61,7 @@ test "an old parent gives way if it joins the dialog that covers its box" {
   expect drawn(plan, 200ms) == ["card", "dialog", "tray"]
 }
 
-test "another parent doesn't give way along with it" {
+test "an old parent that gives way to one box doesn't make another box's give way" {
   dialog = box("dialog", 0, 0, 100, 100)
   shelf = box("shelf", 15, 15, 30, 30)
   plan = relayout.plan(

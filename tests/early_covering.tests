@@ -13,7 +13,7 @@ test "a new dialog stays above a lifted row" {
   expect swap_rows([], [dialog()]).lifted() == ["milk"]
 }
 
-test "what's nested in the dialog or covers it is lifted too, whether it's new or not" {
+test "what's nested in a new dialog or covers it is lifted with it, whether it's new or not" {
   (button, toast) = (tile("button", 60, 150, "dialog"), tile("toast", 200, 150))
   plan = swap_rows([toast], [dialog(), button, toast], early)
   expect drawn(plan, 150ms) == ["eggs", "milk", "dialog", "button", "toast"]
@@ -49,7 +49,7 @@ test "a new box that waits for the entrances isn't lifted, and lifts nothing" {
   expect plan.lifted() == ["milk"] and drawn(plan, 150ms) == ["eggs", "toast", "milk"]
 }
 
-test "nor does one that waits with a parent whose place is taken" {
+test "a new box that waits with a parent whose place is taken isn't lifted" {
   (from, to) = (box("slow", 500, 0, 10, 4_000_000), box("slow", 500, 4_000_000, 10, 4_000_000))
   card = Item { key: "card", rect: from.rect }
   plan = swap_rows([from], [to, card, tile("label", 0, 50, "card")], early)

@@ -20,7 +20,7 @@ test "a new box fades in while the others move" {
   expect opacities(swap_rows([], [note()]), "note", [150ms, 350ms]) == [0.0, 0.5]
 }
 
-test "it waits for the exits" {
+test "an early entrance waits for the exits" {
   plan = swap_rows([box("old", 400, 100, 100, 40)], [note()], early)
   expect pose(plan, "old", 40ms).opacity == 0.5 and tops(plan, 200ms) == [20, 20]
   expect opacities(plan, "note", [40ms, 120ms, 160ms]) == [0.0, 0.5, 1.0]
@@ -54,7 +54,7 @@ test "a box that has appeared early leaves like any other" {
   expect tops(plan, 250ms) == [10, 30] and pose(plan, "milk", 250ms).is_lifted
 }
 
-test "the option changes nothing if nothing moves" {
+test "early entrances don't change the fades if nothing moves" {
   options = each(early, Options {})
   plan = relayout.plan([box("a", 0, 0, 40, 40)], [box("b", 0, 0, 40, 40)], 400ms, options)
   expect drawn(plan, 100ms) == ["a"] and pose(plan, "a", 100ms).opacity == 0.5
@@ -134,7 +134,7 @@ test "a partly faded box that's kept fades up as it travels, once the exits are 
   expect corner(plan, "a", 250ms) == (50, 0)
 }
 
-test "so does one that's nested in a box that moves" {
+test "a partly faded box that's kept fades up early even if it's nested in one that moves" {
   first = relayout.plan([], [tile("card", 0, 0), tile("label", 0, 0, "card")], 400ms)
   plan = first.redirect(200ms, [tile("card", 90, 0), tile("label", 90, 0, "card")], 400ms, early)
   expect opacities(plan, each("card", "label"), [0s, 50ms, 100ms]) == [0.5, 0.75, 1.0]

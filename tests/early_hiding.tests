@@ -24,14 +24,14 @@ test "a tip waits if it would put a card behind its old column, or one that it l
   expect pose(plan, "tip", 350ms).opacity == 0.5
 }
 
-test "a label waits with it, but a note elsewhere doesn't, and nor does a badge on the card" {
+test "a tip that would hide a card holds back its label, but not a badge or a note elsewhere" {
   (label, badge) = (box("label", 60, 52, 5, 5, "tip"), box("badge", 5, 5, 10, 10, "L"))
   plan = card_to_left("R", [tip(), label, badge, box("note", 400, 0, 100, 40)])
   expect drawn(plan, 150ms) == ["L", "R", "card", "badge", "note"]
   expect pose(plan, each("badge", "note"), 50ms).opacity == 0.5
 }
 
-test "if it takes two new boxes to hide the card, only the upper one waits" {
+test "if it takes two new boxes to hide a card, only the upper one waits" {
   plan = card_to_left("R", [box("tip", 60, 40, 20, 20, "L"), box("more", 70, 55, 50, 20, "L")])
   expect drawn(plan, 150ms) == ["L", "R", "card", "tip"]
 }

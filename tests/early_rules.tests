@@ -21,7 +21,11 @@ fn expect_only_sooner(plan: Plan, usual: Plan, boxes: [Item]) {
   }
 }
 
-test "the option moves no box, and makes none fainter" (seed: u32, kind: Kind, options: Options) {
+test "early entrances move no box, and make none fainter" (
+  seed: u32,
+  kind: Kind,
+  options: Options,
+) {
   var rng = random.new(seed)
   (before, after) = sample(kind, edit rng)
   next = layout_of(kind, edit rng, after)
@@ -40,7 +44,10 @@ test "the option moves no box, and makes none fainter" (seed: u32, kind: Kind, o
   }
 }
 
-test "the option changes nothing at all if nothing moves" (seed: u32, kind: Kind) {
+test "early entrances change nothing at all in a redirect in which nothing moves" (
+  seed: u32,
+  kind: Kind,
+) {
   var rng = random.new(seed)
   for step in early_steps(seed, kind) {
     time = rng.below(1000) * 1ms
@@ -61,7 +68,7 @@ fn Step.fade_start(self, key: Str) -> Duration {
   end * 1us - (@playing_time() - @moving().1)
 }
 
-test "each fade takes as long as the entrances and eases as they do, and nothing jumps" (
+test "each early fade takes as long as the entrances and eases as they do, and nothing jumps" (
   seed: u32,
   kind: Kind,
 ) {

@@ -9,7 +9,7 @@ import ./model { find, holders }
 import ./samples { Kind, sample }
 import ./steps { Step, early_steps, redirects }
 
-test "lifts keep a box above an old parent too, unless that has to give way" (
+test "whatever is lifted, a box is above its parents and what it covers, unless one gives way" (
   seed: u32,
   kind: Kind,
 ) {
@@ -82,7 +82,10 @@ fn pinned(kind: Kind, edit rng: random.Rng) -> (List<Item>, List<Item>) {
   (before, after)
 }
 
-test "so it is with early entrances if it changes its place in the order" (seed: u32, kind: Kind) {
+test "with early entrances, a still box that's reordered is lifted only along with another" (
+  seed: u32,
+  kind: Kind,
+) {
   var rng = random.new(seed)
   for _ in 0..10 {
     (before, after) = pinned(kind, edit rng)

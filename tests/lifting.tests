@@ -20,7 +20,7 @@ test "of two rows that swap, the smaller is lifted" {
   expect relayout.plan(before, after, 1s).lifted() == ["small"]
 }
 
-test "the smaller is lifted even if the larger is nested more deeply" {
+test "of two rows that swap, the smaller is lifted even if the larger is nested more deeply" {
   group = box("group", 0, 0, 300, 40)
   before = [group, box("small", 0, 0, 300, 10), box("large", 0, 10, 300, 30, "group")]
   after = [group, box("large", 0, 0, 300, 30, "group"), box("small", 0, 30, 300, 10)]

@@ -55,7 +55,7 @@ test "a card takes along what's nested in it, and what it ends up under" {
   expect drawn(plan, 200ms) == ["L", "other", "R", "card", "label", "tag"]
 }
 
-test "it drops behind the column if that overlaps what it ends up under" {
+test "a card drops behind the column that it lies on if that overlaps what it ends up under" {
   tag = box("tag", 80, 20, 50, 10, "L")
   plan = relayout.plan(
     columns([tag, box("card", 130, 10, 80, 40)]),
@@ -92,6 +92,6 @@ test "if only one of two boxes can stay above what it lies on, it's the one that
   expect crossed("d c b a", "a c b d") == ["c", "b", "a", "d"]
 }
 
-test "but no box drops behind what it lies on so that another can rise" {
+test "no box drops behind what it lies on so that another can rise" {
   expect crossed("b a d c", "c b a d") == ["c", "b", "a", "d"]
 }

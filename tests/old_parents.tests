@@ -24,7 +24,7 @@ test "a card that's caught between two columns stays above both" {
   expect drawn(plan.redirect(200ms, in_todo(110), 400ms), 200ms) == ["todo", "done", "card"]
 }
 
-test "that lasts through a redirect at the start or in the exits, but not after the moves" {
+test "an old parent is inherited by a redirect at any time until the moves are over" {
   extra = [tile("extra", 0, 900)]
   first =
     relayout.plan(columns("todo done", [card(230, 10, "done")]) + extra, in_todo(10) + extra, 400ms)

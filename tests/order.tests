@@ -84,13 +84,15 @@ fn expect_redirected_order(seed: u32, options: Options = Options {}) {
   }
 }
 
-test "redirected boxes move in that order too, and above the old parents that they inherit" (
-  seed: u32,
-) {
+test "redirected boxes move in the new layout's order, except as their bonds require" (seed: u32) {
   expect_redirected_order(seed)
 }
 
-test "so they do with early entrances" (seed: u32) { expect_redirected_order(seed, early) }
+test "with early entrances, redirected boxes move in the new layout's order or by their bonds" (
+  seed: u32,
+) {
+  expect_redirected_order(seed, early)
+}
 
 test "so they do if two boxes that fade out are each other's old parents" {
   expect_redirected_order(2643780842)

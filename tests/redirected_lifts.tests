@@ -43,7 +43,7 @@ test "a dialog rises above a lifted row that it comes to cover" {
   expect corner(plan, "dialog", 200ms) == (225, 10) and marked(plan, 200ms) == ["milk", "dialog"]
 }
 
-test "it doesn't rise until the exits are over" {
+test "a dialog that comes to cover a lifted row doesn't rise until the exits are over" {
   first = relayout.plan(
     list_and_dialog("milk eggs", 400, [tile("goes", 0, 500)]),
     list_and_dialog("eggs milk", 400, [tile("goes", 0, 500)]),
@@ -106,7 +106,7 @@ test "boxes that are lifted already wait for each other where they can" {
   }
 }
 
-test "and otherwise one passes above the other, with no bend" {
+test "if two lifted boxes can't wait for each other, one passes above the other with no bend" {
   plan = over_wall([tile("a", 50, 50), tile("b", 50, 0)])
   expect marked(plan, 200ms) == ["a", "b"] and corner(plan, each("a", "b"), 200ms) == (50, 25)
 }

@@ -18,7 +18,7 @@ test "of two tiles that swap, one steps aside, passes the other and steps back" 
   expect corner(plan, "a", 600ms) == (10, -10) and corner(plan, "b", 600ms) == (0, 0)
 }
 
-test "it steps the other way if a neighbor is there, and is lifted if it's hemmed in" {
+test "a tile steps aside away from a neighbor, and is lifted if it's hemmed in" {
   expect corner(swap_among([tile("above", 0, -10)]), "a", 300ms) == (0, 10)
   expect swap_among([tile("above", 0, -10), tile("below", 10, 10)]).lifted() == ["a"]
 }
