@@ -171,7 +171,7 @@ fn Churn.boxes(self, n: Int) -> List<Item> {
   boxes.map(item => Item { ..item, rect: item.rect.shifted(0, 9000) else panic("it's in range") })
 }
 
-test "within five durations, a run of redirects shows all that has stopped changing" (
+test "within four durations, a run of redirects shows all that has stopped changing" (
   seed: u32,
   kind: Kind,
   churn: Churn,
@@ -194,12 +194,12 @@ test "within five durations, a run of redirects shows all that has stopped chang
 
     plan = plan.redirect(pace, scaled(layout + churn.boxes(n), scale), duration, options)
     time = pace * rng.below(100) / 100
-    if pace * (n - last_change) + time < duration * 5 { continue }
+    if pace * (n - last_change) + time < duration * 4 { continue }
     frame = plan.frame(time)
     settled = scaled(layout, scale)
 
     // Only the ticker's latest lines may still be fading out.
-    lately = List.filled_by(duration * 5 / pace + 2, ago => churn.boxes(max(n - ago, 0)))
+    lately = List.filled_by(duration * 4 / pace + 2, ago => churn.boxes(max(n - ago, 0)))
     expect frame.all(each => {
       find(settled, each.key) is not none or lately.any(boxes => find(boxes, each.key) is not none)
     })
