@@ -3,7 +3,7 @@
 import random
 import relayout { Item, Options, Plan, Rect }
 import ./checks { expect_no_jumps }
-import ./helpers { drawn, early, pose }
+import ./helpers { box, drawn, early, pose }
 import ./model {
   Move, bonds_in, coverings, coverings_from, eased, find, holders, is_inside, meet, moves,
   must_keep_apart,
@@ -168,6 +168,16 @@ test "a new box waits only for what holds it, for its place to clear, or so as n
   expect_waits(early_steps(seed, kind) + [crowded(seed, kind)])
 }
 
-test "so it does if a box cuts its corner between two microseconds" {
-  expect_waits([crowded(3060778188, :thicket)])
+test "a new box waits for one that cuts its corner between two microseconds" {
+  (post, new) = (box("post", 40, 24, 24, 8), box("new", 27, 44, 23, 18))
+  step = Step.between(
+    [box("wide", 8, 8, 24, 24), box("cutter", 24, 8, 16, 24), post],
+    [box("cutter", 8, 40, 16, 8), post, new, box("wide", 24, 40, 24, 8)],
+    early,
+  )
+
+  start = step.fade_start("new")
+  expect step.moving().0 < start < step.moving().1 and step.cuts_corner("cutter", new, start - 1us)
+  expect not is_on(pose(step.plan, "cutter", start - 1us).rect, new.rect)
+  expect_waits([step])
 }

@@ -2,7 +2,7 @@
 
 import random
 import ./bonds { binding_in, is_held_up }
-import ./helpers { drawn, pose }
+import ./helpers { drawn, pose, tile }
 import ./model { holders, path }
 import ./samples { Kind }
 import ./steps { Step, early_steps, first_step, redirects }
@@ -34,8 +34,30 @@ test "a box drops behind what it lies on only for a lift, or a chain of boxes th
   expect_on_top(all_steps(seed, kind))
 }
 
-test "that chain may have a box whose old parent could have given way" {
-  expect_on_top(all_steps(2529169547, :thicket))
+test "a box isn't put behind an old parent that could give way, so that another can rise" {
+  // The tray lies on the mat, and the card is caught moving out of the tray.
+  still = [tile("mat", 0, 0), tile("tray", 0, 0), tile("badge", 50, 20)]
+  clip = tile("clip", 0, 40, "card")
+  first = Step.between(
+    still[..] + [tile("card", 0, 20, "tray"), clip],
+    still[..] + [tile("card", 50, 20), clip],
+  )
+
+  // The tray could give way, since it ends up in the clip, which was in the card. But the card
+  // covers the clip's badge, so it's above the clip, and the new layout has it above the tray too.
+  // The mat ends up in the card, so the tray could only stay above the mat by passing the card.
+  step = first.redirect(500ms, [
+    tile("clip", 0, 40),
+    tile("tray", 0, 0, "clip"),
+    tile("badge", 50, 20, "clip"),
+    tile("card", 50, 20),
+    tile("mat", 50, 0, "card"),
+  ])
+
+  expect step.lying() == [("tray", "mat")] and step.inherited == [("card", "tray")]
+  expect not binding_in(step).has(("card", "tray"))
+  expect drawn(step.plan, 500ms) == ["clip", "tray", "badge", "card", "mat"]
+  expect_on_top([step])
 }
 
 test "what a box lies on never changes the order of two that overlap in the new layout" (

@@ -94,6 +94,43 @@ test "with early entrances, redirected boxes move in the new layout's order or b
   expect_redirected_order(seed, early)
 }
 
-test "so they do if two boxes that fade out are each other's old parents" {
-  expect_redirected_order(2643780842)
+test "of two boxes that fade out and are each other's old parents, the lower one gives way" {
+  // "b" comes to have "a" as an old parent when the group between them fades out.
+  layouts: List<List<Item>> = [
+    [
+      tile("tray", 0, 10),
+      tile("group", 0, 0),
+      tile("card", 0, 30),
+      tile("b", 0, 20, "group"),
+      tile("a", 0, 0),
+    ],
+    [
+      tile("card", 1000, 30),
+      tile("tray", 1000, 10),
+      tile("b", 1000, 20),
+      tile("a", 1000, 0),
+      tile("group", 1000, 0, "a"),
+    ],
+    [
+      tile("a", 3000, 0, "b"),
+      tile("card", 3000, 30),
+      tile("tray", 3000, 10),
+      tile("b", 3000, 20),
+      tile("group", 3000, 0, "card"),
+    ],
+    [
+      tile("a", 5000, 0, "tray"),
+      tile("b", 5000, 20),
+      tile("card", 5000, 30, "a"),
+      tile("tray", 5000, 10),
+    ],
+    [tile("group", 6000, 0), tile("tray", 6000, 10), tile("card", 6000, 30, "group")],
+  ]
+
+  var step = Step.between(layouts[0], layouts[1])
+  for layout in layouts[2..] { step = step.redirect(500ms, layout) }
+  expect step.inherited.has(("a", "b")) and step.inherited.has(("b", "a"))
+  expect drawn(step.plan, 0s) == ["b", "tray", "a", "card"]
+  expect drawn(step.plan, 500ms) == ["card", "tray"]
+  expect_order(step.plan, 500ms, binding_in(step))
 }
