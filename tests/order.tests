@@ -94,7 +94,7 @@ test "with early entrances, redirected boxes move in the new layout's order or b
   expect_redirected_order(seed, early)
 }
 
-test "of two boxes that fade out and are each other's old parents, the lower one gives way" {
+test "if two boxes that fade out are each other's old parents, the higher stays on top" {
   // "b" comes to have "a" as an old parent when the group between them fades out.
   layouts: List<List<Item>> = [
     [
