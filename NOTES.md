@@ -49,7 +49,7 @@ These are the ones that neither SPEC.md nor README.md gives.
 - Lifted boxes wait for each other where they can, and otherwise one passes above the other. One that lies on another stays above it, as on the ground.
 
 ### The order while boxes move
-- Boxes are stacked in the new layout's order, early ones included, except as far as it takes to put each above its old parents and above what it covers or lies on.
+- Boxes, early ones included, depart from the new layout's order only as far as README.md's three exceptions need.
 - A box is lifted along with an old parent, unless that has given way.
-- An old parent gives way to its box if the nesting turns inside out, or if something would otherwise come through a box that covers it. It never does so that another box can stay above what it lies on. If either of two could give way, it's the one whose box is higher in the new layout, or lower in the picture if the new layout has neither box.
+- An old parent never gives way so that another box can stay above what it lies on. If either of two could give way, it's the one whose box is higher in the new layout, or lower in the picture if the new layout has neither box.
 - An old parent that a redirect inherits isn't related to its box for that reason. If it's nested in the box in the picture, it has given way for good. If it has faded out, the box takes on that one's parent and old parents instead, so a card whose group is removed still stays above the column.
