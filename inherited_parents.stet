@@ -5,7 +5,7 @@ import ./layouts { Change, InheritedParents }
 import ./timing { Instant }
 import ./tracks { Track }
 
-// Returns those of a picture of a plan, given those that the plan itself inherited.
+// Returns the old parents in a picture of a plan, given those that the plan itself inherited.
 pub fn at(
   earlier: InheritedParents,
   all: Map<Text, Track>,

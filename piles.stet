@@ -63,8 +63,8 @@ fn bonded_to_each(all: [Sheet]) -> List<BitSet> {
   found
 }
 
-// Puts a box just above the highest that it lies on, of those that are lifted just if it is and
-// needn't stay above it.
+// Puts a box just above the highest that it lies on. It passes none that has to stay above it, and
+// the lifted boxes and the rest are each taken by themselves.
 fn risen(all: [Sheet], bonded: [BitSet], order: [Size], is_lifted: [Bool], id: Size) -> List<Size> {
   proved require is_drawing_order(order, all) and have_dependents(bonded, all)
   proved require is_lifted.size == all.size and id < all.size

@@ -16,7 +16,7 @@
 // - A box is above its old parents, and is lifted along with them.
 // - A lifted box is above all that aren't.
 // - Two boxes with any bond, if they're in order after step 3, stay so.
-// - A box is above what it lies on. Of two that can't both be, the one that starts higher is.
+// - A box is above what it lies on. If only one of two can be, it's the one that starts higher.
 // - Lifted boxes are in the order of their layers, and then all are in the new layout's order.
 
 part piles, proofs/stacking
