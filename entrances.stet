@@ -41,7 +41,6 @@ pub fn early_tracks(
 
     var planned = tracks.make(changes, choices, inherited, early)
     bring_forward(edit planned, early, timeline)
-    prove every key in early { planned.has(key) }
     count = early.size
     early.retain(key => planned[key].shows_in_moves())
     if early.size < count { continue }

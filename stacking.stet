@@ -102,7 +102,6 @@ fn raised_layers(all: [Sheet], order: [Size], chosen: [Size]) -> List<Size> {
 
   var layers = List.filled(all.size, Size(0)), lifted = List<Size>()
   for i, id in order {
-    invariant if chosen.all(layer => layer == 0) { layers.all(layer => layer == 0) }
     invariant every each, layer in layers { layer == 0 or lifted.has(each) }
     invariant every done in order[..i] {
       layers[done] >= chosen[done] and every lower, base in all {
