@@ -103,9 +103,9 @@ planner tries these in turn:
 2. **A bend.** The box turns a corner, or steps aside, passes and steps back.
 3. **A lift.** The box is marked as lifted, and passes above the rest with all that's nested in it.
 
-A box that starts and ends within the same parent stays within it. The same goes for any box that
-stands still, such as a pane, and that it's nested in at any depth in both layouts. A box doesn't
-bend while it holds one that stands still.
+A box that starts and ends within the same parent stays within it. If a box is nested at any depth,
+in both layouts, in a pane that stands still, and starts and ends within that pane, it stays within
+that too. A box doesn't bend while it holds one that stands still.
 
 To keep detours on screen, nest everything in a box for the window. A box that starts and ends
 within the window then stays within the rectangle that covers the window's old and new places.
